@@ -1,0 +1,50 @@
+# Notes
+
+## Open questions
+The brief leaves these open. Each says what the app does until someone decides otherwise.
+
+1. **Does a release "follow" a visit by the calendar, or by when each was typed in?** By the calendar. A visit that's entered late, but dated before the signature, doesn't reopen the owner. On the same day, whichever was entered last counts as the later.
+2. **What about a complaint that's entered late, and dated before the signature?** It overtakes the release anyway, since the accountant signed off without knowing of it. So does an amount that's corrected after the sign-off. If the old paper still holds, the accountant can record it again with its own date.
+3. **May location managers see what an owner was paid?** No. They see only that a complaint is settled.
+4. **Is there just one accountant?** There may be several, with equal powers. One server holds one production.
+
+## Rules that always hold
+
+### Who may do what
+| | Visitor | Location manager | Accountant |
+|-|-|-|-|
+| See owners, their histories and what each needs | no | yes | yes |
+| Add an owner, or correct their details | no | yes | yes |
+| Record a visit, a complaint or a note, and attach files to those | no | yes | yes |
+| See amounts, and scans of releases | no | no | yes |
+| Settle a complaint, or sign off | no | no | yes |
+| Void a mistaken entry, or remove a mistaken owner | no | no | yes |
+| Invite people, give roles, and set up the production | no | no | yes |
+
+### Finishing
+- An owner is finished only when every complaint is settled and a release follows the latest visit and complaint.
+- A new complaint always reopens an owner, and so does a crew that returns after the signature.
+- Nothing that a location manager does can make an owner finished.
+
+### Settling and signing off
+- Only an accountant can settle, sign off or void.
+- Nobody is paid twice for one complaint.
+- Every settlement has an amount, and that amount is never changed.
+- Nobody is signed off while a complaint is open, or with a release that's dated before a visit or a complaint.
+- A complaint that was added meanwhile blocks a sign-off from an old screen, even if someone has settled it since.
+
+### The record
+- An entry is never edited. A mistake is voided, with a reason, and stays in view.
+- An owner who has ever had a complaint or a release is never removed.
+- Nobody can record anything in someone else's name.
+
+## Other rules
+- Nothing can be dated after today, in the production's time zone.
+- An owner is added with their last day of filming, which is their first visit.
+- The same owner and property can't be listed twice, whatever the capitals or spacing.
+- A settlement may be for nothing, as when the crew made the repair.
+- An owner who is already finished can't be signed off again.
+- A visit, a settlement or a void blocks a sign-off from an old screen too. A note doesn't, and never reopens anyone.
+- A settled complaint can't be voided until its settlement has been.
+- Voiding all that overtook a release puts that release back in force.
+- The currency can't be changed while a settlement stands.
