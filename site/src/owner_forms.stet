@@ -1,0 +1,30 @@
+// The forms for an owner's details.
+import editing { Draft }
+import ../../src/owners
+import ../../src/state { Details }
+import ./forms { Field, FormButtons, FormDialog }
+
+pub view NewOwnerDialog(on.close) {
+  var draft = Draft<Details>.blank()
+
+  <FormDialog title="New owner" on.close={on.close()}>
+    <form
+      edits={edit @draft}
+      key="new"
+      on.submit={
+        _ = await Server.owners.add(form)
+        on.close()
+      }
+    >
+      <DetailsFields details={edit @draft}/>
+      <FormButtons label="Add owner" on.cancel={on.close()}/>
+    </form>
+  </FormDialog>
+}
+
+view DetailsFields(edit details: Draft<Details>) {
+  <Field label="Owner's name" value={edit @details.name} required autofocus/>
+  <Field label="Property" value={edit @details.property} required/>
+  <Field label="Address" value={edit @details.address}/>
+  <Field label="Phone or email" value={edit @details.contact}/>
+}

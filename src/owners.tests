@@ -1,0 +1,28 @@
+import test_tabs { css }
+import server/scenarios { anonymous }
+import ./account { joined }
+import ./main { play }
+
+pub fn details(name: Str, property: Str = "Mill House") -> Details { Details { name, property } }
+
+test "an owner is added by the form, and listed" with scenarios, test_tabs {
+  play(() => {
+    tab = joined("leo").open_tab("/")
+    tab.click("Add an owner")
+    tab.type("Owner's name", "Ada Finch")
+    tab.type("Property", "Mill House")
+    tab.click("Add owner")
+    expect tab.texts(css("tbody td")) == ["Ada Finch", "Mill House"]
+    expect anonymous().send(Server.owners.list()) fails e and e.kind is :signed_out
+  })
+}
+
+test "an owner is listed once for each of their properties" with scenarios {
+  play(() => {
+    leo = joined("leo")
+    _ = leo.send(Server.owners.add(details("Ada Finch")))
+    _ = leo.send(Server.owners.add(details("Ada Finch", "The Barn")))
+    expect leo.send(Server.owners.add(details(" ada  FINCH", "mill house"))) fails e
+      and e.message == "That owner is already listed with this property."
+  })
+}
