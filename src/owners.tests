@@ -1,13 +1,13 @@
 import test_tabs { css }
 import server/scenarios { anonymous }
-import ./account { joined }
 import ./main { play }
+import ./people { manager }
 
 pub fn details(name: Str, property: Str = "Mill House") -> Details { Details { name, property } }
 
 test "an owner is added by the form, and listed" with scenarios, test_tabs {
   play(() => {
-    tab = joined("leo").open_tab("/")
+    tab = manager("leo").open_tab("/")
     tab.click("Add an owner")
     tab.type("Owner's name", "Ada Finch")
     tab.type("Property", "Mill House")
@@ -19,7 +19,7 @@ test "an owner is added by the form, and listed" with scenarios, test_tabs {
 
 test "an owner is listed once for each of their properties" with scenarios {
   play(() => {
-    leo = joined("leo")
+    leo = manager("leo")
     _ = leo.send(Server.owners.add(details("Ada Finch")))
     _ = leo.send(Server.owners.add(details("Ada Finch", "The Barn")))
     expect leo.send(Server.owners.add(details(" ada  FINCH", "mill house"))) fails e

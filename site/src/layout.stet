@@ -29,7 +29,7 @@ pub view Lobby(children: view()) in Layout { <main class="flow lobby">children()
 
 // Goes around the screens that need an account.
 pub view Shell(children: view()) in Layout {
-  live name = await Server.account.my_name()
+  live me = await Server.account.me()
   live section = router.segments().first() else "owners"
 
   task live { await Server.follow_changes() }
@@ -42,18 +42,21 @@ pub view Shell(children: view()) in Layout {
           <Icon name={icons.house}/>"Owners"
         </a>
       </nav>
-      <div class="row"><AccountMenu name={@name}/></div>
+      <div class="row"><AccountMenu me={@me}/></div>
     </header>
     <main class="flow">children()</main>
   </div>
 }
 
-view AccountMenu(name: Str) {
+view AccountMenu(me: account.Me) {
   <menus.Menu class="ghost" aria-label="Account menu">
     view label() {
-      <Avatar name={name}/><span class="wide-only">{name}</span>
+      <Avatar name={me.name}/><span class="wide-only">{me.name}</span>
     }
     <menus.MenuLink href="/account">"Your account"</menus.MenuLink>
+    if me.is_accountant {
+      <menus.MenuLink href="/people">"People"</menus.MenuLink>
+    }
     <menus.MenuItem on.click={Server.sign_out("/")}>"Sign out"</menus.MenuItem>
   </menus.Menu>
 }
