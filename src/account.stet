@@ -1,8 +1,9 @@
 // Signing in, and a user's own account. Nobody can join without an invitation (people.stet).
 import calls { Edit }
 import server/backend { Password, Session, Tx, User }
+import ./history { Name }
 import ./roles
-import ./state { database, Name, State }
+import ./state { database, State }
 
 pub fn name_of(db: State, user_id: Str) -> Name { db.names.get(user_id) else "Someone" }
 

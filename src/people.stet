@@ -8,9 +8,10 @@ import server/members
 import server/password_reset
 import ./account
 import ./account_mail
+import ./history { Name }
 import ./roles
 import ./roles { Role }
-import ./state { Name, State, database }
+import ./state { database, State }
 
 // The first accountant comes from the settings, so that a stranger can't take over a new server. If
 // none can sign in, a new ADMIN_EMAIL adds another, who can then disable the old ones.

@@ -4,11 +4,8 @@ import unicode
 import server/members
 import server/saved_state
 import server/store
+import ./history { Name }
 import ./roles { Role }
-
-// A form shows the message that follows each `where`.
-pub type Name = Text
-  where not it.is_blank() and it.char_count() <= 100, "Enter a name of up to 100 characters."
 
 pub type Detail = Text where it.char_count() <= 200, "Keep this to 200 characters."
 

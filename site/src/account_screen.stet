@@ -2,7 +2,7 @@
 import editing { Draft }
 import widgets/toasts
 import ../../src/account
-import ../../src/state { Name }
+import ../../src/history { Name }
 import ./forms { Field }
 import ./layout { Shell }
 

@@ -1,0 +1,34 @@
+// An owner's history is a list of entries, in the order that they were recorded. None is ever taken
+// out, so an entry is known by its position, which is called its number.
+import time { Date }
+
+// A form shows the message that follows each `where`.
+pub type Name = Text
+  where not it.is_blank() and it.char_count() <= 100, "Enter a name of up to 100 characters."
+
+pub type Description = Text
+  where not it.is_blank() and it.char_count() <= 1_000, "Say it in 1 to 1,000 characters."
+
+pub type Remark = Text where it.char_count() <= 1_000, "Keep this to 1,000 characters."
+
+pub type Purpose = filming | reshoot | clearing_up | repairs | walk_through
+
+pub data Visit { purpose: Purpose, remark: Remark = "" }
+pub data Release { signed_by: Name, remark: Remark = "" }
+
+pub type Event =
+  | visit(Visit)
+  | complaint(Description)
+  | settlement(complaint: Int)  // Its amount is kept apart, since not everyone may see it.
+  | release(Release)
+  | note(Description)
+
+// Who did something, by their user id, and when.
+pub data Stamp { by: Text, at: Moment }
+
+pub data Voiding { reason: Description, stamp: Stamp }
+
+// `day` is when it happened, which may be well before it was recorded.
+pub data Entry { event: Event, day: Date, stamp: Stamp, voiding: Voiding? = none }
+
+pub fn Entry.stands(self) -> Bool { @voiding is none }

@@ -1,0 +1,17 @@
+// Short ways to write a history in a test. Scenes start on March 1, so February is in their past.
+
+pub fn february(day: Int) -> Date { Date.of(2027, 2, day) else panic("there's no such day") }
+
+const stamp = Stamp { by: "ana", at: Moment.epoch() }
+
+fn entry(day: Int, event: Event) -> Entry { Entry { event, day: february(day), stamp } }
+
+pub fn visit(day: Int) -> Entry { entry(day, :visit(Visit { purpose: :filming })) }
+pub fn complaint(day: Int) -> Entry { entry(day, :complaint("Scratched floor")) }
+pub fn settlement_of(number: Int) -> Entry { entry(28, :settlement(number)) }
+pub fn release(day: Int) -> Entry { entry(day, :release(Release { signed_by: "Ada Finch" })) }
+pub fn note(day: Int) -> Entry { entry(day, :note("Left a message")) }
+
+pub fn voided(mistake: Entry) -> Entry {
+  Entry { ..mistake, voiding: Voiding { reason: "Wrong owner", stamp } }
+}

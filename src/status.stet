@@ -1,0 +1,90 @@
+// What an owner needs. It's worked out from their history each time, so it can't fall behind.
+import ./history { Entry }
+
+pub type Status = needs_settlement | needs_signature | finished
+
+pub fn status_of(entries: [Entry]) -> Status {
+  claim (result is :needs_settlement) == not are_all_settled(entries)
+
+  // This is the brief's rule.
+  claim if result is :finished {
+    are_all_settled(entries) and any number in 0..entries.size { is_final_release(entries, number) }
+  }
+
+  // Nobody is chased for a signature that they've just given.
+  claim if are_all_settled(entries) and is_final_release(entries, entries.size - 1) {
+    result is :finished
+  }
+
+  if has_open_complaint(entries) { return :needs_settlement }
+  is_released = any number in 0..entries.size { is_in_force(entries, number) }
+  if is_released { :finished } else { :needs_signature }
+}
+
+// ## Complaints
+
+pub fn is_settled(entries: [Entry], complaint: Int) -> Bool {
+  entries.any(
+    entry => entry.stands() and entry.event is :settlement(settled) and settled == complaint
+  )
+}
+
+pub fn is_open_complaint(entries: [Entry], number: Int) -> Bool {
+  entry = entries.get(number) else return false
+  entry.stands() and entry.event is :complaint(_) and not is_settled(entries, number)
+}
+
+pub fn has_open_complaint(entries: [Entry]) -> Bool {
+  any number in 0..entries.size { is_open_complaint(entries, number) }
+}
+
+// ## Releases
+
+// Whether this entry is a release that nothing has overtaken.
+pub fn is_in_force(entries: [Entry], number: Int) -> Bool {
+  claim if result { is_final_release(entries, number) }
+
+  release = entries.get(number) else return false
+  if not (release.stands() and release.event is :release(_)) { return false }
+  every other in 0..entries.size {
+    not overtakes(entries[other], release, is_recorded_later: other > number)
+  }
+}
+
+// A signature covers the visits before it, even one that's entered late. It doesn't cover a
+// complaint or an amount that the accountant knew nothing of when they signed off.
+pub fn overtakes(entry: Entry, release: Entry, is_recorded_later: Bool) -> Bool {
+  if not entry.stands() { return false }
+  match entry.event {
+    :visit(_) => entry.day > release.day or (entry.day == release.day and is_recorded_later)
+    :complaint(_) => entry.day > release.day or is_recorded_later
+    :settlement(_) => is_recorded_later
+    :release(_) | :note(_) => false
+  }
+}
+
+// ## The brief's words
+// Only claims use these. They call none of the code above, so they can't share its mistakes.
+
+pub spec fn are_all_settled(entries: [Entry]) -> Bool {
+  every number in 0..entries.size {
+    if entries[number].stands() and entries[number].event is :complaint(_) {
+      any other in entries {
+        other.stands() and other.event is :settlement(settled) and settled == number
+      }
+    }
+  }
+}
+
+// Whether this entry is a release that follows every visit and complaint. Within one day, that goes
+// by the order in which they were recorded.
+pub spec fn is_final_release(entries: [Entry], number: Int) -> Bool {
+  release = entries.get(number) else return false
+  follows_all = every other in 0..entries.size {
+    if entries[other].stands() and entries[other].event is :visit(_) | :complaint(_) {
+      entries[other].day < release.day or (entries[other].day == release.day and other < number)
+    }
+  }
+
+  release.stands() and release.event is :release(_) and follows_all
+}
