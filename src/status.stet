@@ -66,7 +66,7 @@ pub fn overtakes(entry: Entry, release: Entry, is_recorded_later: Bool) -> Bool 
 // ## The brief's words
 // Only claims use these. They call none of the code above, so they can't share its mistakes.
 
-pub spec fn are_all_settled(entries: [Entry]) -> Bool {
+spec fn are_all_settled(entries: [Entry]) -> Bool {
   every number in 0..entries.size {
     if entries[number].stands() and entries[number].event is :complaint(_) {
       any other in entries {
@@ -76,13 +76,17 @@ pub spec fn are_all_settled(entries: [Entry]) -> Bool {
   }
 }
 
-// Whether this entry is a release that follows every visit and complaint. Within one day, that goes
-// by the order in which they were recorded.
-pub spec fn is_final_release(entries: [Entry], number: Int) -> Bool {
+// Whether this entry is a release that follows every visit and complaint.
+spec fn is_final_release(entries: [Entry], number: Int) -> Bool {
   release = entries.get(number) else return false
   follows_all = every other in 0..entries.size {
-    if entries[other].stands() and entries[other].event is :visit(_) | :complaint(_) {
-      entries[other].day < release.day or (entries[other].day == release.day and other < number)
+    if entries[other].stands() {
+      match entries[other].event {
+        :visit(_) =>
+          entries[other].day < release.day or (entries[other].day == release.day and other < number)
+        :complaint(_) => entries[other].day <= release.day and other < number
+        else => true
+      }
     }
   }
 

@@ -1,0 +1,63 @@
+// What may be added to an owner's history.
+import time { Date }
+import ./history { Entry, Event }
+import ./status { has_open_complaint, is_open_complaint, is_settled, status_of }
+
+pub type Objection =
+  | already_settled
+  | no_such_complaint
+  | complaint_open
+  | already_finished
+  | signed_too_early
+
+pub fn to_adding(entries: [Entry], event: Event, day: Date) -> Objection? {
+  // Nobody is paid twice for one complaint.
+  claim if result is none and event is :settlement(_) {
+    every earlier in entries { not (earlier.stands() and earlier.event == event) }
+  }
+
+  match event {
+    :settlement(complaint) => to_settling(entries, complaint)
+    :release(_) => to_signing_off(entries, day)
+    :visit(_) | :complaint(_) | :note(_) => none
+  }
+}
+
+fn to_settling(entries: [Entry], complaint: Int) -> Objection? {
+  if is_settled(entries, complaint) { return :already_settled }
+  if not is_open_complaint(entries, complaint) { return :no_such_complaint }
+  none
+}
+
+fn to_signing_off(entries: [Entry], signed_on: Date) -> Objection? {
+  if has_open_complaint(entries) { return :complaint_open }
+  if status_of(entries) is :finished { return :already_finished }
+
+  is_too_early = entries.any(
+    entry => entry.stands() and entry.event is :visit(_) | :complaint(_) and entry.day > signed_on
+  )
+  if is_too_early { :signed_too_early } else { none }
+}
+
+// ## What an entry does to an owner
+// In each of these, `entries` ends with the one that has just been added.
+
+pub proof fn a_sign_off_finishes(entries: [Entry], added: Entry) {
+  require entries.last() == added and added.stands() and added.event is :release(_)
+  require to_adding(entries[..entries.size - 1], added.event, added.day) is none
+  claim status_of(entries) is :finished
+}
+
+pub proof fn a_complaint_reopens(entries: [Entry]) {
+  require entries.last() is some(added) and added.stands() and added.event is :complaint(_)
+  claim status_of(entries) is not :finished
+}
+
+pub proof fn a_returning_crew_reopens(entries: [Entry], added: Entry) {
+  require entries.last() == added and added.stands() and added.event is :visit(_)
+  require every entry in entries {
+    if entry.stands() and entry.event is :release(_) { entry.day <= added.day }
+  }
+
+  claim status_of(entries) is not :finished
+}
