@@ -34,7 +34,7 @@ fn set_up_users(name: Str) -> Customer {
   Customer {
     people: [user],
     staff: [copy ana],
-    staff_only: ["/_calls/people/*"],
+    staff_only: ["/_calls/people/*", "/_calls/production/update"],
     refused: [(signed_out, "/_calls/account/me")],
     leavers: [(leaver, ana.new_call(Server.people.set_disabled(leaver_id, true)))],
   }

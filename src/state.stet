@@ -5,6 +5,7 @@ import server/members
 import server/saved_state
 import server/store
 import ./history { Name }
+import ./production { Production }
 import ./roles { Role }
 
 pub type Detail = Text where it.char_count() <= 200, "Keep this to 200 characters."
@@ -25,6 +26,8 @@ pub OwnerIndexes is store.Indexes<Text, Owner> {
 }
 
 pub type State {
+  pub production: Production = Production {},
+
   // By user id. Show these to others, and not email addresses.
   pub names: store.Table<Text, Name> = store.Table(),
   pub owners: store.Table<Text, Owner, store.InMemory, OwnerIndexes> = store.Table(),
@@ -51,12 +54,15 @@ pub State is saved_state.Stored {
   // This runs after every change, whichever mutation, job or sign-up made it. If a rule is broken,
   // nothing is saved.
   fn rules(before: State, after: State, edit tx: saved_state.Tx) {
-    State { names, owners: _ } = after
+    State { production: _, names, owners: _ } = after
+    by_accountant = roles.is_accountant(tx.role)
+
+    tx.guard_rule(
+      "only an accountant can set up the production",
+      by_accountant or after.production == before.production,
+    )
 
     only_own_name = names.all_changes(before.names, (member_id, _, _) => member_id == tx.user_id)
-    tx.guard_rule(
-      "only an accountant can set someone else's name",
-      only_own_name or roles.is_accountant(tx.role),
-    )
+    tx.guard_rule("only an accountant can set someone else's name", by_accountant or only_own_name)
   }
 }

@@ -6,6 +6,7 @@ import ./account_screen
 import ./layout { Lobby }
 import ./owners_screen
 import ./people_screen
+import ./production_screen
 import ./reset_screens
 import ./sign_in { SignInForm }
 

@@ -3,7 +3,12 @@ import widgets/dialog
 
 // An input and its label. If what's typed is refused, Stet puts the reason after the label, inside
 // the div.
-pub view Field(label: Str, ...input) {<div><label>{label} <input .../></label></div>}
+pub view Field(label: Str, hint: Str = "", ...input) {
+  <div class="field">
+    <label>{label} <input .../></label>
+    if not hint.is_empty() { <small class="muted">{hint}</small> }
+  </div>
+}
 
 // A stray click outside doesn't close this, since it may hold a long complaint.
 pub view FormDialog(title: Str, on.close, children: view()) {

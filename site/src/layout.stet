@@ -56,6 +56,7 @@ view AccountMenu(me: account.Me) {
     <menus.MenuLink href="/account">"Your account"</menus.MenuLink>
     if me.is_accountant {
       <menus.MenuLink href="/people">"People"</menus.MenuLink>
+      <menus.MenuLink href="/production">"Production"</menus.MenuLink>
     }
     <menus.MenuItem on.click={Server.sign_out("/")}>"Sign out"</menus.MenuItem>
   </menus.Menu>
