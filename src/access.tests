@@ -8,7 +8,10 @@ import ./people { accountant, invited, manager }
 // if a location manager can use what's only for accountants. The crew shares the owners' files.
 test "each route lets in just those whom it should" with scenarios {
   set_time_limit(5m)
-  access_test.run(play, set_up_users, [:shared("/_calls/reset/*"), :shared("/_calls/owners/*")])
+  access_test.run(play, set_up_users, [
+    :shared("/_calls/reset/*"),
+    :shared("/_calls/owners/* /_calls/entries/*"),
+  ])
 }
 
 // This plays a scene twice, changing only a secret, and fails if any route then sends an outsider
@@ -34,7 +37,7 @@ fn set_up_users(name: Str) -> Customer {
   Customer {
     people: [user],
     staff: [copy ana],
-    staff_only: ["/_calls/people/*", "/_calls/production/update"],
+    staff_only: ["/_calls/people/*", "/_calls/production/update", "/_calls/production/time_zones"],
     refused: [(signed_out, "/_calls/account/me")],
     leavers: [(leaver, ana.new_call(Server.people.set_disabled(leaver_id, true)))],
   }

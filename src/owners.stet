@@ -1,18 +1,24 @@
 // The list of property owners.
 import calls
+import time { Date }
 import server/backend { Tx, User }
+import ./access
+import ./entries
+import ./history { Visit }
 import ./state { Details, Owner, State }
 
 pub data ListedOwner { key id: Text, details: Details }
 
-export query list(_user: User, db: State) -> List<ListedOwner> {
-  db.owners.all().map(row => ListedOwner { id: row.key(), details: row.value().details })
+export query list(user: User, db: State) -> List<ListedOwner> {
+  access.owners(db, user).map(((id, owner)) => ListedOwner { id, details: owner.details })
 }
 
-export mutation add(_user: User, edit db: State, edit tx: Tx, details: Details) -> Text {
+// `day` is the last day of filming at the property.
+export mutation add(_user: User, edit db: State, edit tx: Tx, details: Details, day: Date) -> Text {
   id = tx.new_id()
   check_not_listed(db, id, details)
-  db.owners.insert(id, Owner { details })
+  filming = entries.new_entry(db, tx, :visit(Visit { purpose: :filming }), day)
+  db.owners.insert(id, Owner { details, entries: [filming] })
   id
 }
 

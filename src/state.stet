@@ -1,12 +1,13 @@
-// What the server saves, and the rules that it follows. Rows are held in memory, and each change is
-// synced to a log on disk before the reply is sent.
+// What the server saves. Rows are held in memory, and each change is synced to a log on disk before
+// the reply is sent.
 import unicode
 import server/members
 import server/saved_state
 import server/store
-import ./history { Name }
+import ./history { Entry, Name }
 import ./production { Production }
 import ./roles { Role }
+import ./rules
 
 pub type Detail = Text where it.char_count() <= 200, "Keep this to 200 characters."
 
@@ -17,7 +18,7 @@ pub fn Details.identity(self) -> (Text, Text) { (plain(@name), plain(@property))
 
 fn plain(name: Str) -> Text { unicode.name_key(unicode.words(name).join(" ")) }
 
-pub data Owner { details: Details }
+pub data Owner { details: Details, entries: List<Entry> }
 
 pub data OwnerIndexes { identity: store.Index<(Text, Text)> }
 
@@ -51,18 +52,52 @@ pub State is saved_state.Stored {
   keeps_jobs = true
   staff_role = Role.accountant.rank()  // The lowest rank for an export that takes `Staff`.
 
-  // This runs after every change, whichever mutation, job or sign-up made it. If a rule is broken,
-  // nothing is saved.
+  // This runs after every change, and if a rule is broken, nothing is saved. Each `proved require`
+  // has `stet prove` show that no mutation can break that rule.
   fn rules(before: State, after: State, edit tx: saved_state.Tx) {
-    State { production: _, names, owners: _ } = after
+    State { production: settings, names, owners } = after
     by_accountant = roles.is_accountant(tx.role)
 
     tx.guard_rule(
       "only an accountant can set up the production",
-      by_accountant or after.production == before.production,
+      by_accountant or settings == before.production,
     )
 
-    only_own_name = names.all_changes(before.names, (member_id, _, _) => member_id == tx.user_id)
+    only_own_name = names.all_changes(before.names, (id, _, _) => id == tx.user_id)
     tx.guard_rule("only an accountant can set someone else's name", by_accountant or only_own_name)
+
+    kept_entries = tx.keeps_rule(
+      "an entry is never edited or taken out",
+      owners.all_changes(before.owners, (_, was, now) => rules.keeps_entries(was, now)),
+    )
+    proved require kept_entries
+
+    kept_stamps = tx.keeps_rule(
+      "nobody records anything in someone else's name",
+      owners.all_changes(before.owners, (_, was, now) => rules.is_stamped_by(tx.user_id, was, now)),
+    )
+    proved require kept_stamps
+
+    kept_order = tx.keeps_rule(
+      "nobody is paid twice, or signed off too soon",
+      owners.all_changes(before.owners, (_, was, now) => rules.meets_no_objection(was, now)),
+    )
+    proved require kept_order
+
+    only_reports =
+      owners.all_changes(before.owners, (_, was, now) => rules.adds_only_reports(was, now))
+    kept_roles = tx.keeps_rule(
+      "only an accountant can settle, sign off, void or remove",
+      by_accountant or only_reports,
+    )
+    proved require kept_roles
+
+    finishes_nobody =
+      owners.all_changes(before.owners, (_, was, now) => not rules.finishes(was, now))
+    kept_unfinished = tx.keeps_rule(
+      "a location manager never makes an owner finished",
+      by_accountant or finishes_nobody,
+    )
+    proved require kept_unfinished
   }
 }

@@ -5,16 +5,9 @@ pub type Status = needs_settlement | needs_signature | finished
 
 pub fn status_of(entries: [Entry]) -> Status {
   claim (result is :needs_settlement) == not are_all_settled(entries)
-
-  // This is the brief's rule.
-  claim if result is :finished {
-    are_all_settled(entries) and any number in 0..entries.size { is_final_release(entries, number) }
-  }
-
-  // Nobody is chased for a signature that they've just given.
-  claim if are_all_settled(entries) and is_final_release(entries, entries.size - 1) {
-    result is :finished
-  }
+  claim (result is :finished)
+    == (are_all_settled(entries)
+      and any number in 0..entries.size { is_final_release(entries, number) })
 
   if has_open_complaint(entries) { return :needs_settlement }
   is_released = any number in 0..entries.size { is_in_force(entries, number) }
@@ -42,7 +35,7 @@ pub fn has_open_complaint(entries: [Entry]) -> Bool {
 
 // Whether this entry is a release that nothing has overtaken.
 pub fn is_in_force(entries: [Entry], number: Int) -> Bool {
-  claim if result { is_final_release(entries, number) }
+  claim result == is_final_release(entries, number)
 
   release = entries.get(number) else return false
   if not (release.stands() and release.event is :release(_)) { return false }
@@ -76,7 +69,7 @@ spec fn are_all_settled(entries: [Entry]) -> Bool {
   }
 }
 
-// Whether this entry is a release that follows every visit and complaint.
+// Whether this entry is a release that follows every visit, complaint and settlement.
 spec fn is_final_release(entries: [Entry], number: Int) -> Bool {
   release = entries.get(number) else return false
   follows_all = every other in 0..entries.size {
@@ -85,6 +78,7 @@ spec fn is_final_release(entries: [Entry], number: Int) -> Bool {
         :visit(_) =>
           entries[other].day < release.day or (entries[other].day == release.day and other < number)
         :complaint(_) => entries[other].day <= release.day and other < number
+        :settlement(_) => other < number
         else => true
       }
     }

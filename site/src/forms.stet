@@ -1,5 +1,6 @@
 // The parts that forms share.
 import widgets/dialog
+import ../../src/production
 
 // An input and its label. If what's typed is refused, Stet puts the reason after the label, inside
 // the div.
@@ -8,6 +9,15 @@ pub view Field(label: Str, hint: Str = "", ...input) {
     <label>{label} <input .../></label>
     if not hint.is_empty() { <small class="muted">{hint}</small> }
   </div>
+}
+
+// The day that something happened. It starts as today's date where the production is.
+pub view DayField(label: Str) {
+  live today = Server.production.today()
+
+  if @today is some(today) {
+    <Field label={label} name="day" type="date" value="{today}" required/>
+  }
 }
 
 // A stray click outside doesn't close this, since it may hold a long complaint.

@@ -2,7 +2,7 @@
 import editing { Draft }
 import ../../src/owners
 import ../../src/state { Details }
-import ./forms { Field, FormButtons, FormDialog }
+import ./forms { DayField, Field, FormButtons, FormDialog }
 
 pub view NewOwnerDialog(on.close) {
   var draft = Draft<Details>.blank()
@@ -17,6 +17,7 @@ pub view NewOwnerDialog(on.close) {
       }
     >
       <DetailsFields details={edit @draft}/>
+      <DayField label="Last day of filming"/>
       <FormButtons label="Add owner" on.cancel={on.close()}/>
     </form>
   </FormDialog>

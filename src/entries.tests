@@ -1,0 +1,27 @@
+import server/scenarios { TestClient }
+import ./history { february }
+import ./main { play }
+import ./owners { add_owner }
+import ./people { manager }
+
+pub fn return_to(client: TestClient, id: Str, day: Int) {
+  client.send(Server.entries.add_visit(id, february(day), Visit { purpose: :reshoot }))
+}
+
+pub fn complain(client: TestClient, id: Str, day: Int, text: Str = "Scratched floor") {
+  client.send(Server.entries.add_complaint(id, february(day), text))
+}
+
+test "an entry needs a listed owner, and a day that has come" with scenarios {
+  play(() => {
+    leo = manager("leo")
+    id = add_owner(leo, "Ada Finch")
+    today = Date { year: 2027, month: 3, day: 1 }
+    leo.send(Server.entries.add_complaint(id, today, "Mud"))
+    expect leo.send(Server.entries.add_complaint(id, Date { ..today, day: 2 }, "Mud")) fails e
+      and e.message.contains("hasn't come yet")
+    expect leo.send(Server.entries.add_complaint(id, Date { ..today, year: 27 }, "Mud")) fails e
+      and e.message.contains("four digits")
+    expect complain(leo, "nobody", 1) fails e and e.kind is :not_found
+  })
+}

@@ -1,0 +1,43 @@
+// What a change may do to one owner. `State.rules` names these, and tests them on every owner that
+// was changed. `was` is none for one who is being added, and `now` for one who is being removed.
+import ./history { Entry }
+import ./objections
+import ./state { Owner }
+import ./status { status_of }
+
+fn entries(owner: Owner?) -> List<Entry> { owner?.entries else [] }
+
+// All that can happen to an entry is that it's voided, once.
+pub fn keeps_entries(was: Owner?, now: Owner?) -> Bool {
+  (before, after) = (entries(was), entries(now))
+  before.size <= after.size and every i in 0..before.size {
+    before[i] == after[i] or before[i] == Entry { ..after[i], voiding: none }
+  }
+}
+
+pub fn is_stamped_by(user_id: Str, was: Owner?, now: Owner?) -> Bool {
+  (before, after) = (entries(was), entries(now))
+  every i in before.size..after.size { after[i].stamp.by == user_id }
+}
+
+pub fn meets_no_objection(was: Owner?, now: Owner?) -> Bool {
+  (before, after) = (entries(was), entries(now))
+  every i in before.size..after.size {
+    objections.to_adding(after[..i], after[i].event, after[i].day) is none
+  }
+}
+
+pub fn adds_only_reports(was: Owner?, now: Owner?) -> Bool {
+  (before, after) = (entries(was), entries(now))
+  now is not none and every i in 0..after.size {
+    if i < before.size {
+      before[i] == after[i]
+    } else {
+      after[i].event is :visit(_) | :complaint(_) | :note(_)
+    }
+  }
+}
+
+pub fn finishes(was: Owner?, now: Owner?) -> Bool {
+  status_of(entries(was)) is not :finished and status_of(entries(now)) is :finished
+}

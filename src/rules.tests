@@ -1,0 +1,64 @@
+// These tests break each rule on purpose. The mutations never do, so nothing else would notice if
+// one were weakened or removed.
+import server/saved_state
+import ./history { complaint, note, release, settlement_of, visit, voided }
+import ./owners { details }
+import ./roles { Role }
+import ./state { State }
+
+fn state_with(entries: [Entry]) -> State {
+  var sample = State {}
+  sample.owners.insert("ada", Owner { details: details("Ada Finch"), entries })
+  sample
+}
+
+// Returns the name of the first rule that this edit breaks, or "" if it breaks none.
+fn broken_by(role: Role, before: State, user_id: Str = "ana", change: fn(edit State)) -> Text {
+  var after = copy before, tx = saved_state.fake_tx(user_id, Moment.epoch(), role.rank())
+  change(edit after)
+  saved_state.run_rules(before, after, edit tx)
+  if tx.broken_rule is some(rule) { "{rule.text()}" } else { "" }
+}
+
+fn broken_by_rewrite(role: Role, was: [Entry], now: [Entry], user_id: Str = "ana") -> Text {
+  broken_by(role, state_with(was), user_id, db => db.owners.put("ada", Owner {
+    details: details("Ada Finch"),
+    entries: now,
+  }))
+}
+
+test "only an accountant can change the settings, or someone else's name" {
+  expect broken_by(:manager, State {}, db => db.names.put("ana", "Ana")) == ""
+  expect broken_by(:accountant, State {}, db => db.names.put("leo", "Leo")) == ""
+  expect broken_by(:manager, State {}, db => db.names.put("leo", "Leo")).contains("else's name")
+  expect broken_by(:manager, State {}, db => { db.production.title = "Mine" }).contains("set up")
+}
+
+test "an entry can be voided, but not edited, restored or taken out" {
+  expect broken_by_rewrite(:accountant, [visit(1)], [voided(visit(1))]) == ""
+  expect broken_by_rewrite(:accountant, [visit(2)], [each(visit(1), voided(visit(1)))])
+    .contains("never edited")
+  expect broken_by_rewrite(:accountant, [voided(visit(1))], [visit(1)]).contains("never edited")
+  expect broken_by_rewrite(:accountant, [complaint(1)], []).contains("never edited")
+}
+
+test "nobody records anything in someone else's name" {
+  expect broken_by_rewrite(:accountant, [], [visit(1)], "leo").contains("else's name")
+}
+
+test "nobody is paid twice, or signed off too soon" {
+  settled: List<Entry> = [complaint(2), settlement_of(0)]
+  expect broken_by_rewrite(:accountant, settled, settled + [release(2)]) == ""
+  expect broken_by_rewrite(:accountant, settled, settled + [settlement_of(0)]).contains("twice")
+  expect broken_by_rewrite(:accountant, settled, settled + [release(1)]).contains("too soon")
+  expect broken_by_rewrite(:accountant, [complaint(1)], [complaint(1), release(2)])
+    .contains("too soon")
+}
+
+test "a location manager can only add visits, complaints and notes" {
+  open: List<Entry> = [complaint(1)]
+  expect broken_by_rewrite(:manager, [], [visit(1), complaint(1), note(1)]) == ""
+  expect broken_by_rewrite(:manager, [], [release(1)]).contains("only an accountant")
+  expect broken_by_rewrite(:manager, open, open + [settlement_of(0)]).contains("only an accountant")
+  expect broken_by_rewrite(:manager, open, [voided(complaint(1))]).contains("only an accountant")
+}
