@@ -11,7 +11,13 @@ pub type Description = Text
 
 pub type Remark = Text where it.char_count() <= 1_000, "Keep this to 1,000 characters."
 
-pub type Purpose = filming | reshoot | clearing_up | repairs | walk_through
+pub table Purpose | label: Str {
+  filming         | "Filming"
+  reshoot         | "Reshoot"
+  clearing_up     | "Clearing up"
+  repairs         | "Repairs"
+  walk_through    | "Walk-through"
+}
 
 pub data Visit { purpose: Purpose, remark: Remark = "" }
 pub data Release { signed_by: Name, remark: Remark = "" }

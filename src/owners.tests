@@ -18,6 +18,8 @@ test "an owner is added by the form, and listed" with scenarios, test_tabs {
     tab.type("Owner's name", "Ada Finch")
     tab.type("Property", "Mill House")
     tab.click("Add owner")
+    expect tab.title() == "Ada Finch"
+    tab.click("Owners")
     expect tab.texts(css("tbody td")) == ["Ada Finch", "Mill House"]
     expect anonymous().send(Server.owners.list()) fails e and e.kind is :signed_out
   })

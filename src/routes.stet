@@ -4,6 +4,7 @@ import server/http
 import ./account
 import ./account_mail
 import ./entries
+import ./owner_file
 import ./owners
 import ./people
 import ./production
@@ -20,6 +21,7 @@ pub fn config() -> http.Config {
 pub fn add(edit router: backend.Router) {
   account.add_routes(edit router)
   entries.add_routes(edit router)
+  owner_file.add_routes(edit router)
   owners.add_routes(edit router)
   people.add_routes(edit router)
   production.add_routes(edit router)

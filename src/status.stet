@@ -1,7 +1,11 @@
 // What an owner needs. It's worked out from their history each time, so it can't fall behind.
 import ./history { Entry }
 
-pub type Status = needs_settlement | needs_signature | finished
+pub table Status   | label: Str {
+  needs_settlement | "Needs a settlement"
+  needs_signature  | "Needs a signature"
+  finished         | "Finished"
+}
 
 pub fn status_of(entries: [Entry]) -> Status {
   claim (result is :needs_settlement) == not are_all_settled(entries)

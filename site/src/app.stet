@@ -4,6 +4,7 @@ import calls { CallError }
 import site
 import ./account_screen
 import ./layout { Lobby }
+import ./owner_screen
 import ./owners_screen
 import ./people_screen
 import ./production_screen

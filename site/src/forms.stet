@@ -11,6 +11,10 @@ pub view Field(label: Str, hint: Str = "", ...input) {
   </div>
 }
 
+pub view LongField(label: Str, ...textarea) {
+  <div class="field"><label>{label} <textarea ...></textarea></label></div>
+}
+
 // The day that something happened. It starts as today's date where the production is.
 pub view DayField(label: Str) {
   live today = Server.production.today()

@@ -1,5 +1,6 @@
 // The forms for an owner's details.
 import editing { Draft }
+import router
 import ../../src/owners
 import ../../src/state { Details }
 import ./forms { DayField, Field, FormButtons, FormDialog }
@@ -12,8 +13,8 @@ pub view NewOwnerDialog(on.close) {
       edits={edit @draft}
       key="new"
       on.submit={
-        _ = await Server.owners.add(form)
-        on.close()
+        id = await Server.owners.add(form)
+        router.push("/owners/{id}")
       }
     >
       <DetailsFields details={edit @draft}/>

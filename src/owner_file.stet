@@ -1,0 +1,55 @@
+// Everything about one owner, as the page shows it.
+import time { Date }
+import server/backend { User }
+import ./access
+import ./account
+import ./history { Entry, Event, Stamp }
+import ./state { Details, Owner, State }
+import ./status { Status, is_open_complaint, status_of }
+
+pub data OwnerFile {
+  id: Text,
+  details: Details,
+  status: Status,
+  lines: List<Line>,  // in the order that they happened
+}
+
+// An entry, with what has become of it.
+pub data Line {
+  key number: Int,
+  event: Event,
+  day: Date,
+  recorded: Byline,
+  voided: Voided?,
+  is_open: Bool,
+}
+
+pub data Byline { name: Text, day: Date }
+pub data Voided { reason: Text, byline: Byline }
+
+export query get(user: User, db: State, id: Text) -> OwnerFile {
+  owner = access.owner(db, user, id)
+  lines = List.filled_by(owner.entries.size, number => line(db, owner.entries, number))
+  OwnerFile {
+    id,
+    details: owner.details,
+    status: status_of(owner.entries),
+    lines: lines.sorted_by(it => it.day),
+  }
+}
+
+fn line(db: State, entries: [Entry], number: Int) -> Line {
+  entry = entries[number]
+  Line {
+    number,
+    event: entry.event,
+    day: entry.day,
+    recorded: byline(db, entry.stamp),
+    voided: entry.voiding.map(it => Voided { reason: it.reason, byline: byline(db, it.stamp) }),
+    is_open: is_open_complaint(entries, number),
+  }
+}
+
+fn byline(db: State, stamp: Stamp) -> Byline {
+  Byline { name: account.name_of(db, stamp.by), day: db.production.date_at(stamp.at) }
+}
