@@ -1,8 +1,10 @@
 // Who may see and do what. Queries and mutations get their rows from here, and don't test the user
 // themselves.
 import calls
-import server/backend { User }
-import ./state { Owner, State }
+import server/backend { Tx, User }
+import server/private_rows
+import ./roles
+import ./state { Owner, Payment, State }
 
 // Everyone who can sign in was invited to this production, and may see all of its owners. Taking a
 // User keeps an export that's open to visitors from calling these.
@@ -10,4 +12,23 @@ pub fn owners(db: State, _user: User) -> List<(Text, Owner)> { db.owners.all().t
 
 pub fn owner(db: State, _user: User, id: Str) -> Owner {
   db.owners.get(id) else fail calls.not_found("That owner isn't on the list.")
+}
+
+// Whether the page should offer what `check_accountant` guards.
+pub fn may_decide(user: User) -> Bool { roles.is_accountant(user.role) }
+
+pub fn check_accountant(tx: Tx, refusal: Str) {
+  if not roles.is_accountant(tx.role) { fail calls.forbidden(refusal) }
+}
+
+// Payments belong to the accountants together, and not to whichever of them settled.
+pub const accounts_office = "accounts"
+
+// Returns what was paid for this entry, if it's a settlement and the user may know.
+pub fn payment(db: State, user: User, id: Str, number: Int) -> Payment? {
+  claim if result is not none { roles.is_accountant(user.role) }
+
+  if not roles.is_accountant(user.role) { return none }
+  stored = try db.payments.get((id, number))
+  copy stored.read(private_rows.read_as(accounts_office))
 }

@@ -1,7 +1,10 @@
 import server/access_test { Customer }
 import server/scenarios { anonymous }
 import server/two_worlds
+import ./decisions
+import ./entries { complain }
 import ./main { play }
+import ./owners { add_owner }
 import ./people { accountant, invited, manager }
 
 // This finds each export by itself, and fails if a visitor or someone who has left can use it, or
@@ -29,15 +32,36 @@ test "only accountants can tell what someone's email address is" with scenarios 
   })
 }
 
+test "only accountants can tell what an owner was paid" with scenarios {
+  set_time_limit(5m)
+  two_worlds.run(play, worlds => {
+    (ana, leo) = (accountant(), manager("leo"))
+    id = add_owner(leo, "Ada Finch")
+    complain(leo, id, 2)
+    _ = worlds.secretly_either(
+      owner: ana,
+      outsiders: [leo, anonymous()],
+      () => ana.post_call(Server.decisions.settle(id, 1, 0.00, "Repaired")),
+      () => ana.post_call(Server.decisions.settle(id, 1, 900.00, "Check 41")),
+    )
+  })
+}
+
 // This is called for each of two location managers, on one server.
 fn set_up_users(name: Str) -> Customer {
   (user, signed_out, ana) = (manager(name), manager("old-{name}"), accountant())
   expect signed_out.post("/_calls/sign_out", "").status() == 204
   (leaver, leaver_id) = invited("left-{name}", :accountant)
+  id = add_owner(user, name)
+  complain(user, id, 2)
+  ana.send(Server.decisions.settle(id, 1, 50.00))
   Customer {
     people: [user],
     staff: [copy ana],
-    staff_only: ["/_calls/people/*", "/_calls/production/update", "/_calls/production/time_zones"],
+    staff_only: [
+      "/_calls/decisions/*", "/_calls/people/*", "/_calls/production/update",
+      "/_calls/production/time_zones",
+    ],
     refused: [(signed_out, "/_calls/account/me")],
     leavers: [(leaver, ana.new_call(Server.people.set_disabled(leaver_id, true)))],
   }

@@ -4,13 +4,15 @@ import server/backend { User }
 import ./access
 import ./account
 import ./history { Entry, Event, Stamp }
-import ./state { Details, Owner, State }
+import ./state { Details, Money, Owner, State }
 import ./status { Status, is_open_complaint, status_of }
 
 pub data OwnerFile {
   id: Text,
   details: Details,
   status: Status,
+  currency: Text,
+  may_decide: Bool,
   lines: List<Line>,  // in the order that they happened
 }
 
@@ -22,23 +24,27 @@ pub data Line {
   recorded: Byline,
   voided: Voided?,
   is_open: Bool,
+  paid: Paid?,
 }
 
+pub data Paid { amount: Money, memo: Text }
 pub data Byline { name: Text, day: Date }
 pub data Voided { reason: Text, byline: Byline }
 
 export query get(user: User, db: State, id: Text) -> OwnerFile {
   owner = access.owner(db, user, id)
-  lines = List.filled_by(owner.entries.size, number => line(db, owner.entries, number))
+  lines = List.filled_by(owner.entries.size, number => line(db, user, id, owner.entries, number))
   OwnerFile {
     id,
     details: owner.details,
     status: status_of(owner.entries),
+    currency: db.production.currency,
+    may_decide: access.may_decide(user),
     lines: lines.sorted_by(it => it.day),
   }
 }
 
-fn line(db: State, entries: [Entry], number: Int) -> Line {
+fn line(db: State, user: User, id: Str, entries: [Entry], number: Int) -> Line {
   entry = entries[number]
   Line {
     number,
@@ -47,6 +53,7 @@ fn line(db: State, entries: [Entry], number: Int) -> Line {
     recorded: byline(db, entry.stamp),
     voided: entry.voiding.map(it => Voided { reason: it.reason, byline: byline(db, it.stamp) }),
     is_open: is_open_complaint(entries, number),
+    paid: access.payment(db, user, id, number).map(it => Paid { amount: it.amount, memo: it.memo }),
   }
 }
 

@@ -3,6 +3,7 @@ import server/backend
 import server/http
 import ./account
 import ./account_mail
+import ./decisions
 import ./entries
 import ./owner_file
 import ./owners
@@ -20,6 +21,7 @@ pub fn config() -> http.Config {
 // A file's add_routes serves its queries and mutations.
 pub fn add(edit router: backend.Router) {
   account.add_routes(edit router)
+  decisions.add_routes(edit router)
   entries.add_routes(edit router)
   owner_file.add_routes(edit router)
   owners.add_routes(edit router)

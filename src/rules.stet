@@ -2,7 +2,7 @@
 // was changed. `was` is none for one who is being added, and `now` for one who is being removed.
 import ./history { Entry }
 import ./objections
-import ./state { Owner }
+import ./state { Owner, State }
 import ./status { status_of }
 
 fn entries(owner: Owner?) -> List<Entry> { owner?.entries else [] }
@@ -40,4 +40,11 @@ pub fn adds_only_reports(was: Owner?, now: Owner?) -> Bool {
 
 pub fn finishes(was: Owner?, now: Owner?) -> Bool {
   status_of(entries(was)) is not :finished and status_of(entries(now)) is :finished
+}
+
+pub fn has_amounts(db: State, id: Str, was: Owner?, now: Owner?) -> Bool {
+  (before, after) = (entries(was), entries(now))
+  every i in before.size..after.size {
+    after[i].event is not :settlement(_) or db.payments.has((id, i))
+  }
 }

@@ -1,10 +1,11 @@
 // These tests break each rule on purpose. The mutations never do, so nothing else would notice if
 // one were weakened or removed.
+import server/private_rows { Private }
 import server/saved_state
 import ./history { complaint, note, release, settlement_of, visit, voided }
 import ./owners { details }
 import ./roles { Role }
-import ./state { State }
+import ./state { Payment, State }
 
 fn state_with(entries: [Entry]) -> State {
   var sample = State {}
@@ -61,4 +62,15 @@ test "a location manager can only add visits, complaints and notes" {
   expect broken_by_rewrite(:manager, [], [release(1)]).contains("only an accountant")
   expect broken_by_rewrite(:manager, open, open + [settlement_of(0)]).contains("only an accountant")
   expect broken_by_rewrite(:manager, open, [voided(complaint(1))]).contains("only an accountant")
+}
+
+test "a settlement has an amount, which is never changed" {
+  settled = [complaint(1), settlement_of(0)]
+  expect broken_by_rewrite(:accountant, [complaint(1)], settled).contains("has an amount")
+
+  var paid = state_with(settled)
+  paid.payments.insert(("ada", 1), Private("accounts", Payment { amount: 5.00, memo: "" }))
+  more = Private("accounts", Payment { amount: 50.00, memo: "" })
+  expect broken_by(:accountant, paid, db => db.payments.put(("ada", 1), more)).contains("never")
+  expect broken_by(:accountant, paid, db => { db.production.currency = "EUR" }).contains("currency")
 }

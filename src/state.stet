@@ -2,9 +2,10 @@
 // the reply is sent.
 import unicode
 import server/members
+import server/private_rows { Private }
 import server/saved_state
 import server/store
-import ./history { Entry, Name }
+import ./history { Entry, Name, Remark }
 import ./production { Production }
 import ./roles { Role }
 import ./rules
@@ -26,15 +27,31 @@ pub OwnerIndexes is store.Indexes<Text, Owner> {
   fn add_keys(edit self, _id: Text, owner: Owner) { @identity.add_unique(owner.details.identity()) }
 }
 
+pub type Money = Decimal(2)
+
+// The limit leaves room to add up any number of amounts that the server could hold.
+pub type Amount = Money where 0 <= it <= 999_999_999, "Enter an amount from 0 to 999,999,999."
+
+pub data Payment { amount: Amount, memo: Remark }
+
 pub type State {
   pub production: Production = Production {},
 
   // By user id. Show these to others, and not email addresses.
   pub names: store.Table<Text, Name> = store.Table(),
   pub owners: store.Table<Text, Owner, store.InMemory, OwnerIndexes> = store.Table(),
+
+  // By the owner's id and the settlement's number. Only `access.payment` can look inside one.
+  pub payments: store.Table<(Text, Int), Private<Payment>> = store.Table(),
 }
 
 pub State is store.Tables
+
+fn State.has_settlement(self) -> Bool {
+  @owners.all()
+    .values()
+    .any(owner => owner.entries.any(entry => entry.stands() and entry.event is :settlement(_)))
+}
 
 pub const database = saved_state.Database<State>.new()
 
@@ -55,12 +72,18 @@ pub State is saved_state.Stored {
   // This runs after every change, and if a rule is broken, nothing is saved. Each `proved require`
   // has `stet prove` show that no mutation can break that rule.
   fn rules(before: State, after: State, edit tx: saved_state.Tx) {
-    State { production: settings, names, owners } = after
+    State { production: settings, names, owners, payments } = after
     by_accountant = roles.is_accountant(tx.role)
 
     tx.guard_rule(
       "only an accountant can set up the production",
       by_accountant or settings == before.production,
+    )
+
+    tx.guard_rule(
+      "the currency is fixed while a settlement stands",
+      settings.currency == before.production.currency or not after.has_settlement(),
+      message: "The currency can't be changed, since complaints have been settled in it.",
     )
 
     only_own_name = names.all_changes(before.names, (id, _, _) => id == tx.user_id)
@@ -99,5 +122,16 @@ pub State is saved_state.Stored {
       by_accountant or finishes_nobody,
     )
     proved require kept_unfinished
+
+    kept_amounts = tx.keeps_rule(
+      "an amount is never changed",
+      payments.all_old_rows(before.payments, _ => false),
+    )
+    proved require kept_amounts
+
+    have_amounts =
+      owners.all_changes(before.owners, (id, was, now) => rules.has_amounts(after, id, was, now))
+    kept_payments = tx.keeps_rule("every settlement has an amount", have_amounts)
+    proved require kept_payments
   }
 }

@@ -1,0 +1,44 @@
+// Where an accountant settles a complaint.
+import ../../src/decisions
+import ./forms { Field, FormButtons, FormDialog }
+
+pub view SettleButton(owner_id: Text, number: Int, complaint: Str, currency: Str, is_open: Bool) {
+  var is_settling = false
+
+  if is_open {
+    <button class="small primary" aria-label="Settle {complaint}" on.click={@is_settling = true}>
+      "Settle"
+    </button>
+  }
+
+  // This stays if someone else settles first, so that the accountant is told that theirs wasn't
+  // saved.
+  if @is_settling {
+    <FormDialog title="Settle this complaint" on.close={@is_settling = false}>
+      <form
+        on.submit={
+          await Server.decisions.settle(owner_id, number, form)
+          @is_settling = false
+        }
+      >
+        <blockquote class="words">{complaint}</blockquote>
+        <Field
+          label="Amount in {currency}"
+          hint="Enter 0 if nothing is to be paid, as when the crew made the repair."
+          name="amount"
+          inputmode="decimal"
+          autocomplete="off"
+          required
+          autofocus
+        />
+        <Field
+          label="Memo (optional)"
+          hint="Only accountants see the amount and the memo."
+          name="memo"
+          placeholder="Check or purchase order number"
+        />
+        <FormButtons label="Save settlement" on.cancel={@is_settling = false}/>
+      </form>
+    </FormDialog>
+  }
+}
