@@ -44,6 +44,9 @@ test "only accountants can tell what an owner was paid" with scenarios {
       () => ana.post_call(Server.decisions.settle(id, 1, 0.00, "Repaired")),
       () => ana.post_call(Server.decisions.settle(id, 1, 900.00, "Check 41")),
     )
+
+    expect leo.send(Server.decisions.settle(id, 1, 900.00, "Check 41")) fails e
+      and e.kind is :forbidden
   })
 }
 

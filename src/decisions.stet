@@ -1,9 +1,12 @@
 // What only an accountant may do to an owner's history.
+import calls { Seen }
+import time { Date }
 import server/backend { Tx, User }
 import server/private_rows { Private }
 import ./access
 import ./entries
-import ./history { Remark }
+import ./history { Release, Remark }
+import ./review { Review }
 import ./state { Amount, Payment, State }
 
 // A complaint's words never change, so its number is enough to say what the accountant saw.
@@ -20,4 +23,33 @@ export mutation settle(
   number =
     entries.record(user, edit db, tx, id, :settlement(complaint), db.production.date_at(tx.now))
   db.payments.insert((id, number), Private(access.accounts_office, Payment { amount, memo }))
+}
+
+// `day` is the date on the release.
+export mutation sign_off(
+  user: User,
+  edit db: State,
+  edit tx: Tx,
+  seen: Seen<Review>,
+  day: Date,
+  release: Release,
+) {
+  // A sign-off never goes through with a complaint on file that its screen didn't have.
+  claim if succeeds and (old db).owners.row(seen.value.owner_id) is some(was) {
+    every number in 0..was.entries.size {
+      if was.entries[number].stands() and was.entries[number].event is :complaint(_) {
+        seen.value.numbers.has(number)
+      }
+    }
+  }
+
+  access.check_accountant(tx, "Only an accountant can sign off.")
+  id = seen.value.owner_id
+  owner = access.owner(db, user, id)
+  if seen.value.misses_a_complaint(owner.entries) {
+    fail calls.invalid("A complaint was added meanwhile, so this owner hasn't been signed off.")
+  }
+
+  seen.check_unchanged(Review(id, owner.entries))
+  _ = entries.record(user, edit db, tx, id, :release(release), day)
 }

@@ -1,7 +1,9 @@
+import calls { ExportCall }
 import tasks
-import test_tabs { css }
-import server/scenarios { TestClient, anonymous, wait }
-import ./entries { complain }
+import test_tabs { BrowserTab, css }
+import server/scenarios { TestClient, anonymous, kill, start, wait }
+import ./entries { complain, return_to }
+import ./history { february }
 import ./main { play }
 import ./owner_file { file_of }
 import ./owners { add_owner }
@@ -86,5 +88,140 @@ test "a settlement is saved once, with its amount, even if the server crashes" {
     _ = simulate(() => same_call.post_call(Server.decisions.settle(id, 1, 80.00)))
     same_call.send(Server.decisions.settle(id, 1, 80.00))
     expect file_of(ana, id).lines.filter_map(line => line.paid?.amount) == [80.00]
+  })
+}
+
+// ## Signing off
+
+// The call that this client's screen would make, as the file is now.
+fn signing_off(client: TestClient, id: Str, day: Int) -> ExportCall<()> {
+  file = file_of(client, id)
+  Server.decisions.sign_off(Seen.of(file.review), february(day), Release {
+    signed_by: file.details.name,
+  })
+}
+
+pub fn sign(client: TestClient, id: Str, day: Int) { client.send(signing_off(client, id, day)) }
+
+fn begin_sign_off(tab: BrowserTab, day: Int) {
+  tab.click("Record a release")
+  tab.type("Signed on", "{february(day)}")
+}
+
+test "an owner is signed off, reopened by a reshoot, and signed off again" with test_tabs {
+  play(() => {
+    (ana, leo) = (accountant(), manager("leo"))
+    id = add_owner(leo, "Ada Finch")
+    tab = ana.open_tab("/owners/{id}")
+    begin_sign_off(tab, 3)
+    tab.click("Sign off")
+    expect tab.is_visible("Finished") and not tab.is_visible("Record a release")
+
+    return_to(leo, id, 10)
+    wait(3s)
+    expect tab.is_visible("Their release has been overtaken. Ask the owner to sign a new one.")
+    expect tab.texts(css(".overtakers")) == ["Overtaken by the reshoot on Feb 10, 2027."]
+
+    begin_sign_off(tab, 9)
+    expect tab.texts(css(".covered li")) == ["Filming on Feb 1, 2027", "Reshoot on Feb 10, 2027"]
+    tab.click("Sign off")
+    expect tab.has_text(css("dialog"), "That's before the latest visit or complaint")
+    tab.type("Signed on", "2027-02-10")
+    tab.click("Sign off")
+    expect tab.is_visible("Finished")
+    expect tab.texts(css(".timeline .badge")) == ["In force", "Overtaken"]
+  })
+}
+
+test "nobody else can sign off" with test_tabs {
+  play(() => {
+    leo = manager("leo")
+    id = add_owner(leo, "Ada Finch")
+    expect not leo.open_tab("/owners/{id}").is_visible("Record a release")
+    expect sign(leo, id, 2) fails e and e.message == "Only an accountant can sign off."
+  })
+}
+
+test "a complaint that overtakes a sign-off on its way to the server blocks it" with test_tabs {
+  play(() => {
+    (ana, leo) = (accountant(), manager("leo"))
+    id = add_owner(leo, "Ada Finch")
+    tab = ana.open_tab("/owners/{id}")
+    begin_sign_off(tab, 20)
+    tab.set_network(:late_request(2s))
+    tab.click("Sign off")
+    complain(leo, id, 5)
+    wait(10s)
+    expect tab.is_visible("A complaint was added meanwhile, so this owner hasn't been signed off.")
+    expect sign(ana, id, 20) fails e and e.message.contains("A complaint is still open")
+  })
+}
+
+test "a complaint blocks an old screen's sign-off even once it's settled" with test_tabs {
+  play(() => {
+    (ana, (bea, _)) = (accountant(), invited("bea", :accountant))
+    id = add_owner(ana, "Ada Finch")
+    (tab, old_call) = (ana.open_tab("/owners/{id}"), signing_off(ana, id, 20))
+    begin_sign_off(tab, 20)
+    complain(bea, id, 5)
+    wait(3s)
+    expect tab.is_visible("A complaint is now open. It has to be settled first.")
+    bea.send(Server.decisions.settle(id, 1, 80.00))
+    wait(3s)
+
+    expect ana.send(old_call) fails e and e.message.contains("A complaint was added meanwhile")
+    tab.click("Sign off")
+    expect tab.has_text(css("dialog"), "has changed since")
+    expect file_of(ana, id).status is :needs_signature
+    tab.click("Sign off")
+    expect file_of(ana, id).status is :finished
+  })
+}
+
+test "a visit blocks an old screen's sign-off too, but a note doesn't" {
+  play(() => {
+    ana = accountant()
+    id = add_owner(ana, "Ada Finch")
+    before_visit = signing_off(ana, id, 20)
+    return_to(ana, id, 5)
+    expect ana.send(before_visit) fails e and e.code == "changed_elsewhere"
+
+    before_note = signing_off(ana, id, 20)
+    ana.send(Server.entries.add_note(id, "It's in the post"))
+    ana.send(before_note)
+    expect sign(ana, id, 21) fails e and e.message == "This owner has already been signed off."
+  })
+}
+
+test "whichever of a complaint and a sign-off comes first, no release is left in force" {
+  play(() => {
+    simulate(only: [], () => {
+      clients = [accountant(), manager("leo")]
+      id = add_owner(clients[0], "Ada Finch")
+      racing = [
+        signing_off(clients[0], id, 20),
+        Server.entries.add_complaint(id, february(5), "Mud"),
+      ]
+      _ = tasks.map_index(2, i => clients[i].post_call(racing[i]))
+      file = file_of(clients[0], id)
+      expect file.status is :needs_settlement
+      expect not file.lines.any(line => line.event is :release(_) and line.overtaken_by.is_empty())
+    })
+  })
+}
+
+test "a sign-off is saved once on a bad network, and outlasts a restart" with test_tabs {
+  play(() => {
+    ana = accountant()
+    id = add_owner(ana, "Ada Finch")
+    tab = ana.open_tab("/owners/{id}")
+    begin_sign_off(tab, 20)
+    tab.set_network(each(:lost_request(1), :lost_reply(1)))
+    tab.click("Sign off")
+    wait(45s)
+    expect tab.is_visible("Finished") and not tab.is_visible("Sign off")
+    kill()
+    start([])
+    expect file_of(ana, id).lines.size == 2 and file_of(ana, id).status is :finished
   })
 }

@@ -4,13 +4,16 @@ import server/backend { User }
 import ./access
 import ./account
 import ./history { Entry, Event, Stamp }
+import ./review { Review }
 import ./state { Details, Money, Owner, State }
-import ./status { Status, is_open_complaint, status_of }
+import ./status { Status, is_open_complaint, is_reopened, overtakers, status_of }
 
 pub data OwnerFile {
   id: Text,
   details: Details,
   status: Status,
+  is_reopened: Bool,
+  review: Review,
   currency: Text,
   may_decide: Bool,
   lines: List<Line>,  // in the order that they happened
@@ -23,8 +26,9 @@ pub data Line {
   day: Date,
   recorded: Byline,
   voided: Voided?,
-  is_open: Bool,
-  paid: Paid?,
+  is_open: Bool,            // for a complaint
+  paid: Paid?,              // for a settlement, if the user may know
+  overtaken_by: List<Int>,  // for a release
 }
 
 pub data Paid { amount: Money, memo: Text }
@@ -38,6 +42,8 @@ export query get(user: User, db: State, id: Text) -> OwnerFile {
     id,
     details: owner.details,
     status: status_of(owner.entries),
+    is_reopened: is_reopened(owner.entries),
+    review: Review(id, owner.entries),
     currency: db.production.currency,
     may_decide: access.may_decide(user),
     lines: lines.sorted_by(it => it.day),
@@ -53,6 +59,7 @@ fn line(db: State, user: User, id: Str, entries: [Entry], number: Int) -> Line {
     recorded: byline(db, entry.stamp),
     voided: entry.voiding.map(it => Voided { reason: it.reason, byline: byline(db, it.stamp) }),
     is_open: is_open_complaint(entries, number),
+    overtaken_by: overtakers(entries, number),
     paid: access.payment(db, user, id, number).map(it => Paid { amount: it.amount, memo: it.memo }),
   }
 }

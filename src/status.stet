@@ -48,6 +48,24 @@ pub fn is_in_force(entries: [Entry], number: Int) -> Bool {
   }
 }
 
+// The numbers of the entries that have overtaken this one, if it's a release that stands.
+pub fn overtakers(entries: [Entry], number: Int) -> List<Int> {
+  release = entries[number]
+  var numbers = List<Int>()
+  if not (release.stands() and release.event is :release(_)) { return numbers }
+  for other, entry in entries {
+    if overtakes(entry, release, is_recorded_later: other > number) { numbers.push(other) }
+  }
+
+  numbers
+}
+
+// Whether the owner was signed off, and now needs something again.
+pub fn is_reopened(entries: [Entry]) -> Bool {
+  entries.any(entry => entry.stands() and entry.event is :release(_))
+    and status_of(entries) is not :finished
+}
+
 // A signature covers the visits before it, even one that's entered late. It doesn't cover a
 // complaint or an amount that the accountant knew nothing of when they signed off.
 pub fn overtakes(entry: Entry, release: Entry, is_recorded_later: Bool) -> Bool {

@@ -16,7 +16,7 @@ pub view Timeline(file: OwnerFile) {
 view TimelineRow(file: OwnerFile, line: Line) {
   <li>
     <time datetime="{line.day}">{locale.date(line.day)}</time>
-    <EventMark event={line.event} is_open={line.is_open}/>
+    <EventMark line={line}/>
     <div class="entry">
       <div class="row">
         <h3>{heading(line.event)}</h3>
@@ -32,6 +32,7 @@ view TimelineRow(file: OwnerFile, line: Line) {
         }
       </div>
       if not words(line.event).is_blank() { <p class="words">{words(line.event)}</p> }
+      if not line.overtaken_by.is_empty() { <Overtakers file={file} release={line}/> }
       <small class="muted">"Recorded {by(line.recorded)}"</small>
       for other in file.lines if other.event == :settlement(line.number) {
         <Settlement file={file} line={other}/>
@@ -44,6 +45,8 @@ view Standing(line: Line) {
   match line.event {
     :complaint(_) if line.is_open => <span class="badge danger">"Open"</span>
     :complaint(_) => <span class="badge">"Settled"</span>
+    :release(_) if line.overtaken_by.is_empty() => <span class="badge success">"In force"</span>
+    :release(_) => <span class="badge warning">"Overtaken"</span>
     else => {}
   }
 }
@@ -63,14 +66,24 @@ view Settlement(file: OwnerFile, line: Line) {
   </div>
 }
 
-view EventMark(event: Event, is_open: Bool) {
-  match event {
-    :visit(_) => <span class="mark"><Icon name={icons.clapperboard}/></span>
-    :complaint(_) => <span class="mark" class.tone-danger={is_open}>
-      <Icon name={icons.triangle_alert}/>
-    </span>
-    else => <span class="mark"><Icon name={icons.sticky_note}/></span>
-  }
+view EventMark(line: Line) {
+  is_in_force = line.event is :release(_) and line.voided is none and line.overtaken_by.is_empty()
+
+  <span class="mark" class.tone-danger={line.is_open} class.tone-success={is_in_force}>
+    match line.event {
+      :visit(_) => <Icon name={icons.clapperboard}/>
+      :complaint(_) => <Icon name={icons.triangle_alert}/>
+      :release(_) => <Icon name={icons.signature}/>
+      else => <Icon name={icons.sticky_note}/>
+    }
+  </span>
+}
+
+view Overtakers(file: OwnerFile, release: Line) {
+  later = file.lines.filter(line => release.overtaken_by.has(line.number))
+  names = later.map(line => "the {heading(line.event).lower_ascii()} on {locale.date(line.day)}")
+
+  <p class="overtakers warning">"Overtaken by {locale.list(names)}."</p>
 }
 
 fn heading(event: Event) -> Text {
