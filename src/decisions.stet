@@ -36,11 +36,7 @@ export mutation sign_off(
 ) {
   // A sign-off never goes through with a complaint on file that its screen didn't have.
   claim if succeeds and (old db).owners.row(seen.value.owner_id) is some(was) {
-    every number in 0..was.entries.size {
-      if was.entries[number].stands() and was.entries[number].event is :complaint(_) {
-        seen.value.numbers.has(number)
-      }
-    }
+    seen.value.has_every_complaint(was.entries)
   }
 
   access.check_accountant(tx, "Only an accountant can sign off.")

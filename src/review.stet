@@ -14,7 +14,15 @@ pub fn Review.new(owner_id: Str, entries: [Entry]) -> Review {
   Review { owner_id, numbers }
 }
 
+pub spec fn Review.has_every_complaint(self, entries: [Entry]) -> Bool {
+  every number in 0..entries.size {
+    if entries[number].stands() and entries[number].event is :complaint(_) { @numbers.has(number) }
+  }
+}
+
 pub fn Review.misses_a_complaint(self, entries: [Entry]) -> Bool {
+  claim result == not @has_every_complaint(entries)
+
   any number in 0..entries.size {
     entries[number].stands() and entries[number].event is :complaint(_) and not @numbers.has(number)
   }
