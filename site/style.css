@@ -60,6 +60,8 @@
 .entry > .row { min-height: 2rem; --gap: 0.5rem }
 .entry h3 { font-family: var(--font-sans); font-size: 1em }
 .settlement { justify-content: space-between; flex-wrap: nowrap; margin-block-start: 0.25rem; padding: 0.5rem 0.75rem; border-radius: var(--radius); background: var(--muted) }
+.settlement small { display: block }
+.voided > p, .voided > .row > h3 { color: var(--muted-foreground); text-decoration: line-through }
 .words { white-space: pre-line }
 @media (width <= 40rem) {
   .timeline > li { grid-template-columns: 2rem minmax(0, 1fr) }

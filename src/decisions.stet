@@ -5,9 +5,10 @@ import server/backend { Tx, User }
 import server/private_rows { Private }
 import ./access
 import ./entries
-import ./history { Release, Remark }
+import ./history { Description, Release, Remark, Voiding }
 import ./review { Review }
 import ./state { Amount, Payment, State }
+import ./status { is_settled }
 
 // A complaint's words never change, so its number is enough to say what the accountant saw.
 export mutation settle(
@@ -22,7 +23,8 @@ export mutation settle(
   access.check_accountant(tx, "Only an accountant can settle a complaint.")
   number =
     entries.record(user, edit db, tx, id, :settlement(complaint), db.production.date_at(tx.now))
-  db.payments.insert((id, number), Private(access.accounts_office, Payment { amount, memo }))
+  payment = Payment { amount, currency: db.production.currency, memo }
+  db.payments.insert((id, number), Private(access.accounts_office, payment))
 }
 
 // `day` is the date on the release.
@@ -48,4 +50,25 @@ export mutation sign_off(
 
   seen.check_unchanged(Review(id, owner.entries))
   _ = entries.record(user, edit db, tx, id, :release(release), day)
+}
+
+// Voiding a visit or a complaint can finish an owner, so even its author may not do it.
+export mutation void(
+  user: User,
+  edit db: State,
+  edit tx: Tx,
+  id: Text,
+  number: Int,
+  reason: Description,
+) {
+  access.check_accountant(tx, "Only an accountant can void an entry. Leave them a note.")
+  var owner = access.owner(db, user, id)
+  entry = owner.entries.get(number) else fail calls.not_found("There's no such entry.")
+  if not entry.stands() { fail calls.invalid("That has already been voided.") }
+  if is_settled(owner.entries, number) {
+    fail calls.invalid("This complaint has been settled. Void its settlement first.")
+  }
+
+  owner.entries[number].voiding = Voiding { reason, stamp: entries.stamp(tx) }
+  db.owners.put(id, owner)
 }

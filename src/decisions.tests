@@ -225,3 +225,48 @@ test "a sign-off is saved once on a bad network, and outlasts a restart" with te
     expect file_of(ana, id).lines.size == 2 and file_of(ana, id).status is :finished
   })
 }
+
+// ## Voiding
+
+test "voiding a mistaken visit puts the release back in force" with test_tabs {
+  play(() => {
+    (ana, leo) = (accountant(), manager("leo"))
+    id = add_owner(leo, "Ada Finch")
+    sign(ana, id, 3)
+    return_to(leo, id, 10)
+    expect not leo.open_tab("/owners/{id}").is_visible("Void the reshoot on Feb 10, 2027")
+    expect leo.send(Server.decisions.void(id, 2, "Oops")) fails e and e.kind is :forbidden
+
+    tab = ana.open_tab("/owners/{id}")
+    tab.click("Void the reshoot on Feb 10, 2027")
+    tab.type("Why it's void", "That was next door")
+    tab.click("Void it")
+    expect tab.is_visible("Finished")
+    expect tab.texts(css(".timeline .badge")) == ["Voided", "In force"]
+    expect tab.is_visible("Voided by Accountant on Mar 1, 2027: That was next door")
+    expect ana.send(Server.decisions.void(id, 2, "Again")) fails e and e.message.contains("already")
+    expect ana.send(Server.decisions.void(id, -1, "What?")) fails e and e.kind is :not_found
+  })
+}
+
+test "correcting an amount reopens the complaint, and then needs a new sign-off" with test_tabs {
+  play(() => {
+    ana = accountant()
+    id = add_owner(ana, "Ada Finch")
+    complain(ana, id, 5)
+    ana.send(Server.decisions.settle(id, 1, 80.00))
+    sign(ana, id, 6)
+    expect ana.send(Server.decisions.void(id, 1, "Wrong")) fails e
+      and e.message.contains("Void its settlement first")
+
+    ana.send(Server.decisions.void(id, 2, "Mistyped"))
+    expect file_of(ana, id).status is :needs_settlement
+    ana.send(Server.decisions.settle(id, 1, 800.00))
+    tab = ana.open_tab("/owners/{id}")
+    expect tab.is_visible("Overtaken by the settlement on Mar 1, 2027.")
+    expect tab.texts(css(".settlement p")) == ["Settled for $80.00", "Settled for $800.00"]
+    expect tab.texts(css(".voided p")) == ["Settled for $80.00"]
+    sign(ana, id, 6)
+    expect file_of(ana, id).status is :finished
+  })
+}

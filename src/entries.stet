@@ -58,7 +58,7 @@ pub fn new_entry(db: State, tx: Tx, event: Event, day: Date) -> Entry {
   Entry { event, day, stamp: stamp(tx) }
 }
 
-fn stamp(tx: Tx) -> Stamp { Stamp { by: tx.user_id, at: tx.now } }
+pub fn stamp(tx: Tx) -> Stamp { Stamp { by: tx.user_id, at: tx.now } }
 
 fn refusal(objection: Objection) -> calls.CallError {
   match objection {

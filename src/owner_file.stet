@@ -5,7 +5,7 @@ import ./access
 import ./account
 import ./history { Entry, Event, Stamp }
 import ./review { Review }
-import ./state { Details, Money, Owner, State }
+import ./state { Details, Money, Owner, Payment, State }
 import ./status { Status, is_open_complaint, is_reopened, overtakers, status_of }
 
 pub data OwnerFile {
@@ -31,7 +31,7 @@ pub data Line {
   overtaken_by: List<Int>,  // for a release
 }
 
-pub data Paid { amount: Money, memo: Text }
+pub data Paid { amount: Money, currency: Text, memo: Text }
 pub data Byline { name: Text, day: Date }
 pub data Voided { reason: Text, byline: Byline }
 
@@ -60,8 +60,13 @@ fn line(db: State, user: User, id: Str, entries: [Entry], number: Int) -> Line {
     voided: entry.voiding.map(it => Voided { reason: it.reason, byline: byline(db, it.stamp) }),
     is_open: is_open_complaint(entries, number),
     overtaken_by: overtakers(entries, number),
-    paid: access.payment(db, user, id, number).map(it => Paid { amount: it.amount, memo: it.memo }),
+    paid: paid(db, user, id, number),
   }
+}
+
+fn paid(db: State, user: User, id: Str, number: Int) -> Paid? {
+  Payment { amount, currency, memo } = try access.payment(db, user, id, number)
+  Paid { amount, currency, memo }
 }
 
 fn byline(db: State, stamp: Stamp) -> Byline {

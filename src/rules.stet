@@ -17,7 +17,13 @@ pub fn keeps_entries(was: Owner?, now: Owner?) -> Bool {
 
 pub fn is_stamped_by(user_id: Str, was: Owner?, now: Owner?) -> Bool {
   (before, after) = (entries(was), entries(now))
-  every i in before.size..after.size { after[i].stamp.by == user_id }
+  every i in 0..after.size {
+    if i < before.size {
+      before[i] == after[i] or after[i].voiding?.stamp.by == user_id
+    } else {
+      after[i].stands() and after[i].stamp.by == user_id
+    }
+  }
 }
 
 pub fn meets_no_objection(was: Owner?, now: Owner?) -> Bool {

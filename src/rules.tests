@@ -45,6 +45,7 @@ test "an entry can be voided, but not edited, restored or taken out" {
 
 test "nobody records anything in someone else's name" {
   expect broken_by_rewrite(:accountant, [], [visit(1)], "leo").contains("else's name")
+  expect broken_by_rewrite(:accountant, [visit(1)], [voided(visit(1))], "leo").contains("else's")
 }
 
 test "nobody is paid twice, or signed off too soon" {
@@ -69,8 +70,13 @@ test "a settlement has an amount, which is never changed" {
   expect broken_by_rewrite(:accountant, [complaint(1)], settled).contains("has an amount")
 
   var paid = state_with(settled)
-  paid.payments.insert(("ada", 1), Private("accounts", Payment { amount: 5.00, memo: "" }))
-  more = Private("accounts", Payment { amount: 50.00, memo: "" })
+  paid.payments.insert(("ada", 1), Private("accounts", Payment {
+    amount: 5.00,
+    currency: "USD",
+    memo: "",
+  }))
+
+  more = Private("accounts", Payment { amount: 50.00, currency: "USD", memo: "" })
   expect broken_by(:accountant, paid, db => db.payments.put(("ada", 1), more)).contains("never")
   expect broken_by(:accountant, paid, db => { db.production.currency = "EUR" }).contains("currency")
 }

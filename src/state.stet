@@ -6,7 +6,7 @@ import server/private_rows { Private }
 import server/saved_state
 import server/store
 import ./history { Entry, Name, Remark }
-import ./production { Production }
+import ./production { Currency, Production }
 import ./roles { Role }
 import ./rules
 
@@ -32,7 +32,8 @@ pub type Money = Decimal(2)
 // The limit leaves room to add up any number of amounts that the server could hold.
 pub type Amount = Money where 0 <= it <= 999_999_999, "Enter an amount from 0 to 999,999,999."
 
-pub data Payment { amount: Amount, memo: Remark }
+// The production's currency may change once this has been voided, so it keeps its own.
+pub data Payment { amount: Amount, currency: Currency, memo: Remark }
 
 pub type State {
   pub production: Production = Production {},

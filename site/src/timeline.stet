@@ -4,6 +4,7 @@ import locale
 import ../../src/history { Event }
 import ../../src/owner_file { Byline, Line, OwnerFile }
 import ./settle_form { SettleButton }
+import ./void_form { VoidButton }
 
 pub view Timeline(file: OwnerFile) {
   <ol class="timeline">
@@ -17,23 +18,15 @@ view TimelineRow(file: OwnerFile, line: Line) {
   <li>
     <time datetime="{line.day}">{locale.date(line.day)}</time>
     <EventMark line={line}/>
-    <div class="entry">
+    <div class="entry" class.voided={line.voided is not none}>
       <div class="row">
         <h3>{heading(line.event)}</h3>
         <Standing line={line}/>
-        if file.may_decide and line.event is :complaint(text) {
-          <SettleButton
-            owner_id={file.id}
-            number={line.number}
-            complaint={text}
-            currency={file.currency}
-            is_open={line.is_open}
-          />
-        }
+        <Decisions file={file} line={line}/>
       </div>
       if not words(line.event).is_blank() { <p class="words">{words(line.event)}</p> }
       if not line.overtaken_by.is_empty() { <Overtakers file={file} release={line}/> }
-      <small class="muted">"Recorded {by(line.recorded)}"</small>
+      <Bylines line={line}/>
       for other in file.lines if other.event == :settlement(line.number) {
         <Settlement file={file} line={other}/>
       }
@@ -41,8 +34,29 @@ view TimelineRow(file: OwnerFile, line: Line) {
   </li>
 }
 
+view Decisions(file: OwnerFile, line: Line) {
+  if file.may_decide and line.event is :complaint(text) {
+    <SettleButton
+      owner_id={file.id}
+      number={line.number}
+      complaint={text}
+      currency={file.currency}
+      is_open={line.is_open}
+    />
+  }
+  if file.may_decide and line.voided is none {
+    <VoidButton owner_id={file.id} number={line.number} what={mention(line)}/>
+  }
+}
+
+view Bylines(line: Line) {
+  <small class="muted">"Recorded {by(line.recorded)}"</small>
+  if line.voided is some(voided) { <small>"Voided {by(voided.byline)}: {voided.reason}"</small> }
+}
+
 view Standing(line: Line) {
   match line.event {
+    _ if line.voided is not none => <span class="badge">"Voided"</span>
     :complaint(_) if line.is_open => <span class="badge danger">"Open"</span>
     :complaint(_) => <span class="badge">"Settled"</span>
     :release(_) if line.overtaken_by.is_empty() => <span class="badge success">"In force"</span>
@@ -53,16 +67,17 @@ view Standing(line: Line) {
 
 view Settlement(file: OwnerFile, line: Line) {
   <div class="settlement row">
-    <div>
+    <div class.voided={line.voided is not none}>
       <p>
         "Settled"
         if line.paid is some(paid) {
-          " for " <strong>{locale.money(paid.amount, file.currency, decimals: 2)}</strong>
+          " for " <strong>{locale.money(paid.amount, paid.currency, decimals: 2)}</strong>
           if not paid.memo.is_blank() { " · {paid.memo}" }
         }
       </p>
-      <small class="muted">"Recorded {by(line.recorded)}"</small>
+      <Bylines line={line}/>
     </div>
+    <Decisions file={file} line={line}/>
   </div>
 }
 
@@ -81,9 +96,8 @@ view EventMark(line: Line) {
 
 view Overtakers(file: OwnerFile, release: Line) {
   later = file.lines.filter(line => release.overtaken_by.has(line.number))
-  names = later.map(line => "the {heading(line.event).lower_ascii()} on {locale.date(line.day)}")
 
-  <p class="overtakers warning">"Overtaken by {locale.list(names)}."</p>
+  <p class="overtakers warning">"Overtaken by {locale.list(later.map(mention))}."</p>
 }
 
 fn heading(event: Event) -> Text {
@@ -94,6 +108,12 @@ fn heading(event: Event) -> Text {
     :release(release) => "Release signed by {release.signed_by}"
     :note(_) => "Note"
   }
+}
+
+// How a sentence refers to an entry.
+fn mention(line: Line) -> Text {
+  kind: Text = if line.event is :release(_) { "release" } else { heading(line.event).lower_ascii() }
+  "the {kind} on {locale.date(line.day)}"
 }
 
 fn words(event: Event) -> Text {

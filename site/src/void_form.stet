@@ -1,0 +1,34 @@
+// Where an accountant voids a mistaken entry.
+import ../../src/decisions
+import ./forms { Field, FormButtons, FormDialog }
+
+// `what` names the entry, as in "the reshoot on Feb 10, 2027".
+pub view VoidButton(owner_id: Text, number: Int, what: Str) {
+  var is_voiding = false
+
+  <button class="small ghost muted end" aria-label="Void {what}" on.click={@is_voiding = true}>
+    "Void"
+  </button>
+  if @is_voiding {
+    <FormDialog title="Void {what}?" on.close={@is_voiding = false}>
+      <form
+        on.submit={
+          await Server.decisions.void(owner_id, number, form)
+          @is_voiding = false
+        }
+      >
+        <p class="muted">
+          "It will stay in the history, crossed out, and no longer count. This can't be undone, but you can record it again."
+        </p>
+        <Field
+          label="Why it's void"
+          hint="Location managers can read this, so leave out amounts."
+          name="reason"
+          required
+          autofocus
+        />
+        <FormButtons label="Void it" on.cancel={@is_voiding = false}/>
+      </form>
+    </FormDialog>
+  }
+}
