@@ -62,8 +62,8 @@ fn set_up_users(name: Str) -> Customer {
     people: [user],
     staff: [copy ana],
     staff_only: [
-      "/_calls/decisions/*", "/_calls/people/*", "/_calls/production/update",
-      "/_calls/production/time_zones",
+      "/_calls/decisions/*", "/_calls/owners/remove", "/_calls/people/*",
+      "/_calls/production/update", "/_calls/production/time_zones",
     ],
     refused: [(signed_out, "/_calls/account/me")],
     leavers: [(leaver, ana.new_call(Server.people.set_disabled(leaver_id, true)))],

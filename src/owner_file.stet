@@ -16,6 +16,7 @@ pub data OwnerFile {
   review: Review,
   currency: Text,
   may_decide: Bool,
+  is_removable: Bool,
   lines: List<Line>,  // in the order that they happened
 }
 
@@ -46,6 +47,7 @@ export query get(user: User, db: State, id: Text) -> OwnerFile {
     review: Review(id, owner.entries),
     currency: db.production.currency,
     may_decide: access.may_decide(user),
+    is_removable: owner.is_removable(),
     lines: lines.sorted_by(it => it.day),
   }
 }

@@ -1,10 +1,11 @@
 // The list of property owners.
-import calls
+import calls { Edit, Seen }
 import time { Date }
 import server/backend { Tx, User }
 import ./access
 import ./entries
 import ./history { Visit }
+import ./review { Review }
 import ./state { Details, Owner, State }
 
 pub data ListedOwner { key id: Text, details: Details }
@@ -20,6 +21,27 @@ export mutation add(_user: User, edit db: State, edit tx: Tx, details: Details, 
   filming = entries.new_entry(db, tx, :visit(Visit { purpose: :filming }), day)
   db.owners.insert(id, Owner { details, entries: [filming] })
   id
+}
+
+export mutation update(user: User, edit db: State, id: Text, change: Edit<Details>) -> Details {
+  owner = access.owner(db, user, id)
+  details = change.over(owner.details)
+  check_not_listed(db, id, details)
+  db.owners.put(id, Owner { ..owner, details })
+  details
+}
+
+// This is for an owner who was added by mistake.
+export mutation remove(user: User, edit db: State, edit tx: Tx, seen: Seen<Review>) {
+  access.check_accountant(tx, "Only an accountant can remove an owner.")
+  id = seen.value.owner_id
+  owner = access.owner(db, user, id)
+  if not owner.is_removable() {
+    fail calls.invalid("This owner has had a complaint or a release, so their file has to stay.")
+  }
+
+  seen.check_unchanged(Review(id, owner.entries))
+  db.owners.remove(id)
 }
 
 // With two files for one owner, one could be signed off while a complaint is open in the other.

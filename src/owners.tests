@@ -1,8 +1,10 @@
 import test_tabs { css }
 import server/scenarios { TestClient, anonymous }
+import ./entries { complain, return_to }
 import ./history { february }
 import ./main { play }
-import ./people { manager }
+import ./owner_file { file_of }
+import ./people { accountant, manager }
 
 pub fn details(name: Str, property: Str = "Mill House") -> Details { Details { name, property } }
 
@@ -32,5 +34,48 @@ test "an owner is listed once for each of their properties" with scenarios {
     _ = add_owner(leo, "Ada Finch", "The Barn")
     expect add_owner(leo, " ada  FINCH", "mill house") fails e
       and e.message == "That owner is already listed with this property."
+  })
+}
+
+test "details can be corrected, but not over someone else's edit or into a duplicate"
+    with scenarios, test_tabs {
+  play(() => {
+    (leo, mia) = (manager("leo"), manager("mia"))
+    (id, other) = (add_owner(leo, "Ada Finch"), add_owner(leo, "Bo Finch"))
+    tab = leo.open_tab("/owners/{id}")
+    tab.click("Edit details")
+    tab.type("Address", "1 Mill Lane")
+    tab.click("Save details")
+    expect tab.texts(css(".facts dd")) == ["1 Mill Lane", "Not recorded"]
+
+    late = Edit.of(details("Ada Finch"), details("Ada Lynch"))
+    expect mia.send(Server.owners.update(id, late)) fails e and e.code == "changed_elsewhere"
+    duplicate = Edit.of(details("Bo Finch"), details("Ada Finch"))
+    expect mia.send(Server.owners.update(other, duplicate)) fails e
+      and e.message.contains("already listed")
+  })
+}
+
+test "an accountant removes an owner who was added by mistake" with scenarios, test_tabs {
+  play(() => {
+    ana = accountant()
+    tab = ana.open_tab("/owners/{add_owner(ana, "Ada Finch")}")
+    tab.click("Remove owner")
+    tab.click("Remove")
+    expect tab.address() == "/" and ana.send(Server.owners.list()).is_empty()
+  })
+}
+
+test "an owner isn't removed by a manager, from an old screen, or after a complaint"
+    with scenarios {
+  play(() => {
+    (ana, leo) = (accountant(), manager("leo"))
+    id = add_owner(leo, "Ada Finch")
+    removing = Server.owners.remove(Seen.of(file_of(ana, id).review))
+    expect leo.send(removing) fails e and e.kind is :forbidden
+    return_to(leo, id, 2)
+    expect ana.send(removing) fails e and e.code == "changed_elsewhere"
+    complain(leo, id, 3)
+    expect ana.send(removing) fails e and e.message.contains("their file has to stay")
   })
 }

@@ -7,9 +7,14 @@ import ./status { status_of }
 
 fn entries(owner: Owner?) -> List<Entry> { owner?.entries else [] }
 
-// All that can happen to an entry is that it's voided, once.
+// All that can happen to an entry is that it's voided, once. An owner may be removed only if they
+// have never had a complaint or a release.
 pub fn keeps_entries(was: Owner?, now: Owner?) -> Bool {
   (before, after) = (entries(was), entries(now))
+  if now is none {
+    return not before.any(entry => entry.event is :complaint(_) | :release(_))
+  }
+
   before.size <= after.size and every i in 0..before.size {
     before[i] == after[i] or before[i] == Entry { ..after[i], voiding: none }
   }

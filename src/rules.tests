@@ -80,3 +80,10 @@ test "a settlement has an amount, which is never changed" {
   expect broken_by(:accountant, paid, db => db.payments.put(("ada", 1), more)).contains("never")
   expect broken_by(:accountant, paid, db => { db.production.currency = "EUR" }).contains("currency")
 }
+
+test "only an accountant removes an owner, and never one who has had a complaint or a release" {
+  expect broken_by(:accountant, state_with([visit(1)]), db => db.owners.remove("ada")) == ""
+  expect broken_by(:manager, state_with([visit(1)]), db => db.owners.remove("ada")).contains("only")
+  with_a_past = state_with([each(voided(complaint(1)), release(1))])
+  expect broken_by(:accountant, with_a_past, db => db.owners.remove("ada")).contains("taken out")
+}

@@ -21,6 +21,10 @@ fn plain(name: Str) -> Text { unicode.name_key(unicode.words(name).join(" ")) }
 
 pub data Owner { details: Details, entries: List<Entry> }
 
+pub fn Owner.is_removable(self) -> Bool {
+  @entries.all(entry => entry.event is :visit(_) | :note(_))
+}
+
 pub data OwnerIndexes { identity: store.Index<(Text, Text)> }
 
 pub OwnerIndexes is store.Indexes<Text, Owner> {

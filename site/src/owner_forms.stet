@@ -24,6 +24,25 @@ pub view NewOwnerDialog(on.close) {
   </FormDialog>
 }
 
+pub view EditOwnerDialog(id: Text, details: Details, on.close) {
+  var draft = Draft.of(details)
+
+  <FormDialog title="Owner's details" on.close={on.close()}>
+    <form
+      edits={edit @draft}
+      key={id}
+      on.submit={
+        await Server.owners.update(id, form)
+        on.close()
+      }
+    >
+      <p class="muted">"If the property has changed hands, add its new owner instead."</p>
+      <DetailsFields details={edit @draft}/>
+      <FormButtons label="Save details" on.cancel={on.close()}/>
+    </form>
+  </FormDialog>
+}
+
 view DetailsFields(edit details: Draft<Details>) {
   <Field label="Owner's name" value={edit @details.name} required autofocus/>
   <Field label="Property" value={edit @details.property} required/>

@@ -1,14 +1,20 @@
 // One owner's file: what they need next, and all that has happened.
+import calls
 import icons { Icon }
-import ../../src/owner_file
+import router
+import widgets/dialog
+import ../../src/owner_file { OwnerFile }
+import ../../src/owners
 import ../../src/state { Details }
 import ./layout { Shell }
 import ./next_step { NextStep }
+import ./owner_forms { EditOwnerDialog }
 import ./report_forms { ReportButtons }
 import ./timeline { Timeline }
 
 view OwnerScreen(id: Text) at "/owners/{id}" in Shell {
   live file = await Server.owner_file.get(id)
+  var is_editing = false
 
   <title>{@file.details.name}</title>
   <header>
@@ -23,8 +29,36 @@ view OwnerScreen(id: Text) at "/owners/{id}" in Shell {
     </div>
     <aside class="card stack">
       <Contact details={@file.details}/>
+      <div class="row">
+        <button class="small" on.click={@is_editing = true}>"Edit details"</button>
+        if @file.may_decide and @file.is_removable { <RemoveButton file={@file}/> }
+      </div>
     </aside>
   </div>
+  if @is_editing {
+    <EditOwnerDialog id={id} details={@file.details} on.close={@is_editing = false}/>
+  }
+}
+
+view RemoveButton(file: OwnerFile) {
+  live decision = calls.deciding_on(file.review)
+
+  action remove() {
+    skip if running
+
+    detail = "This is for an owner who was added by mistake. Their visits and notes go too."
+    if await dialog.confirm(
+      "Remove {file.details.name}?",
+      detail,
+      accept: "Remove",
+      is_destructive: true,
+    ) {
+      await Server.owners.remove(@decision.seen)
+      router.push("/")
+    }
+  }
+
+  <button class="small ghost" on.click={remove()}>"Remove owner"</button>
 }
 
 view Contact(details: Details) {
