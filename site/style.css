@@ -9,9 +9,9 @@
   --clapper: repeating-linear-gradient(120deg, #1c1917 0 1.5rem, #f5f0e6 1.55rem 3rem, #1c1917 3.05rem);
 }
 
-.tone-danger { --tone-color: light-dark(#b42318, #ff8f85) }
-.tone-warning { --tone-color: light-dark(#9a5b00, #f5b94e) }
-.tone-success { --tone-color: light-dark(#19703f, #6fd39a) }
+.tone-danger { --tone-color: light-dark(#b42318, #ff8f85); --tone-fill: #e5675a }
+.tone-warning { --tone-color: light-dark(#9a5b00, #f5b94e); --tone-fill: #edb24f }
+.tone-success { --tone-color: light-dark(#19703f, #6fd39a); --tone-fill: #56b581 }
 
 /* Signing in */
 .lobby { max-width: 28rem; padding-block-start: 12vh }
@@ -29,6 +29,30 @@
 .settings { max-width: 32rem }
 .form-dialog { width: 32rem }
 .field { display: grid; gap: 0.35rem }
+
+/* The list of owners */
+.reel {
+  --holes: repeating-linear-gradient(90deg, transparent 0 5px, #d6d0c4 5px 10px, transparent 10px 12px);
+  display: flex; height: 2.75rem; padding: 0.75rem 0.25rem; border-radius: 0.25rem;
+  background: var(--holes) 0 4px / 100% 4px no-repeat, var(--holes) 0 calc(100% - 4px) / 100% 4px no-repeat, #292524;
+}
+.reel > span { flex: 1; background: var(--tone-fill); box-shadow: inset -1px 0 #292524 }
+
+.tiles { display: grid; grid-template-columns: repeat(auto-fit, minmax(6.5rem, 1fr)); gap: 0.6rem; height: auto; border: 0; box-shadow: none; overflow: visible }
+.tiles > [role=tab] {
+  display: grid; place-content: start; gap: 0; height: auto; margin: 0; padding: 0.7rem 0.9rem;
+  border: 1px solid var(--border); border-radius: var(--radius); background: var(--card);
+  text-align: start; white-space: normal;
+}
+.tiles > [aria-selected=true] { border-color: var(--foreground); box-shadow: 0 0 0 1px var(--foreground) }
+.tiles strong { color: var(--tone-color, var(--foreground)); font-size: 1.75rem; line-height: 1.2 }
+
+.owner-link { display: grid; overflow-wrap: anywhere; min-width: 9rem }
+.owner-link small { font-weight: normal }
+.story { display: flex; flex-wrap: wrap; gap: 0.2rem }
+.legend { --gap: 0.5rem 1.25rem }
+.legend small { display: flex; gap: 0.4rem; align-items: center }
+:is(.story, .legend) .mark { width: 1.65rem; height: 1.65rem }
 
 /* An owner's file */
 .next-step {

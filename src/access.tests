@@ -13,7 +13,7 @@ test "each route lets in just those whom it should" with scenarios {
   set_time_limit(5m)
   access_test.run(play, set_up_users, [
     :shared("/_calls/reset/*"),
-    :shared("/_calls/owners/* /_calls/owner_file/* /_calls/entries/*"),
+    :shared("/_calls/owners/* /_calls/owner_file/* /_calls/entries/* /_calls/overview/*"),
   ])
 }
 

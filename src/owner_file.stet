@@ -4,6 +4,7 @@ import server/backend { User }
 import ./access
 import ./account
 import ./history { Entry, Event, Stamp }
+import ./marks { Mark, mark_of }
 import ./review { Review }
 import ./state { Details, Money, Owner, Payment, State }
 import ./status { Status, is_open_complaint, is_reopened, overtakers, status_of }
@@ -25,6 +26,7 @@ pub data Line {
   key number: Int,
   event: Event,
   day: Date,
+  mark: Mark?,
   recorded: Byline,
   voided: Voided?,
   is_open: Bool,            // for a complaint
@@ -58,6 +60,7 @@ fn line(db: State, user: User, id: Str, entries: [Entry], number: Int) -> Line {
     number,
     event: entry.event,
     day: entry.day,
+    mark: mark_of(entries, number),
     recorded: byline(db, entry.stamp),
     voided: entry.voiding.map(it => Voided { reason: it.reason, byline: byline(db, it.stamp) }),
     is_open: is_open_complaint(entries, number),

@@ -1,4 +1,4 @@
-// The list of property owners.
+// Adding, correcting and removing owners.
 import calls { Edit, Seen }
 import time { Date }
 import server/backend { Tx, User }
@@ -7,12 +7,6 @@ import ./entries
 import ./history { Visit }
 import ./review { Review }
 import ./state { Details, Owner, State }
-
-pub data ListedOwner { key id: Text, details: Details }
-
-export query list(user: User, db: State) -> List<ListedOwner> {
-  access.owners(db, user).map(((id, owner)) => ListedOwner { id, details: owner.details })
-}
 
 // `day` is the last day of filming at the property.
 export mutation add(_user: User, edit db: State, edit tx: Tx, details: Details, day: Date) -> Text {

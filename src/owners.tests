@@ -3,6 +3,7 @@ import server/scenarios { TestClient, anonymous }
 import ./entries { complain, return_to }
 import ./history { february }
 import ./main { play }
+import ./overview
 import ./owner_file { file_of }
 import ./people { accountant, manager }
 
@@ -22,8 +23,8 @@ test "an owner is added by the form, and listed" with scenarios, test_tabs {
     tab.click("Add owner")
     expect tab.title() == "Ada Finch"
     tab.click("Owners")
-    expect tab.texts(css("tbody td")) == ["Ada Finch", "Mill House"]
-    expect anonymous().send(Server.owners.list()) fails e and e.kind is :signed_out
+    expect tab.texts(css("tbody a")) == ["Ada Finch Mill House"]
+    expect anonymous().send(Server.overview.list()) fails e and e.kind is :signed_out
   })
 }
 
@@ -62,7 +63,7 @@ test "an accountant removes an owner who was added by mistake" with scenarios, t
     tab = ana.open_tab("/owners/{add_owner(ana, "Ada Finch")}")
     tab.click("Remove owner")
     tab.click("Remove")
-    expect tab.address() == "/" and ana.send(Server.owners.list()).is_empty()
+    expect tab.address() == "/" and ana.send(Server.overview.list()).is_empty()
   })
 }
 

@@ -5,6 +5,7 @@ import ./account
 import ./account_mail
 import ./decisions
 import ./entries
+import ./overview
 import ./owner_file
 import ./owners
 import ./people
@@ -23,6 +24,7 @@ pub fn add(edit router: backend.Router) {
   account.add_routes(edit router)
   decisions.add_routes(edit router)
   entries.add_routes(edit router)
+  overview.add_routes(edit router)
   owner_file.add_routes(edit router)
   owners.add_routes(edit router)
   people.add_routes(edit router)

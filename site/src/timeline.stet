@@ -3,6 +3,7 @@ import icons { Icon }
 import locale
 import ../../src/history { Event }
 import ../../src/owner_file { Byline, Line, OwnerFile }
+import ./badges { MarkIcon }
 import ./settle_form { SettleButton }
 import ./void_form { VoidButton }
 
@@ -82,16 +83,13 @@ view Settlement(file: OwnerFile, line: Line) {
 }
 
 view EventMark(line: Line) {
-  is_in_force = line.event is :release(_) and line.voided is none and line.overtaken_by.is_empty()
-
-  <span class="mark" class.tone-danger={line.is_open} class.tone-success={is_in_force}>
-    match line.event {
-      :visit(_) => <Icon name={icons.clapperboard}/>
-      :complaint(_) => <Icon name={icons.triangle_alert}/>
-      :release(_) => <Icon name={icons.signature}/>
-      else => <Icon name={icons.sticky_note}/>
-    }
-  </span>
+  if line.mark is some(mark) {
+    <MarkIcon mark={mark}/>
+  } else {
+    <span class="mark">
+      <Icon name={if line.voided is none { icons.sticky_note } else { icons.ban }}/>
+    </span>
+  }
 }
 
 view Overtakers(file: OwnerFile, release: Line) {

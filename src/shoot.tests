@@ -1,0 +1,65 @@
+// A production with an owner in each state, for the tests of lists and totals.
+import calls { Edit }
+import server/scenarios { TestClient }
+import ./decisions { sign }
+import ./entries { complain, return_to }
+import ./history { february }
+import ./owners
+import ./production { Production }
+import ./state { Details }
+
+// Returns the id of Ada Finch, who has the longest history.
+pub fn film_the_salt_road(ana: TestClient, leo: TestClient) -> Text {
+  settings = Production { title: "The Salt Road", currency: "GBP", time_zone: "Europe/London" }
+  _ = ana.send(Server.production.update(Edit.of(Production {}, settings)))
+
+  // He signed, and signed again after a reshoot.
+  inn = film(leo, "Tom Okafor", "The Ferry Inn", 2)
+  sign(ana, inn, 3)
+  return_to(leo, inn, 15)
+  sign(ana, inn, 17)
+
+  // She was paid and signed, and then a reshoot did more damage.
+  mill = film(leo, "Ada Finch", "Mill House", 4)
+  complain(leo, mill, 5, "Dolly track scratched the oak floor")
+  ana.send(Server.decisions.settle(mill, 1, 1250.00, "PO 4417"))
+  sign(ana, mill, 9)
+  return_to(leo, mill, 18)
+  complain(leo, mill, 20, "Generator truck bent the gate")
+
+  // His only release was recorded by mistake.
+  chapel = film(leo, "Rev. Huw Price", "St Bride's Chapel", 23)
+  sign(ana, chapel, 24)
+  ana.send(Server.decisions.void(chapel, 1, "The verger can't sign for the parish"))
+
+  // Her amount was mistyped and corrected, and an earlier visit was entered late.
+  farm = film(leo, "Marta Lindqvist", "Saltmarsh Farm", 11)
+  complain(leo, farm, 12, "Ruts across the lower field")
+  ana.send(Server.decisions.settle(farm, 1, 38.05))
+  ana.send(Server.decisions.void(farm, 2, "Mistyped"))
+  ana.send(Server.decisions.settle(farm, 1, 380.50, "PO 4431"))
+  return_to(leo, farm, 7)
+
+  // They signed, and a complaint was logged against them by mistake.
+  pier = film(leo, "Harbour Trust", "North Pier", 6)
+  sign(ana, pier, 8)
+  complain(leo, pier, 10, "Broken window")
+  ana.send(Server.decisions.void(pier, 2, "Wrong owner"))
+
+  // She signed, and the crew came back.
+  shop = film(leo, "Priya Nair", "Nair's Bookshop", 12)
+  sign(ana, shop, 13)
+  return_to(leo, shop, 25)
+  mill
+}
+
+fn film(client: TestClient, name: Str, property: Str, day: Int) -> Text {
+  details = Details {
+    name,
+    property,
+    address: "{day} Quay Road, Aberlyn",
+    contact: "01632 960{100 + day}",
+  }
+
+  client.send(Server.owners.add(details, february(day)))
+}
