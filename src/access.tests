@@ -11,11 +11,12 @@ import ./people { accountant, invited, manager }
 // if a location manager can use what's only for accountants. The crew shares the owners' files.
 test "each route lets in just those whom it should" with scenarios {
   set_time_limit(5m)
-  access_test.run(play, set_up_users, [
-    :shared("/_calls/reset/*"),
-    :shared("/_calls/owners/* /_calls/owner_file/* /_calls/entries/* /_calls/overview/*"),
-  ])
+  access_test.run(play, set_up_users, [:shared("/_calls/reset/*"), :shared(for_the_whole_crew)])
 }
+
+const for_the_whole_crew = """
+  /_calls/entries/* /_calls/overview/* /_calls/owner_file/* /_calls/owners/* /_calls/releases/*
+  """
 
 // This plays a scene twice, changing only a secret, and fails if any route then sends an outsider
 // something different.

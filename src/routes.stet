@@ -10,6 +10,7 @@ import ./owner_file
 import ./owners
 import ./people
 import ./production
+import ./releases
 import ./reset
 import ./state { database }
 
@@ -29,6 +30,7 @@ pub fn add(edit router: backend.Router) {
   owners.add_routes(edit router)
   people.add_routes(edit router)
   production.add_routes(edit router)
+  releases.add_routes(edit router)
   reset.add_routes(edit router)
   backend.add_sign_out(edit router, database)
   router.background(() => account_mail.send_links(database))

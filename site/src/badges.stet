@@ -1,6 +1,7 @@
 // The small marks that several screens share.
 import icons { Icon }
 import ../../src/marks { Mark }
+import ../../src/state { Details }
 import ../../src/status { Status }
 
 pub table tone(status: Status) -> Literal {
@@ -28,8 +29,8 @@ pub view MarkIcon(mark: Mark) {
 }
 
 // A table's first cell, which makes its whole row a link to the owner's file.
-pub view OwnerLink(id: Str, name: Str, property: Str) {
+pub view OwnerLink(id: Str, details: Details) {
   <a class="row-link owner-link" href="/owners/{id}">
-    <strong>{name}</strong>" "<small class="muted">{property}</small>
+    <strong>{details.name}</strong>" "<small class="muted">{details.property}</small>
   </a>
 }

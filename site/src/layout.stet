@@ -32,14 +32,19 @@ pub view Shell(children: view()) in Layout {
   live me = await Server.account.me()
   live section = router.segments().first() else "owners"
 
+  fn current(name: Str) -> Literal? {
+    if @section == name { "page" } else { none }
+  }
+
   task live { await Server.follow_changes() }
 
   <div class="shell">
     <header>
       <a class="brand" href="/"><Icon name={icons.clapperboard}/>"Signed Off"</a>
       <nav>
-        <a href="/" aria-current={if @section == "owners" { "page" }}>
-          <Icon name={icons.house}/>"Owners"
+        <a href="/" aria-current={current("owners")}><Icon name={icons.house}/>"Owners"</a>
+        <a href="/releases" aria-current={current("releases")}>
+          <Icon name={icons.file_check}/>"Releases"
         </a>
       </nav>
       <div class="row"><AccountMenu me={@me}/></div>

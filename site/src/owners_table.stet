@@ -21,11 +21,7 @@ pub view OwnersTable(owners: List<ListedOwner>) {
   <data_table.Table table={@table} label="Property owners" empty="There's nobody in this group.">
     view cell(owner, field) {
       match field {
-        "details.name" => <OwnerLink
-          id={owner.id}
-          name={owner.details.name}
-          property={owner.details.property}
-        />
+        "details.name" => <OwnerLink id={owner.id} details={owner.details}/>
         "status" => <Need owner={owner}/>
         "story" => <Story marks={owner.marks}/>
         "last_visit" => if owner.last_visit is some(day) { "{locale.date(day)}" }

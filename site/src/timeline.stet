@@ -6,6 +6,7 @@ import ../../src/owner_file { Byline, Line, OwnerFile }
 import ./badges { MarkIcon }
 import ./settle_form { SettleButton }
 import ./void_form { VoidButton }
+import ./wording { kind_of, mention }
 
 pub view Timeline(file: OwnerFile) {
   <ol class="timeline">
@@ -21,7 +22,10 @@ view TimelineRow(file: OwnerFile, line: Line) {
     <EventMark line={line}/>
     <div class="entry" class.voided={line.voided is not none}>
       <div class="row">
-        <h3>{heading(line.event)}</h3>
+        <h3>
+          {kind_of(line.event)}
+          if line.event is :release(release) { " signed by {release.signed_by}" }
+        </h3>
         <Standing line={line}/>
         <Decisions file={file} line={line}/>
       </div>
@@ -46,7 +50,7 @@ view Decisions(file: OwnerFile, line: Line) {
     />
   }
   if file.may_decide and line.voided is none {
-    <VoidButton owner_id={file.id} number={line.number} what={mention(line)}/>
+    <VoidButton owner_id={file.id} number={line.number} what={mention(line.event, line.day)}/>
   }
 }
 
@@ -95,23 +99,9 @@ view EventMark(line: Line) {
 view Overtakers(file: OwnerFile, release: Line) {
   later = file.lines.filter(line => release.overtaken_by.has(line.number))
 
-  <p class="overtakers warning">"Overtaken by {locale.list(later.map(mention))}."</p>
-}
-
-fn heading(event: Event) -> Text {
-  match event {
-    :visit(visit) => visit.purpose.label
-    :complaint(_) => "Complaint"
-    :settlement(_) => "Settlement"
-    :release(release) => "Release signed by {release.signed_by}"
-    :note(_) => "Note"
-  }
-}
-
-// How a sentence refers to an entry.
-fn mention(line: Line) -> Text {
-  kind: Text = if line.event is :release(_) { "release" } else { heading(line.event).lower_ascii() }
-  "the {kind} on {locale.date(line.day)}"
+  <p class="overtakers warning">
+    "Overtaken by {locale.list(later.map(line => mention(line.event, line.day)))}."
+  </p>
 }
 
 fn words(event: Event) -> Text {

@@ -1,0 +1,19 @@
+// What the page calls each kind of event.
+import locale
+import time { Date }
+import ../../src/history { Event }
+
+pub fn kind_of(event: Event) -> Text {
+  match event {
+    :visit(visit) => visit.purpose.label
+    :complaint(_) => "Complaint"
+    :settlement(_) => "Settlement"
+    :release(_) => "Release"
+    :note(_) => "Note"
+  }
+}
+
+// How a sentence refers to an event, as in "the reshoot on Feb 10, 2027".
+pub fn mention(event: Event, day: Date) -> Text {
+  "the {kind_of(event).lower_ascii()} on {locale.date(day)}"
+}

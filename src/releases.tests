@@ -1,0 +1,29 @@
+import test_tabs { css }
+import server/scenarios
+import ./main { play }
+import ./people { accountant, manager }
+import ./shoot { film_the_salt_road }
+
+test "each release is listed with what overtook it, unless it's void" with scenarios, test_tabs {
+  play(() => {
+    leo = manager("leo")
+    tab = leo.open_tab("/releases")
+    expect tab.is_visible("No release has been recorded yet.")
+
+    _ = film_the_salt_road(accountant(), leo)
+    tab.reload()
+    expect tab.is_visible("2 in force, and 3 overtaken by later events")
+    expect tab.texts(css("tbody strong"))
+      == ["Priya Nair", "Ada Finch", "Tom Okafor", "Tom Okafor", "Harbour Trust"]
+    expect tab.texts(css("td:nth-child(2)")) == [13, 9, 3, 17, 8].map(day => "Feb {day}, 2027")
+    expect tab.texts(css("tbody .badge"))
+      == ["Overtaken", "Overtaken", "Overtaken, signed again", "In force", "In force"]
+    expect tab.texts(css("td:nth-child(4)")) == [
+      "the reshoot on Feb 25, 2027",
+      "the reshoot on Feb 18, 2027 and the complaint on Feb 20, 2027",
+      "the reshoot on Feb 15, 2027",
+      "",
+      "",
+    ]
+  })
+}
