@@ -3,6 +3,7 @@ import server/backend
 import server/http
 import ./account
 import ./account_mail
+import ./complaints
 import ./decisions
 import ./entries
 import ./overview
@@ -23,6 +24,7 @@ pub fn config() -> http.Config {
 // A file's add_routes serves its queries and mutations.
 pub fn add(edit router: backend.Router) {
   account.add_routes(edit router)
+  complaints.add_routes(edit router)
   decisions.add_routes(edit router)
   entries.add_routes(edit router)
   overview.add_routes(edit router)

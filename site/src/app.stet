@@ -3,6 +3,7 @@
 import calls { CallError }
 import site
 import ./account_screen
+import ./complaints_screen
 import ./layout { Lobby }
 import ./owner_screen
 import ./owners_screen

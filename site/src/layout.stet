@@ -43,6 +43,9 @@ pub view Shell(children: view()) in Layout {
       <a class="brand" href="/"><Icon name={icons.clapperboard}/>"Signed Off"</a>
       <nav>
         <a href="/" aria-current={current("owners")}><Icon name={icons.house}/>"Owners"</a>
+        <a href="/complaints" aria-current={current("complaints")}>
+          <Icon name={icons.triangle_alert}/>"Complaints"
+        </a>
         <a href="/releases" aria-current={current("releases")}>
           <Icon name={icons.file_check}/>"Releases"
         </a>

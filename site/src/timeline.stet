@@ -6,7 +6,7 @@ import ../../src/owner_file { Byline, Line, OwnerFile }
 import ./badges { MarkIcon }
 import ./settle_form { SettleButton }
 import ./void_form { VoidButton }
-import ./wording { kind_of, mention }
+import ./wording { kind_of, mention, money }
 
 pub view Timeline(file: OwnerFile) {
   <ol class="timeline">
@@ -76,7 +76,7 @@ view Settlement(file: OwnerFile, line: Line) {
       <p>
         "Settled"
         if line.paid is some(paid) {
-          " for " <strong>{locale.money(paid.amount, paid.currency, decimals: 2)}</strong>
+          " for " <strong>{money(paid.amount, paid.currency)}</strong>
           if not paid.memo.is_blank() { " · {paid.memo}" }
         }
       </p>

@@ -1,7 +1,8 @@
-// What the page calls each kind of event.
+// How the page words events and amounts.
 import locale
 import time { Date }
 import ../../src/history { Event }
+import ../../src/state { Money }
 
 pub fn kind_of(event: Event) -> Text {
   match event {
@@ -17,3 +18,6 @@ pub fn kind_of(event: Event) -> Text {
 pub fn mention(event: Event, day: Date) -> Text {
   "the {kind_of(event).lower_ascii()} on {locale.date(day)}"
 }
+
+// This shows an amount just as it was saved, even in a currency that's usually rounded.
+pub fn money(amount: Money, currency: Str) -> Text { locale.money(amount, currency, decimals: 2) }
