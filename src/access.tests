@@ -16,7 +16,7 @@ test "each route lets in just those whom it should" with scenarios {
 
 const for_the_whole_crew = """
   /_calls/entries/* /_calls/overview/* /_calls/owner_file/* /_calls/owners/* /_calls/releases/*
-  /_calls/complaints/*
+  /_calls/complaints/* /owners.csv /complaints.csv
   """
 
 // This plays a scene twice, changing only a secret, and fails if any route then sends an outsider

@@ -19,8 +19,10 @@ pub data ListedComplaint {
 
 pub ListedComplaint is fields.Fields
 
+export query list(user: User, db: State) -> List<ListedComplaint> { shown_to(user, db) }
+
 // The open ones come first, and then the oldest.
-export query list(user: User, db: State) -> List<ListedComplaint> {
+pub fn shown_to(user: User, db: State) -> List<ListedComplaint> {
   var listed = List<ListedComplaint>()
   for (owner_id, owner) in access.owners(db, user) {
     for number, entry in owner.entries {

@@ -20,8 +20,10 @@ pub data ListedOwner {
 
 pub ListedOwner is fields.Fields
 
+export query list(user: User, db: State) -> List<ListedOwner> { shown_to(user, db) }
+
 // Those who need the most come first, and among them, those whom the crew left longest ago.
-export query list(user: User, db: State) -> List<ListedOwner> {
+pub fn shown_to(user: User, db: State) -> List<ListedOwner> {
   listed = access.owners(db, user).map(((id, owner)) => {
     story = story_of(owner.entries)
     ListedOwner {

@@ -1,10 +1,12 @@
 // The server's routes.
 import server/backend
 import server/http
+import server/verbs { Verbs }
 import ./account
 import ./account_mail
 import ./complaints
 import ./decisions
+import ./downloads
 import ./entries
 import ./overview
 import ./owner_file
@@ -34,6 +36,8 @@ pub fn add(edit router: backend.Router) {
   production.add_routes(edit router)
   releases.add_routes(edit router)
   reset.add_routes(edit router)
+  router.read("GET /owners.csv", downloads.owners_sheet)
+  router.read("GET /complaints.csv", downloads.complaints_sheet)
   backend.add_sign_out(edit router, database)
   router.background(() => account_mail.send_links(database))
 }

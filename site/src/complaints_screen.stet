@@ -1,4 +1,5 @@
 // Every complaint, and for an accountant, what they've cost.
+import icons { Icon }
 import locale
 import extra/data_table { Column, column }
 import ../../src/account
@@ -14,7 +15,12 @@ view ComplaintsScreen() at "/complaints" in Shell {
   live me = await Server.account.me()
 
   <title>"Complaints"</title>
-  <header><h1>"Complaints"</h1></header>
+  <header>
+    <h1>"Complaints"</h1>
+    <a class="button ghost" href="/complaints.csv" download>
+      <Icon name={icons.download}/>"Spreadsheet"
+    </a>
+  </header>
   <dl class="stats">
     <div><dt>"Open"</dt><dd>{@listed.count(it => not it.is_settled)}</dd></div>
     <div><dt>"Settled"</dt><dd>{@listed.count(it => it.is_settled)}</dd></div>

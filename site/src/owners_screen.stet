@@ -39,6 +39,9 @@ view OwnersScreen(edit show: Group = :everyone) at "/" in Shell {
       <h1>{@settings.title}</h1>
       <p>"{@finished} of {@owners.size.with_noun("owner", "owners")} signed off"</p>
     </hgroup>
+    <a class="button ghost wide-only" href="/owners.csv" download>
+      <Icon name={icons.download}/>"Spreadsheet"
+    </a>
     <button class="primary" on.click={@is_adding = true}>
       <Icon name={icons.plus}/>"Add an owner"
     </button>
