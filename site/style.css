@@ -92,3 +92,17 @@
   .timeline > li:not(:last-child)::before, .timeline > li > .mark { grid-area: 1 / 1 / 3 }
   .timeline > li > time { grid-area: 1 / 2; text-align: start }
 }
+
+/* The release form */
+.covered { overflow-wrap: anywhere }
+.paper {
+  display: grid; gap: 1.25rem; width: 100%; max-width: 46rem; margin-inline: auto; padding: clamp(1.25rem, 6vw, 4rem);
+  background: white; color: #1c1917; font: 1.05rem / 1.5 var(--font-heading);
+}
+.paper > * { margin: 0 }
+.paper h1 { padding-block-end: 0.75rem; border-block-end: 2px solid }
+.paper dl { display: grid; grid-template-columns: 7rem 1fr; gap: 0.25rem }
+.signatures { display: grid; grid-template-columns: 2fr 2fr 1fr; gap: 1.5rem; padding-block-start: 4rem; break-inside: avoid }
+.signatures > span { border-block-start: 1px solid; font-size: 0.875em }
+@media screen { .paper { box-shadow: 0 1px 8px #0002 } }
+@media print { .screen-only, .shell > header { display: none } }

@@ -1,8 +1,10 @@
 import test_tabs { css }
-import server/scenarios { TestClient }
+import server/scenarios { TestClient, wait }
+import ./decisions
 import ./main { play }
 import ./owners { add_owner }
-import ./people { manager }
+import ./people { accountant, manager }
+import ./shoot { film_the_salt_road }
 
 pub fn file_of(client: TestClient, id: Str) -> OwnerFile { client.send(Server.owner_file.get(id)) }
 
@@ -37,5 +39,26 @@ test "a location manager's reports are listed by when they happened" with scenar
     expect tab.texts(css(".words")) == ["Away until Friday", "Scratched floor", "Scene 14"]
     expect tab.is_visible("Recorded by leo on Mar 1, 2027")
     expect tab.is_visible("1 complaint has to be settled before the owner can be signed off.")
+  })
+}
+
+test "the form to print lists what it covers, once no complaint is open" with scenarios, test_tabs {
+  play(() => {
+    (ana, leo) = (accountant(), manager("leo"))
+    id = film_the_salt_road(ana, leo)
+    tab = leo.open_tab("/owners/{id}/form")
+    expect tab.is_visible("A complaint is open, so there's no release to sign yet.")
+
+    ana.send(Server.decisions.void(id, 5, "The gate is a neighbor's"))
+    wait(3s)
+    tab.click("Back to Ada Finch")
+    tab.click("Print a form")
+    expect tab.texts(css(".paper dd"))
+      == ["The Salt Road", "Ada Finch", "Mill House", "4 Quay Road, Aberlyn"]
+    expect tab.texts(css(".paper li")) == [
+      "Filming on Feb 4, 2027",
+      "Complaint of Feb 5, 2027: Dolly track scratched the oak floor",
+      "Reshoot on Feb 18, 2027",
+    ]
   })
 }

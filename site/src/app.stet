@@ -9,6 +9,7 @@ import ./owner_screen
 import ./owners_screen
 import ./people_screen
 import ./production_screen
+import ./release_form_screen
 import ./releases_screen
 import ./reset_screens
 import ./sign_in { SignInForm }

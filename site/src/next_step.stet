@@ -12,6 +12,9 @@ pub view NextStep(file: OwnerFile) {
       <h2>{file.status.label}</h2>
       <p>{advice(file)}</p>
     </div>
+    if file.status is :needs_signature {
+      <a class="button" href="/owners/{file.id}/form"><Icon name={icons.printer}/>"Print a form"</a>
+    }
     if file.status is :needs_signature and file.may_decide {
       <button class="primary" on.click={@is_signing = true}>
         <Icon name={icons.signature}/>"Record a release"
