@@ -86,6 +86,13 @@
 .settlement { justify-content: space-between; flex-wrap: nowrap; margin-block-start: 0.25rem; padding: 0.5rem 0.75rem; border-radius: var(--radius); background: var(--muted) }
 .settlement small { display: block }
 .voided > p, .voided > .row > h3 { color: var(--muted-foreground); text-decoration: line-through }
+.entry p { margin: 0 }
+.entry-buttons { display: flex; flex: none; margin-inline-start: auto }
+.quiet:not(:hover) { color: var(--muted-foreground) }
+.files { --gap: 0.5rem }
+.file { display: flex; gap: 0.25rem; align-items: center; padding: 0.25rem 0.4rem; border: 1px solid var(--border); border-radius: var(--radius); background: var(--card) }
+.file a { display: flex; gap: 0.5rem; align-items: center }
+.file img { width: 4rem; height: 3rem; border-radius: 0.25rem; object-fit: cover }
 .words { white-space: pre-line }
 @media (width <= 40rem) {
   .timeline > li { grid-template-columns: 2rem minmax(0, 1fr) }

@@ -3,8 +3,9 @@
 import calls
 import server/backend { Tx, User }
 import server/private_rows
+import ./history { Event }
 import ./roles
-import ./state { Owner, Payment, State }
+import ./state { Attachment, Owner, Payment, State }
 
 // Everyone who can sign in was invited to this production, and may see all of its owners. Taking a
 // User keeps an export that's open to visitors from calling these.
@@ -31,4 +32,29 @@ pub fn payment(db: State, user: User, id: Str, number: Int) -> Payment? {
   if not roles.is_accountant(user.role) { return none }
   stored = try db.payments.get((id, number))
   copy stored.read(private_rows.read_as(accounts_office))
+}
+
+// A receipt or a signed release may show an amount.
+pub fn may_see_files(user: User, event: Event) -> Bool {
+  roles.is_accountant(user.role) or event is :visit(_) | :complaint(_) | :note(_)
+}
+
+// Those of an owner's files that the user may see, by id.
+pub fn attachments(db: State, user: User, id: Str) -> Map<Text, Attachment> {
+  entries = owner(db, user, id).entries
+  var visible = Map<Text, Attachment>()
+  for row in db.attachments.all().under(id) {
+    saved = row.value()
+    if may_see_files(user, entries[saved.number].event) { visible[row.key().1] = saved }
+  }
+
+  visible
+}
+
+pub fn attachment(db: State, user: User, id: Str, file_id: Str) -> Attachment {
+  attachments(db, user, id).get(file_id) else fail calls.not_found("That file is no longer here.")
+}
+
+pub fn may_remove(user: User, saved: Attachment) -> Bool {
+  roles.is_accountant(user.role) or saved.added_by == user.id
 }

@@ -1,6 +1,7 @@
 import server/access_test { Customer }
 import server/scenarios { anonymous }
 import server/two_worlds
+import ./attachments { attach }
 import ./decisions
 import ./entries { complain }
 import ./main { play }
@@ -16,7 +17,7 @@ test "each route lets in just those whom it should" with scenarios {
 
 const for_the_whole_crew = """
   /_calls/entries/* /_calls/overview/* /_calls/owner_file/* /_calls/owners/* /_calls/releases/*
-  /_calls/complaints/* /owners.csv /complaints.csv
+  /_calls/complaints/* /_calls/attachments/* /files/* /owners.csv /complaints.csv
   """
 
 // This plays a scene twice, changing only a secret, and fails if any route then sends an outsider
@@ -59,6 +60,7 @@ fn set_up_users(name: Str) -> Customer {
   (leaver, leaver_id) = invited("left-{name}", :accountant)
   id = add_owner(user, name)
   complain(user, id, 2)
+  _ = attach(user, id, 1)
   ana.send(Server.decisions.settle(id, 1, 50.00))
   Customer {
     people: [user],

@@ -32,9 +32,12 @@ pub data Line {
   is_open: Bool,            // for a complaint
   paid: Paid?,              // for a settlement, if the user may know
   overtaken_by: List<Int>,  // for a release
+  files: List<Attached>,
+  may_attach: Bool,
 }
 
 pub data Paid { amount: Money, currency: Text, memo: Text }
+pub data Attached { key id: Text, name: Text, is_picture: Bool, may_remove: Bool }
 pub data Byline { name: Text, day: Date }
 pub data Voided { reason: Text, byline: Byline }
 
@@ -66,12 +69,25 @@ fn line(db: State, user: User, id: Str, entries: [Entry], number: Int) -> Line {
     is_open: is_open_complaint(entries, number),
     overtaken_by: overtakers(entries, number),
     paid: paid(db, user, id, number),
+    files: attached(db, user, id, number),
+    may_attach: entry.stands() and access.may_see_files(user, entry.event),
   }
 }
 
 fn paid(db: State, user: User, id: Str, number: Int) -> Paid? {
   Payment { amount, currency, memo } = try access.payment(db, user, id, number)
   Paid { amount, currency, memo }
+}
+
+fn attached(db: State, user: User, id: Str, number: Int) -> List<Attached> {
+  var visible = access.attachments(db, user, id)
+  visible.retain((_, saved) => saved.number == number)
+  visible.map((file_id, saved) => Attached {
+    id: file_id,
+    name: saved.file.name,
+    is_picture: saved.file.is_picture(),
+    may_remove: access.may_remove(user, saved),
+  })
 }
 
 fn byline(db: State, stamp: Stamp) -> Byline {

@@ -36,6 +36,7 @@ export mutation remove(user: User, edit db: State, edit tx: Tx, seen: Seen<Revie
 
   seen.check_unchanged(Review(id, owner.entries))
   db.owners.remove(id)
+  for key in db.attachments.all().under(id).keys() { db.attachments.remove(key) }
 }
 
 // With two files for one owner, one could be signed off while a complaint is open in the other.

@@ -1,5 +1,6 @@
 import test_tabs { css }
 import server/scenarios { TestClient, anonymous }
+import ./attachments { attach }
 import ./entries { complain, return_to }
 import ./history { february }
 import ./main { play }
@@ -60,7 +61,9 @@ test "details can be corrected, but not over someone else's edit or into a dupli
 test "an accountant removes an owner who was added by mistake" with scenarios, test_tabs {
   play(() => {
     ana = accountant()
-    tab = ana.open_tab("/owners/{add_owner(ana, "Ada Finch")}")
+    id = add_owner(ana, "Ada Finch")
+    _ = attach(ana, id, 0)
+    tab = ana.open_tab("/owners/{id}")
     tab.click("Remove owner")
     tab.click("Remove")
     expect tab.address() == "/" and ana.send(Server.overview.list()).is_empty()

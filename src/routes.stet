@@ -4,6 +4,7 @@ import server/http
 import server/verbs { Verbs }
 import ./account
 import ./account_mail
+import ./attachments
 import ./complaints
 import ./decisions
 import ./downloads
@@ -26,6 +27,7 @@ pub fn config() -> http.Config {
 // A file's add_routes serves its queries and mutations.
 pub fn add(edit router: backend.Router) {
   account.add_routes(edit router)
+  attachments.add_routes(edit router)
   complaints.add_routes(edit router)
   decisions.add_routes(edit router)
   entries.add_routes(edit router)
@@ -38,6 +40,7 @@ pub fn add(edit router: backend.Router) {
   reset.add_routes(edit router)
   router.read("GET /owners.csv", downloads.owners_sheet)
   router.read("GET /complaints.csv", downloads.complaints_sheet)
+  router.stream("GET /files/:id/:file_id", attachments.send)
   backend.add_sign_out(edit router, database)
   router.background(() => account_mail.send_links(database))
 }

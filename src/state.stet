@@ -1,6 +1,7 @@
 // What the server saves. Rows are held in memory, and each change is synced to a log on disk before
 // the reply is sent.
 import unicode
+import server/backend_uploads { SavedFile }
 import server/members
 import server/private_rows { Private }
 import server/saved_state
@@ -39,6 +40,9 @@ pub type Amount = Money where 0 <= it <= 999_999_999, "Enter an amount from 0 to
 // The production's currency may change once this has been voided, so it keeps its own.
 pub data Payment { amount: Amount, currency: Currency, memo: Remark }
 
+// `number` is that of the entry which it's attached to.
+pub data Attachment { number: Int, added_by: Text, file: SavedFile }
+
 pub type State {
   pub production: Production = Production {},
 
@@ -48,6 +52,9 @@ pub type State {
 
   // By the owner's id and the settlement's number. Only `access.payment` can look inside one.
   pub payments: store.Table<(Text, Int), Private<Payment>> = store.Table(),
+
+  // By the owner's id and the file's.
+  pub attachments: store.Table<(Text, Text), Attachment> = store.Table(),
 }
 
 pub State is store.Tables
@@ -72,12 +79,13 @@ pub const store_options: saved_state.Options = saved_state.Options {
 pub State is saved_state.Stored {
   keeps_members = true
   keeps_jobs = true
+  keeps_files = true
   staff_role = Role.accountant.rank()  // The lowest rank for an export that takes `Staff`.
 
   // This runs after every change, and if a rule is broken, nothing is saved. Each `proved require`
   // has `stet prove` show that no mutation can break that rule.
   fn rules(before: State, after: State, edit tx: saved_state.Tx) {
-    State { production: settings, names, owners, payments } = after
+    State { production: settings, names, owners, payments, attachments } = after
     by_accountant = roles.is_accountant(tx.role)
 
     tx.guard_rule(
@@ -138,5 +146,11 @@ pub State is saved_state.Stored {
       owners.all_changes(before.owners, (id, was, now) => rules.has_amounts(after, id, was, now))
     kept_payments = tx.keeps_rule("every settlement has an amount", have_amounts)
     proved require kept_payments
+
+    no_strays = owners.all_changes(
+      before.owners,
+      (id, _, now) => now is not none or attachments.count_under(id) == 0,
+    )
+    tx.guard_rule("a removed owner's files go too", no_strays)
   }
 }

@@ -46,7 +46,7 @@ view RemoveButton(file: OwnerFile) {
   action remove() {
     skip if running
 
-    detail = "This is for an owner who was added by mistake. Their visits and notes go too."
+    detail = "This is for an owner who was added by mistake. Their visits, notes and files go too."
     if await dialog.confirm(
       "Remove {file.details.name}?",
       detail,

@@ -4,6 +4,7 @@ import locale
 import ../../src/history { Event }
 import ../../src/owner_file { Byline, Line, OwnerFile }
 import ./badges { MarkIcon }
+import ./entry_files { AttachButton, EntryFiles }
 import ./settle_form { SettleButton }
 import ./void_form { VoidButton }
 import ./wording { kind_of, mention, money }
@@ -27,10 +28,11 @@ view TimelineRow(file: OwnerFile, line: Line) {
           if line.event is :release(release) { " signed by {release.signed_by}" }
         </h3>
         <Standing line={line}/>
-        <Decisions file={file} line={line}/>
+        <EntryButtons file={file} line={line}/>
       </div>
       if not words(line.event).is_blank() { <p class="words">{words(line.event)}</p> }
       if not line.overtaken_by.is_empty() { <Overtakers file={file} release={line}/> }
+      <EntryFiles owner_id={file.id} line={line}/>
       <Bylines line={line}/>
       for other in file.lines if other.event == :settlement(line.number) {
         <Settlement file={file} line={other}/>
@@ -39,7 +41,7 @@ view TimelineRow(file: OwnerFile, line: Line) {
   </li>
 }
 
-view Decisions(file: OwnerFile, line: Line) {
+view EntryButtons(file: OwnerFile, line: Line) {
   if file.may_decide and line.event is :complaint(text) {
     <SettleButton
       owner_id={file.id}
@@ -49,9 +51,17 @@ view Decisions(file: OwnerFile, line: Line) {
       is_open={line.is_open}
     />
   }
-  if file.may_decide and line.voided is none {
-    <VoidButton owner_id={file.id} number={line.number} what={mention(line.event, line.day)}/>
-  }
+
+  what = mention(line.event, line.day)
+
+  <div class="entry-buttons">
+    if line.may_attach {
+      <AttachButton owner_id={file.id} number={line.number} what={what}/>
+    }
+    if file.may_decide and line.voided is none {
+      <VoidButton owner_id={file.id} number={line.number} what={what}/>
+    }
+  </div>
 }
 
 view Bylines(line: Line) {
@@ -80,9 +90,10 @@ view Settlement(file: OwnerFile, line: Line) {
           if not paid.memo.is_blank() { " · {paid.memo}" }
         }
       </p>
+      <EntryFiles owner_id={file.id} line={line}/>
       <Bylines line={line}/>
     </div>
-    <Decisions file={file} line={line}/>
+    <EntryButtons file={file} line={line}/>
   </div>
 }
 

@@ -1,4 +1,5 @@
 // Where an accountant voids a mistaken entry.
+import icons { Icon }
 import ../../src/decisions
 import ./forms { Field, FormButtons, FormDialog }
 
@@ -6,8 +7,8 @@ import ./forms { Field, FormButtons, FormDialog }
 pub view VoidButton(owner_id: Text, number: Int, what: Str) {
   var is_voiding = false
 
-  <button class="small ghost muted end" aria-label="Void {what}" on.click={@is_voiding = true}>
-    "Void"
+  <button class="small ghost quiet" aria-label="Void {what}" on.click={@is_voiding = true}>
+    <Icon name={icons.eraser}/><span class="wide-only">"Void…"</span>
   </button>
   if @is_voiding {
     <FormDialog title="Void {what}?" on.close={@is_voiding = false}>

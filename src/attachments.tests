@@ -1,0 +1,74 @@
+import test_tabs { css }
+import server/scenarios { TestClient, anonymous, wait }
+import ./decisions { sign }
+import ./main { play }
+import ./owner_file { file_of }
+import ./owners { add_owner }
+import ./people { accountant, manager }
+
+with scenarios
+
+const pdf = "%PDF-1.7\n%%EOF\n"
+
+// Returns the file's id.
+pub fn attach(client: TestClient, id: Str, number: Int, contents: Str = pdf) -> Text {
+  upload = Upload<20_000_000> {
+    client_file_name: "scan.pdf",
+    client_content_type: "application/pdf",
+    bytes: contents.bytes,
+  }
+
+  client.send(Server.attachments.add(id, number, upload))
+  copy file_of(client, id).lines[number].files[0].id
+}
+
+test "a location manager attaches a file to a visit, and removes it" with test_tabs {
+  play(() => {
+    leo = manager("leo")
+    tab = leo.open_tab("/owners/{add_owner(leo, "Ada Finch")}")
+    tab.add_file("survey.pdf", "application/pdf", pdf)
+    tab.type(css("input[type=file]"), "survey.pdf")
+    wait(3s)
+    expect leo.get(tab.attribute("survey.pdf", "href") else "").body == pdf
+    tab.click("Remove survey.pdf")
+    tab.click("Remove")
+    expect not tab.is_visible("survey.pdf")
+  })
+}
+
+test "a release's scan is only for accountants, since it may show an amount" {
+  play(() => {
+    (ana, leo) = (accountant(), manager("leo"))
+    id = add_owner(leo, "Ada Finch")
+    sign(ana, id, 2)
+    scan = attach(ana, id, 1)
+    expect [copy ana, copy leo, anonymous()].map(it => it.get("/files/{id}/{scan}").status())
+      == [200, 404, 401]
+    expect file_of(ana, id).lines.map(line => line.files.size) == [0, 1]
+    expect file_of(leo, id).lines.map(line => (line.may_attach, line.files.size))
+      == [(true, 0), (false, 0)]
+    expect attach(leo, id, 1) fails e and e.kind is :forbidden
+    expect leo.send(Server.attachments.remove(id, scan)) fails e and e.kind is :not_found
+  })
+}
+
+test "a file can be removed by an accountant, but not by another location manager" {
+  play(() => {
+    (leo, mia) = (manager("leo"), manager("mia"))
+    id = add_owner(leo, "Ada Finch")
+    removing = Server.attachments.remove(id, attach(leo, id, 0))
+    expect not file_of(mia, id).lines[0].files[0].may_remove
+    expect mia.send(removing) fails e and e.kind is :forbidden
+    accountant().send(removing)
+  })
+}
+
+test "only a picture or a PDF can be attached, and not to a voided entry" {
+  play(() => {
+    ana = accountant()
+    id = add_owner(ana, "Ada Finch")
+    expect attach(ana, id, 0, "<script></script>") fails e and e.message.contains("a PDF")
+    ana.send(Server.decisions.void(id, 0, "Wrong day"))
+    expect attach(ana, id, 0) fails e and e.message == "That entry has been voided."
+  })
+}
