@@ -14,7 +14,7 @@
 .tone-success { --tone-color: light-dark(#19703f, #6fd39a); --tone-fill: #56b581 }
 
 /* Signing in */
-.lobby { max-width: 28rem; padding-block-start: 12vh }
+.lobby { max-width: 27rem; margin-inline: auto; padding: 12vh 1rem 2rem }
 .slate { position: relative; padding-block-start: 3.5rem; overflow: hidden }
 .slate::before { content: ""; position: absolute; inset: 0 0 auto; height: 2rem; background: var(--clapper); border-block-end: 3px solid #1c1917 }
 .signed-out { visibility: hidden }
@@ -26,9 +26,12 @@
 /* Layout and forms */
 .with-aside { display: grid; grid-template-columns: minmax(0, 1fr); gap: 2rem; align-items: start }
 @media (width > 60rem) { .with-aside { grid-template-columns: minmax(0, 1fr) 19rem } }
+.stats { margin-block-end: 1rem }
 .settings { max-width: 32rem }
 .form-dialog { width: 32rem }
+.form-dialog form > :is(p, ul) { margin-block: 0 }
 .field { display: grid; gap: 0.35rem }
+.field > small { margin: 0 }
 
 /* The list of owners */
 .reel {
@@ -46,6 +49,12 @@
 }
 .tiles > [aria-selected=true] { border-color: var(--foreground); box-shadow: 0 0 0 1px var(--foreground) }
 .tiles strong { color: var(--tone-color, var(--foreground)); font-size: 1.75rem; line-height: 1.2 }
+
+@media (width <= 40rem) {
+  .tiles { display: flex; flex-wrap: wrap; gap: 0.4rem }
+  .tiles > [role=tab] { display: flex; flex: auto; gap: 0.4rem; align-items: baseline; padding: 0.55rem 0.7rem }
+  .tiles strong { font-size: 1.1rem }
+}
 
 .owner-link { display: grid; overflow-wrap: anywhere; min-width: 9rem }
 .owner-link small { font-weight: normal }
@@ -86,7 +95,8 @@
 .settlement { justify-content: space-between; flex-wrap: nowrap; margin-block-start: 0.25rem; padding: 0.5rem 0.75rem; border-radius: var(--radius); background: var(--muted) }
 .settlement small { display: block }
 .voided > p, .voided > .row > h3 { color: var(--muted-foreground); text-decoration: line-through }
-.entry p { margin: 0 }
+.entry > *, .settlement p { margin-block-end: 0 }
+.entry .uploads:not(:has(li)) { margin: 0 }
 .entry-buttons { display: flex; flex: none; margin-inline-start: auto }
 .quiet:not(:hover) { color: var(--muted-foreground) }
 .files { --gap: 0.5rem }
@@ -95,6 +105,8 @@
 .file img { width: 4rem; height: 3rem; border-radius: 0.25rem; object-fit: cover }
 .words { white-space: pre-line }
 @media (width <= 40rem) {
+  .reports { display: grid; grid-template-columns: repeat(3, auto); width: 100% }
+  .reports > button { flex-direction: column; height: auto; padding: 0.6rem 0.4rem }
   .timeline > li { grid-template-columns: 2rem minmax(0, 1fr) }
   .timeline > li:not(:last-child)::before, .timeline > li > .mark { grid-area: 1 / 1 / 3 }
   .timeline > li > time { grid-area: 1 / 2; text-align: start }
@@ -108,7 +120,8 @@
 }
 .paper > * { margin: 0 }
 .paper h1 { padding-block-end: 0.75rem; border-block-end: 2px solid }
-.paper dl { display: grid; grid-template-columns: 7rem 1fr; gap: 0.25rem }
+.paper dl { display: grid; grid-template-columns: 7rem 1fr; gap: 0.25rem; align-items: baseline }
+.paper :is(dt, dd) { margin: 0; font-size: 1em }
 .signatures { display: grid; grid-template-columns: 2fr 2fr 1fr; gap: 1.5rem; padding-block-start: 4rem; break-inside: avoid }
 .signatures > span { border-block-start: 1px solid; font-size: 0.875em }
 @media screen { .paper { box-shadow: 0 1px 8px #0002 } }

@@ -4,7 +4,7 @@ import calls { CallError }
 import site
 import ./account_screen
 import ./complaints_screen
-import ./layout { Lobby }
+import ./layout { Layout }
 import ./owner_screen
 import ./owners_screen
 import ./people_screen
@@ -19,12 +19,14 @@ const config = site.Config {}
 
 // This takes a screen's place if there's no such address, or if a query that the screen awaits is
 // refused.
-view ErrorPage(error: CallError) at else in Lobby {
-  // If a session has just ended, the layout is already offering a sign-in.
-  if error.kind is :signed_out and not Server.session_ended {
-    <SignInForm/>
-  } else {
-    <h1>{error.message}</h1>
-    <a href="/">"Go to the owners"</a>
-  }
+view ErrorPage(error: CallError) at else in Layout {
+  <div class="stack lobby">
+    // If a session has just ended, the layout is already offering a sign-in.
+    if error.kind is :signed_out and not Server.session_ended {
+      <SignInForm/>
+    } else {
+      <h1>{error.message}</h1>
+      <a href="/">"Go to the owners"</a>
+    }
+  </div>
 }

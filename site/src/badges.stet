@@ -13,10 +13,10 @@ pub table tone(status: Status) -> Literal {
 pub view MarkIcon(mark: Mark) {
   <span
     class="mark"
+    data-tip={mark.label}
     class.tone-danger={mark is :open_complaint}
     class.tone-warning={mark is :overtaken_release}
     class.tone-success={mark is :release}
-    title={mark.label}
   >
     match mark {
       :visit => <Icon name={icons.clapperboard}/>

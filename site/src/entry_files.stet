@@ -41,7 +41,7 @@ pub view EntryFiles(owner_id: Text, line: Line) {
 
 view FileLink(owner_id: Text, file: Attached) {
   <span class="file">
-    <a href="/files/{owner_id}/{file.id}" target="_blank">
+    <a href="/files/{owner_id}/{file.id}" target="_blank" rel="external">
       if file.is_picture {
         <img src="/files/{owner_id}/{file.id}" alt="" loading="lazy"/>
       } else {

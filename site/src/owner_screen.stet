@@ -19,7 +19,7 @@ view OwnerScreen(id: Text) at "/owners/{id}" in Shell {
   <title>{@file.details.name}</title>
   <header>
     <hgroup><h1>{@file.details.name}</h1><p>{@file.details.property}</p></hgroup>
-    <div class="row"><ReportButtons id={id}/></div>
+    <div class="row reports"><ReportButtons id={id}/></div>
   </header>
   <div class="with-aside">
     <div class="stack">

@@ -74,7 +74,7 @@ view OwnersScreen(edit show: Group = :everyone) at "/" in Shell {
 view Reel(owners: [ListedOwner]) {
   <div class="reel" aria-hidden="true">
     for owner in owners.reversed() {
-      <span class="tone-{tone(owner.status)}" title={owner.details.name}></span>
+      <span class="tone-{tone(owner.status)}" data-tip={owner.details.name}></span>
     }
   </div>
 }

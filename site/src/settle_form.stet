@@ -21,7 +21,7 @@ pub view SettleButton(owner_id: Text, number: Int, complaint: Str, currency: Str
           @is_settling = false
         }
       >
-        <blockquote class="words">{complaint}</blockquote>
+        <p class="words">"“{complaint}”"</p>
         <Field
           label="Amount in {currency}"
           hint="Enter 0 if nothing is to be paid, as when the crew made the repair."
