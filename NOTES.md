@@ -24,7 +24,7 @@ The brief leaves these open. Each says what the app does until someone decides o
 ### Finishing
 - An owner is finished only when every complaint is settled and a release follows the latest visit and complaint.
 - A new complaint always reopens an owner, and so does a crew that returns after the signature.
-- Nothing that a location manager does can make an owner finished.
+- Nothing that a location manager does can make an owner finished. So once a release is on file, only an accountant can rename the owner or the property.
 
 ### Settling and signing off
 - Only an accountant can settle, sign off or void.

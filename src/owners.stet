@@ -7,6 +7,7 @@ import ./entries
 import ./history { Visit }
 import ./review { Review }
 import ./state { Details, Owner, State }
+import ./status { has_release }
 
 // `day` is the last day of filming at the property.
 export mutation add(_user: User, edit db: State, edit tx: Tx, details: Details, day: Date) -> Text {
@@ -17,10 +18,25 @@ export mutation add(_user: User, edit db: State, edit tx: Tx, details: Details, 
   id
 }
 
-export mutation update(user: User, edit db: State, id: Text, change: Edit<Details>) -> Details {
+export mutation update(
+  user: User,
+  edit db: State,
+  edit tx: Tx,
+  id: Text,
+  change: Edit<Details>,
+) -> Details {
   owner = access.owner(db, user, id)
   details = change.over(owner.details)
   check_not_listed(db, id, details)
+
+  // A new name would hand the release to someone who never signed it.
+  if has_release(owner.entries) and not details.has_names_of(owner.details) {
+    access.check_accountant(
+      tx,
+      "A release is on file, so only an accountant can rename this owner or property.",
+    )
+  }
+
   db.owners.put(id, Owner { ..owner, details })
   details
 }

@@ -1,6 +1,7 @@
 import test_tabs { css }
 import server/scenarios { TestClient, anonymous }
 import ./attachments { attach }
+import ./decisions { sign }
 import ./entries { complain, return_to }
 import ./history { february }
 import ./main { play }
@@ -81,5 +82,18 @@ test "an owner isn't removed by a manager, from an old screen, or after a compla
     expect ana.send(removing) fails e and e.code == "changed_elsewhere"
     complain(leo, id, 3)
     expect ana.send(removing) fails e and e.message.contains("their file has to stay")
+  })
+}
+
+test "a location manager can't pass a release to someone else by renaming" with scenarios {
+  play(() => {
+    (ana, leo) = (accountant(), manager("leo"))
+    id = add_owner(leo, "Ada Finch")
+    sign(ana, id, 2)
+    moved = Details { ..details("Ada Finch"), address: "1 Mill Lane" }
+    _ = leo.send(Server.owners.update(id, Edit.of(details("Ada Finch"), moved)))
+    renaming = Server.owners.update(id, Edit.of(moved, details("Bo Finch")))
+    expect leo.send(renaming) fails e and e.message.contains("only an accountant can rename")
+    _ = ana.send(renaming)
   })
 }

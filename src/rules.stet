@@ -3,7 +3,7 @@
 import ./history { Entry }
 import ./objections
 import ./state { Owner, State }
-import ./status { status_of }
+import ./status { has_release, status_of }
 
 fn entries(owner: Owner?) -> List<Entry> { owner?.entries else [] }
 
@@ -51,6 +51,13 @@ pub fn adds_only_reports(was: Owner?, now: Owner?) -> Bool {
 
 pub fn finishes(was: Owner?, now: Owner?) -> Bool {
   status_of(entries(was)) is not :finished and status_of(entries(now)) is :finished
+}
+
+pub fn keeps_signer(was: Owner?, now: Owner?) -> Bool {
+  (some(before), some(after)) = (was, now) else return true
+  not has_release(before.entries)
+    or (before.details.name == after.details.name
+      and before.details.property == after.details.property)
 }
 
 pub fn has_amounts(db: State, id: Str, was: Owner?, now: Owner?) -> Bool {

@@ -87,3 +87,14 @@ test "only an accountant removes an owner, and never one who has had a complaint
   with_a_past = state_with([each(voided(complaint(1)), release(1))])
   expect broken_by(:accountant, with_a_past, db => db.owners.remove("ada")).contains("taken out")
 }
+
+test "only an accountant can rename an owner who has signed" {
+  renamed = Owner {
+    details: each(details("Bo Finch"), details("Ada Finch", "Barn")),
+    entries: [release(1)],
+  }
+
+  signed = state_with([release(1)])
+  expect broken_by(:manager, signed, db => db.owners.put("ada", renamed)).contains("rename")
+  expect broken_by(:accountant, signed, db => db.owners.put("ada", renamed)) == ""
+}

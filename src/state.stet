@@ -15,6 +15,10 @@ pub type Detail = Text where it.char_count() <= 200, "Keep this to 200 character
 
 pub data Details { name: Name, property: Name, address: Detail = "", contact: Detail = "" }
 
+pub fn Details.has_names_of(self, other: Details) -> Bool {
+  @name == other.name and @property == other.property
+}
+
 // Two files with the same identity would be about the same owner and property.
 pub fn Details.identity(self) -> (Text, Text) { (plain(@name), plain(@property)) }
 
@@ -135,6 +139,13 @@ pub State is saved_state.Stored {
       by_accountant or finishes_nobody,
     )
     proved require kept_unfinished
+
+    kept_signers = tx.keeps_rule(
+      "only an accountant can rename an owner who has signed",
+      by_accountant
+        or owners.all_changes(before.owners, (_, was, now) => rules.keeps_signer(was, now)),
+    )
+    proved require kept_signers
 
     kept_amounts = tx.keeps_rule(
       "an amount is never changed",

@@ -60,10 +60,13 @@ pub fn overtakers(entries: [Entry], number: Int) -> List<Int> {
   numbers
 }
 
+pub fn has_release(entries: [Entry]) -> Bool {
+  entries.any(entry => entry.stands() and entry.event is :release(_))
+}
+
 // Whether the owner was signed off, and now needs something again.
 pub fn is_reopened(entries: [Entry]) -> Bool {
-  entries.any(entry => entry.stands() and entry.event is :release(_))
-    and status_of(entries) is not :finished
+  has_release(entries) and status_of(entries) is not :finished
 }
 
 // A signature covers the visits before it, even one that's entered late. It doesn't cover a
