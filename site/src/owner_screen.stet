@@ -5,12 +5,12 @@ import router
 import widgets/dialog
 import ../../src/owner_file { OwnerFile }
 import ../../src/owners
-import ../../src/state { Details }
 import ./layout { Shell }
 import ./next_step { NextStep }
 import ./owner_forms { EditOwnerDialog }
 import ./report_forms { ReportButtons }
 import ./timeline { Timeline }
+import ./wording { money }
 
 view OwnerScreen(id: Text) at "/owners/{id}" in Shell {
   live file = await Server.owner_file.get(id)
@@ -28,7 +28,7 @@ view OwnerScreen(id: Text) at "/owners/{id}" in Shell {
       <Timeline file={@file}/>
     </div>
     <aside class="card stack">
-      <Contact details={@file.details}/>
+      <Facts file={@file}/>
       <div class="row">
         <button class="small" on.click={@is_editing = true}>"Edit details"</button>
         if @file.may_decide and @file.is_removable { <RemoveButton file={@file}/> }
@@ -61,12 +61,18 @@ view RemoveButton(file: OwnerFile) {
   <button class="small ghost" on.click={remove()}>"Remove owner"</button>
 }
 
-view Contact(details: Details) {
+view Facts(file: OwnerFile) {
+  live total = file.lines.filter(line => line.voided is none).sum(line => line.paid?.amount else 0)
+
   <dl class="facts">
     <dt><Icon name={icons.map_pin}/>"Address"</dt>
-    <dd>{or_unknown(details.address)}</dd>
+    <dd>{or_unknown(file.details.address)}</dd>
     <dt><Icon name={icons.phone}/>"Phone or email"</dt>
-    <dd>{or_unknown(details.contact)}</dd>
+    <dd>{or_unknown(file.details.contact)}</dd>
+    if file.may_decide {
+      <dt><Icon name={icons.banknote}/>"Total settled"</dt>
+      <dd>{money(@total, file.currency)}</dd>
+    }
   </dl>
 }
 
