@@ -1,7 +1,7 @@
 // What may be added to an owner's history.
 import time { Date }
 import ./history { Entry, Event }
-import ./status { has_open_complaint, is_open_complaint, is_settled, status_of }
+import ./status { has_open_complaint, is_in_force, is_open_complaint, is_settled, status_of }
 
 pub type Objection =
   | already_settled
@@ -45,7 +45,7 @@ fn to_signing_off(entries: [Entry], signed_on: Date) -> Objection? {
 pub proof fn a_sign_off_finishes(entries: [Entry], added: Entry) {
   require entries.last() == added and added.stands() and added.event is :release(_)
   require to_adding(entries[..entries.size - 1], added.event, added.day) is none
-  claim status_of(entries) is :finished
+  claim status_of(entries) is :finished and is_in_force(entries, entries.size - 1)
 }
 
 pub proof fn a_complaint_reopens(entries: [Entry]) {

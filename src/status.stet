@@ -50,6 +50,13 @@ pub fn is_in_force(entries: [Entry], number: Int) -> Bool {
 
 // The numbers of the entries that have overtaken this one, if it's a release that stands.
 pub fn overtakers(entries: [Entry], number: Int) -> List<Int> {
+  require 0 <= number < entries.size
+
+  // A release is never shown as in force when it doesn't cover the file, or the other way round.
+  claim if entries[number].stands() and entries[number].event is :release(_) {
+    result.is_empty() == is_final_release(entries, number)
+  }
+
   release = entries[number]
   var numbers = List<Int>()
   if not (release.stands() and release.event is :release(_)) { return numbers }
