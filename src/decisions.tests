@@ -30,6 +30,7 @@ test "an accountant settles each complaint, and only they see the amounts" with 
     tab.type("Memo (optional)", "PO 77")
     tab.click("Save settlement")
     expect tab.texts(css(".timeline .badge")) == ["Open", "Settled"]
+    expect tab.has_text(css(".next-step"), "1 complaint has")
     expect tab.texts(css(".settlement p")) == ["Settled for $1,250.50 · PO 77"]
 
     ana.send(Server.decisions.settle(id, 1, 0.00))
@@ -139,6 +140,15 @@ test "nobody else can sign off" with test_tabs {
     id = add_owner(leo, "Ada Finch")
     expect not leo.open_tab("/owners/{id}").is_visible("Record a release")
     expect sign(leo, id, 2) fails e and e.message == "Only an accountant can sign off."
+  })
+}
+
+test "an accountant who has been demoted can't sign off from the screen that they had" {
+  play(() => {
+    (bea, bea_id) = invited("bea", :accountant)
+    old_call = signing_off(bea, add_owner(bea, "Ada Finch"), 2)
+    accountant().send(Server.people.set_role(bea_id, :manager))
+    expect bea.send(old_call) fails e and e.kind is :forbidden
   })
 }
 

@@ -64,6 +64,7 @@ test "an accountant removes an owner who was added by mistake" with scenarios, t
     ana = accountant()
     id = add_owner(ana, "Ada Finch")
     _ = attach(ana, id, 0)
+    expect not manager("leo").open_tab("/owners/{id}").is_visible("Remove owner")
     tab = ana.open_tab("/owners/{id}")
     tab.click("Remove owner")
     tab.click("Remove")

@@ -1,6 +1,10 @@
 import test_tabs { css }
 import server/scenarios { wait }
+import ./decisions
+import ./entries { complain }
 import ./main { play }
+import ./owner_file { file_of }
+import ./owners { add_owner }
 import ./people { accountant, manager }
 
 test "an accountant sets up the production, and today follows its zone" with scenarios, test_tabs {
@@ -19,6 +23,8 @@ test "an accountant sets up the production, and today follows its zone" with sce
     expect "{ana.send(Server.production.today())}" == "2027-03-01"
     wait(2h)
     expect "{ana.send(Server.production.today())}" == "2027-03-02"
+    local_day = ana.send(Server.production.today())
+    ana.send(Server.entries.add_complaint(add_owner(ana, "Ada Finch"), local_day, "Mud"))
   })
 }
 
@@ -27,5 +33,19 @@ test "the settings need an accountant, and a real time zone" with scenarios {
     change = Server.production.update(Edit.of(Production {}, Production { time_zone: "Mars" }))
     expect manager("leo").send(change) fails e and e.kind is :forbidden
     expect accountant().send(change) fails e and e.message == "Choose a time zone from the list."
+  })
+}
+
+test "the currency is fixed until every settlement in it has been voided" with scenarios {
+  play(() => {
+    ana = accountant()
+    id = add_owner(ana, "Ada Finch")
+    complain(ana, id, 2)
+    ana.send(Server.decisions.settle(id, 1, 80.00))
+    change = Server.production.update(Edit.of(Production {}, Production { currency: "EUR" }))
+    expect ana.send(change) fails e and e.message.contains("The currency can't be changed")
+    ana.send(Server.decisions.void(id, 2, "Wrong currency"))
+    _ = ana.send(change)
+    expect file_of(ana, id).lines[2].paid?.currency == "USD"
   })
 }
