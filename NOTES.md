@@ -16,7 +16,7 @@ The brief leaves these open. Each says what the app does until someone decides o
 | See owners, their histories and what each needs | no | yes | yes |
 | Add an owner, or correct their details | no | yes | yes |
 | Record a visit, a complaint or a note, and attach files to those | no | yes | yes |
-| See amounts, and scans of releases | no | no | yes |
+| See amounts, and the files on settlements and releases | no | no | yes |
 | Settle a complaint, or sign off | no | no | yes |
 | Void a mistaken entry, or remove a mistaken owner | no | no | yes |
 | Invite people, give roles, and set up the production | no | no | yes |
@@ -39,7 +39,7 @@ The brief leaves these open. Each says what the app does until someone decides o
 - Nobody can record anything in someone else's name.
 
 ## Other rules
-- Nothing can be dated after today, in the production's time zone.
+- Nothing can be dated after today, in the production's time zone, so a planned reshoot reopens an owner only once it has happened. A year has four digits.
 - An owner is added with their last day of filming, which is their first visit.
 - The same owner and property can't be listed twice, whatever the capitals or spacing.
 - A settlement may be for nothing, as when the crew made the repair.
@@ -48,3 +48,6 @@ The brief leaves these open. Each says what the app does until someone decides o
 - A settled complaint can't be voided until its settlement has been.
 - Voiding all that overtook a release puts that release back in force.
 - The currency can't be changed while a settlement stands.
+- A file is a picture or a PDF of up to 20 MB, and can't be attached to a voided entry. Whoever attached it can remove it, and so can an accountant.
+- A release form shows no amounts, and can't be printed while a complaint is open.
+- Voided entries are left out of every list and total, and show only in the owner's own history.

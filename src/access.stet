@@ -1,5 +1,4 @@
-// Who may see and do what. Queries and mutations get their rows from here, and don't test the user
-// themselves.
+// Who may see and do what. Queries and mutations get owners, payments and files from here.
 import calls
 import server/backend { Tx, User }
 import server/private_rows
