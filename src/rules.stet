@@ -3,7 +3,7 @@
 import ./history { Entry }
 import ./objections
 import ./state { Owner, State }
-import ./status { has_release, status_of }
+import ./status { status_of }
 
 fn entries(owner: Owner?) -> List<Entry> { owner?.entries else [] }
 
@@ -55,7 +55,8 @@ pub fn finishes(was: Owner?, now: Owner?) -> Bool {
 
 pub fn keeps_signer(was: Owner?, now: Owner?) -> Bool {
   (some(before), some(after)) = (was, now) else return true
-  not has_release(before.entries)
+  has_signed = before.entries.any(entry => entry.voiding is none and entry.event is :release(_))
+  not has_signed
     or (before.details.name == after.details.name
       and before.details.property == after.details.property)
 }
