@@ -12,7 +12,7 @@ NOTES.md has the rules and the open questions. In the code, start with src/histo
 
 ## What's proved
 For every possible history (src/status.stet and src/objections.stet):
-- An owner is finished just when every complaint is settled, and a release follows every visit, complaint and settlement. These proofs skip voided entries with the code's own one-line check, which is only tested.
+- An owner is finished just when every complaint is settled, and a release follows every visit, complaint and settlement.
 - A release is overtaken just when it doesn't follow them all.
 - A new complaint reopens an owner, and so does a new visit on or after the day of their latest signature.
 - A sign-off that's accepted finishes the owner, and a second settlement of a settled complaint is refused.

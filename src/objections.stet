@@ -13,7 +13,7 @@ pub type Objection =
 pub fn to_adding(entries: [Entry], event: Event, day: Date) -> Objection? {
   // Nobody is paid twice for one complaint.
   claim if result is none and event is :settlement(_) {
-    every earlier in entries { not (earlier.stands() and earlier.event == event) }
+    every earlier in entries { not (earlier.voiding is none and earlier.event == event) }
   }
 
   match event {
@@ -43,20 +43,20 @@ fn to_signing_off(entries: [Entry], signed_on: Date) -> Objection? {
 // In each of these, `entries` ends with the one that has just been added.
 
 pub proof fn a_sign_off_finishes(entries: [Entry], added: Entry) {
-  require entries.last() == added and added.stands() and added.event is :release(_)
+  require entries.last() == added and added.voiding is none and added.event is :release(_)
   require to_adding(entries[..entries.size - 1], added.event, added.day) is none
   claim status_of(entries) is :finished and is_in_force(entries, entries.size - 1)
 }
 
 pub proof fn a_complaint_reopens(entries: [Entry]) {
-  require entries.last() is some(added) and added.stands() and added.event is :complaint(_)
+  require entries.last() is some(added) and added.voiding is none and added.event is :complaint(_)
   claim status_of(entries) is not :finished
 }
 
 pub proof fn a_returning_crew_reopens(entries: [Entry], added: Entry) {
-  require entries.last() == added and added.stands() and added.event is :visit(_)
+  require entries.last() == added and added.voiding is none and added.event is :visit(_)
   require every entry in entries {
-    if entry.stands() and entry.event is :release(_) { entry.day <= added.day }
+    if entry.voiding is none and entry.event is :release(_) { entry.day <= added.day }
   }
 
   claim status_of(entries) is not :finished

@@ -1,4 +1,5 @@
 // What an accountant had in front of them when they made a decision about a whole file.
+import ./brief
 import ./history { Entry }
 
 // An entry is never edited, so its number stands for it. Notes are left out, since they decide
@@ -16,7 +17,7 @@ pub fn Review.new(owner_id: Str, entries: [Entry]) -> Review {
 
 pub spec fn Review.has_every_complaint(self, entries: [Entry]) -> Bool {
   every number in 0..entries.size {
-    if entries[number].stands() and entries[number].event is :complaint(_) { @numbers.has(number) }
+    if brief.is_complaint(entries, number) { @numbers.has(number) }
   }
 }
 

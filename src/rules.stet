@@ -26,7 +26,7 @@ pub fn is_stamped_by(user_id: Str, was: Owner?, now: Owner?) -> Bool {
     if i < before.size {
       before[i] == after[i] or after[i].voiding?.stamp.by == user_id
     } else {
-      after[i].stands() and after[i].stamp.by == user_id
+      after[i].voiding is none and after[i].stamp.by == user_id
     }
   }
 }

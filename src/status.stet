@@ -1,4 +1,5 @@
 // What an owner needs. It's worked out from their history each time, so it can't fall behind.
+import ./brief
 import ./history { Entry }
 
 pub table Status   | label: Str {
@@ -8,10 +9,10 @@ pub table Status   | label: Str {
 }
 
 pub fn status_of(entries: [Entry]) -> Status {
-  claim (result is :needs_settlement) == not are_all_settled(entries)
+  claim (result is :needs_settlement) == not brief.are_all_settled(entries)
   claim (result is :finished)
-    == (are_all_settled(entries)
-      and any number in 0..entries.size { is_final_release(entries, number) })
+    == (brief.are_all_settled(entries)
+      and any number in 0..entries.size { brief.is_final_release(entries, number) })
 
   if has_open_complaint(entries) { return :needs_settlement }
   is_released = any number in 0..entries.size { is_in_force(entries, number) }
@@ -39,7 +40,7 @@ pub fn has_open_complaint(entries: [Entry]) -> Bool {
 
 // Whether this entry is a release that nothing has overtaken.
 pub fn is_in_force(entries: [Entry], number: Int) -> Bool {
-  claim result == is_final_release(entries, number)
+  claim result == brief.is_final_release(entries, number)
 
   release = entries.get(number) else return false
   if not (release.stands() and release.event is :release(_)) { return false }
@@ -53,8 +54,8 @@ pub fn overtakers(entries: [Entry], number: Int) -> List<Int> {
   require 0 <= number < entries.size
 
   // A release is never shown as in force when it doesn't cover the file, or the other way round.
-  claim if entries[number].stands() and entries[number].event is :release(_) {
-    result.is_empty() == is_final_release(entries, number)
+  claim if brief.is_release(entries, number) {
+    result.is_empty() == brief.is_final_release(entries, number)
   }
 
   release = entries[number]
@@ -86,35 +87,4 @@ pub fn overtakes(entry: Entry, release: Entry, is_recorded_later: Bool) -> Bool 
     :settlement(_) => is_recorded_later
     :release(_) | :note(_) => false
   }
-}
-
-// ## The brief's words
-// Only claims use these. They call none of the code above, so they can't share its mistakes.
-
-spec fn are_all_settled(entries: [Entry]) -> Bool {
-  every number in 0..entries.size {
-    if entries[number].stands() and entries[number].event is :complaint(_) {
-      any other in entries {
-        other.stands() and other.event is :settlement(settled) and settled == number
-      }
-    }
-  }
-}
-
-// Whether this entry is a release that follows every visit, complaint and settlement.
-spec fn is_final_release(entries: [Entry], number: Int) -> Bool {
-  release = entries.get(number) else return false
-  follows_all = every other in 0..entries.size {
-    if entries[other].stands() {
-      match entries[other].event {
-        :visit(_) =>
-          entries[other].day < release.day or (entries[other].day == release.day and other < number)
-        :complaint(_) => entries[other].day <= release.day and other < number
-        :settlement(_) => other < number
-        else => true
-      }
-    }
-  }
-
-  release.stands() and release.event is :release(_) and follows_all
 }

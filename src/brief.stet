@@ -1,0 +1,44 @@
+// The rules of SPEC.md and NOTES.md, in the words that claims use. These call none of the code that
+// they check, not even `Entry.stands`, so they can't share its mistakes.
+import ./history { Entry }
+
+pub spec fn are_all_settled(entries: [Entry]) -> Bool {
+  every number in 0..entries.size {
+    if is_complaint(entries, number) { has_settlement(entries, number) }
+  }
+}
+
+// Whether there's a complaint with this number, which hasn't been voided.
+pub spec fn is_complaint(entries: [Entry], number: Int) -> Bool {
+  entry = entries.get(number) else return false
+  entry.voiding is none and entry.event is :complaint(_)
+}
+
+pub spec fn has_settlement(entries: [Entry], complaint: Int) -> Bool {
+  any entry in entries {
+    entry.voiding is none and entry.event is :settlement(settled) and settled == complaint
+  }
+}
+
+// Whether this entry is a release that follows every visit, complaint and settlement.
+pub spec fn is_final_release(entries: [Entry], number: Int) -> Bool {
+  is_release(entries, number) and every other in 0..entries.size { follows(entries, number, other) }
+}
+
+// Whether there's a release with this number, which hasn't been voided.
+pub spec fn is_release(entries: [Entry], number: Int) -> Bool {
+  entry = entries.get(number) else return false
+  entry.voiding is none and entry.event is :release(_)
+}
+
+// Whether a release follows another entry, or has no need to.
+pub spec fn follows(entries: [Entry], number: Int, other: Int) -> Bool {
+  (some(release), some(entry)) = (entries.get(number), entries.get(other)) else return true
+  if entry.voiding is not none { return true }
+  match entry.event {
+    :visit(_) => entry.day < release.day or (entry.day == release.day and other < number)
+    :complaint(_) => entry.day <= release.day and other < number
+    :settlement(_) => other < number
+    :release(_) | :note(_) => true
+  }
+}
