@@ -2,10 +2,18 @@
 // they check, not even `Entry.stands`, so they can't share its mistakes.
 import ./history { Entry }
 
+pub spec fn is_finished(entries: [Entry]) -> Bool {
+  are_all_settled(entries) and any number in 0..entries.size { is_final_release(entries, number) }
+}
+
+// ## Complaints
+
 pub spec fn are_all_settled(entries: [Entry]) -> Bool {
-  every number in 0..entries.size {
-    if is_complaint(entries, number) { has_settlement(entries, number) }
-  }
+  every number in 0..entries.size { not is_open(entries, number) }
+}
+
+pub spec fn is_open(entries: [Entry], number: Int) -> Bool {
+  is_complaint(entries, number) and not has_settlement(entries, number)
 }
 
 // Whether there's a complaint with this number, which hasn't been voided.
@@ -18,6 +26,12 @@ pub spec fn has_settlement(entries: [Entry], complaint: Int) -> Bool {
   any entry in entries {
     entry.voiding is none and entry.event is :settlement(settled) and settled == complaint
   }
+}
+
+// ## Releases
+
+pub spec fn has_signed(entries: [Entry]) -> Bool {
+  any number in 0..entries.size { is_release(entries, number) }
 }
 
 // Whether this entry is a release that follows every visit, complaint and settlement.

@@ -1,4 +1,5 @@
 // How an entry is drawn in a history, which depends on what has become of it.
+import ./brief
 import ./history { Entry }
 import ./status { is_in_force, is_open_complaint }
 
@@ -12,6 +13,17 @@ pub table Mark      | label: Str {
 
 // Returns none for a note, a settlement or anything voided.
 pub fn mark_of(entries: [Entry], number: Int) -> Mark? {
+  require 0 <= number < entries.size
+
+  spec entry = entries[number]
+  claim (result == :visit) == (entry.voiding is none and entry.event is :visit(_))
+  claim (result == :open_complaint) == brief.is_open(entries, number)
+  claim (result == :settled_complaint)
+    == (brief.is_complaint(entries, number) and brief.has_settlement(entries, number))
+  claim (result == :release) == brief.is_final_release(entries, number)
+  claim (result == :overtaken_release)
+    == (brief.is_release(entries, number) and not brief.is_final_release(entries, number))
+
   if not entries[number].stands() { return none }
   match entries[number].event {
     :visit(_) => :visit

@@ -10,9 +10,7 @@ pub table Status   | label: Str {
 
 pub fn status_of(entries: [Entry]) -> Status {
   claim (result is :needs_settlement) == not brief.are_all_settled(entries)
-  claim (result is :finished)
-    == (brief.are_all_settled(entries)
-      and any number in 0..entries.size { brief.is_final_release(entries, number) })
+  claim (result is :finished) == brief.is_finished(entries)
 
   if has_open_complaint(entries) { return :needs_settlement }
   is_released = any number in 0..entries.size { is_in_force(entries, number) }
@@ -28,6 +26,8 @@ pub fn is_settled(entries: [Entry], complaint: Int) -> Bool {
 }
 
 pub fn is_open_complaint(entries: [Entry], number: Int) -> Bool {
+  claim result == brief.is_open(entries, number)
+
   entry = entries.get(number) else return false
   entry.stands() and entry.event is :complaint(_) and not is_settled(entries, number)
 }
@@ -58,6 +58,14 @@ pub fn overtakers(entries: [Entry], number: Int) -> List<Int> {
     result.is_empty() == brief.is_final_release(entries, number)
   }
 
+  // It names just the entries that the release doesn't follow, once each.
+  claim every other: Int {
+    result.has(other)
+      == (brief.is_release(entries, number) and not brief.follows(entries, number, other))
+  }
+
+  claim every i in 1..result.size { result[i - 1] < result[i] }
+
   release = entries[number]
   var numbers = List<Int>()
   if not (release.stands() and release.event is :release(_)) { return numbers }
@@ -74,6 +82,8 @@ pub fn has_release(entries: [Entry]) -> Bool {
 
 // Whether the owner was signed off, and now needs something again.
 pub fn is_reopened(entries: [Entry]) -> Bool {
+  claim result == (brief.has_signed(entries) and not brief.is_finished(entries))
+
   has_release(entries) and status_of(entries) is not :finished
 }
 
