@@ -40,6 +40,7 @@ The brief leaves these open. Each says what the app does until someone decides o
 
 ## Other rules
 - Nothing can be dated after today, in the production's time zone, so a planned reshoot reopens an owner only once it has happened. A year has four digits.
+- The time zone can't be changed to one where a standing release's date hasn't come yet, since a crew that returned that day wouldn't reopen the owner.
 - An owner is added with their last day of filming, which is their first visit.
 - The same owner and property can't be listed twice, whatever the capitals or spacing.
 - A settlement may be for nothing, as when the crew made the repair.

@@ -1,7 +1,9 @@
+import calls { Seen }
 import test_tabs { css }
 import server/scenarios { wait }
 import ./decisions
 import ./entries { complain }
+import ./history { Release, Visit }
 import ./main { play }
 import ./owner_file { file_of }
 import ./owners { add_owner }
@@ -47,5 +49,25 @@ test "the currency is fixed until every settlement in it has been voided" with s
     ana.send(Server.decisions.void(id, 2, "Wrong currency"))
     _ = ana.send(change)
     expect file_of(ana, id).lines[2].paid?.currency == "USD"
+  })
+}
+
+// Otherwise a crew that came back today would seem to have come before the signature.
+test "a new time zone can't put a release in the future" with scenarios {
+  play(() => {
+    ana = accountant()
+    id = add_owner(ana, "Ada Finch")
+    (seen, signed_on) = (Seen.of(file_of(ana, id).review), ana.send(Server.production.today()))
+    ana.send(Server.decisions.sign_off(seen, signed_on, Release { signed_by: "Ada Finch" }))
+
+    // It's 23:00 on the day before there.
+    hawaii = Production { time_zone: "Pacific/Honolulu" }
+    moving = Server.production.update(Edit.of(Production {}, hawaii))
+    expect ana.send(moving) fails e and e.message.contains("hasn't come yet")
+    wait(1h, jumps: 4)
+    expect ana.send(moving) == hawaii
+    returned_on = ana.send(Server.production.today())
+    ana.send(Server.entries.add_visit(id, returned_on, Visit { purpose: :reshoot }))
+    expect file_of(ana, id).is_reopened
   })
 }

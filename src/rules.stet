@@ -1,5 +1,6 @@
 // What a change may do to one owner. `State.rules` names these, and tests them on every owner that
 // was changed. `was` is none for one who is being added, and `now` for one who is being removed.
+import time { Date }
 import ./history { Entry }
 import ./objections
 import ./state { Owner, State }
@@ -29,6 +30,11 @@ pub fn is_stamped_by(user_id: Str, was: Owner?, now: Owner?) -> Bool {
       after[i].voiding is none and after[i].stamp.by == user_id
     }
   }
+}
+
+pub fn is_dated_by(today: Date, was: Owner?, now: Owner?) -> Bool {
+  (before, after) = (entries(was), entries(now))
+  every i in before.size..after.size { after[i].day <= today and after[i].day.year >= 1000 }
 }
 
 pub fn meets_no_objection(was: Owner?, now: Owner?) -> Bool {

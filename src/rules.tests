@@ -2,7 +2,7 @@
 // one were weakened or removed.
 import server/private_rows { Private }
 import server/saved_state
-import ./history { complaint, note, release, settlement_of, visit, voided }
+import ./history { complaint, february, note, release, settlement_of, visit, voided }
 import ./owners { details }
 import ./roles { Role }
 import ./state { Payment, State }
@@ -15,7 +15,8 @@ fn state_with(entries: [Entry]) -> State {
 
 // Returns the name of the first rule that this edit breaks, or "" if it breaks none.
 fn broken_by(role: Role, before: State, user_id: Str = "ana", change: fn(edit State)) -> Text {
-  var after = copy before, tx = saved_state.fake_tx(user_id, Moment.epoch(), role.rank())
+  now = february(28).start_of_day()
+  var after = copy before, tx = saved_state.fake_tx(user_id, now, role.rank())
   change(edit after)
   saved_state.run_rules(before, after, edit tx)
   if tx.broken_rule is some(rule) { "{rule.text()}" } else { "" }
@@ -46,6 +47,28 @@ test "an entry can be voided, but not edited, restored or taken out" {
 test "nobody records anything in someone else's name" {
   expect broken_by_rewrite(:accountant, [], [visit(1)], "leo").contains("else's name")
   expect broken_by_rewrite(:accountant, [visit(1)], [voided(visit(1))], "leo").contains("else's")
+}
+
+test "nothing is dated after the production's today, or with a short year" {
+  day = each(Date { year: 2027, month: 3, day: 1 }, Date { year: 999, month: 12, day: 31 })
+  misdated = Entry { ..each(visit(1), complaint(1), release(1), note(1)), day }
+  expect broken_by_rewrite(:accountant, [], [misdated]).contains("after today")
+
+  sign_on_the_28th = Owner { details: details("Ada Finch"), entries: [release(28)] }
+  var sample = state_with([])
+  expect broken_by(:accountant, sample, db => db.owners.put("ada", sign_on_the_28th)) == ""
+  sample.production.time_zone = "America/Los_Angeles"
+  expect broken_by(:accountant, sample, db => db.owners.put("ada", sign_on_the_28th))
+    .contains("after today")
+}
+
+test "only a release that stands, and would be in the future, holds back a new time zone" {
+  expect broken_by_going_west([release(28)]).contains("hasn't come yet")
+  expect broken_by_going_west([release(27), visit(28), voided(release(28))]) == ""
+}
+
+fn broken_by_going_west(entries: [Entry]) -> Text {
+  broken_by(:accountant, state_with(entries), db => { db.production.time_zone = "America/Denver" })
 }
 
 test "nobody is paid twice, or signed off too soon" {

@@ -1,5 +1,6 @@
 // What the server saves. Rows are held in memory, and each change is synced to a log on disk before
 // the reply is sent.
+import time { Date }
 import unicode
 import server/backend_uploads { SavedFile }
 import server/members
@@ -69,6 +70,16 @@ fn State.has_settlement(self) -> Bool {
     .any(owner => owner.entries.any(entry => entry.stands() and entry.event is :settlement(_)))
 }
 
+fn State.has_release_after(self, day: Date) -> Bool {
+  @owners.all()
+    .values()
+    .any(
+      owner => owner.entries.any(
+        entry => entry.stands() and entry.event is :release(_) and entry.day > day
+      )
+    )
+}
+
 pub const database = saved_state.Database<State>.new()
 
 // Users sign in with an email address that they've shown is theirs. Their session is in a cookie.
@@ -91,6 +102,7 @@ pub State is saved_state.Stored {
   fn rules(before: State, after: State, edit tx: saved_state.Tx) {
     State { production: settings, names, owners, payments, attachments } = after
     by_accountant = roles.is_accountant(tx.role)
+    today = settings.date_at(tx.now)
 
     tx.guard_rule(
       "only an accountant can set up the production",
@@ -101,6 +113,13 @@ pub State is saved_state.Stored {
       "the currency is fixed while a settlement stands",
       settings.currency == before.production.currency or not after.has_settlement(),
       message: "The currency can't be changed, since complaints have been settled in it.",
+    )
+
+    // Further west it may still be yesterday, and a visit there would count as before the release.
+    tx.guard_rule(
+      "a new time zone puts no release in the future",
+      settings.time_zone == before.production.time_zone or not after.has_release_after(today),
+      message: "A release is dated on a day that hasn't come yet in that time zone. Try tomorrow.",
     )
 
     only_own_name = names.all_changes(before.names, (id, _, _) => id == tx.user_id)
@@ -117,6 +136,12 @@ pub State is saved_state.Stored {
       owners.all_changes(before.owners, (_, was, now) => rules.is_stamped_by(tx.user_id, was, now)),
     )
     proved require kept_stamps
+
+    kept_dates = tx.keeps_rule(
+      "nothing is dated after today, or with a short year",
+      owners.all_changes(before.owners, (_, was, now) => rules.is_dated_by(today, was, now)),
+    )
+    proved require kept_dates
 
     kept_order = tx.keeps_rule(
       "nobody is paid twice, or signed off too soon",
