@@ -1,4 +1,4 @@
-// What a change may do to one owner. `State.rules` names these, and tests them on every owner that
+// What a change may do to one owner. src/state.stet names these, and tests them on every owner that
 // was changed. `was` is none for one who is being added, and `now` for one who is being removed.
 import time { Date }
 import ./history { Entry }
@@ -71,5 +71,26 @@ pub fn has_amounts(db: State, id: Str, was: Owner?, now: Owner?) -> Bool {
   (before, after) = (entries(was), entries(now))
   every i in before.size..after.size {
     after[i].event is not :settlement(_) or db.payments.has((id, i))
+  }
+}
+
+pub fn is_settlement(owner: Owner?, number: Int) -> Bool {
+  entries(owner).get(number)?.event is some(:settlement(_))
+}
+
+// Each settlement that stands is for a complaint that stands, and is the only one for it.
+pub fn has_sound_settlements(owner: Owner?) -> Bool {
+  saved = entries(owner)
+  every i in 0..saved.size {
+    if saved[i].voiding is none and saved[i].event is :settlement(number) {
+      saved.get(number) is some(settled)
+        and settled.voiding is none
+        and settled.event is :complaint(_)
+        and every j in 0..i {
+          saved[j].voiding is not none or saved[j].event != saved[i].event
+        }
+    } else {
+      true
+    }
   }
 }

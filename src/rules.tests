@@ -104,6 +104,28 @@ test "a settlement has an amount, which is never changed" {
   expect broken_by(:accountant, paid, db => { db.production.currency = "EUR" }).contains("currency")
 }
 
+test "an amount belongs to a settlement" {
+  payment = Private("accounts", Payment { amount: 5.00, currency: "USD", memo: "" })
+  key: (Text, Int) = each(("ada", 0), ("ada", 1), ("bo", 0))
+  expect broken_by(:accountant, state_with([complaint(1)]), db => db.payments.put(key, payment))
+    .contains("belongs to a settlement")
+}
+
+test "a complaint is voided only once its settlement has been" {
+  (paid, unpaid) = (settlement_of(0), voided(settlement_of(0)))
+  (open, dropped) = (complaint(1), voided(complaint(1)))
+  expect broken_by_rewrite(:accountant, [open, unpaid], [dropped, unpaid]) == ""
+  expect broken_by_rewrite(:accountant, [open, paid], [dropped, paid])
+    .contains("standing complaint")
+}
+
+test "a saved settlement is unsound if it's a second one, or isn't for a complaint" {
+  entries: List<Entry> = [
+    complaint(1), visit(1), settlement_of(0), settlement_of(each(0, 1, 4, -1)),
+  ]
+  expect not has_sound_settlements(Owner { details: details("Ada Finch"), entries })
+}
+
 test "only an accountant removes an owner, and never one who has had a complaint or a release" {
   expect broken_by(:accountant, state_with([visit(1)]), db => db.owners.remove("ada")) == ""
   expect broken_by(:manager, state_with([visit(1)]), db => db.owners.remove("ada")).contains("only")

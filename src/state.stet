@@ -178,15 +178,41 @@ pub State is saved_state.Stored {
     )
     proved require kept_amounts
 
-    have_amounts =
-      owners.all_changes(before.owners, (id, was, now) => rules.has_amounts(after, id, was, now))
-    kept_payments = tx.keeps_rule("every settlement has an amount", have_amounts)
-    proved require kept_payments
-
     no_strays = owners.all_changes(
       before.owners,
       (id, _, now) => now is not none or attachments.count_under(id) == 0,
     )
     tx.guard_rule("a removed owner's files go too", no_strays)
+  }
+
+  // These run after every change too, and also on all the rows when a new build first starts.
+  // Between them, they keep each owner's total in step with the complaints' total.
+  fn invariants(before: State, after: State, edit checks: saved_state.Checks) {
+    State { owners, payments, .. } = after
+
+    // A proof starts from any rows at all, so this lets off a file that was unsound already. A
+    // start refuses such a file.
+    kept_pairs = checks.keeps_rule(
+      "a standing settlement has a standing complaint to itself",
+      owners.all_changes(
+        before.owners,
+        (_, was, now) => rules.has_sound_settlements(now) or not rules.has_sound_settlements(was),
+      ),
+    )
+    proved require kept_pairs
+
+    have_amounts =
+      owners.all_changes(before.owners, (id, was, now) => rules.has_amounts(after, id, was, now))
+    kept_payments = checks.keeps_rule("every settlement has an amount", have_amounts)
+    proved require kept_payments
+
+    kept_settlements = checks.keeps_rule(
+      "every amount belongs to a settlement",
+      payments.all_changes(
+        before.payments,
+        ((id, number), _, _) => rules.is_settlement(owners.get(id), number),
+      ),
+    )
+    proved require kept_settlements
   }
 }
