@@ -1,6 +1,9 @@
 // The rules of SPEC.md and NOTES.md, in the words that claims use. These call none of the code that
 // they check, not even `Entry.stands`, so they can't share its mistakes.
-import ./history { Entry }
+import time { Date }
+import server/backend { Tx }
+import ./history { Entry, Event, Stamp }
+import ./state { State }
 
 pub spec fn is_finished(entries: [Entry]) -> Bool {
   are_all_settled(entries) and any number in 0..entries.size { is_final_release(entries, number) }
@@ -55,4 +58,25 @@ pub spec fn follows(entries: [Entry], number: Int, other: Int) -> Bool {
     :settlement(_) => other < number
     :release(_) | :note(_) => true
   }
+}
+
+// ## Changes
+
+// An owner who isn't listed has no entries.
+pub spec fn entries_of(db: State, id: Str) -> List<Entry> { db.owners.row(id)?.entries else [] }
+
+// `date_at` is the one piece of the code that claims rely on. It's only tested.
+pub spec fn today(db: State, tx: Tx) -> Date { db.production.date_at(tx.now) }
+
+pub spec fn is_fair_day(db: State, tx: Tx, day: Date) -> Bool {
+  day <= today(db, tx) and day.year >= 1000
+}
+
+// Whether this owner has gained just this entry, and nothing else about any owner has changed.
+pub spec fn adds(before: State, after: State, tx: Tx, id: Str, event: Event, day: Date) -> Bool {
+  (some(was), some(now)) = (before.owners.row(id), after.owners.row(id)) else return false
+  added = Entry { event, day, stamp: Stamp { by: tx.user_id, at: tx.now } }
+  now.entries == was.entries + [added]
+    and now.details == was.details
+    and after.owners.differs_only_at(before.owners, id)
 }

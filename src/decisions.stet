@@ -4,9 +4,11 @@ import time { Date }
 import server/backend { Tx, User }
 import server/private_rows { Private }
 import ./access
+import ./brief
 import ./entries
 import ./history { Description, Release, Remark, Voiding }
 import ./review { Review }
+import ./roles
 import ./state { Amount, Payment, State }
 import ./status { is_settled }
 
@@ -20,6 +22,22 @@ export mutation settle(
   amount: Amount,
   memo: Remark = "",
 ) {
+  spec was = brief.entries_of(old db, id)
+  spec today = brief.today(old db, old tx)
+
+  // An accountant can settle any open complaint, and what's saved is what they sent.
+  claim succeeds
+    == (roles.is_accountant(tx.role) and brief.is_open(was, complaint) and today.year >= 1000)
+  claim if succeeds {
+    brief.adds(old db, db, tx, id, :settlement(complaint), today)
+  }
+
+  claim if succeeds {
+    sent = Payment { amount, currency: (old db).production.currency, memo }
+    db.payments.row((id, was.size)) is some(saved)
+      and identical(saved, Private(access.accounts_office, sent))
+  }
+
   access.check_accountant(tx, "Only an accountant can settle a complaint.")
   number =
     entries.record(user, edit db, tx, id, :settlement(complaint), db.production.date_at(tx.now))
@@ -61,6 +79,22 @@ export mutation void(
   number: Int,
   reason: Description,
 ) {
+  spec was = brief.entries_of(old db, id)
+
+  // An accountant can void anything that stands, except a settled complaint. No other entry
+  // changes.
+  claim succeeds
+    == (roles.is_accountant(tx.role)
+      and was.get(number) is some(mistake)
+      and mistake.voiding is none
+      and not brief.has_settlement(was, number))
+  claim if succeeds {
+    now = brief.entries_of(db, id)
+    now.size == was.size and every i in 0..was.size {
+      if i == number { now[i].voiding?.reason == reason } else { now[i] == was[i] }
+    }
+  }
+
   access.check_accountant(tx, "Only an accountant can void an entry. Leave them a note.")
   var owner = access.owner(db, user, id)
   entry = owner.entries.get(number) else fail calls.not_found("There's no such entry.")

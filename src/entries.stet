@@ -3,6 +3,7 @@ import calls
 import time { Date }
 import server/backend { Tx, User }
 import ./access
+import ./brief
 import ./history { Description, Entry, Event, Stamp, Visit }
 import ./objections { Objection }
 import ./state { State }
@@ -15,6 +16,9 @@ export mutation add_visit(
   day: Date,
   visit: Visit,
 ) {
+  claim succeeds == ((old db).owners.row(id) is not none and brief.is_fair_day(old db, tx, day))
+  claim if succeeds { brief.adds(old db, db, tx, id, :visit(visit), day) }
+
   _ = record(user, edit db, tx, id, :visit(visit), day)
 }
 
@@ -26,6 +30,9 @@ export mutation add_complaint(
   day: Date,
   text: Description,
 ) {
+  claim succeeds == ((old db).owners.row(id) is not none and brief.is_fair_day(old db, tx, day))
+  claim if succeeds { brief.adds(old db, db, tx, id, :complaint(text), day) }
+
   _ = record(user, edit db, tx, id, :complaint(text), day)
 }
 
