@@ -60,6 +60,25 @@ pub spec fn follows(entries: [Entry], number: Int, other: Int) -> Bool {
   }
 }
 
+// Whether the file is ready for a release with this date.
+pub spec fn can_be_signed(entries: [Entry], day: Date) -> Bool {
+  is_late_enough = every entry in entries {
+    if entry.voiding is none and entry.event is :visit(_) | :complaint(_) { entry.day <= day }
+  }
+
+  are_all_settled(entries) and not is_finished(entries) and is_late_enough
+}
+
+// Whether this is a visit, a complaint, a settlement or a release that hasn't been voided.
+pub spec fn counts(entries: [Entry], number: Int) -> Bool {
+  entry = entries.get(number) else return false
+  entry.voiding is none and entry.event is not :note(_)
+}
+
+pub spec fn numbers_that_count(entries: [Entry]) -> [Int] {
+  range_list(0, entries.size).filter(number => counts(entries, number))
+}
+
 // ## Changes
 
 // An owner who isn't listed has no entries.

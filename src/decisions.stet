@@ -54,9 +54,29 @@ export mutation sign_off(
   day: Date,
   release: Release,
 ) {
+  spec on_file = brief.entries_of(old db, seen.value.owner_id)
+
   // A sign-off never goes through with a complaint on file that its screen didn't have.
   claim if succeeds and (old db).owners.row(seen.value.owner_id) is some(was) {
     seen.value.has_every_complaint(was.entries)
+  }
+
+  // Nor if its screen lacked a visit or a settlement, or showed something that's since been voided.
+  claim if succeeds {
+    every number in 0..on_file.size {
+      seen.value.numbers.has(number) == brief.counts(on_file, number)
+    }
+  }
+
+  // From a screen that's up to date, a fair sign-off is accepted, and saved as it was sent.
+  claim succeeds
+    == (roles.is_accountant(tx.role)
+      and (old db).owners.row(seen.value.owner_id) is not none
+      and seen.value.numbers == brief.numbers_that_count(on_file)
+      and brief.can_be_signed(on_file, day)
+      and brief.is_fair_day(old db, tx, day))
+  claim if succeeds {
+    brief.adds(old db, db, tx, seen.value.owner_id, :release(release), day)
   }
 
   access.check_accountant(tx, "Only an accountant can sign off.")

@@ -203,6 +203,52 @@ test "a visit blocks an old screen's sign-off too, but a note doesn't" {
   })
 }
 
+test "a settlement alone blocks an old screen's sign-off" {
+  play(() => {
+    ana = accountant()
+    id = add_owner(ana, "Ada Finch")
+    complain(ana, id, 5)
+    old_call = signing_off(ana, id, 20)
+    ana.send(Server.decisions.settle(id, 1, 80.00))
+    expect ana.send(old_call) fails e and e.code == "changed_elsewhere"
+    sign(ana, id, 20)
+  })
+}
+
+test "a void alone blocks an old screen's sign-off, unless it's of a note" {
+  play(() => {
+    ana = accountant()
+    id = add_owner(ana, "Ada Finch")
+    sign(ana, id, 2)
+    complain(ana, id, 5)
+    ana.send(Server.decisions.settle(id, 2, 80.00))
+    ana.send(Server.entries.add_note(id, "It's in the post"))
+
+    // These are the visit, the release, the settlement and its complaint.
+    for number in [0, 1, 3, 2] {
+      old_call = signing_off(ana, id, 20)
+      ana.send(Server.decisions.void(id, number, "Wrong owner"))
+      expect ana.send(old_call) fails e and e.code == "changed_elsewhere"
+    }
+
+    with_the_note = signing_off(ana, id, 20)
+    ana.send(Server.decisions.void(id, 4, "Wrong owner"))
+    ana.send(with_the_note)
+  })
+}
+
+test "a complaint that's added and then voided meanwhile doesn't block a sign-off" {
+  play(() => {
+    ana = accountant()
+    id = add_owner(ana, "Ada Finch")
+    old_call = signing_off(ana, id, 20)
+    complain(ana, id, 25)
+    ana.send(Server.decisions.void(id, 1, "Wrong owner"))
+    ana.send(old_call)
+    expect file_of(ana, id).status is :finished
+  })
+}
+
 test "whichever of a complaint and a sign-off comes first, no release is left in force" {
   play(() => {
     simulate(only: [], () => {

@@ -1,5 +1,6 @@
 // What may be added to an owner's history.
 import time { Date }
+import ./brief
 import ./history { Entry, Event }
 import ./status { has_open_complaint, is_in_force, is_open_complaint, is_settled, status_of }
 
@@ -14,6 +15,13 @@ pub fn to_adding(entries: [Entry], event: Event, day: Date) -> Objection? {
   // Nobody is paid twice for one complaint.
   claim if result is none and event is :settlement(_) {
     every earlier in entries { not (earlier.voiding is none and earlier.event == event) }
+  }
+
+  // `State.rules` relies on this function, so this says just what it lets through.
+  claim (result is none) == match event {
+    :settlement(complaint) => brief.is_open(entries, complaint)
+    :release(_) => brief.can_be_signed(entries, day)
+    :visit(_) | :complaint(_) | :note(_) => true
   }
 
   match event {

@@ -7,6 +7,8 @@ import ./history { Entry }
 pub data Review { owner_id: Text, numbers: List<Int> }
 
 pub fn Review.new(owner_id: Str, entries: [Entry]) -> Review {
+  claim result.owner_id == owner_id and result.numbers == brief.numbers_that_count(entries)
+
   var numbers = List<Int>()
   for number, entry in entries {
     if entry.stands() and entry.event is not :note(_) { numbers.push(number) }
