@@ -71,7 +71,8 @@ export mutation sign_off(
   // From a screen that's up to date, a fair sign-off is accepted, and saved as it was sent.
   claim succeeds
     == (roles.is_accountant(tx.role)
-      and (old db).owners.row(seen.value.owner_id) is not none
+      and (old db).owners.row(seen.value.owner_id) is some(listed)
+      and seen.value.names == (listed.details.name, listed.details.property)
       and seen.value.numbers == brief.numbers_that_count(on_file)
       and brief.can_be_signed(on_file, day)
       and brief.is_fair_day(old db, tx, day))
@@ -86,7 +87,7 @@ export mutation sign_off(
     fail calls.invalid("A complaint was added meanwhile, so this owner hasn't been signed off.")
   }
 
-  seen.check_unchanged(Review(id, owner.entries))
+  seen.check_unchanged(Review(id, owner))
   _ = entries.record(user, edit db, tx, id, :release(release), day)
 }
 

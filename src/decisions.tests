@@ -1,4 +1,4 @@
-import calls { ExportCall }
+import calls { Edit, ExportCall }
 import tasks
 import test_tabs { BrowserTab, css }
 import server/scenarios { TestClient, anonymous, kill, start, wait }
@@ -6,8 +6,9 @@ import ./entries { complain, return_to }
 import ./history { february }
 import ./main { play }
 import ./owner_file { file_of }
-import ./owners { add_owner }
+import ./owners { add_owner, details }
 import ./people { accountant, invited, manager }
+import ./state { Details }
 
 with scenarios
 
@@ -246,6 +247,24 @@ test "a complaint that's added and then voided meanwhile doesn't block a sign-of
     ana.send(Server.decisions.void(id, 1, "Wrong owner"))
     ana.send(old_call)
     expect file_of(ana, id).status is :finished
+  })
+}
+
+test "a sign-off from an old screen doesn't finish an owner who has been renamed" {
+  play(() => {
+    (ana, leo) = (accountant(), manager("leo"))
+    id = add_owner(leo, "Ada Finch")
+    (ada, old_call) = (details("Ada Finch"), signing_off(ana, id, 20))
+    other = each(details("Bo Finch"), details("Ada Finch", "The Barn"))
+    _ = leo.send(Server.owners.update(id, Edit.of(ada, other)))
+    expect ana.send(old_call) fails e and e.code == "changed_elsewhere"
+
+    _ = leo.send(Server.owners.update(id, Edit.of(other, Details {
+      ..ada,
+      address: "1 Mill Lane",
+    })))
+
+    ana.send(old_call)
   })
 }
 

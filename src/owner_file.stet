@@ -49,7 +49,7 @@ export query get(user: User, db: State, id: Text) -> OwnerFile {
     details: owner.details,
     status: status_of(owner.entries),
     is_reopened: is_reopened(owner.entries),
-    review: Review(id, owner.entries),
+    review: Review(id, owner),
     currency: db.production.currency,
     may_decide: access.may_decide(user),
     is_removable: owner.is_removable(),

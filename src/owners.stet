@@ -50,7 +50,7 @@ export mutation remove(user: User, edit db: State, edit tx: Tx, seen: Seen<Revie
     fail calls.invalid("This owner has had a complaint or a release, so their file has to stay.")
   }
 
-  seen.check_unchanged(Review(id, owner.entries))
+  seen.check_unchanged(Review(id, owner))
   db.owners.remove(id)
   for key in db.attachments.all().under(id).keys() { db.attachments.remove(key) }
 }

@@ -1,20 +1,21 @@
 // What an accountant had in front of them when they made a decision about a whole file.
 import ./brief
 import ./history { Entry }
+import ./state { Owner }
 
 // An entry is never edited, so its number stands for it. Notes are left out, since they decide
-// nothing.
-pub data Review { owner_id: Text, numbers: List<Int> }
+// nothing. The names are in, since a new one would hand the release to someone who never signed it.
+pub data Review { owner_id: Text, names: (Text, Text), numbers: List<Int> }
 
-pub fn Review.new(owner_id: Str, entries: [Entry]) -> Review {
-  claim result.owner_id == owner_id and result.numbers == brief.numbers_that_count(entries)
+pub fn Review.new(owner_id: Str, owner: Owner) -> Review {
+  claim result.numbers == brief.numbers_that_count(owner.entries)
 
   var numbers = List<Int>()
-  for number, entry in entries {
+  for number, entry in owner.entries {
     if entry.stands() and entry.event is not :note(_) { numbers.push(number) }
   }
 
-  Review { owner_id, numbers }
+  Review { owner_id, names: (owner.details.name, owner.details.property), numbers }
 }
 
 pub spec fn Review.has_every_complaint(self, entries: [Entry]) -> Bool {
