@@ -1,10 +1,11 @@
 import server/access_test { Customer }
-import server/scenarios { anonymous }
+import server/scenarios { Reply, TestClient, anonymous }
 import server/two_worlds
-import ./attachments { attach }
-import ./decisions
+import ./attachments { attach, attaching }
+import ./decisions { sign }
 import ./entries { complain }
 import ./main { play }
+import ./owner_file { file_of }
 import ./owners { add_owner }
 import ./people { accountant, invited, manager }
 
@@ -32,6 +33,8 @@ test "only accountants can tell what someone's email address is" with scenarios 
       () => ana.post_call(Server.people.invite("Mia", "mia@example.com", :manager)),
       () => ana.post_call(Server.people.invite("Mia", "amy@example.com", :manager)),
     )
+
+    try_writing(leo, add_owner(leo, "Ada Finch"))
   })
 }
 
@@ -50,7 +53,113 @@ test "only accountants can tell what an owner was paid" with scenarios {
 
     expect leo.send(Server.decisions.settle(id, 1, 900.00, "Check 41")) fails e
       and e.kind is :forbidden
+    try_writing(leo, id)
   })
+}
+
+test "only accountants can tell the amount of a settlement that was voided" with scenarios {
+  set_time_limit(5m)
+  two_worlds.run(play, worlds => {
+    (ana, leo) = (accountant(), manager("leo"))
+    id = add_owner(leo, "Ada Finch")
+    complain(leo, id, 2)
+    _ = worlds.secretly_either(
+      owner: ana,
+      outsiders: [leo, anonymous()],
+      () => ana.post_call(Server.decisions.settle(id, 1, 0.00, "Repaired")),
+      () => ana.post_call(Server.decisions.settle(id, 1, 900.00, "Check 41")),
+    )
+
+    // In one world the new amount is the same as the old, and in the other it isn't.
+    ana.send(Server.decisions.void(id, 2, "Mistyped"))
+    for path in ["/complaints.csv", "/owners.csv"] { _ = leo.get(path) }
+    _ = file_of(leo, id)
+    ana.send(Server.decisions.settle(id, 1, 900.00, "Check 41"))
+    try_writing(leo, id)
+  })
+}
+
+test "only accountants can tell whether a settlement or a release has files" with scenarios {
+  set_time_limit(5m)
+  two_worlds.run(play, worlds => {
+    (ana, leo) = (accountant(), manager("leo"))
+    id = add_owner_with_papers(ana)
+    scans = worlds.secretly(
+      owner: ana,
+      outsiders: [leo, anonymous()],
+      () => scan_papers(ana, id, "%PDF-1.7\n900.00", "check.pdf"),
+    )
+
+    void_first_papers(ana, id)
+    try_opening(leo, id, scans)
+    try_writing(leo, id)
+  })
+}
+
+test "only accountants can tell what those files are called, or what's in them" with scenarios {
+  set_time_limit(5m)
+  two_worlds.run(play, worlds => {
+    (ana, leo) = (accountant(), manager("leo"))
+    id = add_owner_with_papers(ana)
+    scans = worlds.secretly_either(
+      owner: ana,
+      outsiders: [leo, anonymous()],
+      () => scan_papers(ana, id, "%PDF-1.7\n900.00", "check.pdf"),
+      () => scan_papers(ana, id, "GIF89a, of a floor that was repaired", "floor.gif"),
+    )
+
+    void_first_papers(ana, id)
+    try_opening(leo, id, scans)
+    try_writing(leo, id)
+  })
+}
+
+// Entries 2 and 5 are settlements, and 3 and 6 are releases.
+fn add_owner_with_papers(ana: TestClient) -> Text {
+  id = add_owner(ana, "Ada Finch")
+
+  // A server's very first upload takes a few milliseconds longer, and a file's id shows when it was
+  // saved. These tests aren't about timing, so that upload is made in both worlds.
+  _ = attach(ana, id, 0)
+  for (complaint, day) in [(1, 2), (4, 9)] {
+    complain(ana, id, day)
+    ana.send(Server.decisions.settle(id, complaint, 900.00))
+    sign(ana, id, day)
+  }
+
+  id
+}
+
+// Returns the owner's file, which has the scans' ids.
+fn scan_papers(ana: TestClient, id: Str, contents: Str, name: Str) -> Reply {
+  for number in [2, 3, 5, 6] { ana.send(attaching(id, number, contents, name)) }
+  ana.post_call(Server.owner_file.get(id))
+}
+
+fn void_first_papers(ana: TestClient, id: Str) {
+  for number in [2, 3] { ana.send(Server.decisions.void(id, number, "Wrong owner")) }
+}
+
+fn try_opening(leo: TestClient, id: Str, file: Reply) {
+  // Lines are in the order of their days, so these are the releases and then the settlements.
+  for line in [2, 4, 5, 6] {
+    scan = file.text_at("lines.{line}.files.0.id")
+    expect leo.get("/files/{id}/{scan}").status() == 404
+    expect anonymous().get("/files/{id}/{scan}").status() == 401
+    expect leo.send(Server.attachments.remove(id, scan)) fails e and e.kind is :not_found
+  }
+}
+
+// These are the calls that two_worlds can't make up. Each has a guess at the secret.
+fn try_writing(leo: TestClient, id: Str) {
+  photo = attach(leo, id, 0)
+  for outsider in [copy leo, anonymous()] {
+    _ = outsider.post_call(Server.decisions.settle(id, 1, 900.00, "Check 41"))
+    _ = outsider.get("/files/{id}/{photo}")
+    for number in [1, 2, 5, 6] {
+      _ = outsider.post_call(attaching(id, number, "%PDF-1.7\n900.00", "check.pdf"))
+    }
+  }
 }
 
 // This is called for each of two location managers, on one server.

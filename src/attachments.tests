@@ -1,3 +1,4 @@
+import calls { ExportCall }
 import test_tabs { css }
 import server/scenarios { TestClient, anonymous, wait }
 import ./decisions { sign }
@@ -10,15 +11,22 @@ with scenarios
 
 const pdf = "%PDF-1.7\n%%EOF\n"
 
-// Returns the file's id.
-pub fn attach(client: TestClient, id: Str, number: Int, contents: Str = pdf) -> Text {
-  upload = Upload<20_000_000> {
-    client_file_name: "scan.pdf",
+pub fn attaching(
+  id: Str,
+  number: Int,
+  contents: Str = pdf,
+  name: Str = "scan.pdf",
+) -> ExportCall<()> {
+  Server.attachments.add(id, number, Upload<20_000_000> {
+    client_file_name: name,
     client_content_type: "application/pdf",
     bytes: contents.bytes,
-  }
+  })
+}
 
-  client.send(Server.attachments.add(id, number, upload))
+// Returns the file's id.
+pub fn attach(client: TestClient, id: Str, number: Int, contents: Str = pdf) -> Text {
+  client.send(attaching(id, number, contents))
   copy file_of(client, id).lines[number].files[0].id
 }
 
