@@ -2,6 +2,7 @@
 import calls
 import server/backend { Tx, User }
 import server/private_rows
+import ./brief
 import ./history { Event }
 import ./roles
 import ./state { Attachment, Owner, Payment, State }
@@ -34,12 +35,22 @@ pub fn payment(db: State, user: User, id: Str, number: Int) -> Payment? {
 }
 
 // A receipt or a signed release may show an amount.
+pub fn has_private_files(event: Event) -> Bool { event is not :visit(_) | :complaint(_) | :note(_) }
+
 pub fn may_see_files(user: User, event: Event) -> Bool {
-  roles.is_accountant(user.role) or event is :visit(_) | :complaint(_) | :note(_)
+  roles.is_accountant(user.role) or not has_private_files(event)
 }
 
 // Those of an owner's files that the user may see, by id.
 pub fn attachments(db: State, user: User, id: Str) -> Map<Text, Attachment> {
+  claim if succeeds {
+    every file_id, saved in result {
+      db.attachments.row((id, file_id)) == saved
+        and (roles.is_accountant(user.role)
+          or brief.is_report(brief.entries_of(db, id), saved.number))
+    }
+  }
+
   entries = owner(db, user, id).entries
   var visible = Map<Text, Attachment>()
   for row in db.attachments.all().under(id) {
@@ -51,9 +62,22 @@ pub fn attachments(db: State, user: User, id: Str) -> Map<Text, Attachment> {
 }
 
 pub fn attachment(db: State, user: User, id: Str, file_id: Str) -> Attachment {
+  claim if succeeds {
+    db.attachments.row((id, file_id)) == result
+      and (roles.is_accountant(user.role)
+        or brief.is_report(brief.entries_of(db, id), result.number))
+  }
+
   attachments(db, user, id).get(file_id) else fail calls.not_found("That file is no longer here.")
 }
 
+// Whether the page should offer to remove this file.
 pub fn may_remove(user: User, saved: Attachment) -> Bool {
   roles.is_accountant(user.role) or saved.added_by == user.id
+}
+
+pub fn check_may_remove(tx: Tx, saved: Attachment) {
+  if saved.added_by != tx.user_id {
+    check_accountant(tx, "Only an accountant can remove someone else's file.")
+  }
 }

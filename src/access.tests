@@ -168,6 +168,7 @@ fn set_up_users(name: Str) -> Customer {
   expect signed_out.post("/_calls/sign_out", "").status() == 204
   (leaver, leaver_id) = invited("left-{name}", :accountant)
   id = add_owner(user, name)
+  _ = attach(leaver, id, 0)
   complain(user, id, 2)
   _ = attach(user, id, 1)
   ana.send(Server.decisions.settle(id, 1, 50.00))

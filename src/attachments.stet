@@ -23,8 +23,8 @@ NewAttachment is backend_uploads.Change {
   fn save(self, user: User, edit db: State, edit tx: Tx, file: SavedFile) {
     owner = access.owner(db, user, @owner_id)
     entry = owner.entries.get(@number) else fail calls.not_found("There's no such entry.")
-    if not access.may_see_files(user, entry.event) {
-      fail calls.forbidden("Only an accountant can attach a file to that.")
+    if access.has_private_files(entry.event) {
+      access.check_accountant(tx, "Only an accountant can attach a file to that.")
     }
 
     if not entry.stands() { fail calls.invalid("That entry has been voided.") }
@@ -37,11 +37,8 @@ NewAttachment is backend_uploads.Change {
   }
 }
 
-export mutation remove(user: User, edit db: State, id: Text, file_id: Text) {
-  if not access.may_remove(user, access.attachment(db, user, id, file_id)) {
-    fail calls.forbidden("Only an accountant can remove someone else's file.")
-  }
-
+export mutation remove(user: User, edit db: State, edit tx: Tx, id: Text, file_id: Text) {
+  access.check_may_remove(tx, access.attachment(db, user, id, file_id))
   db.attachments.remove((id, file_id))
 }
 

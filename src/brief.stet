@@ -79,6 +79,14 @@ pub spec fn numbers_that_count(entries: [Entry]) -> [Int] {
   range_list(0, entries.size).filter(number => counts(entries, number))
 }
 
+// ## Files
+
+// Whether this is an entry that a location manager could have made, and so may see the files of.
+pub spec fn is_report(entries: [Entry], number: Int) -> Bool {
+  entry = entries.get(number) else return false
+  entry.event is :visit(_) | :complaint(_) | :note(_)
+}
+
 // ## Changes
 
 // An owner who isn't listed has no entries.

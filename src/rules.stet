@@ -94,3 +94,9 @@ pub fn has_sound_settlements(owner: Owner?) -> Bool {
     }
   }
 }
+
+pub fn takes_files(owner: Owner?, number: Int, by_accountant: Bool) -> Bool {
+  saved = entries(owner)
+  entry = saved.get(number) else return false
+  entry.voiding is none and (by_accountant or entry.event is :visit(_) | :complaint(_) | :note(_))
+}

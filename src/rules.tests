@@ -1,11 +1,13 @@
 // These tests break each rule on purpose. The mutations never do, so nothing else would notice if
 // one were weakened or removed.
+import server/attachments { fake_file }
+import server/backend_uploads { SavedFile }
 import server/private_rows { Private }
 import server/saved_state
 import ./history { complaint, february, note, release, settlement_of, visit, voided }
 import ./owners { details }
 import ./roles { Role }
-import ./state { Payment, State }
+import ./state { Attachment, Payment, State }
 
 fn state_with(entries: [Entry]) -> State {
   var sample = State {}
@@ -88,6 +90,14 @@ test "a location manager can only add visits, complaints and notes" {
   expect broken_by_rewrite(:manager, open, [voided(complaint(1))]).contains("only an accountant")
 }
 
+// An earlier rule refuses each such change first, so this one is tested by itself.
+test "a change finishes an owner only if they weren't finished before it" {
+  unsigned = Owner { details: details("Ada Finch"), entries: [visit(1)] }
+  signed = Owner { ..unsigned, entries: [visit(1), release(2)] }
+  expect finishes(unsigned, signed) and finishes(none, signed)
+  expect not (finishes(signed, signed) or finishes(signed, unsigned) or finishes(none, unsigned))
+}
+
 test "a settlement has an amount, which is never changed" {
   settled = [complaint(1), settlement_of(0)]
   expect broken_by_rewrite(:accountant, [complaint(1)], settled).contains("has an amount")
@@ -142,4 +152,36 @@ test "only an accountant can rename an owner who has signed" {
   signed = state_with([release(1)])
   expect broken_by(:manager, signed, db => db.owners.put("ada", renamed)).contains("rename")
   expect broken_by(:accountant, signed, db => db.owners.put("ada", renamed)) == ""
+}
+
+fn scan(number: Int, added_by: Str) -> Attachment {
+  file = SavedFile { file: fake_file(), name: "scan.pdf", media_type: "application/pdf" }
+  Attachment { number, added_by, file }
+}
+
+fn broken_by_attaching(role: Role, added: Attachment) -> Text {
+  sample = state_with([complaint(1), voided(visit(1)), settlement_of(0), release(2)])
+  broken_by(role, sample, db => db.attachments.put(("ada", "scan"), added))
+}
+
+test "a file is attached in one's own name, to a standing entry whose files one may see" {
+  expect broken_by_attaching(:manager, scan(0, "ana")) == ""
+  for paper in [2, 3] {
+    expect broken_by_attaching(:accountant, scan(paper, "ana")) == ""
+    expect broken_by_attaching(:manager, scan(paper, "ana")).contains("is attached")
+  }
+
+  for wrong in [scan(0, "leo"), scan(1, "ana"), scan(4, "ana")] {
+    expect broken_by_attaching(:accountant, wrong).contains("is attached")
+  }
+}
+
+test "a file is removed by whoever attached it or by an accountant, and goes with its owner" {
+  var sample = state_with([visit(1)])
+  key: (Text, Text) = ("ada", "scan")
+  sample.attachments.insert(key, scan(0, "leo"))
+  expect broken_by(:manager, sample, "leo", db => db.attachments.remove(key)) == ""
+  expect broken_by(:accountant, sample, db => db.attachments.remove(key)) == ""
+  expect broken_by(:manager, sample, db => db.attachments.remove(key)).contains("else's file")
+  expect broken_by(:accountant, sample, db => db.owners.remove("ada")).contains("files go too")
 }

@@ -104,10 +104,11 @@ pub State is saved_state.Stored {
     by_accountant = roles.is_accountant(tx.role)
     today = settings.date_at(tx.now)
 
-    tx.guard_rule(
+    kept_settings = tx.keeps_rule(
       "only an accountant can set up the production",
       by_accountant or settings == before.production,
     )
+    proved require kept_settings
 
     tx.guard_rule(
       "the currency is fixed while a settlement stands",
@@ -177,6 +178,24 @@ pub State is saved_state.Stored {
       payments.all_old_rows(before.payments, _ => false),
     )
     proved require kept_amounts
+
+    kept_uploads = tx.keeps_rule(
+      "a file is attached in the user's own name, to a standing entry whose files they may see",
+      attachments.all_changes(before.attachments, ((id, _), _, now) => {
+        added = now else return true
+        added.added_by == tx.user_id
+          and rules.takes_files(owners.get(id), added.number, by_accountant)
+      }),
+    )
+    proved require kept_uploads
+
+    only_own_files =
+      attachments.all_old_rows(before.attachments, saved => saved.added_by == tx.user_id)
+    kept_files = tx.keeps_rule(
+      "only an accountant can remove someone else's file",
+      by_accountant or only_own_files,
+    )
+    proved require kept_files
 
     no_strays = owners.all_changes(
       before.owners,
