@@ -29,6 +29,15 @@ pub const accounts_office = "accounts"
 pub fn payment(db: State, user: User, id: Str, number: Int) -> Payment? {
   claim if result is not none { roles.is_accountant(user.role) }
 
+  // An accountant is given just what `settle` saved.
+  claim every sent: Payment {
+    if roles.is_accountant(user.role)
+        and db.payments.row((id, number)) is some(saved)
+        and identical(saved, private_rows.Private(accounts_office, sent)) {
+      result == sent
+    }
+  }
+
   if not roles.is_accountant(user.role) { return none }
   stored = try db.payments.get((id, number))
   copy stored.read(private_rows.read_as(accounts_office))

@@ -3,7 +3,7 @@ import fields
 import time { Date }
 import server/backend { User }
 import ./access
-import ./state { Details, Money, State }
+import ./state { Details, Money, Owner, State }
 
 // `amount` and `memo` are only sent to an accountant.
 pub data ListedComplaint {
@@ -23,30 +23,37 @@ export query list(user: User, db: State) -> List<ListedComplaint> { shown_to(use
 
 // The open ones come first, and then the oldest.
 pub fn shown_to(user: User, db: State) -> List<ListedComplaint> {
-  var listed = List<ListedComplaint>()
-  for (owner_id, owner) in access.owners(db, user) {
+  listed = standing_in(access.owners(db, user)).map(((complaint, settlement)) => {
+    number = settlement else return complaint
+    payment = access.payment(db, user, complaint.owner_id, number) else return complaint
+    ListedComplaint { ..complaint, amount: payment.amount, memo: payment.memo }
+  })
+
+  listed.sorted_by(complaint => (complaint.is_settled, complaint.day))
+}
+
+// Each complaint as anyone may see it, with the number of its settlement.
+fn standing_in(owners: [(Text, Owner)]) -> List<(ListedComplaint, Int?)> {
+  var found = List<(ListedComplaint, Int?)>()
+  for (owner_id, owner) in owners {
     for number, entry in owner.entries {
       :complaint(text) = entry.event else continue
       if not entry.stands() { continue }
       settlement = owner.entries.find_where(it => it.stands() and it.event == :settlement(number))
-      payment = if settlement is some(found) {
-        access.payment(db, user, owner_id, found)
-      } else {
-        none
-      }
-
-      listed.push(ListedComplaint {
+      complaint = ListedComplaint {
         id: "{owner_id}-{number}",
         owner_id,
         owner: owner.details,
         text,
         day: entry.day,
         is_settled: settlement is not none,
-        amount: payment?.amount,
-        memo: payment?.memo else "",
-      })
+        amount: none,
+        memo: "",
+      }
+
+      found.push((complaint, settlement))
     }
   }
 
-  listed.sorted_by(complaint => (complaint.is_settled, complaint.day))
+  found
 }

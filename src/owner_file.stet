@@ -6,7 +6,8 @@ import ./account
 import ./history { Entry, Event, Stamp }
 import ./marks { Mark, mark_of }
 import ./review { Review }
-import ./state { Details, Money, Owner, Payment, State }
+import ./roles
+import ./state { Attachment, Details, Money, Owner, Payment, State }
 import ./status { Status, is_open_complaint, is_reopened, overtakers, status_of }
 
 pub data OwnerFile {
@@ -42,8 +43,18 @@ pub data Byline { name: Text, day: Date }
 pub data Voided { reason: Text, byline: Byline }
 
 export query get(user: User, db: State, id: Text) -> OwnerFile {
+  claim if succeeds and not roles.is_accountant(user.role) {
+    every shown in result.lines {
+      if shown.event is :settlement(_) | :release(_) { shown.files.is_empty() }
+    }
+  }
+
   owner = access.owner(db, user, id)
-  lines = List.filled_by(owner.entries.size, number => line(db, user, id, owner.entries, number))
+  files = access.attachments(db, user, id)
+
+  // The proof in privacy.stet can follow `db` through `map`, but not through `filled_by`.
+  numbers = List.filled_by(owner.entries.size, number => number)
+  lines = numbers.map(number => line(db, user, id, owner.entries, files, number))
   OwnerFile {
     id,
     details: owner.details,
@@ -57,7 +68,14 @@ export query get(user: User, db: State, id: Text) -> OwnerFile {
   }
 }
 
-fn line(db: State, user: User, id: Str, entries: [Entry], number: Int) -> Line {
+fn line(
+  db: State,
+  user: User,
+  id: Str,
+  entries: [Entry],
+  files: Map<Text, Attachment>,
+  number: Int,
+) -> Line {
   entry = entries[number]
   Line {
     number,
@@ -69,7 +87,7 @@ fn line(db: State, user: User, id: Str, entries: [Entry], number: Int) -> Line {
     is_open: is_open_complaint(entries, number),
     overtaken_by: overtakers(entries, number),
     paid: paid(db, user, id, number),
-    files: attached(db, user, id, number),
+    files: attached(user, files, number),
     may_attach: entry.stands() and access.may_see_files(user, entry.event),
   }
 }
@@ -79,8 +97,10 @@ fn paid(db: State, user: User, id: Str, number: Int) -> Paid? {
   Paid { amount, currency, memo }
 }
 
-fn attached(db: State, user: User, id: Str, number: Int) -> List<Attached> {
-  var visible = access.attachments(db, user, id)
+fn attached(user: User, files: Map<Text, Attachment>, number: Int) -> List<Attached> {
+  claim result.is_empty() or any _, saved in files { saved.number == number }
+
+  var visible = copy files
   visible.retain((_, saved) => saved.number == number)
   visible.map((file_id, saved) => Attached {
     id: file_id,
