@@ -1,0 +1,208 @@
+// Takes the server and a plain model through the same drawn history, and compares all that's shown.
+import calls { ExportCall, Seen }
+import random { Rng }
+import time { Date }
+import server/scenarios { TestClient }
+import ./complaints
+import ./decisions
+import ./entries
+import ./history { Release, Visit, february }
+import ./main { play }
+import ./model { Folder, Item }
+import ./overview
+import ./owner_file { file_of }
+import ./owners { add_owner }
+import ./people { accountant, manager }
+import ./releases
+import ./review { Review }
+import ./state { Amount, Money }
+
+const today = Date { year: 2027, month: 3, day: 1 }
+
+// Steps come from a seed, since a generated list is seldom long enough to sign off an owner twice.
+test "the server agrees with a plain model" (seed: u32) with scenarios {
+  set_time_limit(5m)
+  play(() => {
+    (ana, leo) = (accountant(), manager("leo"))
+    var dice = random.new(seed), folders = ["Cy", "Ada", "Bo"].map(name => new_folder(leo, name))
+    for step in 0..60 {
+      edit folder = folders[dice.below(folders.size)]
+
+      // Days drift later, but often tie or go back.
+      day = february(1 + step / 15 + dice.below(3))
+      if dice.below(8) == 0 {
+        sign_from_an_old_screen(ana, edit folder, edit dice, day)
+      } else {
+        take_step(ana, edit folder, edit dice, day)
+      }
+
+      check_file(ana, folder, sees_amounts: true)
+      if step % 10 == 9 {
+        check_lists(ana, folders, sees_amounts: true)
+        check_lists(leo, folders, sees_amounts: false)
+      }
+    }
+
+    for folder in folders { check_file(leo, folder, sees_amounts: false) }
+  })
+}
+
+// ## Steps
+
+fn new_folder(client: TestClient, name: Str) -> Folder {
+  var folder = Folder { id: add_owner(client, name), name }
+  _ = folder.add(:visit, february(1))
+  folder
+}
+
+type Step = visit | complain | note | settle | sign | void
+
+const steps: [Step] = [
+  :visit, :complain, :complain, :note, :settle, :settle, :settle, :sign, :sign, :sign, :void, :void,
+]
+
+fn take_step(ana: TestClient, edit folder: Folder, edit dice: Rng, day: Date) {
+  id = copy folder.id
+
+  // This is usually a recent entry, and may be one past the end.
+  number = max(dice.below(folder.count + 1), dice.below(folder.count))
+  (call, is_fair) = match steps[dice.below(steps.size)] {
+    :visit =>
+      (Server.entries.add_visit(id, day, Visit { purpose: :reshoot }), folder.add(:visit, day))
+    :complain =>
+      (Server.entries.add_complaint(id, day, "Damage {folder.count}"), folder.add(:complaint, day))
+    :note => (Server.entries.add_note(id, "Left a message"), folder.add(:note, today))
+    :settle => {
+      choices = folder.open_complaints() + folder.open_complaints() + [number]
+      complaint = choices[dice.below(choices.size)]
+      amount =
+        Amount.of(Money.units(dice.below(4) * dice.below(100_000))) else panic("that's in range")
+      (
+        Server.decisions.settle(id, complaint, amount, "PO {amount}"),
+        folder.add(:settlement(complaint, amount), today),
+      )
+    }
+    :sign => (signing(file_of(ana, id).review, day), folder.add(:release, day))
+    :void => (Server.decisions.void(id, number, "A mistake"), folder.void(number))
+  }
+
+  expect is_accepted(ana, call) == is_fair
+}
+
+fn sign_from_an_old_screen(ana: TestClient, edit folder: Folder, edit dice: Rng, day: Date) {
+  (old_call, shown) = (signing(file_of(ana, folder.id).review, day), folder.without_notes())
+  for _ in 0..=dice.below(2) { take_step(ana, edit folder, edit dice, day) }
+
+  is_fair = folder.without_notes() == shown and folder.add(:release, day)
+  expect is_accepted(ana, old_call) == is_fair
+}
+
+fn signing(review: Review, day: Date) -> ExportCall<()> {
+  Server.decisions.sign_off(Seen.of(review), day, Release { signed_by: "The owner" })
+}
+
+fn is_accepted(client: TestClient, call: ExportCall<()>) -> Bool {
+  client.send(call) catch e {
+    expect e.kind is :invalid | :not_found or e.code == "changed_elsewhere"
+    return false
+  }
+
+  true
+}
+
+// ## What's shown
+
+fn check_file(client: TestClient, folder: Folder, sees_amounts: Bool) {
+  file = file_of(client, folder.id)
+  expect file.status.label == folder.need() and file.is_reopened == folder.is_reopened()
+  expect file.lines.size == folder.count
+
+  standing = file.lines.filter(line => line.voided is none)
+  expect standing.map(it => (it.number, it.day)) == folder.in_order().map(it => (it.number, it.day))
+  for position, item in folder.in_order() {
+    line = standing[position]
+    expect line.mark?.label == folder.mark(item)
+    expect line.is_open == folder.open_complaints().has(item.number)
+    expect line.paid?.amount
+      == if sees_amounts and item.kind is :settlement(_, paid) { some(paid) } else { none }
+    later: List<Item> = if item.kind is :release { folder.overtaking(item) } else { [] }
+    expect line.overtaken_by == later.map(it => it.number).sorted()
+  }
+}
+
+fn check_lists(client: TestClient, folders: [Folder], sees_amounts: Bool) {
+  check_owners(client, folders)
+  check_complaints(client, folders, sees_amounts)
+  check_releases(client, folders)
+}
+
+fn check_owners(client: TestClient, folders: [Folder]) {
+  by_visit = folders.sorted_by(folder => folder.last_day_of(:visit)?.day else 0)
+  expected = ["Needs a settlement", "Needs a signature", "Finished"].flat_map(
+    need => by_visit.filter(folder => folder.need() == need)
+  )
+  listed = client.send(Server.overview.list())
+  expect listed.map(it => it.id) == expected.map(it => it.id)
+  for position, folder in expected {
+    owner = listed[position]
+    expect owner.status.label == folder.need() and owner.is_reopened == folder.is_reopened()
+    expect owner.marks.map(it => Text(it.label))
+      == folder.in_order().filter_map(it => folder.mark(it))
+    expect owner.last_visit == folder.last_day_of(:visit)
+    expect owner.last_release == folder.last_day_of(:release)
+  }
+}
+
+data Complaint { owner: Text, text: Text, day: Date, is_settled: Bool, amount: Money?, memo: Text }
+
+fn check_complaints(client: TestClient, folders: [Folder], sees_amounts: Bool) {
+  expected = folders
+    .flat_map(folder => folder.all_of(:complaint).map(item => {
+      paid = folder.paid_for(item.number)
+      amount = if sees_amounts { paid } else { none }
+      Complaint {
+        owner: folder.name,
+        text: "Damage {item.number}",
+        day: item.day,
+        is_settled: paid is not none,
+        amount,
+        memo: amount.map(it => "PO {it}") else "",
+      }
+    }))
+    .sorted_by(it => (it.is_settled, it.day))
+
+  listed = client.send(Server.complaints.list()).map(it => Complaint {
+    owner: it.owner.name,
+    text: it.text,
+    day: it.day,
+    is_settled: it.is_settled,
+    amount: it.amount,
+    memo: it.memo,
+  })
+
+  expect listed == expected
+}
+
+data Paper { owner: Text, day: Date, standing: Text, overtaken_on: List<Date> }
+
+fn check_releases(client: TestClient, folders: [Folder]) {
+  papers = folders
+    .flat_map(folder => folder.all_of(:release).map(item => {
+      overtaken_on = folder.overtaking(item).map(it => it.day)
+      overtaken = if folder.is_reopened() { "Overtaken" } else { "Overtaken, signed again" }
+      standing = if overtaken_on.is_empty() { "In force" } else { overtaken }
+      Paper { owner: folder.name, day: item.day, standing, overtaken_on }
+    }))
+    .sorted_by(it => -it.day.day_number())
+
+  listed = client.send(Server.releases.list()).map(it => Paper {
+    owner: it.owner.name,
+    day: it.day,
+    standing: it.standing.label,
+    overtaken_on: it.overtaken_by.map(later => later.day),
+  })
+
+  expect listed == ["Overtaken", "Overtaken, signed again", "In force"].flat_map(
+    standing => papers.filter(it => it.standing == standing)
+  )
+}

@@ -1,0 +1,85 @@
+// A slow, plain model of one owner's file, written from SPEC.md and NOTES.md. It calls none of the
+// app's code, and drawn.tests compares the server with it.
+import time { Date }
+import ./state { Money }
+
+pub type Kind = visit | complaint | settlement(complaint: Int, amount: Money) | release | note
+
+pub data Item { number: Int, kind: Kind, day: Date }
+
+// Voiding an item takes it out. `count` includes those that were voided.
+pub data Folder { id: Text, name: Text, items: List<Item> = [], count: Int = 0 }
+
+pub fn Folder.all_of(self, kind: Kind) -> List<Item> { @items.filter(item => item.kind == kind) }
+
+pub fn Folder.last_day_of(self, kind: Kind) -> Date? { @all_of(kind).map(item => item.day).max() }
+
+pub fn Folder.in_order(self) -> List<Item> { @items.sorted_by(item => (item.day, item.number)) }
+
+pub fn Folder.paid_for(self, complaint: Int) -> Money? {
+  for item in @items {
+    if item.kind is :settlement(settled, amount) and settled == complaint { return amount }
+  }
+
+  none
+}
+
+pub fn Folder.open_complaints(self) -> List<Int> {
+  @all_of(:complaint).map(item => item.number).filter(number => @paid_for(number) is none)
+}
+
+pub fn Folder.overtaking(self, release: Item) -> List<Item> {
+  @in_order().filter(item => {
+    is_later = (item.day, item.number) > (release.day, release.number)
+    was_unknown = item.number > release.number
+    (item.kind is :visit | :complaint and is_later)
+      or (item.kind is :complaint | :settlement(_, _) and was_unknown)
+  })
+}
+
+pub fn Folder.need(self) -> Text {
+  if not @open_complaints().is_empty() { return "Needs a settlement" }
+  is_released = @all_of(:release).any(release => @overtaking(release).is_empty())
+  if is_released { "Finished" } else { "Needs a signature" }
+}
+
+pub fn Folder.is_reopened(self) -> Bool {
+  @need() != "Finished" and not @all_of(:release).is_empty()
+}
+
+pub fn Folder.mark(self, item: Item) -> Text? {
+  match item.kind {
+    :visit => "Visit"
+    :complaint if @paid_for(item.number) is none => "Open complaint"
+    :complaint => "Settled complaint"
+    :release if @overtaking(item).is_empty() => "Release in force"
+    :release => "Overtaken release"
+    else => none
+  }
+}
+
+// What a sign-off's screen has to have shown.
+pub fn Folder.without_notes(self) -> List<Item> { @items.filter(item => item.kind != :note) }
+
+// Returns false, and changes nothing, if the server should refuse it.
+pub fn Folder.add(edit self, kind: Kind, day: Date) -> Bool {
+  is_fair = match kind {
+    :settlement(complaint, _) => @open_complaints().has(complaint)
+    :release => @need() == "Needs a signature"
+      and (@all_of(:visit) + @all_of(:complaint)).all(item => item.day <= day)
+    else => true
+  }
+
+  if not is_fair { return false }
+  @items.push(Item { number: @count, kind, day })
+  @count += 1
+  true
+}
+
+// Returns false, and changes nothing, if the server should refuse it.
+pub fn Folder.void(edit self, number: Int) -> Bool {
+  position = @items.find_where(item => item.number == number) else return false
+  if @paid_for(number) is not none { return false }
+  @items.remove(position)
+  true
+}
