@@ -1,6 +1,8 @@
 // Takes the server and a plain model through the same drawn history, and compares all that's shown.
 import calls { ExportCall, Seen }
+import csv
 import random { Rng }
+import test_tabs { css }
 import time { Date }
 import server/scenarios { TestClient }
 import ./complaints
@@ -20,7 +22,7 @@ import ./state { Amount, Money }
 const today = Date { year: 2027, month: 3, day: 1 }
 
 // Steps come from a seed, since a generated list is seldom long enough to sign off an owner twice.
-test "the server agrees with a plain model" (seed: u32) with scenarios {
+test "the server agrees with a plain model" (seed: u32) with scenarios, test_tabs {
   set_time_limit(5m)
   play(() => {
     (ana, leo) = (accountant(), manager("leo"))
@@ -44,6 +46,8 @@ test "the server agrees with a plain model" (seed: u32) with scenarios {
     }
 
     for folder in folders { check_file(leo, folder, sees_amounts: false) }
+
+    check_totals(ana, folders)
   })
 }
 
@@ -151,6 +155,19 @@ fn check_owners(client: TestClient, folders: [Folder]) {
     expect owner.last_visit == folder.last_day_of(:visit)
     expect owner.last_release == folder.last_day_of(:release)
   }
+
+  expect rows_of(client, "/owners.csv") == expected.map(folder => {
+    reopened = if folder.is_reopened() { "Yes" } else { "No" }
+    visited = folder.last_day_of(:visit).map(day => "{day}") else ""
+    signed = folder.last_day_of(:release).map(day => "{day}") else ""
+    "{folder.name}|Mill House|||{folder.need()}|{reopened}|{visited}|{signed}"
+  })
+}
+
+// A spreadsheet's rows, without the headings.
+fn rows_of(client: TestClient, path: Str) -> List<Text> {
+  sheet = client.get(path).body.lines()[1..].join("\n")
+  csv.rows(sheet, ',').map(row => row.join("|"))
 }
 
 data Complaint { owner: Text, text: Text, day: Date, is_settled: Bool, amount: Money?, memo: Text }
@@ -181,6 +198,11 @@ fn check_complaints(client: TestClient, folders: [Folder], sees_amounts: Bool) {
   })
 
   expect listed == expected
+  expect rows_of(client, "/complaints.csv") == expected.map(it => {
+    status = if it.is_settled { "Settled" } else { "Open" }
+    amount = it.amount.map(paid => "{paid}") else ""
+    "{it.owner}|Mill House|{it.text}|{it.day}|{status}|{it.memo}|{amount}"
+  })
 }
 
 data Paper { owner: Text, day: Date, standing: Text, overtaken_on: List<Date> }
@@ -205,4 +227,33 @@ fn check_releases(client: TestClient, folders: [Folder]) {
   expect listed == ["Overtaken", "Overtaken, signed again", "In force"].flat_map(
     standing => papers.filter(it => it.standing == standing)
   )
+}
+
+// The page adds these up. An owner's total is of their settlements, and the other is of complaints.
+fn check_totals(ana: TestClient, folders: [Folder]) {
+  tab = ana.open_tab("/complaints")
+  open = folders.sum(folder => folder.open_complaints().size)
+  settled = folders.sum(folder => folder.all_of(:complaint).size) - open
+  total = folders.sum(folder => folder.total())
+  expect tab.texts(css(".stats dd")).map(it => it.replace(",", ""))
+    == ["{open}", "{settled}", "${total}"]
+  for folder in folders {
+    tab.visit("/owners/{folder.id}")
+    expect tab.texts(css(".facts dd"))[2].replace(",", "") == "${folder.total()}"
+  }
+
+  tab.visit("/")
+  expect tab.texts(css("[role=tab]")) == [
+    "{folders.size} All owners",
+    "{folders.count(it => it.need() == "Needs a settlement")} Need a settlement",
+    "{folders.count(it => it.need() == "Needs a signature")} Need a signature",
+    "{folders.count(it => it.need() == "Finished")} Finished",
+    "{folders.count(it => it.is_reopened())} Reopened",
+  ]
+
+  tab.visit("/releases")
+  marks = folders.flat_map(folder => folder.items.filter_map(item => folder.mark(item)))
+  in_force = marks.count(mark => mark == "Release in force")
+  overtaken = marks.count(mark => mark == "Overtaken release")
+  expect tab.is_visible("{in_force} in force, and {overtaken} overtaken by later events")
 }

@@ -24,6 +24,10 @@ pub fn Folder.paid_for(self, complaint: Int) -> Money? {
   none
 }
 
+pub fn Folder.total(self) -> Money {
+  @items.sum(item => if item.kind is :settlement(_, amount) { amount } else { 0 })
+}
+
 pub fn Folder.open_complaints(self) -> List<Int> {
   @all_of(:complaint).map(item => item.number).filter(number => @paid_for(number) is none)
 }
