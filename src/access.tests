@@ -21,6 +21,22 @@ const for_the_whole_crew = """
   /_calls/complaints/* /_calls/attachments/* /files/* /owners.csv /complaints.csv
   """
 
+// The test above can't try this, since no record belongs to any one person.
+test "someone who has left can't reach what they recorded" with scenarios {
+  play(() => {
+    (leaver, leaver_id) = invited("leo", each(:manager, :accountant))
+    id = add_owner(leaver, "Ada Finch")
+    photo = attach(leaver, id, 0)
+    paths: List<Text> = ["/files/{id}/{photo}", "/owners.csv", "/complaints.csv"]
+    for path in paths { expect leaver.get(path).status() == 200 }
+
+    accountant().send(Server.people.set_disabled(leaver_id, true))
+    for path in paths { expect leaver.get(path).status() == 401 }
+    expect file_of(leaver, id) fails e and e.kind is :signed_out
+    expect leaver.send(Server.attachments.remove(id, photo)) fails e and e.kind is :signed_out
+  })
+}
+
 // This plays a scene twice, changing only a secret, and fails if any route then sends an outsider
 // something different.
 test "only accountants can tell what someone's email address is" with scenarios {
@@ -168,7 +184,6 @@ fn set_up_users(name: Str) -> Customer {
   expect signed_out.post("/_calls/sign_out", "").status() == 204
   (leaver, leaver_id) = invited("left-{name}", :accountant)
   id = add_owner(user, name)
-  _ = attach(leaver, id, 0)
   complain(user, id, 2)
   _ = attach(user, id, 1)
   ana.send(Server.decisions.settle(id, 1, 50.00))

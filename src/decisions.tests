@@ -346,3 +346,21 @@ test "correcting an amount reopens the complaint, and then needs a new sign-off"
     expect file_of(ana, id).status is :finished
   })
 }
+
+test "of a settlement and a void of its complaint at once, just one is saved" {
+  play(() => {
+    both = [accountant(), invited("bea", :accountant).0]
+    id = add_owner(both[0], "Ada Finch")
+    complain(both[0], id, 5)
+    racing = [Server.decisions.settle(id, 1, 80.00), Server.decisions.void(id, 1, "Wrong owner")]
+    first = each(0, 1)
+    replies =
+      simulate(only: [], () => tasks.map_index(2, i => both[i].post_call(racing[(first + i) % 2])))
+    expect replies.count(reply => reply.status() == 400) == 1
+
+    lines = file_of(both[0], id).lines
+    is_settled = replies[first].status() != 400
+    expect lines.size == if is_settled { 3 } else { 2 }
+    expect (lines[1].voided is none) == is_settled
+  })
+}
