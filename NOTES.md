@@ -29,6 +29,7 @@ The brief leaves these open. Each says what the app does until someone decides o
 ### Settling and signing off
 - Only an accountant can settle, sign off or void.
 - Nobody is paid twice for one complaint.
+- A standing settlement belongs to a standing complaint, so a settled complaint can't be voided until its settlement has been.
 - Every settlement has an amount, and that amount is never changed.
 - Nobody is signed off while a complaint is open, or with a release that's dated before a visit or a complaint.
 - A complaint that was added meanwhile blocks a sign-off from an old screen, even if someone has settled it since.
@@ -36,10 +37,10 @@ The brief leaves these open. Each says what the app does until someone decides o
 ### The record
 - An entry is never edited. A mistake is voided, with a reason, and stays in view.
 - An owner who has ever had a complaint or a release is never removed.
+- Nothing can be dated after today, in the production's time zone, so a planned reshoot reopens an owner only once it has happened. A year has four digits.
 - Nobody can record anything in someone else's name.
 
 ## Other rules
-- Nothing can be dated after today, in the production's time zone, so a planned reshoot reopens an owner only once it has happened. A year has four digits.
 - The time zone can't be changed to one where a standing release's date hasn't come yet, since a crew that returned that day wouldn't reopen the owner.
 - An owner is added with their last day of filming, which is their first visit.
 - The same owner and property can't be listed twice, whatever the capitals or spacing.
@@ -47,7 +48,6 @@ The brief leaves these open. Each says what the app does until someone decides o
 - An owner who is already finished can't be signed off again.
 - A visit, a settlement, a void, or a new name for the owner or the property blocks a sign-off from an old screen too. A note doesn't, nor does voiding one, and a note never reopens anyone.
 - An entry that was added and then voided meanwhile, even a complaint, doesn't block a sign-off, since all that stands is what the screen showed.
-- A settled complaint can't be voided until its settlement has been.
 - Voiding all that overtook a release puts that release back in force.
 - The currency can't be changed while a settlement stands.
 - A file is a picture or a PDF of up to 20 MB, and can't be attached to a voided entry. Whoever attached it can remove it, and so can an accountant.

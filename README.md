@@ -11,27 +11,42 @@ Open http://127.0.0.1:8081 and sign in with those, as the first accountant. From
 NOTES.md has the rules and the open questions. In the code, start with src/history.stet and src/status.stet, which say what an owner needs, and then src/state.stet and src/access.stet. The page is in site/.
 
 ## What's proved
-For every possible history (src/status.stet and src/objections.stet):
-- An owner is finished just when every complaint is settled, and a release follows every visit, complaint and settlement.
-- A release is overtaken just when it doesn't follow them all.
+For every possible history (src/status.stet, src/marks.stet and src/objections.stet):
+- An owner is finished just when every complaint is settled, and a release follows every visit, complaint and settlement. They're reopened just when they have a release and aren't finished. A voided entry counts for nothing.
+- The entries that overtake a release are just those that it doesn't follow, and each entry gets the right mark. Putting those in a list is only tested.
 - A new complaint reopens an owner, and so does a new visit on or after the day of their latest signature.
-- A sign-off that's accepted finishes the owner, and a second settlement of a settled complaint is refused.
+- A sign-off that's accepted finishes the owner.
 
-For every mutation, and also checked on each save (`State.rules`):
-- Only an accountant can settle, sign off, void, remove an owner, or rename one who has signed. Nothing that a location manager does makes an owner finished.
-- No settlement or release is saved that the checks above would refuse.
+For every mutation, and also checked on each save (src/state.stet):
+- Only an accountant can settle, sign off, void, remove an owner, rename one who has signed, or set up the production. Nothing that a location manager does makes an owner finished.
+- No entry is added with a date after the production's today, or before the year 1000. Working out today from the time zone is only tested.
+- Only an open complaint is settled. Nobody is signed off while a complaint is open, with a date before a visit or a complaint, or if they're already finished.
+- A standing settlement always belongs to a standing complaint, and is the only one for it.
+- Every settlement has an amount, which never changes, and no amount is saved without a settlement.
 - An entry can be voided but never edited, and an owner who has had a complaint or a release is never removed.
-- Nobody records or voids an entry in someone else's name.
-- Every settlement has an amount, which never changes.
+- Nobody records, voids or attaches anything in someone else's name.
+- A file is only attached to a standing entry. Only an accountant can attach one to a settlement or a release, or remove someone else's.
 
-And besides:
-- `sign_off` fails if there's a complaint on file that the caller's screen didn't have. That the page sends what it showed is only tested.
-- Only one function can look inside a saved payment, and it only answers an accountant.
+For each call (src/entries.stet and src/decisions.stet):
+- A visit, complaint, settlement, sign-off or void is accepted just when the rules allow it, and is saved as it was sent. That includes a settlement's amount and memo.
+- A sign-off is accepted only if its screen had just the visits, complaints, settlements and releases that stand now, and the same names for the owner and the property. That the page sends what it showed, and what was typed, is only tested.
+- These proofs end where the mutation returns. They don't cover a panic, or a save that the store then refuses.
 
-The proofs take Stet's store and its sign-in on trust.
+For what a location manager is sent (src/access.stet and src/privacy.stet):
+- No payment, standing or voided, makes any difference to the three lists or to an owner's file, or to a refusal of them. Only one function can look inside a saved payment, and it only answers an accountant.
+- An owner's file lists no scan of a settlement or a release, and the function that finds a file to download never gives them one. That they can't tell in any other way whether there's a scan is only tested.
+
+The proofs take Stet's store, its sign-in and the server's clock on trust.
+
+## What's checked at run time
+Each save is refused if it would list an owner twice, change the currency while a settlement stands, put a release in the future by changing the time zone, leave a removed owner's files behind, or let a location manager set another user's name. These are tested, but not proved.
+
+A new build also checks the rows that older ones saved, and won't start unless their settlements, complaints and amounts pair up as above.
 
 ## What's only tested
-That a fair settlement or sign-off is accepted, with the amount that was typed. Every screen, list, total and spreadsheet, including which events are named as overtaking a release. The limits on dates, duplicates and the currency. Who can see or remove a file, and that visitors and people who have left are kept out. Races, lost replies, crashes, and a run of 500 owners through the built server.
+- The lists, their order, an owner's history, the page's totals and counts, and both spreadsheets are compared with a plain model on drawn histories (src/drawn.tests), and with answers worked out by hand for one production.
+- Secrets are tested by playing a scene twice, and comparing what every route sends to a location manager and a visitor (src/access.tests). That covers amounts and memos, voided or not; whether there are scans, with their names and contents; and email addresses. Neither the tests nor the proofs cover how long a reply takes.
+- The rest has examples: each screen and the release form; adding, correcting and removing an owner; notes; that a fair upload is accepted, and which kinds are; who may invite people or give roles; and that visitors and people who have left are kept out. So do races, lost replies, crashes, and a run of 500 owners through the built server.
 
 ## Stet's parts
 The page uses the look, data_table, uploads, icons, avatar, dialog, toasts, tabs, menus, tooltips and combobox. It leaves out zoomable, since a photo opens in its own tab; panes, since a file has a screen to itself, which suits a phone; and shortcuts, since no screen has more than a few commands.

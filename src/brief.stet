@@ -92,7 +92,7 @@ pub spec fn is_report(entries: [Entry], number: Int) -> Bool {
 // An owner who isn't listed has no entries.
 pub spec fn entries_of(db: State, id: Str) -> List<Entry> { db.owners.row(id)?.entries else [] }
 
-// `date_at` is the one piece of the code that claims rely on. It's only tested.
+// This is the one exception: it takes the code's word for today's date, which is only tested.
 pub spec fn today(db: State, tx: Tx) -> Date { db.production.date_at(tx.now) }
 
 pub spec fn is_fair_day(db: State, tx: Tx, day: Date) -> Bool {
