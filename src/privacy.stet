@@ -1,52 +1,63 @@
-// Proves that no list or file tells a location manager anything about a payment. Nothing calls this
-// code, but main.stet imports it so that it's proved.
+// Proves that no list or file tells a location manager anything about a payment, whether it stands
+// or was voided. Each function asks a query, swaps one payment for any other, and asks again. Add
+// one for each new query that reads the owners, since one for them all is too much for the prover.
+//
+// Nothing calls this code, but main.stet imports it so that it's proved.
 import server/backend { User }
 import server/private_rows { Private }
-import ./complaints { ListedComplaint }
-import ./overview { ListedOwner }
-import ./owner_file { OwnerFile }
-import ./releases { ListedRelease }
+import ./complaints
+import ./overview
+import ./owner_file
+import ./releases
 import ./roles
 import ./state { Payment, State }
 
-// Every query that reads the owners. Add a case for each new one.
-pub type Query = owners | complaints | releases | owner_file(id: Text)
-
-type Reply =
-  | owners(List<ListedOwner>)
-  | complaints(List<ListedComplaint>)
-  | releases(List<ListedRelease>)
-  | owner_file(OwnerFile)
-
-fn reply_to(user: User, db: State, query: Query) -> Reply {
-  match query {
-    :owners => :owners(overview.list(user, db))
-    :complaints => :complaints(complaints.list(user, db))
-    :releases => :releases(releases.list(user, db))
-    :owner_file(id) => :owner_file(owner_file.get(user, db, id))
-  }
-}
+pub data Swap { settlement: (Text, Int), payment: Private<Payment> }
 
 // A refusal could give a secret away too.
-type Outcome<E> = replied(Reply) | refused(E)
+type Outcome<T, E> = replied(T) | refused(E)
 
-fn outcome<E>(ask: fn() -> Reply fails E) -> Outcome<E> {
+fn outcome<T, E>(ask: fn() -> T fails E) -> Outcome<T, E> {
   :replied(ask() catch refusal { return :refused(refusal) })
 }
 
-// The payment may be any settlement's, whether that stands or was voided.
-pub fn a_payment_changes_no_reply(
-  user: User,
-  edit db: State,
-  query: Query,
-  key: (Text, Int),
-  other: Private<Payment>,
-) -> ProofOnly<Bool> fails nothing {
+pub fn owners_hide_it(user: User, edit db: State, swap: Swap) -> ProofOnly<Bool> fails nothing {
   claim result
 
   if roles.is_accountant(user.role) { return proof_only(true) }
-  before = outcome(() => reply_to(user, db, query))
-  db.payments.put(key, other)
-  after = outcome(() => reply_to(user, db, query))
+  before = outcome(() => overview.list(user, db))
+  db.payments.put(swap.settlement, swap.payment)
+  after = outcome(() => overview.list(user, db))
+  proof_only(identical(before, after))
+}
+
+pub fn complaints_hide_it(user: User, edit db: State, swap: Swap) -> ProofOnly<Bool> fails nothing {
+  claim result
+
+  if roles.is_accountant(user.role) { return proof_only(true) }
+  before = outcome(() => complaints.list(user, db))
+  db.payments.put(swap.settlement, swap.payment)
+  after = outcome(() => complaints.list(user, db))
+  proof_only(identical(before, after))
+}
+
+pub fn releases_hide_it(user: User, edit db: State, swap: Swap) -> ProofOnly<Bool> fails nothing {
+  claim result
+
+  if roles.is_accountant(user.role) { return proof_only(true) }
+  before = outcome(() => releases.list(user, db))
+  db.payments.put(swap.settlement, swap.payment)
+  after = outcome(() => releases.list(user, db))
+  proof_only(identical(before, after))
+}
+
+pub fn a_file_hides_it(user: User, edit db: State, swap: Swap, id: Text) -> ProofOnly<Bool>
+    fails nothing {
+  claim result
+
+  if roles.is_accountant(user.role) { return proof_only(true) }
+  before = outcome(() => owner_file.get(user, db, id))
+  db.payments.put(swap.settlement, swap.payment)
+  after = outcome(() => owner_file.get(user, db, id))
   proof_only(identical(before, after))
 }
