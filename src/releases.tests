@@ -1,6 +1,9 @@
 import test_tabs { css }
 import server/scenarios
+import ./decisions { sign }
+import ./entries { complain }
 import ./main { play }
+import ./owners { add_owner }
 import ./people { accountant, manager }
 import ./shoot { film_the_salt_road }
 
@@ -25,5 +28,23 @@ test "each release is listed with what overtook it, unless it's void" with scena
       "",
       "",
     ]
+  })
+}
+
+test "a release isn't in force once a complaint that it covered is open again"
+    with scenarios, test_tabs {
+  play(() => {
+    ana = accountant()
+    id = add_owner(ana, "Ada Finch")
+    complain(ana, id, 5)
+    ana.send(Server.decisions.settle(id, 1, 80.00))
+    sign(ana, id, 6)
+    ana.send(Server.decisions.void(id, 2, "It was never agreed"))
+
+    tab = ana.open_tab("/owners/{id}")
+    expect tab.texts(css(".timeline .badge")) == ["Overtaken", "Open"]
+    tab.visit("/releases")
+    expect tab.is_visible("0 in force, and 1 overtaken by later events")
+    expect tab.texts(css("td:nth-child(4)")) == ["the complaint on Feb 5, 2027"]
   })
 }
