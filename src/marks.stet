@@ -24,6 +24,9 @@ pub fn mark_of(entries: [Entry], number: Int) -> Mark? {
   claim (result == :overtaken_release)
     == (brief.is_release(entries, number) and not brief.is_final_release(entries, number))
 
+  // Whatever the rule says, an owner who still needs something has no green mark.
+  claim if result == :release { brief.is_finished(entries) }
+
   if not entries[number].stands() { return none }
   match entries[number].event {
     :visit(_) => :visit

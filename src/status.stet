@@ -58,6 +58,9 @@ pub fn overtakers(entries: [Entry], number: Int) -> List<Int> {
     result.is_empty() == brief.is_final_release(entries, number)
   }
 
+  // Whatever the rule says, no release is shown as in force for an owner who still needs something.
+  claim if brief.is_release(entries, number) and result.is_empty() { brief.is_finished(entries) }
+
   // It names just the entries that the release doesn't follow, once each.
   claim every other: Int {
     result.has(other)
