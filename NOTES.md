@@ -23,6 +23,7 @@ The brief leaves these open. Each says what the app does until someone decides o
 
 ### Finishing
 - An owner is finished only when every complaint is settled and a release follows the latest visit and complaint.
+- A release is in force only while its owner is finished. If a settlement is voided after the sign-off, its complaint overtakes the release.
 - A new complaint always reopens an owner, and so does a crew that returns after the signature.
 - Nothing that a location manager does can make an owner finished. So once a release is on file, only an accountant can rename the owner or the property.
 

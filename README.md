@@ -15,7 +15,7 @@ For every possible history (src/status.stet, src/marks.stet and src/objections.s
 - An owner is finished just when every complaint is settled, and a release follows every visit, complaint and settlement. They're reopened just when they have a release and aren't finished. A voided entry counts for nothing.
 - The entries that overtake a release are just those that it doesn't follow, and each entry gets the right mark. Putting those in a list is only tested.
 - A new complaint reopens an owner, and so does a new visit on or after the day of their latest signature.
-- A sign-off that's accepted finishes the owner.
+- A sign-off that's accepted finishes the owner, and no release is in force for an owner who isn't finished.
 
 For every mutation, and also checked on each save (src/state.stet):
 - Only an accountant can settle, sign off, void, remove an owner, rename one who has signed, or set up the production. Nothing that a location manager does makes an owner finished.

@@ -48,13 +48,13 @@ pub spec fn is_release(entries: [Entry], number: Int) -> Bool {
   entry.voiding is none and entry.event is :release(_)
 }
 
-// Whether a release follows another entry, or has no need to.
+// Whether a release follows another entry, or has no need to. None follows an open complaint.
 pub spec fn follows(entries: [Entry], number: Int, other: Int) -> Bool {
   (some(release), some(entry)) = (entries.get(number), entries.get(other)) else return true
   if entry.voiding is not none { return true }
   match entry.event {
     :visit(_) => entry.day < release.day or (entry.day == release.day and other < number)
-    :complaint(_) => entry.day <= release.day and other < number
+    :complaint(_) => entry.day <= release.day and other < number and has_settlement(entries, other)
     :settlement(_) => other < number
     :release(_) | :note(_) => true
   }

@@ -38,6 +38,7 @@ pub fn Folder.overtaking(self, release: Item) -> List<Item> {
     was_unknown = item.number > release.number
     (item.kind is :visit | :complaint and is_later)
       or (item.kind is :complaint | :settlement(_, _) and was_unknown)
+      or @open_complaints().has(item.number)
   })
 }
 

@@ -44,9 +44,7 @@ pub fn is_in_force(entries: [Entry], number: Int) -> Bool {
 
   release = entries.get(number) else return false
   if not (release.stands() and release.event is :release(_)) { return false }
-  every other in 0..entries.size {
-    not overtakes(entries[other], release, is_recorded_later: other > number)
-  }
+  every other in 0..entries.size { not overtakes(entries, other, number) }
 }
 
 // The numbers of the entries that have overtaken this one, if it's a release that stands.
@@ -72,8 +70,12 @@ pub fn overtakers(entries: [Entry], number: Int) -> List<Int> {
   release = entries[number]
   var numbers = List<Int>()
   if not (release.stands() and release.event is :release(_)) { return numbers }
-  for other, entry in entries {
-    if overtakes(entry, release, is_recorded_later: other > number) { numbers.push(other) }
+  for other in 0..entries.size {
+    invariant every earlier: Int {
+      numbers.has(earlier) == (earlier < other and not brief.follows(entries, number, earlier))
+    }
+
+    if overtakes(entries, other, number) { numbers.push(other) }
   }
 
   numbers
@@ -91,12 +93,18 @@ pub fn is_reopened(entries: [Entry]) -> Bool {
 }
 
 // A signature covers the visits before it, even one that's entered late. It doesn't cover a
-// complaint or an amount that the accountant knew nothing of when they signed off.
-pub fn overtakes(entry: Entry, release: Entry, is_recorded_later: Bool) -> Bool {
+// complaint or an amount that the accountant knew nothing of when they signed off, or a complaint
+// that's open again.
+fn overtakes(entries: [Entry], number: Int, release_number: Int) -> Bool {
+  require 0 <= number < entries.size and 0 <= release_number < entries.size
+
+  entry = entries[number]
+  release = entries[release_number]
+  is_recorded_later = number > release_number
   if not entry.stands() { return false }
   match entry.event {
     :visit(_) => entry.day > release.day or (entry.day == release.day and is_recorded_later)
-    :complaint(_) => entry.day > release.day or is_recorded_later
+    :complaint(_) => entry.day > release.day or is_recorded_later or not is_settled(entries, number)
     :settlement(_) => is_recorded_later
     :release(_) | :note(_) => false
   }
