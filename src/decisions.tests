@@ -8,9 +8,26 @@ import ./main { play }
 import ./owner_file { file_of }
 import ./owners { add_owner, details }
 import ./people { accountant, invited, manager }
+import ./production { Production }
 import ./state { Details }
 
 with scenarios
+
+// Tries both ways for a change to go unseen: it's drawn just before the press, or it overtakes the
+// call on its way to the server.
+pub fn press_around(tab: BrowserTab, button: Str, change: fn()) {
+  if each(true, false) {
+    change()
+    wait(3s)
+    tab.click(button)
+  } else {
+    tab.set_network(:late_request(2s))
+    tab.click(button)
+    change()
+    wait(10s)
+    tab.set_network(:ok)
+  }
+}
 
 // ## Settling
 
@@ -78,6 +95,31 @@ test "an accountant whose form is open is told that someone else has settled" wi
     wait(3s)
     tab.click("Save settlement")
     expect tab.is_visible("That complaint has already been settled.")
+  })
+}
+
+test "an amount isn't saved in a currency, or for an owner, that its form didn't have"
+    with test_tabs {
+  play(() => {
+    (ana, leo) = (accountant(), manager("leo"))
+    id = add_owner(leo, "Ada Finch")
+    complain(leo, id, 5)
+    tab = ana.open_tab("/owners/{id}")
+    tab.click("Settle Scratched floor")
+    tab.type("Amount in USD", "80")
+    press_around(tab, "Save settlement", () => {
+      if each(true, false) {
+        yen = Production { currency: "JPY" }
+        _ = ana.send(Server.production.update(Edit.of(Production {}, yen)))
+      } else {
+        _ = leo.send(Server.owners.update(id, Edit.of(details("Ada Finch"), details("Bo Finch"))))
+      }
+    })
+
+    expect file_of(ana, id).status is :needs_settlement
+    expect tab.has_text(css("dialog"), "has changed since")
+    tab.click("Save settlement")
+    expect file_of(ana, id).status is :needs_signature
   })
 }
 
