@@ -2,7 +2,7 @@ import server/access_test { Customer }
 import server/scenarios { Reply, TestClient, anonymous }
 import server/two_worlds
 import ./attachments { attach, attaching }
-import ./decisions { sign }
+import ./decisions { settling, sign }
 import ./entries { complain }
 import ./main { play }
 import ./owner_file { file_of }
@@ -63,11 +63,11 @@ test "only accountants can tell what an owner was paid" with scenarios {
     _ = worlds.secretly_either(
       owner: ana,
       outsiders: [leo, anonymous()],
-      () => ana.post_call(Server.decisions.settle(id, 1, 0.00, "Repaired")),
-      () => ana.post_call(Server.decisions.settle(id, 1, 900.00, "Check 41")),
+      () => ana.post_call(settling(ana, id, 1, 0.00, "Repaired")),
+      () => ana.post_call(settling(ana, id, 1, 900.00, "Check 41")),
     )
 
-    expect leo.send(Server.decisions.settle(id, 1, 900.00, "Check 41")) fails e
+    expect leo.send(settling(leo, id, 1, 900.00, "Check 41")) fails e
       and e.kind is :forbidden
     try_writing(leo, id)
   })
@@ -82,15 +82,15 @@ test "only accountants can tell the amount of a settlement that was voided" with
     _ = worlds.secretly_either(
       owner: ana,
       outsiders: [leo, anonymous()],
-      () => ana.post_call(Server.decisions.settle(id, 1, 0.00, "Repaired")),
-      () => ana.post_call(Server.decisions.settle(id, 1, 900.00, "Check 41")),
+      () => ana.post_call(settling(ana, id, 1, 0.00, "Repaired")),
+      () => ana.post_call(settling(ana, id, 1, 900.00, "Check 41")),
     )
 
     // In one world the new amount is the same as the old, and in the other it isn't.
     ana.send(Server.decisions.void(id, 2, "Mistyped"))
     for path in ["/complaints.csv", "/owners.csv"] { _ = leo.get(path) }
     _ = file_of(leo, id)
-    ana.send(Server.decisions.settle(id, 1, 900.00, "Check 41"))
+    ana.send(settling(ana, id, 1, 900.00, "Check 41"))
     try_writing(leo, id)
   })
 }
@@ -139,7 +139,7 @@ fn add_owner_with_papers(ana: TestClient) -> Text {
   _ = attach(ana, id, 0)
   for (complaint, day) in [(1, 2), (4, 9)] {
     complain(ana, id, day)
-    ana.send(Server.decisions.settle(id, complaint, 900.00))
+    ana.send(settling(ana, id, complaint, 900.00))
     sign(ana, id, day)
   }
 
@@ -169,8 +169,9 @@ fn try_opening(leo: TestClient, id: Str, file: Reply) {
 // These are the calls that two_worlds can't make up. Each has a guess at the secret.
 fn try_writing(leo: TestClient, id: Str) {
   photo = attach(leo, id, 0)
+  guess = settling(leo, id, 1, 900.00, "Check 41")
   for outsider in [copy leo, anonymous()] {
-    _ = outsider.post_call(Server.decisions.settle(id, 1, 900.00, "Check 41"))
+    _ = outsider.post_call(guess)
     _ = outsider.get("/files/{id}/{photo}")
     for number in [1, 2, 5, 6] {
       _ = outsider.post_call(attaching(id, number, "%PDF-1.7\n900.00", "check.pdf"))
@@ -186,7 +187,7 @@ fn set_up_users(name: Str) -> Customer {
   id = add_owner(user, name)
   complain(user, id, 2)
   _ = attach(user, id, 1)
-  ana.send(Server.decisions.settle(id, 1, 50.00))
+  ana.send(settling(ana, id, 1, 50.00))
   Customer {
     people: [user],
     staff: [copy ana],

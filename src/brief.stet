@@ -92,6 +92,10 @@ pub spec fn is_report(entries: [Entry], number: Int) -> Bool {
 // An owner who isn't listed has no entries.
 pub spec fn entries_of(db: State, id: Str) -> List<Entry> { db.owners.row(id)?.entries else [] }
 
+pub spec fn is_listed_as(db: State, id: Str, names: (Text, Text)) -> Bool {
+  db.owners.row(id) is some(owner) and names == (owner.details.name, owner.details.property)
+}
+
 // This is the one exception: it takes the code's word for today's date, which is only tested.
 pub spec fn today(db: State, tx: Tx) -> Date { db.production.date_at(tx.now) }
 

@@ -7,38 +7,43 @@ import ./access
 import ./brief
 import ./entries
 import ./history { Description, Release, Remark, Voiding }
-import ./review { Review }
+import ./review { Payee, Review }
 import ./roles
 import ./state { Amount, Payment, State }
 import ./status { is_settled }
 
-// A complaint's words never change, so its number is enough to say what the accountant saw.
 export mutation settle(
   user: User,
   edit db: State,
   edit tx: Tx,
-  id: Text,
+  seen: Seen<Payee>,
   complaint: Int,
   amount: Amount,
   memo: Remark = "",
 ) {
-  spec was = brief.entries_of(old db, id)
+  spec was = brief.entries_of(old db, seen.value.owner_id)
   spec today = brief.today(old db, old tx)
 
-  // An accountant can settle any open complaint, and what's saved is what they sent.
+  // An accountant can settle any open complaint, if their screen had the right names and currency.
+  // What's saved is what they sent.
   claim succeeds
-    == (roles.is_accountant(tx.role) and brief.is_open(was, complaint) and today.year >= 1000)
+    == (roles.is_accountant(tx.role)
+      and brief.is_listed_as(old db, seen.value.owner_id, seen.value.names)
+      and seen.value.currency == (old db).production.currency
+      and brief.is_open(was, complaint)
+      and today.year >= 1000)
   claim if succeeds {
-    brief.adds(old db, db, tx, id, :settlement(complaint), today)
+    brief.adds(old db, db, tx, seen.value.owner_id, :settlement(complaint), today)
   }
 
   claim if succeeds {
     sent = Payment { amount, currency: (old db).production.currency, memo }
-    db.payments.row((id, was.size)) is some(saved)
+    db.payments.row((seen.value.owner_id, was.size)) is some(saved)
       and identical(saved, Private(access.accounts_office, sent))
   }
 
   access.check_accountant(tx, "Only an accountant can settle a complaint.")
+  id = seen.value.owner_id
   number =
     entries.record(user, edit db, tx, id, :settlement(complaint), db.production.date_at(tx.now))
   payment = Payment { amount, currency: db.production.currency, memo }
@@ -71,8 +76,7 @@ export mutation sign_off(
   // From a screen that's up to date, a fair sign-off is accepted, and saved as it was sent.
   claim succeeds
     == (roles.is_accountant(tx.role)
-      and (old db).owners.row(seen.value.owner_id) is some(listed)
-      and seen.value.names == (listed.details.name, listed.details.property)
+      and brief.is_listed_as(old db, seen.value.owner_id, seen.value.names)
       and seen.value.numbers == brief.numbers_that_count(on_file)
       and brief.can_be_signed(on_file, day)
       and brief.is_fair_day(old db, tx, day))

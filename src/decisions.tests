@@ -31,6 +31,17 @@ pub fn press_around(tab: BrowserTab, button: Str, change: fn()) {
 
 // ## Settling
 
+// The call that this client's screen would make, as the file is now.
+pub fn settling(
+  client: TestClient,
+  id: Str,
+  complaint: Int,
+  amount: Amount,
+  memo: Str = "",
+) -> ExportCall<()> {
+  Server.decisions.settle(Seen.of(file_of(client, id).payee), complaint, amount, memo)
+}
+
 test "an accountant settles each complaint, and only they see the amounts" with test_tabs {
   play(() => {
     (ana, leo) = (accountant(), manager("leo"))
@@ -51,7 +62,7 @@ test "an accountant settles each complaint, and only they see the amounts" with 
     expect tab.has_text(css(".next-step"), "1 complaint has")
     expect tab.texts(css(".settlement p")) == ["Settled for $1,250.50 · PO 77"]
 
-    ana.send(Server.decisions.settle(id, 1, 0.00))
+    ana.send(settling(ana, id, 1, 0.00))
     field = leo.open_tab("/owners/{id}")
     expect field.texts(css(".settlement p")) == ["Settled", "Settled"]
     expect field.is_visible("Needs a signature") and not field.received_text().contains("PO 77")
@@ -64,9 +75,9 @@ test "nobody else can settle" with test_tabs {
     id = add_owner(leo, "Ada Finch")
     complain(leo, id, 5)
     expect not leo.open_tab("/owners/{id}").is_visible("Settle Scratched floor")
-    settling = Server.decisions.settle(id, 1, 10.00)
-    expect leo.send(settling) fails e and e.message == "Only an accountant can settle a complaint."
-    expect anonymous().send(settling) fails e and e.kind is :signed_out
+    call = settling(leo, id, 1, 10.00)
+    expect leo.send(call) fails e and e.message == "Only an accountant can settle a complaint."
+    expect anonymous().send(call) fails e and e.kind is :signed_out
   })
 }
 
@@ -76,7 +87,8 @@ test "of two accountants who settle at once, one succeeds" {
       both = [accountant(), invited("bea", :accountant).0]
       id = add_owner(both[0], "Ada Finch")
       complain(both[0], id, 5)
-      replies = tasks.map_index(2, i => both[i].post_call(Server.decisions.settle(id, 1, 10.00)))
+      call = settling(both[0], id, 1, 10.00)
+      replies = tasks.map_index(2, i => both[i].post_call(call))
       expect replies.count(reply => reply.contains("already been settled")) == 1
       expect file_of(both[0], id).lines.count(line => line.paid is not none) == 1
     })
@@ -91,7 +103,7 @@ test "an accountant whose form is open is told that someone else has settled" wi
     tab = ana.open_tab("/owners/{id}")
     tab.click("Settle Scratched floor")
     tab.type("Amount in USD", "90")
-    bea.send(Server.decisions.settle(id, 1, 80.00))
+    bea.send(settling(bea, id, 1, 80.00))
     wait(3s)
     tab.click("Save settlement")
     expect tab.is_visible("That complaint has already been settled.")
@@ -129,8 +141,9 @@ test "a settlement is saved once, with its amount, even if the server crashes" {
     id = add_owner(ana, "Ada Finch")
     complain(ana, id, 5)
     same_call = ana.with_header("idempotency-key", "settling")
-    _ = simulate(() => same_call.post_call(Server.decisions.settle(id, 1, 80.00)))
-    same_call.send(Server.decisions.settle(id, 1, 80.00))
+    call = settling(ana, id, 1, 80.00)
+    _ = simulate(() => same_call.post_call(call))
+    same_call.send(call)
     expect file_of(ana, id).lines.filter_map(line => line.paid?.amount) == [80.00]
   })
 }
@@ -219,7 +232,7 @@ test "a complaint blocks an old screen's sign-off even once it's settled" with t
     complain(bea, id, 5)
     wait(3s)
     expect tab.is_visible("A complaint is now open. It has to be settled first.")
-    bea.send(Server.decisions.settle(id, 1, 80.00))
+    bea.send(settling(bea, id, 1, 80.00))
     wait(3s)
 
     expect ana.send(old_call) fails e and e.message.contains("A complaint was added meanwhile")
@@ -252,7 +265,7 @@ test "a settlement alone blocks an old screen's sign-off" {
     id = add_owner(ana, "Ada Finch")
     complain(ana, id, 5)
     old_call = signing_off(ana, id, 20)
-    ana.send(Server.decisions.settle(id, 1, 80.00))
+    ana.send(settling(ana, id, 1, 80.00))
     expect ana.send(old_call) fails e and e.code == "changed_elsewhere"
     sign(ana, id, 20)
   })
@@ -264,7 +277,7 @@ test "a void alone blocks an old screen's sign-off, unless it's of a note" {
     id = add_owner(ana, "Ada Finch")
     sign(ana, id, 2)
     complain(ana, id, 5)
-    ana.send(Server.decisions.settle(id, 2, 80.00))
+    ana.send(settling(ana, id, 2, 80.00))
     ana.send(Server.entries.add_note(id, "It's in the post"))
 
     // These are the visit, the release, the settlement and its complaint.
@@ -371,14 +384,14 @@ test "correcting an amount reopens the complaint, and then needs a new sign-off"
     ana = accountant()
     id = add_owner(ana, "Ada Finch")
     complain(ana, id, 5)
-    ana.send(Server.decisions.settle(id, 1, 80.00))
+    ana.send(settling(ana, id, 1, 80.00))
     sign(ana, id, 6)
     expect ana.send(Server.decisions.void(id, 1, "Wrong")) fails e
       and e.message.contains("Void its settlement first")
 
     ana.send(Server.decisions.void(id, 2, "Mistyped"))
     expect file_of(ana, id).status is :needs_settlement
-    ana.send(Server.decisions.settle(id, 1, 800.00))
+    ana.send(settling(ana, id, 1, 800.00))
     tab = ana.open_tab("/owners/{id}")
     expect tab.is_visible("Overtaken by the settlement on Mar 1, 2027.")
     expect tab.texts(css(".settlement p")) == ["Settled for $80.00", "Settled for $800.00"]
@@ -394,7 +407,7 @@ test "of a settlement and a void of its complaint at once, just one is saved" {
     both = [accountant(), invited("bea", :accountant).0]
     id = add_owner(both[0], "Ada Finch")
     complain(both[0], id, 5)
-    racing = [Server.decisions.settle(id, 1, 80.00), Server.decisions.void(id, 1, "Wrong owner")]
+    racing = [settling(both[0], id, 1, 80.00), Server.decisions.void(id, 1, "Wrong owner")]
     first = each(0, 1)
     replies =
       simulate(only: [], () => tasks.map_index(2, i => both[i].post_call(racing[(first + i) % 2])))

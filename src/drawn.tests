@@ -6,7 +6,7 @@ import test_tabs { css }
 import time { Date }
 import server/scenarios { TestClient }
 import ./complaints
-import ./decisions
+import ./decisions { settling }
 import ./entries
 import ./history { Release, Visit, february }
 import ./main { play }
@@ -82,7 +82,7 @@ fn take_step(ana: TestClient, edit folder: Folder, edit dice: Rng, day: Date) {
       amount =
         Amount.of(Money.units(dice.below(4) * dice.below(100_000))) else panic("that's in range")
       (
-        Server.decisions.settle(id, complaint, amount, "PO {amount}"),
+        settling(ana, id, complaint, amount, "PO {amount}"),
         folder.add(:settlement(complaint, amount), today),
       )
     }

@@ -5,7 +5,7 @@ import ./access
 import ./account
 import ./history { Entry, Event, Stamp }
 import ./marks { Mark, mark_of }
-import ./review { Review }
+import ./review { Payee, Review }
 import ./roles
 import ./state { Attachment, Details, Money, Owner, Payment, State }
 import ./status { Status, is_open_complaint, is_reopened, overtakers, status_of }
@@ -16,7 +16,7 @@ pub data OwnerFile {
   status: Status,
   is_reopened: Bool,
   review: Review,
-  currency: Text,
+  payee: Payee,
   may_decide: Bool,
   is_removable: Bool,
   lines: List<Line>,  // in the order that they happened
@@ -61,7 +61,7 @@ export query get(user: User, db: State, id: Text) -> OwnerFile {
     status: status_of(owner.entries),
     is_reopened: is_reopened(owner.entries),
     review: Review(id, owner),
-    currency: db.production.currency,
+    payee: Payee(id, owner.details, db.production.currency),
     may_decide: access.may_decide(user),
     is_removable: owner.is_removable(),
     lines: lines.sorted_by(it => it.day),

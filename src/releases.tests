@@ -1,6 +1,6 @@
 import test_tabs { css }
 import server/scenarios
-import ./decisions { sign }
+import ./decisions { settling, sign }
 import ./entries { complain }
 import ./main { play }
 import ./owners { add_owner }
@@ -37,7 +37,7 @@ test "a release isn't in force once a complaint that it covered is open again"
     ana = accountant()
     id = add_owner(ana, "Ada Finch")
     complain(ana, id, 5)
-    ana.send(Server.decisions.settle(id, 1, 80.00))
+    ana.send(settling(ana, id, 1, 80.00))
     sign(ana, id, 6)
     ana.send(Server.decisions.void(id, 2, "It was never agreed"))
 

@@ -1,7 +1,7 @@
-// What an accountant had in front of them when they made a decision about a whole file.
+// What an accountant had in front of them when they made a decision.
 import ./brief
 import ./history { Entry }
-import ./state { Owner }
+import ./state { Details, Owner }
 
 // An entry is never edited, so its number stands for it. Notes are left out, since they decide
 // nothing. The names are in, since a new one would hand the release to someone who never signed it.
@@ -30,4 +30,12 @@ pub fn Review.misses_a_complaint(self, entries: [Entry]) -> Bool {
   any number in 0..entries.size {
     entries[number].stands() and entries[number].event is :complaint(_) and not @numbers.has(number)
   }
+}
+
+// Whom a settlement is for, and in what currency. A complaint's words never change, and the rest of
+// the file has no bearing on its amount.
+pub data Payee { owner_id: Text, names: (Text, Text), currency: Text }
+
+pub fn Payee.new(owner_id: Str, details: Details, currency: Str) -> Payee {
+  Payee { owner_id, names: (details.name, details.property), currency }
 }

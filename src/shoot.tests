@@ -1,7 +1,7 @@
 // A production with an owner in each state, for the tests of lists and totals.
 import calls { Edit }
 import server/scenarios { TestClient }
-import ./decisions { sign }
+import ./decisions { settling, sign }
 import ./entries { complain, return_to }
 import ./history { february }
 import ./owners
@@ -22,7 +22,7 @@ pub fn film_the_salt_road(ana: TestClient, leo: TestClient) -> Text {
   // She was paid and signed, and then a reshoot did more damage.
   mill = film(leo, "Ada Finch", "Mill House", 4)
   complain(leo, mill, 5, "Dolly track scratched the oak floor")
-  ana.send(Server.decisions.settle(mill, 1, 1250.00, "PO 4417"))
+  ana.send(settling(ana, mill, 1, 1250.00, "PO 4417"))
   sign(ana, mill, 9)
   return_to(leo, mill, 18)
   complain(leo, mill, 20, "Generator truck bent the gate")
@@ -35,9 +35,9 @@ pub fn film_the_salt_road(ana: TestClient, leo: TestClient) -> Text {
   // Her amount was mistyped and corrected, and an earlier visit was entered late.
   farm = film(leo, "Marta Lindqvist", "Saltmarsh Farm", 11)
   complain(leo, farm, 12, "Ruts across the lower field")
-  ana.send(Server.decisions.settle(farm, 1, 38.05))
+  ana.send(settling(ana, farm, 1, 38.05))
   ana.send(Server.decisions.void(farm, 2, "Mistyped"))
-  ana.send(Server.decisions.settle(farm, 1, 380.50, "PO 4431"))
+  ana.send(settling(ana, farm, 1, 380.50, "PO 4431"))
   return_to(leo, farm, 7)
 
   // They signed, and a complaint was logged against them by mistake.

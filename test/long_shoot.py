@@ -57,7 +57,8 @@ def follow_owner(number):
     owner = call("owners/add", details=details, day="2020-02-01")
     call("entries/add_complaint", id=owner, day="2020-02-02", text="Scratched floor")
     if number % 4 >= 1:
-        call("decisions/settle", id=owner, complaint=1, amount=10.25)
+        seen = call("owner_file/get", id=owner)["payee"]
+        call("decisions/settle", seen=seen, complaint=1, amount=10.25)
     if number % 4 >= 2:
         seen = call("owner_file/get", id=owner)["review"]
         call("decisions/sign_off", seen=seen, day="2020-02-03", release={"signed_by": "Owner"})

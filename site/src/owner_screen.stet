@@ -71,7 +71,7 @@ view Facts(file: OwnerFile) {
     <dd>{or_unknown(file.details.contact)}</dd>
     if file.may_decide {
       <dt><Icon name={icons.banknote}/>"Total settled"</dt>
-      <dd>{money(@total, file.currency)}</dd>
+      <dd>{money(@total, file.payee.currency)}</dd>
     }
   </dl>
 }

@@ -1,8 +1,10 @@
 // Where an accountant settles a complaint.
+import calls
 import ../../src/decisions
+import ../../src/review { Payee }
 import ./forms { Field, FormButtons, FormDialog }
 
-pub view SettleButton(owner_id: Text, number: Int, complaint: Str, currency: Str, is_open: Bool) {
+pub view SettleButton(payee: Payee, number: Int, complaint: Str, is_open: Bool) {
   var is_settling = false
 
   if is_open {
@@ -17,13 +19,13 @@ pub view SettleButton(owner_id: Text, number: Int, complaint: Str, currency: Str
     <FormDialog title="Settle this complaint" on.close={@is_settling = false}>
       <form
         on.submit={
-          await Server.decisions.settle(owner_id, number, form)
+          await Server.decisions.settle(calls.Seen.of(payee), number, form)
           @is_settling = false
         }
       >
         <p class="words">"“{complaint}”"</p>
         <Field
-          label="Amount in {currency}"
+          label="Amount in {payee.currency}"
           hint="Enter 0 if nothing is to be paid, as when the crew made the repair."
           name="amount"
           inputmode="decimal"

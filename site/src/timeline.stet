@@ -43,13 +43,7 @@ view TimelineRow(file: OwnerFile, line: Line) {
 
 view EntryButtons(file: OwnerFile, line: Line) {
   if file.may_decide and line.event is :complaint(text) {
-    <SettleButton
-      owner_id={file.id}
-      number={line.number}
-      complaint={text}
-      currency={file.currency}
-      is_open={line.is_open}
-    />
+    <SettleButton payee={file.payee} number={line.number} complaint={text} is_open={line.is_open}/>
   }
 
   what = mention(line.event, line.day)
