@@ -46,6 +46,7 @@ The brief leaves these open. Each says what the app does until someone decides o
 - An owner is added with their last day of filming, which is their first visit.
 - The same owner and property can't be listed twice, whatever the capitals or spacing.
 - A settlement may be for nothing, as when the crew made the repair.
+- A new currency, or a new name for the owner or the property, blocks a settlement from an old screen.
 - An owner who is already finished can't be signed off again.
 - A visit, a settlement, a void, or a new name for the owner or the property blocks a sign-off from an old screen too. A note doesn't, nor does voiding one, and a note never reopens anyone.
 - An entry that was added and then voided meanwhile, even a complaint, doesn't block a sign-off, since all that stands is what the screen showed.

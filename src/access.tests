@@ -67,8 +67,7 @@ test "only accountants can tell what an owner was paid" with scenarios {
       () => ana.post_call(settling(ana, id, 1, 900.00, "Check 41")),
     )
 
-    expect leo.send(settling(leo, id, 1, 900.00, "Check 41")) fails e
-      and e.kind is :forbidden
+    expect leo.send(settling(leo, id, 1, 900.00, "Check 41")) fails e and e.kind is :forbidden
     try_writing(leo, id)
   })
 }

@@ -44,6 +44,7 @@ export mutation settle(
 
   access.check_accountant(tx, "Only an accountant can settle a complaint.")
   id = seen.value.owner_id
+  seen.check_unchanged(Payee(id, access.owner(db, user, id).details, db.production.currency))
   number =
     entries.record(user, edit db, tx, id, :settlement(complaint), db.production.date_at(tx.now))
   payment = Payment { amount, currency: db.production.currency, memo }

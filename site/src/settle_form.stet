@@ -6,6 +6,7 @@ import ./forms { Field, FormButtons, FormDialog }
 
 pub view SettleButton(payee: Payee, number: Int, complaint: Str, is_open: Bool) {
   var is_settling = false
+  live decision = calls.deciding_on(payee)
 
   if is_open {
     <button class="small primary" aria-label="Settle {complaint}" on.click={@is_settling = true}>
@@ -19,7 +20,7 @@ pub view SettleButton(payee: Payee, number: Int, complaint: Str, is_open: Bool) 
     <FormDialog title="Settle this complaint" on.close={@is_settling = false}>
       <form
         on.submit={
-          await Server.decisions.settle(calls.Seen.of(payee), number, form)
+          await Server.decisions.settle(@decision.seen, number, form)
           @is_settling = false
         }
       >
