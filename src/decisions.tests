@@ -379,6 +379,24 @@ test "voiding a mistaken visit puts the release back in force" with test_tabs {
   })
 }
 
+test "two accountants who each void one copy of a visit don't finish the owner" with test_tabs {
+  play(() => {
+    (ana, (bea, _)) = (accountant(), invited("bea", :accountant))
+    id = add_owner(ana, "Ada Finch")
+    sign(ana, id, 3)
+    for day in [10, 11] { return_to(ana, id, day) }
+
+    tab = ana.open_tab("/owners/{id}")
+    tab.click("Void the reshoot on Feb 10, 2027")
+    tab.type("Why it's void", "Logged twice")
+    press_around(tab, "Void it", () => bea.send(Server.decisions.void(id, 3, "Logged twice")))
+    expect file_of(ana, id).status is :needs_signature
+    expect tab.has_text(css("dialog"), "has changed since")
+    tab.click("Void it")
+    expect file_of(ana, id).status is :finished
+  })
+}
+
 test "correcting an amount reopens the complaint, and then needs a new sign-off" with test_tabs {
   play(() => {
     ana = accountant()
