@@ -2,7 +2,7 @@ import server/access_test { Customer }
 import server/scenarios { Reply, TestClient, anonymous }
 import server/two_worlds
 import ./attachments { attach, attaching }
-import ./decisions { settling, sign }
+import ./decisions { settling, sign, voiding }
 import ./entries { complain }
 import ./main { play }
 import ./owner_file { file_of }
@@ -86,7 +86,7 @@ test "only accountants can tell the amount of a settlement that was voided" with
     )
 
     // In one world the new amount is the same as the old, and in the other it isn't.
-    ana.send(Server.decisions.void(id, 2, "Mistyped"))
+    ana.send(voiding(ana, id, 2, "Mistyped"))
     for path in ["/complaints.csv", "/owners.csv"] { _ = leo.get(path) }
     _ = file_of(leo, id)
     ana.send(settling(ana, id, 1, 900.00, "Check 41"))
@@ -152,7 +152,7 @@ fn scan_papers(ana: TestClient, id: Str, contents: Str, name: Str) -> Reply {
 }
 
 fn void_first_papers(ana: TestClient, id: Str) {
-  for number in [2, 3] { ana.send(Server.decisions.void(id, number, "Wrong owner")) }
+  for number in [2, 3] { ana.send(voiding(ana, id, number, "Wrong owner")) }
 }
 
 fn try_opening(leo: TestClient, id: Str, file: Reply) {

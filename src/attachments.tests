@@ -1,7 +1,7 @@
 import calls { ExportCall }
 import test_tabs { css }
 import server/scenarios { TestClient, anonymous, wait }
-import ./decisions { sign }
+import ./decisions { sign, voiding }
 import ./main { play }
 import ./owner_file { file_of }
 import ./owners { add_owner }
@@ -76,7 +76,7 @@ test "only a picture or a PDF can be attached, and not to a voided entry" {
     ana = accountant()
     id = add_owner(ana, "Ada Finch")
     expect attach(ana, id, 0, "<script></script>") fails e and e.message.contains("a PDF")
-    ana.send(Server.decisions.void(id, 0, "Wrong day"))
+    ana.send(voiding(ana, id, 0, "Wrong day"))
     expect attach(ana, id, 0) fails e and e.message == "That entry has been voided."
   })
 }

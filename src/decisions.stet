@@ -101,27 +101,30 @@ export mutation void(
   user: User,
   edit db: State,
   edit tx: Tx,
-  id: Text,
+  seen: Seen<Review>,
   number: Int,
   reason: Description,
 ) {
-  spec was = brief.entries_of(old db, id)
+  spec was = brief.entries_of(old db, seen.value.owner_id)
 
-  // An accountant can void anything that stands, except a settled complaint. No other entry
-  // changes.
+  // From a screen that's up to date, an accountant can void anything that stands, except a settled
+  // complaint. No other entry changes.
   claim succeeds
     == (roles.is_accountant(tx.role)
+      and brief.is_listed_as(old db, seen.value.owner_id, seen.value.names)
+      and seen.value.numbers == brief.numbers_that_count(was)
       and was.get(number) is some(mistake)
       and mistake.voiding is none
       and not brief.has_settlement(was, number))
   claim if succeeds {
-    now = brief.entries_of(db, id)
+    now = brief.entries_of(db, seen.value.owner_id)
     now.size == was.size and every i in 0..was.size {
       if i == number { now[i].voiding?.reason == reason } else { now[i] == was[i] }
     }
   }
 
   access.check_accountant(tx, "Only an accountant can void an entry. Leave them a note.")
+  id = seen.value.owner_id
   var owner = access.owner(db, user, id)
   entry = owner.entries.get(number) else fail calls.not_found("There's no such entry.")
   if not entry.stands() { fail calls.invalid("That has already been voided.") }

@@ -283,12 +283,12 @@ test "a void alone blocks an old screen's sign-off, unless it's of a note" {
     // These are the visit, the release, the settlement and its complaint.
     for number in [0, 1, 3, 2] {
       old_call = signing_off(ana, id, 20)
-      ana.send(Server.decisions.void(id, number, "Wrong owner"))
+      ana.send(voiding(ana, id, number, "Wrong owner"))
       expect ana.send(old_call) fails e and e.code == "changed_elsewhere"
     }
 
     with_the_note = signing_off(ana, id, 20)
-    ana.send(Server.decisions.void(id, 4, "Wrong owner"))
+    ana.send(voiding(ana, id, 4, "Wrong owner"))
     ana.send(with_the_note)
   })
 }
@@ -299,7 +299,7 @@ test "a complaint that's added and then voided meanwhile doesn't block a sign-of
     id = add_owner(ana, "Ada Finch")
     old_call = signing_off(ana, id, 20)
     complain(ana, id, 25)
-    ana.send(Server.decisions.void(id, 1, "Wrong owner"))
+    ana.send(voiding(ana, id, 1, "Wrong owner"))
     ana.send(old_call)
     expect file_of(ana, id).status is :finished
   })
@@ -358,6 +358,11 @@ test "a sign-off is saved once on a bad network, and outlasts a restart" with te
 
 // ## Voiding
 
+// The call that this client's screen would make, as the file is now.
+pub fn voiding(client: TestClient, id: Str, number: Int, reason: Str) -> ExportCall<()> {
+  Server.decisions.void(Seen.of(file_of(client, id).review), number, reason)
+}
+
 test "voiding a mistaken visit puts the release back in force" with test_tabs {
   play(() => {
     (ana, leo) = (accountant(), manager("leo"))
@@ -365,7 +370,7 @@ test "voiding a mistaken visit puts the release back in force" with test_tabs {
     sign(ana, id, 3)
     return_to(leo, id, 10)
     expect not leo.open_tab("/owners/{id}").is_visible("Void the reshoot on Feb 10, 2027")
-    expect leo.send(Server.decisions.void(id, 2, "Oops")) fails e and e.kind is :forbidden
+    expect leo.send(voiding(leo, id, 2, "Oops")) fails e and e.kind is :forbidden
 
     tab = ana.open_tab("/owners/{id}")
     tab.click("Void the reshoot on Feb 10, 2027")
@@ -374,8 +379,8 @@ test "voiding a mistaken visit puts the release back in force" with test_tabs {
     expect tab.is_visible("Finished")
     expect tab.texts(css(".timeline .badge")) == ["Voided", "In force"]
     expect tab.is_visible("Voided by Accountant on Mar 1, 2027: That was next door")
-    expect ana.send(Server.decisions.void(id, 2, "Again")) fails e and e.message.contains("already")
-    expect ana.send(Server.decisions.void(id, -1, "What?")) fails e and e.kind is :not_found
+    expect ana.send(voiding(ana, id, 2, "Again")) fails e and e.message.contains("already")
+    expect ana.send(voiding(ana, id, -1, "What?")) fails e and e.kind is :not_found
   })
 }
 
@@ -389,7 +394,7 @@ test "two accountants who each void one copy of a visit don't finish the owner" 
     tab = ana.open_tab("/owners/{id}")
     tab.click("Void the reshoot on Feb 10, 2027")
     tab.type("Why it's void", "Logged twice")
-    press_around(tab, "Void it", () => bea.send(Server.decisions.void(id, 3, "Logged twice")))
+    press_around(tab, "Void it", () => bea.send(voiding(bea, id, 3, "Logged twice")))
     expect file_of(ana, id).status is :needs_signature
     expect tab.has_text(css("dialog"), "has changed since")
     tab.click("Void it")
@@ -404,10 +409,10 @@ test "correcting an amount reopens the complaint, and then needs a new sign-off"
     complain(ana, id, 5)
     ana.send(settling(ana, id, 1, 80.00))
     sign(ana, id, 6)
-    expect ana.send(Server.decisions.void(id, 1, "Wrong")) fails e
+    expect ana.send(voiding(ana, id, 1, "Wrong")) fails e
       and e.message.contains("Void its settlement first")
 
-    ana.send(Server.decisions.void(id, 2, "Mistyped"))
+    ana.send(voiding(ana, id, 2, "Mistyped"))
     expect file_of(ana, id).status is :needs_settlement
     ana.send(settling(ana, id, 1, 800.00))
     tab = ana.open_tab("/owners/{id}")
@@ -425,7 +430,7 @@ test "of a settlement and a void of its complaint at once, just one is saved" {
     both = [accountant(), invited("bea", :accountant).0]
     id = add_owner(both[0], "Ada Finch")
     complain(both[0], id, 5)
-    racing = [settling(both[0], id, 1, 80.00), Server.decisions.void(id, 1, "Wrong owner")]
+    racing = [settling(both[0], id, 1, 80.00), voiding(both[1], id, 1, "Wrong owner")]
     first = each(0, 1)
     replies =
       simulate(only: [], () => tasks.map_index(2, i => both[i].post_call(racing[(first + i) % 2])))

@@ -6,7 +6,7 @@ import test_tabs { css }
 import time { Date }
 import server/scenarios { TestClient }
 import ./complaints
-import ./decisions { settling }
+import ./decisions { settling, voiding }
 import ./entries
 import ./history { Release, Visit, february }
 import ./main { play }
@@ -87,7 +87,7 @@ fn take_step(ana: TestClient, edit folder: Folder, edit dice: Rng, day: Date) {
       )
     }
     :sign => (signing(file_of(ana, id).review, day), folder.add(:release, day))
-    :void => (Server.decisions.void(id, number, "A mistake"), folder.void(number))
+    :void => (voiding(ana, id, number, "A mistake"), folder.void(number))
   }
 
   expect is_accepted(ana, call) == is_fair

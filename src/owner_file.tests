@@ -1,6 +1,6 @@
 import test_tabs { css }
 import server/scenarios { TestClient, wait }
-import ./decisions
+import ./decisions { voiding }
 import ./main { play }
 import ./owners { add_owner }
 import ./people { accountant, manager }
@@ -49,7 +49,7 @@ test "the form to print lists what it covers, once no complaint is open" with sc
     tab = leo.open_tab("/owners/{id}/form")
     expect tab.is_visible("A complaint is open, so there's no release to sign yet.")
 
-    ana.send(Server.decisions.void(id, 5, "The gate is a neighbor's"))
+    ana.send(voiding(ana, id, 5, "The gate is a neighbor's"))
     wait(3s)
     tab.click("Back to Ada Finch")
     tab.click("Print a form")

@@ -1,7 +1,7 @@
 import calls { Seen }
 import test_tabs { css }
 import server/scenarios { wait }
-import ./decisions { settling }
+import ./decisions { settling, voiding }
 import ./entries { complain }
 import ./history { Release, Visit }
 import ./main { play }
@@ -46,7 +46,7 @@ test "the currency is fixed until every settlement in it has been voided" with s
     ana.send(settling(ana, id, 1, 80.00))
     change = Server.production.update(Edit.of(Production {}, Production { currency: "EUR" }))
     expect ana.send(change) fails e and e.message.contains("The currency can't be changed")
-    ana.send(Server.decisions.void(id, 2, "Wrong currency"))
+    ana.send(voiding(ana, id, 2, "Wrong currency"))
     _ = ana.send(change)
     expect file_of(ana, id).lines[2].paid?.currency == "USD"
   })

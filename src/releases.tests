@@ -1,6 +1,6 @@
 import test_tabs { css }
 import server/scenarios
-import ./decisions { settling, sign }
+import ./decisions { settling, sign, voiding }
 import ./entries { complain }
 import ./main { play }
 import ./owners { add_owner }
@@ -39,7 +39,7 @@ test "a release isn't in force once a complaint that it covered is open again"
     complain(ana, id, 5)
     ana.send(settling(ana, id, 1, 80.00))
     sign(ana, id, 6)
-    ana.send(Server.decisions.void(id, 2, "It was never agreed"))
+    ana.send(voiding(ana, id, 2, "It was never agreed"))
 
     tab = ana.open_tab("/owners/{id}")
     expect tab.texts(css(".timeline .badge")) == ["Overtaken", "Open"]

@@ -1,7 +1,7 @@
 // A production with an owner in each state, for the tests of lists and totals.
 import calls { Edit }
 import server/scenarios { TestClient }
-import ./decisions { settling, sign }
+import ./decisions { settling, sign, voiding }
 import ./entries { complain, return_to }
 import ./history { february }
 import ./owners
@@ -30,13 +30,13 @@ pub fn film_the_salt_road(ana: TestClient, leo: TestClient) -> Text {
   // His only release was recorded by mistake.
   chapel = film(leo, "Rev. Huw Price", "St Bride's Chapel", 23)
   sign(ana, chapel, 24)
-  ana.send(Server.decisions.void(chapel, 1, "The verger can't sign for the parish"))
+  ana.send(voiding(ana, chapel, 1, "The verger can't sign for the parish"))
 
   // Her amount was mistyped and corrected, and an earlier visit was entered late.
   farm = film(leo, "Marta Lindqvist", "Saltmarsh Farm", 11)
   complain(leo, farm, 12, "Ruts across the lower field")
   ana.send(settling(ana, farm, 1, 38.05))
-  ana.send(Server.decisions.void(farm, 2, "Mistyped"))
+  ana.send(voiding(ana, farm, 2, "Mistyped"))
   ana.send(settling(ana, farm, 1, 380.50, "PO 4431"))
   return_to(leo, farm, 7)
 
@@ -44,7 +44,7 @@ pub fn film_the_salt_road(ana: TestClient, leo: TestClient) -> Text {
   pier = film(leo, "Harbour Trust", "North Pier", 6)
   sign(ana, pier, 8)
   complain(leo, pier, 10, "Broken window")
-  ana.send(Server.decisions.void(pier, 2, "Wrong owner"))
+  ana.send(voiding(ana, pier, 2, "Wrong owner"))
 
   // She signed, and the crew came back.
   shop = film(leo, "Priya Nair", "Nair's Bookshop", 12)

@@ -53,7 +53,7 @@ view EntryButtons(file: OwnerFile, line: Line) {
       <AttachButton owner_id={file.id} number={line.number} what={what}/>
     }
     if file.may_decide and line.voided is none {
-      <VoidButton owner_id={file.id} number={line.number} what={what}/>
+      <VoidButton review={file.review} number={line.number} what={what}/>
     }
   </div>
 }

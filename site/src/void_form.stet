@@ -1,10 +1,12 @@
 // Where an accountant voids a mistaken entry.
+import calls
 import icons { Icon }
 import ../../src/decisions
+import ../../src/review { Review }
 import ./forms { Field, FormButtons, FormDialog }
 
 // `what` names the entry, as in "the reshoot on Feb 10, 2027".
-pub view VoidButton(owner_id: Text, number: Int, what: Str) {
+pub view VoidButton(review: Review, number: Int, what: Str) {
   var is_voiding = false
 
   <button class="small ghost quiet" aria-label="Void {what}" on.click={@is_voiding = true}>
@@ -14,7 +16,7 @@ pub view VoidButton(owner_id: Text, number: Int, what: Str) {
     <FormDialog title="Void {what}?" on.close={@is_voiding = false}>
       <form
         on.submit={
-          await Server.decisions.void(owner_id, number, form)
+          await Server.decisions.void(calls.Seen.of(review), number, form)
           @is_voiding = false
         }
       >
