@@ -132,6 +132,7 @@ export mutation void(
     fail calls.invalid("This complaint has been settled. Void its settlement first.")
   }
 
+  seen.check_unchanged(Review(id, owner))
   owner.entries[number].voiding = Voiding { reason, stamp: entries.stamp(tx) }
   db.owners.put(id, owner)
 }

@@ -8,6 +8,7 @@ import ./forms { Field, FormButtons, FormDialog }
 // `what` names the entry, as in "the reshoot on Feb 10, 2027".
 pub view VoidButton(review: Review, number: Int, what: Str) {
   var is_voiding = false
+  live decision = calls.deciding_on(review)
 
   <button class="small ghost quiet" aria-label="Void {what}" on.click={@is_voiding = true}>
     <Icon name={icons.eraser}/><span class="wide-only">"Void…"</span>
@@ -16,7 +17,7 @@ pub view VoidButton(review: Review, number: Int, what: Str) {
     <FormDialog title="Void {what}?" on.close={@is_voiding = false}>
       <form
         on.submit={
-          await Server.decisions.void(calls.Seen.of(review), number, form)
+          await Server.decisions.void(@decision.seen, number, form)
           @is_voiding = false
         }
       >
