@@ -1,7 +1,7 @@
 import test_tabs { css }
 import server/scenarios { TestClient, anonymous }
 import ./attachments { attach }
-import ./decisions { sign }
+import ./decisions { press_around, sign }
 import ./entries { complain, return_to }
 import ./history { february }
 import ./main { play }
@@ -83,6 +83,30 @@ test "an owner isn't removed by a manager, from an old screen, or after a compla
     expect ana.send(removing) fails e and e.code == "changed_elsewhere"
     complain(leo, id, 3)
     expect ana.send(removing) fails e and e.message.contains("their file has to stay")
+  })
+}
+
+test "removing an owner destroys nothing that was added meanwhile" with scenarios, test_tabs {
+  play(() => {
+    (ana, leo) = (accountant(), manager("leo"))
+    (id, ada) = (add_owner(leo, "Ada Finch"), details("Ada Finch"))
+    tab = ana.open_tab("/owners/{id}")
+    tab.click("Remove owner")
+    press_around(tab, "Remove", () => {
+      match each("photo", "note", "address") {
+        "photo" => { _ = attach(leo, id, 0) }
+        "note" => leo.send(Server.entries.add_note(id, "We did film here"))
+        else => {
+          _ = leo.send(Server.owners.update(id, Edit.of(ada, Details { ..ada, address: "Quay" })))
+        }
+      }
+    })
+
+    expect ana.send(Server.overview.list()).size == 1
+    expect tab.screen().contains("has changed since")
+    tab.click("Remove owner")
+    tab.click("Remove")
+    expect ana.send(Server.overview.list()).is_empty()
   })
 }
 
