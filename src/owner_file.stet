@@ -5,7 +5,7 @@ import ./access
 import ./account
 import ./history { Entry, Event, Stamp }
 import ./marks { Mark, mark_of }
-import ./review { Payee, Review }
+import ./review { Payee, Removal, Review }
 import ./roles
 import ./state { Attachment, Details, Money, Owner, Payment, State }
 import ./status { Status, is_open_complaint, is_reopened, overtakers, status_of }
@@ -18,7 +18,7 @@ pub data OwnerFile {
   review: Review,
   payee: Payee,
   may_decide: Bool,
-  is_removable: Bool,
+  removal: Removal?,  // if the user may remove this owner
   lines: List<Line>,  // in the order that they happened
 }
 
@@ -44,13 +44,14 @@ pub data Voided { reason: Text, byline: Byline }
 
 export query get(user: User, db: State, id: Text) -> OwnerFile {
   claim if succeeds and not roles.is_accountant(user.role) {
-    every shown in result.lines {
+    result.removal is none and every shown in result.lines {
       if shown.event is :settlement(_) | :release(_) { shown.files.is_empty() }
     }
   }
 
   owner = access.owner(db, user, id)
   files = access.attachments(db, user, id)
+  may_remove = access.may_decide(user) and owner.is_removable()
 
   // The proof in privacy.stet can follow `db` through `map`, but not through `filled_by`.
   numbers = List.filled_by(owner.entries.size, number => number)
@@ -63,7 +64,7 @@ export query get(user: User, db: State, id: Text) -> OwnerFile {
     review: Review(id, owner),
     payee: Payee(id, owner.details, db.production.currency),
     may_decide: access.may_decide(user),
-    is_removable: owner.is_removable(),
+    removal: if may_remove { Removal(db, id, owner) } else { none },
     lines: lines.sorted_by(it => it.day),
   }
 }

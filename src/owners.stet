@@ -5,7 +5,7 @@ import server/backend { Tx, User }
 import ./access
 import ./entries
 import ./history { Visit }
-import ./review { Review }
+import ./review { Removal, Review }
 import ./state { Details, Owner, State }
 import ./status { has_release }
 
@@ -42,15 +42,33 @@ export mutation update(
 }
 
 // This is for an owner who was added by mistake.
-export mutation remove(user: User, edit db: State, edit tx: Tx, seen: Seen<Review>) {
+export mutation remove(user: User, edit db: State, edit tx: Tx, seen: Seen<Removal>) {
+  spec shown = seen.value
+
+  // Nothing is destroyed that the accountant's screen didn't have.
+  claim if succeeds {
+    (old db).owners.row(shown.review.owner_id) is some(was)
+      and shown.details == was.details
+      and shown.entry_count == was.entries.size
+      and db.owners.differs_only_at((old db).owners, shown.review.owner_id)
+  }
+
+  claim if succeeds {
+    every key: (Text, Text) {
+      if (old db).attachments.row(key) is not none and db.attachments.row(key) is none {
+        key.0 == shown.review.owner_id and shown.file_ids.has(key.1)
+      }
+    }
+  }
+
   access.check_accountant(tx, "Only an accountant can remove an owner.")
-  id = seen.value.owner_id
+  id = seen.value.review.owner_id
   owner = access.owner(db, user, id)
   if not owner.is_removable() {
     fail calls.invalid("This owner has had a complaint or a release, so their file has to stay.")
   }
 
-  seen.check_unchanged(Review(id, owner))
+  Seen.of(seen.value.review).check_unchanged(Review(id, owner))
   db.owners.remove(id)
   for key in db.attachments.all().under(id).keys() { db.attachments.remove(key) }
 }

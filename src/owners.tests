@@ -1,3 +1,4 @@
+import calls { ExportCall }
 import test_tabs { css }
 import server/scenarios { TestClient, anonymous }
 import ./attachments { attach }
@@ -14,6 +15,11 @@ pub fn details(name: Str, property: Str = "Mill House") -> Details { Details { n
 // Adds an owner whose last day of filming was February 1, and returns their id.
 pub fn add_owner(client: TestClient, name: Str, property: Str = "Mill House") -> Text {
   client.send(Server.owners.add(details(name, property), february(1)))
+}
+
+// The call that this accountant's screen would make, as the file is now.
+pub fn removing(client: TestClient, id: Str) -> ExportCall<()> {
+  Server.owners.remove(Seen.of(file_of(client, id).removal else panic("it isn't offered")))
 }
 
 test "an owner is added by the form, and listed" with scenarios, test_tabs {
@@ -77,12 +83,12 @@ test "an owner isn't removed by a manager, from an old screen, or after a compla
   play(() => {
     (ana, leo) = (accountant(), manager("leo"))
     id = add_owner(leo, "Ada Finch")
-    removing = Server.owners.remove(Seen.of(file_of(ana, id).review))
-    expect leo.send(removing) fails e and e.kind is :forbidden
+    call = removing(ana, id)
+    expect leo.send(call) fails e and e.kind is :forbidden
     return_to(leo, id, 2)
-    expect ana.send(removing) fails e and e.code == "changed_elsewhere"
+    expect ana.send(call) fails e and e.code == "changed_elsewhere"
     complain(leo, id, 3)
-    expect ana.send(removing) fails e and e.message.contains("their file has to stay")
+    expect ana.send(call) fails e and e.message.contains("their file has to stay")
   })
 }
 

@@ -1,7 +1,7 @@
 // What an accountant had in front of them when they made a decision.
 import ./brief
 import ./history { Entry }
-import ./state { Details, Owner }
+import ./state { Details, Owner, State }
 
 // An entry is never edited, so its number stands for it. Notes are left out, since they decide
 // nothing. The names are in, since a new one would hand the release to someone who never signed it.
@@ -38,4 +38,16 @@ pub data Payee { owner_id: Text, names: (Text, Text), currency: Text }
 
 pub fn Payee.new(owner_id: Str, details: Details, currency: Str) -> Payee {
   Payee { owner_id, names: (details.name, details.property), currency }
+}
+
+// All that would be destroyed along with an owner. `entry_count` includes notes and voided entries.
+pub data Removal { review: Review, details: Details, entry_count: Int, file_ids: List<Text> }
+
+pub fn Removal.new(db: State, owner_id: Str, owner: Owner) -> Removal {
+  Removal {
+    review: Review(owner_id, owner),
+    details: owner.details,
+    entry_count: owner.entries.size,
+    file_ids: db.attachments.all().under(owner_id).keys().map(key => key.1),
+  }
 }

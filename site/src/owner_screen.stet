@@ -5,6 +5,7 @@ import router
 import widgets/dialog
 import ../../src/owner_file { OwnerFile }
 import ../../src/owners
+import ../../src/review { Removal }
 import ./layout { Shell }
 import ./next_step { NextStep }
 import ./owner_forms { EditOwnerDialog }
@@ -31,7 +32,7 @@ view OwnerScreen(id: Text) at "/owners/{id}" in Shell {
       <Facts file={@file}/>
       <div class="row">
         <button class="small" on.click={@is_editing = true}>"Edit details"</button>
-        if @file.may_decide and @file.is_removable { <RemoveButton file={@file}/> }
+        if @file.removal is some(removal) { <RemoveButton removal={removal}/> }
       </div>
     </aside>
   </div>
@@ -40,15 +41,15 @@ view OwnerScreen(id: Text) at "/owners/{id}" in Shell {
   }
 }
 
-view RemoveButton(file: OwnerFile) {
-  live decision = calls.deciding_on(file.review)
+view RemoveButton(removal: Removal) {
+  live decision = calls.deciding_on(removal)
 
   action remove() {
     skip if running
 
     detail = "This is for an owner who was added by mistake. Their visits, notes and files go too."
     if await dialog.confirm(
-      "Remove {file.details.name}?",
+      "Remove {removal.details.name}?",
       detail,
       accept: "Remove",
       is_destructive: true,
