@@ -51,6 +51,7 @@ The brief leaves these open. Each says what the app does until someone decides o
 - A visit, a settlement, a void, or a new name for the owner or the property blocks a sign-off from an old screen too. A note doesn't, nor does voiding one, and a note never reopens anyone.
 - An entry that was added and then voided meanwhile, even a complaint, doesn't block a sign-off, since all that stands is what the screen showed.
 - Whatever blocks a sign-off from an old screen also blocks a void from one, since a void can finish an owner too.
+- Any change to an owner's details, any new entry and any new or removed file blocks their removal from an old screen.
 - Voiding all that overtook a release puts that release back in force.
 - The currency can't be changed while a settlement stands.
 - A file is a picture or a PDF of up to 20 MB, and can't be attached to a voided entry. Whoever attached it can remove it, and so can an accountant.

@@ -31,6 +31,7 @@ For each call (src/entries.stet and src/decisions.stet):
 - A visit, complaint, settlement, sign-off or void is accepted just when the rules allow it, and is saved as it was sent. That includes a settlement's amount and memo.
 - A sign-off or a void is accepted only if its screen had just the visits, complaints, settlements and releases that stand now, and the same names for the owner and the property.
 - A settlement is accepted only if its screen had the same names and the same currency.
+- Removing an owner destroys no details, entry or file that its screen didn't have. That a fair removal is accepted is only tested.
 - That the page sends what it showed, and what was typed, is only tested.
 - These proofs end where the mutation returns. They don't cover a panic, or a save that the store then refuses.
 

@@ -5,7 +5,7 @@ import server/backend { Tx, User }
 import ./access
 import ./entries
 import ./history { Visit }
-import ./review { Removal, Review }
+import ./review { Removal }
 import ./state { Details, Owner, State }
 import ./status { has_release }
 
@@ -68,7 +68,7 @@ export mutation remove(user: User, edit db: State, edit tx: Tx, seen: Seen<Remov
     fail calls.invalid("This owner has had a complaint or a release, so their file has to stay.")
   }
 
-  Seen.of(seen.value.review).check_unchanged(Review(id, owner))
+  seen.check_unchanged(Removal(db, id, owner))
   db.owners.remove(id)
   for key in db.attachments.all().under(id).keys() { db.attachments.remove(key) }
 }
