@@ -46,6 +46,16 @@ test "an owner is listed once for each of their properties" with scenarios {
   })
 }
 
+test "an owner isn't listed again because another keyboard typed their name" with scenarios {
+  play(() => {
+    leo = manager("leo")
+    (first, second) =
+      each(("J. R. Finch", "J.R. Finch"), ("Pat O'Neil", "Pat O’Neil"), ("Işık", "IŞIK"))
+    _ = add_owner(leo, first)
+    expect add_owner(leo, second) fails e and e.message.contains("already listed")
+  })
+}
+
 test "details can be corrected, but not over someone else's edit or into a duplicate"
     with scenarios, test_tabs {
   play(() => {
