@@ -44,7 +44,7 @@ The brief leaves these open. Each says what the app does until someone decides o
 ## Other rules
 - The time zone can't be changed to one where a standing release's date hasn't come yet, since a crew that returned that day wouldn't reopen the owner.
 - An owner is added with their last day of filming, which is their first visit.
-- The same owner and property can't be listed twice, whatever the capitals or spacing.
+- The same owner and property can't be listed twice, whatever the capitals, the spacing, or the style of quotes and dashes. Accents count, and so does a space between two numbers. A pair that's already on file stays.
 - A settlement may be for nothing, as when the crew made the repair.
 - A new currency, or a new name for the owner or the property, blocks a settlement from an old screen.
 - An owner who is already finished can't be signed off again.

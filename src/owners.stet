@@ -27,10 +27,11 @@ export mutation update(
 ) -> Details {
   owner = access.owner(db, user, id)
   details = change.over(owner.details)
-  check_not_listed(db, id, details)
+  is_renamed = not details.has_names_of(owner.details)
+  if is_renamed { check_not_listed(db, id, details) }
 
   // A new name would hand the release to someone who never signed it.
-  if has_release(owner.entries) and not details.has_names_of(owner.details) {
+  if has_release(owner.entries) and is_renamed {
     access.check_accountant(
       tx,
       "A release is on file, so only an accountant can rename this owner or property.",
@@ -75,7 +76,8 @@ export mutation remove(user: User, edit db: State, edit tx: Tx, seen: Seen<Remov
 
 // With two files for one owner, one could be signed off while a complaint is open in the other.
 fn check_not_listed(db: State, id: Str, details: Details) {
-  if db.owners.find(it => it.identity, details.identity()) is some((other, _)) and other != id {
+  listed = db.owners.all_with_key(it => it.identity, details.identity()).keys()
+  if listed.any(other => other != id) {
     fail calls.invalid("That owner is already listed with this property.", field: "name")
   }
 }

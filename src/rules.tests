@@ -154,6 +154,18 @@ test "only an accountant can rename an owner who has signed" {
   expect broken_by(:accountant, signed, db => db.owners.put("ada", renamed)) == ""
 }
 
+test "an owner isn't listed twice, but one who already is can still be worked on" {
+  twin = Owner { details: details("Ada Finch", "Millhouse"), entries: [] }
+  var sample = state_with([])
+  expect broken_by(:manager, sample, db => db.owners.put("twin", twin)).contains("listed twice")
+  sample.owners.put("twin", Owner { ..twin, details: details("Bo Finch") })
+  expect broken_by(:manager, sample, db => db.owners.put("twin", twin)).contains("listed twice")
+
+  sample.owners.put("twin", twin)
+  with_a_complaint = Owner { ..twin, entries: [complaint(1)] }
+  expect broken_by(:manager, sample, db => db.owners.put("twin", with_a_complaint)) == ""
+}
+
 fn scan(number: Int, added_by: Str) -> Attachment {
   file = SavedFile { file: fake_file(), name: "scan.pdf", media_type: "application/pdf" }
   Attachment { number, added_by, file }

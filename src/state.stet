@@ -1,7 +1,6 @@
 // What the server saves. Rows are held in memory, and each change is synced to a log on disk before
 // the reply is sent.
 import time { Date }
-import unicode
 import server/backend_uploads { SavedFile }
 import server/members
 import server/private_rows { Private }
@@ -11,6 +10,7 @@ import ./history { Entry, Name, Remark }
 import ./production { Currency, Production }
 import ./roles { Role }
 import ./rules
+import ./spelling
 
 pub type Detail = Text where it.char_count() <= 200, "Keep this to 200 characters."
 
@@ -21,9 +21,7 @@ pub fn Details.has_names_of(self, other: Details) -> Bool {
 }
 
 // Two files with the same identity would be about the same owner and property.
-pub fn Details.identity(self) -> (Text, Text) { (plain(@name), plain(@property)) }
-
-fn plain(name: Str) -> Text { unicode.name_key(unicode.words(name).join(" ")) }
+pub fn Details.identity(self) -> (Text, Text) { (spelling.key(@name), spelling.key(@property)) }
 
 pub data Owner { details: Details, entries: List<Entry> }
 
@@ -31,10 +29,11 @@ pub fn Owner.is_removable(self) -> Bool {
   @entries.all(entry => entry.event is :visit(_) | :note(_))
 }
 
+// This isn't unique, since a build that tells fewer spellings apart still has to start.
 pub data OwnerIndexes { identity: store.Index<(Text, Text)> }
 
 pub OwnerIndexes is store.Indexes<Text, Owner> {
-  fn add_keys(edit self, _id: Text, owner: Owner) { @identity.add_unique(owner.details.identity()) }
+  fn add_keys(edit self, _id: Text, owner: Owner) { @identity.add(owner.details.identity()) }
 }
 
 pub type Money = Decimal(2)
@@ -125,6 +124,14 @@ pub State is saved_state.Stored {
 
     only_own_name = names.all_changes(before.names, (id, _, _) => id == tx.user_id)
     tx.guard_rule("only an accountant can set someone else's name", by_accountant or only_own_name)
+
+    listed_once = owners.all_changes(before.owners, (_, was, now) => {
+      owner = now else return true
+      if was is some(earlier) and earlier.details.has_names_of(owner.details) { return true }
+      owners.count_by(it => it.identity, owner.details.identity()) == 1
+    })
+
+    tx.guard_rule("an owner isn't listed twice", listed_once)
 
     kept_entries = tx.keeps_rule(
       "an entry is never edited or taken out",
