@@ -1,5 +1,6 @@
+import calls { Edit }
 import test_tabs { open_tab }
-import server/scenarios { TestClient, anonymous, checkpoint }
+import server/scenarios { TestClient, anonymous, checkpoint, kill, start }
 import ./account { mailed_code, signed_in }
 import ./main { play }
 import ./people
@@ -60,5 +61,34 @@ test "an accountant can disable another, even the first, but not themselves" wit
     ann.send(Server.people.set_disabled(id_of(ann, "admin"), true))
     expect first.send(Server.people.list()) fails e and e.kind is :signed_out
     expect ann.send(Server.people.set_disabled(ann_id, true)) fails e and e.kind is :forbidden
+  })
+}
+
+test "nobody can go by someone else's name" with scenarios {
+  play(() => {
+    (ana, leo) = (accountant(), manager("leo"))
+    name: Name = each("Accountant", "accountant\u{200b} ")
+    expect leo.send(Server.account.rename(Edit.of("leo", name))) fails e
+      and e.message.contains("goes by that name")
+    expect ana.send(Server.people.invite(name, "mia@example.com", :manager)) fails e
+      and e.message.contains("goes by that name")
+
+    // Their own name isn't someone else's.
+    expect leo.send(Server.account.rename(Edit.of("leo", "Leo"))) == "Leo"
+    for _ in 0..2 {
+      ana.send(Server.people.invite("Mia", "mia@example.com", :manager))
+    }
+  })
+}
+
+test "each new ADMIN_EMAIL adds an accountant with a name of their own" with scenarios {
+  play(() => {
+    for name in ["bea", "cy"] {
+      kill()
+      start(["ADMIN_EMAIL={name}@example.com"])
+    }
+
+    expect signed_in("cy").send(Server.people.list()).map(it => it.name)
+      == ["Accountant", "Accountant 2", "Accountant 3"]
   })
 }
