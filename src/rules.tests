@@ -38,6 +38,14 @@ test "only an accountant can change the settings, or someone else's name" {
   expect broken_by(:manager, State {}, db => { db.production.title = "Mine" }).contains("set up")
 }
 
+test "no two people are given the same name" {
+  var sample = State {}
+  for id in ["leo", "leo-2"] { sample.names.put(id, "Leo Marsh") }
+  expect broken_by(:accountant, sample, db => db.names.put("ana", "Ana")) == ""
+  expect broken_by(:accountant, sample, db => db.names.put("ana", "leo  marsh"))
+    .contains("same name")
+}
+
 test "an entry can be voided, but not edited, restored or taken out" {
   expect broken_by_rewrite(:accountant, [visit(1)], [voided(visit(1))]) == ""
   expect broken_by_rewrite(:accountant, [visit(2)], [each(visit(1), voided(visit(1)))])

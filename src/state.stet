@@ -63,6 +63,11 @@ pub type State {
 
 pub State is store.Tables
 
+pub fn State.is_someone_elses_name(self, user_id: Str, name: Str) -> Bool {
+  wanted = spelling.key(name)
+  @names.all().to_list().any(((id, other)) => id != user_id and spelling.key(other) == wanted)
+}
+
 fn State.has_settlement(self) -> Bool {
   @owners.all()
     .values()
@@ -124,6 +129,13 @@ pub State is saved_state.Stored {
 
     only_own_name = names.all_changes(before.names, (id, _, _) => id == tx.user_id)
     tx.guard_rule("only an accountant can set someone else's name", by_accountant or only_own_name)
+
+    // A history shows who did something only by their name.
+    no_namesakes = names.all_changes(before.names, (id, _, now) => {
+      not (now is some(name) and after.is_someone_elses_name(id, name))
+    })
+
+    tx.guard_rule("no two people are given the same name", no_namesakes)
 
     listed_once = owners.all_changes(before.owners, (_, was, now) => {
       owner = now else return true
