@@ -39,7 +39,7 @@ The brief leaves these open. Each says what the app does until someone decides o
 - An entry is never edited. A mistake is voided, with a reason, and stays in view.
 - An owner who has ever had a complaint or a release is never removed.
 - Nothing can be dated after today, in the production's time zone, so a planned reshoot reopens an owner only once it has happened. A year has four digits.
-- Nobody can record anything in someone else's name.
+- Nobody can record anything in someone else's name. So nobody can take, or be invited under, a name that another account has, even a disabled one. These are compared as owners' names are.
 
 ## Other rules
 - The time zone can't be changed to one where a standing release's date hasn't come yet, since a crew that returned that day wouldn't reopen the owner.

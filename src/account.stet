@@ -7,6 +7,14 @@ import ./state { database, State }
 
 pub fn name_of(db: State, user_id: Str) -> Name { db.names.get(user_id) else "Someone" }
 
+pub fn set_name(edit db: State, user_id: Str, name: Name) {
+  if db.is_someone_elses_name(user_id, name) {
+    fail calls.invalid("Someone else here goes by that name. Add a surname or an initial.")
+  }
+
+  db.names.put(user_id, name)
+}
+
 pub data Me { name: Name, is_accountant: Bool }
 
 export query me(user: User, db: State) -> Me {
@@ -15,7 +23,7 @@ export query me(user: User, db: State) -> Me {
 
 export mutation rename(edit db: State, edit tx: Tx, change: Edit<Name>) -> Name {
   name = change.over(name_of(db, tx.user_id))
-  db.names.put(tx.user_id, name)
+  set_name(edit db, tx.user_id, name)
   name
 }
 

@@ -21,8 +21,21 @@ pub fn add_first_accountant() {
     "ADMIN_PASSWORD",
     database,
     Role.accountant.rank(),
-    (draft, first) => { draft.state.names.insert(first.id, "Accountant") },
+    (draft, first) => {
+      name = unused_name(draft.state, first.id)
+      draft.state.names.insert(first.id, name)
+    },
   )
+}
+
+fn unused_name(db: State, user_id: Str) -> Name {
+  var name = "Accountant", count = 1
+  while db.is_someone_elses_name(user_id, name) {
+    count += 1
+    name = "Accountant {count}"
+  }
+
+  Name.of(name) else panic("it's short, and isn't blank")
 }
 
 pub data Person {
@@ -61,7 +74,7 @@ Invitation is backend.Change {
   fn save(self, staff: Staff, edit db: State, edit tx: Tx) {
     member = password_reset.invite(edit tx, @email, members.as_staff(staff), database)
     members.set_role(edit tx, member.id, @role.rank(), members.as_staff(staff), database)
-    db.names.put(member.id, @name)
+    account.set_name(edit db, member.id, @name)
   }
 }
 
