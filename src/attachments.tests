@@ -80,3 +80,19 @@ test "only a picture or a PDF can be attached, and not to a voided entry" {
     expect attach(ana, id, 0) fails e and e.message == "That entry has been voided."
   })
 }
+
+// What a browser would call the file, if it was attached under this name.
+fn downloaded_as(name: Str, contents: Str) -> Text {
+  ana = accountant()
+  id = add_owner(ana, "Ada Finch")
+  ana.send(attaching(id, 0, contents, name))
+  reply = ana.get("/files/{id}/{file_of(ana, id).lines[0].files[0].id}")
+  disposition = reply.header("content-disposition")
+  Text(disposition.cut_text("filename*=UTF-8''").1 else "")
+}
+
+test "a script that begins like a PDF isn't downloaded as a script" {
+  play(() => {
+    expect downloaded_as("quote.bat", "%PDF-1.7\r\ndel *") == "quote.bat.pdf"
+  })
+}
