@@ -96,3 +96,12 @@ test "a script that begins like a PDF isn't downloaded as a script" {
     expect downloaded_as("quote.bat", "%PDF-1.7\r\ndel *") == "quote.bat.pdf"
   })
 }
+
+test "a download is named as the kind of file that it is, whatever it came as" {
+  play(() => {
+    (contents, kind) = each((pdf, ".pdf"), ("GIF89a, of a scratched floor", ".gif"))
+    stem: Text = each("scan", "scan.pdf", "s".repeat(251))
+    ending = each("", ".html", ".pdf", ".PDF", ".gif", ".exe ", "pdf")
+    expect downloaded_as(stem + ending, contents).lower_ascii().ends_with(kind)
+  })
+}
