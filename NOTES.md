@@ -54,6 +54,6 @@ The brief leaves these open. Each says what the app does until someone decides o
 - Any change to an owner's details, any new entry and any new or removed file blocks their removal from an old screen.
 - Voiding all that overtook a release puts that release back in force.
 - The currency can't be changed while a settlement stands.
-- A file is a picture or a PDF of up to 20 MB, and can't be attached to a voided entry. Whoever attached it can remove it, and so can an accountant.
+- A file is a picture or a PDF of up to 20 MB, and can't be attached to a voided entry. Whoever attached it can remove it, and so can an accountant. It's downloaded with the extension of its kind, whatever it was called.
 - A release form shows no amounts, and can't be printed while a complaint is open.
 - Voided entries are left out of every list and total, and show only in the owner's own history.

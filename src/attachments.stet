@@ -51,6 +51,13 @@ pub fn send(
 ) {
   folder = database.upload_folder()
   backend_uploads.send(request, caller, database.state(), folder, edit out, (db, user) => {
-    access.attachment(db, user, id, file_id).file
+    named_for_its_kind(access.attachment(db, user, id, file_id).file)
   })
+}
+
+// A script can begin like a PDF, and a computer opens a download by its name. The library already
+// sees to this for pictures.
+fn named_for_its_kind(file: SavedFile) -> SavedFile {
+  if file.is_picture() or file.name.lower_ascii().ends_with(".pdf") { return file }
+  SavedFile { ..file, name: "{file.name}.pdf" }
 }
