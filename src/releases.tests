@@ -1,5 +1,5 @@
 import test_tabs { css }
-import server/scenarios
+import server/scenarios { wait }
 import ./decisions { settling, sign, voiding }
 import ./entries { complain }
 import ./main { play }
@@ -46,5 +46,16 @@ test "a release isn't in force once a complaint that it covered is open again"
     tab.visit("/releases")
     expect tab.is_visible("0 in force, and 1 overtaken by later events")
     expect tab.texts(css("td:nth-child(4)")) == ["the complaint on Feb 5, 2027"]
+  })
+}
+
+test "a search for overtaken releases finds them all" with scenarios, test_tabs {
+  play(() => {
+    ana = accountant()
+    _ = film_the_salt_road(ana, ana)
+    tab = ana.open_tab("/releases")
+    tab.type("Find a release", "overtaken")
+    wait(1s)
+    expect tab.texts(css("tbody strong")) == ["Priya Nair", "Ada Finch", "Tom Okafor"]
   })
 }
