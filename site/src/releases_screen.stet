@@ -1,6 +1,6 @@
 // Every release on file, and which of them later events have overtaken.
 import locale
-import extra/data_table { column }
+import extra/data_table { FilterOption, column }
 import ../../src/releases { Standing }
 import ./badges { OwnerLink }
 import ./layout { Shell }
@@ -9,10 +9,11 @@ import ./wording { mention }
 view ReleasesScreen() at "/releases" in Shell {
   live listed = await Server.releases.list()
   live in_force = @listed.count(release => release.standing is :in_force)
+  live standings = Standing.all.map(it => FilterOption { value: it.name, label: it.label })
   live columns = [
     column("owner.name", "Owner", cell_class: "wrap", also_shows: ["owner.property"]),
     column("day", "Signed"),
-    column("standing", "Standing"),
+    column("standing", "Standing", options: @standings),
     column("reasons", "Overtaken by", cell_class: "wrap", has_data: false),
   ]
   live table = data_table.table(@listed, release => release.id, @columns)
