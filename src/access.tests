@@ -1,13 +1,15 @@
+import calls { Seen }
 import server/access_test { Customer }
 import server/scenarios { Reply, TestClient, anonymous }
 import server/two_worlds
 import ./attachments { attach, attaching }
-import ./decisions { settling, sign, voiding }
+import ./decisions { settling, sign, signing_off, voiding }
 import ./entries { complain }
 import ./main { play }
 import ./owner_file { file_of }
 import ./owners { add_owner }
 import ./people { accountant, invited, manager }
+import ./review { Removal }
 
 // This finds each export by itself, and fails if a visitor or someone who has left can use it, or
 // if a location manager can use what's only for accountants. The crew shares the owners' files.
@@ -168,9 +170,22 @@ fn try_opening(leo: TestClient, id: Str, file: Reply) {
 // These are the calls that two_worlds can't make up. Each has a guess at the secret.
 fn try_writing(leo: TestClient, id: Str) {
   photo = attach(leo, id, 0)
-  guess = settling(leo, id, 1, 900.00, "Check 41")
+  file = file_of(leo, id)
+  removal = Removal {
+    review: file.review,
+    details: file.details,
+    entry_count: file.lines.size,
+    file_ids: [photo],
+  }
+
+  guesses = [
+    settling(leo, id, 1, 900.00, "Check 41"),
+    signing_off(leo, id, 20),
+    voiding(leo, id, 2, "Mistyped"),
+    Server.owners.remove(Seen.of(removal)),
+  ]
   for outsider in [copy leo, anonymous()] {
-    _ = outsider.post_call(guess)
+    for guess in guesses { _ = outsider.post_call(guess) }
     _ = outsider.get("/files/{id}/{photo}")
     for number in [1, 2, 5, 6] {
       _ = outsider.post_call(attaching(id, number, "%PDF-1.7\n900.00", "check.pdf"))

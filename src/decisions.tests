@@ -151,7 +151,7 @@ test "a settlement is saved once, with its amount, even if the server crashes" {
 // ## Signing off
 
 // The call that this client's screen would make, as the file is now.
-fn signing_off(client: TestClient, id: Str, day: Int) -> ExportCall<()> {
+pub fn signing_off(client: TestClient, id: Str, day: Int) -> ExportCall<()> {
   file = file_of(client, id)
   Server.decisions.sign_off(Seen.of(file.review), february(day), Release {
     signed_by: file.details.name,

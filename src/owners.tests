@@ -18,7 +18,7 @@ pub fn add_owner(client: TestClient, name: Str, property: Str = "Mill House") ->
 }
 
 // The call that this accountant's screen would make, as the file is now.
-pub fn removing(client: TestClient, id: Str) -> ExportCall<()> {
+fn removing(client: TestClient, id: Str) -> ExportCall<()> {
   Server.owners.remove(Seen.of(file_of(client, id).removal else panic("it isn't offered")))
 }
 
