@@ -198,6 +198,8 @@ fn set_up_users(name: Str) -> Customer {
   (user, signed_out, ana) = (manager(name), manager("old-{name}"), accountant())
   expect signed_out.post("/_calls/sign_out", "").status() == 204
   (leaver, leaver_id) = invited("left-{name}", :accountant)
+  (gone, gone_id) = invited("gone-{name}", :accountant)
+  ana.send(Server.people.set_disabled(gone_id, true))
   id = add_owner(user, name)
   complain(user, id, 2)
   _ = attach(user, id, 1)
@@ -209,7 +211,8 @@ fn set_up_users(name: Str) -> Customer {
       "/_calls/decisions/*", "/_calls/owners/remove", "/_calls/people/*",
       "/_calls/production/update", "/_calls/production/time_zones",
     ],
-    refused: [(signed_out, "/_calls/account/me")],
+    // `leavers` may use what's shared, so those routes need someone who has already left.
+    refused: [(signed_out, "/_calls/account/me"), (gone, for_the_whole_crew)],
     leavers: [(leaver, ana.new_call(Server.people.set_disabled(leaver_id, true)))],
   }
 }
