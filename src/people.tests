@@ -1,4 +1,5 @@
 import calls { Edit }
+import tasks
 import test_tabs { open_tab }
 import server/scenarios { TestClient, anonymous, checkpoint, kill, start }
 import ./account { mailed_code, signed_in }
@@ -61,6 +62,18 @@ test "an accountant can disable another, even the first, but not themselves" wit
     ann.send(Server.people.set_disabled(id_of(ann, "admin"), true))
     expect first.send(Server.people.list()) fails e and e.kind is :signed_out
     expect ann.send(Server.people.set_disabled(ann_id, true)) fails e and e.kind is :forbidden
+  })
+}
+
+test "of two accountants who remove each other at once, one is left" with scenarios {
+  play(() => {
+    both = [accountant(), invited("ann", :accountant).0]
+    others = [id_of(both[0], "ann"), id_of(both[0], "admin")]
+    racing = others.map(
+      id => each(Server.people.set_disabled(id, true), Server.people.set_role(id, :manager))
+    )
+    _ = simulate(only: [], () => tasks.map_index(2, i => both[i].post_call(racing[i])))
+    expect both.count(client => client.post_call(Server.people.list()).status() == 200) == 1
   })
 }
 

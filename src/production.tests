@@ -1,5 +1,6 @@
 import calls { Seen }
 import test_tabs { css }
+import time
 import server/scenarios { wait }
 import ./decisions { settling, voiding }
 import ./entries { complain }
@@ -28,6 +29,18 @@ test "an accountant sets up the production, and today follows its zone" with sce
     local_day = ana.send(Server.production.today())
     ana.send(Server.entries.add_complaint(add_owner(ana, "Ada Finch"), local_day, "Mud"))
   })
+}
+
+test "a day begins at midnight in the production's zone, in summer too" {
+  (time_zone, midnight, day) = each(
+    ("America/Los_Angeles", "2027-03-14T08:00:00Z", "2027-03-14"),
+    ("America/Los_Angeles", "2027-03-15T07:00:00Z", "2027-03-15"),
+    ("Asia/Kathmandu", "2028-02-28T18:15:00Z", "2028-02-29"),
+    ("Pacific/Kiritimati", "2027-12-31T10:00:00Z", "2028-01-01"),
+  )
+  (settings, start) = (Production { time_zone }, time.parse(midnight) else panic("it's a time"))
+  expect "{settings.date_at(start)}" == day
+  expect settings.date_at(start - 1ms).plus_days(1) == settings.date_at(start)
 }
 
 test "the settings need an accountant, and a real time zone" with scenarios {
