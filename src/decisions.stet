@@ -123,6 +123,10 @@ export mutation void(
     }
   }
 
+  claim if succeeds {
+    db.owners.differs_only_at((old db).owners, seen.value.owner_id)
+  }
+
   access.check_accountant(tx, "Only an accountant can void an entry. Leave them a note.")
   id = seen.value.owner_id
   var owner = access.owner(db, user, id)
