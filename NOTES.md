@@ -3,10 +3,14 @@
 ## Open questions
 The brief leaves these open. Each says what the app does until someone decides otherwise.
 
-1. **Does a release "follow" a visit by the calendar, or by when each was typed in?** By the calendar. A visit that's entered late, but dated before the signature, doesn't reopen the owner. On the same day, whichever was entered last counts as the later.
+1. **Does a release "follow" a visit by the calendar, or by when each was typed in?** By the calendar. A visit that's entered late, but dated before the signature, doesn't reopen the owner. On the same day, whichever was entered last counts as the later. So a reshoot that's mistyped with last year's date leaves its owner finished, and a paper that was signed hours before the crew came back can be recorded again. The alternative is for every newly entered visit to reopen the owner, and to need a release from a later day.
 2. **What about a complaint that's entered late, and dated before the signature?** It overtakes the release anyway, since the accountant signed off without knowing of it. So does an amount that's corrected after the sign-off. If the old paper still holds, the accountant can record it again with its own date.
-3. **May location managers see what an owner was paid?** No. They see only that a complaint is settled.
+3. **May location managers see what an owner was paid?** No. They see only that a complaint is settled. But they can read a release's remarks, so an amount that's typed there isn't secret. The alternative is to hide those too.
 4. **Is there just one accountant?** There may be several, with equal powers. One server holds one production.
+5. **Should a location manager be able to rename an owner who has complained or been paid?** They can, until a release is on file, and no history shows it. That puts a payment under another name, or frees the old name for a new file with no complaints, which could then be signed off. They can also change the address of an owner who has signed, and an accountant's renaming leaves a release in force. The alternative is to leave all of that to accountants, and record it in the history.
+6. **Should a photo of damage be kept as evidence?** Whoever attached one can delete it for good, even after the settlement. The alternative is to void files, as entries are.
+7. **How much may one person store?** There's no limit, since everyone was invited, so one account could fill the disk. Each entry also rewrites its owner's whole history, so 2,000 of the longest complaints against one owner, sent in a little over a minute, took 3 GB. The alternative is a quota of files and of entries.
+8. **Should Escape ask before it closes a form?** It acts as Cancel, so a half-written complaint is lost.
 
 ## Rules that always hold
 
@@ -39,10 +43,10 @@ The brief leaves these open. Each says what the app does until someone decides o
 - An entry is never edited. A mistake is voided, with a reason, and stays in view.
 - An owner who has ever had a complaint or a release is never removed.
 - Nothing can be dated after today, in the production's time zone, so a planned reshoot reopens an owner only once it has happened. A year has four digits.
-- Nobody can record anything in someone else's name. So nobody can take, or be invited under, a name that another account has, even a disabled one. These are compared as owners' names are.
+- Nobody can record anything in someone else's name. So nobody can take, or be invited under, a name that another account has, even a disabled one. These are compared as owners' names are, so a lookalike letter from another alphabet still gets through.
 
 ## Other rules
-- The time zone can't be changed to one where a standing release's date hasn't come yet, since a crew that returned that day wouldn't reopen the owner.
+- The time zone can't be changed to one where a standing release's date hasn't come yet, since a crew that returned that day wouldn't reopen the owner. Other entries don't hold it back, and may be left dated tomorrow.
 - An owner is added with their last day of filming, which is their first visit.
 - The same owner and property can't be listed twice, whatever the capitals, the spacing, or the style of quotes and dashes. Accents count, and so does a space between two numbers. A pair that's already on file stays.
 - A settlement may be for nothing, as when the crew made the repair.

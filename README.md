@@ -24,7 +24,7 @@ For every mutation, and also checked on each save (src/state.stet):
 - A standing settlement always belongs to a standing complaint, and is the only one for it.
 - Every settlement has an amount, which never changes, and no amount is saved without a settlement.
 - An entry can be voided but never edited, and an owner who has had a complaint or a release is never removed.
-- Nobody records, voids or attaches anything in someone else's name.
+- Nobody records, voids or attaches anything under someone else's account.
 - A file is only attached to a standing entry. Only an accountant can attach one to a settlement or a release, or remove someone else's.
 
 For each call (src/entries.stet and src/decisions.stet):
@@ -42,14 +42,15 @@ For what a location manager is sent (src/access.stet and src/privacy.stet):
 The proofs take Stet's store, its sign-in and the server's clock on trust.
 
 ## What's checked at run time
-Each save is refused if it would list an owner twice, change the currency while a settlement stands, put a release in the future by changing the time zone, leave a removed owner's files behind, or let a location manager set another user's name. These are tested, but not proved.
+Each save is refused if it would list an owner twice, give two people the same name, change the currency while a settlement stands, put a release in the future by changing the time zone, leave a removed owner's files behind, or let a location manager set another user's name. These are tested, but not proved.
 
 A new build also checks the rows that older ones saved, and won't start unless their settlements, complaints and amounts pair up as above.
 
 ## What's only tested
 - The lists, their order, an owner's history, the page's totals and counts, and both spreadsheets are compared with a plain model on drawn histories (src/drawn.tests), and with answers worked out by hand for one production.
 - Secrets are tested by playing a scene twice, and comparing what every route sends to a location manager and a visitor (src/access.tests). That covers amounts and memos, voided or not; whether there are scans, with their names and contents; and email addresses. Neither the tests nor the proofs cover how long a reply takes.
-- The rest has examples: each screen and the release form; adding, correcting and removing an owner; notes; that a fair upload is accepted, and which kinds are; who may invite people or give roles; and that visitors and people who have left are kept out. So do races, lost replies, crashes, and a run of 500 owners through the built server.
+- Which names count as the same is tested on drawn spellings (src/state.tests).
+- The rest has examples: each screen and the release form; adding, correcting and removing an owner; notes; that a fair upload is accepted, which kinds are, and what a download is called; who may invite people or give roles; and that visitors and people who have left are kept out. So do races, lost replies, crashes, and a run of 500 owners through the built server.
 
 ## Stet's parts
 The page uses the look, data_table, uploads, icons, avatar, dialog, toasts, tabs, menus, tooltips and combobox. It leaves out zoomable, since a photo opens in its own tab; panes, since a file has a screen to itself, which suits a phone; and shortcuts, since no screen has more than a few commands.
