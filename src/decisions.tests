@@ -402,6 +402,20 @@ test "two accountants who each void one copy of a visit don't finish the owner" 
   })
 }
 
+test "an accountant's own change doesn't make their screen old" with test_tabs {
+  play(() => {
+    ana = accountant()
+    tab = ana.open_tab("/owners/{add_owner(ana, "Ada Finch")}")
+    tab.click("Log a visit")
+    tab.click("Save visit")
+    wait(3s)
+    tab.click("Void the filming on Feb 1, 2027")
+    tab.type("Why it's void", "Wrong day")
+    tab.click("Void it")
+    expect tab.texts(css(".timeline .badge")) == ["Voided"]
+  })
+}
+
 test "correcting an amount reopens the complaint, and then needs a new sign-off" with test_tabs {
   play(() => {
     ana = accountant()
