@@ -4,12 +4,9 @@
 The brief leaves these open. Each says what the app does until someone decides otherwise.
 
 1. **Does a release "follow" a visit by the calendar, or by when each was typed in?** By the calendar. A visit that's entered late, but dated before the signature, doesn't reopen the owner. On the same day, whichever was entered last counts as the later. So a reshoot that's mistyped with last year's date leaves its owner finished, and a paper that was signed hours before the crew came back can be recorded again. The alternative is for every newly entered visit to reopen the owner, and to need a release from a later day.
-2. **What about a complaint that's entered late, and dated before the signature?** It overtakes the release anyway, since the accountant signed off without knowing of it. So does an amount that's corrected after the sign-off. If the old paper still holds, the accountant can record it again with its own date.
 3. **May location managers see what an owner was paid?** No. They see only that a complaint is settled. But they can read a release's remarks, so an amount that's typed there isn't secret. The alternative is to hide those too.
-4. **Is there just one accountant?** There may be several, with equal powers. One server holds one production.
 5. **Should a location manager be able to rename an owner who has complained or been paid?** They can, until a release is on file, and no history shows it. That puts a payment under another name, or frees the old name for a new file with no complaints, which could then be signed off. They can also change the address of an owner who has signed, and an accountant's renaming leaves a release in force. The alternative is to leave all of that to accountants, and record it in the history.
 6. **Should a photo of damage be kept as evidence?** Whoever attached one can delete it for good, even after the settlement. The alternative is to void files, as entries are.
-7. **How much may one person store?** There's no limit, since everyone was invited, so one account could fill the disk. Each entry also rewrites its owner's whole history, so 2,000 of the longest complaints against one owner, sent in a little over a minute, took 3 GB. The alternative is a quota of files and of entries.
 8. **Should Escape ask before it closes a form?** It acts as Cancel, so a half-written complaint is lost.
 
 ## Rules that always hold
@@ -25,9 +22,12 @@ The brief leaves these open. Each says what the app does until someone decides o
 | Void a mistaken entry, or remove a mistaken owner | no | no | yes |
 | Invite people, give roles, and set up the production | no | no | yes |
 
+There may be several accountants, with equal powers. One server holds one production.
+
 ### Finishing
 - An owner is finished only when every complaint is settled and a release follows the latest visit and complaint.
 - A release is in force only while its owner is finished. If a settlement is voided after the sign-off, its complaint overtakes the release.
+- A complaint that's entered after a release overtakes it, whatever its date, and so does an amount that's corrected after the sign-off. If the old paper still holds, the accountant can record it again with its own date.
 - A new complaint always reopens an owner, and so does a crew that returns after the signature.
 - Nothing that a location manager does can make an owner finished. So once a release is on file, only an accountant can rename the owner or the property.
 
@@ -61,3 +61,4 @@ The brief leaves these open. Each says what the app does until someone decides o
 - A file is a picture or a PDF of up to 20 MB, and can't be attached to a voided entry. Whoever attached it can remove it, and so can an accountant. It's downloaded with the extension of its kind, whatever it was called.
 - A release form shows no amounts, and can't be printed while a complaint is open.
 - Voided entries are left out of every list and total, and show only in the owner's own history.
+- There's no quota on the entries or files that one person may store.

@@ -6,6 +6,8 @@ A web app that follows each property owner on a film from the last day of filmin
 
 Open http://127.0.0.1:8081 and sign in with those, as the first accountant. From the menu under your name, set up the production and invite the crew. Nobody can join uninvited, and until mail is set up, invitations are printed in the terminal. Any accountant can demote or disable another. Have your lawyer read the release form's wording before you rely on it.
 
+There's no quota on entries or files, so anyone whom you invite could fill the disk. Each entry also rewrites its owner's whole history, so 2,000 of the longest complaints against one owner took 3 GB.
+
 `stet prove` proves the claims, and `stet test --scripts` runs the tests, which need Node 22.15 or later and Python 3.
 
 NOTES.md has the rules and the open questions. In the code, start with src/history.stet and src/status.stet, which say what an owner needs, and then src/state.stet and src/access.stet. The page is in site/.
