@@ -3,10 +3,10 @@ import tasks
 import test_tabs { BrowserTab, css }
 import server/scenarios { TestClient, anonymous, kill, start, wait }
 import ./entries { complain, return_to }
-import ./history { february }
+import ./history { Visit, december, february }
 import ./main { play }
 import ./owner_file { file_of }
-import ./owners { add_owner, details }
+import ./owners { add_in_december, add_owner, details }
 import ./people { accountant, invited, manager }
 import ./production { Production }
 import ./state { Details }
@@ -160,6 +160,11 @@ pub fn signing_off(client: TestClient, id: Str, day: Int) -> ExportCall<()> {
 
 pub fn sign(client: TestClient, id: Str, day: Int) { client.send(signing_off(client, id, day)) }
 
+pub fn sign_on(client: TestClient, id: Str, day: Date, remark: Remark = "") {
+  seen = Seen.of(file_of(client, id).review)
+  client.send(Server.decisions.sign_off(seen, day, Release { signed_by: "R. Okafor", remark }))
+}
+
 fn begin_sign_off(tab: BrowserTab, day: Int) {
   tab.click("Record a release")
   tab.type("Signed on", "{february(day)}")
@@ -187,6 +192,40 @@ test "an owner is signed off, reopened by a reshoot, and signed off again" with 
     tab.click("Sign off")
     expect tab.is_visible("Finished")
     expect tab.texts(css(".timeline .badge")) == ["In force", "Overtaken"]
+  })
+}
+
+test "a reshoot that's mistyped with last year's date reopens the owner" with test_tabs {
+  play(() => {
+    (ana, leo) = (accountant(), manager("leo"))
+    id = add_in_december(leo)
+    sign_on(ana, id, december(10))
+    mistyped = Date { year: 2026, month: 1, day: 5 }
+    leo.send(Server.entries.add_visit(id, mistyped, Visit { purpose: :reshoot }))
+    tab = leo.open_tab("/owners/{id}")
+    expect tab.is_visible("Needs a signature") and file_of(leo, id).is_reopened
+    expect tab.texts(css(".overtakers")) == ["Overtaken by the reshoot on Jan 5, 2026."]
+
+    ana.send(voiding(ana, id, 2, "Wrong year"))
+    wait(3s)
+    expect tab.is_visible("Finished")
+    expect tab.texts(css(".timeline .badge")) == ["In force", "Voided"]
+  })
+}
+
+test "a paper that covers a visit which was entered late can be recorded again" {
+  play(() => {
+    (ana, leo) = (accountant(), manager("leo"))
+    id = add_in_december(leo)
+    sign_on(ana, id, december(10))
+    leo.send(Server.entries.add_visit(id, december(3), Visit { purpose: :clearing_up }))
+    expect file_of(ana, id).status is :needs_signature
+    expect sign_on(ana, id, december(2)) fails e and e.message.contains("before the latest visit")
+
+    sign_on(ana, id, december(10))
+    file = file_of(ana, id)
+    expect file.status is :finished
+    expect file.lines.filter(line => line.mark == :release).map(line => line.number) == [3]
   })
 }
 

@@ -2,6 +2,8 @@
 
 pub fn february(day: Int) -> Date { Date.of(2027, 2, day) else panic("there's no such day") }
 
+pub fn december(day: Int) -> Date { Date.of(2026, 12, day) else panic("there's no such day") }
+
 const stamp = Stamp { by: "ana", at: Moment.epoch() }
 
 fn entry(day: Int, event: Event) -> Entry { Entry { event, day: february(day), stamp } }

@@ -4,7 +4,7 @@ import server/scenarios { TestClient, anonymous }
 import ./attachments { attach }
 import ./decisions { press_around, sign }
 import ./entries { complain, return_to }
-import ./history { february }
+import ./history { december, february }
 import ./main { play }
 import ./overview
 import ./owner_file { file_of }
@@ -15,6 +15,11 @@ pub fn details(name: Str, property: Str = "Mill House") -> Details { Details { n
 // Adds an owner whose last day of filming was February 1, and returns their id.
 pub fn add_owner(client: TestClient, name: Str, property: Str = "Mill House") -> Text {
   client.send(Server.owners.add(details(name, property), february(1)))
+}
+
+// Adds an owner who was filmed on 2026-12-01, and returns their id.
+pub fn add_in_december(client: TestClient, added: Details = details("Ruth Okafor")) -> Text {
+  client.send(Server.owners.add(added, december(1)))
 }
 
 // The call that this accountant's screen would make, as the file is now.
