@@ -53,7 +53,7 @@ pub spec fn follows(entries: [Entry], number: Int, other: Int) -> Bool {
   (some(release), some(entry)) = (entries.get(number), entries.get(other)) else return true
   if entry.voiding is not none { return true }
   match entry.event {
-    :visit(_) => entry.day < release.day or (entry.day == release.day and other < number)
+    :visit(_) => entry.day <= release.day and other < number
     :complaint(_) => entry.day <= release.day and other < number and has_settlement(entries, other)
     :settlement(_) => other < number
     :release(_) | :note(_) => true

@@ -34,10 +34,10 @@ pub fn Folder.open_complaints(self) -> List<Int> {
 
 pub fn Folder.overtaking(self, release: Item) -> List<Item> {
   @in_order().filter(item => {
-    is_later = (item.day, item.number) > (release.day, release.number)
+    is_later = item.day > release.day
     was_unknown = item.number > release.number
     (item.kind is :visit | :complaint and is_later)
-      or (item.kind is :complaint | :settlement(_, _) and was_unknown)
+      or (item.kind is :visit | :complaint | :settlement(_, _) and was_unknown)
       or @open_complaints().has(item.number)
   })
 }

@@ -61,11 +61,7 @@ pub proof fn a_complaint_reopens(entries: [Entry]) {
   claim status_of(entries) is not :finished
 }
 
-pub proof fn a_returning_crew_reopens(entries: [Entry], added: Entry) {
-  require entries.last() == added and added.voiding is none and added.event is :visit(_)
-  require every entry in entries {
-    if entry.voiding is none and entry.event is :release(_) { entry.day <= added.day }
-  }
-
+pub proof fn a_returning_crew_reopens(entries: [Entry]) {
+  require entries.last() is some(added) and added.voiding is none and added.event is :visit(_)
   claim status_of(entries) is not :finished
 }

@@ -42,6 +42,13 @@ pub fn has_open_complaint(entries: [Entry]) -> Bool {
 pub fn is_in_force(entries: [Entry], number: Int) -> Bool {
   claim result == brief.is_final_release(entries, number)
 
+  // Whatever dates were typed, it covers nothing that the accountant couldn't have known of.
+  claim if result {
+    every later in entries[number + 1..] {
+      not (later.voiding is none and later.event is :visit(_) | :complaint(_))
+    }
+  }
+
   release = entries.get(number) else return false
   if not (release.stands() and release.event is :release(_)) { return false }
   every other in 0..entries.size { not overtakes(entries, other, number) }
