@@ -3,7 +3,6 @@
 ## Open questions
 The brief leaves these open. Each says what the app does until someone decides otherwise.
 
-1. **Does a release "follow" a visit by the calendar, or by when each was typed in?** By the calendar. A visit that's entered late, but dated before the signature, doesn't reopen the owner. On the same day, whichever was entered last counts as the later. So a reshoot that's mistyped with last year's date leaves its owner finished, and a paper that was signed hours before the crew came back can be recorded again. The alternative is for every newly entered visit to reopen the owner, and to need a release from a later day.
 3. **May location managers see what an owner was paid?** No. They see only that a complaint is settled. But they can read a release's remarks, so an amount that's typed there isn't secret. The alternative is to hide those too.
 5. **Should a location manager be able to rename an owner who has complained or been paid?** They can, until a release is on file, and no history shows it. That puts a payment under another name, or frees the old name for a new file with no complaints, which could then be signed off. They can also change the address of an owner who has signed, and an accountant's renaming leaves a release in force. The alternative is to leave all of that to accountants, and record it in the history.
 6. **Should a photo of damage be kept as evidence?** Whoever attached one can delete it for good, even after the settlement. The alternative is to void files, as entries are.
@@ -27,8 +26,8 @@ There may be several accountants, with equal powers. One server holds one produc
 ### Finishing
 - An owner is finished only when every complaint is settled and a release follows the latest visit and complaint.
 - A release is in force only while its owner is finished. If a settlement is voided after the sign-off, its complaint overtakes the release.
-- A complaint that's entered after a release overtakes it, whatever its date, and so does an amount that's corrected after the sign-off. If the old paper still holds, the accountant can record it again with its own date.
-- A new complaint always reopens an owner, and so does a crew that returns after the signature.
+- No release is in force if a visit or a complaint that stands was entered after it, whatever its date. That goes for histories that are already on file too. An amount that's corrected after the sign-off also overtakes the release.
+- If the old paper does cover what overtook it, the accountant can record it again with its own date. A release that's dated on the day of a visit is accepted.
 - Nothing that a location manager does can make an owner finished. So once a release is on file, only an accountant can rename the owner or the property.
 
 ### Settling and signing off
@@ -46,7 +45,7 @@ There may be several accountants, with equal powers. One server holds one produc
 - Nobody can record anything in someone else's name. So nobody can take, or be invited under, a name that another account has, even a disabled one. These are compared as owners' names are, so a lookalike letter from another alphabet still gets through.
 
 ## Other rules
-- The time zone can't be changed to one where a standing release's date hasn't come yet, since a crew that returned that day wouldn't reopen the owner. Other entries don't hold it back, and may be left dated tomorrow.
+- The time zone can't be changed to one where a standing release's date hasn't come yet, since a crew that returned that day would seem to have come before the signature. Other entries don't hold it back, and may be left dated tomorrow.
 - An owner is added with their last day of filming, which is their first visit.
 - The same owner and property can't be listed twice, whatever the capitals, the spacing, or the style of quotes and dashes. Accents count, and so does a space between two numbers. A pair that's already on file stays.
 - A settlement may be for nothing, as when the crew made the repair.

@@ -6,6 +6,8 @@ A web app that follows each property owner on a film from the last day of filmin
 
 Open http://127.0.0.1:8081 and sign in with those, as the first accountant. From the menu under your name, set up the production and invite the crew. Nobody can join uninvited, and until mail is set up, invitations are printed in the terminal. Any accountant can demote or disable another. Have your lawyer read the release form's wording before you rely on it.
 
+The app knows days, not hours. It accepts a release that's dated on the day of a visit, since owners often sign as the crew leaves. So it can't tell if that paper was signed in the morning and the crew came back in the afternoon, and the accountant has to check.
+
 There's no quota on entries or files, so anyone whom you invite could fill the disk. Each entry also rewrites its owner's whole history, so 2,000 of the longest complaints against one owner took 3 GB.
 
 `stet prove` proves the claims, and `stet test --scripts` runs the tests, which need Node 22.15 or later and Python 3.
@@ -16,7 +18,7 @@ NOTES.md has the rules and the open questions. In the code, start with src/histo
 For every possible history (src/status.stet, src/marks.stet and src/objections.stet):
 - An owner is finished just when every complaint is settled, and a release follows every visit, complaint and settlement. They're reopened just when they have a release and aren't finished. A voided entry counts for nothing.
 - The entries that overtake a release are just those that it doesn't follow, and each entry gets the right mark. Putting those in a list is only tested.
-- A new complaint reopens an owner, and so does a new visit on or after the day of their latest signature.
+- No release is in force if a visit or a complaint that stands was entered after it. So a new one reopens an owner, whatever its date.
 - A sign-off that's accepted finishes the owner, and no release is in force for an owner who isn't finished.
 
 For every mutation, and also checked on each save (src/state.stet):

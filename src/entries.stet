@@ -57,7 +57,7 @@ pub fn new_entry(db: State, tx: Tx, event: Event, day: Date) -> Entry {
     fail calls.invalid("That day hasn't come yet. Record this once it has happened.", field: "day")
   }
 
-  // A year that's typed as 27 would put a return visit long before the release that it overtakes.
+  // A year that's typed as 27 would let a release from before the visit be recorded as covering it.
   if day.year < 1000 {
     fail calls.invalid("Enter all four digits of the year.", field: "day")
   }

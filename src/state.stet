@@ -120,7 +120,7 @@ pub State is saved_state.Stored {
       message: "The currency can't be changed, since complaints have been settled in it.",
     )
 
-    // Further west it may still be yesterday, and a visit there would count as before the release.
+    // Further west it may still be yesterday, and a visit there would be dated before the release.
     tx.guard_rule(
       "a new time zone puts no release in the future",
       settings.time_zone == before.production.time_zone or not after.has_release_after(today),

@@ -99,9 +99,8 @@ pub fn is_reopened(entries: [Entry]) -> Bool {
   has_release(entries) and status_of(entries) is not :finished
 }
 
-// A signature covers the visits before it, even one that's entered late. It doesn't cover a
-// complaint or an amount that the accountant knew nothing of when they signed off, or a complaint
-// that's open again.
+// A signature doesn't cover a visit, a complaint or an amount that the accountant knew nothing of
+// when they signed off, whatever its date. Nor does it cover a complaint that's open again.
 fn overtakes(entries: [Entry], number: Int, release_number: Int) -> Bool {
   require 0 <= number < entries.size and 0 <= release_number < entries.size
 
@@ -110,7 +109,7 @@ fn overtakes(entries: [Entry], number: Int, release_number: Int) -> Bool {
   is_recorded_later = number > release_number
   if not entry.stands() { return false }
   match entry.event {
-    :visit(_) => entry.day > release.day or (entry.day == release.day and is_recorded_later)
+    :visit(_) => entry.day > release.day or is_recorded_later
     :complaint(_) => entry.day > release.day or is_recorded_later or not is_settled(entries, number)
     :settlement(_) => is_recorded_later
     :release(_) | :note(_) => false

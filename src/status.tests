@@ -24,8 +24,8 @@ test "within one day, what was recorded last is the later" {
   expect status_of([release(2), visit(2)]) == :needs_signature
 }
 
-test "a release covers an earlier visit that's entered late, but not such a complaint" {
-  expect status_of([release(5), visit(4)]) == :finished
+test "a release doesn't cover an earlier visit or complaint that's entered late" {
+  expect status_of([release(5), visit(4)]) == :needs_signature
   expect status_of([release(5), visit(6), visit(4)]) == :needs_signature
   expect status_of([release(5), complaint(4)]) == :needs_settlement
   expect status_of([release(5), complaint(4), settlement_of(1)]) == :needs_signature

@@ -30,9 +30,7 @@ view VisitDialog(id: Text, on.close) {
         on.close()
       }
     >
-      <p class="muted">
-        "If the owner signed a release before this visit, they'll have to sign again."
-      </p>
+      <p class="muted">"This overtakes any release that's on file, whatever the day of the visit."</p>
       <label>
         "What for"
         <select name="purpose">
