@@ -2,7 +2,8 @@ import calls { ExportCall }
 import test_tabs { css }
 import server/scenarios { TestClient, anonymous }
 import ./attachments { attach }
-import ./decisions { press_around, sign }
+import ./complaints
+import ./decisions { press_around, settling, sign }
 import ./entries { complain, return_to }
 import ./history { december, february }
 import ./main { play }
@@ -141,5 +142,18 @@ test "a location manager can't pass a release to someone else by renaming" with 
     renaming = Server.owners.update(id, Edit.of(moved, details("Bo Finch")))
     expect leo.send(renaming) fails e and e.message.contains("only an accountant can rename")
     _ = ana.send(renaming)
+  })
+}
+
+test "a location manager can't put a payment under another name" with scenarios {
+  play(() => {
+    (ana, leo) = (accountant(), manager("leo"))
+    id = add_owner(leo, "Ada Finch")
+    complain(leo, id, 2)
+    ana.send(settling(ana, id, 1, 450.00))
+    renaming = Server.owners.update(id, Edit.of(details("Ada Finch"), details("Leo Marsh")))
+    expect leo.send(renaming) fails e and e.kind is :forbidden
+    expect ana.send(Server.complaints.list()).map(it => it.owner.name) == ["Ada Finch"]
+    expect add_owner(leo, "Ada Finch") fails e and e.message.contains("already listed")
   })
 }
