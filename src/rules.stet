@@ -59,12 +59,13 @@ pub fn finishes(was: Owner?, now: Owner?) -> Bool {
   status_of(entries(was)) is not :finished and status_of(entries(now)) is :finished
 }
 
-pub fn keeps_signer(was: Owner?, now: Owner?) -> Bool {
+// Each complaint, payment and release, even a voided one, still belongs to whom it did.
+pub fn keeps_party(was: Owner?, now: Owner?) -> Bool {
   (some(before), some(after)) = (was, now) else return true
-  has_signed = before.entries.any(entry => entry.voiding is none and entry.event is :release(_))
-  not has_signed
+  not before.entries.any(entry => entry.event is :complaint(_) | :settlement(_) | :release(_))
     or (before.details.name == after.details.name
-      and before.details.property == after.details.property)
+      and before.details.property == after.details.property
+      and before.details.address == after.details.address)
 }
 
 pub fn has_amounts(db: State, id: Str, was: Owner?, now: Owner?) -> Bool {

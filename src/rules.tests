@@ -7,7 +7,7 @@ import server/saved_state
 import ./history { complaint, february, note, release, settlement_of, visit, voided }
 import ./owners { details }
 import ./roles { Role }
-import ./state { Attachment, Payment, State }
+import ./state { Attachment, Details, Payment, State }
 
 fn state_with(entries: [Entry]) -> State {
   var sample = State {}
@@ -151,15 +151,17 @@ test "only an accountant removes an owner, and never one who has had a complaint
   expect broken_by(:accountant, with_a_past, db => db.owners.remove("ada")).contains("taken out")
 }
 
-test "only an accountant can rename an owner who has signed" {
-  renamed = Owner {
-    details: each(details("Bo Finch"), details("Ada Finch", "Barn")),
-    entries: [release(1)],
-  }
+test "only an accountant can change whom a complaint or a release belongs to" {
+  entry = each(complaint(1), release(1), voided(complaint(1)), voided(release(1)))
+  (sample, ada) = (state_with([entry]), details("Ada Finch"))
+  other =
+    each(details("Bo Finch"), details("Ada Finch", "Barn"), Details { ..ada, address: "Quay" })
+  renamed = Owner { details: other, entries: [entry] }
+  expect broken_by(:manager, sample, db => db.owners.put("ada", renamed)).contains("belongs to")
+  expect broken_by(:accountant, sample, db => db.owners.put("ada", renamed)) == ""
 
-  signed = state_with([release(1)])
-  expect broken_by(:manager, signed, db => db.owners.put("ada", renamed)).contains("rename")
-  expect broken_by(:accountant, signed, db => db.owners.put("ada", renamed)) == ""
+  with_a_phone = Owner { details: Details { ..ada, contact: "555 0100" }, entries: [entry] }
+  expect broken_by(:manager, sample, db => db.owners.put("ada", with_a_phone)) == ""
 }
 
 test "an owner isn't listed twice, but one who already is can still be worked on" {

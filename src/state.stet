@@ -185,12 +185,12 @@ pub State is saved_state.Stored {
     )
     proved require kept_unfinished
 
-    kept_signers = tx.keeps_rule(
-      "only an accountant can rename an owner who has signed",
+    kept_parties = tx.keeps_rule(
+      "only an accountant can change whom a complaint, a payment or a release belongs to",
       by_accountant
-        or owners.all_changes(before.owners, (_, was, now) => rules.keeps_signer(was, now)),
+        or owners.all_changes(before.owners, (_, was, now) => rules.keeps_party(was, now)),
     )
-    proved require kept_signers
+    proved require kept_parties
 
     kept_amounts = tx.keeps_rule(
       "an amount is never changed",
