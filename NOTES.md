@@ -14,7 +14,8 @@ The brief leaves these open. Each says what the app does until someone decides o
 | | Visitor | Location manager | Accountant |
 |-|-|-|-|
 | See owners, their histories and what each needs | no | yes | yes |
-| Add an owner, or correct their details | no | yes | yes |
+| Add an owner, or change their contact | no | yes | yes |
+| Change an owner's name, property or address | no | until they've had a complaint or a release | yes |
 | Record a visit, a complaint or a note, and attach files to those | no | yes | yes |
 | See amounts, and the files on settlements and releases | no | no | yes |
 | Settle a complaint, or sign off | no | no | yes |
@@ -28,7 +29,7 @@ There may be several accountants, with equal powers. One server holds one produc
 - A release is in force only while its owner is finished. If a settlement is voided after the sign-off, its complaint overtakes the release.
 - No release is in force if a visit or a complaint that stands was entered after it, whatever its date. That goes for histories that are already on file too. An amount that's corrected after the sign-off also overtakes the release.
 - If the old paper does cover what overtook it, the accountant can record it again with its own date. A release that's dated on the day of a visit is accepted.
-- Nothing that a location manager does can make an owner finished. So once a release is on file, only an accountant can rename the owner or the property.
+- Nothing that a location manager does can make an owner finished.
 
 ### Settling and signing off
 - Only an accountant can settle, sign off or void.
@@ -41,6 +42,7 @@ There may be several accountants, with equal powers. One server holds one produc
 ### The record
 - An entry is never edited. A mistake is voided, with a reason, and stays in view.
 - An owner who has ever had a complaint or a release is never removed.
+- A location manager can never change whom a complaint, a payment or a release belongs to, even a voided one. An edit that changes a locked detail is refused whole.
 - Nothing can be dated after today, in the production's time zone, so a planned reshoot reopens an owner only once it has happened. A year has four digits.
 - Nobody can record anything in someone else's name. So nobody can take, or be invited under, a name that another account has, even a disabled one. These are compared as owners' names are, so a lookalike letter from another alphabet still gets through.
 
@@ -48,6 +50,7 @@ There may be several accountants, with equal powers. One server holds one produc
 - The time zone can't be changed to one where a standing release's date hasn't come yet, since a crew that returned that day would seem to have come before the signature. Other entries don't hold it back, and may be left dated tomorrow.
 - An owner is added with their last day of filming, which is their first visit.
 - The same owner and property can't be listed twice, whatever the capitals, the spacing, or the style of quotes and dashes. Accents count, and so does a space between two numbers. A pair that's already on file stays.
+- A manager's form shows which details are locked, and why. If they become locked while it's open, they go back to what's saved, and the contact stays as typed.
 - A settlement may be for nothing, as when the crew made the repair.
 - A new currency, or a new name for the owner or the property, blocks a settlement from an old screen.
 - An owner who is already finished can't be signed off again.

@@ -22,7 +22,8 @@ For every possible history (src/status.stet, src/marks.stet and src/objections.s
 - A sign-off that's accepted finishes the owner, and no release is in force for an owner who isn't finished.
 
 For every mutation, and also checked on each save (src/state.stet):
-- Only an accountant can settle, sign off, void, remove an owner, rename one who has signed, or set up the production. Nothing that a location manager does makes an owner finished.
+- Only an accountant can settle, sign off, void, remove an owner, or set up the production. Nothing that a location manager does makes an owner finished.
+- Once an owner has had a complaint or a release, even a voided one, only an accountant can change their name, property or address.
 - No entry is added with a date after the production's today, or before the year 1000. Working out today from the time zone is only tested.
 - Only an open complaint is settled. Nobody is signed off while a complaint is open, with a date before a visit or a complaint, or if they're already finished.
 - A standing settlement always belongs to a standing complaint, and is the only one for it.

@@ -22,6 +22,21 @@ pub fn check_accountant(tx: Tx, refusal: Str) {
   if not roles.is_accountant(tx.role) { fail calls.forbidden(refusal) }
 }
 
+// Whether the page should let the user change this owner's name, property and address.
+pub fn may_change_particulars(user: User, listed: Owner) -> Bool {
+  roles.is_accountant(user.role) or not listed.has_dealings()
+}
+
+// New ones could hand a complaint, a payment or a release to someone else.
+pub fn check_may_change_particulars(tx: Tx, listed: Owner) {
+  if listed.has_dealings() {
+    check_accountant(
+      tx,
+      "This owner has had a complaint or a release, so only an accountant can change their name, property or address.",
+    )
+  }
+}
+
 // Payments belong to the accountants together, and not to whichever of them settled.
 pub const accounts_office = "accounts"
 

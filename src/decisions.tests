@@ -124,7 +124,7 @@ test "an amount isn't saved in a currency, or for an owner, that its form didn't
         yen = Production { currency: "JPY" }
         _ = ana.send(Server.production.update(Edit.of(Production {}, yen)))
       } else {
-        _ = leo.send(Server.owners.update(id, Edit.of(details("Ada Finch"), details("Bo Finch"))))
+        _ = ana.send(Server.owners.update(id, Edit.of(details("Ada Finch"), details("Bo Finch"))))
       }
     })
 

@@ -11,6 +11,11 @@ pub type Description = Text
 
 pub type Remark = Text where it.char_count() <= 1_000, "Keep this to 1,000 characters."
 
+pub type Detail = Text where it.char_count() <= 200, "Keep this to 200 characters."
+
+// The details that say whose file this is.
+pub data Particulars { name: Name, property: Name, address: Detail }
+
 pub table Purpose | label: Str {
   filming         | "Filming"
   reshoot         | "Reshoot"

@@ -18,6 +18,7 @@ pub data OwnerFile {
   review: Review,
   payee: Payee,
   may_decide: Bool,
+  may_change_particulars: Bool,
   removal: Removal?,  // if the user may remove this owner
   lines: List<Line>,  // in the order that they happened
 }
@@ -51,7 +52,7 @@ export query get(user: User, db: State, id: Text) -> OwnerFile {
 
   owner = access.owner(db, user, id)
   files = access.attachments(db, user, id)
-  may_remove = access.may_decide(user) and owner.is_removable()
+  may_remove = access.may_decide(user) and not owner.has_dealings()
 
   // The proof in privacy.stet can follow `db` through `map`, but not through `filled_by`.
   numbers = List.filled_by(owner.entries.size, number => number)
@@ -64,6 +65,7 @@ export query get(user: User, db: State, id: Text) -> OwnerFile {
     review: Review(id, owner),
     payee: Payee(id, owner.details, db.production.currency),
     may_decide: access.may_decide(user),
+    may_change_particulars: access.may_change_particulars(user, owner),
     removal: if may_remove { Removal(db, id, owner) } else { none },
     lines: lines.sorted_by(it => it.day),
   }

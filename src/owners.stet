@@ -7,7 +7,6 @@ import ./entries
 import ./history { Visit }
 import ./review { Removal }
 import ./state { Details, Owner, State }
-import ./status { has_release }
 
 // `day` is the last day of filming at the property.
 export mutation add(_user: User, edit db: State, edit tx: Tx, details: Details, day: Date) -> Text {
@@ -27,17 +26,11 @@ export mutation update(
 ) -> Details {
   owner = access.owner(db, user, id)
   details = change.over(owner.details)
-  is_renamed = not details.has_names_of(owner.details)
-  if is_renamed { check_not_listed(db, id, details) }
-
-  // A new name would hand the release to someone who never signed it.
-  if has_release(owner.entries) and is_renamed {
-    access.check_accountant(
-      tx,
-      "A release is on file, so only an accountant can rename this owner or property.",
-    )
+  if details.particulars() != owner.details.particulars() {
+    access.check_may_change_particulars(tx, owner)
   }
 
+  if not details.has_names_of(owner.details) { check_not_listed(db, id, details) }
   db.owners.put(id, Owner { ..owner, details })
   details
 }
@@ -65,7 +58,7 @@ export mutation remove(user: User, edit db: State, edit tx: Tx, seen: Seen<Remov
   access.check_accountant(tx, "Only an accountant can remove an owner.")
   id = seen.value.review.owner_id
   owner = access.owner(db, user, id)
-  if not owner.is_removable() {
+  if owner.has_dealings() {
     fail calls.invalid("This owner has had a complaint or a release, so their file has to stay.")
   }
 

@@ -1,6 +1,6 @@
 import calls { ExportCall }
 import test_tabs { css }
-import server/scenarios { TestClient, anonymous }
+import server/scenarios { TestClient, anonymous, wait }
 import ./attachments { attach }
 import ./complaints
 import ./decisions { press_around, settling, sign }
@@ -137,10 +137,10 @@ test "a location manager can't pass a release to someone else by renaming" with 
     (ana, leo) = (accountant(), manager("leo"))
     id = add_owner(leo, "Ada Finch")
     sign(ana, id, 2)
-    moved = Details { ..details("Ada Finch"), address: "1 Mill Lane" }
-    _ = leo.send(Server.owners.update(id, Edit.of(details("Ada Finch"), moved)))
-    renaming = Server.owners.update(id, Edit.of(moved, details("Bo Finch")))
-    expect leo.send(renaming) fails e and e.message.contains("only an accountant can rename")
+    ada = details("Ada Finch")
+    other = each(details("Bo Finch"), Details { ..ada, address: "1 Mill Lane" })
+    renaming = Server.owners.update(id, Edit.of(ada, other))
+    expect leo.send(renaming) fails e and e.message.contains("only an accountant can change")
     _ = ana.send(renaming)
   })
 }
@@ -155,5 +155,32 @@ test "a location manager can't put a payment under another name" with scenarios 
     expect leo.send(renaming) fails e and e.kind is :forbidden
     expect ana.send(Server.complaints.list()).map(it => it.owner.name) == ["Ada Finch"]
     expect add_owner(leo, "Ada Finch") fails e and e.message.contains("already listed")
+  })
+}
+
+test "the form shows a location manager which details are locked, and why"
+    with scenarios, test_tabs {
+  play(() => {
+    (ana, leo) = (accountant(), manager("leo"))
+    id = add_owner(leo, "Ada Finch")
+    fields = ["Owner's name", "Property", "Address", "Phone or email"]
+    tab = leo.open_tab("/owners/{id}")
+    tab.click("Edit details")
+    tab.type("Owner's name", "Leo Marsh")
+    tab.type("Phone or email", "555 0100")
+    expect not fields.any(field => tab.is_disabled(field))
+
+    complain(ana, id, 2)
+    wait(3s)
+    expect fields.map(field => tab.is_disabled(field)) == [true, true, true, false]
+    expect tab.has_text(css("dialog"), "locked, since this owner has had a complaint or a release")
+    expect tab.value("Owner's name") == "Ada Finch"
+    tab.click("Save details")
+    expect file_of(leo, id).details == Details { ..details("Ada Finch"), contact: "555 0100" }
+
+    office = ana.open_tab("/owners/{id}")
+    office.click("Edit details")
+    expect not fields.any(field => office.is_disabled(field))
+    expect not office.has_text(css("dialog"), "locked")
   })
 }

@@ -6,13 +6,11 @@ import server/members
 import server/private_rows { Private }
 import server/saved_state
 import server/store
-import ./history { Entry, Name, Remark }
+import ./history { Detail, Entry, Name, Particulars, Remark }
 import ./production { Currency, Production }
 import ./roles { Role }
 import ./rules
 import ./spelling
-
-pub type Detail = Text where it.char_count() <= 200, "Keep this to 200 characters."
 
 pub data Details { name: Name, property: Name, address: Detail = "", contact: Detail = "" }
 
@@ -20,13 +18,18 @@ pub fn Details.has_names_of(self, other: Details) -> Bool {
   @name == other.name and @property == other.property
 }
 
+pub fn Details.particulars(self) -> Particulars {
+  Particulars { name: @name, property: @property, address: @address }
+}
+
 // Two files with the same identity would be about the same owner and property.
 pub fn Details.identity(self) -> (Text, Text) { (spelling.key(@name), spelling.key(@property)) }
 
 pub data Owner { details: Details, entries: List<Entry> }
 
-pub fn Owner.is_removable(self) -> Bool {
-  @entries.all(entry => entry.event is :visit(_) | :note(_))
+// Whether they've ever had a complaint or a release, even one that was voided.
+pub fn Owner.has_dealings(self) -> Bool {
+  @entries.any(entry => entry.event is :complaint(_) | :settlement(_) | :release(_))
 }
 
 // This isn't unique, since a build that tells fewer spellings apart still has to start.

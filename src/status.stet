@@ -88,7 +88,7 @@ pub fn overtakers(entries: [Entry], number: Int) -> List<Int> {
   numbers
 }
 
-pub fn has_release(entries: [Entry]) -> Bool {
+fn has_release(entries: [Entry]) -> Bool {
   entries.any(entry => entry.stands() and entry.event is :release(_))
 }
 

@@ -24,8 +24,20 @@ pub view NewOwnerDialog(on.close) {
   </FormDialog>
 }
 
-pub view EditOwnerDialog(id: Text, details: Details, on.close) {
+pub view EditOwnerDialog(id: Text, details: Details, is_locked: Bool, on.close) {
   var draft = Draft.of(details)
+
+  // A complaint may come while the form is open. What was typed in a field that it locks would
+  // then keep the contact from being saved.
+  task follow_lock {
+    restart on is_locked, details
+
+    if is_locked {
+      @draft.name.set(details.name)
+      @draft.property.set(details.property)
+      @draft.address.set(details.address)
+    }
+  }
 
   <FormDialog title="Owner's details" on.close={on.close()}>
     <form
@@ -37,15 +49,20 @@ pub view EditOwnerDialog(id: Text, details: Details, on.close) {
       }
     >
       <p class="muted">"If the property has changed hands, add its new owner instead."</p>
-      <DetailsFields details={edit @draft}/>
+      if is_locked {
+        <p class="alert" role="status">
+          "The name, property and address are locked, since this owner has had a complaint or a release. Ask an accountant to change them."
+        </p>
+      }
+      <DetailsFields details={edit @draft} is_locked={is_locked}/>
       <FormButtons label="Save details" on.cancel={on.close()}/>
     </form>
   </FormDialog>
 }
 
-view DetailsFields(edit details: Draft<Details>) {
-  <Field label="Owner's name" value={edit @details.name} required autofocus/>
-  <Field label="Property" value={edit @details.property} required/>
-  <Field label="Address" value={edit @details.address}/>
+view DetailsFields(edit details: Draft<Details>, is_locked: Bool = false) {
+  <Field label="Owner's name" value={edit @details.name} disabled={is_locked} required autofocus/>
+  <Field label="Property" value={edit @details.property} disabled={is_locked} required/>
+  <Field label="Address" value={edit @details.address} disabled={is_locked}/>
   <Field label="Phone or email" value={edit @details.contact}/>
 }
