@@ -3,7 +3,7 @@ import test_tabs { css }
 import server/scenarios { TestClient, anonymous, wait }
 import ./attachments { attach }
 import ./complaints
-import ./decisions { press_around, settling, sign }
+import ./decisions { press_around, settling, sign, sign_on, voiding }
 import ./entries { complain, return_to }
 import ./history { december, february }
 import ./main { play }
@@ -182,5 +182,73 @@ test "the form shows a location manager which details are locked, and why"
     office.click("Edit details")
     expect not fields.any(field => office.is_disabled(field))
     expect not office.has_text(css("dialog"), "locked")
+  })
+}
+
+fn changing(client: TestClient, id: Str, to: Details) -> ExportCall<Details> {
+  Server.owners.update(id, Edit.of(file_of(client, id).details, to))
+}
+
+test "a manager's renaming is in the history, and a voided complaint still locks the owner"
+    with scenarios, test_tabs {
+  play(() => {
+    (ana, leo) = (accountant(), manager("leo"))
+    (id, ruth) = (add_in_december(leo, details("Ruth Okafer")), details("Ruth Okafor"))
+    _ = leo.send(changing(leo, id, ruth))
+    tab = leo.open_tab("/owners/{id}")
+    expect tab.texts(css(".timeline h3")) == ["Change of details", "Filming"]
+    expect tab.texts(css(".words")) == ["Name: from “Ruth Okafer” to “Ruth Okafor”"]
+    expect tab.has_text(css(".timeline > li:first-child"), "Recorded by leo on Mar 1, 2027")
+
+    leo.send(Server.entries.add_complaint(id, december(2), "Mud"))
+    ana.send(voiding(ana, id, 2, "Wrong owner"))
+    for locked in [
+      Details { ..ruth, name: "Leo Marsh" },
+      Details { ..ruth, property: "The Barn" },
+      Details { ..ruth, address: "4 Mill Lane" },
+      Details { ..ruth, address: "4 Mill Lane", contact: "555 0100" },
+    ] {
+      expect leo.send(changing(leo, id, locked)) fails e and e.kind is :forbidden
+      expect file_of(leo, id).details == ruth
+    }
+
+    _ = leo.send(changing(leo, id, Details { ..ruth, contact: "555 0100" }))
+    expect file_of(leo, id).details.contact == "555 0100" and file_of(leo, id).lines.size == 3
+  })
+}
+
+test "an accountant's change leaves a release in force, and can't be voided"
+    with scenarios, test_tabs {
+  play(() => {
+    (ana, leo) = (accountant(), manager("leo"))
+    ruth = Details { ..details("Ruth Okafor"), address: "4 Mill Lane" }
+    id = add_in_december(leo, ruth)
+    sign_on(ana, id, december(10))
+    _ = ana.send(changing(ana, id, Details { ..ruth, address: "14 Mill Lane" }))
+    tab = leo.open_tab("/owners/{id}")
+    expect tab.is_visible("Finished") and tab.texts(css(".timeline .badge")) == ["In force"]
+    expect tab.texts(css(".words")) == ["Address: from “4 Mill Lane” to “14 Mill Lane”"]
+
+    expect ana.open_tab("/owners/{id}").count(css(".timeline > li:first-child button")) == 0
+    expect ana.send(voiding(ana, id, 2, "Oops")) fails e and e.message.contains("can't be voided")
+    expect attach(ana, id, 2) fails e and e.kind is :invalid
+  })
+}
+
+test "an owner whose details were changed can still be removed" with scenarios, test_tabs {
+  play(() => {
+    (ana, leo) = (accountant(), manager("leo"))
+    id = add_in_december(leo)
+    _ = leo.send(changing(leo, id, Details { ..details("Bo Finch", "Barn"), address: "Quay" }))
+    tab = ana.open_tab("/owners/{id}")
+    expect tab.texts(css(".words")) == [
+      "Name: from “Ruth Okafor” to “Bo Finch”",
+      "Property: from “Mill House” to “Barn”",
+      "Address: from nothing to “Quay”",
+    ]
+
+    tab.click("Remove owner")
+    tab.click("Remove")
+    expect ana.send(Server.overview.list()).is_empty()
   })
 }
