@@ -26,6 +26,7 @@ pub table Purpose | label: Str {
 
 pub data Visit { purpose: Purpose, remark: Remark = "" }
 pub data Release { signed_by: Name, remark: Remark = "" }
+pub data Change { was: Particulars, now: Particulars }
 
 pub type Event =
   | visit(Visit)
@@ -33,6 +34,7 @@ pub type Event =
   | settlement(complaint: Int)  // Its amount is kept apart, since not everyone may see it.
   | release(Release)
   | note(Description)
+  | change(Change)
 
 // Who did something, by their user id, and when.
 pub data Stamp { by: Text, at: Moment }

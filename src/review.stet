@@ -3,8 +3,9 @@ import ./brief
 import ./history { Entry }
 import ./state { Details, Owner, State }
 
-// An entry is never edited, so its number stands for it. Notes are left out, since they decide
-// nothing. The names are in, since a new one would hand the release to someone who never signed it.
+// An entry is never edited, so its number stands for it. Notes and changes of details are left out,
+// since they decide nothing. The names are in, since a new one would hand the release to someone
+// who never signed it.
 pub data Review { owner_id: Text, names: (Text, Text), numbers: List<Int> }
 
 pub fn Review.new(owner_id: Str, owner: Owner) -> Review {
@@ -12,7 +13,7 @@ pub fn Review.new(owner_id: Str, owner: Owner) -> Review {
 
   var numbers = List<Int>()
   for number, entry in owner.entries {
-    if entry.stands() and entry.event is not :note(_) { numbers.push(number) }
+    if entry.stands() and entry.event is not :note(_) | :change(_) { numbers.push(number) }
   }
 
   Review { owner_id, names: (owner.details.name, owner.details.property), numbers }

@@ -1,7 +1,7 @@
 // What a change may do to one owner. src/state.stet names these, and tests them on every owner that
 // was changed. `was` is none for one who is being added, and `now` for one who is being removed.
 import time { Date }
-import ./history { Entry }
+import ./history { Change, Entry, Particulars }
 import ./objections
 import ./state { Owner, State }
 import ./status { status_of }
@@ -50,7 +50,7 @@ pub fn adds_only_reports(was: Owner?, now: Owner?) -> Bool {
     if i < before.size {
       before[i] == after[i]
     } else {
-      after[i].event is :visit(_) | :complaint(_) | :note(_)
+      after[i].event is :visit(_) | :complaint(_) | :note(_) | :change(_)
     }
   }
 }
@@ -63,9 +63,34 @@ pub fn finishes(was: Owner?, now: Owner?) -> Bool {
 pub fn keeps_party(was: Owner?, now: Owner?) -> Bool {
   (some(before), some(after)) = (was, now) else return true
   not before.entries.any(entry => entry.event is :complaint(_) | :settlement(_) | :release(_))
-    or (before.details.name == after.details.name
-      and before.details.property == after.details.property
-      and before.details.address == after.details.address)
+    or particulars(before) == particulars(after)
+}
+
+// The history gains a change just when there was one, and it has the true old and new words.
+pub fn records_changes(was: Owner?, now: Owner?) -> Bool {
+  (some(before), some(after)) = (was, now) else return true
+  made = Change { was: particulars(before), now: particulars(after) }
+  (first, end) = (before.entries.size, after.entries.size)
+  is_recorded = any i in first..end { after.entries[i].event is :change(_) }
+  is_recorded == (made.was != made.now) and every i in first..end {
+    if after.entries[i].event is :change(recorded) { recorded == made } else { true }
+  }
+}
+
+// This doesn't call `Details.particulars`, which could then drop a field unnoticed.
+fn particulars(owner: Owner) -> Particulars {
+  Particulars {
+    name: owner.details.name,
+    property: owner.details.property,
+    address: owner.details.address,
+  }
+}
+
+pub fn voids_no_change(was: Owner?, now: Owner?) -> Bool {
+  (before, after) = (entries(was), entries(now))
+  every i in 0..min(before.size, after.size) {
+    before[i].event is not :change(_) or before[i] == after[i]
+  }
 }
 
 pub fn has_amounts(db: State, id: Str, was: Owner?, now: Owner?) -> Bool {

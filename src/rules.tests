@@ -4,7 +4,7 @@ import server/attachments { fake_file }
 import server/backend_uploads { SavedFile }
 import server/private_rows { Private }
 import server/saved_state
-import ./history { complaint, february, note, release, settlement_of, visit, voided }
+import ./history { change, complaint, february, note, release, settlement_of, visit, voided }
 import ./owners { details }
 import ./roles { Role }
 import ./state { Attachment, Details, Payment, State }
@@ -16,10 +16,10 @@ fn state_with(entries: [Entry]) -> State {
 }
 
 // Returns the name of the first rule that this edit breaks, or "" if it breaks none.
-fn broken_by(role: Role, before: State, user_id: Str = "ana", change: fn(edit State)) -> Text {
+fn broken_by(role: Role, before: State, user_id: Str = "ana", make_edit: fn(edit State)) -> Text {
   now = february(28).start_of_day()
   var after = copy before, tx = saved_state.fake_tx(user_id, now, role.rank())
-  change(edit after)
+  make_edit(edit after)
   saved_state.run_rules(before, after, edit tx)
   if tx.broken_rule is some(rule) { "{rule.text()}" } else { "" }
 }
@@ -151,12 +151,37 @@ test "only an accountant removes an owner, and never one who has had a complaint
   expect broken_by(:accountant, with_a_past, db => db.owners.remove("ada")).contains("taken out")
 }
 
+// Ada Finch's file once she has been given these details, with the change recorded.
+fn changed_to(other: Details, entries: [Entry] = []) -> Owner {
+  recorded = change(details("Ada Finch").particulars(), other.particulars())
+  Owner { details: other, entries: entries + [recorded] }
+}
+
+test "a change of name, property or address is recorded truly, and never voided" {
+  (sample, ada) = (state_with([]), details("Ada Finch"))
+  other =
+    each(details("Bo Finch"), details("Ada Finch", "Barn"), Details { ..ada, address: "Quay" })
+  honest = changed_to(other)
+  expect broken_by(:manager, sample, db => db.owners.put("ada", honest)) == ""
+  for dishonest in [
+    Owner { ..honest, entries: [] },
+    Owner { ..honest, details: ada },
+    Owner { ..honest, details: details("Cy Finch") },
+  ] {
+    expect broken_by(:accountant, sample, db => db.owners.put("ada", dishonest))
+      .contains("is recorded")
+  }
+
+  expect broken_by_rewrite(:accountant, honest.entries, [voided(honest.entries[0])])
+    .contains("never voided")
+}
+
 test "only an accountant can change whom a complaint or a release belongs to" {
   entry = each(complaint(1), release(1), voided(complaint(1)), voided(release(1)))
   (sample, ada) = (state_with([entry]), details("Ada Finch"))
   other =
     each(details("Bo Finch"), details("Ada Finch", "Barn"), Details { ..ada, address: "Quay" })
-  renamed = Owner { details: other, entries: [entry] }
+  renamed = changed_to(other, [entry])
   expect broken_by(:manager, sample, db => db.owners.put("ada", renamed)).contains("belongs to")
   expect broken_by(:accountant, sample, db => db.owners.put("ada", renamed)) == ""
 

@@ -195,6 +195,18 @@ pub State is saved_state.Stored {
     )
     proved require kept_parties
 
+    kept_changes = tx.keeps_rule(
+      "every change of name, property or address is recorded",
+      owners.all_changes(before.owners, (_, was, now) => rules.records_changes(was, now)),
+    )
+    proved require kept_changes
+
+    kept_trace = tx.keeps_rule(
+      "a change of details is never voided",
+      owners.all_changes(before.owners, (_, was, now) => rules.voids_no_change(was, now)),
+    )
+    proved require kept_trace
+
     kept_amounts = tx.keeps_rule(
       "an amount is never changed",
       payments.all_old_rows(before.payments, _ => false),

@@ -113,7 +113,7 @@ fn words(event: Event) -> Text {
   match event {
     :visit(visit) => visit.remark
     :complaint(text) | :note(text) => text
-    :settlement(_) => ""
+    :settlement(_) | :change(_) => ""
     :release(release) => release.remark
   }
 }

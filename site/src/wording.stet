@@ -11,6 +11,7 @@ pub fn kind_of(event: Event) -> Text {
     :settlement(_) => "Settlement"
     :release(_) => "Release"
     :note(_) => "Note"
+    :change(_) => "Change of details"
   }
 }
 
