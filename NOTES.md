@@ -4,7 +4,6 @@
 The brief leaves these open. Each says what the app does until someone decides otherwise.
 
 3. **May location managers see what an owner was paid?** No. They see only that a complaint is settled. But they can read a release's remarks, so an amount that's typed there isn't secret. The alternative is to hide those too.
-5. **Should a location manager be able to rename an owner who has complained or been paid?** They can, until a release is on file, and no history shows it. That puts a payment under another name, or frees the old name for a new file with no complaints, which could then be signed off. They can also change the address of an owner who has signed, and an accountant's renaming leaves a release in force. The alternative is to leave all of that to accountants, and record it in the history.
 6. **Should a photo of damage be kept as evidence?** Whoever attached one can delete it for good, even after the settlement. The alternative is to void files, as entries are.
 8. **Should Escape ask before it closes a form?** It acts as Cancel, so a half-written complaint is lost.
 
@@ -43,6 +42,7 @@ There may be several accountants, with equal powers. One server holds one produc
 - An entry is never edited. A mistake is voided, with a reason, and stays in view.
 - An owner who has ever had a complaint or a release is never removed.
 - A location manager can never change whom a complaint, a payment or a release belongs to, even a voided one. An edit that changes a locked detail is refused whole.
+- No change of name, property or address goes unrecorded. It shows in the owner's history, to all the crew, with who made it, when, and the old and new words. It can't be voided, reopens nobody, leaves a release in force, and doesn't keep a mistaken owner from being removed.
 - Nothing can be dated after today, in the production's time zone, so a planned reshoot reopens an owner only once it has happened. A year has four digits.
 - Nobody can record anything in someone else's name. So nobody can take, or be invited under, a name that another account has, even a disabled one. These are compared as owners' names are, so a lookalike letter from another alphabet still gets through.
 
@@ -54,13 +54,13 @@ There may be several accountants, with equal powers. One server holds one produc
 - A settlement may be for nothing, as when the crew made the repair.
 - A new currency, or a new name for the owner or the property, blocks a settlement from an old screen.
 - An owner who is already finished can't be signed off again.
-- A visit, a settlement, a void, or a new name for the owner or the property blocks a sign-off from an old screen too. A note doesn't, nor does voiding one, and a note never reopens anyone.
+- A visit, a settlement, a void, or a new name for the owner or the property blocks a sign-off from an old screen too. A new address doesn't, nor does a name that's been changed back. A note doesn't, nor does voiding one, and a note never reopens anyone.
 - An entry that was added and then voided meanwhile, even a complaint, doesn't block a sign-off, since all that stands is what the screen showed.
 - Whatever blocks a sign-off from an old screen also blocks a void from one, since a void can finish an owner too.
-- Any change to an owner's details, any new entry and any new or removed file blocks their removal from an old screen.
+- Any change to an owner's details, any new entry and any new or removed file blocks their removal from an old screen. A recorded change of details is an entry, even if it's since been changed back.
 - Voiding all that overtook a release puts that release back in force.
 - The currency can't be changed while a settlement stands.
-- A file is a picture or a PDF of up to 20 MB, and can't be attached to a voided entry. Whoever attached it can remove it, and so can an accountant. It's downloaded with the extension of its kind, whatever it was called.
+- A file is a picture or a PDF of up to 20 MB, and can't be attached to a voided entry or a change of details. Whoever attached it can remove it, and so can an accountant. It's downloaded with the extension of its kind, whatever it was called.
 - A release form shows no amounts, and can't be printed while a complaint is open.
 - Voided entries are left out of every list and total, and show only in the owner's own history.
 - There's no quota on the entries or files that one person may store.

@@ -24,6 +24,7 @@ For every possible history (src/status.stet, src/marks.stet and src/objections.s
 For every mutation, and also checked on each save (src/state.stet):
 - Only an accountant can settle, sign off, void, remove an owner, or set up the production. Nothing that a location manager does makes an owner finished.
 - Once an owner has had a complaint or a release, even a voided one, only an accountant can change their name, property or address.
+- Each change of name, property or address adds an entry with the true old and new words, which is never voided. That the page shows it is only tested.
 - No entry is added with a date after the production's today, or before the year 1000. Working out today from the time zone is only tested.
 - Only an open complaint is settled. Nobody is signed off while a complaint is open, with a date before a visit or a complaint, or if they're already finished.
 - A standing settlement always belongs to a standing complaint, and is the only one for it.

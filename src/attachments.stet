@@ -23,6 +23,7 @@ NewAttachment is backend_uploads.Change {
   fn save(self, user: User, edit db: State, edit tx: Tx, file: SavedFile) {
     owner = access.owner(db, user, @owner_id)
     entry = owner.entries.get(@number) else fail calls.not_found("There's no such entry.")
+    if entry.event is :change(_) { fail calls.invalid("A change of details can't have files.") }
     if access.has_private_files(entry.event) {
       access.check_accountant(tx, "Only an accountant can attach a file to that.")
     }

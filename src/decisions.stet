@@ -108,13 +108,14 @@ export mutation void(
   spec was = brief.entries_of(old db, seen.value.owner_id)
 
   // From a screen that's up to date, an accountant can void anything that stands, except a settled
-  // complaint. No other entry changes.
+  // complaint or a change of details. No other entry changes.
   claim succeeds
     == (roles.is_accountant(tx.role)
       and brief.is_listed_as(old db, seen.value.owner_id, seen.value.names)
       and seen.value.numbers == brief.numbers_that_count(was)
       and was.get(number) is some(mistake)
       and mistake.voiding is none
+      and mistake.event is not :change(_)
       and not brief.has_settlement(was, number))
   claim if succeeds {
     now = brief.entries_of(db, seen.value.owner_id)
@@ -132,6 +133,10 @@ export mutation void(
   var owner = access.owner(db, user, id)
   entry = owner.entries.get(number) else fail calls.not_found("There's no such entry.")
   if not entry.stands() { fail calls.invalid("That has already been voided.") }
+  if entry.event is :change(_) {
+    fail calls.invalid("A change of details can't be voided. Edit the details again.")
+  }
+
   if is_settled(owner.entries, number) {
     fail calls.invalid("This complaint has been settled. Void its settlement first.")
   }

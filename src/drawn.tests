@@ -1,5 +1,5 @@
 // Takes the server and a plain model through the same drawn history, and compares all that's shown.
-import calls { ExportCall, Seen }
+import calls { Edit, ExportCall, Seen }
 import csv
 import random { Rng }
 import test_tabs { css }
@@ -17,7 +17,7 @@ import ./owners { add_owner }
 import ./people { accountant, manager }
 import ./releases
 import ./review { Review }
-import ./state { Amount, Money }
+import ./state { Amount, Details, Money }
 
 const today = Date { year: 2027, month: 3, day: 1 }
 
@@ -59,10 +59,11 @@ fn new_folder(client: TestClient, name: Str) -> Folder {
   folder
 }
 
-type Step = visit | complain | note | settle | sign | void
+type Step = visit | complain | note | settle | sign | void | move
 
 const steps: [Step] = [
   :visit, :complain, :complain, :note, :settle, :settle, :settle, :sign, :sign, :sign, :void, :void,
+  :move,
 ]
 
 fn take_step(ana: TestClient, edit folder: Folder, edit dice: Rng, day: Date) {
@@ -88,16 +89,31 @@ fn take_step(ana: TestClient, edit folder: Folder, edit dice: Rng, day: Date) {
     }
     :sign => (signing(file_of(ana, id).review, day), folder.add(:release, day))
     :void => (voiding(ana, id, number, "A mistake"), folder.void(number))
+    :move => {
+      move(ana, edit folder)
+      return
+    }
   }
 
   expect is_accepted(ana, call) == is_fair
 }
 
+fn move(ana: TestClient, edit folder: Folder) {
+  was = file_of(ana, folder.id).details
+  folder.address = "Quay {folder.count}"
+  _ = ana.send(Server.owners.update(folder.id, Edit.of(was, Details {
+    ..was,
+    address: folder.address,
+  })))
+
+  expect folder.add(:move, today)
+}
+
 fn sign_from_an_old_screen(ana: TestClient, edit folder: Folder, edit dice: Rng, day: Date) {
-  (old_call, shown) = (signing(file_of(ana, folder.id).review, day), folder.without_notes())
+  (old_call, shown) = (signing(file_of(ana, folder.id).review, day), folder.deciding_items())
   for _ in 0..=dice.below(2) { take_step(ana, edit folder, edit dice, day) }
 
-  is_fair = folder.without_notes() == shown and folder.add(:release, day)
+  is_fair = folder.deciding_items() == shown and folder.add(:release, day)
   expect is_accepted(ana, old_call) == is_fair
 }
 
@@ -160,7 +176,7 @@ fn check_owners(client: TestClient, folders: [Folder]) {
     reopened = if folder.is_reopened() { "Yes" } else { "No" }
     visited = folder.last_day_of(:visit).map(day => "{day}") else ""
     signed = folder.last_day_of(:release).map(day => "{day}") else ""
-    "{folder.name}|Mill House|||{folder.need()}|{reopened}|{visited}|{signed}"
+    "{folder.name}|Mill House|{folder.address}||{folder.need()}|{reopened}|{visited}|{signed}"
   })
 }
 

@@ -3,12 +3,12 @@
 import time { Date }
 import ./state { Money }
 
-pub type Kind = visit | complaint | settlement(complaint: Int, amount: Money) | release | note
+pub type Kind = visit | complaint | settlement(complaint: Int, amount: Money) | release | note | move
 
 pub data Item { number: Int, kind: Kind, day: Date }
 
 // Voiding an item takes it out. `count` includes those that were voided.
-pub data Folder { id: Text, name: Text, items: List<Item> = [], count: Int = 0 }
+pub data Folder { id: Text, name: Text, address: Text = "", items: List<Item> = [], count: Int = 0 }
 
 pub fn Folder.all_of(self, kind: Kind) -> List<Item> { @items.filter(item => item.kind == kind) }
 
@@ -64,7 +64,7 @@ pub fn Folder.mark(self, item: Item) -> Text? {
 }
 
 // What a sign-off's screen has to have shown.
-pub fn Folder.without_notes(self) -> List<Item> { @items.filter(item => item.kind != :note) }
+pub fn Folder.deciding_items(self) -> List<Item> { @items.filter(item => item.kind is not :note | :move) }
 
 // Returns false, and changes nothing, if the server should refuse it.
 pub fn Folder.add(edit self, kind: Kind, day: Date) -> Bool {
@@ -84,7 +84,7 @@ pub fn Folder.add(edit self, kind: Kind, day: Date) -> Bool {
 // Returns false, and changes nothing, if the server should refuse it.
 pub fn Folder.void(edit self, number: Int) -> Bool {
   position = @items.find_where(item => item.number == number) else return false
-  if @paid_for(number) is not none { return false }
+  if @paid_for(number) is not none or @items[position].kind is :move { return false }
   @items.remove(position)
   true
 }

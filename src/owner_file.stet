@@ -36,6 +36,7 @@ pub data Line {
   overtaken_by: List<Int>,  // for a release
   files: List<Attached>,
   may_attach: Bool,
+  may_void: Bool,
 }
 
 pub data Paid { amount: Money, currency: Text, memo: Text }
@@ -80,6 +81,7 @@ fn line(
   number: Int,
 ) -> Line {
   entry = entries[number]
+  has_buttons = entry.stands() and entry.event is not :change(_)
   Line {
     number,
     event: entry.event,
@@ -91,7 +93,8 @@ fn line(
     overtaken_by: overtakers(entries, number),
     paid: paid(db, user, id, number),
     files: attached(user, files, number),
-    may_attach: entry.stands() and access.may_see_files(user, entry.event),
+    may_attach: has_buttons and access.may_see_files(user, entry.event),
+    may_void: has_buttons and access.may_decide(user),
   }
 }
 

@@ -4,7 +4,7 @@ import time { Date }
 import server/backend { Tx, User }
 import ./access
 import ./entries
-import ./history { Visit }
+import ./history { Change, Visit }
 import ./review { Removal }
 import ./state { Details, Owner, State }
 
@@ -24,10 +24,12 @@ export mutation update(
   id: Text,
   change: Edit<Details>,
 ) -> Details {
-  owner = access.owner(db, user, id)
+  var owner = access.owner(db, user, id)
   details = change.over(owner.details)
-  if details.particulars() != owner.details.particulars() {
+  made = Change { was: owner.details.particulars(), now: details.particulars() }
+  if made.was != made.now {
     access.check_may_change_particulars(tx, owner)
+    owner.entries.push(entries.new_entry(db, tx, :change(made), db.production.date_at(tx.now)))
   }
 
   if not details.has_names_of(owner.details) { check_not_listed(db, id, details) }

@@ -124,5 +124,7 @@ pub fn has_sound_settlements(owner: Owner?) -> Bool {
 pub fn takes_files(owner: Owner?, number: Int, by_accountant: Bool) -> Bool {
   saved = entries(owner)
   entry = saved.get(number) else return false
-  entry.voiding is none and (by_accountant or entry.event is :visit(_) | :complaint(_) | :note(_))
+  entry.voiding is none
+    and entry.event is not :change(_)
+    and (by_accountant or entry.event is :visit(_) | :complaint(_) | :note(_))
 }

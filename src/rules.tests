@@ -207,7 +207,10 @@ fn scan(number: Int, added_by: Str) -> Attachment {
 }
 
 fn broken_by_attaching(role: Role, added: Attachment) -> Text {
-  sample = state_with([complaint(1), voided(visit(1)), settlement_of(0), release(2)])
+  sample = state_with(
+    [complaint(1), voided(visit(1)), settlement_of(0), release(2)]
+      + changed_to(details("Bo Finch")).entries
+  )
   broken_by(role, sample, db => db.attachments.put(("ada", "scan"), added))
 }
 
@@ -218,7 +221,7 @@ test "a file is attached in one's own name, to a standing entry whose files one 
     expect broken_by_attaching(:manager, scan(paper, "ana")).contains("is attached")
   }
 
-  for wrong in [scan(0, "leo"), scan(1, "ana"), scan(4, "ana")] {
+  for wrong in [scan(0, "leo"), scan(1, "ana"), scan(4, "ana"), scan(5, "ana")] {
     expect broken_by_attaching(:accountant, wrong).contains("is attached")
   }
 }

@@ -1,7 +1,7 @@
 // An owner's history, with the latest first.
 import icons { Icon }
 import locale
-import ../../src/history { Event }
+import ../../src/history { Change, Event }
 import ../../src/owner_file { Byline, Line, OwnerFile }
 import ./badges { MarkIcon }
 import ./entry_files { AttachButton, EntryFiles }
@@ -31,6 +31,7 @@ view TimelineRow(file: OwnerFile, line: Line) {
         <EntryButtons file={file} line={line}/>
       </div>
       if not words(line.event).is_blank() { <p class="words">{words(line.event)}</p> }
+      if line.event is :change(change) { <ChangedWords change={change}/> }
       if not line.overtaken_by.is_empty() { <Overtakers file={file} release={line}/> }
       <EntryFiles owner_id={file.id} line={line}/>
       <Bylines line={line}/>
@@ -52,7 +53,7 @@ view EntryButtons(file: OwnerFile, line: Line) {
     if line.may_attach {
       <AttachButton owner_id={file.id} number={line.number} what={what}/>
     }
-    if file.may_decide and line.voided is none {
+    if line.may_void {
       <VoidButton review={file.review} number={line.number} what={what}/>
     }
   </div>
@@ -96,9 +97,27 @@ view EventMark(line: Line) {
     <MarkIcon mark={mark}/>
   } else {
     <span class="mark">
-      <Icon name={if line.voided is none { icons.sticky_note } else { icons.ban }}/>
+      match line.event {
+        _ if line.voided is not none => <Icon name={icons.ban}/>
+        :change(_) => <Icon name={icons.pencil}/>
+        else => <Icon name={icons.sticky_note}/>
+      }
     </span>
   }
+}
+
+view ChangedWords(change: Change) {
+  <ChangedDetail label="Name" was={change.was.name} now={change.now.name}/>
+  <ChangedDetail label="Property" was={change.was.property} now={change.now.property}/>
+  <ChangedDetail label="Address" was={change.was.address} now={change.now.address}/>
+}
+
+view ChangedDetail(label: Str, was: Str, now: Str) {
+  if was != now { <p class="words">"{label}: from {quoted(was)} to {quoted(now)}"</p> }
+}
+
+fn quoted(detail: Str) -> Text {
+  if detail.is_empty() { "nothing" } else { "“{detail}”" }
 }
 
 view Overtakers(file: OwnerFile, release: Line) {
