@@ -229,6 +229,30 @@ test "a paper that covers a visit which was entered late can be recorded again" 
   })
 }
 
+test "nobody is signed off until their filming has been recorded" with test_tabs {
+  play(() => {
+    (ana, leo) = (accountant(), manager("leo"))
+    id = add_in_december(leo)
+    ana.send(voiding(ana, id, 0, "Wrong day"))
+    tab = ana.open_tab("/owners/{id}")
+    tab.click("Record a release")
+    for day in ["2019-01-01", "2026-12-10"] {
+      tab.type("Signed on", day)
+      tab.click("Sign off")
+      expect file_of(ana, id).status is :needs_signature
+      expect tab.has_text(css("dialog"), "The filming has to be recorded first")
+    }
+
+    leo.send(Server.entries.add_visit(id, december(2), Visit { purpose: :filming }))
+    sign_on(ana, id, december(2))
+    expect file_of(ana, id).status is :finished
+
+    // A release that's already on file doesn't need the visit.
+    ana.send(voiding(ana, id, 1, "Wrong day"))
+    expect file_of(ana, id).status is :finished
+  })
+}
+
 test "nobody else can sign off" with test_tabs {
   play(() => {
     leo = manager("leo")
