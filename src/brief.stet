@@ -66,7 +66,8 @@ pub spec fn can_be_signed(entries: [Entry], day: Date) -> Bool {
     if entry.voiding is none and entry.event is :visit(_) | :complaint(_) { entry.day <= day }
   }
 
-  are_all_settled(entries) and not is_finished(entries) and is_late_enough
+  was_visited = any entry in entries { entry.voiding is none and entry.event is :visit(_) }
+  was_visited and are_all_settled(entries) and not is_finished(entries) and is_late_enough
 }
 
 // Whether this is a visit, a complaint, a settlement or a release that hasn't been voided.

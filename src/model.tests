@@ -71,6 +71,7 @@ pub fn Folder.add(edit self, kind: Kind, day: Date) -> Bool {
   is_fair = match kind {
     :settlement(complaint, _) => @open_complaints().has(complaint)
     :release => @need() == "Needs a signature"
+      and not @all_of(:visit).is_empty()
       and (@all_of(:visit) + @all_of(:complaint)).all(item => item.day <= day)
     else => true
   }

@@ -17,6 +17,11 @@ pub fn to_adding(entries: [Entry], event: Event, day: Date) -> Objection? {
     every earlier in entries { not (earlier.voiding is none and earlier.event == event) }
   }
 
+  // Nobody is signed off with a paper from before the crew ever came.
+  claim if result is none and event is :release(_) {
+    any earlier in entries { earlier.voiding is none and earlier.event is :visit(_) and earlier.day <= day }
+  }
+
   // `State.rules` relies on this function, so this says just what it lets through.
   claim (result is none) == match event {
     :settlement(complaint) => brief.is_open(entries, complaint)
