@@ -36,6 +36,7 @@ There may be several accountants, with equal powers. One server holds one produc
 - A standing settlement belongs to a standing complaint, so a settled complaint can't be voided until its settlement has been.
 - Every settlement has an amount, and that amount is never changed.
 - Nobody is signed off while a complaint is open, or with a release that's dated before a visit or a complaint.
+- Nobody is signed off while no visit stands. A release that's already on file isn't affected, even if every visit is voided later.
 - A complaint that was added meanwhile blocks a sign-off from an old screen, even if someone has settled it since.
 
 ### The record

@@ -26,7 +26,7 @@ For every mutation, and also checked on each save (src/state.stet):
 - Once an owner has had a complaint or a release, even a voided one, only an accountant can change their name, property or address.
 - Each change of name, property or address adds an entry with the true old and new words, which is never voided. That the page shows it is only tested.
 - No entry is added with a date after the production's today, or before the year 1000. Working out today from the time zone is only tested.
-- Only an open complaint is settled. Nobody is signed off while a complaint is open, with a date before a visit or a complaint, or if they're already finished.
+- Only an open complaint is settled. Nobody is signed off while no visit stands or a complaint is open, with a date before a visit or a complaint, or if they're already finished.
 - A standing settlement always belongs to a standing complaint, and is the only one for it.
 - Every settlement has an amount, which never changes, and no amount is saved without a settlement.
 - An entry can be voided but never edited, and an owner who has had a complaint or a release is never removed.

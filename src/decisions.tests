@@ -350,6 +350,7 @@ test "a void alone blocks an old screen's sign-off, unless it's of a note" {
       expect ana.send(old_call) fails e and e.code == "changed_elsewhere"
     }
 
+    return_to(ana, id, 7)
     with_the_note = signing_off(ana, id, 20)
     ana.send(voiding(ana, id, 4, "Wrong owner"))
     ana.send(with_the_note)

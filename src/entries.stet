@@ -71,6 +71,7 @@ fn refusal(objection: Objection) -> calls.CallError {
   match objection {
     :already_settled => calls.invalid("That complaint has already been settled.")
     :no_such_complaint => calls.invalid("That complaint is no longer open.")
+    :never_visited => calls.invalid("The filming has to be recorded first. Log it as a visit.")
     :complaint_open => calls.invalid("A complaint is still open. Settle it before you sign off.")
     :already_finished => calls.invalid("This owner has already been signed off.")
     :signed_too_early => calls.invalid(

@@ -7,6 +7,7 @@ import ./status { has_open_complaint, is_in_force, is_open_complaint, is_settled
 pub type Objection =
   | already_settled
   | no_such_complaint
+  | never_visited
   | complaint_open
   | already_finished
   | signed_too_early
@@ -19,7 +20,9 @@ pub fn to_adding(entries: [Entry], event: Event, day: Date) -> Objection? {
 
   // Nobody is signed off with a paper from before the crew ever came.
   claim if result is none and event is :release(_) {
-    any earlier in entries { earlier.voiding is none and earlier.event is :visit(_) and earlier.day <= day }
+    any earlier in entries {
+      earlier.voiding is none and earlier.event is :visit(_) and earlier.day <= day
+    }
   }
 
   // `State.rules` relies on this function, so this says just what it lets through.
@@ -43,6 +46,8 @@ fn to_settling(entries: [Entry], complaint: Int) -> Objection? {
 }
 
 fn to_signing_off(entries: [Entry], signed_on: Date) -> Objection? {
+  was_visited = entries.any(entry => entry.stands() and entry.event is :visit(_))
+  if not was_visited { return :never_visited }
   if has_open_complaint(entries) { return :complaint_open }
   if status_of(entries) is :finished { return :already_finished }
 

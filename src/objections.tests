@@ -17,13 +17,19 @@ test "only an open complaint can be settled" {
 }
 
 test "a sign-off waits for every settlement, and is made once" {
-  expect objection([complaint(1), complaint(2), settlement_of(1)], release(3)) == :complaint_open
-  expect objection([complaint(1), settlement_of(0)], release(3)) is none
+  expect objection([visit(1), complaint(1), complaint(2), settlement_of(2)], release(3))
+    == :complaint_open
+  expect objection([visit(1), complaint(1), settlement_of(1)], release(3)) is none
   expect objection([visit(1), release(2)], release(3)) == :already_finished
+}
+
+test "a sign-off needs a visit that stands" {
+  expect objection([], release(3)) == :never_visited
+  expect objection([voided(visit(1)), complaint(2), settlement_of(1)], release(3)) == :never_visited
 }
 
 test "a release can't be dated before the latest visit or complaint, in whatever order they came" {
   expect objection([visit(9), visit(1)], release(8)) == :signed_too_early
-  expect objection([complaint(9), settlement_of(0)], release(8)) == :signed_too_early
+  expect objection([visit(1), complaint(9), settlement_of(1)], release(8)) == :signed_too_early
   expect objection([visit(9), voided(visit(10)), note(11)], release(9)) is none
 }

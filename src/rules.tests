@@ -64,7 +64,7 @@ test "nothing is dated after the production's today, or with a short year" {
   misdated = Entry { ..each(visit(1), complaint(1), release(1), note(1)), day }
   expect broken_by_rewrite(:accountant, [], [misdated]).contains("after today")
 
-  sign_on_the_28th = Owner { details: details("Ada Finch"), entries: [release(28)] }
+  sign_on_the_28th = Owner { details: details("Ada Finch"), entries: [visit(1), release(28)] }
   var sample = state_with([])
   expect broken_by(:accountant, sample, db => db.owners.put("ada", sign_on_the_28th)) == ""
   sample.production.time_zone = "America/Los_Angeles"
@@ -82,18 +82,19 @@ fn broken_by_going_west(entries: [Entry]) -> Text {
 }
 
 test "nobody is paid twice, or signed off too soon" {
-  settled: List<Entry> = [complaint(2), settlement_of(0)]
+  settled: List<Entry> = [complaint(2), settlement_of(0), visit(1)]
   expect broken_by_rewrite(:accountant, settled, settled + [release(2)]) == ""
   expect broken_by_rewrite(:accountant, settled, settled + [settlement_of(0)]).contains("twice")
   expect broken_by_rewrite(:accountant, settled, settled + [release(1)]).contains("too soon")
-  expect broken_by_rewrite(:accountant, [complaint(1)], [complaint(1), release(2)])
+  expect broken_by_rewrite(:accountant, [], [visit(1), complaint(1), release(2)])
     .contains("too soon")
+  expect broken_by_rewrite(:accountant, [], [release(2)]).contains("too soon")
 }
 
 test "a location manager can only add visits, complaints and notes" {
   open: List<Entry> = [complaint(1)]
   expect broken_by_rewrite(:manager, [], [visit(1), complaint(1), note(1)]) == ""
-  expect broken_by_rewrite(:manager, [], [release(1)]).contains("only an accountant")
+  expect broken_by_rewrite(:manager, [], [visit(1), release(1)]).contains("only an accountant")
   expect broken_by_rewrite(:manager, open, open + [settlement_of(0)]).contains("only an accountant")
   expect broken_by_rewrite(:manager, open, [voided(complaint(1))]).contains("only an accountant")
 }
