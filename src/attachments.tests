@@ -1,10 +1,11 @@
 import calls { ExportCall }
 import test_tabs { css }
 import server/scenarios { TestClient, anonymous, wait }
-import ./decisions { sign, voiding }
+import ./decisions { settling, sign, voiding }
+import ./entries { complain }
 import ./main { play }
 import ./owner_file { file_of }
-import ./owners { add_owner }
+import ./owners { add_in_december, add_owner }
 import ./people { accountant, manager }
 
 with scenarios
@@ -68,6 +69,46 @@ test "a file can be removed by an accountant, but not by another location manage
     expect not file_of(mia, id).lines[0].files[0].may_remove
     expect mia.send(removing) fails e and e.kind is :forbidden
     accountant().send(removing)
+  })
+}
+
+test "once a complaint has had a settlement, only an accountant can remove its files"
+    with test_tabs {
+  play(() => {
+    (ana, leo) = (accountant(), manager("leo"))
+    id = add_in_december(leo)
+    complain(leo, id, 2)
+    for name in ["blurred.gif", "floor.gif"] {
+      leo.send(attaching(id, 1, "GIF89a, of a floor", name))
+    }
+
+    tab = leo.open_tab("/owners/{id}")
+    tab.click("Remove blurred.gif")
+    tab.click("Remove")
+    [photo] = file_of(leo, id).lines[1].files else panic("one should be left")
+    removing = Server.attachments.remove(id, photo.id)
+
+    ana.send(settling(ana, id, 1, 450.00))
+    if each(false, true) { ana.send(voiding(ana, id, 2, "Mistyped")) }
+    expect leo.send(removing) fails e and e.kind is :forbidden
+    wait(3s)
+    expect tab.is_visible("floor.gif") and not tab.is_visible("Remove floor.gif")
+    ana.send(removing)
+    expect file_of(leo, id).lines[1].files.is_empty()
+  })
+}
+
+test "after a settlement, a manager can attach more, and can still remove other entries' files" {
+  play(() => {
+    (ana, leo) = (accountant(), manager("leo"))
+    id = add_owner(leo, "Ada Finch")
+    for day in [2, 3] { complain(leo, id, day) }
+    ana.send(settling(ana, id, 1, 450.00))
+    expect leo.send(Server.attachments.remove(id, attach(leo, id, 1))) fails e
+      and e.message.contains("has had a settlement")
+    for other in [0, 2] {
+      leo.send(Server.attachments.remove(id, attach(leo, id, other)))
+    }
   })
 }
 
