@@ -128,3 +128,8 @@ pub fn takes_files(owner: Owner?, number: Int, by_accountant: Bool) -> Bool {
     and entry.event is not :change(_)
     and (by_accountant or entry.event is :visit(_) | :complaint(_) | :note(_))
 }
+
+// Whether this entry has had a settlement, even one that was voided.
+pub fn was_settled(owner: Owner?, number: Int) -> Bool {
+  entries(owner).any(entry => entry.event is :settlement(settled) and settled == number)
+}

@@ -236,3 +236,17 @@ test "a file is removed by whoever attached it or by an accountant, and goes wit
   expect broken_by(:manager, sample, db => db.attachments.remove(key)).contains("else's file")
   expect broken_by(:accountant, sample, db => db.owners.remove("ada")).contains("files go too")
 }
+
+test "only an accountant can remove or move the files of a complaint that has had a settlement" {
+  var sample =
+    state_with([complaint(1), complaint(2), each(settlement_of(0), voided(settlement_of(0)))])
+  key: (Text, Text) = ("ada", "scan")
+  sample.attachments.put(key, scan(1, "ana"))
+  expect broken_by(:manager, sample, db => db.attachments.remove(key)) == ""
+
+  sample.attachments.put(key, scan(0, "ana"))
+  expect broken_by(:accountant, sample, db => db.attachments.remove(key)) == ""
+  expect broken_by(:manager, sample, db => db.attachments.remove(key)).contains("had a settlement")
+  expect broken_by(:manager, sample, db => db.attachments.put(key, scan(1, "ana")))
+    .contains("had a settlement")
+}

@@ -231,6 +231,15 @@ pub State is saved_state.Stored {
     )
     proved require kept_files
 
+    spares_evidence = attachments.all_changes(before.attachments, ((id, _), was, _) => {
+      not (was is some(saved) and rules.was_settled(owners.get(id), saved.number))
+    })
+    kept_evidence = tx.keeps_rule(
+      "only an accountant can remove the files of a complaint that has had a settlement",
+      by_accountant or spares_evidence,
+    )
+    proved require kept_evidence
+
     no_strays = owners.all_changes(
       before.owners,
       (id, _, now) => now is not none or attachments.count_under(id) == 0,
