@@ -4,7 +4,6 @@
 The brief leaves these open. Each says what the app does until someone decides otherwise.
 
 3. **May location managers see what an owner was paid?** No. They see only that a complaint is settled. But they can read a release's remarks, so an amount that's typed there isn't secret. The alternative is to hide those too.
-6. **Should a photo of damage be kept as evidence?** Whoever attached one can delete it for good, even after the settlement. The alternative is to void files, as entries are.
 8. **Should Escape ask before it closes a form?** It acts as Cancel, so a half-written complaint is lost.
 
 ## Rules that always hold
@@ -44,6 +43,7 @@ There may be several accountants, with equal powers. One server holds one produc
 - An owner who has ever had a complaint or a release is never removed.
 - A location manager can never change whom a complaint, a payment or a release belongs to, even a voided one. An edit that changes a locked detail is refused whole.
 - No change of name, property or address goes unrecorded. It shows in the owner's history, to all the crew, with who made it, when, and the old and new words. It can't be voided, reopens nobody, leaves a release in force, and doesn't keep a mistaken owner from being removed.
+- Once a complaint has had a settlement, even a voided one, only an accountant can remove its files. A location manager can still attach more.
 - Nothing can be dated after today, in the production's time zone, so a planned reshoot reopens an owner only once it has happened. A year has four digits.
 - Nobody can record anything in someone else's name. So nobody can take, or be invited under, a name that another account has, even a disabled one. These are compared as owners' names are, so a lookalike letter from another alphabet still gets through.
 
@@ -61,7 +61,7 @@ There may be several accountants, with equal powers. One server holds one produc
 - Any change to an owner's details, any new entry and any new or removed file blocks their removal from an old screen. A recorded change of details is an entry, even if it's since been changed back.
 - Voiding all that overtook a release puts that release back in force.
 - The currency can't be changed while a settlement stands.
-- A file is a picture or a PDF of up to 20 MB, and can't be attached to a voided entry or a change of details. Whoever attached it can remove it, and so can an accountant. It's downloaded with the extension of its kind, whatever it was called.
+- A file is a picture or a PDF of up to 20 MB, and can't be attached to a voided entry or a change of details. An accountant can remove it, and so can whoever attached it, unless its complaint has had a settlement. It's downloaded with the extension of its kind, whatever it was called.
 - A release form shows no amounts, and can't be printed while a complaint is open.
 - Voided entries are left out of every list and total, and show only in the owner's own history.
 - There's no quota on the entries or files that one person may store.

@@ -31,7 +31,7 @@ For every mutation, and also checked on each save (src/state.stet):
 - Every settlement has an amount, which never changes, and no amount is saved without a settlement.
 - An entry can be voided but never edited, and an owner who has had a complaint or a release is never removed.
 - Nobody records, voids or attaches anything under someone else's account.
-- A file is only attached to a standing entry. Only an accountant can attach one to a settlement or a release, or remove someone else's.
+- A file is only attached to a standing entry. Only an accountant can attach one to a settlement or a release, remove someone else's, or remove one from a complaint that has had a settlement, even a voided one.
 
 For each call (src/entries.stet and src/decisions.stet):
 - A visit, complaint, settlement, sign-off or void is accepted just when the rules allow it, and is saved as it was sent. That includes a settlement's amount and memo.

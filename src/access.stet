@@ -3,7 +3,7 @@ import calls
 import server/backend { Tx, User }
 import server/private_rows
 import ./brief
-import ./history { Event }
+import ./history { Entry, Event }
 import ./roles
 import ./state { Attachment, Owner, Payment, State }
 
@@ -96,12 +96,21 @@ pub fn attachment(db: State, user: User, id: Str, file_id: Str) -> Attachment {
 }
 
 // Whether the page should offer to remove this file.
-pub fn may_remove(user: User, saved: Attachment) -> Bool {
-  roles.is_accountant(user.role) or saved.added_by == user.id
+pub fn may_remove(user: User, entries: [Entry], saved: Attachment) -> Bool {
+  roles.is_accountant(user.role) or (saved.added_by == user.id and not is_evidence(entries, saved))
 }
 
-pub fn check_may_remove(tx: Tx, saved: Attachment) {
+pub fn check_may_remove(tx: Tx, entries: [Entry], saved: Attachment) {
   if saved.added_by != tx.user_id {
     check_accountant(tx, "Only an accountant can remove someone else's file.")
   }
+
+  if is_evidence(entries, saved) {
+    check_accountant(tx, "This complaint has had a settlement, so only an accountant can remove its files.")
+  }
+}
+
+// Whether this file's complaint has had a settlement, even one that was voided.
+fn is_evidence(entries: [Entry], saved: Attachment) -> Bool {
+  entries.any(entry => entry.event == :settlement(saved.number))
 }

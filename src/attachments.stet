@@ -39,7 +39,8 @@ NewAttachment is backend_uploads.Change {
 }
 
 export mutation remove(user: User, edit db: State, edit tx: Tx, id: Text, file_id: Text) {
-  access.check_may_remove(tx, access.attachment(db, user, id, file_id))
+  saved = access.attachment(db, user, id, file_id)
+  access.check_may_remove(tx, access.owner(db, user, id).entries, saved)
   db.attachments.remove((id, file_id))
 }
 

@@ -92,7 +92,7 @@ fn line(
     is_open: is_open_complaint(entries, number),
     overtaken_by: overtakers(entries, number),
     paid: paid(db, user, id, number),
-    files: attached(user, files, number),
+    files: attached(user, entries, files, number),
     may_attach: has_buttons and access.may_see_files(user, entry.event),
     may_void: has_buttons and access.may_decide(user),
   }
@@ -103,7 +103,7 @@ fn paid(db: State, user: User, id: Str, number: Int) -> Paid? {
   Paid { amount, currency, memo }
 }
 
-fn attached(user: User, files: Map<Text, Attachment>, number: Int) -> List<Attached> {
+fn attached(user: User, entries: [Entry], files: Map<Text, Attachment>, number: Int) -> List<Attached> {
   claim result.is_empty() or any _, saved in files { saved.number == number }
 
   var visible = copy files
@@ -112,7 +112,7 @@ fn attached(user: User, files: Map<Text, Attachment>, number: Int) -> List<Attac
     id: file_id,
     name: saved.file.name,
     is_picture: saved.file.is_picture(),
-    may_remove: access.may_remove(user, saved),
+    may_remove: access.may_remove(user, entries, saved),
   })
 }
 
