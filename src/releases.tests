@@ -1,9 +1,10 @@
 import test_tabs { css }
 import server/scenarios { wait }
-import ./decisions { settling, sign, voiding }
+import ./decisions { settling, sign, sign_on, voiding }
 import ./entries { complain }
+import ./history { december }
 import ./main { play }
-import ./owners { add_owner }
+import ./owners { add_in_december, add_owner }
 import ./people { accountant, manager }
 import ./shoot { film_the_salt_road }
 
@@ -57,5 +58,27 @@ test "a search for overtaken releases finds them all" with scenarios, test_tabs 
     tab.type("Find a release", "overtaken")
     wait(1s)
     expect tab.texts(css("tbody strong")) == ["Priya Nair", "Ada Finch", "Tom Okafor"]
+  })
+}
+
+test "only accountants see a release's remarks, standing or voided" with scenarios, test_tabs {
+  play(() => {
+    (ana, leo) = (accountant(), manager("leo"))
+    id = add_in_december(leo)
+    sign_on(ana, id, december(10), "Paid 450 by check")
+    is_voided = each(false, true)
+    if is_voided { ana.send(voiding(ana, id, 1, "Wrong paper")) }
+
+    // What a manager saves mustn't lose the remarks either.
+    leo.send(Server.entries.add_note(id, "Left a message"))
+    (office, field) = (ana.open_tab("/owners/{id}"), leo.open_tab("/owners/{id}"))
+    for tab in [office, field] {
+      expect tab.is_visible("Release signed by R. Okafor") and tab.is_visible("Dec 10, 2026")
+      expect tab.is_visible("Voided by Accountant on Mar 1, 2027: Wrong paper") == is_voided
+    }
+
+    expect office.is_visible("Paid 450 by check")
+    for path in ["/", "/releases", "/complaints", "/owners/{id}/form"] { field.visit(path) }
+    expect not field.received_text().contains("Paid 450")
   })
 }
