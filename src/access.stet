@@ -106,7 +106,10 @@ pub fn check_may_remove(tx: Tx, entries: [Entry], saved: Attachment) {
   }
 
   if is_evidence(entries, saved) {
-    check_accountant(tx, "This complaint has had a settlement, so only an accountant can remove its files.")
+    check_accountant(
+      tx,
+      "This complaint has had a settlement, so only an accountant can remove its files.",
+    )
   }
 }
 

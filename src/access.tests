@@ -3,8 +3,9 @@ import server/access_test { Customer }
 import server/scenarios { Reply, TestClient, anonymous }
 import server/two_worlds
 import ./attachments { attach, attaching }
-import ./decisions { settling, sign, signing_off, voiding }
+import ./decisions { settling, sign, sign_on, signing_off, voiding }
 import ./entries { complain }
+import ./history { february }
 import ./main { play }
 import ./owner_file { file_of }
 import ./owners { add_owner }
@@ -94,6 +95,30 @@ test "only accountants can tell the amount of a settlement that was voided" with
     ana.send(settling(ana, id, 1, 900.00, "Check 41"))
     try_writing(leo, id)
   })
+}
+
+test "only accountants can tell what a release's remarks say, standing or voided" with scenarios {
+  set_time_limit(5m)
+  two_worlds.run(play, worlds => {
+    (ana, leo) = (accountant(), manager("leo"))
+    id = add_owner(leo, "Ada Finch")
+    _ = worlds.secretly_either(
+      owner: ana,
+      outsiders: [leo, anonymous()],
+      () => sign_twice(ana, id, ""),
+      () => sign_twice(ana, id, "Paid 450 by check"),
+    )
+
+    try_writing(leo, id)
+  })
+}
+
+// Records a release, voids it, and records it again.
+fn sign_twice(ana: TestClient, id: Str, remark: Str) -> Reply {
+  sign_on(ana, id, february(2), remark)
+  ana.send(voiding(ana, id, 1, "Wrong day"))
+  sign_on(ana, id, february(3), remark)
+  ana.post_call(Server.owner_file.get(id))
 }
 
 test "only accountants can tell whether a settlement or a release has files" with scenarios {

@@ -14,7 +14,9 @@ pub fn settlement_of(number: Int) -> Entry { entry(28, :settlement(number)) }
 pub fn release(day: Int) -> Entry { entry(day, :release(Release { signed_by: "Ada Finch" })) }
 pub fn note(day: Int) -> Entry { entry(day, :note("Left a message")) }
 
-pub fn change(was: Particulars, now: Particulars) -> Entry { entry(28, :change(Change { was, now })) }
+pub fn change(was: Particulars, now: Particulars) -> Entry {
+  entry(28, :change(Change { was, now }))
+}
 
 pub fn voided(mistake: Entry) -> Entry {
   Entry { ..mistake, voiding: Voiding { reason: "Wrong owner", stamp } }

@@ -3,7 +3,13 @@
 import time { Date }
 import ./state { Money }
 
-pub type Kind = visit | complaint | settlement(complaint: Int, amount: Money) | release | note | move
+pub type Kind =
+  | visit
+  | complaint
+  | settlement(complaint: Int, amount: Money)
+  | release
+  | note
+  | move
 
 pub data Item { number: Int, kind: Kind, day: Date }
 
@@ -64,7 +70,9 @@ pub fn Folder.mark(self, item: Item) -> Text? {
 }
 
 // What a sign-off's screen has to have shown.
-pub fn Folder.deciding_items(self) -> List<Item> { @items.filter(item => item.kind is not :note | :move) }
+pub fn Folder.deciding_items(self) -> List<Item> {
+  @items.filter(item => item.kind is not :note | :move)
+}
 
 // Returns false, and changes nothing, if the server should refuse it.
 pub fn Folder.add(edit self, kind: Kind, day: Date) -> Bool {

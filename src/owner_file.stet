@@ -103,7 +103,12 @@ fn paid(db: State, user: User, id: Str, number: Int) -> Paid? {
   Paid { amount, currency, memo }
 }
 
-fn attached(user: User, entries: [Entry], files: Map<Text, Attachment>, number: Int) -> List<Attached> {
+fn attached(
+  user: User,
+  entries: [Entry],
+  files: Map<Text, Attachment>,
+  number: Int,
+) -> List<Attached> {
   claim result.is_empty() or any _, saved in files { saved.number == number }
 
   var visible = copy files

@@ -234,6 +234,7 @@ pub State is saved_state.Stored {
     spares_evidence = attachments.all_changes(before.attachments, ((id, _), was, _) => {
       not (was is some(saved) and rules.was_settled(owners.get(id), saved.number))
     })
+
     kept_evidence = tx.keeps_rule(
       "only an accountant can remove the files of a complaint that has had a settlement",
       by_accountant or spares_evidence,

@@ -37,7 +37,12 @@ view OwnerScreen(id: Text) at "/owners/{id}" in Shell {
     </aside>
   </div>
   if @is_editing {
-    <EditOwnerDialog id={id} details={@file.details} is_locked={not @file.may_change_particulars} on.close={@is_editing = false}/>
+    <EditOwnerDialog
+      id={id}
+      details={@file.details}
+      is_locked={not @file.may_change_particulars}
+      on.close={@is_editing = false}
+    />
   }
 }
 

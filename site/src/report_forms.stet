@@ -30,7 +30,9 @@ view VisitDialog(id: Text, on.close) {
         on.close()
       }
     >
-      <p class="muted">"This overtakes any release that's on file, whatever the day of the visit."</p>
+      <p class="muted">
+        "This overtakes any release that's on file, whatever the day of the visit."
+      </p>
       <label>
         "What for"
         <select name="purpose">

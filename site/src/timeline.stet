@@ -113,7 +113,9 @@ view ChangedWords(change: Change) {
 }
 
 view ChangedDetail(label: Str, was: Str, now: Str) {
-  if was != now { <p class="words">"{label}: from {quoted(was)} to {quoted(now)}"</p> }
+  if was != now {
+    <p class="words">"{label}: from {quoted(was)} to {quoted(now)}"</p>
+  }
 }
 
 fn quoted(detail: Str) -> Text {
