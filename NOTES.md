@@ -3,7 +3,6 @@
 ## Open questions
 The brief leaves these open. Each says what the app does until someone decides otherwise.
 
-3. **May location managers see what an owner was paid?** No. They see only that a complaint is settled. But they can read a release's remarks, so an amount that's typed there isn't secret. The alternative is to hide those too.
 8. **Should Escape ask before it closes a form?** It acts as Cancel, so a half-written complaint is lost.
 
 ## Rules that always hold
@@ -15,12 +14,14 @@ The brief leaves these open. Each says what the app does until someone decides o
 | Add an owner, or change their contact | no | yes | yes |
 | Change an owner's name, property or address | no | until they've had a complaint or a release | yes |
 | Record a visit, a complaint or a note, and attach files to those | no | yes | yes |
-| See amounts, and the files on settlements and releases | no | no | yes |
+| See amounts, a release's remarks, and the files on settlements and releases | no | no | yes |
 | Settle a complaint, or sign off | no | no | yes |
 | Void a mistaken entry, or remove a mistaken owner | no | no | yes |
 | Invite people, give roles, and set up the production | no | no | yes |
 
 There may be several accountants, with equal powers. One server holds one production.
+
+A location manager never sees an amount, only that a complaint is settled. Nothing that they're sent depends on a release's remarks, standing or voided, old or new. They do see who signed and when, and the reason for any void.
 
 ### Finishing
 - An owner is finished only when every complaint is settled and a release follows the latest visit and complaint.

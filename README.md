@@ -43,6 +43,7 @@ For each call (src/entries.stet and src/decisions.stet):
 
 For what a location manager is sent (src/access.stet and src/privacy.stet):
 - No payment, standing or voided, makes any difference to the three lists or to an owner's file, or to a refusal of them. Only one function can look inside a saved payment, and it only answers an accountant.
+- Nor do the remarks on any release, standing or voided. That accountants see them is only tested.
 - An owner's file lists no scan of a settlement or a release, and the function that finds a file to download never gives them one. That they can't tell in any other way whether there's a scan is only tested.
 
 The proofs take Stet's store, its sign-in and the server's clock on trust.
@@ -54,7 +55,7 @@ A new build also checks the rows that older ones saved, and won't start unless t
 
 ## What's only tested
 - The lists, their order, an owner's history, the page's totals and counts, and both spreadsheets are compared with a plain model on drawn histories (src/drawn.tests), and with answers worked out by hand for one production.
-- Secrets are tested by playing a scene twice, and comparing what every route sends to a location manager and a visitor (src/access.tests). That covers amounts and memos, voided or not; whether there are scans, with their names and contents; and email addresses. Neither the tests nor the proofs cover how long a reply takes.
+- Secrets are tested by playing a scene twice, and comparing what every route sends to a location manager and a visitor (src/access.tests). That covers amounts, memos and a release's remarks, voided or not; whether there are scans, with their names and contents; and email addresses. Neither the tests nor the proofs cover how long a reply takes.
 - Which names count as the same is tested on drawn spellings (src/state.tests).
 - The rest has examples: each screen and the release form; adding, correcting and removing an owner; notes; that a fair upload is accepted, which kinds are, and what a download is called; who may invite people or give roles; and that visitors and people who have left are kept out. So do races, lost replies, crashes, and a run of 500 owners through the built server.
 

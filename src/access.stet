@@ -2,17 +2,36 @@
 import calls
 import server/backend { Tx, User }
 import server/private_rows
+import server/store
 import ./brief
-import ./history { Entry, Event }
+import ./history { Entry, Event, Release }
 import ./roles
 import ./state { Attachment, Owner, Payment, State }
 
 // Everyone who can sign in was invited to this production, and may see all of its owners. Taking a
 // User keeps an export that's open to visitors from calling these.
-pub fn owners(db: State, _user: User) -> List<(Text, Owner)> { db.owners.all().to_list() }
+pub fn owners(db: State, user: User) -> List<(Text, Owner)> {
+  db.owners.all().to_list().map(((id, saved)) => (id, as_shown_to(user, saved)))
+}
 
-pub fn owner(db: State, _user: User, id: Str) -> Owner {
+pub fn owner(db: State, user: User, id: Str) -> Owner { as_shown_to(user, saved_owner(db, id)) }
+
+// The whole row, for a mutation that changes this owner. A query has no Tx, so it can't call this.
+pub fn owner_to_change(db: State, _user: User, _tx: Tx, id: Str) -> Owner { saved_owner(db, id) }
+
+fn saved_owner(db: State, id: Str) -> Owner {
   db.owners.get(id) else fail calls.not_found("That owner isn't on the list.")
+}
+
+// A release's remarks may give an amount away.
+pub fn as_shown_to(user: User, take saved: Owner) -> Owner {
+  if roles.is_accountant(user.role) { return saved }
+  Owner { ..saved, entries: saved.entries.map(without_release_remarks) }
+}
+
+fn without_release_remarks(entry: Entry) -> Entry {
+  :release(release) = entry.event else return entry
+  Entry { ..entry, event: :release(Release { signed_by: release.signed_by }) }
 }
 
 // Whether the page should offer what `check_accountant` guards.
@@ -67,17 +86,23 @@ pub fn may_see_files(user: User, event: Event) -> Bool {
 
 // Those of an owner's files that the user may see, by id.
 pub fn attachments(db: State, user: User, id: Str) -> Map<Text, Attachment> {
-  claim if succeeds {
-    every file_id, saved in result {
-      db.attachments.row((id, file_id)) == saved
-        and (roles.is_accountant(user.role)
-          or brief.is_report(brief.entries_of(db, id), saved.number))
-    }
+  visible_among(db.attachments, user, id, owner(db, user, id).entries)
+}
+
+// This doesn't take `db`, so the proofs in privacy.stet can tell that it reads no other owner.
+fn visible_among(
+  files: store.Table<(Text, Text), Attachment>,
+  user: User,
+  id: Str,
+  entries: [Entry],
+) -> Map<Text, Attachment> {
+  claim every file_id, saved in result {
+    files.row((id, file_id)) == saved
+      and (roles.is_accountant(user.role) or brief.is_report(entries, saved.number))
   }
 
-  entries = owner(db, user, id).entries
   var visible = Map<Text, Attachment>()
-  for row in db.attachments.all().under(id) {
+  for row in files.all().under(id) {
     saved = row.value()
     if may_see_files(user, entries[saved.number].event) { visible[row.key().1] = saved }
   }

@@ -87,7 +87,7 @@ export mutation sign_off(
 
   access.check_accountant(tx, "Only an accountant can sign off.")
   id = seen.value.owner_id
-  owner = access.owner(db, user, id)
+  owner = access.owner_to_change(db, user, tx, id)
   if seen.value.misses_a_complaint(owner.entries) {
     fail calls.invalid("A complaint was added meanwhile, so this owner hasn't been signed off.")
   }
@@ -130,7 +130,7 @@ export mutation void(
 
   access.check_accountant(tx, "Only an accountant can void an entry. Leave them a note.")
   id = seen.value.owner_id
-  var owner = access.owner(db, user, id)
+  var owner = access.owner_to_change(db, user, tx, id)
   entry = owner.entries.get(number) else fail calls.not_found("There's no such entry.")
   if not entry.stands() { fail calls.invalid("That has already been voided.") }
   if entry.event is :change(_) {

@@ -42,7 +42,7 @@ export mutation add_note(user: User, edit db: State, edit tx: Tx, id: Text, text
 
 // Returns the new entry's number.
 pub fn record(user: User, edit db: State, tx: Tx, id: Str, event: Event, day: Date) -> Int {
-  var owner = access.owner(db, user, id)
+  var owner = access.owner_to_change(db, user, tx, id)
   if objections.to_adding(owner.entries, event, day) is some(objection) { fail refusal(objection) }
 
   number = owner.entries.size

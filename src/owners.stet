@@ -24,7 +24,7 @@ export mutation update(
   id: Text,
   change: Edit<Details>,
 ) -> Details {
-  var owner = access.owner(db, user, id)
+  var owner = access.owner_to_change(db, user, tx, id)
   details = change.over(owner.details)
   made = Change { was: owner.details.particulars(), now: details.particulars() }
   if made.was != made.now {

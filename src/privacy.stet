@@ -6,13 +6,14 @@
 // Nothing calls this code, but main.stet imports it so that it's proved.
 import server/backend { User }
 import server/private_rows { Private }
+import ./access
 import ./complaints
 import ./history { Release, Remark }
 import ./overview
 import ./owner_file
 import ./releases
 import ./roles
-import ./state { Payment, State }
+import ./state { Owner, Payment, State }
 
 // A refusal could give a secret away too.
 type Outcome<T, E> = replied(T) | refused(E)
@@ -70,11 +71,27 @@ pub fn a_file_hides_it(user: User, edit db: State, swap: Swap, id: Text) -> Proo
 
 pub data Rewording { owner_id: Text, number: Int, remark: Remark }
 
-fn reword(edit db: State, new: Rewording) {
-  var owner = db.owners.get(new.owner_id) else return
-  some(:release(release)) = owner.entries.get(new.number)?.event else return
-  owner.entries[new.number].event = :release(Release { ..release, remark: new.remark })
-  db.owners.put(new.owner_id, owner)
+// Gives any one release other remarks. A manager's queries still start from just the same owners.
+fn reword(user: User, edit db: State, new: Rewording) {
+  proved require not roles.is_accountant(user.role)
+  claim identical(db, State { ..old db, owners: db.owners })
+  claim identical(access.owners(db, user), access.owners(old db, user))
+  claim every id: Text {
+    identical(shown_row(db, user, id), shown_row(old db, user, id))
+  }
+
+  was = db.owners.get(new.owner_id) else return
+  some(:release(release)) = was.entries.get(new.number)?.event else return
+  var now = copy was
+  now.entries[new.number].event = :release(Release { ..release, remark: new.remark })
+  prove identical(access.as_shown_to(user, now), access.as_shown_to(user, was))
+  spec rows = db.owners.entries()
+  db.owners.put(new.owner_id, now)
+  prove db.owners.entries().size == rows.size
+}
+
+spec fn shown_row(db: State, user: User, id: Str) -> Owner? {
+  db.owners.row(id).map(saved => access.as_shown_to(user, saved))
 }
 
 pub fn owners_hide_remarks(user: User, edit db: State, new: Rewording) -> ProofOnly<Bool>
@@ -83,7 +100,7 @@ pub fn owners_hide_remarks(user: User, edit db: State, new: Rewording) -> ProofO
 
   if roles.is_accountant(user.role) { return proof_only(true) }
   before = outcome(() => overview.list(user, db))
-  reword(edit db, new)
+  reword(user, edit db, new)
   after = outcome(() => overview.list(user, db))
   proof_only(identical(before, after))
 }
@@ -94,7 +111,7 @@ pub fn complaints_hide_remarks(user: User, edit db: State, new: Rewording) -> Pr
 
   if roles.is_accountant(user.role) { return proof_only(true) }
   before = outcome(() => complaints.list(user, db))
-  reword(edit db, new)
+  reword(user, edit db, new)
   after = outcome(() => complaints.list(user, db))
   proof_only(identical(before, after))
 }
@@ -105,7 +122,7 @@ pub fn releases_hide_remarks(user: User, edit db: State, new: Rewording) -> Proo
 
   if roles.is_accountant(user.role) { return proof_only(true) }
   before = outcome(() => releases.list(user, db))
-  reword(edit db, new)
+  reword(user, edit db, new)
   after = outcome(() => releases.list(user, db))
   proof_only(identical(before, after))
 }
@@ -116,7 +133,7 @@ pub fn a_file_hides_remarks(user: User, edit db: State, new: Rewording, id: Text
 
   if roles.is_accountant(user.role) { return proof_only(true) }
   before = outcome(() => owner_file.get(user, db, id))
-  reword(edit db, new)
+  reword(user, edit db, new)
   after = outcome(() => owner_file.get(user, db, id))
   proof_only(identical(before, after))
 }

@@ -4,7 +4,7 @@ import time { Date }
 import server/backend { User }
 import ./access
 import ./history { Event }
-import ./state { Details, State }
+import ./state { Details, Owner, State }
 import ./status { overtakers, status_of }
 
 pub table Standing | label: Str {
@@ -26,10 +26,14 @@ pub ListedRelease is fields.Fields
 
 pub data LaterEvent { event: Event, day: Date }
 
-// Those that still have to be replaced come first, and then the newest.
 export query list(user: User, db: State) -> List<ListedRelease> {
+  standing_in(access.owners(db, user))
+}
+
+// Those that still have to be replaced come first, and then the newest.
+fn standing_in(owners: [(Text, Owner)]) -> List<ListedRelease> {
   var listed = List<ListedRelease>()
-  for (owner_id, owner) in access.owners(db, user) {
+  for (owner_id, owner) in owners {
     is_finished = status_of(owner.entries) is :finished
     for number, entry in owner.entries {
       if not (entry.stands() and entry.event is :release(_)) { continue }

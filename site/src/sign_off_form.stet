@@ -35,7 +35,12 @@ pub view SignOffDialog(file: OwnerFile, on.close) {
         required
         autofocus
       />
-      <Field label="Remarks (optional)" name="remark" placeholder="Where the original is filed"/>
+      <Field
+        label="Remarks (optional)"
+        hint="Only accountants see these."
+        name="remark"
+        placeholder="Where the original is filed"
+      />
       <FormButtons label="Sign off" on.cancel={on.close()}/>
     </form>
   </FormDialog>
