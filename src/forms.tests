@@ -1,10 +1,11 @@
 // What the page's forms share.
 import test_tabs { css }
 import server/scenarios
+import ./entries { complain }
 import ./main { play }
 import ./owner_file { file_of }
 import ./owners { add_in_december }
-import ./people { manager }
+import ./people { accountant, manager }
 
 with scenarios, test_tabs
 
@@ -31,5 +32,41 @@ test "Escape asks before it discards a half-written complaint" {
     expect tab.count(css("dialog")) == 0 and file_of(leo, id).lines.size == 1
     tab.click("Log a complaint")
     expect tab.value("What's wrong") == ""
+  })
+}
+
+test "in every form, Escape asks once any field has been changed, and Cancel never does" {
+  (button, field, typed) = each(
+    ("Add an owner", "Owner's name", "Bo"),
+    ("Add an owner", "Last day of filming", "2027-02-03"),
+    ("Edit details", "Address", "Quay"),
+    ("Log a visit", "What for", "repairs"),
+    ("Log a visit", "Day of the visit", "2027-02-03"),
+    ("Log a visit", "Remarks (optional)", "Scene 14"),
+    ("Log a complaint", "Day of the complaint", "2027-02-03"),
+    ("Add a note", "Your note", "Away"),
+    ("Settle Scratched floor", "Amount in USD", "4x"),
+    ("Record a release", "Signed by", ""),
+    ("Void the filming on Dec 1, 2026", "Why it's void", "Wrong day"),
+  )
+  play(() => {
+    ana = accountant()
+    id = add_in_december(ana)
+    if button.starts_with("Settle") { complain(ana, id, 2) }
+    tab = ana.open_tab(if button == "Add an owner" { "/" } else { "/owners/{id}" })
+    tab.click(button)
+    tab.type(field, typed)
+
+    // A second Escape only declines the question.
+    tab.press("escape")
+    expect tab.is_visible(question)
+    tab.press("escape")
+    expect not tab.is_visible(question) and tab.value(field) == typed
+    tab.click("Cancel")
+    expect tab.count(css("dialog")) == 0
+
+    tab.click(button)
+    tab.press("escape")
+    expect tab.count(css("dialog")) == 0
   })
 }
