@@ -1,9 +1,7 @@
 # Notes
 
 ## Open questions
-The brief leaves these open. Each says what the app does until someone decides otherwise.
-
-8. **Should Escape ask before it closes a form?** It acts as Cancel, so a half-written complaint is lost.
+None.
 
 ## Rules that always hold
 
@@ -66,3 +64,4 @@ A location manager never sees an amount, only that a complaint is settled. Nothi
 - A release form shows no amounts, and can't be printed while a complaint is open.
 - Voided entries are left out of every list and total, and show only in the owner's own history.
 - There's no quota on the entries or files that one person may store.
+- Once anything in a form has been changed, even if it's been changed back, Escape asks before discarding it, and going on keeps every word. An untouched form closes at once, and so does Cancel.

@@ -57,7 +57,7 @@ A new build also checks the rows that older ones saved, and won't start unless t
 - The lists, their order, an owner's history, the page's totals and counts, and both spreadsheets are compared with a plain model on drawn histories (src/drawn.tests), and with answers worked out by hand for one production.
 - Secrets are tested by playing a scene twice, and comparing what every route sends to a location manager and a visitor (src/access.tests). That covers amounts, memos and a release's remarks, voided or not; whether there are scans, with their names and contents; and email addresses. Neither the tests nor the proofs cover how long a reply takes.
 - Which names count as the same is tested on drawn spellings (src/state.tests).
-- The rest has examples: each screen and the release form; adding, correcting and removing an owner; notes; that a fair upload is accepted, which kinds are, and what a download is called; who may invite people or give roles; and that visitors and people who have left are kept out. So do races, lost replies, crashes, and a run of 500 owners through the built server.
+- The rest has examples: each screen and the release form; Escape in each form; adding, correcting and removing an owner; notes; that a fair upload is accepted, which kinds are, and what a download is called; who may invite people or give roles; and that visitors and people who have left are kept out. So do races, lost replies, crashes, and a run of 500 owners through the built server.
 
 ## Stet's parts
 The page uses the look, data_table, uploads, icons, avatar, dialog, toasts, tabs, menus, tooltips and combobox. It leaves out zoomable, since a photo opens in its own tab; panes, since a file has a screen to itself, which suits a phone; and shortcuts, since no screen has more than a few commands.

@@ -24,9 +24,30 @@ pub view DayField(label: Str) {
   }
 }
 
-// A stray click outside doesn't close this, since it may hold a long complaint.
+// This may hold a long complaint, so a stray click outside doesn't close it, and Escape asks first.
 pub view FormDialog(title: Str, on.close, children: view()) {
-  <dialog.AlertDialog class="form-dialog" aria-label={title} on.close={on.close()}>
+  // `form_state.is_dirty` would miss a named field beside a draft, such as a new owner's date.
+  var is_touched = false
+
+  action escape() {
+    skip if running
+
+    may_close = not @is_touched
+      or await dialog.confirm(
+        "Discard what you've entered?",
+        accept: "Discard",
+        decline: "Keep editing",
+        is_destructive: true,
+      )
+    if may_close { await on.close() }
+  }
+
+  <dialog.AlertDialog
+    class="form-dialog"
+    aria-label={title}
+    on.input={@is_touched = true}
+    on.close={escape()}
+  >
     <h2>{title}</h2>
     children()
   </dialog.AlertDialog>
