@@ -57,11 +57,14 @@ test "in every form, Escape asks once any field has been changed, and Cancel nev
     tab.click(button)
     tab.type(field, typed)
 
-    // A second Escape only declines the question.
-    tab.press("escape")
-    expect tab.is_visible(question)
-    tab.press("escape")
-    expect not tab.is_visible(question) and tab.value(field) == typed
+    // Escape also declines the question. Chromium treats the later presses differently (--browser).
+    for _ in 0..3 {
+      tab.press("escape")
+      expect tab.is_visible(question)
+      tab.press("escape")
+      expect not tab.is_visible(question) and tab.value(field) == typed
+    }
+
     tab.click("Cancel")
     expect tab.count(css("dialog")) == 0
 

@@ -39,7 +39,12 @@ pub view FormDialog(title: Str, on.close, children: view()) {
         decline: "Keep editing",
         is_destructive: true,
       )
-    if may_close { await on.close() }
+    if may_close {
+      await on.close()
+    } else {
+      // Chromium may send this dialog the same Escape that declined the question, so skip that.
+      await sleep(0ms)
+    }
   }
 
   <dialog.AlertDialog
