@@ -1,4 +1,5 @@
 import calls { ExportCall }
+import tasks
 import test_tabs { css }
 import server/scenarios { TestClient, anonymous, wait }
 import ./attachments { attach }
@@ -250,5 +251,47 @@ test "an owner whose details were changed can still be removed" with scenarios, 
     tab.click("Remove owner")
     tab.click("Remove")
     expect ana.send(Server.overview.list()).is_empty()
+  })
+}
+
+test "a manager's locked form saves the contact beside an accountant's new address"
+    with scenarios, test_tabs {
+  play(() => {
+    (ana, leo) = (accountant(), manager("leo"))
+    id = add_owner(leo, "Ada Finch")
+    complain(leo, id, 2)
+    tab = leo.open_tab("/owners/{id}")
+    tab.click("Edit details")
+    tab.type("Phone or email", "555 0100")
+    moved = Details { ..details("Ada Finch"), address: "Quay" }
+    _ = ana.send(changing(ana, id, moved))
+    wait(3s)
+    expect tab.value("Address") == "Quay"
+
+    // The first press only points out her change.
+    for _ in 0..2 { tab.click("Save details") }
+    expect file_of(leo, id).details == Details { ..moved, contact: "555 0100" }
+  })
+}
+
+test "of a complaint and a manager's renaming at once, the renaming is first or is refused"
+    with scenarios {
+  play(() => {
+    both = [manager("leo"), manager("mia")]
+    id = add_owner(both[0], "Ada Finch")
+    renaming = changing(both[0], id, details("Leo Marsh"))
+    complaining = Server.entries.add_complaint(id, february(2), "Mud")
+    renamer = each(0, 1)
+    replies = simulate(only: [], () => tasks.map_index(2, i => {
+      if i == renamer { both[i].post_call(renaming) } else { both[i].post_call(complaining) }
+    }))
+
+    file = file_of(both[0], id)
+    changes = file.lines.filter(line => line.event is :change(_)).map(line => line.number)
+    if replies[renamer].status() == 403 {
+      expect file.details.name == "Ada Finch" and changes.is_empty()
+    } else {
+      expect file.details.name == "Leo Marsh" and changes == [1]
+    }
   })
 }
