@@ -12,7 +12,7 @@ There's no quota on entries or files, so anyone whom you invite could fill the d
 
 `stet prove` proves the claims, and `stet test --scripts` runs the tests, which need Node 22.15 or later and Python 3.
 
-NOTES.md has the rules and the open questions. In the code, start with src/history.stet and src/status.stet, which say what an owner needs, and then src/state.stet and src/access.stet. The page is in site/.
+NOTES.md has the rules. In the code, start with src/history.stet and src/status.stet, which say what an owner needs, and then src/state.stet and src/access.stet. The page is in site/.
 
 ## What's proved
 For every possible history (src/status.stet, src/marks.stet and src/objections.stet):
@@ -24,7 +24,7 @@ For every possible history (src/status.stet, src/marks.stet and src/objections.s
 For every mutation, and also checked on each save (src/state.stet):
 - Only an accountant can settle, sign off, void, remove an owner, or set up the production. Nothing that a location manager does makes an owner finished.
 - Once an owner has had a complaint or a release, even a voided one, only an accountant can change their name, property or address.
-- Each change of name, property or address adds an entry with the true old and new words, which is never voided. That the page shows it is only tested.
+- Each change of name, property or address adds an entry with the true old and new words, which is never voided. That a fair change is accepted, and that the page shows it, are only tested.
 - No entry is added with a date after the production's today, or before the year 1000. Working out today from the time zone is only tested.
 - Only an open complaint is settled. Nobody is signed off while no visit stands or a complaint is open, with a date before a visit or a complaint, or if they're already finished.
 - A standing settlement always belongs to a standing complaint, and is the only one for it.
@@ -43,7 +43,7 @@ For each call (src/entries.stet and src/decisions.stet):
 
 For what a location manager is sent (src/access.stet and src/privacy.stet):
 - No payment, standing or voided, makes any difference to the three lists or to an owner's file, or to a refusal of them. Only one function can look inside a saved payment, and it only answers an accountant.
-- Nor do the remarks on any release, standing or voided. That accountants see them is only tested.
+- The remarks on a release, standing or voided, make no difference to those either. That a manager sees the rest of the release, and an accountant all of it, is only tested.
 - An owner's file lists no scan of a settlement or a release, and the function that finds a file to download never gives them one. That they can't tell in any other way whether there's a scan is only tested.
 
 The proofs take Stet's store, its sign-in and the server's clock on trust.
@@ -57,7 +57,7 @@ A new build also checks the rows that older ones saved, and won't start unless t
 - The lists, their order, an owner's history, the page's totals and counts, and both spreadsheets are compared with a plain model on drawn histories (src/drawn.tests), and with answers worked out by hand for one production.
 - Secrets are tested by playing a scene twice, and comparing what every route sends to a location manager and a visitor (src/access.tests). That covers amounts, memos and a release's remarks, voided or not; whether there are scans, with their names and contents; and email addresses. Neither the tests nor the proofs cover how long a reply takes.
 - Which names count as the same is tested on drawn spellings (src/state.tests).
-- The rest has examples: each screen and the release form; Escape in each form; adding, correcting and removing an owner; notes; that a fair upload is accepted, which kinds are, and what a download is called; who may invite people or give roles; and that visitors and people who have left are kept out. So do races, lost replies, crashes, and a run of 500 owners through the built server.
+- The rest has examples: each screen and the release form; Escape in each form; adding, correcting and removing an owner; notes; that a fair upload or removal of a file is accepted, which kinds of file are, and what a download is called; who may invite people or give roles; and that visitors and people who have left are kept out. So do races, lost replies, crashes, and a run of 500 owners through the built server.
 
 ## Stet's parts
 The page uses the look, data_table, uploads, icons, avatar, dialog, toasts, tabs, menus, tooltips and combobox. It leaves out zoomable, since a photo opens in its own tab; panes, since a file has a screen to itself, which suits a phone; and shortcuts, since no screen has more than a few commands.
