@@ -6,7 +6,7 @@ import server/store
 import ./brief
 import ./history { Entry, Event, Release }
 import ./roles
-import ./state { Attachment, Owner, Payment, State }
+import ./state { Amount, Attachment, Owner, Payment, State }
 
 // Everyone who can sign in was invited to this production, and may see all of its owners. Taking a
 // User keeps an export that's open to visitors from calling these.
@@ -59,7 +59,7 @@ pub fn check_may_change_particulars(tx: Tx, listed: Owner) {
 // Payments belong to the accountants together, and not to whichever of them settled.
 pub const accounts_office = "accounts"
 
-// Returns what was paid for this entry, if it's a settlement and the user may know.
+// Returns this entry's amount and memo, if it's a settlement or a transfer and the user may know.
 pub fn payment(db: State, user: User, id: Str, number: Int) -> Payment? {
   claim if result is not none { roles.is_accountant(user.role) }
 
@@ -75,6 +75,12 @@ pub fn payment(db: State, user: User, id: Str, number: Int) -> Payment? {
   if not roles.is_accountant(user.role) { return none }
   stored = try db.payments.get((id, number))
   copy stored.read(private_rows.read_as(accounts_office))
+}
+
+// The amount of a settlement or a transfer. Only call this for an accountant.
+pub fn amount(db: State, user: User, id: Str, number: Int) -> Amount {
+  payment(db, user, id, number)?.amount
+    else panic("each has an amount, which an accountant may see")
 }
 
 // A receipt or a signed release may show an amount.

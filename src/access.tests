@@ -233,7 +233,7 @@ fn set_up_users(name: Str) -> Customer {
     people: [user],
     staff: [copy ana],
     staff_only: [
-      "/_calls/decisions/*", "/_calls/owners/remove", "/_calls/people/*",
+      "/_calls/decisions/*", "/_calls/owners/remove", "/_calls/people/*", "/_calls/transfers/*",
       "/_calls/production/update", "/_calls/production/time_zones",
     ],
     // `leavers` may use what's shared, so those routes need someone who has already left.

@@ -56,7 +56,7 @@ pub spec fn follows(entries: [Entry], number: Int, other: Int) -> Bool {
     :visit(_) => entry.day <= release.day and other < number
     :complaint(_) => entry.day <= release.day and other < number and has_settlement(entries, other)
     :settlement(_) => other < number
-    :release(_) | :note(_) | :change(_) => true
+    :release(_) | :note(_) | :change(_) | :transfer(_) => true
   }
 }
 
@@ -70,10 +70,12 @@ pub spec fn can_be_signed(entries: [Entry], day: Date) -> Bool {
   was_visited and are_all_settled(entries) and not is_finished(entries) and is_late_enough
 }
 
-// Whether this is a visit, a complaint, a settlement or a release that hasn't been voided.
+// Whether this is a visit, a complaint, a settlement, a transfer or a release that hasn't been
+// voided.
 pub spec fn counts(entries: [Entry], number: Int) -> Bool {
   entry = entries.get(number) else return false
-  entry.voiding is none and entry.event is :visit(_) | :complaint(_) | :settlement(_) | :release(_)
+  entry.voiding is none
+    and entry.event is :visit(_) | :complaint(_) | :settlement(_) | :transfer(_) | :release(_)
 }
 
 pub spec fn numbers_that_count(entries: [Entry]) -> [Int] {

@@ -24,6 +24,13 @@ pub table Purpose | label: Str {
   walk_through    | "Walk-through"
 }
 
+// Money that changed hands. We give a deposit or a payment, and the owner gives a refund.
+pub table Transfer | label: Str {
+  deposit          | "Deposit"
+  payment          | "Payment"
+  refund           | "Refund"
+}
+
 pub data Visit { purpose: Purpose, remark: Remark = "" }
 pub data Release { signed_by: Name, remark: Remark = "" }
 pub data Change { was: Particulars, now: Particulars }
@@ -35,6 +42,9 @@ pub type Event =
   | release(Release)
   | note(Description)
   | change(Change)
+  | transfer(Transfer)  // Its amount is kept apart too.
+
+pub fn Event.has_amount(self) -> Bool { self is :settlement(_) | :transfer(_) }
 
 // Who did something, by their user id, and when.
 pub data Stamp { by: Text, at: Moment }

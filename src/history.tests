@@ -13,6 +13,7 @@ pub fn complaint(day: Int) -> Entry { entry(day, :complaint("Scratched floor")) 
 pub fn settlement_of(number: Int) -> Entry { entry(28, :settlement(number)) }
 pub fn release(day: Int) -> Entry { entry(day, :release(Release { signed_by: "Ada Finch" })) }
 pub fn note(day: Int) -> Entry { entry(day, :note("Left a message")) }
+pub fn transfer_of(kind: Transfer) -> Entry { entry(28, :transfer(kind)) }
 
 pub fn change(was: Particulars, now: Particulars) -> Entry {
   entry(28, :change(Change { was, now }))

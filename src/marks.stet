@@ -11,7 +11,7 @@ pub table Mark      | label: Str {
   overtaken_release | "Overtaken release"
 }
 
-// Returns none for a note, a change of details, a settlement or anything voided.
+// Returns none for a note, a change of details, a settlement, a transfer or anything voided.
 pub fn mark_of(entries: [Entry], number: Int) -> Mark? {
   require 0 <= number < entries.size
 
@@ -34,6 +34,6 @@ pub fn mark_of(entries: [Entry], number: Int) -> Mark? {
     :complaint(_) => :settled_complaint
     :release(_) if is_in_force(entries, number) => :release
     :release(_) => :overtaken_release
-    :settlement(_) | :note(_) | :change(_) => none
+    :settlement(_) | :note(_) | :change(_) | :transfer(_) => none
   }
 }

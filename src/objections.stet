@@ -29,13 +29,13 @@ pub fn to_adding(entries: [Entry], event: Event, day: Date) -> Objection? {
   claim (result is none) == match event {
     :settlement(complaint) => brief.is_open(entries, complaint)
     :release(_) => brief.can_be_signed(entries, day)
-    :visit(_) | :complaint(_) | :note(_) | :change(_) => true
+    :visit(_) | :complaint(_) | :note(_) | :change(_) | :transfer(_) => true
   }
 
   match event {
     :settlement(complaint) => to_settling(entries, complaint)
     :release(_) => to_signing_off(entries, day)
-    :visit(_) | :complaint(_) | :note(_) | :change(_) => none
+    :visit(_) | :complaint(_) | :note(_) | :change(_) | :transfer(_) => none
   }
 }
 

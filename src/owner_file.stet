@@ -3,9 +3,10 @@ import time { Date }
 import server/backend { User }
 import ./access
 import ./account
+import ./balance { Balance, balance_of }
 import ./history { Entry, Event, Stamp }
 import ./marks { Mark, mark_of }
-import ./review { Payee, Removal, Review }
+import ./review { Ledger, Payee, Removal, Review }
 import ./roles
 import ./state { Attachment, Details, Money, Owner, Payment, State }
 import ./status { Status, is_open_complaint, is_reopened, overtakers, status_of }
@@ -17,6 +18,8 @@ pub data OwnerFile {
   is_reopened: Bool,
   review: Review,
   payee: Payee,
+  ledger: Ledger,
+  balance: Balance?,  // if the user may know
   may_decide: Bool,
   may_change_particulars: Bool,
   removal: Removal?,  // if the user may remove this owner
@@ -32,7 +35,7 @@ pub data Line {
   recorded: Byline,
   voided: Voided?,
   is_open: Bool,            // for a complaint
-  paid: Paid?,              // for a settlement, if the user may know
+  paid: Paid?,              // for a settlement or a transfer, if the user may know
   overtaken_by: List<Int>,  // for a release
   files: List<Attached>,
   may_attach: Bool,
@@ -65,6 +68,8 @@ export query get(user: User, db: State, id: Text) -> OwnerFile {
     is_reopened: is_reopened(owner.entries),
     review: Review(id, owner),
     payee: Payee(id, owner.details, db.production.currency),
+    ledger: Ledger(id, owner, db.production.currency),
+    balance: if access.may_decide(user) { balance_of(db, user, id, owner.entries) } else { none },
     may_decide: access.may_decide(user),
     may_change_particulars: access.may_change_particulars(user, owner),
     removal: if may_remove { Removal(db, id, owner) } else { none },

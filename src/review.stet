@@ -41,6 +41,19 @@ pub fn Payee.new(owner_id: Str, details: Details, currency: Str) -> Payee {
   Payee { owner_id, names: (details.name, details.property), currency }
 }
 
+// Whom a transfer is for, and the standing settlements and transfers that make up their balance.
+// Everyone is sent this, so it has their numbers and not their amounts.
+pub data Ledger { payee: Payee, numbers: List<Int> }
+
+pub fn Ledger.new(owner_id: Str, owner: Owner, currency: Str) -> Ledger {
+  var numbers = List<Int>()
+  for number, entry in owner.entries {
+    if entry.stands() and entry.event.has_amount() { numbers.push(number) }
+  }
+
+  Ledger { payee: Payee(owner_id, owner.details, currency), numbers }
+}
+
 // All that would be destroyed along with an owner. `entry_count` includes notes and voided entries.
 pub data Removal { review: Review, details: Details, entry_count: Int, file_ids: List<Text> }
 

@@ -96,12 +96,12 @@ pub fn voids_no_change(was: Owner?, now: Owner?) -> Bool {
 pub fn has_amounts(db: State, id: Str, was: Owner?, now: Owner?) -> Bool {
   (before, after) = (entries(was), entries(now))
   every i in before.size..after.size {
-    after[i].event is not :settlement(_) or db.payments.has((id, i))
+    after[i].event is not :settlement(_) | :transfer(_) or db.payments.has((id, i))
   }
 }
 
-pub fn is_settlement(owner: Owner?, number: Int) -> Bool {
-  entries(owner).get(number)?.event is some(:settlement(_))
+pub fn takes_an_amount(owner: Owner?, number: Int) -> Bool {
+  entries(owner).get(number)?.event is some(:settlement(_) | :transfer(_))
 }
 
 // Each settlement that stands is for a complaint that stands, and is the only one for it.

@@ -4,7 +4,9 @@ import server/attachments { fake_file }
 import server/backend_uploads { SavedFile }
 import server/private_rows { Private }
 import server/saved_state
-import ./history { change, complaint, february, note, release, settlement_of, visit, voided }
+import ./history {
+  change, complaint, february, note, release, settlement_of, transfer_of, visit, voided,
+}
 import ./owners { details }
 import ./roles { Role }
 import ./state { Attachment, Details, Payment, State }
@@ -123,7 +125,13 @@ test "a settlement has an amount, which is never changed" {
   expect broken_by(:accountant, paid, db => { db.production.currency = "EUR" }).contains("currency")
 }
 
-test "an amount belongs to a settlement" {
+test "a transfer has an amount, and is recorded only by an accountant" {
+  deposit = [transfer_of(:deposit)]
+  expect broken_by_rewrite(:accountant, [], deposit).contains("has an amount")
+  expect broken_by_rewrite(:manager, [], deposit).contains("only an accountant")
+}
+
+test "an amount belongs to a settlement or a transfer" {
   payment = Private("accounts", Payment { amount: 5.00, currency: "USD", memo: "" })
   key: (Text, Int) = each(("ada", 0), ("ada", 1), ("bo", 0))
   expect broken_by(:accountant, state_with([complaint(1)]), db => db.payments.put(key, payment))

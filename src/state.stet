@@ -44,7 +44,8 @@ pub type Money = Decimal(2)
 // The limit leaves room to add up any number of amounts that the server could hold.
 pub type Amount = Money where 0 <= it <= 999_999_999, "Enter an amount from 0 to 999,999,999."
 
-// The production's currency may change once this has been voided, so it keeps its own.
+// The private part of a settlement or of any transfer. The production's currency may change once
+// that has been voided, so this keeps its own.
 pub data Payment { amount: Amount, currency: Currency, memo: Remark }
 
 // `number` is that of the entry which it's attached to.
@@ -57,7 +58,7 @@ pub type State {
   pub names: store.Table<Text, Name> = store.Table(),
   pub owners: store.Table<Text, Owner, store.InMemory, OwnerIndexes> = store.Table(),
 
-  // By the owner's id and the settlement's number. Only `access.payment` can look inside one.
+  // By the owner's id and the entry's number. Only `access.payment` can look inside one.
   pub payments: store.Table<(Text, Int), Private<Payment>> = store.Table(),
 
   // By the owner's id and the file's.
@@ -266,14 +267,14 @@ pub State is saved_state.Stored {
 
     have_amounts =
       owners.all_changes(before.owners, (id, was, now) => rules.has_amounts(after, id, was, now))
-    kept_payments = checks.keeps_rule("every settlement has an amount", have_amounts)
+    kept_payments = checks.keeps_rule("every settlement or transfer has an amount", have_amounts)
     proved require kept_payments
 
     kept_settlements = checks.keeps_rule(
-      "every amount belongs to a settlement",
+      "every amount belongs to a settlement or a transfer",
       payments.all_changes(
         before.payments,
-        ((id, number), _, _) => rules.is_settlement(owners.get(id), number),
+        ((id, number), _, _) => rules.takes_an_amount(owners.get(id), number),
       ),
     )
     proved require kept_settlements

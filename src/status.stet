@@ -112,6 +112,6 @@ fn overtakes(entries: [Entry], number: Int, release_number: Int) -> Bool {
     :visit(_) => entry.day > release.day or is_recorded_later
     :complaint(_) => entry.day > release.day or is_recorded_later or not is_settled(entries, number)
     :settlement(_) => is_recorded_later
-    :release(_) | :note(_) | :change(_) => false
+    :release(_) | :note(_) | :change(_) | :transfer(_) => false
   }
 }

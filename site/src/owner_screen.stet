@@ -68,16 +68,14 @@ view RemoveButton(removal: Removal) {
 }
 
 view Facts(file: OwnerFile) {
-  live total = file.lines.filter(line => line.voided is none).sum(line => line.paid?.amount else 0)
-
   <dl class="facts">
     <dt><Icon name={icons.map_pin}/>"Address"</dt>
     <dd>{or_unknown(file.details.address)}</dd>
     <dt><Icon name={icons.phone}/>"Phone or email"</dt>
     <dd>{or_unknown(file.details.contact)}</dd>
-    if file.may_decide {
+    if file.balance is some(sums) {
       <dt><Icon name={icons.banknote}/>"Total settled"</dt>
-      <dd>{money(@total, file.payee.currency)}</dd>
+      <dd>{money(sums.settled, file.payee.currency)}</dd>
     }
   </dl>
 }

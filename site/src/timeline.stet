@@ -2,7 +2,7 @@
 import icons { Icon }
 import locale
 import ../../src/history { Change, Event }
-import ../../src/owner_file { Byline, Line, OwnerFile }
+import ../../src/owner_file { Byline, Line, OwnerFile, Paid }
 import ./badges { MarkIcon }
 import ./entry_files { AttachButton, EntryFiles }
 import ./settle_form { SettleButton }
@@ -31,6 +31,7 @@ view TimelineRow(file: OwnerFile, line: Line) {
         <EntryButtons file={file} line={line}/>
       </div>
       if not words(line.event).is_blank() { <p class="words">{words(line.event)}</p> }
+      if line.paid is some(paid) { <p><AmountAndMemo paid={paid}/></p> }
       if line.event is :change(change) { <ChangedWords change={change}/> }
       if not line.overtaken_by.is_empty() { <Overtakers file={file} release={line}/> }
       <EntryFiles owner_id={file.id} line={line}/>
@@ -80,16 +81,18 @@ view Settlement(file: OwnerFile, line: Line) {
     <div class.voided={line.voided is not none}>
       <p>
         "Settled"
-        if line.paid is some(paid) {
-          " for " <strong>{money(paid.amount, paid.currency)}</strong>
-          if not paid.memo.is_blank() { " · {paid.memo}" }
-        }
+        if line.paid is some(paid) { " for " <AmountAndMemo paid={paid}/> }
       </p>
       <EntryFiles owner_id={file.id} line={line}/>
       <Bylines line={line}/>
     </div>
     <EntryButtons file={file} line={line}/>
   </div>
+}
+
+view AmountAndMemo(paid: Paid) {
+  <strong>{money(paid.amount, paid.currency)}</strong>
+  if not paid.memo.is_blank() { " · {paid.memo}" }
 }
 
 view EventMark(line: Line) {
@@ -100,6 +103,7 @@ view EventMark(line: Line) {
       match line.event {
         _ if line.voided is not none => <Icon name={icons.ban}/>
         :change(_) => <Icon name={icons.pencil}/>
+        :transfer(_) => <Icon name={icons.wallet}/>
         else => <Icon name={icons.sticky_note}/>
       }
     </span>
@@ -134,7 +138,7 @@ fn words(event: Event) -> Text {
   match event {
     :visit(visit) => visit.remark
     :complaint(text) | :note(text) => text
-    :settlement(_) | :change(_) => ""
+    :settlement(_) | :change(_) | :transfer(_) => ""
     :release(release) => release.remark
   }
 }

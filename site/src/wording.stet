@@ -12,6 +12,7 @@ pub fn kind_of(event: Event) -> Text {
     :release(_) => "Release"
     :note(_) => "Note"
     :change(_) => "Change of details"
+    :transfer(kind) => kind.label
   }
 }
 

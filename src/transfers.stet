@@ -1,0 +1,51 @@
+// Recording a deposit, a payment or a refund.
+import calls { Seen }
+import time { Date }
+import server/backend { Tx, User }
+import server/private_rows { Private }
+import ./access
+import ./balance { balance_of }
+import ./entries
+import ./history { Remark, Transfer }
+import ./review { Ledger }
+import ./state { Money, Payment, State }
+
+pub type TransferAmount = Money
+  where 0.01 <= it <= 999_999_999, "Enter an amount from 0.01 to 999,999,999."
+
+export mutation record(
+  user: User,
+  edit db: State,
+  edit tx: Tx,
+  seen: Seen<Ledger>,
+  kind: Transfer,
+  day: Date,
+  amount: TransferAmount,
+  memo: Remark = "",
+) {
+  // This comes first, since a later refusal could give the balance away.
+  access.check_accountant(tx, "Only an accountant can record a deposit, a payment or a refund.")
+  id = seen.value.payee.owner_id
+  owner = access.owner_to_change(db, user, tx, id)
+  currency = copy db.production.currency
+  seen.check_unchanged(Ledger(id, owner, currency))
+  if balance_of(db, user, id, owner.entries).limit_on(kind) is some(limit) and amount > limit {
+    fail too_much(kind, limit, currency)
+  }
+
+  number = entries.record(user, edit db, tx, id, :transfer(kind), day)
+  db.payments.insert((id, number), Private(access.accounts_office, Payment {
+    amount,
+    currency,
+    memo,
+  }))
+}
+
+fn too_much(kind: Transfer, limit: Money, currency: Str) -> calls.CallError {
+  verb = if kind is :refund { "recover" } else { "pay" }
+  figure = "{(limit.units / 100).with_commas()}.{(limit.units % 100).zero_pad(2)}"
+  calls.invalid(
+    "That's more than there is to {verb}, which is {figure} {currency}.",
+    field: "amount",
+  )
+}

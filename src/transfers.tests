@@ -1,0 +1,233 @@
+import calls { Edit, ExportCall }
+import tasks
+import test_tabs { css }
+import server/scenarios { TestClient, anonymous }
+import ./decisions { settling, sign_on, signing_off, voiding }
+import ./history { Visit, december }
+import ./main { play }
+import ./owner_file { file_of }
+import ./owners { add_in_december, details }
+import ./people { accountant, invited, manager }
+import ./production { Production }
+import ./state { Amount, Details }
+
+with scenarios
+
+pub const before_filming = Date { year: 2026, month: 11, day: 28 }
+
+// The call that this client's screen would make, as the file is now.
+pub fn transferring(
+  client: TestClient,
+  id: Str,
+  kind: Transfer,
+  amount: TransferAmount,
+  day: Date = december(5),
+  memo: Remark = "",
+) -> ExportCall<()> {
+  Server.transfers.record(Seen.of(file_of(client, id).ledger), kind, day, amount, memo)
+}
+
+pub fn transfer(client: TestClient, id: Str, kind: Transfer, amount: TransferAmount) {
+  client.send(transferring(client, id, kind, amount))
+}
+
+// Logs a complaint dated 2026-12-02, and settles it.
+pub fn settle_for(ana: TestClient, id: Str, amount: Amount, memo: Str = "") {
+  number = file_of(ana, id).lines.size
+  ana.send(Server.entries.add_complaint(id, december(2), "Scratched floor"))
+  ana.send(settling(ana, id, number, amount, memo))
+}
+
+// What's to pay, and what's to recover.
+fn owed(ana: TestClient, id: Str) -> (Money, Money) {
+  sums = file_of(ana, id).balance else panic("an accountant is sent it")
+  (sums.to_pay(), sums.to_recover())
+}
+
+// ## Limits
+
+test "damage comes out of a deposit, and the owner refunds no more than the rest" {
+  play(() => {
+    ana = accountant()
+    id = add_in_december(ana)
+    ana.send(transferring(ana, id, :deposit, 2000.00, day: before_filming))
+    settle_for(ana, id, 450.00)
+    expect owed(ana, id) == (0.00, 1550.00)
+    expect transfer(ana, id, :payment, 450.00) fails e
+      and e.message == "That's more than there is to pay, which is 0.00 USD."
+    expect transfer(ana, id, :refund, 1550.01) fails e
+      and e.message == "That's more than there is to recover, which is 1,550.00 USD."
+
+    transfer(ana, id, :refund, 1000.00)
+    transfer(ana, id, :refund, 550.00)
+    expect owed(ana, id) == (0.00, 0.00)
+    expect transfer(ana, id, :refund, 0.01) fails e and e.message.contains("which is 0.00 USD")
+  })
+}
+
+test "a payment is for no more than the deposit leaves, on a day that has come" {
+  play(() => {
+    ana = accountant()
+    id = add_in_december(ana)
+    transfer(ana, id, :deposit, 500.00)
+    settle_for(ana, id, 1250.50)
+    expect owed(ana, id) == (750.50, 0.00)
+    expect transfer(ana, id, :payment, 750.51) fails e and e.message.contains("is 750.50 USD")
+    expect transfer(ana, id, :refund, 1.00) fails e and e.message.contains("is 0.00 USD")
+
+    tomorrow = Date { year: 2027, month: 3, day: 2 }
+    expect ana.send(transferring(ana, id, :payment, 700.00, day: tomorrow)) fails e
+      and e.message.contains("hasn't come yet")
+    expect ana.send(transferring(ana, id, :payment, 700.00, day: Date {
+      ..tomorrow,
+      year: 27,
+    })) fails e and e.message.contains("four digits")
+
+    transfer(ana, id, :payment, 700.00)
+    expect owed(ana, id) == (50.50, 0.00)
+  })
+}
+
+test "no balance prevents a void or a settlement, and the balance follows each" {
+  play(() => {
+    ana = accountant()
+    id = add_in_december(ana)
+    settle_for(ana, id, 450.00)
+    transfer(ana, id, :payment, 450.00)
+    ana.send(voiding(ana, id, 2, "Mistyped"))
+    expect file_of(ana, id).status is :needs_settlement and owed(ana, id) == (0.00, 450.00)
+    ana.send(settling(ana, id, 1, 400.00))
+    expect owed(ana, id) == (0.00, 50.00)
+    ana.send(voiding(ana, id, 3, "It bounced"))
+    expect owed(ana, id) == (400.00, 0.00)
+  })
+}
+
+test "of two accountants who each clear the balance at once, one succeeds" {
+  play(() => {
+    both = [accountant(), invited("bea", :accountant).0]
+    id = add_in_december(both[0])
+    kind: Transfer = each(:payment, :refund)
+    settle_for(both[0], id, 450.00)
+    if kind is :refund { transfer(both[0], id, :deposit, 900.00) }
+    call = transferring(both[0], id, kind, 450.00)
+    replies = simulate(only: [], () => tasks.map_index(2, i => both[i].post_call(call)))
+    expect replies.count(reply => reply.contains("changed_elsewhere")) == 1
+    expect owed(both[0], id) == (0.00, 0.00)
+  })
+}
+
+test "a payment is saved once, with its amount, even if the server crashes" {
+  play(() => {
+    ana = accountant()
+    id = add_in_december(ana)
+    settle_for(ana, id, 450.00)
+    same_call = ana.with_header("idempotency-key", "paying")
+    call = transferring(ana, id, :payment, 200.00)
+    _ = simulate(() => same_call.post_call(call))
+    same_call.send(call)
+    expect owed(ana, id) == (250.00, 0.00)
+  })
+}
+
+// ## Who sees what
+
+test "a location manager sees a deposit's kind, date, author and void, and can't record one"
+    with test_tabs {
+  play(() => {
+    (ana, leo) = (accountant(), manager("leo"))
+    id = add_in_december(leo)
+    ana.send(transferring(ana, id, :deposit, 2000.00, day: before_filming, memo: "Check 1041"))
+    is_voided = each(false, true)
+    if is_voided { ana.send(voiding(ana, id, 1, "Wrong owner")) }
+
+    (office, field) = (ana.open_tab("/owners/{id}"), leo.open_tab("/owners/{id}"))
+    for tab in [office, field] {
+      expect tab.texts(css(".timeline h3")) == ["Filming", "Deposit"]
+      expect tab.texts(css(".timeline time")) == ["Dec 1, 2026", "Nov 28, 2026"]
+      expect tab.has_text(css(".timeline > li:last-child"), "Recorded by Accountant on Mar 1, 2027")
+      expect tab.is_visible("Voided by Accountant on Mar 1, 2027: Wrong owner") == is_voided
+    }
+
+    expect office.texts(css(".entry p")) == ["$2,000.00 · Check 1041"]
+    expect not (field.screen().contains("$") or field.received_text().contains("Check 1041"))
+    expect file_of(leo, id).balance is none
+    for kind in Transfer.all {
+      call = transferring(leo, id, kind, 5.00)
+      expect leo.send(call) fails e and e.kind is :forbidden
+      expect anonymous().send(call) fails e and e.kind is :signed_out
+    }
+  })
+}
+
+// ## Old screens
+
+test "a transfer is refused if the money, the names or the currency have changed meanwhile" {
+  play(() => {
+    ana = accountant()
+    id = add_in_december(ana)
+    (ruth, barn) = (details("Ruth Okafor"), details("Ruth Okafor", "The Barn"))
+    for step in 0..9 {
+      old_calls = Transfer.all.map(kind => transferring(ana, id, kind, 1.00))
+      match step {
+        0 => {
+          _ = ana.send(
+            Server.production.update(Edit.of(Production {}, Production { currency: "GBP" }))
+          )
+        }
+        1 => settle_for(ana, id, 450.00)
+        2 => transfer(ana, id, :payment, 100.00)
+        3 => transfer(ana, id, :deposit, 900.00)
+        4 => transfer(ana, id, :refund, 100.00)
+        5 => ana.send(voiding(ana, id, 2, "The settlement was mistyped"))
+        6 => ana.send(voiding(ana, id, 3, "The payment bounced"))
+        7 => { _ = ana.send(Server.owners.update(id, Edit.of(ruth, barn))) }
+        else => {
+          _ = ana.send(Server.owners.update(id, Edit.of(barn, details("Bo Finch", "The Barn"))))
+        }
+      }
+
+      for call in old_calls {
+        expect ana.send(call) fails e and e.code == "changed_elsewhere"
+      }
+    }
+  })
+}
+
+test "a visit, a complaint, a release, a note or a new address doesn't block a transfer" {
+  play(() => {
+    ana = accountant()
+    (id, ruth) = (add_in_december(ana), details("Ruth Okafor"))
+    settle_for(ana, id, 450.00)
+    old_call = transferring(ana, id, :payment, 450.00)
+    sign_on(ana, id, december(10))
+    ana.send(Server.entries.add_visit(id, december(11), Visit { purpose: :reshoot }))
+    ana.send(Server.entries.add_complaint(id, december(12), "Mud"))
+    ana.send(Server.entries.add_note(id, "Left a message"))
+    ana.send(voiding(ana, id, 0, "Wrong day"))
+    _ = ana.send(Server.owners.update(id, Edit.of(ruth, Details { ..ruth, address: "Quay" })))
+    ana.send(old_call)
+    expect owed(ana, id) == (0.00, 0.00)
+  })
+}
+
+test "a transfer, or its void, blocks a sign-off or a void from an old screen" {
+  play(() => {
+    ana = accountant()
+    id = add_in_december(ana)
+    settle_for(ana, id, 450.00)
+    for step in 0..4 {
+      old_calls = [signing_off(ana, id, 20), voiding(ana, id, 0, "Wrong day")]
+      match step {
+        0 => transfer(ana, id, :payment, 100.00)
+        1 => transfer(ana, id, :deposit, 900.00)
+        2 => transfer(ana, id, :refund, 100.00)
+        else => ana.send(voiding(ana, id, 4, "Wrong owner"))
+      }
+
+      for call in old_calls {
+        expect ana.send(call) fails e and e.code == "changed_elsewhere"
+      }
+    }
+  })
+}
