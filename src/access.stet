@@ -51,7 +51,7 @@ pub fn check_may_change_particulars(tx: Tx, listed: Owner) {
   if listed.has_dealings() {
     check_accountant(
       tx,
-      "This owner has had a complaint or a release, so only an accountant can change their name, property or address.",
+      "This owner has had a complaint, a deposit or a release, so only an accountant can change their name, property or address.",
     )
   }
 }

@@ -61,7 +61,9 @@ export mutation remove(user: User, edit db: State, edit tx: Tx, seen: Seen<Remov
   id = seen.value.review.owner_id
   owner = access.owner(db, user, id)
   if owner.has_dealings() {
-    fail calls.invalid("This owner has had a complaint or a release, so their file has to stay.")
+    fail calls.invalid(
+      "This owner has had a complaint, a deposit or a release, so their file has to stay."
+    )
   }
 
   seen.check_unchanged(Removal(db, id, owner))

@@ -174,7 +174,10 @@ test "the form shows a location manager which details are locked, and why"
     complain(ana, id, 2)
     wait(3s)
     expect fields.map(field => tab.is_disabled(field)) == [true, true, true, false]
-    expect tab.has_text(css("dialog"), "locked, since this owner has had a complaint or a release")
+    expect tab.has_text(
+      css("dialog"),
+      "locked, since this owner has had a complaint, a deposit or a release",
+    )
     expect tab.value("Owner's name") == "Ada Finch"
     tab.click("Save details")
     expect file_of(leo, id).details == Details { ..details("Ada Finch"), contact: "555 0100" }

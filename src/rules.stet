@@ -9,11 +9,11 @@ import ./status { status_of }
 fn entries(owner: Owner?) -> List<Entry> { owner?.entries else [] }
 
 // All that can happen to an entry is that it's voided, once. An owner may be removed only if they
-// have never had a complaint or a release.
+// have never had a complaint, a transfer or a release.
 pub fn keeps_entries(was: Owner?, now: Owner?) -> Bool {
   (before, after) = (entries(was), entries(now))
   if now is none {
-    return not before.any(entry => entry.event is :complaint(_) | :release(_))
+    return not before.any(entry => entry.event is :complaint(_) | :transfer(_) | :release(_))
   }
 
   before.size <= after.size and every i in 0..before.size {
@@ -59,11 +59,13 @@ pub fn finishes(was: Owner?, now: Owner?) -> Bool {
   status_of(entries(was)) is not :finished and status_of(entries(now)) is :finished
 }
 
-// Each complaint, payment and release, even a voided one, still belongs to whom it did.
+// Each complaint, settlement, transfer and release, even a voided one, still belongs to whom it
+// did.
 pub fn keeps_party(was: Owner?, now: Owner?) -> Bool {
   (some(before), some(after)) = (was, now) else return true
-  not before.entries.any(entry => entry.event is :complaint(_) | :settlement(_) | :release(_))
-    or particulars(before) == particulars(after)
+  not before.entries.any(
+    entry => entry.event is :complaint(_) | :settlement(_) | :transfer(_) | :release(_)
+  ) or particulars(before) == particulars(after)
 }
 
 // The history gains a change just when there was one, and it has the true old and new words.

@@ -131,6 +131,14 @@ test "a transfer has an amount, and is recorded only by an accountant" {
   expect broken_by_rewrite(:manager, [], deposit).contains("only an accountant")
 }
 
+test "any transfer that stands holds back a new currency" {
+  made = transfer_of(each(:deposit, :payment, :refund))
+  for entry in [made, voided(made)] {
+    broken = broken_by(:accountant, state_with([entry]), db => { db.production.currency = "EUR" })
+    expect broken.contains("currency") == entry.stands()
+  }
+}
+
 test "an amount belongs to a settlement or a transfer" {
   payment = Private("accounts", Payment { amount: 5.00, currency: "USD", memo: "" })
   key: (Text, Int) = each(("ada", 0), ("ada", 1), ("bo", 0))
@@ -153,10 +161,10 @@ test "a saved settlement is unsound if it's a second one, or isn't for a complai
   expect not has_sound_settlements(Owner { details: details("Ada Finch"), entries })
 }
 
-test "only an accountant removes an owner, and never one who has had a complaint or a release" {
+test "only an accountant removes an owner, and never one who has had a complaint, a transfer or a release" {
   expect broken_by(:accountant, state_with([visit(1)]), db => db.owners.remove("ada")) == ""
   expect broken_by(:manager, state_with([visit(1)]), db => db.owners.remove("ada")).contains("only")
-  with_a_past = state_with([each(voided(complaint(1)), release(1))])
+  with_a_past = state_with([each(voided(complaint(1)), release(1), voided(transfer_of(:deposit)))])
   expect broken_by(:accountant, with_a_past, db => db.owners.remove("ada")).contains("taken out")
 }
 
@@ -185,8 +193,15 @@ test "a change of name, property or address is recorded truly, and never voided"
     .contains("never voided")
 }
 
-test "only an accountant can change whom a complaint or a release belongs to" {
-  entry = each(complaint(1), release(1), voided(complaint(1)), voided(release(1)))
+test "only an accountant can change whom a complaint, a transfer or a release belongs to" {
+  entry = each(
+    complaint(1),
+    release(1),
+    voided(complaint(1)),
+    voided(release(1)),
+    transfer_of(:deposit),
+    voided(transfer_of(:deposit)),
+  )
   (sample, ada) = (state_with([entry]), details("Ada Finch"))
   other =
     each(details("Bo Finch"), details("Ada Finch", "Barn"), Details { ..ada, address: "Quay" })

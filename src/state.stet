@@ -27,9 +27,9 @@ pub fn Details.identity(self) -> (Text, Text) { (spelling.key(@name), spelling.k
 
 pub data Owner { details: Details, entries: List<Entry> }
 
-// Whether they've ever had a complaint or a release, even one that was voided.
+// Whether they've ever had a complaint, a transfer or a release, even one that was voided.
 pub fn Owner.has_dealings(self) -> Bool {
-  @entries.any(entry => entry.event is :complaint(_) | :settlement(_) | :release(_))
+  @entries.any(entry => entry.event is :complaint(_) | :settlement(_) | :transfer(_) | :release(_))
 }
 
 // This isn't unique, since a build that tells fewer spellings apart still has to start.
@@ -72,10 +72,10 @@ pub fn State.is_someone_elses_name(self, user_id: Str, name: Str) -> Bool {
   @names.all().to_list().any(((id, other)) => id != user_id and spelling.key(other) == wanted)
 }
 
-fn State.has_settlement(self) -> Bool {
+fn State.has_standing_amount(self) -> Bool {
   @owners.all()
     .values()
-    .any(owner => owner.entries.any(entry => entry.stands() and entry.event is :settlement(_)))
+    .any(owner => owner.entries.any(entry => entry.stands() and entry.event.has_amount()))
 }
 
 fn State.has_release_after(self, day: Date) -> Bool {
@@ -119,9 +119,9 @@ pub State is saved_state.Stored {
     proved require kept_settings
 
     tx.guard_rule(
-      "the currency is fixed while a settlement stands",
-      settings.currency == before.production.currency or not after.has_settlement(),
-      message: "The currency can't be changed, since complaints have been settled in it.",
+      "the currency is fixed while a settlement or a transfer stands",
+      settings.currency == before.production.currency or not after.has_standing_amount(),
+      message: "The currency can't be changed, since a settlement, a deposit, a payment or a refund stands in it.",
     )
 
     // Further west it may still be yesterday, and a visit there would be dated before the release.

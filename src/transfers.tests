@@ -160,6 +160,27 @@ test "a location manager sees a deposit's kind, date, author and void, and can't
   })
 }
 
+test "a deposit locks its owner for good, and the currency until it's voided" with test_tabs {
+  play(() => {
+    (ana, leo) = (accountant(), manager("leo"))
+    id = add_in_december(leo)
+    removing = Server.owners.remove(Seen.of(file_of(ana, id).removal else panic("it's offered")))
+    renaming = Server.owners.update(id, Edit.of(details("Ruth Okafor"), details("Leo Marsh")))
+    to_pounds = Server.production.update(Edit.of(Production {}, Production { currency: "GBP" }))
+    transfer(ana, id, :deposit, 2000.00)
+    expect ana.send(to_pounds) fails e and e.message.contains("The currency can't be changed")
+    if each(false, true) {
+      ana.send(voiding(ana, id, 1, "Wrong currency"))
+      _ = ana.send(to_pounds)
+    }
+
+    expect ana.open_tab("/owners/{id}").texts(css(".entry p")) == ["$2,000.00"]
+    expect ana.send(removing) fails e and e.message.contains("their file has to stay")
+    expect leo.send(renaming) fails e and e.kind is :forbidden
+    expect file_of(ana, id).removal is none and not file_of(leo, id).may_change_particulars
+  })
+}
+
 // ## Old screens
 
 test "a transfer is refused if the money, the names or the currency have changed meanwhile" {

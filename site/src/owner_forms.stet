@@ -51,7 +51,7 @@ pub view EditOwnerDialog(id: Text, details: Details, is_locked: Bool, on.close) 
       <p class="muted">"If the property has changed hands, add its new owner instead."</p>
       if is_locked {
         <p class="alert" role="status">
-          "The name, property and address are locked, since this owner has had a complaint or a release. Ask an accountant to change them."
+          "The name, property and address are locked, since this owner has had a complaint, a deposit or a release. Ask an accountant to change them."
         </p>
       }
       <DetailsFields details={edit @draft} is_locked={is_locked}/>

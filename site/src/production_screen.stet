@@ -31,7 +31,7 @@ view ProductionScreen() at "/production" in Shell {
     />
     <Field
       label="Currency"
-      hint="It's fixed once a complaint has been settled."
+      hint="It's fixed while any settlement, deposit, payment or refund stands."
       value={edit @draft.currency}
       required
     />
