@@ -5,12 +5,13 @@ import server/two_worlds
 import ./attachments { attach, attaching }
 import ./decisions { settling, sign, sign_on, signing_off, voiding }
 import ./entries { complain }
-import ./history { february }
+import ./history { Transfer, february }
 import ./main { play }
 import ./owner_file { file_of }
 import ./owners { add_owner }
 import ./people { accountant, invited, manager }
 import ./review { Removal }
+import ./transfers { TransferAmount, transferring }
 
 // This finds each export by itself, and fails if a visitor or someone who has left can use it, or
 // if a location manager can use what's only for accountants. The crew shares the owners' files.
@@ -95,6 +96,52 @@ test "only accountants can tell the amount of a settlement that was voided" with
     ana.send(settling(ana, id, 1, 900.00, "Check 41"))
     try_writing(leo, id)
   })
+}
+
+test "only accountants can tell a transfer's amount, memo or scan, or the balance" with scenarios {
+  set_time_limit(5m)
+  two_worlds.run(play, worlds => {
+    (ana, leo) = (accountant(), manager("leo"))
+    id = add_owner(leo, "Ada Finch")
+    _ = attach(ana, id, 0)  // See `add_owner_with_papers`.
+    complain(leo, id, 2)
+    ana.send(settling(ana, id, 1, 450.00))
+
+    // This leaves 1,550 to recover in one world, and the account square in the other.
+    file = worlds.secretly_either(
+      owner: ana,
+      outsiders: [leo, anonymous()],
+      () => make_transfers(ana, id, [445.00, 2000.00, 445.00], "Check 1041", has_scans: true),
+      () => make_transfers(ana, id, [450.00, 5.00, 5.00], "", has_scans: false),
+    )
+
+    _ = file_of(leo, id)
+    ana.send(voiding(ana, id, 4, "Wrong owner"))
+    for line in [2, 3, 4] {
+      scan = file.text_at("lines.{line}.files.0.id")
+      expect leo.get("/files/{id}/{scan}").status() == 404
+    }
+
+    expect leo.send(attaching(id, 3)) fails e and e.kind is :forbidden
+    try_writing(leo, id)
+  })
+}
+
+// Records a payment, a deposit and a refund as entries 3 to 5, and returns the owner's file.
+fn make_transfers(
+  ana: TestClient,
+  id: Str,
+  amounts: [TransferAmount],
+  memo: Str,
+  has_scans: Bool,
+) -> Reply {
+  kinds: [Transfer] = [:payment, :deposit, :refund]
+  for i, kind in kinds {
+    ana.send(transferring(ana, id, kind, amounts[i], day: february(3), memo: memo))
+    if has_scans { ana.send(attaching(id, 3 + i)) }
+  }
+
+  ana.post_call(Server.owner_file.get(id))
 }
 
 test "only accountants can tell what a release's remarks say, standing or voided" with scenarios {
@@ -205,6 +252,8 @@ fn try_writing(leo: TestClient, id: Str) {
 
   guesses = [
     settling(leo, id, 1, 900.00, "Check 41"),
+    transferring(leo, id, :payment, 900.00),
+    transferring(leo, id, :refund, 900.00),
     signing_off(leo, id, 20),
     voiding(leo, id, 2, "Mistyped"),
     Server.owners.remove(Seen.of(removal)),
