@@ -73,6 +73,13 @@
 .next-step > [role=status] { flex: 1 1 20rem }
 .next-step > [role=status] h2 { color: var(--tone-color); margin-block-end: 0.25rem }
 
+.balance { --gap: 0.75rem }
+.card.balance { margin-block-end: 0.75rem }
+.headline { margin: 0; font: bold 1.25rem var(--font-heading) }
+.sums { display: flex; flex-wrap: wrap; gap: 0.5rem 2rem; margin: 0 }
+.sums dt { color: var(--muted-foreground); font-size: 0.875em }
+.sums dd { margin: 0; font-variant-numeric: tabular-nums }
+
 .facts { display: block }
 .facts dt { display: flex; gap: 0.4rem; align-items: center; color: var(--muted-foreground); font-size: 0.875em }
 .facts dd { margin: 0.15rem 0 0.9rem; overflow-wrap: anywhere }

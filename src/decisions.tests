@@ -497,7 +497,7 @@ test "correcting an amount reopens the complaint, and then needs a new sign-off"
     expect tab.is_visible("Overtaken by the settlement on Mar 1, 2027.")
     expect tab.texts(css(".settlement p")) == ["Settled for $80.00", "Settled for $800.00"]
     expect tab.texts(css(".voided p")) == ["Settled for $80.00"]
-    expect tab.texts(css(".facts dd")).last() == "$800.00"
+    expect tab.texts(css(".sums dd")) == ["$0.00", "$800.00", "$0.00", "$0.00"]
     sign(ana, id, 6)
     expect file_of(ana, id).status is :finished
   })

@@ -255,7 +255,7 @@ fn check_totals(ana: TestClient, folders: [Folder]) {
     == ["{open}", "{settled}", "${total}"]
   for folder in folders {
     tab.visit("/owners/{folder.id}")
-    expect tab.texts(css(".facts dd"))[2].replace(",", "") == "${folder.total()}"
+    expect tab.texts(css(".sums dd"))[1].replace(",", "") == "${folder.total()}"
   }
 
   tab.visit("/")

@@ -46,6 +46,9 @@ test "in every form, Escape asks once any field has been changed, and Cancel nev
     ("Log a complaint", "Day of the complaint", "2027-02-03"),
     ("Add a note", "Your note", "Away"),
     ("Settle Scratched floor", "Amount in USD", "4x"),
+    ("Record a deposit", "Amount in USD", "20"),
+    ("Record a payment", "Day of the payment", "2027-02-03"),
+    ("Record a refund", "Memo (optional)", "Check 7"),
     ("Record a release", "Signed by", ""),
     ("Void the filming on Dec 1, 2026", "Why it's void", "Wrong day"),
   )

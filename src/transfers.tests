@@ -1,8 +1,8 @@
 import calls { Edit, ExportCall }
 import tasks
-import test_tabs { css }
-import server/scenarios { TestClient, anonymous }
-import ./decisions { settling, sign_on, signing_off, voiding }
+import test_tabs { BrowserTab, css }
+import server/scenarios { TestClient, anonymous, wait }
+import ./decisions { press_around, settling, sign_on, signing_off, voiding }
 import ./history { Visit, december }
 import ./main { play }
 import ./owner_file { file_of }
@@ -41,10 +41,71 @@ pub fn settle_for(ana: TestClient, id: Str, amount: Amount, memo: Str = "") {
 // What's to pay, and what's to recover.
 fn owed(ana: TestClient, id: Str) -> (Money, Money) {
   sums = file_of(ana, id).balance else panic("an accountant is sent it")
-  (sums.to_pay(), sums.to_recover())
+  (sums.to_pay, sums.to_recover)
+}
+
+fn begin(tab: BrowserTab, kind: Transfer, amount: Str) {
+  tab.click("Record a {kind.name}")
+  tab.type("Amount in USD", amount)
+}
+
+fn headline(tab: BrowserTab) -> Text { tab.texts(css(".card .headline")).join("") }
+
+// ## The balance
+
+test "the owner's file shows the balance and its four sums, as each form is saved" with test_tabs {
+  play(() => {
+    ana = accountant()
+    id = add_in_december(ana)
+    tab = ana.open_tab("/owners/{id}")
+    expect headline(tab) == "Square"
+
+    begin(tab, :deposit, "500")
+    tab.type("Day of the deposit", "2026-11-28")
+    tab.type("Memo (optional)", "Check 1041")
+    tab.click("Save deposit")
+    expect headline(tab) == "To recover $500.00"
+    begin(tab, :refund, "120.25")
+    tab.click("Save refund")
+    expect headline(tab) == "To recover $379.75"
+
+    settle_for(ana, id, 1250.50)
+    wait(3s)
+    begin(tab, :payment, "700")
+    expect tab.texts(css("dialog .headline")) == ["To pay $870.75"]
+    tab.click("Save payment")
+    expect headline(tab) == "To pay $170.75"
+    expect tab.texts(css(".sums dt")) == ["Deposits", "Settled", "Paid", "Refunded"]
+    expect tab.texts(css(".sums dd")) == ["$500.00", "$1,250.50", "$700.00", "$120.25"]
+    expect tab.texts(css(".timeline h3"))
+      == ["Payment", "Refund", "Complaint", "Filming", "Deposit"]
+    expect tab.has_text(css(".timeline > li:last-child"), "$500.00 · Check 1041")
+  })
 }
 
 // ## Limits
+
+test "the form says why an amount is refused" with test_tabs {
+  play(() => {
+    ana = accountant()
+    id = add_in_december(ana)
+    transfer(ana, id, :deposit, 500.00)
+    settle_for(ana, id, 1250.50)
+    tab = ana.open_tab("/owners/{id}")
+    tab.click("Record a payment")
+    for (amount, reason) in [
+      ("750.51", "That's more than there is to pay, which is 750.50 USD."),
+      ("0", "Enter an amount from 0.01 to 999,999,999."),
+      ("-5", "Enter an amount from 0.01 to 999,999,999."),
+      ("999999999.01", "Enter an amount from 0.01 to 999,999,999."),
+      ("10.005", "2 decimal"),
+    ] {
+      tab.type("Amount in USD", amount)
+      tab.click("Save payment")
+      expect tab.has_text(css("dialog"), reason) and owed(ana, id) == (750.50, 0.00)
+    }
+  })
+}
 
 test "damage comes out of a deposit, and the owner refunds no more than the rest" {
   play(() => {
@@ -151,7 +212,7 @@ test "a location manager sees a deposit's kind, date, author and void, and can't
 
     expect office.texts(css(".entry p")) == ["$2,000.00 · Check 1041"]
     expect not (field.screen().contains("$") or field.received_text().contains("Check 1041"))
-    expect file_of(leo, id).balance is none
+    expect file_of(leo, id).balance is none and field.count(css(".balance")) == 0
     for kind in Transfer.all {
       call = transferring(leo, id, kind, 5.00)
       expect leo.send(call) fails e and e.kind is :forbidden
@@ -182,6 +243,38 @@ test "a deposit locks its owner for good, and the currency until it's voided" wi
 }
 
 // ## Old screens
+
+test "a payment from an old form is refused though it fits, until its accountant looks again"
+    with test_tabs {
+  play(() => {
+    (ana, (bea, _), leo) = (accountant(), invited("bea", :accountant), manager("leo"))
+    id = add_in_december(leo)
+    settle_for(ana, id, 450.00)
+    (anas, beas) = (ana.open_tab("/owners/{id}"), bea.open_tab("/owners/{id}"))
+    begin(anas, :payment, "200")
+    begin(beas, :payment, "200")
+    press_around(beas, "Save payment", () => anas.click("Save payment"))
+    expect beas.has_text(css("dialog"), "has changed since") and owed(ana, id) == (250.00, 0.00)
+    expect beas.texts(css("dialog .headline")) == ["To pay $250.00"]
+    beas.click("Save payment")
+    expect owed(ana, id) == (50.00, 0.00)
+
+    wait(3s)
+    begin(anas, :payment, "50")
+    leo.send(Server.entries.add_visit(id, december(3), Visit { purpose: :reshoot }))
+    wait(3s)
+    anas.click("Save payment")
+    expect headline(anas) == "Square"
+
+    beas.click("Record a release")
+    beas.type("Signed on", "2026-12-10")
+    transfer(ana, id, :deposit, 300.00)
+    wait(3s)
+    beas.click("Sign off")
+    expect beas.has_text(css("dialog"), "has changed since")
+    expect file_of(ana, id).status is :needs_signature
+  })
+}
 
 test "a transfer is refused if the money, the names or the currency have changed meanwhile" {
   play(() => {

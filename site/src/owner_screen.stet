@@ -6,12 +6,12 @@ import widgets/dialog
 import ../../src/owner_file { OwnerFile }
 import ../../src/owners
 import ../../src/review { Removal }
+import ./balance_card { BalanceCard }
 import ./layout { Shell }
 import ./next_step { NextStep }
 import ./owner_forms { EditOwnerDialog }
 import ./report_forms { ReportButtons }
 import ./timeline { Timeline }
-import ./wording { money }
 
 view OwnerScreen(id: Text) at "/owners/{id}" in Shell {
   live file = await Server.owner_file.get(id)
@@ -25,6 +25,7 @@ view OwnerScreen(id: Text) at "/owners/{id}" in Shell {
   <div class="with-aside">
     <div class="stack">
       <NextStep file={@file}/>
+      if @file.balance is some(sums) { <BalanceCard ledger={@file.ledger} sums={sums}/> }
       <h2>"History"</h2>
       <Timeline file={@file}/>
     </div>
@@ -73,10 +74,6 @@ view Facts(file: OwnerFile) {
     <dd>{or_unknown(file.details.address)}</dd>
     <dt><Icon name={icons.phone}/>"Phone or email"</dt>
     <dd>{or_unknown(file.details.contact)}</dd>
-    if file.balance is some(sums) {
-      <dt><Icon name={icons.banknote}/>"Total settled"</dt>
-      <dd>{money(sums.settled, file.payee.currency)}</dd>
-    }
   </dl>
 }
 
