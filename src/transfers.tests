@@ -191,6 +191,59 @@ test "a payment is saved once, with its amount, even if the server crashes" {
   })
 }
 
+// ## Signing off
+
+test "money moves after the signature, and the owner stays finished" with test_tabs {
+  play(() => {
+    (ana, leo) = (accountant(), manager("leo"))
+    id = add_in_december(leo)
+    settle_for(ana, id, 450.00)
+    tab = ana.open_tab("/owners/{id}/form")
+    expect tab.is_visible("Location release") and not tab.screen().contains("450")
+    tab.visit("/owners/{id}")
+    tab.click("Record a release")
+    expect tab.texts(css("dialog .alert")) == ["$450.00 is still to pay."]
+    tab.type("Signed on", "2026-12-10")
+    tab.click("Sign off")
+
+    field = leo.open_tab("/owners/{id}")
+    nothing_more = "Nothing more is needed, unless the crew returns or the owner complains."
+    for step, (balance, advice) in [
+      ("To pay $450.00", "Their release is in force. $450.00 is still to pay."),
+      ("Square", nothing_more),
+      ("To recover $300.00", "Their release is in force. $300.00 is still to recover."),
+      ("To pay $150.00", "Their release is in force. $150.00 is still to pay."),
+    ] {
+      match step {
+        1 => ana.send(transferring(ana, id, :payment, 450.00, day: december(20)))
+        2 => ana.send(transferring(ana, id, :deposit, 300.00, day: december(21)))
+        3 => ana.send(voiding(ana, id, 4, "It bounced"))
+        else => {}
+      }
+
+      wait(3s)
+      expect headline(tab) == balance
+      expect tab.texts(css(".next-step :is(h2, p)")) == ["Finished", advice]
+      expect field.texts(css(".next-step :is(h2, p)")) == ["Finished", nothing_more]
+      expect tab.is_visible("In force") and not file_of(ana, id).is_reopened
+    }
+  })
+}
+
+test "the sign-off form says what's to recover, and nothing once it's square" with test_tabs {
+  play(() => {
+    ana = accountant()
+    id = add_in_december(ana)
+    transfer(ana, id, :deposit, 2000.00)
+    tab = ana.open_tab("/owners/{id}")
+    tab.click("Record a release")
+    expect tab.texts(css("dialog .alert")) == ["$2,000.00 is still to recover."]
+    transfer(ana, id, :refund, 2000.00)
+    wait(3s)
+    expect tab.count(css("dialog .alert")) == 0 and file_of(ana, id).status is :needs_signature
+  })
+}
+
 // ## Who sees what
 
 test "a location manager sees a deposit's kind, date, author and void, and can't record one"

@@ -3,6 +3,7 @@ import icons { Icon }
 import ../../src/owner_file { OwnerFile }
 import ./badges { tone }
 import ./sign_off_form { SignOffDialog }
+import ./wording { still_owed }
 
 pub view NextStep(file: OwnerFile) {
   var is_signing = false
@@ -35,6 +36,7 @@ fn advice(file: OwnerFile) -> Text {
     :needs_signature if file.is_reopened =>
       "Their release has been overtaken. Ask the owner to sign a new one."
     :needs_signature => "No complaint is open. Ask the owner to sign a release."
+    :finished if still_owed(file) is some(owed) => "Their release is in force. {owed}"
     :finished => "Nothing more is needed, unless the crew returns or the owner complains."
   }
 }

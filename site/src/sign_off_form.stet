@@ -5,6 +5,7 @@ import widgets/toasts
 import ../../src/decisions
 import ../../src/owner_file { OwnerFile }
 import ./forms { Field, FormButtons, FormDialog }
+import ./wording { still_owed }
 
 pub view SignOffDialog(file: OwnerFile, on.close) {
   // The dialog lists all that the release has to cover, so only later changes can go unseen.
@@ -25,6 +26,7 @@ pub view SignOffDialog(file: OwnerFile, on.close) {
           "A complaint is now open. It has to be settled first."
         </p>
       }
+      if still_owed(file) is some(owed) { <p class="alert" role="status">{owed}</p> }
       <Field label="Signed by" name="signed_by" value={file.details.name} required/>
       // Today's date as a default would let an old paper pass for a new one.
       <Field

@@ -2,6 +2,7 @@
 import locale
 import time { Date }
 import ../../src/history { Event }
+import ../../src/owner_file { OwnerFile }
 import ../../src/state { Money }
 
 pub fn kind_of(event: Event) -> Text {
@@ -23,3 +24,11 @@ pub fn mention(event: Event, day: Date) -> Text {
 
 // This shows an amount just as it was saved, even in a currency that's usually rounded.
 pub fn money(amount: Money, currency: Str) -> Text { locale.money(amount, currency, decimals: 2) }
+
+// As in "$450.00 is still to pay." It's none if the account is square, or the user may not know.
+pub fn still_owed(file: OwnerFile) -> Text? {
+  (sums, currency) = (try file.balance, file.payee.currency)
+  if sums.to_pay > 0 { return "{money(sums.to_pay, currency)} is still to pay." }
+  if sums.to_recover > 0 { return "{money(sums.to_recover, currency)} is still to recover." }
+  none
+}
