@@ -41,6 +41,12 @@ pub fn check_accountant(tx: Tx, refusal: Str) {
   if not roles.is_accountant(tx.role) { fail calls.forbidden(refusal) }
 }
 
+pub fn check_may_see_balances(user: User) {
+  if not roles.is_accountant(user.role) {
+    fail calls.forbidden("Only an accountant can see balances.")
+  }
+}
+
 // Whether the page should let the user change this owner's name, property and address.
 pub fn may_change_particulars(user: User, listed: Owner) -> Bool {
   roles.is_accountant(user.role) or not listed.has_dealings()

@@ -4,6 +4,7 @@ import server/http
 import server/verbs { Verbs }
 import ./account
 import ./account_mail
+import ./accounts
 import ./attachments
 import ./complaints
 import ./decisions
@@ -28,6 +29,7 @@ pub fn config() -> http.Config {
 // A file's add_routes serves its queries and mutations.
 pub fn add(edit router: backend.Router) {
   account.add_routes(edit router)
+  accounts.add_routes(edit router)
   attachments.add_routes(edit router)
   complaints.add_routes(edit router)
   decisions.add_routes(edit router)

@@ -32,6 +32,10 @@ pub fn Owner.has_dealings(self) -> Bool {
   @entries.any(entry => entry.event is :complaint(_) | :settlement(_) | :transfer(_) | :release(_))
 }
 
+pub fn Owner.has_standing_amount(self) -> Bool {
+  @entries.any(entry => entry.stands() and entry.event.has_amount())
+}
+
 // This isn't unique, since a build that tells fewer spellings apart still has to start.
 pub data OwnerIndexes { identity: store.Index<(Text, Text)> }
 
@@ -73,9 +77,7 @@ pub fn State.is_someone_elses_name(self, user_id: Str, name: Str) -> Bool {
 }
 
 fn State.has_standing_amount(self) -> Bool {
-  @owners.all()
-    .values()
-    .any(owner => owner.entries.any(entry => entry.stands() and entry.event.has_amount()))
+  @owners.all().values().any(owner => owner.has_standing_amount())
 }
 
 fn State.has_release_after(self, day: Date) -> Bool {

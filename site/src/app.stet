@@ -3,6 +3,7 @@
 import calls { CallError }
 import site
 import ./account_screen
+import ./accounts_screen
 import ./complaints_screen
 import ./layout { Layout }
 import ./owner_screen

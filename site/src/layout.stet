@@ -51,6 +51,11 @@ pub view Shell(children: view()) in Layout {
         <a href="/releases" aria-current={current("releases")}>
           <Icon name={icons.file_check}/>"Releases"
         </a>
+        if @me.is_accountant {
+          <a href="/accounts" aria-current={current("accounts")}>
+            <Icon name={icons.wallet}/>"Accounts"
+          </a>
+        }
       </nav>
       <div class="row"><AccountMenu me={@me}/></div>
     </header>

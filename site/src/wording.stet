@@ -29,6 +29,9 @@ pub fn money(amount: Money, currency: Str) -> Text { locale.money(amount, curren
 pub fn still_owed(file: OwnerFile) -> Text? {
   (sums, currency) = (try file.balance, file.payee.currency)
   if sums.to_pay > 0 { return "{money(sums.to_pay, currency)} is still to pay." }
-  if sums.to_recover > 0 { return "{money(sums.to_recover, currency)} is still to recover." }
+  if sums.to_recover > 0 {
+    return "{money(sums.to_recover, currency)} is still to recover."
+  }
+
   none
 }

@@ -1,0 +1,86 @@
+// Every owner's balance. A location manager who comes here gets the error page.
+import extra/data_table { FilterOption, column }
+import ../../src/accounts { ListedAccount }
+import ../../src/balance { Balance }
+import ../../src/production
+import ../../src/state { Money }
+import ../../src/status { Status }
+import ./badges { tone }
+import ./layout { Shell }
+import ./wording { money }
+
+// Each is named for its field of a Balance.
+table Figure | label: Str {
+  deposits   | "Deposits"
+  settled    | "Settled"
+  paid       | "Paid"
+  refunded   | "Refunded"
+  to_pay     | "To pay"
+  to_recover | "To recover"
+}
+
+fn Figure.field(self) -> Text { "balance.{@name}" }
+
+fn Figure.within(self, sums: Balance) -> Money {
+  match self {
+    :deposits => sums.deposits
+    :settled => sums.settled
+    :paid => sums.paid
+    :refunded => sums.refunded
+    :to_pay => sums.to_pay
+    :to_recover => sums.to_recover
+  }
+}
+
+view AccountsScreen() at "/accounts" in Shell {
+  live listed = await Server.accounts.list()
+  live settings = await Server.production.settings()
+
+  <title>"Accounts"</title>
+  <header>
+    <hgroup>
+      <h1>"Accounts"</h1><p>"Totals for {@listed.size.with_noun("owner", "owners")}"</p>
+    </hgroup>
+  </header>
+  <dl class="stats totals">
+    for figure in Figure.all key figure {
+      <div>
+        <dt>{figure.label}</dt>
+        <dd>{money(@listed.sum(it => figure.within(it.balance)), @settings.currency)}</dd>
+      </div>
+    }
+  </dl>
+  <AccountsTable listed={@listed} currency={@settings.currency}/>
+}
+
+view AccountsTable(listed: List<ListedAccount>, currency: Str) {
+  live statuses = Status.all.map(it => FilterOption { value: it.name, label: it.label })
+  live columns = [
+    column("owner.name", "Owner", cell_class: "wrap"),
+    column("owner.property", "Property", cell_class: "wrap"),
+    column("status", "Status", options: @statuses),
+  ] + Figure.all.map(figure => column(figure.field(), figure.label))
+  live table = data_table.table(listed, account => account.id, @columns)
+
+  <data_table.Search table={@table} label="Find an account"/>
+  <data_table.Table
+    table={@table}
+    label="Owners' accounts"
+    empty="No settlement, deposit, payment or refund stands."
+  >
+    view cell(account, field) {
+      match field {
+        "owner.name" => <a class="row-link" href="/owners/{account.id}">
+          <strong>{account.owner.name}</strong>
+        </a>
+        "owner.property" => "{account.owner.property}"
+        "status" => <span class="badge {tone(account.status)}">{account.status.label}</span>
+        else => if Figure.all.first_where(it => it.field() == field) is some(figure) {
+          amount = figure.within(account.balance)
+          <span class.muted={amount == 0}>{money(amount, currency)}</span>
+        }
+      }
+    }
+  </data_table.Table>
+  if @table.page_count > 1 { <data_table.Footer table={@table}/> }
+}

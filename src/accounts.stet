@@ -1,0 +1,38 @@
+// The accountants' list of every owner's balance. Someone's own sign-in is in account.stet.
+import fields
+import unicode
+import server/backend { User }
+import ./access
+import ./balance { Balance, balance_of }
+import ./state { Details, State }
+import ./status { Status, status_of }
+
+pub data ListedAccount { key id: Text, owner: Details, status: Status, balance: Balance }
+
+pub ListedAccount is fields.Fields
+
+export query list(user: User, db: State) -> List<ListedAccount> { shown_to(user, db) }
+
+// Those to pay come first, and then those to recover, each with the largest first.
+pub fn shown_to(user: User, db: State) -> List<ListedAccount> {
+  access.check_may_see_balances(user)
+  var listed = List<ListedAccount>()
+  for (id, owner) in access.owners(db, user) {
+    if not owner.has_standing_amount() { continue }
+    listed.push(ListedAccount {
+      id,
+      owner: owner.details,
+      status: status_of(owner.entries),
+      balance: balance_of(db, user, id, owner.entries),
+    })
+  }
+
+  listed.sorted_by(
+    it => (
+      -it.balance.to_pay,
+      -it.balance.to_recover,
+      unicode.name_key(it.owner.name),
+      unicode.name_key(it.owner.property),
+    )
+  )
+}

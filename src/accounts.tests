@@ -1,0 +1,101 @@
+import test_tabs { css }
+import server/scenarios { TestClient, anonymous, wait }
+import ./decisions { sign_on, voiding }
+import ./history { december }
+import ./main { play }
+import ./owners { add_in_december, details }
+import ./people { accountant, manager }
+import ./transfers { settle_for, transfer }
+
+with scenarios, test_tabs
+
+// Ada and Cy are owed money, Ben owes some, Di is square, and Ed's only deposit was voided.
+pub fn keep_five_accounts(ana: TestClient) {
+  ada = add_in_december(ana, details("Ada", "Mill House"))
+  transfer(ana, ada, :deposit, 500.00)
+  settle_for(ana, ada, 1250.50)
+  transfer(ana, ada, :payment, 700.00)
+
+  ben = add_in_december(ana, details("Ben", "Ferry Inn"))
+  transfer(ana, ben, :deposit, 2000.00)
+  settle_for(ana, ben, 450.00)
+  transfer(ana, ben, :refund, 1000.00)
+  sign_on(ana, ben, december(10))
+
+  settle_for(ana, add_in_december(ana, details("Cy", "North Pier")), 300.00)
+  settle_for(ana, add_in_december(ana, details("Di", "The Barn")), 0.00)
+
+  ed = add_in_december(ana, details("Ed", "The Chapel"))
+  transfer(ana, ed, :deposit, 100.00)
+  ana.send(voiding(ana, ed, 1, "Wrong owner"))
+}
+
+test "the screen lists who is owed and then who owes, and sets neither against the other" {
+  play(() => {
+    ana = accountant()
+    tab = ana.open_tab("/")
+    tab.click("Accounts")
+    expect tab.is_visible("No settlement, deposit, payment or refund stands.")
+    expect tab.texts(css(".stats dd")) == List.filled(6, Text("$0.00"))
+
+    keep_five_accounts(ana)
+    tab.reload()
+    expect tab.texts(css("th")).join("|")
+      == "Owner|Property|Status|Deposits|Settled|Paid|Refunded|To pay|To recover"
+    expect tab.texts(css("tbody td")).chunks(9).map(row => row.join("|")) == [
+      "Cy|North Pier|Needs a signature|$0.00|$300.00|$0.00|$0.00|$300.00|$0.00",
+      "Ada|Mill House|Needs a signature|$500.00|$1,250.50|$700.00|$0.00|$50.50|$0.00",
+      "Ben|Ferry Inn|Finished|$2,000.00|$450.00|$0.00|$1,000.00|$0.00|$550.00",
+      "Di|The Barn|Needs a signature|$0.00|$0.00|$0.00|$0.00|$0.00|$0.00",
+    ]
+    expect tab.texts(css(".stats dt")) == tab.texts(css("th"))[3..]
+    expect tab.texts(css(".stats dd"))
+      == ["$2,500.00", "$2,000.50", "$700.00", "$1,000.00", "$350.50", "$550.00"]
+  })
+}
+
+test "a search finds an account by its owner, property or status, and leaves the totals" {
+  play(() => {
+    ana = accountant()
+    keep_five_accounts(ana)
+    tab = ana.open_tab("/accounts")
+    for (words, found) in [
+      ("ada", "Ada"), ("pier", "Cy"), ("finished", "Ben"), ("needs a signature", "Cy Ada Di"),
+    ] {
+      tab.type("Find an account", words)
+      wait(1s)
+      expect tab.texts(css("tbody strong")).join(" ") == found
+      expect tab.texts(css(".stats dd"))[0] == "$2,500.00"
+    }
+
+    tab.click("Cy")
+    expect tab.is_visible("To pay $300.00")
+  })
+}
+
+test "the largest to recover comes first, and ties go by name and property, whatever the capitals" {
+  play(() => {
+    ana = accountant()
+    in_order = [
+      ("Zoe", "Inn"), ("al z", "Inn"), ("Ala", "barn"), ("ALA", "Mill"), ("Bo", "Inn"),
+      ("émile", "Inn"), ("Éva", "Inn"),
+    ]
+    for (name, property) in in_order.reversed() {
+      id = add_in_december(ana, details(name, property))
+      transfer(ana, id, :deposit, if name == "Zoe" { 100.00 } else { 99.99 })
+    }
+
+    listed = ana.send(Server.accounts.list())
+    expect listed.map(it => "{it.owner.name} {it.owner.property}")
+      == in_order.map(((name, property)) => "{name} {property}")
+  })
+}
+
+test "nobody else can see the accounts" {
+  play(() => {
+    leo = manager("leo")
+    expect not leo.open_tab("/").is_visible("Accounts")
+    expect leo.open_tab("/accounts").is_visible("Only an accountant can see balances.")
+    expect anonymous().send(Server.accounts.list()) fails e and e.kind is :signed_out
+  })
+}
