@@ -282,8 +282,9 @@ fn set_up_users(name: Str) -> Customer {
     people: [user],
     staff: [copy ana],
     staff_only: [
-      "/_calls/accounts/*", "/_calls/decisions/*", "/_calls/owners/remove", "/_calls/people/*",
-      "/_calls/transfers/*", "/_calls/production/update", "/_calls/production/time_zones",
+      "/accounts.csv", "/_calls/accounts/*", "/_calls/decisions/*", "/_calls/owners/remove",
+      "/_calls/people/*", "/_calls/transfers/*", "/_calls/production/update",
+      "/_calls/production/time_zones",
     ],
     // `leavers` may use what's shared, so those routes need someone who has already left.
     refused: [(signed_out, "/_calls/account/me"), (gone, for_the_whole_crew)],

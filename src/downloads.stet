@@ -1,10 +1,12 @@
 // The lists as spreadsheets, for the production's wrap report. They're made from the page's own
 // queries, so each person gets just what their screen shows.
 import csv
+import error
 import time { Date }
 import server/backend { Request, User }
 import server/http
 import server/sheets
+import ./accounts
 import ./complaints
 import ./overview
 import ./state { database }
@@ -56,6 +58,43 @@ pub fn complaints_sheet(user: User, request: Request) -> http.Response {
   }
 
   sheets.download("complaints.csv", sheet)
+}
+
+pub fn accounts_sheet(user: User, request: Request) -> http.Response {
+  (listed, currency) = database.read(request, db => {
+    // It only refuses someone who isn't an accountant.
+    shown = accounts.shown_to(user, db) catch _ { fail error.forbidden() }
+    (shown, db.production.currency)
+  })
+
+  var sheet = csv.Writer.for_people(',', [:words, :words, :words])
+  sheet.write_row([
+    "Owner",
+    "Property",
+    "Status",
+    "Deposits ({currency})",
+    "Settled ({currency})",
+    "Paid ({currency})",
+    "Refunded ({currency})",
+    "To pay ({currency})",
+    "To recover ({currency})",
+  ])
+  for account in listed {
+    sums = account.balance
+    sheet.write_row([
+      account.owner.name,
+      account.owner.property,
+      account.status.label,
+      "{sums.deposits}",
+      "{sums.settled}",
+      "{sums.paid}",
+      "{sums.refunded}",
+      "{sums.to_pay}",
+      "{sums.to_recover}",
+    ])
+  }
+
+  sheets.download("accounts.csv", sheet)
 }
 
 fn day_or_blank(day: Date?) -> Text {

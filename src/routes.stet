@@ -44,6 +44,7 @@ pub fn add(edit router: backend.Router) {
   transfers.add_routes(edit router)
   router.read("GET /owners.csv", downloads.owners_sheet)
   router.read("GET /complaints.csv", downloads.complaints_sheet)
+  router.read("GET /accounts.csv", downloads.accounts_sheet)
   router.stream("GET /files/:id/:file_id", attachments.send)
   backend.add_sign_out(edit router, database)
   router.background(() => account_mail.send_links(database))

@@ -1,4 +1,5 @@
 // Every owner's balance. A location manager who comes here gets the error page.
+import icons { Icon }
 import extra/data_table { FilterOption, column }
 import ../../src/accounts { ListedAccount }
 import ../../src/balance { Balance }
@@ -41,6 +42,9 @@ view AccountsScreen() at "/accounts" in Shell {
     <hgroup>
       <h1>"Accounts"</h1><p>"Totals for {@listed.size.with_noun("owner", "owners")}"</p>
     </hgroup>
+    <a class="button ghost" href="/accounts.csv" download>
+      <Icon name={icons.download}/>"Spreadsheet"
+    </a>
   </header>
   <dl class="stats totals">
     for figure in Figure.all key figure {
