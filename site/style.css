@@ -119,7 +119,7 @@
   .timeline > li > time { grid-area: 1 / 2; text-align: start }
 }
 
-/* The release form */
+/* The release form and the statement */
 .covered { overflow-wrap: anywhere }
 .paper {
   display: grid; gap: 1.25rem; width: 100%; max-width: 46rem; margin-inline: auto; padding: clamp(1.25rem, 6vw, 4rem);
@@ -131,5 +131,8 @@
 .paper :is(dt, dd) { margin: 0; font-size: 1em }
 .signatures { display: grid; grid-template-columns: 2fr 2fr 1fr; gap: 1.5rem; padding-block-start: 4rem; break-inside: avoid }
 .signatures > span { border-block-start: 1px solid; font-size: 0.875em }
+.statement :is(th, td) { vertical-align: baseline }
+.statement td:not(.words) { white-space: nowrap }
+.statement .words { width: 100%; overflow-wrap: anywhere }
 @media screen { .paper { box-shadow: 0 1px 8px #0002 } }
 @media print { .screen-only, .shell > header { display: none } }

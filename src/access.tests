@@ -283,7 +283,7 @@ fn set_up_users(name: Str) -> Customer {
     staff: [copy ana],
     staff_only: [
       "/accounts.csv", "/_calls/accounts/*", "/_calls/decisions/*", "/_calls/owners/remove",
-      "/_calls/people/*", "/_calls/transfers/*", "/_calls/production/update",
+      "/_calls/people/*", "/_calls/statement/*", "/_calls/transfers/*", "/_calls/production/update",
       "/_calls/production/time_zones",
     ],
     // `leavers` may use what's shared, so those routes need someone who has already left.

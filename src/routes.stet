@@ -18,6 +18,7 @@ import ./production
 import ./releases
 import ./reset
 import ./state { database }
+import ./statement
 import ./transfers
 
 pub fn config() -> http.Config {
@@ -41,6 +42,7 @@ pub fn add(edit router: backend.Router) {
   production.add_routes(edit router)
   releases.add_routes(edit router)
   reset.add_routes(edit router)
+  statement.add_routes(edit router)
   transfers.add_routes(edit router)
   router.read("GET /owners.csv", downloads.owners_sheet)
   router.read("GET /complaints.csv", downloads.complaints_sheet)

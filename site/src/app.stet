@@ -14,6 +14,7 @@ import ./release_form_screen
 import ./releases_screen
 import ./reset_screens
 import ./sign_in { SignInForm }
+import ./statement_screen
 
 // The page's settings, which an ordinary app leaves as they are.
 const config = site.Config {}

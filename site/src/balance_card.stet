@@ -1,5 +1,6 @@
 // An owner's balance, and the forms that move it. Only accountants are shown these.
 import calls
+import icons { Icon }
 import ../../src/balance { Balance }
 import ../../src/history { Transfer }
 import ../../src/review { Ledger }
@@ -16,6 +17,9 @@ pub view BalanceCard(ledger: Ledger, sums: Balance) {
       for kind in Transfer.all key kind {
         <button class="small" on.click={@open = kind}>"Record a {kind.name}"</button>
       }
+      <a class="button small ghost" href="/owners/{ledger.payee.owner_id}/statement">
+        <Icon name={icons.printer}/>"Print a statement"
+      </a>
     </div>
   </div>
   if @open is some(kind) {

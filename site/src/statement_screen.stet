@@ -1,0 +1,66 @@
+// A statement to print for the owner. A location manager who comes here gets the error page.
+import icons { Icon }
+import locale
+import ../../src/statement { Statement }
+import ./layout { Shell }
+import ./wording { kind_of, money }
+
+view StatementScreen(id: Text) at "/owners/{id}/statement" in Shell {
+  live account = await Server.statement.get(id)
+
+  <title>"Statement for {@account.owner.name}"</title>
+  <div class="row screen-only">
+    <a href="/owners/{id}">"Back to {@account.owner.name}"</a>
+    <button class="primary end" on.click={Window.print()}>
+      <Icon name={icons.printer}/>"Print"
+    </button>
+  </div>
+  <article class="paper light">
+    <h1>"Statement of account"</h1>
+    <dl>
+      <dt>"Production"</dt><dd>{@account.production.title}</dd>
+      <dt>"Owner"</dt><dd>{@account.owner.name}</dd>
+      <dt>"Property"</dt><dd>{@account.owner.property}</dd>
+      if not @account.owner.address.is_blank() {
+        <dt>"Address"</dt><dd>{@account.owner.address}</dd>
+      }
+      <dt>"Date"</dt><dd>{locale.date(@account.today)}</dd>
+    </dl>
+    if not @account.lines.is_empty() { <Lines account={@account}/> }
+    if @account.may_change {
+      <p>"A complaint is still open, so the balance may change."</p>
+    }
+    <p><strong>{who_owes_whom(@account)}</strong></p>
+  </article>
+}
+
+view Lines(account: Statement) {
+  <table class="statement">
+    <thead><tr><th>"Date"</th><th>"Entry"</th><th class="number">"Amount"</th></tr></thead>
+    <tbody>
+      for line in account.lines {
+        <tr>
+          <td>{locale.date(line.day)}</td>
+          <td class="words">
+            {kind_of(line.event)}
+            if line.complaint is some(text) { ": {text}" }
+          </td>
+          <td class="number">{money(line.amount, account.production.currency)}</td>
+        </tr>
+      }
+    </tbody>
+  </table>
+}
+
+fn who_owes_whom(account: Statement) -> Text {
+  (sums, currency) = (account.balance, account.production.currency)
+  if sums.to_pay > 0 {
+    return "The production is to pay {money(sums.to_pay, currency)} to the owner."
+  }
+
+  if sums.to_recover > 0 {
+    return "The owner is to return {money(sums.to_recover, currency)} to the production."
+  }
+
+  "The account is square, so neither owes the other anything."
+}
