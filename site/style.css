@@ -27,6 +27,9 @@
 .with-aside { display: grid; grid-template-columns: minmax(0, 1fr); gap: 2rem; align-items: start }
 @media (width > 60rem) { .with-aside { grid-template-columns: minmax(0, 1fr) 19rem } }
 .stats { margin-block-end: 1rem }
+.totals { display: flex; flex-wrap: wrap; gap: 1rem 1.5rem }
+.totals > div { flex: 1 0 8rem; min-width: max-content }
+.totals dd { font-size: 1.5rem }
 .settings { max-width: 32rem }
 .form-dialog { width: 32rem }
 .form-dialog form > :is(p, ul) { margin-block: 0 }
@@ -75,7 +78,9 @@
 
 .balance { --gap: 0.75rem }
 .card.balance { margin-block-end: 0.75rem }
+dialog .balance { padding: 0.75rem; border-radius: var(--radius); background: var(--muted) }
 .headline { margin: 0; font: bold 1.25rem var(--font-heading) }
+dialog .headline { font-size: 1.05rem }
 .sums { display: flex; flex-wrap: wrap; gap: 0.5rem 2rem; margin: 0 }
 .sums dt { color: var(--muted-foreground); font-size: 0.875em }
 .sums dd { margin: 0; font-variant-numeric: tabular-nums }

@@ -74,7 +74,7 @@ view AccountsTable(listed: List<ListedAccount>, currency: Str) {
   >
     view cell(account, field) {
       match field {
-        "owner.name" => <a class="row-link" href="/owners/{account.id}">
+        "owner.name" => <a class="row-link owner-link" href="/owners/{account.id}">
           <strong>{account.owner.name}</strong>
         </a>
         "owner.property" => "{account.owner.property}"
