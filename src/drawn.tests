@@ -5,12 +5,14 @@ import random { Rng }
 import test_tabs { css }
 import time { Date }
 import server/scenarios { TestClient }
+import ./accounts
+import ./balance { Balance }
 import ./complaints
 import ./decisions { settling, voiding }
 import ./entries
 import ./history { Release, Visit, february }
 import ./main { play }
-import ./model { Folder, Item }
+import ./model { Folder, Item, Kind }
 import ./overview
 import ./owner_file { file_of }
 import ./owners { add_owner }
@@ -18,6 +20,8 @@ import ./people { accountant, manager }
 import ./releases
 import ./review { Review }
 import ./state { Amount, Details, Money }
+import ./statement
+import ./transfers { TransferAmount, transferring }
 
 const today = Date { year: 2027, month: 3, day: 1 }
 
@@ -27,13 +31,15 @@ test "the server agrees with a plain model" (seed: u32) with scenarios, test_tab
   play(() => {
     (ana, leo) = (accountant(), manager("leo"))
     var dice = random.new(seed), folders = ["Cy", "Ada", "Bo"].map(name => new_folder(leo, name))
-    for step in 0..60 {
+    for step in 0..80 {
       edit folder = folders[dice.below(folders.size)]
 
       // Days drift later, but often tie or go back.
-      day = february(1 + step / 15 + dice.below(3))
+      day = february(1 + step / 20 + dice.below(3))
       if dice.below(8) == 0 {
         sign_from_an_old_screen(ana, edit folder, edit dice, day)
+      } else if dice.below(12) == 0 {
+        transfer_from_an_old_screen(ana, edit folder, edit dice, day)
       } else {
         take_step(ana, edit folder, edit dice, day)
       }
@@ -42,6 +48,7 @@ test "the server agrees with a plain model" (seed: u32) with scenarios, test_tab
       if step % 10 == 9 {
         check_lists(ana, folders, sees_amounts: true)
         check_lists(leo, folders, sees_amounts: false)
+        check_accounts(ana, folders)
       }
     }
 
@@ -59,11 +66,11 @@ fn new_folder(client: TestClient, name: Str) -> Folder {
   folder
 }
 
-type Step = visit | complain | note | settle | sign | void | move
+type Step = visit | complain | note | settle | sign | void | move | transfer
 
 const steps: [Step] = [
   :visit, :complain, :complain, :note, :settle, :settle, :settle, :sign, :sign, :sign, :void, :void,
-  :move,
+  :move, :transfer, :transfer, :transfer, :transfer,
 ]
 
 fn take_step(ana: TestClient, edit folder: Folder, edit dice: Rng, day: Date) {
@@ -89,6 +96,10 @@ fn take_step(ana: TestClient, edit folder: Folder, edit dice: Rng, day: Date) {
     }
     :sign => (signing(file_of(ana, id).review, day), folder.add(:release, day))
     :void => (voiding(ana, id, number, "A mistake"), folder.void(number))
+    :transfer => {
+      (transfer, kind) = draw_transfer(ana, folder, edit dice, day)
+      (transfer, folder.add(kind, day))
+    }
     :move => {
       move(ana, edit folder)
       return
@@ -117,6 +128,31 @@ fn sign_from_an_old_screen(ana: TestClient, edit folder: Folder, edit dice: Rng,
   expect is_accepted(ana, old_call) == is_fair
 }
 
+// The amount is often just at the limit, or a cent to either side of it.
+fn draw_transfer(
+  ana: TestClient,
+  folder: Folder,
+  edit dice: Rng,
+  day: Date,
+) -> (ExportCall<()>, Kind) {
+  limit = folder.balance().abs().units
+  cents = [limit - 1, limit, limit + 1, limit / 2, dice.below(100_000)][dice.below(5)]
+  amount = TransferAmount.of(Money.units(max(cents, 1))) else panic("that's in range")
+  match dice.below(5) {
+    0 => (transferring(ana, folder.id, :deposit, amount, day: day), :deposit(amount))
+    1 | 2 => (transferring(ana, folder.id, :payment, amount, day: day), :payment(amount))
+    else => (transferring(ana, folder.id, :refund, amount, day: day), :refund(amount))
+  }
+}
+
+fn transfer_from_an_old_screen(ana: TestClient, edit folder: Folder, edit dice: Rng, day: Date) {
+  ((old_call, kind), shown) = (draw_transfer(ana, folder, edit dice, day), folder.money_items())
+  for _ in 0..=dice.below(2) { take_step(ana, edit folder, edit dice, day) }
+
+  is_fair = folder.money_items() == shown and folder.add(kind, day)
+  expect is_accepted(ana, old_call) == is_fair
+}
+
 fn signing(review: Review, day: Date) -> ExportCall<()> {
   Server.decisions.sign_off(Seen.of(review), day, Release { signed_by: "The owner" })
 }
@@ -136,6 +172,7 @@ fn check_file(client: TestClient, folder: Folder, sees_amounts: Bool) {
   file = file_of(client, folder.id)
   expect file.status.label == folder.need() and file.is_reopened == folder.is_reopened()
   expect file.lines.size == folder.count
+  expect file.balance.map(figures_in) == if sees_amounts { some(folder.figures()) } else { none }
 
   standing = file.lines.filter(line => line.voided is none)
   expect standing.map(it => (it.number, it.day)) == folder.in_order().map(it => (it.number, it.day))
@@ -143,8 +180,7 @@ fn check_file(client: TestClient, folder: Folder, sees_amounts: Bool) {
     line = standing[position]
     expect line.mark?.label == folder.mark(item)
     expect line.is_open == folder.open_complaints().has(item.number)
-    expect line.paid?.amount
-      == if sees_amounts and item.kind is :settlement(_, paid) { some(paid) } else { none }
+    expect line.paid?.amount == if sees_amounts { item.amount() } else { none }
     later: List<Item> = if item.kind is :release { folder.overtaking(item) } else { [] }
     expect line.overtaken_by == later.map(it => it.number).sorted()
   }
@@ -245,7 +281,37 @@ fn check_releases(client: TestClient, folders: [Folder]) {
   )
 }
 
-// The page adds these up. An owner's total is of their settlements, and the other is of complaints.
+fn figures_in(sums: Balance) -> List<Money> {
+  [sums.deposits, sums.settled, sums.paid, sums.refunded, sums.to_pay, sums.to_recover]
+}
+
+fn check_accounts(ana: TestClient, folders: [Folder]) {
+  by_name = folders.filter(it => not it.money_items().is_empty()).sorted_by(it => it.name[..])
+  expected = by_name.filter(it => it.balance() > 0).sorted_by(it => -it.balance())
+    + by_name.filter(it => it.balance() < 0).sorted_by(it => it.balance())
+    + by_name.filter(it => it.balance() == 0)
+  expect ana.send(Server.accounts.list()).map(it => (copy it.id, figures_in(it.balance)))
+    == expected.map(it => (copy it.id, it.figures()))
+  expect rows_of(ana, "/accounts.csv") == expected.map(folder => {
+    "{folder.name}|Mill House|{folder.need()}|{folder.figures().map(it => "{it}").join("|")}"
+  })
+
+  for folder in folders { check_statement(ana, folder) }
+}
+
+fn check_statement(ana: TestClient, folder: Folder) {
+  printed = ana.send(Server.statement.get(folder.id))
+  expect printed.lines.map(it => (it.number, it.day, some(it.amount)))
+    == folder.money_items().map(it => (it.number, it.day, it.amount()))
+  expect printed.lines.map(it => it.complaint) == folder.money_items().map(item => {
+    if item.kind is :settlement(number, _) { some("Damage {number}") } else { none }
+  })
+
+  expect figures_in(printed.balance) == folder.figures()
+  expect printed.may_change == not folder.open_complaints().is_empty()
+}
+
+// The page shows these. An owner's total is of their settlements, and the other is of complaints.
 fn check_totals(ana: TestClient, folders: [Folder]) {
   tab = ana.open_tab("/complaints")
   open = folders.sum(folder => folder.open_complaints().size)
@@ -257,6 +323,10 @@ fn check_totals(ana: TestClient, folders: [Folder]) {
     tab.visit("/owners/{folder.id}")
     expect tab.texts(css(".sums dd"))[1].replace(",", "") == "${folder.total()}"
   }
+
+  tab.visit("/accounts")
+  expect tab.texts(css(".stats dd")).map(it => it.replace(",", ""))
+    == List.filled_by(6, column => "${folders.sum(folder => folder.figures()[column])}")
 
   tab.visit("/")
   expect tab.texts(css("[role=tab]")) == [

@@ -7,6 +7,9 @@ pub type Kind =
   | visit
   | complaint
   | settlement(complaint: Int, amount: Money)
+  | deposit(Money)
+  | payment(Money)
+  | refund(Money)
   | release
   | note
   | move
@@ -32,6 +35,37 @@ pub fn Folder.paid_for(self, complaint: Int) -> Money? {
 
 pub fn Folder.total(self) -> Money {
   @items.sum(item => if item.kind is :settlement(_, amount) { amount } else { 0 })
+}
+
+pub fn Item.amount(self) -> Money? {
+  match @kind {
+    :settlement(_, amount) | :deposit(amount) | :payment(amount) | :refund(amount) => amount
+    else => none
+  }
+}
+
+// What a statement lists, and what a transfer's screen has to have shown.
+pub fn Folder.money_items(self) -> List<Item> { @in_order().filter(item => item.amount() is not none) }
+
+// It's above zero if we owe the owner.
+pub fn Folder.balance(self) -> Money {
+  @items.sum(item => match item.kind {
+    :settlement(_, amount) | :refund(amount) => amount
+    :deposit(amount) | :payment(amount) => -amount
+    else => 0
+  })
+}
+
+// Deposits, settled, paid, refunded, to pay and to recover.
+pub fn Folder.figures(self) -> List<Money> {
+  [
+    @items.sum(item => if item.kind is :deposit(amount) { amount } else { 0 }),
+    @total(),
+    @items.sum(item => if item.kind is :payment(amount) { amount } else { 0 }),
+    @items.sum(item => if item.kind is :refund(amount) { amount } else { 0 }),
+    if @balance() > 0 { @balance() } else { 0 },
+    if @balance() < 0 { -@balance() } else { 0 },
+  ]
 }
 
 pub fn Folder.open_complaints(self) -> List<Int> {
@@ -78,6 +112,8 @@ pub fn Folder.deciding_items(self) -> List<Item> {
 pub fn Folder.add(edit self, kind: Kind, day: Date) -> Bool {
   is_fair = match kind {
     :settlement(complaint, _) => @open_complaints().has(complaint)
+    :payment(amount) => @balance() - amount >= 0
+    :refund(amount) => @balance() + amount <= 0
     :release => @need() == "Needs a signature"
       and not @all_of(:visit).is_empty()
       and (@all_of(:visit) + @all_of(:complaint)).all(item => item.day <= day)
