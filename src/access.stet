@@ -85,6 +85,8 @@ pub fn payment(db: State, user: User, id: Str, number: Int) -> Payment? {
 
 // The amount of a settlement or a transfer. Only call this for an accountant.
 pub fn amount(db: State, user: User, id: Str, number: Int) -> Amount {
+  claim result.units == brief.amount_of(db, id, number)
+
   payment(db, user, id, number)?.amount
     else panic("each has an amount, which an accountant may see")
 }

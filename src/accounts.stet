@@ -4,6 +4,7 @@ import unicode
 import server/backend { User }
 import ./access
 import ./balance { Balance, balance_of }
+import ./roles
 import ./state { Details, State }
 import ./status { Status, status_of }
 
@@ -15,6 +16,8 @@ export query list(user: User, db: State) -> List<ListedAccount> { shown_to(user,
 
 // Those to pay come first, and then those to recover, each with the largest first.
 pub fn shown_to(user: User, db: State) -> List<ListedAccount> {
+  claim succeeds == roles.is_accountant(user.role)
+
   access.check_may_see_balances(user)
   var listed = List<ListedAccount>()
   for (id, owner) in access.owners(db, user) {

@@ -1,6 +1,7 @@
 // Who owes whom. Like a status, it's worked out each time, so it can't fall behind.
 import server/backend { User }
 import ./access
+import ./brief
 import ./history { Entry, Transfer }
 import ./state { Money, State }
 
@@ -26,8 +27,13 @@ pub fn Balance.limit_on(self, kind: Transfer) -> Money? {
 
 // Only call this for an accountant.
 pub fn balance_of(db: State, user: User, id: Str, entries: [Entry]) -> Balance {
+  spec owed = brief.balance(db, id, entries, entries.size)
+  claim result.to_pay.units == max(owed, 0) and result.to_recover.units == max(-owed, 0)
+
   var deposits: Money = 0, settled: Money = 0, paid: Money = 0, refunded: Money = 0
   for number, entry in entries {
+    invariant (settled + refunded - deposits - paid).units == brief.balance(db, id, entries, number)
+
     if not entry.stands() { continue }
     match entry.event {
       :transfer(:deposit) => deposits += access.amount(db, user, id, number)

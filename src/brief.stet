@@ -2,6 +2,7 @@
 // they check, not even `Entry.stands`, so they can't share its mistakes.
 import time { Date }
 import server/backend { Tx }
+import server/private_rows
 import ./history { Entry, Event, Stamp }
 import ./state { State }
 
@@ -80,6 +81,38 @@ pub spec fn counts(entries: [Entry], number: Int) -> Bool {
 
 pub spec fn numbers_that_count(entries: [Entry]) -> [Int] {
   range_list(0, entries.size).filter(number => counts(entries, number))
+}
+
+// ## Money
+// These count in cents.
+
+pub spec fn amount_of(db: State, id: Str, number: Int) -> Int {
+  saved = db.payments.row((id, number)) else return 0
+  saved.read(private_rows.read_as(saved.owner))?.amount.units else 0
+}
+
+// What this entry adds to the balance, which is above zero if we owe the owner.
+pub spec fn effect_of(db: State, id: Str, entries: [Entry], number: Int) -> Int {
+  entry = entries.get(number) else return 0
+  if entry.voiding is not none { return 0 }
+  match entry.event {
+    :settlement(_) | :transfer(:refund) => amount_of(db, id, number)
+    :transfer(:deposit | :payment) => -amount_of(db, id, number)
+    else => 0
+  }
+}
+
+// The balance of the first `count` entries.
+pub spec fn balance(db: State, id: Str, entries: [Entry], count: Int) -> Int {
+  range_list(0, count).sum(number => effect_of(db, id, entries, number))
+}
+
+pub spec fn numbers_with_money(entries: [Entry]) -> [Int] {
+  range_list(0, entries.size).filter(number => {
+    entries.get(number) is some(entry)
+      and entry.voiding is none
+      and entry.event is :settlement(_) | :transfer(_)
+  })
 }
 
 // ## Files

@@ -45,7 +45,9 @@ pub fn Item.amount(self) -> Money? {
 }
 
 // What a statement lists, and what a transfer's screen has to have shown.
-pub fn Folder.money_items(self) -> List<Item> { @in_order().filter(item => item.amount() is not none) }
+pub fn Folder.money_items(self) -> List<Item> {
+  @in_order().filter(item => item.amount() is not none)
+}
 
 // It's above zero if we owe the owner.
 pub fn Folder.balance(self) -> Money {

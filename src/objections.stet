@@ -2,7 +2,9 @@
 import time { Date }
 import ./brief
 import ./history { Entry, Event }
-import ./status { has_open_complaint, is_in_force, is_open_complaint, is_settled, status_of }
+import ./status {
+  has_open_complaint, is_in_force, is_open_complaint, is_reopened, is_settled, status_of,
+}
 
 pub type Objection =
   | already_settled
@@ -74,4 +76,13 @@ pub proof fn a_complaint_reopens(entries: [Entry]) {
 pub proof fn a_returning_crew_reopens(entries: [Entry]) {
   require entries.last() is some(added) and added.voiding is none and added.event is :visit(_)
   claim status_of(entries) is not :finished
+}
+
+// Here `before` becomes `after` by gaining a transfer, or by a change to one, such as its void.
+pub proof fn a_transfer_finishes_and_reopens_nobody(before: [Entry], after: [Entry], number: Int) {
+  require before.size <= after.size and after.get(number)?.event is some(:transfer(_))
+  require before.get(number)?.event is none | some(:transfer(_))
+  require every other in 0..after.size { other == number or before.get(other) == after[other] }
+  claim status_of(after) == status_of(before) and is_reopened(after) == is_reopened(before)
+  claim every other: Int { is_in_force(after, other) == is_in_force(before, other) }
 }

@@ -49,8 +49,8 @@ pub data Voided { reason: Text, byline: Byline }
 
 export query get(user: User, db: State, id: Text) -> OwnerFile {
   claim if succeeds and not roles.is_accountant(user.role) {
-    result.removal is none and every shown in result.lines {
-      if shown.event is :settlement(_) | :release(_) { shown.files.is_empty() }
+    result.removal is none and result.balance is none and every shown in result.lines {
+      if shown.event is :settlement(_) | :transfer(_) | :release(_) { shown.files.is_empty() }
     }
   }
 

@@ -1,12 +1,13 @@
-// Proves that no list or file tells a location manager anything about a payment or a release's
-// remarks, whether it stands or was voided. Each function asks a query, swaps one secret for any
-// other, and asks again. Add a pair for each new query that reads the owners, since one for them
-// all is too much for the prover.
+// Proves that no list or file tells a location manager anything about an amount, its memo or a
+// release's remarks, whether it stands or was voided. Each function asks a query, swaps one secret
+// for any other, and asks again. Add a pair for each new query that reads the owners, since one for
+// them all is too much for the prover.
 //
 // Nothing calls this code, but main.stet imports it so that it's proved.
-import server/backend { User }
+import server/backend { Now, User }
 import server/private_rows { Private }
 import ./access
+import ./accounts
 import ./complaints
 import ./history { Release, Remark }
 import ./overview
@@ -14,6 +15,7 @@ import ./owner_file
 import ./releases
 import ./roles
 import ./state { Owner, Payment, State }
+import ./statement
 
 // A refusal could give a secret away too.
 type Outcome<T, E> = replied(T) | refused(E)
@@ -22,16 +24,16 @@ fn outcome<T, E>(ask: fn() -> T fails E) -> Outcome<T, E> {
   :replied(ask() catch refusal { return :refused(refusal) })
 }
 
-// ## Payments
+// ## The amount and memo of a settlement or a transfer
 
-pub data Swap { settlement: (Text, Int), payment: Private<Payment> }
+pub data Swap { entry: (Text, Int), payment: Private<Payment> }
 
 pub fn owners_hide_it(user: User, edit db: State, swap: Swap) -> ProofOnly<Bool> fails nothing {
   claim result
 
   if roles.is_accountant(user.role) { return proof_only(true) }
   before = outcome(() => overview.list(user, db))
-  db.payments.put(swap.settlement, swap.payment)
+  db.payments.put(swap.entry, swap.payment)
   after = outcome(() => overview.list(user, db))
   proof_only(identical(before, after))
 }
@@ -41,7 +43,7 @@ pub fn complaints_hide_it(user: User, edit db: State, swap: Swap) -> ProofOnly<B
 
   if roles.is_accountant(user.role) { return proof_only(true) }
   before = outcome(() => complaints.list(user, db))
-  db.payments.put(swap.settlement, swap.payment)
+  db.payments.put(swap.entry, swap.payment)
   after = outcome(() => complaints.list(user, db))
   proof_only(identical(before, after))
 }
@@ -51,7 +53,7 @@ pub fn releases_hide_it(user: User, edit db: State, swap: Swap) -> ProofOnly<Boo
 
   if roles.is_accountant(user.role) { return proof_only(true) }
   before = outcome(() => releases.list(user, db))
-  db.payments.put(swap.settlement, swap.payment)
+  db.payments.put(swap.entry, swap.payment)
   after = outcome(() => releases.list(user, db))
   proof_only(identical(before, after))
 }
@@ -62,8 +64,34 @@ pub fn a_file_hides_it(user: User, edit db: State, swap: Swap, id: Text) -> Proo
 
   if roles.is_accountant(user.role) { return proof_only(true) }
   before = outcome(() => owner_file.get(user, db, id))
-  db.payments.put(swap.settlement, swap.payment)
+  db.payments.put(swap.entry, swap.payment)
   after = outcome(() => owner_file.get(user, db, id))
+  proof_only(identical(before, after))
+}
+
+pub fn accounts_hide_it(user: User, edit db: State, swap: Swap) -> ProofOnly<Bool> fails nothing {
+  claim result
+
+  if roles.is_accountant(user.role) { return proof_only(true) }
+  before = outcome(() => accounts.list(user, db))
+  db.payments.put(swap.entry, swap.payment)
+  after = outcome(() => accounts.list(user, db))
+  proof_only(identical(before, after))
+}
+
+pub fn a_statement_hides_it(
+  user: User,
+  edit db: State,
+  swap: Swap,
+  now: Now,
+  id: Text,
+) -> ProofOnly<Bool> fails nothing {
+  claim result
+
+  if roles.is_accountant(user.role) { return proof_only(true) }
+  before = outcome(() => statement.get(user, db, now, id))
+  db.payments.put(swap.entry, swap.payment)
+  after = outcome(() => statement.get(user, db, now, id))
   proof_only(identical(before, after))
 }
 
@@ -135,5 +163,32 @@ pub fn a_file_hides_remarks(user: User, edit db: State, new: Rewording, id: Text
   before = outcome(() => owner_file.get(user, db, id))
   reword(user, edit db, new)
   after = outcome(() => owner_file.get(user, db, id))
+  proof_only(identical(before, after))
+}
+
+pub fn accounts_hide_remarks(user: User, edit db: State, new: Rewording) -> ProofOnly<Bool>
+    fails nothing {
+  claim result
+
+  if roles.is_accountant(user.role) { return proof_only(true) }
+  before = outcome(() => accounts.list(user, db))
+  reword(user, edit db, new)
+  after = outcome(() => accounts.list(user, db))
+  proof_only(identical(before, after))
+}
+
+pub fn a_statement_hides_remarks(
+  user: User,
+  edit db: State,
+  new: Rewording,
+  now: Now,
+  id: Text,
+) -> ProofOnly<Bool> fails nothing {
+  claim result
+
+  if roles.is_accountant(user.role) { return proof_only(true) }
+  before = outcome(() => statement.get(user, db, now, id))
+  reword(user, edit db, new)
+  after = outcome(() => statement.get(user, db, now, id))
   proof_only(identical(before, after))
 }

@@ -46,6 +46,8 @@ pub fn Payee.new(owner_id: Str, details: Details, currency: Str) -> Payee {
 pub data Ledger { payee: Payee, numbers: List<Int> }
 
 pub fn Ledger.new(owner_id: Str, owner: Owner, currency: Str) -> Ledger {
+  claim result.numbers == brief.numbers_with_money(owner.entries)
+
   var numbers = List<Int>()
   for number, entry in owner.entries {
     if entry.stands() and entry.event.has_amount() { numbers.push(number) }

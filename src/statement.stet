@@ -5,6 +5,7 @@ import ./access
 import ./balance { Balance, balance_of }
 import ./history { Entry, Event, Particulars }
 import ./production { Production }
+import ./roles
 import ./state { Money, State }
 import ./status { has_open_complaint }
 
@@ -21,6 +22,8 @@ pub data Statement {
 pub data StatementLine { key number: Int, day: Date, event: Event, complaint: Text?, amount: Money }
 
 export query get(user: User, db: State, now: Now, id: Text) -> Statement {
+  claim if succeeds { roles.is_accountant(user.role) }
+
   access.check_may_see_balances(user)
   owner = access.owner(db, user, id)
   var lines = List<StatementLine>()

@@ -5,9 +5,11 @@ import server/backend { Tx, User }
 import server/private_rows { Private }
 import ./access
 import ./balance { balance_of }
+import ./brief
 import ./entries
 import ./history { Remark, Transfer }
 import ./review { Ledger }
+import ./roles
 import ./state { Money, Payment, State }
 
 pub type TransferAmount = Money
@@ -23,6 +25,30 @@ export mutation record(
   amount: TransferAmount,
   memo: Remark = "",
 ) {
+  spec payee = seen.value.payee
+  spec was = brief.entries_of(old db, payee.owner_id)
+  spec owed = brief.balance(old db, payee.owner_id, was, was.size)
+
+  // From a screen that's up to date, an accountant can record any deposit, and a payment or a
+  // refund of up to what's owed. What's saved is what they sent.
+  claim succeeds
+    == (roles.is_accountant(tx.role)
+      and brief.is_listed_as(old db, payee.owner_id, payee.names)
+      and payee.currency == (old db).production.currency
+      and seen.value.numbers == brief.numbers_with_money(was)
+      and brief.is_fair_day(old db, tx, day)
+      and (kind is not :payment or amount.units <= owed)
+      and (kind is not :refund or amount.units <= -owed))
+  claim if succeeds {
+    brief.adds(old db, db, tx, payee.owner_id, :transfer(kind), day)
+  }
+
+  claim if succeeds {
+    sent = Payment { amount, currency: (old db).production.currency, memo }
+    db.payments.row((payee.owner_id, was.size)) is some(saved)
+      and identical(saved, Private(access.accounts_office, sent))
+  }
+
   // This comes first, since a later refusal could give the balance away.
   access.check_accountant(tx, "Only an accountant can record a deposit, a payment or a refund.")
   id = seen.value.payee.owner_id
