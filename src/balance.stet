@@ -47,3 +47,25 @@ pub fn balance_of(db: State, user: User, id: Str, entries: [Entry]) -> Balance {
   net = settled + refunded - deposits - paid
   Balance { deposits, settled, paid, refunded, to_pay: max(net, 0), to_recover: max(-net, 0) }
 }
+
+pub proof fn grows_by_the_new_entry(
+  before: State,
+  after: State,
+  id: Str,
+  was: [Entry],
+  now: [Entry],
+) {
+  require now.size == was.size + 1 and every i in 0..was.size { now[i] == was[i] }
+  require every i in 0..was.size {
+    identical(after.payments.row((id, i)), before.payments.row((id, i)))
+  }
+
+  claim brief.balance(after, id, now, now.size)
+    == brief.balance(before, id, was, was.size) + brief.effect_of(after, id, now, was.size)
+
+  proof sum_same(
+    range_list(0, was.size),
+    i => brief.effect_of(after, id, now, i),
+    i => brief.effect_of(before, id, was, i),
+  )
+}

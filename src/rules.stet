@@ -1,9 +1,12 @@
 // What a change may do to one owner. src/state.stet names these, and tests them on every owner that
 // was changed. `was` is none for one who is being added, and `now` for one who is being removed.
 import time { Date }
+import server/private_rows { Reader }
+import ./access
+import ./brief
 import ./history { Change, Entry, Particulars }
 import ./objections
-import ./state { Owner, State }
+import ./state { Money, Owner, State }
 import ./status { status_of }
 
 fn entries(owner: Owner?) -> List<Entry> { owner?.entries else [] }
@@ -100,6 +103,40 @@ pub fn has_amounts(db: State, id: Str, was: Owner?, now: Owner?) -> Bool {
   every i in before.size..after.size {
     after[i].event is not :settlement(_) | :transfer(_) or db.payments.has((id, i))
   }
+}
+
+// No new payment leaves the owner owing us, and no new refund leaves us owing them.
+pub fn stays_within_balance(db: State, reader: Reader, id: Str, was: Owner?, now: Owner?) -> Bool {
+  proved require reader.owner == access.accounts_office
+
+  (before, after) = (entries(was), entries(now))
+  every i in before.size..after.size {
+    match after[i].event {
+      :transfer(:payment) => balance_through(db, reader, id, after, i) >= 0
+      :transfer(:refund) => balance_through(db, reader, id, after, i) <= 0
+      else => true
+    }
+  }
+}
+
+// This doesn't call `balance_of`, which it checks. Another rule refuses an entry with no amount.
+fn balance_through(db: State, reader: Reader, id: Str, saved: [Entry], last: Int) -> Money {
+  proved require reader.owner == access.accounts_office
+  require 0 <= last < saved.size
+  claim result.units == brief.balance(db, id, saved, last + 1)
+
+  var owed: Money = 0
+  for number in 0..=last {
+    invariant owed.units == brief.balance(db, id, saved, number)
+
+    stored = db.payments.get((id, number)) else continue
+    amount = stored.read(reader)?.amount else continue
+    if saved[number].voiding is not none { continue }
+    if saved[number].event is :settlement(_) | :transfer(:refund) { owed += amount }
+    if saved[number].event is :transfer(:deposit | :payment) { owed -= amount }
+  }
+
+  owed
 }
 
 pub fn takes_an_amount(owner: Owner?, number: Int) -> Bool {

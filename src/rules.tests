@@ -5,11 +5,11 @@ import server/backend_uploads { SavedFile }
 import server/private_rows { Private }
 import server/saved_state
 import ./history {
-  change, complaint, february, note, release, settlement_of, transfer_of, visit, voided,
+  Transfer, change, complaint, february, note, release, settlement_of, transfer_of, visit, voided,
 }
 import ./owners { details }
 import ./roles { Role }
-import ./state { Attachment, Details, Payment, State }
+import ./state { Amount, Attachment, Details, Payment, State }
 
 fn state_with(entries: [Entry]) -> State {
   var sample = State {}
@@ -129,6 +129,35 @@ test "a transfer has an amount, and is recorded only by an accountant" {
   deposit = [transfer_of(:deposit)]
   expect broken_by_rewrite(:accountant, [], deposit).contains("has an amount")
   expect broken_by_rewrite(:manager, [], deposit).contains("only an accountant")
+}
+
+// Adds an entry to Ada Finch's file, with its amount.
+fn add_with_amount(edit db: State, entry: Entry, amount: Amount) {
+  var ada = db.owners.get("ada") else panic("she's listed")
+  payment = Payment { amount, currency: "USD", memo: "" }
+  db.payments.insert(("ada", ada.entries.size), Private("accounts", payment))
+  ada.entries.push(entry)
+  db.owners.put("ada", ada)
+}
+
+test "no payment or refund is for more than is owed" {
+  (deposit, fair, unfair): (Amount, Transfer, Transfer) =
+    each((400.00, :payment, :refund), (500.00, :refund, :payment))
+  var sample = state_with([complaint(1)])
+  add_with_amount(edit sample, settlement_of(0), 450.00)
+  add_with_amount(edit sample, transfer_of(:deposit), deposit)
+  add_with_amount(edit sample, voided(transfer_of(:deposit)), 9000.00)
+  expect broken_by_adding(sample, fair, [30.00, 20.00]) == ""
+  expect broken_by_adding(sample, :deposit, [9000.00]) == ""
+  expect broken_by_adding(sample, fair, [50.01]).contains("more than is owed")
+  expect broken_by_adding(sample, fair, [30.00, 20.01]).contains("more than is owed")
+  expect broken_by_adding(sample, unfair, [0.01]).contains("more than is owed")
+}
+
+fn broken_by_adding(sample: State, kind: Transfer, amounts: [Amount]) -> Text {
+  broken_by(:accountant, sample, db => {
+    for amount in amounts { add_with_amount(edit db, transfer_of(kind), amount) }
+  })
 }
 
 test "any transfer that stands holds back a new currency" {

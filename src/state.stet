@@ -6,6 +6,7 @@ import server/members
 import server/private_rows { Private }
 import server/saved_state
 import server/store
+import ./access
 import ./history { Detail, Entry, Name, Particulars, Remark }
 import ./production { Currency, Production }
 import ./roles { Role }
@@ -62,7 +63,7 @@ pub type State {
   pub names: store.Table<Text, Name> = store.Table(),
   pub owners: store.Table<Text, Owner, store.InMemory, OwnerIndexes> = store.Table(),
 
-  // By the owner's id and the entry's number. Only `access.payment` can look inside one.
+  // By the owner's id and the entry's number. Only `access.payment` and the rules can look inside.
   pub payments: store.Table<(Text, Int), Private<Payment>> = store.Table(),
 
   // By the owner's id and the file's.
@@ -215,6 +216,13 @@ pub State is saved_state.Stored {
       payments.all_old_rows(before.payments, _ => false),
     )
     proved require kept_amounts
+
+    within_limits = owners.all_changes(before.owners, (id, was, now) => {
+      rules.stays_within_balance(after, private_rows.read_as(access.accounts_office), id, was, now)
+    })
+
+    kept_limits = tx.keeps_rule("no payment or refund is for more than is owed", within_limits)
+    proved require kept_limits
 
     kept_uploads = tx.keeps_rule(
       "a file is attached in the user's own name, to a standing entry whose files they may see",

@@ -4,7 +4,7 @@ import time { Date }
 import server/backend { Tx, User }
 import server/private_rows { Private }
 import ./access
-import ./balance { balance_of }
+import ./balance { balance_of, grows_by_the_new_entry }
 import ./brief
 import ./entries
 import ./history { Remark, Transfer }
@@ -49,6 +49,12 @@ export mutation record(
       and identical(saved, Private(access.accounts_office, sent))
   }
 
+  // It moves the balance by just its amount.
+  claim if succeeds {
+    brief.balance(db, payee.owner_id, brief.entries_of(db, payee.owner_id), was.size + 1)
+      == if kind is :refund { owed + amount.units } else { owed - amount.units }
+  }
+
   // This comes first, since a later refusal could give the balance away.
   access.check_accountant(tx, "Only an accountant can record a deposit, a payment or a refund.")
   id = seen.value.payee.owner_id
@@ -65,6 +71,8 @@ export mutation record(
     currency,
     memo,
   }))
+
+  proof grows_by_the_new_entry(old db, db, id, was, brief.entries_of(db, id))
 }
 
 fn too_much(kind: Transfer, limit: Money, currency: Str) -> calls.CallError {
