@@ -5,6 +5,7 @@ import json
 import os
 import subprocess
 import time
+import urllib.error
 import urllib.request
 import uuid
 from collections import Counter
@@ -67,6 +68,26 @@ def follow_owner(number):
     return owner
 
 
+def transfer(owner, kind, amount):
+    """Returns whether it was accepted."""
+    seen = call("owner_file/get", id=owner)["ledger"]
+    try:
+        call("transfers/record", seen=seen, kind=kind, day="2020-02-05", amount=amount, memo="m" * 1000)
+    except urllib.error.HTTPError as refusal:
+        assert refusal.code == 400, refusal
+        return False
+    return True
+
+
+def move_money(owners):
+    """Of each four owners, the first is left with the largest deposit and the third is paid in part."""
+    for unsettled, finished in zip(owners[0::4], owners[2::4]):
+        assert transfer(unsettled, "deposit", 999_999_999) and transfer(finished, "payment", 10)
+    for amount in [0, -5, 10.005, 999_999_999.01]:
+        assert not transfer(owners[0], "deposit", amount), amount
+    assert not transfer(owners[2], "payment", 0.26)
+
+
 def attach_photo(owner):
     arguments = json.dumps({"id": owner, "number": 0, "upload": 1}).encode()
     part = b'--cut\r\nContent-Disposition: form-data; name=%s\r\n\r\n%s\r\n'
@@ -77,6 +98,7 @@ def attach_photo(owner):
 with server():
     call("account/sign_in", **LOGIN)
     owners = [follow_owner(number) for number in range(OWNERS)]
+    move_money(owners)
     attach_photo(owners[0])
 
 with server():
@@ -85,5 +107,7 @@ with server():
     standings = Counter(release["standing"] for release in call("releases/list"))
     assert standings == {"in_force": 125, "overtaken": 125}, standings
     assert fetch("/complaints.csv").count(b",10.25\r\n") == 375
+    owed = [row.split(",")[-2:] for row in fetch("/accounts.csv").decode().splitlines()[1:]]
+    assert owed == [["10.25", "0.00"]] * 250 + [["0.25", "0.00"]] * 125 + [["0.00", "999999999.00"]] * 125
     photo = call("owner_file/get", id=owners[0])["lines"][0]["files"][0]
     assert fetch(f"/files/{owners[0]}/{photo['id']}") == PHOTO
