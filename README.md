@@ -1,10 +1,12 @@
 # Signed Off After the Shoot
 
-A web app that follows each property owner on a film from the last day of filming to a final release. Location managers log visits, complaints and photos. The accountant settles complaints and records signed releases. Everyone sees who needs a settlement, a signature or nothing, and which releases have been overtaken by a reshoot or a new complaint. It prints release forms, and gives its lists of owners and complaints as spreadsheets.
+A web app that follows each property owner on a film from the last day of filming to a final release. Location managers log visits, complaints and photos. The accountant settles complaints, records signed releases, and keeps each owner's balance of deposits, settlements, payments and refunds. Everyone sees who needs a settlement, a signature or nothing, and which releases have been overtaken by a reshoot or a new complaint. It prints release forms and statements, and gives its lists of owners, complaints and accounts as spreadsheets.
 
     ADMIN_EMAIL=you@example.com ADMIN_PASSWORD=a-long-password stet run --watch
 
 Open http://127.0.0.1:8081 and sign in with those, as the first accountant. From the menu under your name, set up the production and invite the crew. Nobody can join uninvited, and until mail is set up, invitations are printed in the terminal. Any accountant can demote or disable another. Have your lawyer read the release form's wording before you rely on it.
+
+**A settlement counts as unpaid until a payment is recorded, and so does each one that's already on file.** So after upgrading, record the deposits, payments and refunds that were already made before you pay anyone from the Accounts screen. A payment can't exceed what's to pay, so if an owner was paid while they still held a deposit, record that payment before the deposit. This build starts on the earlier one's data, but that one can't read it once any of the three has been recorded.
 
 The app knows days, not hours. It accepts a release that's dated on the day of a visit, since owners often sign as the crew leaves. So it can't tell if that paper was signed in the morning and the crew came back in the afternoon, and the accountant has to check.
 
@@ -12,55 +14,61 @@ There's no quota on entries or files, so anyone whom you invite could fill the d
 
 `stet prove` proves the claims, and `stet test --scripts` runs the tests, which need Node 22.15 or later and Python 3.
 
-NOTES.md has the rules. In the code, start with src/history.stet and src/status.stet, which say what an owner needs, and then src/state.stet and src/access.stet. The page is in site/.
+NOTES.md has the rules. In the code, start with src/history.stet and src/status.stet, which say what an owner needs, src/balance.stet, which says who owes whom, and then src/state.stet and src/access.stet. The page is in site/.
 
 ## What's proved
+A *transfer* is a deposit, a payment or a refund.
+
 For every possible history (src/status.stet, src/marks.stet and src/objections.stet):
 - An owner is finished just when every complaint is settled, and a release follows every visit, complaint and settlement. They're reopened just when they have a release and aren't finished. A voided entry counts for nothing.
 - The entries that overtake a release are just those that it doesn't follow, and each entry gets the right mark. Putting those in a list is only tested.
 - No release is in force if a visit or a complaint that stands was entered after it. So a new one reopens an owner, whatever its date.
 - A sign-off that's accepted finishes the owner, and no release is in force for an owner who isn't finished.
+- Adding or voiding a transfer changes no owner's status, reopens nobody, and makes no difference to which releases are in force.
 
 For every mutation, and also checked on each save (src/state.stet):
-- Only an accountant can settle, sign off, void, remove an owner, or set up the production. Nothing that a location manager does makes an owner finished.
-- Once an owner has had a complaint or a release, even a voided one, only an accountant can change their name, property or address.
+- Only an accountant can settle, record a transfer, sign off, void, remove an owner, or set up the production. Nothing that a location manager does makes an owner finished.
+- Once an owner has had a complaint, a transfer or a release, even a voided one, only an accountant can change their name, property or address.
 - Each change of name, property or address adds an entry with the true old and new words, which is never voided. That a fair change is accepted, and that the page shows it, are only tested.
 - No entry is added with a date after the production's today, or before the year 1000. Working out today from the time zone is only tested.
 - Only an open complaint is settled. Nobody is signed off while no visit stands or a complaint is open, with a date before a visit or a complaint, or if they're already finished.
 - A standing settlement always belongs to a standing complaint, and is the only one for it.
-- Every settlement has an amount, which never changes, and no amount is saved without a settlement.
-- An entry can be voided but never edited, and an owner who has had a complaint or a release is never removed.
+- Every settlement and transfer has an amount, which never changes, and no amount is saved without one.
+- No payment is saved for more than is then owed to that owner, and no refund for more than they then owe.
+- An entry can be voided but never edited, and an owner who has had a complaint, a transfer or a release is never removed.
 - Nobody records, voids or attaches anything under someone else's account.
-- A file is only attached to a standing entry. Only an accountant can attach one to a settlement or a release, remove someone else's, or remove one from a complaint that has had a settlement, even a voided one.
+- A file is only attached to a standing entry. Only an accountant can attach one to a settlement, a transfer or a release, remove someone else's, or remove one from a complaint that has had a settlement, even a voided one.
 
-For each call (src/entries.stet and src/decisions.stet):
-- A visit, complaint, settlement, sign-off or void is accepted just when the rules allow it, and is saved as it was sent. That includes a settlement's amount and memo.
-- A sign-off or a void is accepted only if its screen had just the visits, complaints, settlements and releases that stand now, and the same names for the owner and the property.
-- A settlement is accepted only if its screen had the same names and the same currency.
+For each call (src/entries.stet, src/decisions.stet, src/transfers.stet and src/balance.stet):
+- A visit, complaint, settlement, transfer, sign-off or void is accepted just when the rules allow it, and is saved as it was sent. That includes an amount and its memo. So no balance prevents a deposit, a settlement, a sign-off or a void.
+- A sign-off or a void is accepted only if its screen had just the visits, complaints, settlements, transfers and releases that stand now, and the same names for the owner and the property.
+- A settlement is accepted only if its screen had the same names and the same currency. A transfer's screen also has to have had just the settlements and transfers that stand now.
+- What's to pay or to recover is worked out as the standing settlements and refunds, less the standing deposits and payments, and neither is ever below zero. The four sums beside it, putting it on each screen, and the limit that a refusal gives are only tested.
 - Removing an owner destroys no details, entry or file that its screen didn't have. That a fair removal is accepted is only tested.
 - That the page sends what it showed, and what was typed, is only tested.
 - These proofs end where the mutation returns. They don't cover a panic, or a save that the store then refuses.
 
 For what a location manager is sent (src/access.stet and src/privacy.stet):
-- No payment, standing or voided, makes any difference to the three lists or to an owner's file, or to a refusal of them. Only one function can look inside a saved payment, and it only answers an accountant.
+- No amount or memo, of a settlement or a transfer, standing or voided, makes any difference to the three lists or to an owner's file, or to a refusal of them. Apart from the store's rules, only one function can look inside a saved amount, and it only answers an accountant.
+- An owner's file has no balance. They're refused the accounts and every statement, in the same way whatever the amounts. They do see each transfer's kind, so a payment or a refund tells them which way money was owed at the time.
 - The remarks on a release, standing or voided, make no difference to those either. That a manager sees the rest of the release, and an accountant all of it, is only tested.
-- An owner's file lists no scan of a settlement or a release, and the function that finds a file to download never gives them one. That they can't tell in any other way whether there's a scan is only tested.
+- An owner's file lists no scan of a settlement, a transfer or a release, and the function that finds a file to download never gives them one. That they can't tell in any other way whether there's a scan is only tested.
 
 The proofs take Stet's store, its sign-in and the server's clock on trust.
 
 ## What's checked at run time
-Each save is refused if it would list an owner twice, give two people the same name, change the currency while a settlement stands, put a release in the future by changing the time zone, leave a removed owner's files behind, or let a location manager set another user's name. These are tested, but not proved.
+Each save is refused if it would list an owner twice, give two people the same name, change the currency while a settlement or a transfer stands, put a release in the future by changing the time zone, leave a removed owner's files behind, or let a location manager set another user's name. These are tested, but not proved.
 
 A new build also checks the rows that older ones saved, and won't start unless their settlements, complaints and amounts pair up as above.
 
 ## What's only tested
-- The lists, their order, an owner's history, the page's totals and counts, and both spreadsheets are compared with a plain model on drawn histories (src/drawn.tests), and with answers worked out by hand for one production.
-- Secrets are tested by playing a scene twice, and comparing what every route sends to a location manager and a visitor (src/access.tests). That covers amounts, memos and a release's remarks, voided or not; whether there are scans, with their names and contents; and email addresses. Neither the tests nor the proofs cover how long a reply takes.
+- The lists, their order, an owner's history and sums, the page's totals and counts, statements, and the three spreadsheets are compared with a plain model on drawn histories (src/drawn.tests), and with answers worked out by hand.
+- Secrets are tested by playing a scene twice, and comparing what every route sends to a location manager and a visitor (src/access.tests). That covers amounts, balances, memos and a release's remarks, voided or not; whether there are scans, with their names and contents; and email addresses. Neither the tests nor the proofs cover how long a reply takes.
 - Which names count as the same is tested on drawn spellings (src/state.tests).
-- The rest has examples: each screen and the release form; Escape in each form; adding, correcting and removing an owner; notes; that a fair upload or removal of a file is accepted, which kinds of file are, and what a download is called; who may invite people or give roles; and that visitors and people who have left are kept out. So do races, lost replies, crashes, and a run of 500 owners through the built server.
+- The rest has examples: each screen, the release form and the statement's words; the range of a transfer's amount; Escape in each form; adding, correcting and removing an owner; notes; that a fair upload or removal of a file is accepted, which kinds of file are, and what a download is called; who may invite people or give roles; and that visitors and people who have left are kept out. So do races, lost replies, crashes, and a run of 500 owners through the built server.
 
 ## Stet's parts
-The page uses the look, data_table, uploads, icons, avatar, dialog, toasts, tabs, menus, tooltips and combobox. It leaves out zoomable, since a photo opens in its own tab; panes, since a file has a screen to itself, which suits a phone; and shortcuts, since no screen has more than a few commands.
+The page uses the look, data_table, uploads, icons, avatar, dialog, toasts, tabs, menus, tooltips and combobox. A statement has a plain table in place of data_table, since every line has to be printed in a fixed order, with no pages or sorting. The page leaves out zoomable, since a photo opens in its own tab; panes, since a file has a screen to itself, which suits a phone; and shortcuts, since no screen has more than a few commands.
 
 ## Putting it online
 For a hosting service, run `stet release --verify --target x86_64-linux-gnu` and then `stet deploy docker`, which adds a Dockerfile and out/backup. Ship everything in out/, and give it these settings. `stet doc DEPLOY BACKUPS` has the rest.
