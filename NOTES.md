@@ -1,7 +1,7 @@
 # Notes
 
 ## Open questions
-None.
+- **Should a location manager be able to print a release form for an owner who has a settlement or a transfer?** The form's closing words follow the balance, which a manager may not know, and the old words could have an owner sign away what we still owe. So for now an accountant has to print those forms, even if the account is square. To give them back to managers, either let managers know which way a balance runs, or supply one wording that's true of any balance.
 
 ## Rules that always hold
 A *transfer* is a deposit that we gave an owner, a payment to them, or a refund from them.
@@ -15,6 +15,7 @@ A *transfer* is a deposit that we gave an owner, a payment to them, or a refund 
 | Record a visit, a complaint or a note, and attach files to those | no | yes | yes |
 | See amounts, memos, a release's remarks, and the files on settlements, transfers and releases | no | no | yes |
 | See a balance, the Accounts screen, its spreadsheet or a statement | no | no | yes |
+| Print a release form | no | while no settlement or transfer stands for that owner | yes |
 | Settle a complaint, record a transfer, or sign off | no | no | yes |
 | Void a mistaken entry, or remove a mistaken owner | no | no | yes |
 | Invite people, give roles, and set up the production | no | no | yes |
@@ -47,6 +48,10 @@ Nothing that a location manager is sent depends on any amount, its memo or a rel
 - No balance prevents a deposit, a settlement, a void or a sign-off.
 - What one owner owes us is never set against what we owe another.
 
+### The release form
+- While we still have to pay an owner, even 0.01, no release form has them confirm outright that nothing more is owed, whoever prints it.
+- A form's wording has no bearing on who is finished, or on whether a sign-off is accepted.
+
 ### The record
 - An entry is never edited. A mistake is voided, with a reason, and stays in view.
 - An owner who has ever had a complaint, a release or a transfer is never removed.
@@ -67,7 +72,7 @@ Nothing that a location manager is sent depends on any amount, its memo or a rel
 - A transfer is refused from an old screen if the owner's standing settlements or transfers, their name or property, or the currency have changed since its form was opened. Visits, complaints, releases and notes don't block it.
 - A balance is never shown with a minus sign. The sign-off form, and a finished owner's panel, tell an accountant what's still to pay or recover.
 - The Accounts screen lists each owner who has a standing settlement or transfer. Those to pay come first and then those to recover, each largest first, and then the square. Ties go by name and then property, ignoring capitals. Its totals and its spreadsheet cover every account, whatever is searched for. The spreadsheet has no totals.
-- A statement lists the standing settlements and transfers, oldest first, with ties as entered. A settlement has the day on which it was made, and its complaint's words. There are no memos. While a complaint is open, it says that the balance may change.
+- A statement lists the standing settlements and transfers, oldest first, with ties as entered. A settlement has the day on which it was made, and its complaint's words. A transfer is called "Deposit to the owner", "Payment to the owner" or "Refund from the owner". There are no memos. While a complaint is open, it says that the balance may change.
 - An owner who is already finished can't be signed off again.
 - A visit, a settlement, a transfer, a void, or a new name for the owner or the property blocks a sign-off from an old screen too. A new address doesn't, nor does a name that's been changed back. A note doesn't, nor does voiding one, and a note never reopens anyone.
 - An entry that was added and then voided meanwhile, even a complaint, doesn't block a sign-off, since all that stands is what the screen showed.
@@ -77,6 +82,9 @@ Nothing that a location manager is sent depends on any amount, its memo or a rel
 - The currency can't be changed while a settlement or a transfer stands. A voided one keeps its own currency.
 - A file is a picture or a PDF of up to 20 MB, and can't be attached to a voided entry or a change of details. An accountant can remove it, and so can whoever attached it, unless its complaint has had a settlement. It's downloaded with the extension of its kind, whatever it was called.
 - A release form shows no amounts, and can't be printed while a complaint is open.
+- A form's closing words follow the balance. If it's square, the owner confirms that nothing more is owed to them. If it's to pay, they confirm that nothing more will be owed once they've been paid the balance on their statement. If it's to recover, they confirm that nothing more is owed, and promise to return the balance on their statement.
+- A form names a statement by today's date in the production's time zone. Its screen then links to that statement, and the link isn't printed.
+- Where a location manager can't print a form, the owner's file and the form's screen tell them to ask an accountant.
 - Voided entries are left out of every list and total, and show only in the owner's own history.
 - There's no quota on the entries or files that one person may store.
 - Once anything in a form has been changed, even if it's been changed back, Escape asks before discarding it, and going on keeps every word. An untouched form closes at once, and so does Cancel.
