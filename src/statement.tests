@@ -29,7 +29,7 @@ test "a statement has what stands, oldest first and with no memos, and says who 
     expect tab.texts(css(".paper dd"))
       == ["Untitled production", "Ruth Okafor", "Mill House", "4 Mill Lane", "Mar 1, 2027"]
     lines: List<Text> = [
-      "Nov 28, 2026|Deposit|$2,000.00",
+      "Nov 28, 2026|Deposit to the owner|$2,000.00",
       "Mar 1, 2027|Settlement: Scratched floor|$450.00",
     ]
     ending = "The owner is to return $1,550.00 to the production."
@@ -62,9 +62,9 @@ test "a statement keeps one day's entries as they were entered, and may be empty
     transfer(ana, id, :payment, 0.01)
     wait(3s)
     expect lines_on(tab) == [
-      "Dec 5, 2026|Deposit|$200.00",
-      "Dec 5, 2026|Refund|$50.00",
-      "Dec 5, 2026|Payment|$0.01",
+      "Dec 5, 2026|Deposit to the owner|$200.00",
+      "Dec 5, 2026|Refund from the owner|$50.00",
+      "Dec 5, 2026|Payment to the owner|$0.01",
       "Mar 1, 2027|Settlement: Scratched floor|$450.00",
     ]
     expect tab.texts(css(".paper p")) == ["The production is to pay $299.99 to the owner."]

@@ -1,6 +1,7 @@
 // A statement to print for the owner. A location manager who comes here gets the error page.
 import icons { Icon }
 import locale
+import ../../src/history { Event }
 import ../../src/statement { Statement }
 import ./layout { Shell }
 import ./wording { kind_of, money }
@@ -42,7 +43,7 @@ view Lines(account: Statement) {
         <tr>
           <td>{locale.date(line.day)}</td>
           <td class="words">
-            {kind_of(line.event)}
+            {name_of(line.event)}
             if line.complaint is some(text) { ": {text}" }
           </td>
           <td class="number">{money(line.amount, account.production.currency)}</td>
@@ -50,6 +51,16 @@ view Lines(account: Statement) {
       }
     </tbody>
   </table>
+}
+
+// To an owner, a bare "Refund" would read as if we had paid it.
+fn name_of(event: Event) -> Text {
+  match event {
+    :transfer(:deposit) => "Deposit to the owner"
+    :transfer(:payment) => "Payment to the owner"
+    :transfer(:refund) => "Refund from the owner"
+    else => kind_of(event)
+  }
 }
 
 fn who_owes_whom(account: Statement) -> Text {
