@@ -70,6 +70,12 @@ pub fn Folder.figures(self) -> List<Money> {
   ]
 }
 
+// Which words close the release form. It's none if this person can't print one.
+pub fn Folder.closing(self, is_accountant: Bool) -> Text? {
+  if not is_accountant and not @money_items().is_empty() { return none }
+  if @balance() == 0 { "square" } else if @balance() < 0 { "to_recover" } else { "to_pay" }
+}
+
 pub fn Folder.open_complaints(self) -> List<Int> {
   @all_of(:complaint).map(item => item.number).filter(number => @paid_for(number) is none)
 }

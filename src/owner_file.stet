@@ -4,6 +4,7 @@ import server/backend { User }
 import ./access
 import ./account
 import ./balance { Balance, balance_of }
+import ./closing { Closing, closing_for }
 import ./history { Entry, Event, Stamp }
 import ./marks { Mark, mark_of }
 import ./review { Ledger, Payee, Removal, Review }
@@ -20,6 +21,7 @@ pub data OwnerFile {
   payee: Payee,
   ledger: Ledger,
   balance: Balance?,  // if the user may know
+  closing: Closing?,  // if the user may print this owner's release form
   may_decide: Bool,
   may_change_particulars: Bool,
   removal: Removal?,  // if the user may remove this owner
@@ -57,6 +59,7 @@ export query get(user: User, db: State, id: Text) -> OwnerFile {
   owner = access.owner(db, user, id)
   files = access.attachments(db, user, id)
   may_remove = access.may_decide(user) and not owner.has_dealings()
+  sums = if access.may_decide(user) { some(balance_of(db, user, id, owner.entries)) } else { none }
 
   // The proof in privacy.stet can follow `db` through `map`, but not through `filled_by`.
   numbers = List.filled_by(owner.entries.size, number => number)
@@ -69,7 +72,8 @@ export query get(user: User, db: State, id: Text) -> OwnerFile {
     review: Review(id, owner),
     payee: Payee(id, owner.details, db.production.currency),
     ledger: Ledger(id, owner, db.production.currency),
-    balance: if access.may_decide(user) { balance_of(db, user, id, owner.entries) } else { none },
+    balance: sums,
+    closing: closing_for(owner, sums),
     may_decide: access.may_decide(user),
     may_change_particulars: access.may_change_particulars(user, owner),
     removal: if may_remove { Removal(db, id, owner) } else { none },

@@ -1,0 +1,14 @@
+// Which words close an owner's release form. They're never saved, so nothing else depends on them.
+import ./balance { Balance }
+import ./state { Owner }
+
+pub type Closing = square | to_pay | to_recover
+
+// `balance` is none for someone who may not know it, and the words would give it away. So they only
+// get a form where they can see for themselves that there's no money.
+pub fn closing_for(owner: Owner, balance: Balance?) -> Closing? {
+  sums = balance else return if owner.has_standing_amount() { none } else { :square }
+  if sums.to_pay > 0 { return :to_pay }
+  if sums.to_recover > 0 { return :to_recover }
+  :square
+}
