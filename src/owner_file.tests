@@ -46,8 +46,10 @@ test "the form to print lists what it covers, once no complaint is open" with sc
   play(() => {
     (ana, leo) = (accountant(), manager("leo"))
     id = film_the_salt_road(ana, leo)
-    tab = leo.open_tab("/owners/{id}/form")
-    expect tab.is_visible("A complaint is open, so there's no release to sign yet.")
+    (tab, field) = (ana.open_tab("/owners/{id}/form"), leo.open_tab("/owners/{id}/form"))
+    for each_tab in [tab, field] {
+      expect each_tab.is_visible("A complaint is open, so there's no release to sign yet.")
+    }
 
     ana.send(voiding(ana, id, 5, "The gate is a neighbor's"))
     wait(3s)

@@ -1,32 +1,44 @@
 // A release to print and take to the owner. It has no amounts, so anyone on the crew can carry it.
 import icons { Icon }
+import locale
+import time { Date }
+import ../../src/closing { Closing }
 import ../../src/owner_file { OwnerFile }
 import ../../src/production
 import ./layout { Shell }
 import ./sign_off_form { Covered }
+import ./wording { ask_an_accountant }
 
 view ReleaseFormScreen(id: Text) at "/owners/{id}/form" in Shell {
   live file = await Server.owner_file.get(id)
   live settings = await Server.production.settings()
-  live is_ready = @file.status is not :needs_settlement
+  live today = await Server.production.today()
+  live has_open_complaint = @file.status is :needs_settlement
 
   <title>"Release for {@file.details.name}"</title>
   <div class="row screen-only">
     <a href="/owners/{id}">"Back to {@file.details.name}"</a>
-    if @is_ready {
-      <button class="primary end" on.click={Window.print()}>
-        <Icon name={icons.printer}/>"Print"
-      </button>
+    if not @has_open_complaint and @file.closing is some(closing) {
+      <div class="row end">
+        if closing is not :square {
+          <a class="button" href="/owners/{id}/statement">"Open the statement"</a>
+        }
+        <button class="primary" on.click={Window.print()}>
+          <Icon name={icons.printer}/>"Print"
+        </button>
+      </div>
     }
   </div>
-  if @is_ready {
-    <ReleaseForm file={@file} title={@settings.title}/>
-  } else {
+  if @has_open_complaint {
     <p class="alert danger">"A complaint is open, so there's no release to sign yet."</p>
+  } else if @file.closing is some(closing) {
+    <ReleaseForm file={@file} title={@settings.title} closing={closing} today={@today}/>
+  } else {
+    <p class="alert">{ask_an_accountant}</p>
   }
 }
 
-view ReleaseForm(file: OwnerFile, title: Str) {
+view ReleaseForm(file: OwnerFile, title: Str, closing: Closing, today: Date) {
   <article class="paper light">
     <h1>"Location release"</h1>
     <dl>
@@ -37,9 +49,18 @@ view ReleaseForm(file: OwnerFile, title: Str) {
     </dl>
     <p>"This release covers the production's use of the property, including:"</p>
     <Covered file={file}/>
-    <p>
-      "I confirm that the property has been returned to me, that any complaint above has been settled, and that nothing more is owed to me."
-    </p>
+    <p>{closing_words(closing, today)}</p>
     <div class="signatures"><span>"Signature"</span><span>"Name"</span><span>"Date"</span></div>
   </article>
+}
+
+fn closing_words(closing: Closing, today: Date) -> Text {
+  opening = "I confirm that the property has been returned to me, that any complaint above has been settled, and that"
+  balance = "the balance on my statement of {locale.date(today)}"
+  match closing {
+    :square => "{opening} nothing more is owed to me."
+    :to_pay => "{opening} nothing more will be owed to me once I have been paid {balance}."
+    :to_recover =>
+      "{opening} nothing more is owed to me. I will return {balance} to the production."
+  }
 }
