@@ -107,6 +107,12 @@ pub spec fn balance(db: State, id: Str, entries: [Entry], count: Int) -> Int {
   range_list(0, count).sum(number => effect_of(db, id, entries, number))
 }
 
+pub spec fn has_money(entries: [Entry]) -> Bool {
+  any entry in entries {
+    entry.voiding is none and entry.event is :settlement(_) | :transfer(_)
+  }
+}
+
 pub spec fn numbers_with_money(entries: [Entry]) -> [Int] {
   range_list(0, entries.size).filter(number => {
     entries.get(number) is some(entry)

@@ -4,6 +4,7 @@ import server/backend { User }
 import ./access
 import ./account
 import ./balance { Balance, balance_of }
+import ./brief
 import ./closing { Closing, closing_for }
 import ./history { Entry, Event, Stamp }
 import ./marks { Mark, mark_of }
@@ -55,6 +56,21 @@ export query get(user: User, db: State, id: Text) -> OwnerFile {
       if shown.event is :settlement(_) | :transfer(_) | :release(_) { shown.files.is_empty() }
     }
   }
+
+  // The release form's words follow the balance, and only a location manager goes without them.
+  spec saved = brief.entries_of(db, id)
+  spec owed = brief.balance(db, id, saved, saved.size)
+  claim if succeeds {
+    match result.closing {
+      some(:square) => owed == 0
+      some(:to_pay) => owed > 0
+      some(:to_recover) => owed < 0
+      none => not roles.is_accountant(user.role) and brief.has_money(saved)
+    }
+  }
+
+  // Whoever prints it, an owner who is still to be paid never signs that nothing more is owed.
+  claim if succeeds and owed > 0 { result.closing is none | some(:to_pay) }
 
   owner = access.owner(db, user, id)
   files = access.attachments(db, user, id)
