@@ -6,6 +6,8 @@ A web app that follows each property owner on a film from the last day of filmin
 
 Open http://127.0.0.1:8081 and sign in with those, as the first accountant. From the menu under your name, set up the production and invite the crew. Nobody can join uninvited, and until mail is set up, invitations are printed in the terminal. Any accountant can demote or disable another. Have your lawyer read the release form's wording before you rely on it.
 
+**The lawyer has new wording to read.** A release form's closing words now follow the owner's balance. An owner who is still to be paid confirms "that nothing more will be owed to me once I have been paid the balance on my statement of DATE". One who holds our money adds "I will return the balance on my statement of DATE to the production." DATE is the day of printing, so print the statement along with the form, and print both again if the balance changes before they're signed. The app keeps no copy of either. Since location managers may not know a balance, an accountant has to print the form for any owner who has a standing settlement, deposit, payment or refund.
+
 **A settlement counts as unpaid until a payment is recorded, and so does each one that's already on file.** So after upgrading, record the deposits, payments and refunds that were already made before you pay anyone from the Accounts screen. A payment can't exceed what's to pay, so if an owner was paid while they still held a deposit, record that payment before the deposit. This build starts on the earlier one's data, but that one can't read it once any of the three has been recorded.
 
 The app knows days, not hours. It accepts a release that's dated on the day of a visit, since owners often sign as the crew leaves. So it can't tell if that paper was signed in the morning and the crew came back in the afternoon, and the accountant has to check.
@@ -39,17 +41,18 @@ For every mutation, and also checked on each save (src/state.stet):
 - Nobody records, voids or attaches anything under someone else's account.
 - A file is only attached to a standing entry. Only an accountant can attach one to a settlement, a transfer or a release, remove someone else's, or remove one from a complaint that has had a settlement, even a voided one.
 
-For each call (src/entries.stet, src/decisions.stet, src/transfers.stet and src/balance.stet):
+For each call (src/entries.stet, src/decisions.stet, src/transfers.stet, src/balance.stet and src/owner_file.stet):
 - A visit, complaint, settlement, transfer, sign-off or void is accepted just when the rules allow it, and is saved as it was sent. That includes an amount and its memo. So no balance prevents a deposit, a settlement, a sign-off or a void.
 - A sign-off or a void is accepted only if its screen had just the visits, complaints, settlements, transfers and releases that stand now, and the same names for the owner and the property.
 - A settlement is accepted only if its screen had the same names and the same currency. A transfer's screen also has to have had just the settlements and transfers that stand now.
 - What's to pay or to recover is worked out as the standing settlements and refunds, less the standing deposits and payments, and neither is ever below zero. The four sums beside it, putting it on each screen, and the limit that a refusal gives are only tested.
+- The closing words that are chosen for a release form fit the owner's balance, whoever asks. So an owner who is still to be paid is never given the words that nothing more is owed. An accountant always gets closing words, and a location manager gets them while no settlement or transfer stands. Writing them on the form, with their date and link, and withholding the form while a complaint is open, are only tested.
 - Removing an owner destroys no details, entry or file that its screen didn't have. That a fair removal is accepted is only tested.
 - That the page sends what it showed, and what was typed, is only tested.
 - These proofs end where the mutation returns. They don't cover a panic, or a save that the store then refuses.
 
 For what a location manager is sent (src/access.stet and src/privacy.stet):
-- No amount or memo, of a settlement or a transfer, standing or voided, makes any difference to the three lists or to an owner's file, or to a refusal of them. Apart from the store's rules, only one function can look inside a saved amount, and it only answers an accountant.
+- No amount or memo, of a settlement or a transfer, standing or voided, makes any difference to the three lists or to an owner's file, which includes the choice of their form's closing words, or to a refusal of them. Apart from the store's rules, only one function can look inside a saved amount, and it only answers an accountant.
 - An owner's file has no balance. They're refused the accounts and every statement, in the same way whatever the amounts. They do see each transfer's kind, so a payment or a refund tells them which way money was owed at the time.
 - The remarks on a release, standing or voided, make no difference to those either. That a manager sees the rest of the release, and an accountant all of it, is only tested.
 - An owner's file lists no scan of a settlement, a transfer or a release, and the function that finds a file to download never gives them one. That they can't tell in any other way whether there's a scan is only tested.
@@ -62,7 +65,7 @@ Each save is refused if it would list an owner twice, give two people the same n
 A new build also checks the rows that older ones saved, and won't start unless their settlements, complaints and amounts pair up as above.
 
 ## What's only tested
-- The lists, their order, an owner's history and sums, the page's totals and counts, statements, and the three spreadsheets are compared with a plain model on drawn histories (src/drawn.tests), and with answers worked out by hand.
+- The lists, their order, an owner's history and sums, which words close their form, the page's totals and counts, statements, and the three spreadsheets are compared with a plain model on drawn histories (src/drawn.tests), and with answers worked out by hand.
 - Secrets are tested by playing a scene twice, and comparing what every route sends to a location manager and a visitor (src/access.tests). That covers amounts, balances, memos and a release's remarks, voided or not; whether there are scans, with their names and contents; and email addresses. Neither the tests nor the proofs cover how long a reply takes.
 - Which names count as the same is tested on drawn spellings (src/state.tests).
 - The rest has examples: each screen, the release form and the statement's words; the range of a transfer's amount; Escape in each form; adding, correcting and removing an owner; notes; that a fair upload or removal of a file is accepted, which kinds of file are, and what a download is called; who may invite people or give roles; and that visitors and people who have left are kept out. So do races, lost replies, crashes, and a run of 500 owners through the built server.
