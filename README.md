@@ -19,7 +19,7 @@ There's no quota on entries or files, so anyone whom you invite could fill the d
 NOTES.md has the rules. In the code, start with src/history.stet and src/status.stet, which say what an owner needs, src/balance.stet, which says who owes whom, and then src/state.stet and src/access.stet. The page is in site/.
 
 ## What's proved
-A *transfer* is a deposit, a payment or a refund.
+A *transfer* is a deposit, a payment or a refund. An entry *stands* until it's voided. An *owner* is one name with one property, so someone with two properties has two files and two balances, and no rule here looks at both.
 
 For every possible history (src/status.stet, src/marks.stet and src/objections.stet):
 - An owner is finished just when every complaint is settled, and a release follows every visit, complaint and settlement. They're reopened just when they have a release and aren't finished. A voided entry counts for nothing.
@@ -28,7 +28,7 @@ For every possible history (src/status.stet, src/marks.stet and src/objections.s
 - A sign-off that's accepted finishes the owner, and no release is in force for an owner who isn't finished.
 - Adding or voiding a transfer changes no owner's status, reopens nobody, and makes no difference to which releases are in force.
 
-For every mutation, and also checked on each save (src/state.stet):
+For every change that the server can make, and also checked on each save (src/state.stet):
 - Only an accountant can settle, record a transfer, sign off, void, remove an owner, or set up the production. Nothing that a location manager does makes an owner finished.
 - Once an owner has had a complaint, a transfer or a release, even a voided one, only an accountant can change their name, property or address.
 - Each change of name, property or address adds an entry with the true old and new words, which is never voided. That a fair change is accepted, and that the page shows it, are only tested.
@@ -41,20 +41,20 @@ For every mutation, and also checked on each save (src/state.stet):
 - Nobody records, voids or attaches anything under someone else's account.
 - A file is only attached to a standing entry. Only an accountant can attach one to a settlement, a transfer or a release, remove someone else's, or remove one from a complaint that has had a settlement, even a voided one.
 
-For each call (src/entries.stet, src/decisions.stet, src/transfers.stet, src/balance.stet and src/owner_file.stet):
+For each request (src/entries.stet, src/decisions.stet, src/transfers.stet, src/balance.stet and src/owner_file.stet):
 - A visit, complaint, settlement, transfer, sign-off or void is accepted just when the rules allow it, and is saved as it was sent. That includes an amount and its memo. So no balance prevents a deposit, a settlement, a sign-off or a void.
-- A sign-off or a void is accepted only if its screen had just the visits, complaints, settlements, transfers and releases that stand now, and the same names for the owner and the property.
-- A settlement is accepted only if its screen had the same names and the same currency. A transfer's screen also has to have had just the settlements and transfers that stand now.
 - What's to pay or to recover is worked out as the standing settlements and refunds, less the standing deposits and payments, and neither is ever below zero. The four sums beside it, putting it on each screen, and the limit that a refusal gives are only tested.
-- The closing words that are chosen for a release form fit the owner's balance, whoever asks. So an owner who is still to be paid is never given the words that nothing more is owed. An accountant always gets closing words, and a location manager gets them while no settlement or transfer stands. Writing them on the form, with their date and link, and withholding the form while a complaint is open, are only tested.
-- Removing an owner destroys no details, entry or file that its screen didn't have. That a fair removal is accepted is only tested.
-- That the page sends what it showed, and what was typed, is only tested.
-- These proofs end where the mutation returns. They don't cover a panic, or a save that the store then refuses.
+- The server chooses a release form's closing words to fit the balance, whoever asks. So it never chooses "nothing more is owed" while there's something to pay for that property. An accountant always gets closing words, and a location manager gets them while no settlement or transfer stands. Writing them on the form, with their date and link, keeping an open form up to date, and withholding it while a complaint is open, are only tested.
+- A sign-off or a void is accepted only if the page had just the visits, complaints, settlements, transfers and releases that stand now, and the same names for the owner and the property.
+- A settlement is accepted only if the page had the same names and the same currency. For a transfer, it also has to have had just the settlements and transfers that stand now.
+- Removing an owner destroys no details, entry or file that the page didn't have. That a fair removal is accepted is only tested.
+
+Those last three go by what the page has when the button is pressed, and an open form takes in other people's changes as they come. **That the accountant is then stopped and told is only tested, and it can fail:** after signing in again, or after an upload that ends while the tab is hidden, an old form is accepted (REVIEWS.md). That the page sends what it showed, and what was typed, is only tested too. No proof about a request covers a crash in the middle of it, or a save that the store then refuses.
 
 For what a location manager is sent (src/access.stet and src/privacy.stet):
-- No amount or memo, of a settlement or a transfer, standing or voided, makes any difference to the three lists or to an owner's file, which includes the choice of their form's closing words, or to a refusal of them. Apart from the store's rules, only one function can look inside a saved amount, and it only answers an accountant.
+- No amount or memo, standing or voided, makes any difference to the lists of owners, complaints and releases, to an owner's file, or to the choice of a form's closing words. Nor does it affect whether or how those are refused. Apart from the checks on each save, only one function can read a saved amount, and it only answers an accountant.
 - An owner's file has no balance. They're refused the accounts and every statement, in the same way whatever the amounts. They do see each transfer's kind, so a payment or a refund tells them which way money was owed at the time.
-- The remarks on a release, standing or voided, make no difference to those either. That a manager sees the rest of the release, and an accountant all of it, is only tested.
+- The remarks on a release, standing or voided, make no difference to those lists or to an owner's file. That a manager sees the rest of the release, and an accountant all of it, is only tested.
 - An owner's file lists no scan of a settlement, a transfer or a release, and the function that finds a file to download never gives them one. That they can't tell in any other way whether there's a scan is only tested.
 
 The proofs take Stet's store, its sign-in and the server's clock on trust.
