@@ -36,3 +36,37 @@ I saw each of these. They may be as you want them, but could hurt someone.
 - **Should it be possible to record a payment that was really made, but is more than is to pay?** With a deposit of 2,000 and a settlement of 450, a payment of 450 is refused. The books then show 1,550 to recover, when the owner holds 2,000, unless the deposit is voided and recorded again afterward.
 - **Should settlements from before the upgrade count as unpaid?** A finished owner's 450 came up as "to pay", so they could be paid twice. README.md warns of it.
 - **Should a name with a lookalike letter be refused?** Leo renamed himself "Аccountant", with a Cyrillic А, which reads just like the first accountant's name.
+
+## 2027-01-08, a second review, of commit f415287
+The code is the same as above, so those three bugs are still open. I looked elsewhere, through the built server, over HTTP and in Chromium.
+
+I found nothing wrong with: an old sign-off form after an outage, a restart, a refused date, a second change, a save in another tab, a double click or a held Enter; a typed date through a sign-in or a restart; repeated Escapes; two edits of one owner at once; an accountant who is demoted with a balance on the screen; two who demote each other at once; inviting a member or someone who is disabled; a new ADMIN_EMAIL; a second server on the same data, and a journal that's cut short or damaged, which all refuse to start; a form and a statement that are left open past midnight; browsers in other languages and time zones; sorting by each column; a phone's width; 30 photos attached at once; and 2,000 owners, whose lists each opened in under 0.2 s. I didn't try a real mail relay, out/backup, or a proxy that speaks HTTP/2.
+
+### Bugs, worst first
+**4. An owner's photos hold up the whole page, for a minute and a half on a slow link.**
+- *Input.* A complaint has 12 photos of 4 MB each. Leo is on a link of 4 Mbit/s, over the server's own HTTP/1.1. He opens that owner's file, presses "Log a complaint", types, and saves as soon as he can.
+- *Right answer.* It's saved in a second or two, while the thumbnails load. With no photos, the same steps on the same link took 0.7 s.
+- *What it did.* It downloaded all 48 MB to draw 12 thumbnails, as it does again after a reload. The form had no date field for 46 s, and a form without one is refused with "Day: This is required." The save then said "The server isn't answering", and went through at 95 s. The server was up all along. With 5 photos it took 24 s, and with 12 on a link of 10 Mbit/s it took 18 s.
+- *In place of the complaint,* with the 12 photos at 4 Mbit/s:
+  - Pressing "Owners" did nothing for 30 s, and then gave the error page, "The server can't be reached."
+  - A note was saved, but its form stayed open with "This may or may not have been saved", long after the photos had come.
+
+**5. A map link in the address cuts the amounts off a printed statement, and the date line off a release form.**
+- *Input.* Leo adds an owner with this address, which is within the 200 characters allowed. Ana settles a complaint for 450, and prints the statement and the form on Letter paper.
+
+      https://www.google.com/maps/place/Mill+House/@51.7520209,1.2577263,17z/data=!3m1!4b1!4m6!3m5!1s0x4876c6a9ef8c485b:0xd2ff1883a001afed!8m2!3d51.7520209!4d1.2577263!16zL20vMDVsNW4
+- *Right answer.* The statement has each line's amount, since the form relies on it for the figures. The form has its "Date" line, since the sign-off says to "Copy the date from the paper".
+- *What it did.* Both came out in tiny print, and ran off the right of the sheet. The statement had no Amount column, so only its last sentence had a figure. The form had lines for "Signature" and "Name", and none for "Date". Half of the address was lost too.
+
+**6. A search misses an amount as it's shown, and whatever overtook a release.** This is like bug 3, but in other columns.
+- *Input.* Ana settles a complaint for 1,000, and searches Complaints and Accounts for `$1,000.00`. On Releases, where two rows say "the reshoot on…", she searches for `reshoot`.
+- *Right answer.* Each finds the rows that show those words.
+- *What it did.* All three found nothing. On Complaints, `1,000` and `1000` do find the row.
+
+### For the owner to decide
+I saw each of these too.
+- **Should the signature be allowed a sheet to itself?** With 20 visits, the form's second sheet has only the lines for signature, name and date. Nothing on it says what is being signed, or for which property. With a few visits fewer, the second sheet is blank.
+- **Should a form's date move at midnight?** Leo opened "Log a visit" before midnight, saw Jan 8, and typed his remarks. At midnight the field became Jan 9, with no notice. After a night shoot, a release signed on Jan 8 would then be too early. A date that he had typed stayed.
+- **Should a name that someone has given up be free to take?** Bo renamed herself "Bo Smith", and Leo, a manager, then took "Bo". All his entries, old and new, then read "by Bo", and the history shows no change of name. The server also accepted "Bo" followed by a blank Braille character (U+2800) while she still had that name.
+- **Should disabling an accountant end the invitations that they sent?** Bo invited another address as an accountant, and Ana then disabled Bo. The link still worked, so someone who is leaving can keep a way in, unless Ana spots it on People.
+- **Should a form be offered while no visit stands?** After the only filming was voided, the file said "Ask the owner to sign a release", and gave a form with nothing after "including:". NOTES.md says that such an owner can't be signed off.
