@@ -1,6 +1,6 @@
 // Scenes get their users from `signed_in`, and from people.tests.
 import test_tabs { BrowserTab, open_tab }
-import server/scenarios { Checkpoint, TestClient, anonymous, as_user, becomes_true, last_as_reply }
+import server/scenarios { Checkpoint, TestClient, anonymous, as_user, becomes_true, last_as_reply, wait }
 import ./main { play }
 import ./people { manager }
 
@@ -21,6 +21,18 @@ pub fn sign_in_by_form(tab: BrowserTab, name: Str, password: Str) {
   tab.type("Email", "{name}@example.com")
   tab.type("Password", password)
   tab.click("Sign in")
+}
+
+// Ends this person's other sessions, as when they change their password on another device.
+pub fn end_session(name: Str) {
+  signed_in(name).send(Server.account.change_password("a-password", "another-password"))
+  wait(3s)
+}
+
+// This goes through the dialog, so the screen keeps what it had.
+pub fn sign_in_again(tab: BrowserTab, name: Str) {
+  sign_in_by_form(tab, name, "another-password")
+  wait(3s)
 }
 
 test "signing in takes the right password, which its owner can change" with scenarios, test_tabs {
