@@ -1,6 +1,8 @@
 // Scenes get their users from `signed_in`, and from people.tests.
 import test_tabs { BrowserTab, open_tab }
-import server/scenarios { Checkpoint, TestClient, anonymous, as_user, becomes_true, last_as_reply, wait }
+import server/scenarios {
+  Checkpoint, TestClient, anonymous, as_user, becomes_true, last_as_reply, wait,
+}
 import ./main { play }
 import ./people { manager }
 

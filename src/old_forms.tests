@@ -1,14 +1,18 @@
 // Forms that were open while someone else changed the owner's file.
+import calls { Edit }
 import test_tabs { BrowserTab, css }
 import server/scenarios { TestClient, wait }
 import ./account { end_session, sign_in_again }
+import ./attachments { attach }
 import ./decisions { sign_on, voiding }
-import ./entries
+import ./entries { complain, return_to }
 import ./history { Visit, december }
 import ./main { play }
 import ./owner_file { file_of }
-import ./owners { add_in_december }
+import ./overview
+import ./owners { add_in_december, details }
 import ./people { accountant, invited }
+import ./production { Production }
 import ./transfers { settle_for, transfer }
 
 with scenarios, test_tabs
@@ -101,5 +105,196 @@ test "a sign-off is refused if a complaint came while its tab was hidden and upl
     file = file_of(bea, id)
     expect file.status is :needs_signature and file.lines[0].files.size == 1
     expect says_it_changed(tab) and tab.value("Signed on") == "2026-12-10"
+  })
+}
+
+// ## Every form, and every way for a change to reach it
+
+// Add a row for each new form that decides something. Removing an owner has no field.
+table Form   | opener: Str                       | field: Str        | typed: Str   | button: Str {
+  sign_off   | "Record a release"                | "Signed on"       | "2027-02-20" | "Sign off"
+  deposit    | "Record a deposit"                | "Memo (optional)" | "Check 7"    | "Save deposit"
+  settlement | "Settle Scratched floor"          | "Memo (optional)" | "PO 77"      | "Save settlement"
+  void       | "Void the filming on Dec 1, 2026" | "Why it's void"   | "Wrong day"  | "Void it"
+  removal    | "Remove owner"                    | ""                | ""           | "Remove"
+}
+
+fn Form.owner(self, bea: TestClient) -> Text {
+  id = add_in_december(bea)
+  if self is :settlement { complain(bea, id, 2) }
+  id
+}
+
+fn Form.fill_in(self, tab: BrowserTab) {
+  tab.click(@opener)
+  if self is :deposit | :settlement { tab.type(css("dialog [name=amount]"), "200") }
+  if self is not :removal { tab.type(@field, @typed) }
+}
+
+fn Form.is_saved(self, bea: TestClient, id: Str) -> Bool {
+  if bea.send(Server.overview.list()).is_empty() { return true }
+  file_of(bea, id).lines.any(
+    line => line.recorded.name == "ana" and line.event is not :note(_)
+      or line.voided?.byline.name == "ana"
+  )
+}
+
+// Makes a change that NOTES.md says blocks this form.
+fn Form.block(self, bea: TestClient, id: Str) {
+  match self {
+    :sign_off | :deposit => settle_for(bea, id, 450.00)
+    :void => return_to(bea, id, 10)
+    :settlement if each(true, false) => {
+      _ = bea.send(Server.owners.update(id, Edit.of(details("Ruth Okafor"), details("Bo Finch"))))
+    }
+    :settlement => {
+      _ = bea.send(Server.production.update(Edit.of(Production {}, Production { currency: "GBP" })))
+    }
+    :removal if each(true, false) => { _ = attach(bea, id, 0) }
+    :removal => bea.send(Server.entries.add_note(id, "We did film here"))
+  }
+}
+
+// Checks that the last press was refused with a reason, and that the next is accepted.
+fn Form.check_refused_once(self, tab: BrowserTab, bea: TestClient, id: Str) {
+  wait(3s)
+  expect not @is_saved(bea, id)
+  expect says_it_changed(tab) or tab.screen().contains("A complaint was added meanwhile")
+  if self is :removal { tab.click(@opener) } else { expect tab.value(@field) == @typed }
+  tab.click(@button)
+  expect @is_saved(bea, id)
+}
+
+type Arrival = at_once | after_an_outage | when_shown | with_a_sign_in | with_an_upload
+
+// An upload has to begin before the form covers its button.
+fn Arrival.prepare(self, tab: BrowserTab) {
+  if self is :with_an_upload { begin_upload(tab) }
+}
+
+fn Arrival.bring(self, tab: BrowserTab, change: fn()) {
+  match self {
+    :at_once => change()
+    :after_an_outage => {
+      tab.set_network(:offline)
+      change()
+      tab.set_network(:ok)
+    }
+    :when_shown | :with_an_upload => {
+      tab.hide()
+      change()
+      wait(20s)
+      tab.show()
+    }
+    :with_a_sign_in => {
+      end_session("ana")
+      change()
+      sign_in_again(tab, "ana")
+    }
+  }
+
+  wait(10s)
+}
+
+// The change is saved first, and comes to the page with the answer to this press.
+fn press_slowly(tab: BrowserTab, button: Str, change: fn()) {
+  tab.set_network(:late_request(2s))
+  tab.click(button)
+  change()
+  wait(10s)
+}
+
+test "however a change reaches an open form that it blocks, just the first press is refused" {
+  set_time_limit(5m)
+  (form, arrival) = (each(Form.all), each(Arrival.all))
+  play(() => {
+    (ana, bea) = ana_and_bea()
+    id = form.owner(bea)
+    tab = ana.open_tab("/owners/{id}")
+    arrival.prepare(tab)
+    form.fill_in(tab)
+    arrival.bring(tab, () => form.block(bea, id))
+    tab.click(form.button)
+    form.check_refused_once(tab, bea, id)
+  })
+}
+
+test "so is a press that the change overtakes" {
+  set_time_limit(5m)
+  form = each(Form.all)
+  play(() => {
+    (ana, bea) = ana_and_bea()
+    id = form.owner(bea)
+    tab = ana.open_tab("/owners/{id}")
+    form.fill_in(tab)
+    press_slowly(tab, form.button, () => form.block(bea, id))
+    form.check_refused_once(tab, bea, id)
+  })
+}
+
+// These three don't list what they depend on, so the accountant goes by the screen behind them.
+const short_forms: [Form] = [:settlement, :void, :removal]
+
+test "a short form is also refused for a change that came before it was opened" {
+  set_time_limit(5m)
+  (form, arrival) = (each(short_forms), each(Arrival.all))
+  play(() => {
+    (ana, bea) = ana_and_bea()
+    id = form.owner(bea)
+    tab = ana.open_tab("/owners/{id}")
+    arrival.prepare(tab)
+    arrival.bring(tab, () => form.block(bea, id))
+    form.fill_in(tab)
+    tab.click(form.button)
+    form.check_refused_once(tab, bea, id)
+  })
+}
+
+test "that goes for a change which came with the accountant's own note, but not for the note" {
+  set_time_limit(5m)
+  (form, is_blocked) = (each(short_forms), each(true, false))
+  play(() => {
+    (ana, bea) = ana_and_bea()
+    id = form.owner(bea)
+    tab = ana.open_tab("/owners/{id}")
+    tab.click("Add a note")
+    tab.type("Your note", "Left a message")
+    press_slowly(tab, "Save note", () => if is_blocked { form.block(bea, id) })
+    form.fill_in(tab)
+    tab.click(form.button)
+    if is_blocked { form.check_refused_once(tab, bea, id) }
+    expect form.is_saved(bea, id)
+  })
+}
+
+test "a change that doesn't block a form never stops it, however it arrives" {
+  set_time_limit(5m)
+
+  // Any entry or file blocks a removal.
+  (form, arrival) = (each(Form.all.filter(it => it is not :removal)), each(Arrival.all))
+  play(() => {
+    (ana, bea) = ana_and_bea()
+    id = form.owner(bea)
+    tab = ana.open_tab("/owners/{id}")
+    arrival.prepare(tab)
+    form.fill_in(tab)
+    arrival.bring(tab, () => bea.send(Server.entries.add_note(id, "It's in the post")))
+    tab.click(form.button)
+    expect form.is_saved(bea, id)
+  })
+}
+
+test "an accountant who removes a file can still remove the owner at the first press" {
+  play(() => {
+    (ana, bea) = ana_and_bea()
+    id = add_in_december(bea)
+    _ = attach(bea, id, 0)
+    tab = ana.open_tab("/owners/{id}")
+    tab.click("Remove scan.pdf")
+    tab.click("Remove")
+    wait(3s)
+    Form.removal.fill_in(tab)
+    tab.click("Remove")
+    expect Form.removal.is_saved(bea, id)
   })
 }
