@@ -90,6 +90,7 @@ export mutation sign_off(
   owner = access.owner_to_change(db, user, tx, id)
   if seen.value.misses_a_complaint(owner.entries) {
     fail calls.invalid("A complaint was added meanwhile, so this owner hasn't been signed off.")
+      .with_code("changed_elsewhere")
   }
 
   seen.check_unchanged(Review(id, owner))

@@ -167,8 +167,10 @@ fn Form.check_refused_once(self, tab: BrowserTab, bea: TestClient, id: Str) {
 
 type Arrival = at_once | after_an_outage | when_shown | with_a_sign_in | with_an_upload
 
-// An upload has to begin before the form covers its button.
+// This comes before a form covers the screen. An untouched page may reload when its session ends,
+// and is then no longer old.
 fn Arrival.prepare(self, tab: BrowserTab) {
+  if self is :with_a_sign_in { tab.click(css("h1")) }
   if self is :with_an_upload { begin_upload(tab) }
 }
 

@@ -8,7 +8,7 @@ import ./brief
 import ./closing { Closing, closing_for }
 import ./history { Entry, Event, Stamp }
 import ./marks { Mark, mark_of }
-import ./review { Ledger, Payee, Removal, Review }
+import ./review { ByOthers, Ledger, Payee, Removal, Review }
 import ./roles
 import ./state { Attachment, Details, Money, Owner, Payment, State }
 import ./status { Status, is_open_complaint, is_reopened, overtakers, status_of }
@@ -21,6 +21,7 @@ pub data OwnerFile {
   review: Review,
   payee: Payee,
   ledger: Ledger,
+  by_others: ByOthers,
   balance: Balance?,  // if the user may know
   closing: Closing?,  // if the user may print this owner's release form
   may_decide: Bool,
@@ -88,6 +89,7 @@ export query get(user: User, db: State, id: Text) -> OwnerFile {
     review: Review(id, owner),
     payee: Payee(id, owner.details, db.production.currency),
     ledger: Ledger(id, owner, db.production.currency),
+    by_others: ByOthers(user.id, owner, files, db.production.currency),
     balance: sums,
     closing: closing_for(owner, sums),
     may_decide: access.may_decide(user),

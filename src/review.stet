@@ -1,7 +1,7 @@
 // What an accountant had in front of them when they made a decision.
 import ./brief
 import ./history { Entry }
-import ./state { Details, Owner, State }
+import ./state { Attachment, Details, Owner, State }
 
 // An entry is never edited, so its number stands for it. Notes and changes of details are left out,
 // since they decide nothing. The names are in, since a new one would hand the release to someone
@@ -66,4 +66,20 @@ pub fn Removal.new(db: State, owner_id: Str, owner: Owner) -> Removal {
     entry_count: owner.entries.size,
     file_ids: db.attachments.all().under(owner_id).keys().map(key => key.1),
   }
+}
+
+// How far other people have got with an owner's file, by which a page tells their changes from its
+// user's. `changes` counts entries and voids. The currency is in, since it's set on another screen.
+pub data ByOthers { changes: Int, newest_file: Text, currency: Text }
+
+pub fn ByOthers.new(
+  user_id: Str,
+  owner: Owner,
+  files: Map<Text, Attachment>,
+  currency: Str,
+) -> ByOthers {
+  recorded = owner.entries.count(it => it.stamp.by != user_id)
+  voided = owner.entries.count(it => it.voiding is some(voiding) and voiding.stamp.by != user_id)
+  theirs = files.filter((_, saved) => saved.added_by != user_id)
+  ByOthers { changes: recorded + voided, newest_file: theirs.keys().max() else "", currency }
 }

@@ -1,10 +1,10 @@
 // An owner's balance, and the forms that move it. Only accountants are shown these.
-import calls
 import icons { Icon }
 import ../../src/balance { Balance }
 import ../../src/history { Transfer }
 import ../../src/review { Ledger }
 import ../../src/transfers
+import ./deciding { deciding_on }
 import ./forms { DayField, Field, FormButtons, FormDialog }
 import ./wording { money }
 
@@ -51,12 +51,14 @@ table title(kind: Transfer) -> Str {
 
 view TransferDialog(ledger: Ledger, sums: Balance, kind: Transfer, on.close) {
   // The dialog shows the balance, so only later changes can go unseen.
-  live decision = calls.deciding_on(ledger)
+  live decision = deciding_on(ledger)
 
   <FormDialog title={title(kind)} on.close={on.close()}>
     <form
       on.submit={
-        await Server.transfers.record(@decision.seen, kind, form)
+        await Server.transfers.record(@decision.seen(), kind, form) catch e {
+          fail @decision.refused(e)
+        }
         on.close()
       }
     >

@@ -1,12 +1,12 @@
 // One owner's file: what they need next, and all that has happened.
-import calls
 import icons { Icon }
 import router
 import widgets/dialog
 import ../../src/owner_file { OwnerFile }
 import ../../src/owners
-import ../../src/review { Removal }
+import ../../src/review { ByOthers, Removal }
 import ./balance_card { BalanceCard }
+import ./deciding { deciding_on }
 import ./layout { Shell }
 import ./next_step { NextStep }
 import ./owner_forms { EditOwnerDialog }
@@ -33,7 +33,9 @@ view OwnerScreen(id: Text) at "/owners/{id}" in Shell {
       <Facts file={@file}/>
       <div class="row">
         <button class="small" on.click={@is_editing = true}>"Edit details"</button>
-        if @file.removal is some(removal) { <RemoveButton removal={removal}/> }
+        if @file.removal is some(removal) {
+          <RemoveButton removal={removal} by_others={@file.by_others}/>
+        }
       </div>
     </aside>
   </div>
@@ -47,8 +49,8 @@ view OwnerScreen(id: Text) at "/owners/{id}" in Shell {
   }
 }
 
-view RemoveButton(removal: Removal) {
-  live decision = calls.deciding_on(removal)
+view RemoveButton(removal: Removal, by_others: ByOthers) {
+  live decision = deciding_on(removal, is_open: remove.running, by_others: by_others)
 
   action remove() {
     skip if running
@@ -60,7 +62,7 @@ view RemoveButton(removal: Removal) {
       accept: "Remove",
       is_destructive: true,
     ) {
-      await Server.owners.remove(@decision.seen)
+      await Server.owners.remove(@decision.seen()) catch e { fail @decision.refused(e) }
       router.push("/")
     }
   }

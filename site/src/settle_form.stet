@@ -1,12 +1,18 @@
 // Where an accountant settles a complaint.
-import calls
 import ../../src/decisions
-import ../../src/review { Payee }
+import ../../src/review { ByOthers, Payee }
+import ./deciding { deciding_on }
 import ./forms { Field, FormButtons, FormDialog }
 
-pub view SettleButton(payee: Payee, number: Int, complaint: Str, is_open: Bool) {
+pub view SettleButton(
+  payee: Payee,
+  by_others: ByOthers,
+  number: Int,
+  complaint: Str,
+  is_open: Bool,
+) {
   var is_settling = false
-  live decision = calls.deciding_on(payee)
+  live decision = deciding_on(payee, is_open: @is_settling, by_others: by_others)
 
   if is_open {
     <button class="small primary" aria-label="Settle {complaint}" on.click={@is_settling = true}>
@@ -20,7 +26,9 @@ pub view SettleButton(payee: Payee, number: Int, complaint: Str, is_open: Bool) 
     <FormDialog title="Settle this complaint" on.close={@is_settling = false}>
       <form
         on.submit={
-          await Server.decisions.settle(@decision.seen, number, form)
+          await Server.decisions.settle(@decision.seen(), number, form) catch e {
+            fail @decision.refused(e)
+          }
           @is_settling = false
         }
       >

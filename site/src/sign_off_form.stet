@@ -1,20 +1,22 @@
 // Where an accountant records a signed release.
-import calls
 import locale
 import widgets/toasts
 import ../../src/decisions
 import ../../src/owner_file { OwnerFile }
+import ./deciding { deciding_on }
 import ./forms { Field, FormButtons, FormDialog }
 import ./wording { still_owed }
 
 pub view SignOffDialog(file: OwnerFile, on.close) {
   // The dialog lists all that the release has to cover, so only later changes can go unseen.
-  live decision = calls.deciding_on(file.review)
+  live decision = deciding_on(file.review)
 
   <FormDialog title="Record a signed release" on.close={on.close()}>
     <form
       on.submit={
-        await Server.decisions.sign_off(@decision.seen, form)
+        await Server.decisions.sign_off(@decision.seen(), form) catch e {
+          fail @decision.refused(e)
+        }
         toasts.show("{file.details.name} is signed off.", kind: :success)
         on.close()
       }

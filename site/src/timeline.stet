@@ -45,7 +45,13 @@ view TimelineRow(file: OwnerFile, line: Line) {
 
 view EntryButtons(file: OwnerFile, line: Line) {
   if file.may_decide and line.event is :complaint(text) {
-    <SettleButton payee={file.payee} number={line.number} complaint={text} is_open={line.is_open}/>
+    <SettleButton
+      payee={file.payee}
+      by_others={file.by_others}
+      number={line.number}
+      complaint={text}
+      is_open={line.is_open}
+    />
   }
 
   what = mention(line.event, line.day)
@@ -55,7 +61,7 @@ view EntryButtons(file: OwnerFile, line: Line) {
       <AttachButton owner_id={file.id} number={line.number} what={what}/>
     }
     if line.may_void {
-      <VoidButton review={file.review} number={line.number} what={what}/>
+      <VoidButton review={file.review} by_others={file.by_others} number={line.number} what={what}/>
     }
   </div>
 }

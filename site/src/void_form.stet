@@ -1,14 +1,14 @@
 // Where an accountant voids a mistaken entry.
-import calls
 import icons { Icon }
 import ../../src/decisions
-import ../../src/review { Review }
+import ../../src/review { ByOthers, Review }
+import ./deciding { deciding_on }
 import ./forms { Field, FormButtons, FormDialog }
 
 // `what` names the entry, as in "the reshoot on Feb 10, 2027".
-pub view VoidButton(review: Review, number: Int, what: Str) {
+pub view VoidButton(review: Review, by_others: ByOthers, number: Int, what: Str) {
   var is_voiding = false
-  live decision = calls.deciding_on(review)
+  live decision = deciding_on(review, is_open: @is_voiding, by_others: by_others)
 
   <button class="small ghost quiet" aria-label="Void {what}" on.click={@is_voiding = true}>
     <Icon name={icons.eraser}/><span class="wide-only">"Void…"</span>
@@ -17,7 +17,9 @@ pub view VoidButton(review: Review, number: Int, what: Str) {
     <FormDialog title="Void {what}?" on.close={@is_voiding = false}>
       <form
         on.submit={
-          await Server.decisions.void(@decision.seen, number, form)
+          await Server.decisions.void(@decision.seen(), number, form) catch e {
+            fail @decision.refused(e)
+          }
           @is_voiding = false
         }
       >
