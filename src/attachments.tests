@@ -45,6 +45,22 @@ test "a location manager attaches a file to a visit, and removes it" with test_t
   })
 }
 
+test "a complaint's photos are shown by name, and each opens as it was attached" with test_tabs {
+  play(() => {
+    leo = manager("leo")
+    id = add_in_december(leo)
+    complain(leo, id, 2)
+    photos: List<Text> = List.filled_by(12, i => "GIF89a, of floorboard {i}.")
+    for i, photo in photos { leo.send(attaching(id, 1, photo, "floor-{i}.gif")) }
+
+    tab = leo.open_tab("/owners/{id}")
+    expect tab.count(css("[src*='/files/']")) == 0
+    for i, photo in photos {
+      expect leo.get(tab.attribute("floor-{i}.gif", "href") else "").body == photo
+    }
+  })
+}
+
 test "a release's scan is only for accountants, since it may show an amount" {
   play(() => {
     (ana, leo) = (accountant(), manager("leo"))
