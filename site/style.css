@@ -114,7 +114,6 @@ dialog .headline { font-size: 1.05rem }
 .files { --gap: 0.5rem }
 .file { display: flex; gap: 0.25rem; align-items: center; padding: 0.25rem 0.4rem; border: 1px solid var(--border); border-radius: var(--radius); background: var(--card) }
 .file a { display: flex; gap: 0.5rem; align-items: center }
-.file img { width: 4rem; height: 3rem; border-radius: 0.25rem; object-fit: cover }
 .words { white-space: pre-line }
 @media (width <= 40rem) {
   .reports { display: grid; grid-template-columns: repeat(3, auto); width: 100% }

@@ -39,14 +39,11 @@ pub view EntryFiles(owner_id: Text, line: Line) {
   <uploads.UploadList group={upload_group(owner_id, line.number)}/>
 }
 
+// There's no preview, since loading the photos would hold up every call on a slow link.
 view FileLink(owner_id: Text, file: Attached) {
   <span class="file">
     <a href="/files/{owner_id}/{file.id}" target="_blank" rel="external">
-      if file.is_picture {
-        <img src="/files/{owner_id}/{file.id}" alt="" loading="lazy"/>
-      } else {
-        <Icon name={icons.file_text}/>
-      }
+      <Icon name={if file.is_picture { icons.image } else { icons.file_text }}/>
       {file.name}
     </a>
     if file.may_remove {
