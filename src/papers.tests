@@ -1,11 +1,16 @@
 // How the release form and the statement fit on a sheet. These run in Chromium.
+import calls { Edit }
 import test_tabs { BrowserTab, css }
 import server/scenarios
+import ./decisions { settling }
+import ./entries
+import ./history { december }
 import ./main { play }
 import ./owners { add_in_december, details }
 import ./people { accountant }
+import ./production { Production }
 import ./state { Details }
-import ./transfers { settle_for }
+import ./transfers { settle_for, transfer }
 
 with scenarios, test_tabs
 
@@ -40,5 +45,35 @@ test "with a map link as the address, a statement keeps its amounts and a form i
     check_fits(tab)
     expect tab.texts(css(".paper dd")).has(map_link)
     expect tab.texts(css(".signatures span")) == ["Signature", "Name", "Date"]
+  })
+}
+
+// The Arabic ligature is about the widest character there is, and a line doesn't break at the
+// spaces or the dots in the last two.
+const fillers: List<Text> = ["W", "家", "﷽", "a\u{a0}", ".."]
+
+fn filled(filler: Str, limit: Int) -> Text { filler.repeat(limit / filler.char_count()) }
+
+test "both papers fit, with every field as long as it may be" {
+  set_time_limit(5m)
+  filler = each(fillers)
+  play(() => {
+    ana = accountant()
+    (name, detail, words) = (filled(filler, 100), filled(filler, 200), filled(filler, 1000))
+    settings = Production { title: name, currency: "WWW" }
+    _ = ana.send(Server.production.update(Edit.of(Production {}, settings)))
+    id = add_in_december(ana, Details { name, property: name, address: detail, contact: detail })
+    ana.send(Server.entries.add_complaint(id, december(2), words))
+    ana.send(settling(ana, id, 1, 999_999_999.00, words))
+    transfer(ana, id, :payment, 0.01)
+    for paper in ["statement", "form"] {
+      tab = ana.open_tab("/owners/{id}/{paper}")
+      check_fits(tab)
+
+      // Nor is a column squeezed so thin that its figures or its own words are broken up.
+      for box in tab.bounding_boxes(css(".paper :is(dt, th, .signatures span)")) {
+        expect box.width >= 40.0 and box.height < 60.0
+      }
+    }
   })
 }
