@@ -85,6 +85,7 @@ Nothing that a location manager is sent depends on any amount, its memo or a rel
 - A file is a picture or a PDF of up to 20 MB, and can't be attached to a voided entry or a change of details. An accountant can remove it, and so can whoever attached it, unless its complaint has had a settlement. It's downloaded with the extension of its kind, whatever it was called.
 - A photo on file is shown by its name, with no preview, and isn't downloaded until it's opened. It opens exactly as it was attached.
 - A release form shows no amounts, and can't be printed while a complaint is open.
+- A form and a statement print whole, at their usual size, on Letter and A4. A word that's too long for a line is broken.
 - A form's closing words follow the balance. If it's square, the owner confirms that nothing more is owed to them. If it's to pay, they confirm that nothing more will be owed once they've been paid the balance on their statement. If it's to recover, they confirm that nothing more is owed, and promise to return the balance on their statement.
 - A form names a statement by today's date in the production's time zone. Its screen then links to that statement, and the link isn't printed.
 - Where a location manager can't print a form, the owner's file and the form's screen tell them to ask an accountant.

@@ -125,18 +125,21 @@ dialog .headline { font-size: 1.05rem }
 
 /* The release form and the statement */
 .covered { overflow-wrap: anywhere }
+/* As a grid, this would print its last lines over a table that runs on to more sheets. */
 .paper {
-  display: grid; gap: 1.25rem; width: 100%; max-width: 46rem; margin-inline: auto; padding: clamp(1.25rem, 6vw, 4rem);
+  display: block; width: 100%; max-width: 46rem; margin-inline: auto; padding: clamp(1.25rem, 6vw, 4rem);
   background: white; color: #1c1917; font: 1.05rem / 1.5 var(--font-heading);
+  overflow-wrap: anywhere; /* One long word, such as a link, would push the rest off the sheet. */
 }
 .paper > * { margin: 0 }
+.paper > * + * { margin-block-start: 1.25rem }
 .paper h1 { padding-block-end: 0.75rem; border-block-end: 2px solid }
 .paper dl { display: grid; grid-template-columns: 7rem 1fr; gap: 0.25rem; align-items: baseline }
 .paper :is(dt, dd) { margin: 0; font-size: 1em }
 .signatures { display: grid; grid-template-columns: 2fr 2fr 1fr; gap: 1.5rem; padding-block-start: 4rem; break-inside: avoid }
 .signatures > span { border-block-start: 1px solid; font-size: 0.875em }
 .statement :is(th, td) { vertical-align: baseline }
-.statement td:not(.words) { white-space: nowrap }
-.statement .words { width: 100%; overflow-wrap: anywhere }
+.statement :is(th, td):not(.words) { white-space: nowrap }
+.statement .words { width: 100% }
 @media screen { .paper { box-shadow: 0 1px 8px #0002 } }
 @media print { .screen-only, .shell > header { display: none } }
