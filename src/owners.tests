@@ -63,6 +63,25 @@ test "an owner isn't listed again because another keyboard typed their name" wit
   })
 }
 
+test "an owner isn't listed again with other quote marks, but is with another accent"
+    with scenarios {
+  play(() => {
+    leo = manager("leo")
+    for (first, second) in [
+      ("Villa „Seeblick“", `Villa "Seeblick"`),
+      ("Café « Le Nord »", `Café "Le Nord"`),
+      ("Haus ‚Anna‘", "Haus 'Anna'"),
+      ("'The Ship'", `"The Ship"`),
+      ("O´Brien Farm", "O'Brien Farm"),
+    ] {
+      _ = add_owner(leo, "Greta Holm", first)
+      expect add_owner(leo, "Greta Holm", second) fails e and e.message.contains("already listed")
+    }
+
+    _ = add_owner(leo, "Greta Holm", `Cafe "Le Nord"`)
+  })
+}
+
 test "details can be corrected, but not over someone else's edit or into a duplicate"
     with scenarios, test_tabs {
   play(() => {
