@@ -1,3 +1,23 @@
+const quote_marks: List<Text> = [
+  "'",
+  "\"",
+  "‘",
+  "’",
+  "‚",
+  "‛",
+  "“",
+  "”",
+  "„",
+  "\u{201f}",
+  "«",
+  "»",
+  "‹",
+  "›",
+  "ʼ",
+  "´",
+  "`",
+]
+
 // Each row has ways to type the same thing.
 const lookalikes: List<List<Text>> = [
   ["a", "A", "ａ"],
@@ -5,8 +25,7 @@ const lookalikes: List<List<Text>> = [
   ["é", "É", "e\u{301}"],
   ["i", "I", "ı", "İ"],
   ["ss", "SS", "ß"],
-  ["'", "’", "‘", "ʼ"],
-  ["\"", "“", "”"],
+  quote_marks + ["＇", "\u{ff02}", "\u{ff40}"],
   ["-", "–", "—", "\u{2011}"],
   ["."],
   ["家"],
@@ -35,6 +54,19 @@ test "names are the same just when they read the same" (strokes: [Keystroke; 6],
     other[position] = slip
     expect (identity_of(other) == identity_of(strokes)) == (row_of(slip) == row_of(stroke))
   }
+}
+
+fn is_same(one: Name, other: Name) -> Bool {
+  Details { name: one, property: one }.identity()
+    == Details { name: other, property: other }.identity()
+}
+
+// The last letter has no form with its accent built in.
+test "every quote mark is one mark, which is neither an accent nor nothing" {
+  (mark, letter) = (each(quote_marks), each("O", "e", "é", "7", "и"))
+  expect is_same("{mark}{letter}{mark}s {mark}", "'{letter}'s'")
+  expect not is_same("{letter}{mark}s", "{letter}s")
+  expect not is_same("{letter}{mark}s", "{letter}\u{301}s")
 }
 
 test "a space between two numbers tells properties apart" {
