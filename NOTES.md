@@ -65,7 +65,8 @@ Nothing that a location manager is sent depends on any amount, its memo or a rel
 ## Other rules
 - The time zone can't be changed to one where a standing release's date hasn't come yet, since a crew that returned that day would seem to have come before the signature. Other entries don't hold it back, and may be left dated tomorrow.
 - An owner is added with their last day of filming, which is their first visit.
-- The same owner and property can't be listed twice, whatever the capitals, the spacing, or the style of quotes and dashes. Accents count, and so does a space between two numbers. A pair that's already on file stays.
+- The same owner and property can't be listed twice, whatever the capitals, the spacing, or the style of quotes and dashes. All of these are one mark: ' " ‘ ’ ‚ ‛ “ ” „ ‟ « » ‹ › ʼ ´ and the backtick. Accents count, and so does a space between two numbers.
+- Two owners or two people who are already on file under the same name both stay, and work as any other does. Either may have its capitals, spacing or dashes corrected, but not its quote marks.
 - A manager's form shows which details are locked, and why. If they become locked while it's open, they go back to what's saved, and the contact stays as typed.
 - A settlement may be for nothing, as when the crew made the repair.
 - A new currency, or a new name for the owner or the property, blocks a settlement from an old screen.

@@ -3,12 +3,14 @@ import calls { Edit }
 import server/backend { Password, Session, Tx, User }
 import ./history { Name }
 import ./roles
+import ./spelling
 import ./state { database, State }
 
 pub fn name_of(db: State, user_id: Str) -> Name { db.names.get(user_id) else "Someone" }
 
 pub fn set_name(edit db: State, user_id: Str, name: Name) {
-  if db.is_someone_elses_name(user_id, name) {
+  is_kept = db.names.get(user_id) is some(was) and spelling.is_kept(was, name)
+  if not is_kept and db.is_someone_elses_name(user_id, name) {
     fail calls.invalid("Someone else here goes by that name. Add a surname or an initial.")
   }
 

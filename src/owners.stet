@@ -32,7 +32,7 @@ export mutation update(
     owner.entries.push(entries.new_entry(db, tx, :change(made), db.production.date_at(tx.now)))
   }
 
-  if not details.has_names_of(owner.details) { check_not_listed(db, id, details) }
+  if not details.keeps_names_of(owner.details) { check_not_listed(db, id, details) }
   db.owners.put(id, Owner { ..owner, details })
   details
 }

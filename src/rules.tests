@@ -4,6 +4,7 @@ import server/attachments { fake_file }
 import server/backend_uploads { SavedFile }
 import server/private_rows { Private }
 import server/saved_state
+import ./account
 import ./history {
   Transfer, change, complaint, february, note, release, settlement_of, transfer_of, visit, voided,
 }
@@ -46,6 +47,17 @@ test "no two people are given the same name" {
   expect broken_by(:accountant, sample, db => db.names.put("ana", "Ana")) == ""
   expect broken_by(:accountant, sample, db => db.names.put("ana", "leo  marsh"))
     .contains("same name")
+}
+
+test "of two people on file who differ by a quote mark, neither can take the other's name" {
+  var sample = State {}
+  for (id, name) in [("ana", "Ana O´Neil"), ("leo", "Ana O'Neil")] { sample.names.put(id, name) }
+  for kept in ["Ana O´Neil", "ana o´neil"] {
+    expect broken_by(:manager, sample, db => account.set_name(edit db, "ana", kept)) == ""
+  }
+
+  expect broken_by(:manager, sample, db => db.names.put("ana", "Ana O’Neil")).contains("same name")
+  expect account.set_name(edit sample, "ana", "Ana O'Neil") fails e and e.kind is :invalid
 }
 
 test "an entry can be voided, but not edited, restored or taken out" {
@@ -252,6 +264,19 @@ test "an owner isn't listed twice, but one who already is can still be worked on
   sample.owners.put("twin", twin)
   with_a_complaint = Owner { ..twin, entries: [complaint(1)] }
   expect broken_by(:manager, sample, db => db.owners.put("twin", with_a_complaint)) == ""
+}
+
+test "of two owners on file who differ by a quote mark, one can be tidied but not made the other" {
+  var sample = State {}
+  for (id, property) in [("old", "Villa „Seeblick“"), ("new", `Villa "Seeblick"`)] {
+    sample.owners.insert(id, Owner { details: details("Greta Holm", property), entries: [] })
+  }
+
+  (property, is_refused) = each(("VILLA  „Seeblick“", false), (`Villa "Seeblick"`, true))
+  (was, now) = (details("Greta Holm", "Villa „Seeblick“"), details("Greta Holm", property))
+  renamed = Owner { details: now, entries: [change(was.particulars(), now.particulars())] }
+  expect broken_by(:manager, sample, db => db.owners.put("old", renamed))
+    == if is_refused { "an owner isn't listed twice" } else { "" }
 }
 
 fn scan(number: Int, added_by: Str) -> Attachment {

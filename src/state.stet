@@ -15,8 +15,8 @@ import ./spelling
 
 pub data Details { name: Name, property: Name, address: Detail = "", contact: Detail = "" }
 
-pub fn Details.has_names_of(self, other: Details) -> Bool {
-  @name == other.name and @property == other.property
+pub fn Details.keeps_names_of(self, was: Details) -> Bool {
+  spelling.is_kept(was.name, @name) and spelling.is_kept(was.property, @property)
 }
 
 pub fn Details.particulars(self) -> Particulars {
@@ -138,15 +138,17 @@ pub State is saved_state.Stored {
     tx.guard_rule("only an accountant can set someone else's name", by_accountant or only_own_name)
 
     // A history shows who did something only by their name.
-    no_namesakes = names.all_changes(before.names, (id, _, now) => {
-      not (now is some(name) and after.is_someone_elses_name(id, name))
+    no_namesakes = names.all_changes(before.names, (id, was, now) => {
+      name = now else return true
+      if was is some(earlier) and spelling.is_kept(earlier, name) { return true }
+      not after.is_someone_elses_name(id, name)
     })
 
     tx.guard_rule("no two people are given the same name", no_namesakes)
 
     listed_once = owners.all_changes(before.owners, (_, was, now) => {
       owner = now else return true
-      if was is some(earlier) and earlier.details.has_names_of(owner.details) { return true }
+      if was is some(earlier) and owner.details.keeps_names_of(earlier.details) { return true }
       owners.count_by(it => it.identity, owner.details.identity()) == 1
     })
 
