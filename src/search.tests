@@ -7,6 +7,7 @@ import ./history { Visit, december }
 import ./main { play }
 import ./owners { add_in_december, details }
 import ./people { accountant, manager }
+import ./shoot { film_the_salt_road }
 
 with scenarios, test_tabs
 
@@ -45,5 +46,42 @@ test "a row is found by its status, by an amount as it's shown, and by what over
     office.visit("/releases")
     expect search(office, "reshoot", "strong") == ["Bo Finch"]
     expect search(office, "complaint").is_empty()
+  })
+}
+
+// This takes its words from the screen, so it covers any column that's added later.
+test "every row is found by each cell that it shows, and by its whole text" {
+  set_time_limit(5m)
+  path = each("/complaints", "/releases", "/accounts")
+  play(() => {
+    (ana, leo) = (accountant(), manager("leo"))
+    _ = film_the_salt_road(ana, leo)
+    tab = if path == "/accounts" or each(true, false) {
+      ana.open_tab(path)
+    } else {
+      leo.open_tab(path)
+    }
+
+    (rows, cells) = (search(tab, ""), search(tab, "", "td"))
+    expect rows.size >= 2
+    for index, cell in cells {
+      expect search(tab, cell).has(rows[index / (cells.size / rows.size)])
+    }
+
+    for row in rows { expect search(tab, row) == [row] }
+  })
+}
+
+test "what was found by its saved form still is" {
+  (path, words, found) = each(
+    ("/complaints", "2027-02-12", "Marta Lindqvist"),
+    ("/complaints", "1250", "Ada Finch"),
+    ("/releases", "2027-02-13", "Priya Nair"),
+    ("/accounts", "1250", "Ada Finch"),
+  )
+  play(() => {
+    ana = accountant()
+    _ = film_the_salt_road(ana, ana)
+    expect search(ana.open_tab(path), words, "strong") == [found]
   })
 }
