@@ -22,7 +22,7 @@ A *transfer* is a deposit that we gave an owner, a payment to them, or a refund 
 
 There may be several accountants, with equal powers. One server holds one production.
 
-Nothing that a location manager is sent depends on any amount, its memo or a release's remarks, standing or voided, old or new. They never see a balance, even a square one. They do see that a complaint is settled, each transfer's kind, date and author, who signed and when, and the reason for any void.
+Nothing that a location manager is sent, or can find by searching, depends on any amount, its memo or a release's remarks, standing or voided, old or new. They never see a balance, even a square one. They do see that a complaint is settled, each transfer's kind, date and author, who signed and when, and the reason for any void.
 
 ### Finishing
 - An owner is finished only when every complaint is settled and a release follows the latest visit and complaint.
@@ -90,6 +90,7 @@ Nothing that a location manager is sent depends on any amount, its memo or a rel
 - A form's closing words follow the balance. If it's square, the owner confirms that nothing more is owed to them. If it's to pay, they confirm that nothing more will be owed once they've been paid the balance on their statement. If it's to recover, they confirm that nothing more is owed, and promise to return the balance on their statement.
 - A form names a statement by today's date in the production's time zone. Its screen then links to that statement, and the link isn't printed.
 - Where a location manager can't print a form, the owner's file and the form's screen tell them to ask an accountant.
+- On Complaints, Releases and Accounts, a search finds a row by any words or amount that it shows, in any order. It also takes a plain amount, such as 1000, and a date such as 2026-12-02.
 - Voided entries are left out of every list and total, and show only in the owner's own history.
 - There's no quota on the entries or files that one person may store.
 - Once anything in a form has been changed, even if it's been changed back, Escape asks before discarding it, and going on keeps every word. An untouched form closes at once, and so does Cancel.

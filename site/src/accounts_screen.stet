@@ -1,4 +1,5 @@
 // Every owner's balance. A location manager who comes here gets the error page.
+import fields
 import icons { Icon }
 import extra/data_table { FilterOption, column }
 import ../../src/accounts { ListedAccount }
@@ -20,7 +21,7 @@ table Figure | label: Str {
   to_recover | "To recover"
 }
 
-fn Figure.field(self) -> Text { "balance.{@name}" }
+fn Figure.field(self) -> Text { "account.balance.{@name}" }
 
 fn Figure.within(self, sums: Balance) -> Money {
   match self {
@@ -57,14 +58,24 @@ view AccountsScreen() at "/accounts" in Shell {
   <AccountsTable listed={@listed} currency={@settings.currency}/>
 }
 
+// The search only reads a row's fields, so `amounts` has each Figure as its cell shows it.
+data Row { account: ListedAccount, amounts: Text }
+
+Row is fields.Fields
+
 view AccountsTable(listed: List<ListedAccount>, currency: Str) {
+  live rows = listed.map(account => Row {
+    account,
+    amounts: Figure.all.map(figure => money(figure.within(account.balance), currency)).join(" "),
+  })
+
   live statuses = Status.all.map(it => FilterOption { value: it.name, label: it.label })
   live columns = [
-    column("owner.name", "Owner", cell_class: "wrap"),
-    column("owner.property", "Property", cell_class: "wrap"),
-    column("status", "Status", options: @statuses),
+    column("account.owner.name", "Owner", cell_class: "wrap", also_shows: ["amounts"]),
+    column("account.owner.property", "Property", cell_class: "wrap"),
+    column("account.status", "Status", options: @statuses),
   ] + Figure.all.map(figure => column(figure.field(), figure.label))
-  live table = data_table.table(listed, account => account.id, @columns)
+  live table = data_table.table(@rows, row => row.account.id, @columns)
 
   <data_table.Search table={@table} label="Find an account"/>
   <data_table.Table
@@ -72,13 +83,14 @@ view AccountsTable(listed: List<ListedAccount>, currency: Str) {
     label="Owners' accounts"
     empty="No settlement, deposit, payment or refund stands."
   >
-    view cell(account, field) {
+    view cell(row, field) {
+      account = row.account
       match field {
-        "owner.name" => <a class="row-link owner-link" href="/owners/{account.id}">
+        "account.owner.name" => <a class="row-link owner-link" href="/owners/{account.id}">
           <strong>{account.owner.name}</strong>
         </a>
-        "owner.property" => "{account.owner.property}"
-        "status" => <span class="badge {tone(account.status)}">{account.status.label}</span>
+        "account.owner.property" => "{account.owner.property}"
+        "account.status" => <span class="badge {tone(account.status)}">{account.status.label}</span>
         else => if Figure.all.first_where(it => it.field() == field) is some(figure) {
           amount = figure.within(account.balance)
           <span class.muted={amount == 0}>{money(amount, currency)}</span>

@@ -1,4 +1,5 @@
 // Every complaint, and for an accountant, what they've cost.
+import fields
 import icons { Icon }
 import locale
 import extra/data_table { Column, column }
@@ -38,31 +39,49 @@ view ComplaintsScreen() at "/complaints" in Shell {
   />
 }
 
+// The search only reads a row's fields, so the words that its cells show are fields too.
+data Row { complaint: ListedComplaint, status: Text, amount: Text }
+
+Row is fields.Fields
+
 view ComplaintsTable(listed: List<ListedComplaint>, currency: Str, shows_amounts: Bool) {
+  live rows = listed.map(complaint => Row {
+    complaint,
+    status: if complaint.is_settled { "Settled" } else { "Open" },
+    amount: complaint.amount.map(it => money(it, currency)) else "",
+  })
+
   live common: List<Column> = [
-    column("owner.name", "Owner", cell_class: "wrap", also_shows: ["owner.property"]),
-    column("text", "Complaint", cell_class: "wrap"),
-    column("day", "Made"),
-    column("is_settled", "Status"),
+    column("complaint.owner.name", "Owner", cell_class: "wrap", also_shows: [
+      "complaint.owner.property",
+    ]),
+    column("complaint.text", "Complaint", cell_class: "wrap"),
+    column("complaint.day", "Made"),
+    column("complaint.is_settled", "Status", also_shows: ["status"]),
   ]
   live columns = if shows_amounts {
-    @common + [column("memo", "Memo", cell_class: "wrap"), column("amount", "Amount")]
+    @common + [
+      column("complaint.memo", "Memo", cell_class: "wrap"),
+      column("complaint.amount", "Amount", also_shows: ["amount"]),
+    ]
   } else {
     @common
   }
 
-  live table = data_table.table(listed, complaint => complaint.id, @columns)
+  live table = data_table.table(@rows, row => row.complaint.id, @columns)
 
   <data_table.Search table={@table} label="Find a complaint"/>
   <data_table.Table table={@table} label="Owners' complaints" empty="Nobody has complained.">
-    view cell(complaint, field) {
+    view cell(row, field) {
+      complaint = row.complaint
       match field {
-        "owner.name" => <OwnerLink id={complaint.owner_id} details={complaint.owner}/>
-        "day" => "{locale.date(complaint.day)}"
-        "is_settled" if complaint.is_settled => <span class="badge">"Settled"</span>
-        "is_settled" => <span class="badge danger">"Open"</span>
-        "amount" => if complaint.amount is some(amount) { "{money(amount, currency)}" }
-        else => "{@table.cell_text(complaint, field)}"
+        "complaint.owner.name" => <OwnerLink id={complaint.owner_id} details={complaint.owner}/>
+        "complaint.day" => "{locale.date(complaint.day)}"
+        "complaint.is_settled" => <span class="badge" class.danger={not complaint.is_settled}>
+          {row.status}
+        </span>
+        "complaint.amount" => "{row.amount}"
+        else => "{@table.cell_text(row, field)}"
       }
     }
   </data_table.Table>

@@ -1,22 +1,35 @@
 // Every release on file, and which of them later events have overtaken.
+import fields
 import locale
 import extra/data_table { FilterOption, column }
-import ../../src/releases { Standing }
+import ../../src/releases { ListedRelease, Standing }
 import ./badges { OwnerLink }
 import ./layout { Shell }
 import ./wording { mention }
+
+// The search only reads a row's fields, so the words that its cells show are fields too.
+data Row { release: ListedRelease, reasons: Text }
+
+Row is fields.Fields
 
 view ReleasesScreen() at "/releases" in Shell {
   live listed = await Server.releases.list()
   live in_force = @listed.count(release => release.standing is :in_force)
   live standings = Standing.all.map(it => FilterOption { value: it.name, label: it.label })
+  live rows = @listed.map(release => Row {
+    release,
+    reasons: locale.list(release.overtaken_by.map(it => mention(it.event, it.day))),
+  })
+
   live columns = [
-    column("owner.name", "Owner", cell_class: "wrap", also_shows: ["owner.property"]),
-    column("day", "Signed"),
-    column("standing", "Standing", options: @standings),
-    column("reasons", "Overtaken by", cell_class: "wrap", has_data: false),
+    column("release.owner.name", "Owner", cell_class: "wrap", also_shows: [
+      "release.owner.property",
+    ]),
+    column("release.day", "Signed"),
+    column("release.standing", "Standing", options: @standings),
+    column("reasons", "Overtaken by", sortable: false, cell_class: "wrap"),
   ]
-  live table = data_table.table(@listed, release => release.id, @columns)
+  live table = data_table.table(@rows, row => row.release.id, @columns)
 
   <title>"Releases"</title>
   <header>
@@ -31,12 +44,13 @@ view ReleasesScreen() at "/releases" in Shell {
     label="Signed releases"
     empty="No release has been recorded yet."
   >
-    view cell(release, field) {
+    view cell(row, field) {
+      release = row.release
       match field {
-        "owner.name" => <OwnerLink id={release.owner_id} details={release.owner}/>
-        "day" => "{locale.date(release.day)}"
-        "standing" => <StandingBadge standing={release.standing}/>
-        else => "{locale.list(release.overtaken_by.map(it => mention(it.event, it.day)))}"
+        "release.owner.name" => <OwnerLink id={release.owner_id} details={release.owner}/>
+        "release.day" => "{locale.date(release.day)}"
+        "release.standing" => <StandingBadge standing={release.standing}/>
+        else => "{row.reasons}"
       }
     }
   </data_table.Table>
