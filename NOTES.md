@@ -1,7 +1,7 @@
 # Notes
 
 ## Open questions
-- **Should a location manager be able to print a release form for an owner who has a settlement or a transfer?** The form's closing words follow the balance, which a manager may not know, and the old words could have an owner sign away what we still owe. So for now an accountant has to print those forms, even if the account is square. To give them back to managers, either let managers know which way a balance runs, or supply one wording that's true of any balance.
+- **Should two files that are already on file for one property be merged?** An owner who was listed twice, as with `Villa „Seeblick“` and `Villa "Seeblick"`, keeps both files, and each works as before. So each has its own balance and its own form, and one can say that nothing more is owed while the other still has something to pay. For now, an accountant has to spot such a pair, and keep to one of its files.
 
 ## Rules that always hold
 A *transfer* is a deposit that we gave an owner, a payment to them, or a refund from them.
@@ -15,7 +15,7 @@ A *transfer* is a deposit that we gave an owner, a payment to them, or a refund 
 | Record a visit, a complaint or a note, and attach files to those | no | yes | yes |
 | See amounts, memos, a release's remarks, and the files on settlements, transfers and releases | no | no | yes |
 | See a balance, the Accounts screen, its spreadsheet or a statement | no | no | yes |
-| Print a release form | no | while no settlement or transfer stands for that owner | yes |
+| Print a release form | no | yes | yes |
 | Settle a complaint, record a transfer, or sign off | no | no | yes |
 | Void a mistaken entry, or remove a mistaken owner | no | no | yes |
 | Invite people, give roles, and set up the production | no | no | yes |
@@ -50,7 +50,7 @@ Nothing that a location manager is sent, or can find by searching, depends on an
 - What one owner owes us is never set against what we owe another.
 
 ### The release form
-- While we still have to pay an owner, even 0.01, no release form has them confirm outright that nothing more is owed, whoever prints it.
+- While we still have to pay for a property, even 0.01, no release form for it has the owner confirm outright that nothing more is owed, whoever prints it.
 - A form's wording has no bearing on who is finished, or on whether a sign-off is accepted.
 
 ### The record
@@ -87,9 +87,9 @@ Nothing that a location manager is sent, or can find by searching, depends on an
 - A photo on file is shown by its name, with no preview, and isn't downloaded until it's opened. It opens exactly as it was attached.
 - A release form shows no amounts, and can't be printed while a complaint is open.
 - A form and a statement print whole, at their usual size, on Letter and A4. A word that's too long for a line is broken.
-- A form's closing words follow the balance. If it's square, the owner confirms that nothing more is owed to them. If it's to pay, they confirm that nothing more will be owed once they've been paid the balance on their statement. If it's to recover, they confirm that nothing more is owed, and promise to return the balance on their statement.
-- A form names a statement by today's date in the production's time zone. Its screen then links to that statement, and the link isn't printed.
-- Where a location manager can't print a form, the owner's file and the form's screen tell them to ask an accountant.
+- On an accountant's form, the closing words follow the balance. If it's square, the owner confirms that nothing more is owed to them. If it's to pay, they confirm that nothing more will be owed once they've been paid the balance on their statement. If it's to recover, they confirm that nothing more is owed, and promise to return the balance on their statement.
+- While a settlement or a transfer stands, a location manager's form has one wording for every balance, even a square one, which README.md gives. Otherwise it has the words for a square balance.
+- A form names a statement by today's date in the production's time zone. An accountant's screen then links to that statement, and a location manager's says to get today's from an accountant. Neither is printed.
 - On Complaints, Releases and Accounts, a search finds a row by any words or amount that it shows, in any order. It also takes a plain amount, such as 1000, and a date such as 2026-12-02.
 - Voided entries are left out of every list and total, and show only in the owner's own history.
 - There's no quota on the entries or files that one person may store.

@@ -6,7 +6,11 @@ A web app that follows each property owner on a film from the last day of filmin
 
 Open http://127.0.0.1:8081 and sign in with those, as the first accountant. From the menu under your name, set up the production and invite the crew. Nobody can join uninvited, and until mail is set up, invitations are printed in the terminal. Any accountant can demote or disable another. Have your lawyer read the release form's wording before you rely on it.
 
-**The lawyer has new wording to read.** A release form's closing words now follow the owner's balance. An owner who is still to be paid confirms "that nothing more will be owed to me once I have been paid the balance on my statement of DATE". One who holds our money adds "I will return the balance on my statement of DATE to the production." DATE is the day of printing, so print the statement along with the form, and print both again if the balance changes before they're signed. The app keeps no copy of either. Since location managers may not know a balance, an accountant has to print the form for any owner who has a standing settlement, deposit, payment or refund.
+**The lawyer has new wording to read.** On an accountant's release form, the closing words follow the owner's balance. An owner who is still to be paid confirms "that nothing more will be owed to me once I have been paid the balance on my statement of DATE". One who holds our money adds "I will return the balance on my statement of DATE to the production." Location managers may not know a balance, so while a settlement, deposit, payment or refund stands, their form has one wording for every balance:
+
+> I confirm that the property has been returned to me, that any complaint above has been settled, and that nothing more will be owed to me once I have been paid any balance due to me on my statement of DATE. I will return any balance due from me on that statement to the production.
+
+DATE is the day of printing, so print the statement along with the form, and print both again if the balance changes before they're signed. The app keeps no copy of either. A location manager has to get that day's statement from an accountant.
 
 **A settlement counts as unpaid until a payment is recorded, and so does each one that's already on file.** So after upgrading, record the deposits, payments and refunds that were already made before you pay anyone from the Accounts screen. A payment can't exceed what's to pay, so if an owner was paid while they still held a deposit, record that payment before the deposit. This build starts on the earlier one's data, but that one can't read it once any of the three has been recorded.
 
@@ -44,7 +48,7 @@ For every change that the server can make, and also checked on each save (src/st
 For each request (src/entries.stet, src/decisions.stet, src/transfers.stet, src/balance.stet and src/owner_file.stet):
 - A visit, complaint, settlement, transfer, sign-off or void is accepted just when the rules allow it, and is saved as it was sent. That includes an amount and its memo. So no balance prevents a deposit, a settlement, a sign-off or a void.
 - What's to pay or to recover is worked out as the standing settlements and refunds, less the standing deposits and payments, and neither is ever below zero. The four sums beside it, putting it on each screen, and the limit that a refusal gives are only tested.
-- The server chooses a release form's closing words to fit the balance, whoever asks. So it never chooses "nothing more is owed" while there's something to pay for that property. An accountant always gets closing words, and a location manager gets them while no settlement or transfer stands. Writing them on the form, with their date and link, keeping an open form up to date, and withholding it while a complaint is open, are only tested.
+- The server chooses a release form's closing words to fit the balance, whoever asks. So it never chooses "nothing more is owed" while there's something to pay for that property. An accountant gets the words for the balance as it is. A location manager gets those for any balance just when a settlement or a transfer stands, and otherwise those for a square one. Writing them on the form, with their date and the link or note beside it, keeping an open form up to date, and withholding it while a complaint is open, are only tested.
 - A sign-off or a void is accepted only if the page had just the visits, complaints, settlements, transfers and releases that stand now, and the same names for the owner and the property.
 - A settlement is accepted only if the page had the same names and the same currency. For a transfer, it also has to have had just the settlements and transfers that stand now.
 - Removing an owner destroys no details, entry or file that the page didn't have. That a fair removal is accepted is only tested.

@@ -2,12 +2,12 @@
 import ./balance { Balance }
 import ./state { Owner }
 
-pub type Closing = square | to_pay | to_recover
+pub type Closing = square | to_pay | to_recover | any_balance
 
-// `balance` is none for someone who may not know it, and the words would give it away. So they only
-// get a form where they can see for themselves that there's no money.
-pub fn closing_for(owner: Owner, balance: Balance?) -> Closing? {
-  sums = balance else return if owner.has_standing_amount() { none } else { :square }
+// `balance` is none for someone who may not know it, and the words would give it away. So they get
+// those that fit any balance, unless they can see for themselves that there's no money.
+pub fn closing_for(owner: Owner, balance: Balance?) -> Closing {
+  sums = balance else return if owner.has_standing_amount() { :any_balance } else { :square }
   if sums.to_pay > 0 { return :to_pay }
   if sums.to_recover > 0 { return :to_recover }
   :square

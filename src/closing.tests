@@ -19,20 +19,23 @@ const once_paid = "I confirm that the property has been returned to me, that any
 const will_return =
   "{nothing_is_owed} I will return the balance on my statement of Mar 1, 2027 to the production."
 
+const any_balance = "I confirm that the property has been returned to me, that any complaint above has been settled, and that nothing more will be owed to me once I have been paid any balance due to me on my statement of Mar 1, 2027. I will return any balance due from me on that statement to the production."
+
 const link = "Open the statement"
 
-const ask_an_accountant =
-  "An accountant has to print this owner's form, since its wording depends on their balance."
+const ask_an_accountant = "Get today's statement from an accountant, to go with this form."
 
-// Lets an open form catch up, and checks how it ends, and that it links to any statement it names.
+// Lets an open form catch up, and checks how it ends, and that it says where any statement is.
 fn check_form(tab: BrowserTab, words: Str) {
   wait(3s)
   expect tab.texts(css(".paper p")).last() == words and tab.is_visible("Print")
-  expect tab.is_visible(link) == words.contains("my statement")
+  expect tab.is_visible(link) == words.contains("the balance on my statement")
+  expect tab.is_visible(ask_an_accountant) == (words == any_balance)
 }
 
 fn has_no_form(tab: BrowserTab) -> Bool {
-  tab.count(css(".paper")) == 0 and not tab.is_visible("Print") and not tab.is_visible(link)
+  tab.count(css(".paper")) == 0
+    and not ["Print", link, ask_an_accountant].any(it => tab.is_visible(it))
 }
 
 // ## An accountant's form
@@ -166,34 +169,59 @@ test "a form that's left open takes the new date at midnight in the production's
 
 // ## A location manager's form
 
-test "a location manager prints a form while no settlement or transfer stands" {
+test "a location manager's form says that nothing is owed only while no settlement or transfer stands" {
   play(() => {
     (ana, leo) = (accountant(), manager("leo"))
     id = add_in_december(leo)
     tab = leo.open_tab("/owners/{id}")
-    expect not tab.is_visible(ask_an_accountant)
     tab.click("Print a form")
     check_form(tab, nothing_is_owed)
     expect tab.texts(css(".paper dd")) == ["Untitled production", "Ruth Okafor", "Mill House"]
     expect tab.texts(css(".paper li")) == ["Filming on Dec 1, 2026"]
 
     transfer(ana, id, :deposit, 500.00)
-    wait(3s)
-    expect has_no_form(tab) and tab.is_visible(ask_an_accountant)
+    check_form(tab, any_balance)
     ana.send(voiding(ana, id, 1, "Wrong owner"))
     check_form(tab, nothing_is_owed)
   })
 }
 
-test "a location manager is told to ask an accountant, whichever way the balance runs" {
+test "a location manager has the same form, whichever way the balance runs" {
   play(() => {
     (ana, leo) = (accountant(), manager("leo"))
     id = add_in_december(leo)
     transfer(ana, id, :deposit, 450.00)
     settle_for(ana, id, each(0.00, 450.00, 900.00))
     tab = leo.open_tab("/owners/{id}")
-    expect tab.is_visible(ask_an_accountant) and not tab.is_visible("Print a form")
-    tab.visit("/owners/{id}/form")
-    expect has_no_form(tab) and tab.is_visible(ask_an_accountant)
+    tab.click("Print a form")
+    check_form(tab, any_balance)
+    tab.set_printing(true)
+    expect tab.is_visible(any_balance) and not tab.is_visible(ask_an_accountant)
+  })
+}
+
+test "a location manager's form stays the same as money moves, until the complaint is open again" {
+  play(() => {
+    (ana, leo) = (accountant(), manager("leo"))
+    id = add_in_december(leo)
+    (office, field) = (ana.open_tab("/owners/{id}/form"), leo.open_tab("/owners/{id}/form"))
+    check_form(field, nothing_is_owed)
+    settle_for(ana, id, 450.00)
+    check_form(field, any_balance)
+    check_form(office, once_paid)
+
+    shown = field.screen()
+    transfer(ana, id, :payment, 450.00)
+    check_form(office, nothing_is_owed)
+    expect field.screen() == shown
+    transfer(ana, id, :deposit, 2000.00)
+    check_form(office, will_return)
+    expect field.screen() == shown
+
+    for number in [4, 3, 2] { ana.send(voiding(ana, id, number, "Wrong owner")) }
+    wait(3s)
+    expect has_no_form(office) and has_no_form(field)
+    field.visit("/owners/{id}")
+    expect field.is_visible("Needs a settlement") and not field.is_visible("Print a form")
   })
 }

@@ -174,7 +174,7 @@ fn check_file(client: TestClient, folder: Folder, sees_amounts: Bool) {
   expect file.status.label == folder.need() and file.is_reopened == folder.is_reopened()
   expect file.lines.size == folder.count
   expect file.balance.map(figures_in) == if sees_amounts { some(folder.figures()) } else { none }
-  expect file.closing?.name == folder.closing(is_accountant: sees_amounts)
+  expect file.closing.name == folder.closing(is_accountant: sees_amounts)
 
   standing = file.lines.filter(line => line.voided is none)
   expect standing.map(it => (it.number, it.day)) == folder.in_order().map(it => (it.number, it.day))

@@ -70,9 +70,9 @@ pub fn Folder.figures(self) -> List<Money> {
   ]
 }
 
-// Which words close the release form. It's none if this person can't print one.
-pub fn Folder.closing(self, is_accountant: Bool) -> Text? {
-  if not is_accountant and not @money_items().is_empty() { return none }
+// Which words close the release form.
+pub fn Folder.closing(self, is_accountant: Bool) -> Text {
+  if not is_accountant and not @money_items().is_empty() { return "any_balance" }
   if @balance() == 0 { "square" } else if @balance() < 0 { "to_recover" } else { "to_pay" }
 }
 

@@ -23,7 +23,7 @@ pub data OwnerFile {
   ledger: Ledger,
   by_others: ByOthers,
   balance: Balance?,  // if the user may know
-  closing: Closing?,  // if the user may print this owner's release form
+  closing: Closing,
   may_decide: Bool,
   may_change_particulars: Bool,
   removal: Removal?,  // if the user may remove this owner
@@ -58,20 +58,20 @@ export query get(user: User, db: State, id: Text) -> OwnerFile {
     }
   }
 
-  // The release form's words follow the balance, and only a location manager goes without them.
+  // The release form's words follow the balance, or fit any if the user may not know it.
   spec saved = brief.entries_of(db, id)
   spec owed = brief.balance(db, id, saved, saved.size)
   claim if succeeds {
     match result.closing {
-      some(:square) => owed == 0
-      some(:to_pay) => owed > 0
-      some(:to_recover) => owed < 0
-      none => not roles.is_accountant(user.role) and brief.has_money(saved)
+      :square => owed == 0 and (roles.is_accountant(user.role) or not brief.has_money(saved))
+      :to_pay => owed > 0 and roles.is_accountant(user.role)
+      :to_recover => owed < 0 and roles.is_accountant(user.role)
+      :any_balance => not roles.is_accountant(user.role) and brief.has_money(saved)
     }
   }
 
   // Whoever prints it, an owner who is still to be paid never signs that nothing more is owed.
-  claim if succeeds and owed > 0 { result.closing is none | some(:to_pay) }
+  claim if succeeds and owed > 0 { result.closing is :to_pay | :any_balance }
 
   owner = access.owner(db, user, id)
   files = access.attachments(db, user, id)

@@ -3,7 +3,7 @@ import icons { Icon }
 import ../../src/owner_file { OwnerFile }
 import ./badges { tone }
 import ./sign_off_form { SignOffDialog }
-import ./wording { ask_an_accountant, still_owed }
+import ./wording { still_owed }
 
 pub view NextStep(file: OwnerFile) {
   var is_signing = false
@@ -12,9 +12,8 @@ pub view NextStep(file: OwnerFile) {
     <div role="status">
       <h2>{file.status.label}</h2>
       <p>{advice(file)}</p>
-      if file.status is :needs_signature and file.closing is none { <p>{ask_an_accountant}</p> }
     </div>
-    if file.status is :needs_signature and file.closing is not none {
+    if file.status is :needs_signature {
       <a class="button" href="/owners/{file.id}/form"><Icon name={icons.printer}/>"Print a form"</a>
     }
     if file.status is :needs_signature and file.may_decide {

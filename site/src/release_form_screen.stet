@@ -7,7 +7,6 @@ import ../../src/owner_file { OwnerFile }
 import ../../src/production
 import ./layout { Shell }
 import ./sign_off_form { Covered }
-import ./wording { ask_an_accountant }
 
 view ReleaseFormScreen(id: Text) at "/owners/{id}/form" in Shell {
   live file = await Server.owner_file.get(id)
@@ -18,9 +17,9 @@ view ReleaseFormScreen(id: Text) at "/owners/{id}/form" in Shell {
   <title>"Release for {@file.details.name}"</title>
   <div class="row screen-only">
     <a href="/owners/{id}">"Back to {@file.details.name}"</a>
-    if not @has_open_complaint and @file.closing is some(closing) {
+    if not @has_open_complaint {
       <div class="row end">
-        if closing is not :square {
+        if @file.closing is :to_pay | :to_recover {
           <a class="button" href="/owners/{id}/statement">"Open the statement"</a>
         }
         <button class="primary" on.click={Window.print()}>
@@ -31,14 +30,17 @@ view ReleaseFormScreen(id: Text) at "/owners/{id}/form" in Shell {
   </div>
   if @has_open_complaint {
     <p class="alert danger">"A complaint is open, so there's no release to sign yet."</p>
-  } else if @file.closing is some(closing) {
-    <ReleaseForm file={@file} title={@settings.title} closing={closing} today={@today}/>
   } else {
-    <p class="alert">{ask_an_accountant}</p>
+    if @file.closing is :any_balance {
+      <p class="alert screen-only">
+        "Get today's statement from an accountant, to go with this form."
+      </p>
+    }
+    <ReleaseForm file={@file} title={@settings.title} today={@today}/>
   }
 }
 
-view ReleaseForm(file: OwnerFile, title: Str, closing: Closing, today: Date) {
+view ReleaseForm(file: OwnerFile, title: Str, today: Date) {
   <article class="paper light">
     <h1>"Location release"</h1>
     <dl>
@@ -49,18 +51,20 @@ view ReleaseForm(file: OwnerFile, title: Str, closing: Closing, today: Date) {
     </dl>
     <p>"This release covers the production's use of the property, including:"</p>
     <Covered file={file}/>
-    <p>{closing_words(closing, today)}</p>
+    <p>{closing_words(file.closing, today)}</p>
     <div class="signatures"><span>"Signature"</span><span>"Name"</span><span>"Date"</span></div>
   </article>
 }
 
 fn closing_words(closing: Closing, today: Date) -> Text {
   opening = "I confirm that the property has been returned to me, that any complaint above has been settled, and that"
-  balance = "the balance on my statement of {locale.date(today)}"
+  statement = "my statement of {locale.date(today)}"
+  balance = "the balance on {statement}"
   match closing {
     :square => "{opening} nothing more is owed to me."
     :to_pay => "{opening} nothing more will be owed to me once I have been paid {balance}."
     :to_recover =>
       "{opening} nothing more is owed to me. I will return {balance} to the production."
+    :any_balance => "{opening} nothing more will be owed to me once I have been paid any balance due to me on {statement}. I will return any balance due from me on that statement to the production."
   }
 }

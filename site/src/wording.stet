@@ -5,9 +5,6 @@ import ../../src/history { Event }
 import ../../src/owner_file { OwnerFile }
 import ../../src/state { Money }
 
-pub const ask_an_accountant =
-  "An accountant has to print this owner's form, since its wording depends on their balance."
-
 pub fn kind_of(event: Event) -> Text {
   match event {
     :visit(visit) => visit.purpose.label
