@@ -27,6 +27,7 @@ test "after signing in again, a sign-off is refused once if a complaint came mea
     id = add_in_december(bea)
     tab = ana.open_tab("/owners/{id}")
     tab.click("Record a release")
+    expect tab.is_visible("This release covers:")
     tab.type("Signed on", "2026-12-10")
     has_changed = each(true, false)
     end_session("ana")

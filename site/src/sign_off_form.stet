@@ -21,7 +21,7 @@ pub view SignOffDialog(file: OwnerFile, on.close) {
         on.close()
       }
     >
-      <p class="muted">"The owner agrees that nothing more is owed for:"</p>
+      <p class="muted">"This release covers:"</p>
       <Covered file={file}/>
       if file.status is :needs_settlement {
         <p class="alert danger" role="alert">
