@@ -235,6 +235,20 @@ test "so is a press that the change overtakes" {
   })
 }
 
+test "a double click counts as the first press" {
+  set_time_limit(5m)
+  form = each(Form.all)
+  play(() => {
+    (ana, bea) = ana_and_bea()
+    id = form.owner(bea)
+    tab = ana.open_tab("/owners/{id}")
+    form.fill_in(tab)
+    Arrival.at_once.bring(tab, () => form.block(bea, id))
+    tab.double_click(form.button)
+    form.check_refused_once(tab, bea, id)
+  })
+}
+
 // These three don't list what they depend on, so the accountant goes by the screen behind them.
 const short_forms: [Form] = [:settlement, :void, :removal]
 

@@ -2,8 +2,6 @@
 import calls { CallError, Seen }
 import ../../src/review { ByOthers }
 
-const changed_code = "changed_elsewhere"
-
 const changed =
   "That wasn't saved, because this has changed since you opened it. Please check it and try again."
 
@@ -19,6 +17,7 @@ pub helper deciding_on<T: Owned + Copy + Equal>(
 ) {
   var known = shown
   var known_by_others = by_others
+  var was_old = false
   var was_told = false
   live is_held = is_open or (shown != @known and has_more(by_others, @known_by_others))
 
@@ -33,16 +32,18 @@ pub helper deciding_on<T: Owned + Copy + Equal>(
     }
   }
 
-  // What to pass to the mutation. Pass any failure of that through `refused`.
+  // What to pass to the mutation. Pass any failure of that through `refused`. An old one is sent
+  // too, for the server to refuse, since Stet only drops the rest of a double click after a call.
   pub fn seen() -> Seen<T> {
-    if shown != @known { fail calls.invalid(changed).with_code(changed_code) }
+    @was_old = shown != @known
     @decision.seen
   }
 
   // Once they've been told of a change, their next press goes by what the screen then has.
   pub fn refused(error: CallError) -> CallError {
-    if error.code == changed_code { @was_told = true }
-    error
+    if error.code != "changed_elsewhere" { return error }
+    @was_told = true
+    if @was_old { CallError { ..error, message: changed } } else { error }
   }
 }
 
