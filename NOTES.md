@@ -75,7 +75,7 @@ Nothing that a location manager is sent, or can find by searching, depends on an
 - A balance is never shown with a minus sign. The sign-off form, and a finished owner's panel, tell an accountant what's still to pay or recover.
 - The Accounts screen lists each owner who has a standing settlement or transfer. Those to pay come first and then those to recover, each largest first, and then the square. Ties go by name and then property, ignoring capitals. Its totals and its spreadsheet cover every account, whatever is searched for. The spreadsheet has no totals.
 - A statement lists the standing settlements and transfers, oldest first, with ties as entered. A settlement has the day on which it was made, and its complaint's words. A transfer is called "Deposit to the owner", "Payment to the owner" or "Refund from the owner". There are no memos. While a complaint is open, it says that the balance may change.
-- A sign-off's or a transfer's screen is old if the change came after its form was opened. For a settlement, a void or a removal, so is one where someone else's change came before that, while the owner's file was open.
+- A sign-off's or a transfer's screen is old if the change came after its form was opened. For a settlement, a void or a removal, so is one where someone else's change came before that, while the owner's file was open. The removal of a file before then may not count, since nothing unseen is lost.
 - An owner who is already finished can't be signed off again.
 - A visit, a settlement, a transfer, a void, or a new name for the owner or the property blocks a sign-off from an old screen too. A new address doesn't, nor does a name that's been changed back. A note doesn't, nor does voiding one, and a note never reopens anyone.
 - An entry that was added and then voided meanwhile, even a complaint, doesn't block a sign-off, since all that stands is what the screen showed.

@@ -18,12 +18,12 @@ The app knows days, not hours. It accepts a release that's dated on the day of a
 
 There's no quota on entries or files, so anyone whom you invite could fill the disk. Each entry also rewrites its owner's whole history, so 2,000 of the longest complaints against one owner took 3 GB.
 
-`stet prove` proves the claims, and `stet test --scripts` runs the tests, which need Node 22.15 or later and Python 3.
+`stet prove` proves the claims, and `stet test --scripts` runs the tests, which need Node 22.15 or later, Python 3 and Chromium.
 
 NOTES.md has the rules. In the code, start with src/history.stet and src/status.stet, which say what an owner needs, src/balance.stet, which says who owes whom, and then src/state.stet and src/access.stet. The page is in site/.
 
 ## What's proved
-A *transfer* is a deposit, a payment or a refund. An entry *stands* until it's voided. An *owner* is one name with one property, so someone with two properties has two files and two balances, and no rule here looks at both.
+A *transfer* is a deposit, a payment or a refund. An entry *stands* until it's voided. An *owner* is one name with one property, so someone with two properties has two files and two balances, and no rule here looks at both. That also goes for an owner who was listed twice before their spellings counted as the same.
 
 For every possible history (src/status.stet, src/marks.stet and src/objections.stet):
 - An owner is finished just when every complaint is settled, and a release follows every visit, complaint and settlement. They're reopened just when they have a release and aren't finished. A voided entry counts for nothing.
@@ -48,12 +48,12 @@ For every change that the server can make, and also checked on each save (src/st
 For each request (src/entries.stet, src/decisions.stet, src/transfers.stet, src/balance.stet and src/owner_file.stet):
 - A visit, complaint, settlement, transfer, sign-off or void is accepted just when the rules allow it, and is saved as it was sent. That includes an amount and its memo. So no balance prevents a deposit, a settlement, a sign-off or a void.
 - What's to pay or to recover is worked out as the standing settlements and refunds, less the standing deposits and payments, and neither is ever below zero. The four sums beside it, putting it on each screen, and the limit that a refusal gives are only tested.
-- The server chooses a release form's closing words to fit the balance, whoever asks. So it never chooses "nothing more is owed" while there's something to pay for that property. An accountant gets the words for the balance as it is. A location manager gets those for any balance just when a settlement or a transfer stands, and otherwise those for a square one. Writing them on the form, with their date and the link or note beside it, keeping an open form up to date, and withholding it while a complaint is open, are only tested.
+- The server chooses a release form's closing words to fit the balance, whoever asks. So it never chooses "nothing more is owed" while that owner's file has something to pay. An accountant gets the words for the balance as it is. A location manager gets those for any balance just when a settlement or a transfer stands, and otherwise those for a square one. Writing them on the form, with their date and the link or note beside it, keeping an open form up to date, and withholding it while a complaint is open, are only tested.
 - A sign-off or a void is accepted only if the page had just the visits, complaints, settlements, transfers and releases that stand now, and the same names for the owner and the property.
 - A settlement is accepted only if the page had the same names and the same currency. For a transfer, it also has to have had just the settlements and transfers that stand now.
 - Removing an owner destroys no details, entry or file that the page didn't have. That a fair removal is accepted is only tested.
 
-Those last three go by what the page has when the button is pressed, and an open form takes in other people's changes as they come. **That the accountant is then stopped and told is only tested, and it can fail:** after signing in again, or after an upload that ends while the tab is hidden, an old form is accepted (REVIEWS.md). That the page sends what it showed, and what was typed, is only tested too. No proof about a request covers a crash in the middle of it, or a save that the store then refuses.
+Those last three go by what the page sends. An open form takes in other people's changes as they come, but it sends what it had before them, until a press has been refused. **That part is only tested,** for each form, and each way that a change can reach it (src/old_forms.tests). That the page sends what was typed is only tested too. No proof about a request covers a crash in the middle of it, or a save that the store then refuses.
 
 For what a location manager is sent (src/access.stet and src/privacy.stet):
 - No amount or memo, standing or voided, makes any difference to the lists of owners, complaints and releases, to an owner's file, or to the choice of a form's closing words. Nor does it affect whether or how those are refused. Apart from the checks on each save, only one function can read a saved amount, and it only answers an accountant.
@@ -64,7 +64,7 @@ For what a location manager is sent (src/access.stet and src/privacy.stet):
 The proofs take Stet's store, its sign-in and the server's clock on trust.
 
 ## What's checked at run time
-Each save is refused if it would list an owner twice, give two people the same name, change the currency while a settlement or a transfer stands, put a release in the future by changing the time zone, leave a removed owner's files behind, or let a location manager set another user's name. These are tested, but not proved.
+Each save is refused if it would newly list an owner twice or give two people the same name, or if it would change the currency while a settlement or a transfer stands, put a release in the future by changing the time zone, leave a removed owner's files behind, or let a location manager set another user's name. These are tested, but not proved.
 
 A new build also checks the rows that older ones saved, and won't start unless their settlements, complaints and amounts pair up as above.
 
@@ -72,6 +72,9 @@ A new build also checks the rows that older ones saved, and won't start unless t
 - The lists, their order, an owner's history and sums, which words close their form, the page's totals and counts, statements, and the three spreadsheets are compared with a plain model on drawn histories (src/drawn.tests), and with answers worked out by hand.
 - Secrets are tested by playing a scene twice, and comparing what every route sends to a location manager and a visitor (src/access.tests). That covers amounts, balances, memos and a release's remarks, voided or not; whether there are scans, with their names and contents; and email addresses. Neither the tests nor the proofs cover how long a reply takes.
 - Which names count as the same is tested on drawn spellings (src/state.tests).
+- Each cell on Complaints, Releases and Accounts is searched for, by both roles (src/search.tests).
+- Both papers are measured at the widths of Letter and A4, with every field at its longest (src/papers.tests). How they run on to further sheets isn't tested.
+- A form, a save and a link are timed in Chromium on a link of 4 Mbit/s, for an owner with 12 large photos (test/slow_link.mjs).
 - The rest has examples: each screen, the release form and the statement's words; the range of a transfer's amount; Escape in each form; adding, correcting and removing an owner; notes; that a fair upload or removal of a file is accepted, which kinds of file are, and what a download is called; who may invite people or give roles; and that visitors and people who have left are kept out. So do races, lost replies, crashes, and a run of 500 owners through the built server.
 
 ## Stet's parts

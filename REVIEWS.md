@@ -1,5 +1,7 @@
 # Reviews
 
+Bugs 1 to 6 have since been fixed. The sign-off dialog has been reworded, and the other questions are still open.
+
 ## 2027-01-08, of commit 991c50b
 I read the server and the page, and drove the built server over HTTP and in Chromium. Ana and Bo are accountants, and Leo is a location manager.
 
