@@ -1,26 +1,15 @@
 # Signed Off After the Shoot
 
-A web app that follows each property owner on a film from the last day of filming to a final release. Location managers log visits, complaints and photos. The accountant settles complaints, records signed releases, and keeps each owner's balance of deposits, settlements, payments and refunds. Everyone sees who needs a settlement, a signature or nothing, and which releases have been overtaken by a reshoot or a new complaint. It prints release forms and statements, and gives its lists of owners, complaints and accounts as spreadsheets.
+After filming, a production needs each property owner to sign a release. This web app follows every owner from the last day of filming to that signature. It shows who needs a settlement, a signature or nothing, and it reopens an owner when the crew returns or a new complaint comes in.
+
+Location managers log visits, complaints and photos. Accountants also settle complaints, record signed releases, and keep each owner's balance, and only they see amounts. The app prints release forms and statements, and gives its lists of owners, complaints and accounts as spreadsheets.
+
+## Starting it
+With Stet installed, run this in the project's folder:
 
     ADMIN_EMAIL=you@example.com ADMIN_PASSWORD=a-long-password stet run --watch
 
-Open http://127.0.0.1:8081 and sign in with those, as the first accountant. From the menu under your name, set up the production and invite the crew. Nobody can join uninvited, and until mail is set up, invitations are printed in the terminal. Any accountant can demote or disable another. Have your lawyer read the release form's wording before you rely on it.
-
-**The lawyer has new wording to read.** On an accountant's release form, the closing words follow the owner's balance. An owner who is still to be paid confirms "that nothing more will be owed to me once I have been paid the balance on my statement of DATE". One who holds our money adds "I will return the balance on my statement of DATE to the production." Location managers may not know a balance, so while a settlement, deposit, payment or refund stands, their form has one wording for every balance:
-
-> I confirm that the property has been returned to me, that any complaint above has been settled, and that nothing more will be owed to me once I have been paid any balance due to me on my statement of DATE. I will return any balance due from me on that statement to the production.
-
-DATE is the day of printing, so print the statement along with the form, and print both again if the balance changes before they're signed. The app keeps no copy of either. A location manager has to get that day's statement from an accountant.
-
-**A settlement counts as unpaid until a payment is recorded, and so does each one that's already on file.** So after upgrading, record the deposits, payments and refunds that were already made before you pay anyone from the Accounts screen. A payment can't exceed what's to pay, so if an owner was paid while they still held a deposit, record that payment before the deposit. This build starts on the earlier one's data, but that one can't read it once any of the three has been recorded.
-
-The app knows days, not hours. It accepts a release that's dated on the day of a visit, since owners often sign as the crew leaves. So it can't tell if that paper was signed in the morning and the crew came back in the afternoon, and the accountant has to check.
-
-There's no quota on entries or files, so anyone whom you invite could fill the disk. Each entry also rewrites its owner's whole history, so 2,000 of the longest complaints against one owner took 3 GB.
-
-`stet prove` proves the claims, and `stet test --scripts` runs the tests, which need Node 22.15 or later, Python 3 and Chromium.
-
-NOTES.md has the rules. In the code, start with src/history.stet and src/status.stet, which say what an owner needs, src/balance.stet, which says who owes whom, and then src/state.stet and src/access.stet. The page is in site/.
+Open http://127.0.0.1:8081 and sign in with that address and password, as the first accountant. In the menu under your name, "Production" sets the title, currency and time zone, and "People" invites the crew. Nobody can join uninvited, and until mail is set up, invitations are printed in the terminal. Accountants have equal powers, so any of them can demote or disable another.
 
 ## What's proved
 A *transfer* is a deposit, a payment or a refund. An entry *stands* until it's voided. An *owner* is one name with one property, so someone with two properties has two files and two balances, and no rule here looks at both. That also goes for an owner who was listed twice before their spellings counted as the same.
@@ -77,8 +66,33 @@ A new build also checks the rows that older ones saved, and won't start unless t
 - A form, a save and a link are timed in Chromium on a link of 4 Mbit/s, for an owner with 12 large photos (test/slow_link.mjs).
 - The rest has examples: each screen, the release form and the statement's words; the range of a transfer's amount; Escape in each form; adding, correcting and removing an owner; notes; that a fair upload or removal of a file is accepted, which kinds of file are, and what a download is called; who may invite people or give roles; and that visitors and people who have left are kept out. So do races, lost replies, crashes, and a run of 500 owners through the built server.
 
-## Stet's parts
-The page uses the look, data_table, uploads, icons, avatar, dialog, toasts, tabs, menus, tooltips and combobox. A statement has a plain table in place of data_table, since every line has to be printed in a fixed order, with no pages or sorting. The page leaves out zoomable, since a photo opens in its own tab; panes, since a file has a screen to itself, which suits a phone; and shortcuts, since no screen has more than a few commands.
+## The release form's wording
+Have your lawyer read this before you rely on it. A form lists the visits and complaints that it covers. It then says "I confirm that the property has been returned to me, that any complaint above has been settled, and that", and ends in one of four ways.
+
+| When | How it ends |
+|-|-|
+| The account is square | nothing more is owed to me. |
+| There's something to pay | nothing more will be owed to me once I have been paid the balance on my statement of DATE. |
+| There's something to recover | nothing more is owed to me. I will return the balance on my statement of DATE to the production. |
+| A location manager prints it while a settlement, deposit, payment or refund stands, whatever the balance | nothing more will be owed to me once I have been paid any balance due to me on my statement of DATE. I will return any balance due from me on that statement to the production. |
+
+DATE is the day of printing, in the production's time zone. So print the statement along with the form, and print both again if the balance changes before they're signed. A location manager has to get that day's statement from an accountant.
+
+## Old settlements
+A settlement counts as unpaid until a payment is recorded, and so does one from before the app kept balances. So record the deposits, payments and refunds that were already made before you pay anyone from the Accounts screen. A payment can't exceed what's to pay, so if an owner was paid while they still held a deposit, record that payment before the deposit. A build from before balances can't read the data once any of the three has been recorded.
+
+## Limits
+- One server holds one production.
+- A form speaks for one property, even if its owner has another. Each property has its own file and its own balance.
+- Two files for one property aren't merged. An owner who was listed twice, before their spellings counted as the same, keeps both. One form can then say that nothing more is owed while the other file has something to pay, so keep to one of them.
+- The app knows days, not hours. It accepts a release that's dated on the day of a visit, so the accountant has to check that the crew didn't come back after it was signed.
+- The app keeps no copy of a form or a statement, and two statements of one day can differ.
+- A form that has lost touch with the server can still be printed, though its words may be out of date.
+- A long form may leave the signature on a sheet by itself.
+- If you leave a form's date untouched, it moves to the new day at midnight.
+- A disabled accountant's invitations work until they're deleted on People.
+- A name that someone has given up can be taken by someone else. A lookalike letter from another alphabet also makes a name count as different.
+- There's no quota on entries or files, so anyone whom you invite could fill the disk. Each entry rewrites its owner's whole history, so 2,000 of the longest complaints against one owner took 3 GB.
 
 ## Putting it online
 For a hosting service, run `stet release --verify --target x86_64-linux-gnu` and then `stet deploy docker`, which adds a Dockerfile and out/backup. Ship everything in out/, and give it these settings. `stet doc DEPLOY BACKUPS` has the rest.
@@ -87,3 +101,8 @@ For a hosting service, run `stet release --verify --target x86_64-linux-gnu` and
 - DATA is the folder that it saves in, which has to be on a disk that lasts. After the first start, set DATA_THERE=1, so that it won't start empty if that disk is missing. Back it up with `out/backup --from FOLDER --to NEW_FOLDER`, and never with cp.
 - ADMIN_EMAIL and ADMIN_PASSWORD add an accountant. Use an address that's yours, since its mail can reset the password. If no accountant can sign in, a new address adds another.
 - SMTP is the mail relay's HOST:PORT, and SMTP_LOGIN is user:password@HOST if it needs a login. MAIL_FROM is the sender's address, and SITE_URL is where a mail's links lead.
+
+## Working on the code
+NOTES.md has the rules, and AGENTS.md says how to change the code. Start with src/history.stet and src/status.stet, which say what an owner needs, and src/balance.stet, which says who owes whom. The page is in site/. `stet prove` proves the claims, and `stet test --scripts` runs the tests, which need Node 22.15 or later, Python 3 and Chromium.
+
+The page uses the look, data_table, uploads, icons, avatar, dialog, toasts, tabs, menus, tooltips and combobox. A statement has a plain table in place of data_table, since every line has to be printed in a fixed order, with no pages or sorting. The page leaves out zoomable, since a photo opens in its own tab; panes, since a file has a screen to itself, which suits a phone; and shortcuts, since no screen has more than a few commands.
