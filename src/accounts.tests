@@ -91,6 +91,45 @@ test "the largest to recover comes first, and ties go by name and property, what
   })
 }
 
+test "amounts are sorted by their size and not as words, here and on Complaints" {
+  (path, heading) = each(("/accounts", "To pay"), ("/complaints", "Amount"))
+  play(() => {
+    ana = accountant()
+    settle_for(ana, add_in_december(ana, details("Ada")), 80.00)
+    settle_for(ana, add_in_december(ana, details("Ben")), 1000.00)
+    settle_for(ana, add_in_december(ana, details("Cy")), 9.00)
+    tab = ana.open_tab(path)
+    for order in ["Cy Ada Ben", "Ben Ada Cy"] {
+      tab.click(css("th button", text: heading))
+      expect tab.texts(css("tbody strong")).join(" ") == order
+    }
+  })
+}
+
+test "each of an owner's properties has its own balance and its own papers" {
+  play(() => {
+    ana = accountant()
+    mill = add_in_december(ana, details("Ada Finch", "Mill House"))
+    barn = add_in_december(ana, details("Ada Finch", "The Barn"))
+    settle_for(ana, mill, 450.00)
+    transfer(ana, barn, :deposit, 450.00)
+    tab = ana.open_tab("/accounts")
+    expect tab.texts(css("tbody td:nth-child(2)")) == ["Mill House", "The Barn"]
+    expect tab.texts(css(".stats dd"))[4..] == ["$450.00", "$450.00"]
+
+    for (id, ending) in [
+      (mill, "The production is to pay $450.00 to the owner."),
+      (barn, "The owner is to return $450.00 to the production."),
+    ] {
+      tab.visit("/owners/{id}/statement")
+      expect tab.texts(css(".paper p")) == [ending]
+      expect tab.texts(css(".paper dt")) == ["Production", "Owner", "Property", "Date"]
+      tab.visit("/owners/{id}/form")
+      expect tab.texts(css(".paper dt")) == ["Production", "Owner", "Property"]
+    }
+  })
+}
+
 test "nobody else can see the accounts" {
   play(() => {
     leo = manager("leo")

@@ -11,7 +11,7 @@ import ./main { play }
 import ./owner_file { file_of }
 import ./overview
 import ./owners { add_in_december, details }
-import ./people { accountant, invited }
+import ./people { accountant, invited, manager }
 import ./production { Production }
 import ./transfers { settle_for, transfer }
 
@@ -298,6 +298,50 @@ test "a change that doesn't block a form never stops it, however it arrives" {
     arrival.bring(tab, () => bea.send(Server.entries.add_note(id, "It's in the post")))
     tab.click(form.button)
     expect form.is_saved(bea, id)
+  })
+}
+
+test "a void is refused once if the other copy was voided before its form was opened" {
+  play(() => {
+    (ana, bea) = ana_and_bea()
+    id = add_in_december(bea)
+    sign_on(bea, id, december(5))
+    for _ in 0..2 {
+      bea.send(Server.entries.add_visit(id, december(10), Visit { purpose: :reshoot }))
+    }
+
+    tab = ana.open_tab("/owners/{id}")
+    bea.send(voiding(bea, id, 2, "Logged twice"))
+    wait(3s)
+    tab.click("Void the reshoot on Dec 10, 2026")
+    tab.type("Why it's void", "Logged twice")
+    tab.click("Void it")
+    expect says_it_changed(tab) and tab.value("Why it's void") == "Logged twice"
+    expect file_of(bea, id).status is :needs_signature
+    tab.click("Void it")
+    expect file_of(bea, id).status is :finished
+  })
+}
+
+test "a removal is refused once if a photo was swapped for another before it was asked for" {
+  play(() => {
+    (ana, leo) = (accountant(), manager("leo"))
+    id = add_in_december(leo)
+    photo = attach(leo, id, 0, "GIF89a, of the hall")
+    tab = ana.open_tab("/owners/{id}")
+
+    // In a hidden tab, the page never sees the file with no photo.
+    each(Arrival.at_once, :when_shown).bring(tab, () => {
+      leo.send(Server.attachments.remove(id, photo))
+      _ = attach(leo, id, 0, "GIF89a, of the gate")
+    })
+
+    for is_first in [true, false] {
+      tab.click("Remove owner")
+      tab.click("Remove")
+      expect ana.send(Server.overview.list()).size == if is_first { 1 } else { 0 }
+      if is_first { expect says_it_changed(tab) }
+    }
   })
 }
 

@@ -65,6 +65,28 @@ test "an accountant can disable another, even the first, but not themselves" wit
   })
 }
 
+test "a disabled accountant's invitations work until they're deleted, and they can be enabled"
+    with scenarios, test_tabs {
+  play(() => {
+    (ana, (bea, _), since) = (accountant(), invited("bea", :accountant), checkpoint())
+    bea.send(Server.people.invite("Cy", "cy@example.com", :accountant))
+    bea.send(Server.people.invite("Di", "di@example.com", :accountant))
+    (cys_code, dis_code) = (mailed_code("cy", since), mailed_code("di", since))
+    office = ana.open_tab("/people")
+    office.click("Disable bea@example.com")
+    office.click("Delete cy@example.com")
+
+    expect anonymous().send(Server.reset.set_password(cys_code, "a-password")) fails _
+    ana.send(Server.people.invite("Cy", "cyrus@example.com", :manager))
+    anonymous().send(Server.reset.set_password(dis_code, "a-password"))
+    expect signed_in("di").send(Server.account.me()).is_accountant
+
+    expect anonymous().send(Server.account.sign_in("bea@example.com", "a-password")) fails _
+    office.click("Enable bea@example.com")
+    expect signed_in("bea").send(Server.account.me()).name == "bea"
+  })
+}
+
 test "of two accountants who remove each other at once, one is left" with scenarios {
   play(() => {
     both = [accountant(), invited("ann", :accountant).0]

@@ -83,6 +83,24 @@ test "the owner's file shows the balance and its four sums, as each form is save
   })
 }
 
+test "a voided deposit keeps its currency, and the balance is in the new one" with test_tabs {
+  play(() => {
+    ana = accountant()
+    id = add_in_december(ana)
+    transfer(ana, id, :deposit, 2000.00)
+    ana.send(voiding(ana, id, 1, "Wrong currency"))
+    _ = ana.send(Server.production.update(Edit.of(Production {}, Production { currency: "JPY" })))
+    transfer(ana, id, :deposit, 1500.50)
+
+    tab = ana.open_tab("/owners/{id}")
+    expect tab.texts(css(".entry p")) == ["¥1,500.50", "$2,000.00"]
+    expect tab.texts(css(".voided p")) == ["$2,000.00"]
+    expect headline(tab) == "To recover ¥1,500.50"
+    tab.click("Print a statement")
+    expect tab.texts(css(".paper td.number")) == ["¥1,500.50"]
+  })
+}
+
 // ## Limits
 
 test "the form says why an amount is refused" with test_tabs {
