@@ -10,7 +10,7 @@ import ./main { play }
 import ./owner_file { file_of }
 import ./owners { add_owner }
 import ./people { accountant, invited, manager }
-import ./review { Removal }
+import ./snapshots { Removal }
 import ./transfers { TransferAmount, transferring }
 
 // This finds each export by itself, and fails if a visitor or someone who has left can use it, or

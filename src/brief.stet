@@ -4,6 +4,7 @@ import time { Date }
 import server/backend { Tx }
 import server/private_rows
 import ./history { Entry, Event, Stamp }
+import ./snapshots { Party }
 import ./state { State }
 
 pub spec fn is_finished(entries: [Entry]) -> Bool {
@@ -134,8 +135,10 @@ pub spec fn is_report(entries: [Entry], number: Int) -> Bool {
 // An owner who isn't listed has no entries.
 pub spec fn entries_of(db: State, id: Str) -> List<Entry> { db.owners.row(id)?.entries else [] }
 
-pub spec fn is_listed_as(db: State, id: Str, names: (Text, Text)) -> Bool {
-  db.owners.row(id) is some(owner) and names == (owner.details.name, owner.details.property)
+pub spec fn is_listed_as(db: State, party: Party) -> Bool {
+  db.owners.row(party.id) is some(owner)
+    and party.name == owner.details.name
+    and party.property == owner.details.property
 }
 
 // This is the one exception: it takes the code's word for today's date, which is only tested.

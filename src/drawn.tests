@@ -18,7 +18,7 @@ import ./owner_file { file_of }
 import ./owners { add_owner }
 import ./people { accountant, manager }
 import ./releases
-import ./review { Review }
+import ./snapshots { Review }
 import ./state { Amount, Details, Money }
 import ./statement
 import ./transfers { TransferAmount, transferring }

@@ -8,8 +8,8 @@ import ./decisions { sign_on, voiding }
 import ./entries { complain, return_to }
 import ./history { Visit, december }
 import ./main { play }
-import ./owner_file { file_of }
 import ./overview
+import ./owner_file { file_of }
 import ./owners { add_in_december, details }
 import ./people { accountant, invited, manager }
 import ./production { Production }

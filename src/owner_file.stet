@@ -8,8 +8,9 @@ import ./brief
 import ./closing { Closing, closing_for }
 import ./history { Entry, Event, Stamp }
 import ./marks { Mark, mark_of }
-import ./review { ByOthers, Ledger, Payee, Removal, Review }
+import ./others_work { OthersWork }
 import ./roles
+import ./snapshots { Ledger, Payee, Removal, Review }
 import ./state { Attachment, Details, Money, Owner, Payment, State }
 import ./status { Status, is_open_complaint, is_reopened, overtakers, status_of }
 
@@ -21,7 +22,7 @@ pub data OwnerFile {
   review: Review,
   payee: Payee,
   ledger: Ledger,
-  by_others: ByOthers,
+  others_work: OthersWork,
   balance: Balance?,  // if the user may know
   closing: Closing,
   may_decide: Bool,
@@ -89,7 +90,7 @@ export query get(user: User, db: State, id: Text) -> OwnerFile {
     review: Review(id, owner),
     payee: Payee(id, owner.details, db.production.currency),
     ledger: Ledger(id, owner, db.production.currency),
-    by_others: ByOthers(user.id, owner, files, db.production.currency),
+    others_work: OthersWork(user.id, owner, files, db.production.currency),
     balance: sums,
     closing: closing_for(owner, sums),
     may_decide: access.may_decide(user),

@@ -5,7 +5,7 @@ import server/backend { Tx, User }
 import ./access
 import ./entries
 import ./history { Change, Visit }
-import ./review { Removal }
+import ./snapshots { Removal }
 import ./state { Details, Owner, State }
 
 // `day` is the last day of filming at the property.
@@ -43,22 +43,22 @@ export mutation remove(user: User, edit db: State, edit tx: Tx, seen: Seen<Remov
 
   // Nothing is destroyed that the accountant's screen didn't have.
   claim if succeeds {
-    (old db).owners.row(shown.review.owner_id) is some(was)
+    (old db).owners.row(shown.review.party.id) is some(was)
       and shown.details == was.details
       and shown.entry_count == was.entries.size
-      and db.owners.differs_only_at((old db).owners, shown.review.owner_id)
+      and db.owners.differs_only_at((old db).owners, shown.review.party.id)
   }
 
   claim if succeeds {
     every key: (Text, Text) {
       if (old db).attachments.row(key) is not none and db.attachments.row(key) is none {
-        key.0 == shown.review.owner_id and shown.file_ids.has(key.1)
+        key.0 == shown.review.party.id and shown.file_ids.has(key.1)
       }
     }
   }
 
   access.check_accountant(tx, "Only an accountant can remove an owner.")
-  id = seen.value.review.owner_id
+  id = seen.value.review.party.id
   owner = access.owner(db, user, id)
   if owner.has_dealings() {
     fail calls.invalid(

@@ -1,13 +1,13 @@
 import test_tabs { BrowserTab, css }
 import server/scenarios { anonymous, wait }
 import ./decisions { voiding }
+import ./entries
 import ./history { december }
 import ./main { play }
 import ./owners { add_in_december, details }
 import ./people { accountant, manager }
 import ./state { Details }
 import ./transfers { before_filming, settle_for, transfer, transferring }
-import ./entries
 
 with scenarios, test_tabs
 

@@ -8,8 +8,8 @@ import ./balance { balance_of, grows_by_the_new_entry }
 import ./brief
 import ./entries
 import ./history { Remark, Transfer }
-import ./review { Ledger }
 import ./roles
+import ./snapshots { Ledger }
 import ./state { Money, Payment, State }
 
 pub type TransferAmount = Money
@@ -26,38 +26,38 @@ export mutation record(
   memo: Remark = "",
 ) {
   spec payee = seen.value.payee
-  spec was = brief.entries_of(old db, payee.owner_id)
-  spec owed = brief.balance(old db, payee.owner_id, was, was.size)
+  spec was = brief.entries_of(old db, payee.party.id)
+  spec owed = brief.balance(old db, payee.party.id, was, was.size)
 
   // From a screen that's up to date, an accountant can record any deposit, and a payment or a
   // refund of up to what's owed. What's saved is what they sent.
   claim succeeds
     == (roles.is_accountant(tx.role)
-      and brief.is_listed_as(old db, payee.owner_id, payee.names)
+      and brief.is_listed_as(old db, payee.party)
       and payee.currency == (old db).production.currency
       and seen.value.numbers == brief.numbers_with_money(was)
       and brief.is_fair_day(old db, tx, day)
       and (kind is not :payment or amount.units <= owed)
       and (kind is not :refund or amount.units <= -owed))
   claim if succeeds {
-    brief.adds(old db, db, tx, payee.owner_id, :transfer(kind), day)
+    brief.adds(old db, db, tx, payee.party.id, :transfer(kind), day)
   }
 
   claim if succeeds {
     sent = Payment { amount, currency: (old db).production.currency, memo }
-    db.payments.row((payee.owner_id, was.size)) is some(saved)
+    db.payments.row((payee.party.id, was.size)) is some(saved)
       and identical(saved, Private(access.accounts_office, sent))
   }
 
   // It moves the balance by just its amount.
   claim if succeeds {
-    brief.balance(db, payee.owner_id, brief.entries_of(db, payee.owner_id), was.size + 1)
+    brief.balance(db, payee.party.id, brief.entries_of(db, payee.party.id), was.size + 1)
       == if kind is :refund { owed + amount.units } else { owed - amount.units }
   }
 
   // This comes first, since a later refusal could give the balance away.
   access.check_accountant(tx, "Only an accountant can record a deposit, a payment or a refund.")
-  id = seen.value.payee.owner_id
+  id = seen.value.payee.party.id
   owner = access.owner_to_change(db, user, tx, id)
   currency = copy db.production.currency
   seen.check_unchanged(Ledger(id, owner, currency))

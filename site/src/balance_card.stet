@@ -2,7 +2,7 @@
 import icons { Icon }
 import ../../src/balance { Balance }
 import ../../src/history { Transfer }
-import ../../src/review { Ledger }
+import ../../src/snapshots { Ledger }
 import ../../src/transfers
 import ./deciding { deciding_on }
 import ./forms { DayField, Field, FormButtons, FormDialog }
@@ -17,7 +17,7 @@ pub view BalanceCard(ledger: Ledger, sums: Balance) {
       for kind in Transfer.all key kind {
         <button class="small" on.click={@open = kind}>"Record a {kind.name}"</button>
       }
-      <a class="button small ghost" href="/owners/{ledger.payee.owner_id}/statement">
+      <a class="button small ghost" href="/owners/{ledger.payee.party.id}/statement">
         <Icon name={icons.printer}/>"Print a statement"
       </a>
     </div>

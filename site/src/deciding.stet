@@ -1,6 +1,6 @@
 // Stops an accountant's press once, if what it decides on has changed since they last took it in.
 import calls { CallError, Seen }
-import ../../src/review { ByOthers }
+import ../../src/others_work { OthersWork }
 
 const changed =
   "That wasn't saved, because this has changed since you opened it. Please check it and try again."
@@ -13,22 +13,22 @@ const changed =
 pub helper deciding_on<T: Owned + Copy + Equal>(
   shown: T,
   is_open: Bool = true,
-  by_others: ByOthers? = none,
+  others_work: OthersWork? = none,
 ) {
   var known = shown
-  var known_by_others = by_others
+  var known_others_work = others_work
   var was_old = false
   var was_told = false
-  live is_held = is_open or (shown != @known and has_more(by_others, @known_by_others))
+  live is_held = is_open or (shown != @known and has_more(others_work, @known_others_work))
 
   // This is left to catch what the same person has done in another tab.
   live decision = calls.deciding_on(if @is_held { @known } else { shown })
 
   task take_in {
-    restart on shown, by_others, @is_held, @was_told
+    restart on shown, others_work, @is_held, @was_told
 
     if @was_told or not @is_held {
-      (@known, @known_by_others, @was_told) = (shown, by_others, false)
+      (@known, @known_others_work, @was_told) = (shown, others_work, false)
     }
   }
 
@@ -47,9 +47,9 @@ pub helper deciding_on<T: Owned + Copy + Equal>(
   }
 }
 
-fn has_more(now: ByOthers?, before: ByOthers?) -> Bool {
+fn has_more(now: OthersWork?, before: OthersWork?) -> Bool {
   (some(new), some(known)) = (now, before) else return false
-  new.changes > known.changes
-    or new.newest_file > known.newest_file
+  new.entries_and_voids > known.entries_and_voids
+    or new.newest_file_id > known.newest_file_id
     or new.currency != known.currency
 }

@@ -2,9 +2,10 @@
 import icons { Icon }
 import router
 import widgets/dialog
+import ../../src/others_work { OthersWork }
 import ../../src/owner_file { OwnerFile }
 import ../../src/owners
-import ../../src/review { ByOthers, Removal }
+import ../../src/snapshots { Removal }
 import ./balance_card { BalanceCard }
 import ./deciding { deciding_on }
 import ./layout { Shell }
@@ -34,7 +35,7 @@ view OwnerScreen(id: Text) at "/owners/{id}" in Shell {
       <div class="row">
         <button class="small" on.click={@is_editing = true}>"Edit details"</button>
         if @file.removal is some(removal) {
-          <RemoveButton removal={removal} by_others={@file.by_others}/>
+          <RemoveButton removal={removal} others_work={@file.others_work}/>
         }
       </div>
     </aside>
@@ -49,8 +50,8 @@ view OwnerScreen(id: Text) at "/owners/{id}" in Shell {
   }
 }
 
-view RemoveButton(removal: Removal, by_others: ByOthers) {
-  live decision = deciding_on(removal, is_open: remove.running, by_others: by_others)
+view RemoveButton(removal: Removal, others_work: OthersWork) {
+  live decision = deciding_on(removal, is_open: remove.running, others_work: others_work)
 
   action remove() {
     skip if running

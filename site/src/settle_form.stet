@@ -1,18 +1,19 @@
 // Where an accountant settles a complaint.
 import ../../src/decisions
-import ../../src/review { ByOthers, Payee }
+import ../../src/others_work { OthersWork }
+import ../../src/snapshots { Payee }
 import ./deciding { deciding_on }
 import ./forms { Field, FormButtons, FormDialog }
 
 pub view SettleButton(
   payee: Payee,
-  by_others: ByOthers,
+  others_work: OthersWork,
   number: Int,
   complaint: Str,
   is_open: Bool,
 ) {
   var is_settling = false
-  live decision = deciding_on(payee, is_open: @is_settling, by_others: by_others)
+  live decision = deciding_on(payee, is_open: @is_settling, others_work: others_work)
 
   if is_open {
     <button class="small primary" aria-label="Settle {complaint}" on.click={@is_settling = true}>

@@ -47,7 +47,7 @@ view EntryButtons(file: OwnerFile, line: Line) {
   if file.may_decide and line.event is :complaint(text) {
     <SettleButton
       payee={file.payee}
-      by_others={file.by_others}
+      others_work={file.others_work}
       number={line.number}
       complaint={text}
       is_open={line.is_open}
@@ -61,7 +61,12 @@ view EntryButtons(file: OwnerFile, line: Line) {
       <AttachButton owner_id={file.id} number={line.number} what={what}/>
     }
     if line.may_void {
-      <VoidButton review={file.review} by_others={file.by_others} number={line.number} what={what}/>
+      <VoidButton
+        review={file.review}
+        others_work={file.others_work}
+        number={line.number}
+        what={what}
+      />
     }
   </div>
 }

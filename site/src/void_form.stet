@@ -1,14 +1,15 @@
 // Where an accountant voids a mistaken entry.
 import icons { Icon }
 import ../../src/decisions
-import ../../src/review { ByOthers, Review }
+import ../../src/others_work { OthersWork }
+import ../../src/snapshots { Review }
 import ./deciding { deciding_on }
 import ./forms { Field, FormButtons, FormDialog }
 
 // `what` names the entry, as in "the reshoot on Feb 10, 2027".
-pub view VoidButton(review: Review, by_others: ByOthers, number: Int, what: Str) {
+pub view VoidButton(review: Review, others_work: OthersWork, number: Int, what: Str) {
   var is_voiding = false
-  live decision = deciding_on(review, is_open: @is_voiding, by_others: by_others)
+  live decision = deciding_on(review, is_open: @is_voiding, others_work: others_work)
 
   <button class="small ghost quiet" aria-label="Void {what}" on.click={@is_voiding = true}>
     <Icon name={icons.eraser}/><span class="wide-only">"Void…"</span>
