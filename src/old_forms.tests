@@ -284,6 +284,20 @@ test "that goes for a change which came with the accountant's own note, but not 
   })
 }
 
+test "after a reload in the middle of a short form's save, the page finds out what became of it" {
+  form = each(short_forms)
+  play(() => {
+    (ana, bea) = ana_and_bea()
+    tab = ana.open_tab("/owners/{form.owner(bea)}")
+    form.fill_in(tab)
+    tab.set_network(:late_request(5s))
+    tab.click(form.button)
+    tab.reload()
+    wait(50s)
+    expect not tab.screen().contains("may not have been saved before you left")
+  })
+}
+
 test "a change that doesn't block a form never stops it, however it arrives" {
   set_time_limit(5m)
 

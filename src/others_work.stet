@@ -1,5 +1,5 @@
 // How far other people have got with an owner's file, by which a page tells their changes from its
-// user's own. It's never shown or sent back, and only site/src/deciding.stet reads it.
+// user's own. It's never shown or sent back, and only site/src/old_screens.stet reads it.
 import ./state { Attachment, Owner }
 
 pub data OthersWork {

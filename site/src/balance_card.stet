@@ -1,29 +1,30 @@
 // An owner's balance, and the forms that move it. Only accountants are shown these.
 import icons { Icon }
+import time { Date }
 import ../../src/balance { Balance }
-import ../../src/history { Transfer }
-import ../../src/snapshots { Ledger }
-import ../../src/transfers
-import ./deciding { deciding_on }
+import ../../src/history { Remark, Transfer }
+import ../../src/owner_file { OwnerFile }
+import ../../src/transfers { TransferAmount }
 import ./forms { DayField, Field, FormButtons, FormDialog }
+import ./old_screens { old_screen_guard }
 import ./wording { money }
 
-pub view BalanceCard(ledger: Ledger, sums: Balance) {
+pub view BalanceCard(file: OwnerFile, sums: Balance) {
   var open: Transfer? = none
 
   <div class="card stack balance">
-    <Sums sums={sums} currency={ledger.payee.currency}/>
+    <Sums sums={sums} currency={file.payee.currency}/>
     <div class="row">
       for kind in Transfer.all key kind {
         <button class="small" on.click={@open = kind}>"Record a {kind.name}"</button>
       }
-      <a class="button small ghost" href="/owners/{ledger.payee.party.id}/statement">
+      <a class="button small ghost" href="/owners/{file.id}/statement">
         <Icon name={icons.printer}/>"Print a statement"
       </a>
     </div>
   </div>
   if @open is some(kind) {
-    <TransferDialog ledger={ledger} sums={sums} kind={kind} on.close={@open = none}/>
+    <TransferDialog file={file} sums={sums} kind={kind} on.close={@open = none}/>
   }
 }
 
@@ -49,22 +50,21 @@ table title(kind: Transfer) -> Str {
   :refund  => "A refund from the owner"
 }
 
-view TransferDialog(ledger: Ledger, sums: Balance, kind: Transfer, on.close) {
+view TransferDialog(file: OwnerFile, sums: Balance, kind: Transfer, on.close) {
   // The dialog shows the balance, so only later changes can go unseen.
-  live decision = deciding_on(ledger)
+  live guard = old_screen_guard(file.ledger, file.others_work, is_form_open: true)
+
+  fn save(day: Date, amount: TransferAmount, memo: Remark) {
+    await @guard.send(:transfer(@guard.seen, kind, day, amount, memo))
+    on.close()
+  }
 
   <FormDialog title={title(kind)} on.close={on.close()}>
-    <form
-      on.submit={
-        await Server.transfers.record(@decision.seen(), kind, form) catch e {
-          fail @decision.refused(e)
-        }
-        on.close()
-      }
-    >
-      <div class="stack balance"><Sums sums={sums} currency={ledger.payee.currency}/></div>
+    // allow(unchecked-edit): This adds an entry, and only suggests today's date.
+    <form on.submit={await save(form)}>
+      <div class="stack balance"><Sums sums={sums} currency={file.payee.currency}/></div>
       <Field
-        label="Amount in {ledger.payee.currency}"
+        label="Amount in {file.payee.currency}"
         name="amount"
         inputmode="decimal"
         autocomplete="off"

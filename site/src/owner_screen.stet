@@ -4,12 +4,11 @@ import router
 import widgets/dialog
 import ../../src/others_work { OthersWork }
 import ../../src/owner_file { OwnerFile }
-import ../../src/owners
 import ../../src/snapshots { Removal }
 import ./balance_card { BalanceCard }
-import ./deciding { deciding_on }
 import ./layout { Shell }
 import ./next_step { NextStep }
+import ./old_screens { old_screen_guard }
 import ./owner_forms { EditOwnerDialog }
 import ./report_forms { ReportButtons }
 import ./timeline { Timeline }
@@ -26,7 +25,7 @@ view OwnerScreen(id: Text) at "/owners/{id}" in Shell {
   <div class="with-aside">
     <div class="stack">
       <NextStep file={@file}/>
-      if @file.balance is some(sums) { <BalanceCard ledger={@file.ledger} sums={sums}/> }
+      if @file.balance is some(sums) { <BalanceCard file={@file} sums={sums}/> }
       <h2>"History"</h2>
       <Timeline file={@file}/>
     </div>
@@ -51,7 +50,7 @@ view OwnerScreen(id: Text) at "/owners/{id}" in Shell {
 }
 
 view RemoveButton(removal: Removal, others_work: OthersWork) {
-  live decision = deciding_on(removal, is_open: remove.running, others_work: others_work)
+  live guard = old_screen_guard(removal, others_work, is_form_open: remove.running)
 
   action remove() {
     skip if running
@@ -63,7 +62,7 @@ view RemoveButton(removal: Removal, others_work: OthersWork) {
       accept: "Remove",
       is_destructive: true,
     ) {
-      await Server.owners.remove(@decision.seen()) catch e { fail @decision.refused(e) }
+      await @guard.send(:remove_owner(@guard.seen))
       router.push("/")
     }
   }

@@ -1,38 +1,37 @@
 // Where an accountant settles a complaint.
-import ../../src/decisions
+import ../../src/history { Remark }
 import ../../src/others_work { OthersWork }
 import ../../src/snapshots { Payee }
-import ./deciding { deciding_on }
+import ../../src/state { Amount }
 import ./forms { Field, FormButtons, FormDialog }
+import ./old_screens { old_screen_guard }
 
 pub view SettleButton(
   payee: Payee,
   others_work: OthersWork,
   number: Int,
   complaint: Str,
-  is_open: Bool,
+  needs_settling: Bool,
 ) {
-  var is_settling = false
-  live decision = deciding_on(payee, is_open: @is_settling, others_work: others_work)
+  var is_form_open = false
+  live guard = old_screen_guard(payee, others_work, is_form_open: @is_form_open)
 
-  if is_open {
-    <button class="small primary" aria-label="Settle {complaint}" on.click={@is_settling = true}>
+  fn save(amount: Amount, memo: Remark) {
+    await @guard.send(:settle(@guard.seen, number, amount, memo))
+    @is_form_open = false
+  }
+
+  if needs_settling {
+    <button class="small primary" aria-label="Settle {complaint}" on.click={@is_form_open = true}>
       "Settle"
     </button>
   }
 
   // This stays if someone else settles first, so that the accountant is told that theirs wasn't
   // saved.
-  if @is_settling {
-    <FormDialog title="Settle this complaint" on.close={@is_settling = false}>
-      <form
-        on.submit={
-          await Server.decisions.settle(@decision.seen(), number, form) catch e {
-            fail @decision.refused(e)
-          }
-          @is_settling = false
-        }
-      >
+  if @is_form_open {
+    <FormDialog title="Settle this complaint" on.close={@is_form_open = false}>
+      <form on.submit={await save(form)}>
         <p class="words">"“{complaint}”"</p>
         <Field
           label="Amount in {payee.currency}"
@@ -49,7 +48,7 @@ pub view SettleButton(
           name="memo"
           placeholder="Check or purchase order number"
         />
-        <FormButtons label="Save settlement" on.cancel={@is_settling = false}/>
+        <FormButtons label="Save settlement" on.cancel={@is_form_open = false}/>
       </form>
     </FormDialog>
   }

@@ -1,26 +1,26 @@
 // Where an accountant records a signed release.
 import locale
+import time { Date }
 import widgets/toasts
-import ../../src/decisions
+import ../../src/history { Release }
 import ../../src/owner_file { OwnerFile }
-import ./deciding { deciding_on }
 import ./forms { Field, FormButtons, FormDialog }
+import ./old_screens { old_screen_guard }
 import ./wording { still_owed }
 
 pub view SignOffDialog(file: OwnerFile, on.close) {
   // The dialog lists all that the release has to cover, so only later changes can go unseen.
-  live decision = deciding_on(file.review)
+  live guard = old_screen_guard(file.review, file.others_work, is_form_open: true)
+
+  fn save(day: Date, release: Release) {
+    await @guard.send(:sign_off(@guard.seen, day, release))
+    toasts.show("{file.details.name} is signed off.", kind: :success)
+    on.close()
+  }
 
   <FormDialog title="Record a signed release" on.close={on.close()}>
-    <form
-      on.submit={
-        await Server.decisions.sign_off(@decision.seen(), form) catch e {
-          fail @decision.refused(e)
-        }
-        toasts.show("{file.details.name} is signed off.", kind: :success)
-        on.close()
-      }
-    >
+    // allow(unchecked-edit): This adds an entry, and only suggests the owner's name.
+    <form on.submit={await save(form)}>
       <p class="muted">"This release covers:"</p>
       <Covered file={file}/>
       if file.status is :needs_settlement {

@@ -50,7 +50,7 @@ view EntryButtons(file: OwnerFile, line: Line) {
       others_work={file.others_work}
       number={line.number}
       complaint={text}
-      is_open={line.is_open}
+      needs_settling={line.is_open}
     />
   }
 
