@@ -1,4 +1,4 @@
-// Who may see and do what. Queries and mutations get owners, payments and files from here.
+// Who may see and do what. Queries and mutations get owners, amounts and files from here.
 import calls
 import server/backend { Tx, User }
 import server/private_rows
@@ -6,7 +6,7 @@ import server/store
 import ./brief
 import ./history { Entry, Event, Release }
 import ./roles
-import ./state { Amount, Attachment, Owner, Payment, State }
+import ./state { Amount, Attachment, Owner, SavedAmount, State }
 
 // Everyone who can sign in was invited to this production, and may see all of its owners. Taking a
 // User keeps an export that's open to visitors from calling these.
@@ -52,7 +52,7 @@ pub fn may_change_particulars(user: User, listed: Owner) -> Bool {
   roles.is_accountant(user.role) or not listed.has_dealings()
 }
 
-// New ones could hand a complaint, a payment or a release to someone else.
+// New ones could hand a complaint, a transfer or a release to someone else.
 pub fn check_may_change_particulars(tx: Tx, listed: Owner) {
   if listed.has_dealings() {
     check_accountant(
@@ -62,24 +62,25 @@ pub fn check_may_change_particulars(tx: Tx, listed: Owner) {
   }
 }
 
-// Payments belong to the accountants together, and not to whichever of them settled.
+// Amounts belong to the accountants together, and not to whichever of them recorded one. This is
+// saved with each, so it can't change.
 pub const accounts_office = "accounts"
 
 // Returns this entry's amount and memo, if it's a settlement or a transfer and the user may know.
-pub fn payment(db: State, user: User, id: Str, number: Int) -> Payment? {
+pub fn saved_amount(db: State, user: User, id: Str, number: Int) -> SavedAmount? {
   claim if result is not none { roles.is_accountant(user.role) }
 
-  // An accountant is given just what `settle` saved.
-  claim every sent: Payment {
+  // An accountant is given just what was saved.
+  claim every sent: SavedAmount {
     if roles.is_accountant(user.role)
-        and db.payments.row((id, number)) is some(saved)
+        and db.amounts.row((id, number)) is some(saved)
         and identical(saved, private_rows.Private(accounts_office, sent)) {
       result == sent
     }
   }
 
   if not roles.is_accountant(user.role) { return none }
-  stored = try db.payments.get((id, number))
+  stored = try db.amounts.get((id, number))
   copy stored.read(private_rows.read_as(accounts_office))
 }
 
@@ -87,7 +88,7 @@ pub fn payment(db: State, user: User, id: Str, number: Int) -> Payment? {
 pub fn amount(db: State, user: User, id: Str, number: Int) -> Amount {
   claim result.units == brief.amount_of(db, id, number)
 
-  payment(db, user, id, number)?.amount
+  saved_amount(db, user, id, number)?.amount
     else panic("each has an amount, which an accountant may see")
 }
 

@@ -58,7 +58,7 @@ test "only accountants can tell what someone's email address is" with scenarios 
   })
 }
 
-test "only accountants can tell what an owner was paid" with scenarios {
+test "only accountants can tell what a complaint was settled for" with scenarios {
   set_time_limit(5m)
   two_worlds.run(play, worlds => {
     (ana, leo) = (accountant(), manager("leo"))

@@ -57,7 +57,7 @@ pub proof fn grows_by_the_new_entry(
 ) {
   require now.size == was.size + 1 and every i in 0..was.size { now[i] == was[i] }
   require every i in 0..was.size {
-    identical(after.payments.row((id, i)), before.payments.row((id, i)))
+    identical(after.amounts.row((id, i)), before.amounts.row((id, i)))
   }
 
   claim brief.balance(after, id, now, now.size)

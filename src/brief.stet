@@ -88,7 +88,7 @@ pub spec fn numbers_that_count(entries: [Entry]) -> [Int] {
 // These count in cents.
 
 pub spec fn amount_of(db: State, id: Str, number: Int) -> Int {
-  saved = db.payments.row((id, number)) else return 0
+  saved = db.amounts.row((id, number)) else return 0
   saved.read(private_rows.read_as("accounts"))?.amount.units else 0
 }
 

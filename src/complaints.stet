@@ -1,4 +1,4 @@
-// The list of every complaint, with what was paid for it.
+// The list of every complaint, with what it was settled for.
 import fields
 import time { Date }
 import server/backend { User }
@@ -25,8 +25,8 @@ export query list(user: User, db: State) -> List<ListedComplaint> { shown_to(use
 pub fn shown_to(user: User, db: State) -> List<ListedComplaint> {
   listed = standing_in(access.owners(db, user)).map(((complaint, settlement)) => {
     number = settlement else return complaint
-    payment = access.payment(db, user, complaint.owner_id, number) else return complaint
-    ListedComplaint { ..complaint, amount: payment.amount, memo: payment.memo }
+    saved = access.saved_amount(db, user, complaint.owner_id, number) else return complaint
+    ListedComplaint { ..complaint, amount: saved.amount, memo: saved.memo }
   })
 
   listed.sorted_by(complaint => (complaint.is_settled, complaint.day))

@@ -9,7 +9,7 @@ import ./entries
 import ./history { Description, Release, Remark, Voiding }
 import ./roles
 import ./snapshots { Payee, Review }
-import ./state { Amount, Payment, State }
+import ./state { Amount, SavedAmount, State }
 import ./status { is_settled }
 
 export mutation settle(
@@ -37,8 +37,8 @@ export mutation settle(
   }
 
   claim if succeeds {
-    sent = Payment { amount, currency: (old db).production.currency, memo }
-    db.payments.row((seen.value.party.id, was.size)) is some(saved)
+    sent = SavedAmount { amount, currency: (old db).production.currency, memo }
+    db.amounts.row((seen.value.party.id, was.size)) is some(saved)
       and identical(saved, Private(access.accounts_office, sent))
   }
 
@@ -47,8 +47,8 @@ export mutation settle(
   seen.check_unchanged(Payee(id, access.owner(db, user, id).details, db.production.currency))
   number =
     entries.record(user, edit db, tx, id, :settlement(complaint), db.production.date_at(tx.now))
-  payment = Payment { amount, currency: db.production.currency, memo }
-  db.payments.insert((id, number), Private(access.accounts_office, payment))
+  agreed = SavedAmount { amount, currency: db.production.currency, memo }
+  db.amounts.insert((id, number), Private(access.accounts_office, agreed))
 }
 
 // `day` is the date on the release.

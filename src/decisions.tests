@@ -90,7 +90,7 @@ test "of two accountants who settle at once, one succeeds" {
       call = settling(both[0], id, 1, 10.00)
       replies = tasks.map_index(2, i => both[i].post_call(call))
       expect replies.count(reply => reply.contains("already been settled")) == 1
-      expect file_of(both[0], id).lines.count(line => line.paid is not none) == 1
+      expect file_of(both[0], id).lines.count(line => line.amount is not none) == 1
     })
   })
 }
@@ -144,7 +144,7 @@ test "a settlement is saved once, with its amount, even if the server crashes" {
     call = settling(ana, id, 1, 80.00)
     _ = simulate(() => same_call.post_call(call))
     same_call.send(call)
-    expect file_of(ana, id).lines.filter_map(line => line.paid?.amount) == [80.00]
+    expect file_of(ana, id).lines.filter_map(line => line.amount?.value) == [80.00]
   })
 }
 

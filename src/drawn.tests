@@ -182,7 +182,7 @@ fn check_file(client: TestClient, folder: Folder, sees_amounts: Bool) {
     line = standing[position]
     expect line.mark?.label == folder.mark(item)
     expect line.is_open == folder.open_complaints().has(item.number)
-    expect line.paid?.amount == if sees_amounts { item.amount() } else { none }
+    expect line.amount?.value == if sees_amounts { item.amount() } else { none }
     later: List<Item> = if item.kind is :release { folder.overtaking(item) } else { [] }
     expect line.overtaken_by == later.map(it => it.number).sorted()
   }
@@ -229,13 +229,13 @@ data Complaint { owner: Text, text: Text, day: Date, is_settled: Bool, amount: M
 fn check_complaints(client: TestClient, folders: [Folder], sees_amounts: Bool) {
   expected = folders
     .flat_map(folder => folder.all_of(:complaint).map(item => {
-      paid = folder.paid_for(item.number)
-      amount = if sees_amounts { paid } else { none }
+      agreed = folder.settled_for(item.number)
+      amount = if sees_amounts { agreed } else { none }
       Complaint {
         owner: folder.name,
         text: "Damage {item.number}",
         day: item.day,
-        is_settled: paid is not none,
+        is_settled: agreed is not none,
         amount,
         memo: amount.map(it => "PO {it}") else "",
       }
@@ -254,7 +254,7 @@ fn check_complaints(client: TestClient, folders: [Folder], sees_amounts: Bool) {
   expect listed == expected
   expect rows_of(client, "/complaints.csv") == expected.map(it => {
     status = if it.is_settled { "Settled" } else { "Open" }
-    amount = it.amount.map(paid => "{paid}") else ""
+    amount = it.amount.map(agreed => "{agreed}") else ""
     "{it.owner}|Mill House|{it.text}|{it.day}|{status}|{it.memo}|{amount}"
   })
 }

@@ -18,8 +18,8 @@ import ./privacy
 import ./routes
 import ./state { database }
 
-// No other code can look inside a saved payment. The rules only say whether a change may be saved.
-claim never uses private_rows.read_as except [access.payment, state.State.rules]
+// No other code can look inside a saved amount. The rules only say whether a change may be saved.
+claim never uses private_rows.read_as except [access.saved_amount, state.State.rules]
 
 fn main() {
   system.private_file_modes()  // so that this machine's other users can't read what it saves

@@ -25,7 +25,7 @@ pub fn Folder.last_day_of(self, kind: Kind) -> Date? { @all_of(kind).map(item =>
 
 pub fn Folder.in_order(self) -> List<Item> { @items.sorted_by(item => (item.day, item.number)) }
 
-pub fn Folder.paid_for(self, complaint: Int) -> Money? {
+pub fn Folder.settled_for(self, complaint: Int) -> Money? {
   for item in @items {
     if item.kind is :settlement(settled, amount) and settled == complaint { return amount }
   }
@@ -77,7 +77,7 @@ pub fn Folder.closing(self, is_accountant: Bool) -> Text {
 }
 
 pub fn Folder.open_complaints(self) -> List<Int> {
-  @all_of(:complaint).map(item => item.number).filter(number => @paid_for(number) is none)
+  @all_of(:complaint).map(item => item.number).filter(number => @settled_for(number) is none)
 }
 
 pub fn Folder.overtaking(self, release: Item) -> List<Item> {
@@ -103,7 +103,7 @@ pub fn Folder.is_reopened(self) -> Bool {
 pub fn Folder.mark(self, item: Item) -> Text? {
   match item.kind {
     :visit => "Visit"
-    :complaint if @paid_for(item.number) is none => "Open complaint"
+    :complaint if @settled_for(item.number) is none => "Open complaint"
     :complaint => "Settled complaint"
     :release if @overtaking(item).is_empty() => "Release in force"
     :release => "Overtaken release"
@@ -137,7 +137,7 @@ pub fn Folder.add(edit self, kind: Kind, day: Date) -> Bool {
 // Returns false, and changes nothing, if the server should refuse it.
 pub fn Folder.void(edit self, number: Int) -> Bool {
   position = @items.find_where(item => item.number == number) else return false
-  if @paid_for(number) is not none or @items[position].kind is :move { return false }
+  if @settled_for(number) is not none or @items[position].kind is :move { return false }
   @items.remove(position)
   true
 }

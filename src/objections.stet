@@ -15,7 +15,7 @@ pub type Objection =
   | signed_too_early
 
 pub fn to_adding(entries: [Entry], event: Event, day: Date) -> Objection? {
-  // Nobody is paid twice for one complaint.
+  // No complaint is settled twice.
   claim if result is none and event is :settlement(_) {
     every earlier in entries { not (earlier.voiding is none and earlier.event == event) }
   }

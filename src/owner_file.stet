@@ -11,7 +11,7 @@ import ./marks { Mark, mark_of }
 import ./others_work { OthersWork }
 import ./roles
 import ./snapshots { Ledger, Payee, Removal, Review }
-import ./state { Attachment, Details, Money, Owner, Payment, State }
+import ./state { Attachment, Details, Money, Owner, SavedAmount, State }
 import ./status { Status, is_open_complaint, is_reopened, overtakers, status_of }
 
 pub data OwnerFile {
@@ -40,14 +40,14 @@ pub data Line {
   recorded: Byline,
   voided: Voided?,
   is_open: Bool,            // for a complaint
-  paid: Paid?,              // for a settlement or a transfer, if the user may know
+  amount: ShownAmount?,     // for a settlement or a transfer, if the user may know
   overtaken_by: List<Int>,  // for a release
   files: List<Attached>,
   may_attach: Bool,
   may_void: Bool,
 }
 
-pub data Paid { amount: Money, currency: Text, memo: Text }
+pub data ShownAmount { value: Money, currency: Text, memo: Text }
 pub data Attached { key id: Text, name: Text, is_picture: Bool, may_remove: Bool }
 pub data Byline { name: Text, day: Date }
 pub data Voided { reason: Text, byline: Byline }
@@ -119,16 +119,16 @@ fn line(
     voided: entry.voiding.map(it => Voided { reason: it.reason, byline: byline(db, it.stamp) }),
     is_open: is_open_complaint(entries, number),
     overtaken_by: overtakers(entries, number),
-    paid: paid(db, user, id, number),
+    amount: shown_amount(db, user, id, number),
     files: attached(user, entries, files, number),
     may_attach: has_buttons and access.may_see_files(user, entry.event),
     may_void: has_buttons and access.may_decide(user),
   }
 }
 
-fn paid(db: State, user: User, id: Str, number: Int) -> Paid? {
-  Payment { amount, currency, memo } = try access.payment(db, user, id, number)
-  Paid { amount, currency, memo }
+fn shown_amount(db: State, user: User, id: Str, number: Int) -> ShownAmount? {
+  SavedAmount { amount, currency, memo } = try access.saved_amount(db, user, id, number)
+  ShownAmount { value: amount, currency, memo }
 }
 
 fn attached(

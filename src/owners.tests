@@ -165,7 +165,7 @@ test "a location manager can't pass a release to someone else by renaming" with 
   })
 }
 
-test "a location manager can't put a payment under another name" with scenarios {
+test "a location manager can't put a settlement under another name" with scenarios {
   play(() => {
     (ana, leo) = (accountant(), manager("leo"))
     id = add_owner(leo, "Ada Finch")

@@ -14,7 +14,7 @@ import ./overview
 import ./owner_file
 import ./releases
 import ./roles
-import ./state { Owner, Payment, State }
+import ./state { Owner, SavedAmount, State }
 import ./statement
 
 // A refusal could give a secret away too.
@@ -26,14 +26,14 @@ fn outcome<T, E>(ask: fn() -> T fails E) -> Outcome<T, E> {
 
 // ## The amount and memo of a settlement or a transfer
 
-pub data Swap { entry: (Text, Int), payment: Private<Payment> }
+pub data Swap { entry: (Text, Int), amount: Private<SavedAmount> }
 
 pub fn owners_hide_it(user: User, edit db: State, swap: Swap) -> ProofOnly<Bool> fails nothing {
   claim result
 
   if roles.is_accountant(user.role) { return proof_only(true) }
   before = outcome(() => overview.list(user, db))
-  db.payments.put(swap.entry, swap.payment)
+  db.amounts.put(swap.entry, swap.amount)
   after = outcome(() => overview.list(user, db))
   proof_only(identical(before, after))
 }
@@ -43,7 +43,7 @@ pub fn complaints_hide_it(user: User, edit db: State, swap: Swap) -> ProofOnly<B
 
   if roles.is_accountant(user.role) { return proof_only(true) }
   before = outcome(() => complaints.list(user, db))
-  db.payments.put(swap.entry, swap.payment)
+  db.amounts.put(swap.entry, swap.amount)
   after = outcome(() => complaints.list(user, db))
   proof_only(identical(before, after))
 }
@@ -53,7 +53,7 @@ pub fn releases_hide_it(user: User, edit db: State, swap: Swap) -> ProofOnly<Boo
 
   if roles.is_accountant(user.role) { return proof_only(true) }
   before = outcome(() => releases.list(user, db))
-  db.payments.put(swap.entry, swap.payment)
+  db.amounts.put(swap.entry, swap.amount)
   after = outcome(() => releases.list(user, db))
   proof_only(identical(before, after))
 }
@@ -64,7 +64,7 @@ pub fn a_file_hides_it(user: User, edit db: State, swap: Swap, id: Text) -> Proo
 
   if roles.is_accountant(user.role) { return proof_only(true) }
   before = outcome(() => owner_file.get(user, db, id))
-  db.payments.put(swap.entry, swap.payment)
+  db.amounts.put(swap.entry, swap.amount)
   after = outcome(() => owner_file.get(user, db, id))
   proof_only(identical(before, after))
 }
@@ -74,7 +74,7 @@ pub fn accounts_hide_it(user: User, edit db: State, swap: Swap) -> ProofOnly<Boo
 
   if roles.is_accountant(user.role) { return proof_only(true) }
   before = outcome(() => accounts.list(user, db))
-  db.payments.put(swap.entry, swap.payment)
+  db.amounts.put(swap.entry, swap.amount)
   after = outcome(() => accounts.list(user, db))
   proof_only(identical(before, after))
 }
@@ -90,7 +90,7 @@ pub fn a_statement_hides_it(
 
   if roles.is_accountant(user.role) { return proof_only(true) }
   before = outcome(() => statement.get(user, db, now, id))
-  db.payments.put(swap.entry, swap.payment)
+  db.amounts.put(swap.entry, swap.amount)
   after = outcome(() => statement.get(user, db, now, id))
   proof_only(identical(before, after))
 }

@@ -61,7 +61,7 @@ test "the currency is fixed until every settlement in it has been voided" with s
     expect ana.send(change) fails e and e.message.contains("The currency can't be changed")
     ana.send(voiding(ana, id, 2, "Wrong currency"))
     _ = ana.send(change)
-    expect file_of(ana, id).lines[2].paid?.currency == "USD"
+    expect file_of(ana, id).lines[2].amount?.currency == "USD"
   })
 }
 

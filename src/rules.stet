@@ -101,7 +101,7 @@ pub fn voids_no_change(was: Owner?, now: Owner?) -> Bool {
 pub fn has_amounts(db: State, id: Str, was: Owner?, now: Owner?) -> Bool {
   (before, after) = (entries(was), entries(now))
   every i in before.size..after.size {
-    after[i].event is not :settlement(_) | :transfer(_) or db.payments.has((id, i))
+    after[i].event is not :settlement(_) | :transfer(_) or db.amounts.has((id, i))
   }
 }
 
@@ -129,7 +129,7 @@ fn balance_through(db: State, reader: Reader, id: Str, saved: [Entry], last: Int
   for number in 0..=last {
     invariant owed.units == brief.balance(db, id, saved, number)
 
-    stored = db.payments.get((id, number)) else continue
+    stored = db.amounts.get((id, number)) else continue
     amount = stored.read(reader)?.amount else continue
     if saved[number].voiding is not none { continue }
     if saved[number].event is :settlement(_) | :transfer(:refund) { owed += amount }

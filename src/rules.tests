@@ -10,7 +10,7 @@ import ./history {
 }
 import ./owners { details }
 import ./roles { Role }
-import ./state { Amount, Attachment, Details, Payment, State }
+import ./state { Amount, Attachment, Details, SavedAmount, State }
 
 fn state_with(entries: [Entry]) -> State {
   var sample = State {}
@@ -95,7 +95,7 @@ fn broken_by_going_west(entries: [Entry]) -> Text {
   broken_by(:accountant, state_with(entries), db => { db.production.time_zone = "America/Denver" })
 }
 
-test "nobody is paid twice, or signed off too soon" {
+test "no complaint is settled twice, and nobody is signed off too soon" {
   settled: List<Entry> = [complaint(2), settlement_of(0), visit(1)]
   expect broken_by_rewrite(:accountant, settled, settled + [release(2)]) == ""
   expect broken_by_rewrite(:accountant, settled, settled + [settlement_of(0)]).contains("twice")
@@ -125,16 +125,17 @@ test "a settlement has an amount, which is never changed" {
   settled = [complaint(1), settlement_of(0)]
   expect broken_by_rewrite(:accountant, [complaint(1)], settled).contains("has an amount")
 
-  var paid = state_with(settled)
-  paid.payments.insert(("ada", 1), Private("accounts", Payment {
+  var sample = state_with(settled)
+  sample.amounts.insert(("ada", 1), Private("accounts", SavedAmount {
     amount: 5.00,
     currency: "USD",
     memo: "",
   }))
 
-  more = Private("accounts", Payment { amount: 50.00, currency: "USD", memo: "" })
-  expect broken_by(:accountant, paid, db => db.payments.put(("ada", 1), more)).contains("never")
-  expect broken_by(:accountant, paid, db => { db.production.currency = "EUR" }).contains("currency")
+  more = Private("accounts", SavedAmount { amount: 50.00, currency: "USD", memo: "" })
+  expect broken_by(:accountant, sample, db => db.amounts.put(("ada", 1), more)).contains("never")
+  expect broken_by(:accountant, sample, db => { db.production.currency = "EUR" })
+    .contains("currency")
 }
 
 test "a transfer has an amount, and is recorded only by an accountant" {
@@ -146,8 +147,8 @@ test "a transfer has an amount, and is recorded only by an accountant" {
 // Adds an entry to Ada Finch's file, with its amount.
 fn add_with_amount(edit db: State, entry: Entry, amount: Amount) {
   var ada = db.owners.get("ada") else panic("she's listed")
-  payment = Payment { amount, currency: "USD", memo: "" }
-  db.payments.insert(("ada", ada.entries.size), Private("accounts", payment))
+  saved = SavedAmount { amount, currency: "USD", memo: "" }
+  db.amounts.insert(("ada", ada.entries.size), Private("accounts", saved))
   ada.entries.push(entry)
   db.owners.put("ada", ada)
 }
@@ -181,17 +182,17 @@ test "any transfer that stands holds back a new currency" {
 }
 
 test "an amount belongs to a settlement or a transfer" {
-  payment = Private("accounts", Payment { amount: 5.00, currency: "USD", memo: "" })
+  saved = Private("accounts", SavedAmount { amount: 5.00, currency: "USD", memo: "" })
   key: (Text, Int) = each(("ada", 0), ("ada", 1), ("bo", 0))
-  expect broken_by(:accountant, state_with([complaint(1)]), db => db.payments.put(key, payment))
+  expect broken_by(:accountant, state_with([complaint(1)]), db => db.amounts.put(key, saved))
     .contains("belongs to a settlement")
 }
 
 test "a complaint is voided only once its settlement has been" {
-  (paid, unpaid) = (settlement_of(0), voided(settlement_of(0)))
+  (standing, withdrawn) = (settlement_of(0), voided(settlement_of(0)))
   (open, dropped) = (complaint(1), voided(complaint(1)))
-  expect broken_by_rewrite(:accountant, [open, unpaid], [dropped, unpaid]) == ""
-  expect broken_by_rewrite(:accountant, [open, paid], [dropped, paid])
+  expect broken_by_rewrite(:accountant, [open, withdrawn], [dropped, withdrawn]) == ""
+  expect broken_by_rewrite(:accountant, [open, standing], [dropped, standing])
     .contains("standing complaint")
 }
 

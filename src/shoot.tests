@@ -19,7 +19,7 @@ pub fn film_the_salt_road(ana: TestClient, leo: TestClient) -> Text {
   return_to(leo, inn, 15)
   sign(ana, inn, 17)
 
-  // She was paid and signed, and then a reshoot did more damage.
+  // She had a settlement and signed, and then a reshoot did more damage.
   mill = film(leo, "Ada Finch", "Mill House", 4)
   complain(leo, mill, 5, "Dolly track scratched the oak floor")
   ana.send(settling(ana, mill, 1, 1250.00, "PO 4417"))

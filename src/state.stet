@@ -49,9 +49,9 @@ pub type Money = Decimal(2)
 // The limit leaves room to add up any number of amounts that the server could hold.
 pub type Amount = Money where 0 <= it <= 999_999_999, "Enter an amount from 0 to 999,999,999."
 
-// The private part of a settlement or of any transfer. The production's currency may change once
-// that has been voided, so this keeps its own.
-pub data Payment { amount: Amount, currency: Currency, memo: Remark }
+// The private part of a settlement or a transfer. The production's currency may change once that
+// has been voided, so this keeps its own.
+pub data SavedAmount { amount: Amount, currency: Currency, memo: Remark }
 
 // `number` is that of the entry which it's attached to.
 pub data Attachment { number: Int, added_by: Text, file: SavedFile }
@@ -63,14 +63,16 @@ pub type State {
   pub names: store.Table<Text, Name> = store.Table(),
   pub owners: store.Table<Text, Owner, store.InMemory, OwnerIndexes> = store.Table(),
 
-  // By the owner's id and the entry's number. Only `access.payment` and the rules can look inside.
-  pub payments: store.Table<(Text, Int), Private<Payment>> = store.Table(),
+  // By the owner's id and the entry's number. Only `access.saved_amount` and the rules can look
+  // inside.
+  pub amounts: store.Table<(Text, Int), Private<SavedAmount>> = store.Table(),
 
   // By the owner's id and the file's.
   pub attachments: store.Table<(Text, Text), Attachment> = store.Table(),
 }
 
-pub State is store.Tables
+// `amounts` was first called `payments`. That's still its name on disk, so that old data opens.
+pub State is store.Tables { amounts as "payments" }
 
 pub fn State.is_someone_elses_name(self, user_id: Str, name: Str) -> Bool {
   wanted = spelling.key(name)
@@ -111,7 +113,7 @@ pub State is saved_state.Stored {
   // This runs after every change, and if a rule is broken, nothing is saved. Each `proved require`
   // has `stet prove` show that no mutation can break that rule.
   fn rules(before: State, after: State, edit tx: saved_state.Tx) {
-    State { production: settings, names, owners, payments, attachments } = after
+    State { production: settings, names, owners, amounts, attachments } = after
     by_accountant = roles.is_accountant(tx.role)
     today = settings.date_at(tx.now)
 
@@ -173,7 +175,7 @@ pub State is saved_state.Stored {
     proved require kept_dates
 
     kept_order = tx.keeps_rule(
-      "nobody is paid twice, or signed off too soon",
+      "no complaint is settled twice, and nobody is signed off too soon",
       owners.all_changes(before.owners, (_, was, now) => rules.meets_no_objection(was, now)),
     )
     proved require kept_order
@@ -195,7 +197,7 @@ pub State is saved_state.Stored {
     proved require kept_unfinished
 
     kept_parties = tx.keeps_rule(
-      "only an accountant can change whom a complaint, a payment or a release belongs to",
+      "only an accountant can change whom a complaint, a transfer or a release belongs to",
       by_accountant
         or owners.all_changes(before.owners, (_, was, now) => rules.keeps_party(was, now)),
     )
@@ -213,10 +215,8 @@ pub State is saved_state.Stored {
     )
     proved require kept_trace
 
-    kept_amounts = tx.keeps_rule(
-      "an amount is never changed",
-      payments.all_old_rows(before.payments, _ => false),
-    )
+    kept_amounts =
+      tx.keeps_rule("an amount is never changed", amounts.all_old_rows(before.amounts, _ => false))
     proved require kept_amounts
 
     within_limits = owners.all_changes(before.owners, (id, was, now) => {
@@ -264,7 +264,7 @@ pub State is saved_state.Stored {
   // These run after every change too, and also on all the rows when a new build first starts.
   // Between them, they keep each owner's total in step with the complaints' total.
   fn invariants(before: State, after: State, edit checks: saved_state.Checks) {
-    State { owners, payments, .. } = after
+    State { owners, amounts, .. } = after
 
     // A proof starts from any rows at all, so this lets off a file that was unsound already. A
     // start refuses such a file.
@@ -284,8 +284,8 @@ pub State is saved_state.Stored {
 
     kept_settlements = checks.keeps_rule(
       "every amount belongs to a settlement or a transfer",
-      payments.all_changes(
-        before.payments,
+      amounts.all_changes(
+        before.amounts,
         ((id, number), _, _) => rules.takes_an_amount(owners.get(id), number),
       ),
     )

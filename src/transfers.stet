@@ -10,7 +10,7 @@ import ./entries
 import ./history { Remark, Transfer }
 import ./roles
 import ./snapshots { Ledger }
-import ./state { Money, Payment, State }
+import ./state { Money, SavedAmount, State }
 
 pub type TransferAmount = Money
   where 0.01 <= it <= 999_999_999, "Enter an amount from 0.01 to 999,999,999."
@@ -44,8 +44,8 @@ export mutation record(
   }
 
   claim if succeeds {
-    sent = Payment { amount, currency: (old db).production.currency, memo }
-    db.payments.row((payee.party.id, was.size)) is some(saved)
+    sent = SavedAmount { amount, currency: (old db).production.currency, memo }
+    db.amounts.row((payee.party.id, was.size)) is some(saved)
       and identical(saved, Private(access.accounts_office, sent))
   }
 
@@ -66,7 +66,7 @@ export mutation record(
   }
 
   number = entries.record(user, edit db, tx, id, :transfer(kind), day)
-  db.payments.insert((id, number), Private(access.accounts_office, Payment {
+  db.amounts.insert((id, number), Private(access.accounts_office, SavedAmount {
     amount,
     currency,
     memo,

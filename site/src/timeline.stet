@@ -2,7 +2,7 @@
 import icons { Icon }
 import locale
 import ../../src/history { Change, Event }
-import ../../src/owner_file { Byline, Line, OwnerFile, Paid }
+import ../../src/owner_file { Byline, Line, OwnerFile, ShownAmount }
 import ./badges { MarkIcon }
 import ./entry_files { AttachButton, EntryFiles }
 import ./settle_form { SettleButton }
@@ -31,7 +31,7 @@ view TimelineRow(file: OwnerFile, line: Line) {
         <EntryButtons file={file} line={line}/>
       </div>
       if not words(line.event).is_blank() { <p class="words">{words(line.event)}</p> }
-      if line.paid is some(paid) { <p><AmountAndMemo paid={paid}/></p> }
+      if line.amount is some(amount) { <p><AmountAndMemo amount={amount}/></p> }
       if line.event is :change(change) { <ChangedWords change={change}/> }
       if not line.overtaken_by.is_empty() { <Overtakers file={file} release={line}/> }
       <EntryFiles owner_id={file.id} line={line}/>
@@ -92,7 +92,7 @@ view Settlement(file: OwnerFile, line: Line) {
     <div class.voided={line.voided is not none}>
       <p>
         "Settled"
-        if line.paid is some(paid) { " for " <AmountAndMemo paid={paid}/> }
+        if line.amount is some(amount) { " for " <AmountAndMemo amount={amount}/> }
       </p>
       <EntryFiles owner_id={file.id} line={line}/>
       <Bylines line={line}/>
@@ -101,9 +101,9 @@ view Settlement(file: OwnerFile, line: Line) {
   </div>
 }
 
-view AmountAndMemo(paid: Paid) {
-  <strong>{money(paid.amount, paid.currency)}</strong>
-  if not paid.memo.is_blank() { " · {paid.memo}" }
+view AmountAndMemo(amount: ShownAmount) {
+  <strong>{money(amount.value, amount.currency)}</strong>
+  if not amount.memo.is_blank() { " · {amount.memo}" }
 }
 
 view EventMark(line: Line) {
