@@ -282,7 +282,7 @@ fn set_up_users(name: Str) -> Customer {
     people: [user],
     staff: [copy ana],
     staff_only: [
-      "/accounts.csv", "/_calls/accounts/*", "/_calls/decisions/*", "/_calls/owners/remove",
+      "/accounts.csv", "/_calls/owner_balances/*", "/_calls/decisions/*", "/_calls/owners/remove",
       "/_calls/people/*", "/_calls/statement/*", "/_calls/transfers/*", "/_calls/production/update",
       "/_calls/production/time_zones",
     ],

@@ -6,9 +6,9 @@ import time { Date }
 import server/backend { Request, User }
 import server/http
 import server/sheets
-import ./accounts
 import ./complaints
 import ./overview
+import ./owner_balances
 import ./state { database }
 
 pub fn owners_sheet(user: User, request: Request) -> http.Response {
@@ -60,10 +60,10 @@ pub fn complaints_sheet(user: User, request: Request) -> http.Response {
   sheets.download("complaints.csv", sheet)
 }
 
-pub fn accounts_sheet(user: User, request: Request) -> http.Response {
+pub fn balances_sheet(user: User, request: Request) -> http.Response {
   (listed, currency) = database.read(request, db => {
     // It only refuses someone who isn't an accountant.
-    shown = accounts.shown_to(user, db) catch _ { fail error.forbidden() }
+    shown = owner_balances.shown_to(user, db) catch _ { fail error.forbidden() }
     (shown, db.production.currency)
   })
 
@@ -79,12 +79,12 @@ pub fn accounts_sheet(user: User, request: Request) -> http.Response {
     "To pay ({currency})",
     "To recover ({currency})",
   ])
-  for account in listed {
-    sums = account.balance
+  for row in listed {
+    sums = row.balance
     sheet.write_row([
-      account.owner.name,
-      account.owner.property,
-      account.status.label,
+      row.owner.name,
+      row.owner.property,
+      row.status.label,
       "{sums.deposits}",
       "{sums.settled}",
       "{sums.paid}",

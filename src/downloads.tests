@@ -1,7 +1,7 @@
 import calls { Edit }
 import server/scenarios { anonymous }
-import ./accounts { keep_five_accounts }
 import ./main { play }
+import ./owner_balances { keep_five_balances }
 import ./people { accountant, manager }
 import ./production { Production }
 import ./shoot { film_the_salt_road }
@@ -27,7 +27,7 @@ test "the accounts' spreadsheet names the currency, has no totals, and is only f
   play(() => {
     ana = accountant()
     _ = ana.send(Server.production.update(Edit.of(Production {}, Production { currency: "GBP" })))
-    keep_five_accounts(ana)
+    keep_five_balances(ana)
     expect ana.get("/accounts.csv").body.lines() == [
       "Owner,Property,Status,Deposits (GBP),Settled (GBP),Paid (GBP),Refunded (GBP),To pay (GBP),To recover (GBP)",
       "Cy,North Pier,Needs a signature,0.00,300.00,0.00,0.00,300.00,0.00",

@@ -5,7 +5,6 @@ import random { Rng }
 import test_tabs { css }
 import time { Date }
 import server/scenarios { TestClient }
-import ./accounts
 import ./balance { Balance }
 import ./complaints
 import ./decisions { settling, voiding }
@@ -14,6 +13,7 @@ import ./history { Release, Visit, february }
 import ./main { play }
 import ./model { Folder, Item, Kind }
 import ./overview
+import ./owner_balances
 import ./owner_file { file_of }
 import ./owners { add_owner }
 import ./people { accountant, manager }
@@ -49,7 +49,7 @@ test "the server agrees with a plain model" (seed: u32) with scenarios, test_tab
       if step % 10 == 9 {
         check_lists(ana, folders, sees_amounts: true)
         check_lists(leo, folders, sees_amounts: false)
-        check_accounts(ana, folders)
+        check_balances(ana, folders)
       }
     }
 
@@ -287,12 +287,12 @@ fn figures_in(sums: Balance) -> List<Money> {
   [sums.deposits, sums.settled, sums.paid, sums.refunded, sums.to_pay, sums.to_recover]
 }
 
-fn check_accounts(ana: TestClient, folders: [Folder]) {
+fn check_balances(ana: TestClient, folders: [Folder]) {
   by_name = folders.filter(it => not it.money_items().is_empty()).sorted_by(it => it.name[..])
   expected = by_name.filter(it => it.balance() > 0).sorted_by(it => -it.balance())
     + by_name.filter(it => it.balance() < 0).sorted_by(it => it.balance())
     + by_name.filter(it => it.balance() == 0)
-  expect ana.send(Server.accounts.list()).map(it => (copy it.id, figures_in(it.balance)))
+  expect ana.send(Server.owner_balances.list()).map(it => (copy it.id, figures_in(it.balance)))
     == expected.map(it => (copy it.id, it.figures()))
   expect rows_of(ana, "/accounts.csv") == expected.map(folder => {
     "{folder.name}|Mill House|{folder.need()}|{folder.figures().map(it => "{it}").join("|")}"

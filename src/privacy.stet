@@ -7,10 +7,10 @@
 import server/backend { Now, User }
 import server/private_rows { Private }
 import ./access
-import ./accounts
 import ./complaints
 import ./history { Release, Remark }
 import ./overview
+import ./owner_balances
 import ./owner_file
 import ./releases
 import ./roles
@@ -69,13 +69,13 @@ pub fn a_file_hides_it(user: User, edit db: State, swap: Swap, id: Text) -> Proo
   proof_only(identical(before, after))
 }
 
-pub fn accounts_hide_it(user: User, edit db: State, swap: Swap) -> ProofOnly<Bool> fails nothing {
+pub fn balances_hide_it(user: User, edit db: State, swap: Swap) -> ProofOnly<Bool> fails nothing {
   claim result
 
   if roles.is_accountant(user.role) { return proof_only(true) }
-  before = outcome(() => accounts.list(user, db))
+  before = outcome(() => owner_balances.list(user, db))
   db.amounts.put(swap.entry, swap.amount)
-  after = outcome(() => accounts.list(user, db))
+  after = outcome(() => owner_balances.list(user, db))
   proof_only(identical(before, after))
 }
 
@@ -166,14 +166,14 @@ pub fn a_file_hides_remarks(user: User, edit db: State, new: Rewording, id: Text
   proof_only(identical(before, after))
 }
 
-pub fn accounts_hide_remarks(user: User, edit db: State, new: Rewording) -> ProofOnly<Bool>
+pub fn balances_hide_remarks(user: User, edit db: State, new: Rewording) -> ProofOnly<Bool>
     fails nothing {
   claim result
 
   if roles.is_accountant(user.role) { return proof_only(true) }
-  before = outcome(() => accounts.list(user, db))
+  before = outcome(() => owner_balances.list(user, db))
   reword(user, edit db, new)
-  after = outcome(() => accounts.list(user, db))
+  after = outcome(() => owner_balances.list(user, db))
   proof_only(identical(before, after))
 }
 

@@ -4,13 +4,13 @@ import server/http
 import server/verbs { Verbs }
 import ./account
 import ./account_mail
-import ./accounts
 import ./attachments
 import ./complaints
 import ./decisions
 import ./downloads
 import ./entries
 import ./overview
+import ./owner_balances
 import ./owner_file
 import ./owners
 import ./people
@@ -30,12 +30,12 @@ pub fn config() -> http.Config {
 // A file's add_routes serves its queries and mutations.
 pub fn add(edit router: backend.Router) {
   account.add_routes(edit router)
-  accounts.add_routes(edit router)
   attachments.add_routes(edit router)
   complaints.add_routes(edit router)
   decisions.add_routes(edit router)
   entries.add_routes(edit router)
   overview.add_routes(edit router)
+  owner_balances.add_routes(edit router)
   owner_file.add_routes(edit router)
   owners.add_routes(edit router)
   people.add_routes(edit router)
@@ -46,7 +46,7 @@ pub fn add(edit router: backend.Router) {
   transfers.add_routes(edit router)
   router.read("GET /owners.csv", downloads.owners_sheet)
   router.read("GET /complaints.csv", downloads.complaints_sheet)
-  router.read("GET /accounts.csv", downloads.accounts_sheet)
+  router.read("GET /accounts.csv", downloads.balances_sheet)
   router.stream("GET /files/:id/:file_id", attachments.send)
   backend.add_sign_out(edit router, database)
   router.background(() => account_mail.send_links(database))

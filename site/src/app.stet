@@ -3,9 +3,9 @@
 import calls { CallError }
 import site
 import ./account_screen
-import ./accounts_screen
 import ./complaints_screen
 import ./layout { Layout }
+import ./owner_balances_screen
 import ./owner_screen
 import ./owners_screen
 import ./people_screen

@@ -7,11 +7,11 @@ import ./layout { Shell }
 import ./wording { kind_of, money }
 
 view StatementScreen(id: Text) at "/owners/{id}/statement" in Shell {
-  live account = await Server.statement.get(id)
+  live printed = await Server.statement.get(id)
 
-  <title>"Statement for {@account.owner.name}"</title>
+  <title>"Statement for {@printed.owner.name}"</title>
   <div class="row screen-only">
-    <a href="/owners/{id}">"Back to {@account.owner.name}"</a>
+    <a href="/owners/{id}">"Back to {@printed.owner.name}"</a>
     <button class="primary end" on.click={Window.print()}>
       <Icon name={icons.printer}/>"Print"
     </button>
@@ -19,34 +19,34 @@ view StatementScreen(id: Text) at "/owners/{id}/statement" in Shell {
   <article class="paper light">
     <h1>"Statement of account"</h1>
     <dl>
-      <dt>"Production"</dt><dd>{@account.production.title}</dd>
-      <dt>"Owner"</dt><dd>{@account.owner.name}</dd>
-      <dt>"Property"</dt><dd>{@account.owner.property}</dd>
-      if not @account.owner.address.is_blank() {
-        <dt>"Address"</dt><dd>{@account.owner.address}</dd>
+      <dt>"Production"</dt><dd>{@printed.production.title}</dd>
+      <dt>"Owner"</dt><dd>{@printed.owner.name}</dd>
+      <dt>"Property"</dt><dd>{@printed.owner.property}</dd>
+      if not @printed.owner.address.is_blank() {
+        <dt>"Address"</dt><dd>{@printed.owner.address}</dd>
       }
-      <dt>"Date"</dt><dd>{locale.date(@account.today)}</dd>
+      <dt>"Date"</dt><dd>{locale.date(@printed.today)}</dd>
     </dl>
-    if not @account.lines.is_empty() { <Lines account={@account}/> }
-    if @account.may_change {
+    if not @printed.lines.is_empty() { <Lines printed={@printed}/> }
+    if @printed.may_change {
       <p>"A complaint is still open, so the balance may change."</p>
     }
-    <p><strong>{who_owes_whom(@account)}</strong></p>
+    <p><strong>{who_owes_whom(@printed)}</strong></p>
   </article>
 }
 
-view Lines(account: Statement) {
+view Lines(printed: Statement) {
   <table class="statement">
     <thead><tr><th>"Date"</th><th>"Entry"</th><th class="number">"Amount"</th></tr></thead>
     <tbody>
-      for line in account.lines {
+      for line in printed.lines {
         <tr>
           <td>{locale.date(line.day)}</td>
           <td class="words">
             {name_of(line.event)}
             if line.complaint is some(text) { ": {text}" }
           </td>
-          <td class="number">{money(line.amount, account.production.currency)}</td>
+          <td class="number">{money(line.amount, printed.production.currency)}</td>
         </tr>
       }
     </tbody>
@@ -63,8 +63,8 @@ fn name_of(event: Event) -> Text {
   }
 }
 
-fn who_owes_whom(account: Statement) -> Text {
-  (sums, currency) = (account.balance, account.production.currency)
+fn who_owes_whom(printed: Statement) -> Text {
+  (sums, currency) = (printed.balance, printed.production.currency)
   if sums.to_pay > 0 {
     return "The production is to pay {money(sums.to_pay, currency)} to the owner."
   }

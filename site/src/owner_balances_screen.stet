@@ -1,9 +1,9 @@
-// Every owner's balance. A location manager who comes here gets the error page.
+// Accounts, which lists every owner's balance. A location manager gets the error page.
 import fields
 import icons { Icon }
 import extra/data_table { FilterOption, column }
-import ../../src/accounts { ListedAccount }
 import ../../src/balance { Balance }
+import ../../src/owner_balances { ListedBalance }
 import ../../src/production
 import ../../src/state { Money }
 import ../../src/status { Status }
@@ -21,7 +21,7 @@ table Figure | label: Str {
   to_recover | "To recover"
 }
 
-fn Figure.field(self) -> Text { "account.balance.{@name}" }
+fn Figure.field(self) -> Text { "item.balance.{@name}" }
 
 fn Figure.within(self, sums: Balance) -> Money {
   match self {
@@ -34,8 +34,8 @@ fn Figure.within(self, sums: Balance) -> Money {
   }
 }
 
-view AccountsScreen() at "/accounts" in Shell {
-  live listed = await Server.accounts.list()
+view OwnerBalancesScreen() at "/accounts" in Shell {
+  live listed = await Server.owner_balances.list()
   live settings = await Server.production.settings()
 
   <title>"Accounts"</title>
@@ -55,27 +55,27 @@ view AccountsScreen() at "/accounts" in Shell {
       </div>
     }
   </dl>
-  <AccountsTable listed={@listed} currency={@settings.currency}/>
+  <BalancesTable listed={@listed} currency={@settings.currency}/>
 }
 
 // The search only reads a row's fields, so `amounts` has each Figure as its cell shows it.
-data Row { account: ListedAccount, amounts: Text }
+data Row { item: ListedBalance, amounts: Text }
 
 Row is fields.Fields
 
-view AccountsTable(listed: List<ListedAccount>, currency: Str) {
-  live rows = listed.map(account => Row {
-    account,
-    amounts: Figure.all.map(figure => money(figure.within(account.balance), currency)).join(" "),
+view BalancesTable(listed: List<ListedBalance>, currency: Str) {
+  live rows = listed.map(item => Row {
+    item,
+    amounts: Figure.all.map(figure => money(figure.within(item.balance), currency)).join(" "),
   })
 
   live statuses = Status.all.map(it => FilterOption { value: it.name, label: it.label })
   live columns = [
-    column("account.owner.name", "Owner", cell_class: "wrap", also_shows: ["amounts"]),
-    column("account.owner.property", "Property", cell_class: "wrap"),
-    column("account.status", "Status", options: @statuses),
+    column("item.owner.name", "Owner", cell_class: "wrap", also_shows: ["amounts"]),
+    column("item.owner.property", "Property", cell_class: "wrap"),
+    column("item.status", "Status", options: @statuses),
   ] + Figure.all.map(figure => column(figure.field(), figure.label))
-  live table = data_table.table(@rows, row => row.account.id, @columns)
+  live table = data_table.table(@rows, row => row.item.id, @columns)
 
   <data_table.Search table={@table} label="Find an account"/>
   <data_table.Table
@@ -84,15 +84,15 @@ view AccountsTable(listed: List<ListedAccount>, currency: Str) {
     empty="No settlement, deposit, payment or refund stands."
   >
     view cell(row, field) {
-      account = row.account
+      item = row.item
       match field {
-        "account.owner.name" => <a class="row-link owner-link" href="/owners/{account.id}">
-          <strong>{account.owner.name}</strong>
+        "item.owner.name" => <a class="row-link owner-link" href="/owners/{item.id}">
+          <strong>{item.owner.name}</strong>
         </a>
-        "account.owner.property" => "{account.owner.property}"
-        "account.status" => <span class="badge {tone(account.status)}">{account.status.label}</span>
+        "item.owner.property" => "{item.owner.property}"
+        "item.status" => <span class="badge {tone(item.status)}">{item.status.label}</span>
         else => if Figure.all.first_where(it => it.field() == field) is some(figure) {
-          amount = figure.within(account.balance)
+          amount = figure.within(item.balance)
           <span class.muted={amount == 0}>{money(amount, currency)}</span>
         }
       }

@@ -1,4 +1,4 @@
-// The accountants' list of every owner's balance. Someone's own sign-in is in account.stet.
+// The accountants' list of every owner's balance, which the page calls Accounts.
 import fields
 import unicode
 import server/backend { User }
@@ -8,21 +8,21 @@ import ./roles
 import ./state { Details, State }
 import ./status { Status, status_of }
 
-pub data ListedAccount { key id: Text, owner: Details, status: Status, balance: Balance }
+pub data ListedBalance { key id: Text, owner: Details, status: Status, balance: Balance }
 
-pub ListedAccount is fields.Fields
+pub ListedBalance is fields.Fields
 
-export query list(user: User, db: State) -> List<ListedAccount> { shown_to(user, db) }
+export query list(user: User, db: State) -> List<ListedBalance> { shown_to(user, db) }
 
 // Those to pay come first, and then those to recover, each with the largest first.
-pub fn shown_to(user: User, db: State) -> List<ListedAccount> {
+pub fn shown_to(user: User, db: State) -> List<ListedBalance> {
   claim succeeds == roles.is_accountant(user.role)
 
   access.check_may_see_balances(user)
-  var listed = List<ListedAccount>()
+  var listed = List<ListedBalance>()
   for (id, owner) in access.owners(db, user) {
     if not owner.has_standing_amount() { continue }
-    listed.push(ListedAccount {
+    listed.push(ListedBalance {
       id,
       owner: owner.details,
       status: status_of(owner.entries),

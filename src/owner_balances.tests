@@ -10,7 +10,7 @@ import ./transfers { settle_for, transfer }
 with scenarios, test_tabs
 
 // Ada and Cy are owed money, Ben owes some, Di is square, and Ed's only deposit was voided.
-pub fn keep_five_accounts(ana: TestClient) {
+pub fn keep_five_balances(ana: TestClient) {
   ada = add_in_december(ana, details("Ada", "Mill House"))
   transfer(ana, ada, :deposit, 500.00)
   settle_for(ana, ada, 1250.50)
@@ -38,7 +38,7 @@ test "the screen lists who is owed and then who owes, and sets neither against t
     expect tab.is_visible("No settlement, deposit, payment or refund stands.")
     expect tab.texts(css(".stats dd")) == List.filled(6, Text("$0.00"))
 
-    keep_five_accounts(ana)
+    keep_five_balances(ana)
     tab.reload()
     expect tab.texts(css("th")).join("|")
       == "Owner|Property|Status|Deposits|Settled|Paid|Refunded|To pay|To recover"
@@ -57,7 +57,7 @@ test "the screen lists who is owed and then who owes, and sets neither against t
 test "a search finds an account by its owner, property or status, and leaves the totals" {
   play(() => {
     ana = accountant()
-    keep_five_accounts(ana)
+    keep_five_balances(ana)
     tab = ana.open_tab("/accounts")
     for (words, found) in [
       ("ada", "Ada"), ("pier", "Cy"), ("finished", "Ben"), ("needs a signature", "Cy Ada Di"),
@@ -85,7 +85,7 @@ test "the largest to recover comes first, and ties go by name and property, what
       transfer(ana, id, :deposit, if name == "Zoe" { 100.00 } else { 99.99 })
     }
 
-    listed = ana.send(Server.accounts.list())
+    listed = ana.send(Server.owner_balances.list())
     expect listed.map(it => "{it.owner.name} {it.owner.property}")
       == in_order.map(((name, property)) => "{name} {property}")
   })
@@ -135,6 +135,6 @@ test "nobody else can see the accounts" {
     leo = manager("leo")
     expect not leo.open_tab("/").is_visible("Accounts")
     expect leo.open_tab("/accounts").is_visible("Only an accountant can see balances.")
-    expect anonymous().send(Server.accounts.list()) fails e and e.kind is :signed_out
+    expect anonymous().send(Server.owner_balances.list()) fails e and e.kind is :signed_out
   })
 }
