@@ -2,16 +2,18 @@ import calls { Seen }
 import server/access_test { Customer }
 import server/scenarios { Reply, TestClient, anonymous }
 import server/two_worlds
-import ./attachments { attach, attaching }
-import ./decisions { settling, sign, sign_on, signing_off, voiding }
-import ./entries { complain }
-import ./history { Transfer, february }
+import ./attachments
+import ./history { Transfer }
 import ./main { play }
-import ./owner_file { file_of }
-import ./owners { add_owner }
-import ./people { accountant, invited, manager }
+import ./owner_file
+import ./owners
+import ./people
+import ./scenes {
+  accountant, add_owner, attach, attaching, complain, february, file_of, invited, manager, settling,
+  sign, sign_on, signing_off, transferring, voiding,
+}
 import ./snapshots { Removal }
-import ./transfers { TransferAmount, transferring }
+import ./transfers { TransferAmount }
 
 // This finds each export by itself, and fails if a visitor or someone who has left can use it, or
 // if a location manager can use what's only for accountants. The crew shares the owners' files.

@@ -1,35 +1,13 @@
 import calls { ExportCall }
 import test_tabs { css }
 import server/scenarios { TestClient, anonymous, wait }
-import ./decisions { settling, sign, voiding }
-import ./entries { complain }
 import ./main { play }
-import ./owner_file { file_of }
-import ./owners { add_in_december, add_owner }
-import ./people { accountant, manager }
+import ./scenes {
+  accountant, add_in_december, add_owner, attach, attaching, complain, file_of, manager, pdf,
+  settling, sign, voiding,
+}
 
 with scenarios
-
-const pdf = "%PDF-1.7\n%%EOF\n"
-
-pub fn attaching(
-  id: Str,
-  number: Int,
-  contents: Str = pdf,
-  name: Str = "scan.pdf",
-) -> ExportCall<()> {
-  Server.attachments.add(id, number, Upload<20_000_000> {
-    client_file_name: name,
-    client_content_type: "application/pdf",
-    bytes: contents.bytes,
-  })
-}
-
-// Returns the file's id.
-pub fn attach(client: TestClient, id: Str, number: Int, contents: Str = pdf) -> Text {
-  client.send(attaching(id, number, contents))
-  copy file_of(client, id).lines[number].files[0].id
-}
 
 test "a location manager attaches a file to a visit, and removes it" with test_tabs {
   play(() => {

@@ -1,15 +1,13 @@
 import calls { Edit }
 import test_tabs { BrowserTab, css }
 import server/scenarios { wait }
-import ./decisions { sign_on, voiding }
 import ./entries
-import ./history { december }
 import ./main { play }
-import ./owner_file { file_of }
-import ./owners { add_in_december, add_owner }
-import ./people { accountant, manager }
 import ./production { Production }
-import ./transfers { before_filming, settle_for, transfer, transferring }
+import ./scenes {
+  accountant, add_in_december, add_owner, before_filming, december, file_of, manager, settle_for,
+  sign_on, transfer, transferring, voiding,
+}
 
 with scenarios, test_tabs
 

@@ -1,7 +1,7 @@
 import test_tabs { css }
 import server/scenarios
 import ./main { play }
-import ./people { accountant, manager }
+import ./scenes { accountant, manager }
 import ./shoot { film_the_salt_road }
 
 with scenarios, test_tabs

@@ -2,45 +2,20 @@ import calls { Edit, ExportCall }
 import tasks
 import test_tabs { BrowserTab, css }
 import server/scenarios { TestClient, anonymous, kill, start, wait }
-import ./entries { complain, return_to }
-import ./history { Visit, december, february }
+import ./history { Visit }
 import ./main { play }
-import ./owner_file { file_of }
-import ./owners { add_in_december, add_owner, details }
-import ./people { accountant, invited, manager }
+import ./owners
+import ./people
 import ./production { Production }
+import ./scenes {
+  accountant, add_in_december, add_owner, complain, december, details, february, file_of, invited,
+  manager, press_around, return_to, settling, sign, sign_on, signing_off, voiding,
+}
 import ./state { Details }
 
 with scenarios
 
-// Tries both ways for a change to go unseen: it's drawn just before the press, or it overtakes the
-// call on its way to the server.
-pub fn press_around(tab: BrowserTab, button: Str, change: fn()) {
-  if each(true, false) {
-    change()
-    wait(3s)
-    tab.click(button)
-  } else {
-    tab.set_network(:late_request(2s))
-    tab.click(button)
-    change()
-    wait(10s)
-    tab.set_network(:ok)
-  }
-}
-
 // ## Settling
-
-// The call that this client's screen would make, as the file is now.
-pub fn settling(
-  client: TestClient,
-  id: Str,
-  complaint: Int,
-  amount: Amount,
-  memo: Str = "",
-) -> ExportCall<()> {
-  Server.decisions.settle(Seen.of(file_of(client, id).payee), complaint, amount, memo)
-}
 
 test "an accountant settles each complaint, and only they see the amounts" with test_tabs {
   play(() => {
@@ -149,21 +124,6 @@ test "a settlement is saved once, with its amount, even if the server crashes" {
 }
 
 // ## Signing off
-
-// The call that this client's screen would make, as the file is now.
-pub fn signing_off(client: TestClient, id: Str, day: Int) -> ExportCall<()> {
-  file = file_of(client, id)
-  Server.decisions.sign_off(Seen.of(file.review), february(day), Release {
-    signed_by: file.details.name,
-  })
-}
-
-pub fn sign(client: TestClient, id: Str, day: Int) { client.send(signing_off(client, id, day)) }
-
-pub fn sign_on(client: TestClient, id: Str, day: Date, remark: Remark = "") {
-  seen = Seen.of(file_of(client, id).review)
-  client.send(Server.decisions.sign_off(seen, day, Release { signed_by: "R. Okafor", remark }))
-}
 
 fn begin_sign_off(tab: BrowserTab, day: Int) {
   tab.click("Record a release")
@@ -421,11 +381,6 @@ test "a sign-off is saved once on a bad network, and outlasts a restart" with te
 }
 
 // ## Voiding
-
-// The call that this client's screen would make, as the file is now.
-pub fn voiding(client: TestClient, id: Str, number: Int, reason: Str) -> ExportCall<()> {
-  Server.decisions.void(Seen.of(file_of(client, id).review), number, reason)
-}
 
 test "voiding a mistaken visit puts the release back in force" with test_tabs {
   play(() => {

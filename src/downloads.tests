@@ -1,10 +1,9 @@
 import calls { Edit }
 import server/scenarios { anonymous }
 import ./main { play }
-import ./owner_balances { keep_five_balances }
-import ./people { accountant, manager }
 import ./production { Production }
-import ./shoot { film_the_salt_road }
+import ./scenes { accountant, manager }
+import ./shoot { film_the_salt_road, keep_five_balances }
 
 test "the spreadsheets have what each person's screen shows" with scenarios {
   play(() => {

@@ -7,21 +7,22 @@ import time { Date }
 import server/scenarios { TestClient }
 import ./balance { Balance }
 import ./complaints
-import ./decisions { settling, voiding }
+import ./decisions
 import ./entries
-import ./history { Release, Visit, february }
+import ./history { Release, Visit }
 import ./main { play }
 import ./model { Folder, Item, Kind }
 import ./overview
 import ./owner_balances
-import ./owner_file { file_of }
-import ./owners { add_owner }
-import ./people { accountant, manager }
+import ./owners
 import ./releases
+import ./scenes {
+  accountant, add_owner, february, file_of, manager, settling, transferring, voiding,
+}
 import ./snapshots { Review }
 import ./state { Amount, Details, Money }
 import ./statement
-import ./transfers { TransferAmount, transferring }
+import ./transfers { TransferAmount }
 
 const today = Date { year: 2027, month: 3, day: 1 }
 

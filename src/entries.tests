@@ -1,16 +1,6 @@
 import server/scenarios { TestClient }
-import ./history { february }
 import ./main { play }
-import ./owners { add_owner }
-import ./people { manager }
-
-pub fn return_to(client: TestClient, id: Str, day: Int) {
-  client.send(Server.entries.add_visit(id, february(day), Visit { purpose: :reshoot }))
-}
-
-pub fn complain(client: TestClient, id: Str, day: Int, text: Str = "Scratched floor") {
-  client.send(Server.entries.add_complaint(id, february(day), text))
-}
+import ./scenes { add_owner, complain, manager }
 
 test "an entry needs a listed owner, and a day that has come" with scenarios {
   play(() => {

@@ -1,11 +1,8 @@
 // What the page's forms share.
 import test_tabs { css }
 import server/scenarios
-import ./entries { complain }
 import ./main { play }
-import ./owner_file { file_of }
-import ./owners { add_in_december }
-import ./people { accountant, manager }
+import ./scenes { accountant, add_in_december, complain, file_of, manager }
 
 with scenarios, test_tabs
 

@@ -1,8 +1,5 @@
 // Short ways to write a history in a test. Scenes start on March 1, so February is in their past.
-
-pub fn february(day: Int) -> Date { Date.of(2027, 2, day) else panic("there's no such day") }
-
-pub fn december(day: Int) -> Date { Date.of(2026, 12, day) else panic("there's no such day") }
+import ./scenes { february }
 
 const stamp = Stamp { by: "ana", at: Moment.epoch() }
 

@@ -1,6 +1,6 @@
 // Scenes run the real main on a simulated network, disk and clock.
 import server/scenarios
-import ./people { accountant, manager }  // so that stet eval has them
+import ./scenes { accountant, manager }  // so that stet eval has them
 
 // Starts the server and runs a scene.
 pub fn play(scene: fn()) {

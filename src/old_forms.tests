@@ -2,22 +2,34 @@
 import calls { Edit }
 import test_tabs { BrowserTab, css }
 import server/scenarios { TestClient, wait }
-import ./account { end_session, sign_in_again }
-import ./attachments { attach }
-import ./decisions { sign_on, voiding }
-import ./entries { complain, return_to }
-import ./history { Visit, december }
+import ./account
+import ./attachments
+import ./entries
+import ./history { Visit }
 import ./main { play }
 import ./overview
-import ./owner_file { file_of }
-import ./owners { add_in_december, details }
-import ./people { accountant, invited, manager }
+import ./owners
 import ./production { Production }
-import ./transfers { settle_for, transfer }
+import ./scenes {
+  accountant, add_in_december, attach, complain, december, details, file_of, invited, manager,
+  return_to, settle_for, sign_in_by_form, sign_on, signed_in, transfer, voiding,
+}
 
 with scenarios, test_tabs
 
 fn ana_and_bea() -> (TestClient, TestClient) { (invited("ana", :accountant).0, accountant()) }
+
+// Ends this person's other sessions, as when they change their password on another device.
+fn end_session(name: Str) {
+  signed_in(name).send(Server.account.change_password("a-password", "another-password"))
+  wait(3s)
+}
+
+// This goes through the dialog, so the screen keeps what it had.
+fn sign_in_again(tab: BrowserTab, name: Str) {
+  sign_in_by_form(tab, name, "another-password")
+  wait(3s)
+}
 
 fn says_it_changed(tab: BrowserTab) -> Bool { tab.screen().contains("has changed since") }
 

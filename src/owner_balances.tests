@@ -1,34 +1,10 @@
 import test_tabs { css }
 import server/scenarios { TestClient, anonymous, wait }
-import ./decisions { sign_on, voiding }
-import ./history { december }
 import ./main { play }
-import ./owners { add_in_december, details }
-import ./people { accountant, manager }
-import ./transfers { settle_for, transfer }
+import ./scenes { accountant, add_in_december, details, manager, settle_for, transfer }
+import ./shoot { keep_five_balances }
 
 with scenarios, test_tabs
-
-// Ada and Cy are owed money, Ben owes some, Di is square, and Ed's only deposit was voided.
-pub fn keep_five_balances(ana: TestClient) {
-  ada = add_in_december(ana, details("Ada", "Mill House"))
-  transfer(ana, ada, :deposit, 500.00)
-  settle_for(ana, ada, 1250.50)
-  transfer(ana, ada, :payment, 700.00)
-
-  ben = add_in_december(ana, details("Ben", "Ferry Inn"))
-  transfer(ana, ben, :deposit, 2000.00)
-  settle_for(ana, ben, 450.00)
-  transfer(ana, ben, :refund, 1000.00)
-  sign_on(ana, ben, december(10))
-
-  settle_for(ana, add_in_december(ana, details("Cy", "North Pier")), 300.00)
-  settle_for(ana, add_in_december(ana, details("Di", "The Barn")), 0.00)
-
-  ed = add_in_december(ana, details("Ed", "The Chapel"))
-  transfer(ana, ed, :deposit, 100.00)
-  ana.send(voiding(ana, ed, 1, "Wrong owner"))
-}
 
 test "the screen lists who is owed and then who owes, and sets neither against the other" {
   play(() => {

@@ -1,12 +1,8 @@
 import test_tabs { css }
 import server/scenarios { TestClient, wait }
-import ./decisions { voiding }
 import ./main { play }
-import ./owners { add_owner }
-import ./people { accountant, manager }
+import ./scenes { accountant, add_owner, manager, voiding }
 import ./shoot { film_the_salt_road }
-
-pub fn file_of(client: TestClient, id: Str) -> OwnerFile { client.send(Server.owner_file.get(id)) }
 
 test "a location manager's reports are listed by when they happened" with scenarios, test_tabs {
   play(() => {

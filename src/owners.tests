@@ -2,31 +2,12 @@ import calls { ExportCall }
 import tasks
 import test_tabs { css }
 import server/scenarios { TestClient, anonymous, wait }
-import ./attachments { attach }
 import ./complaints
-import ./decisions { press_around, settling, sign, sign_on, voiding }
-import ./entries { complain, return_to }
-import ./history { december, february }
 import ./main { play }
 import ./overview
-import ./owner_file { file_of }
-import ./people { accountant, manager }
-
-pub fn details(name: Str, property: Str = "Mill House") -> Details { Details { name, property } }
-
-// Adds an owner whose last day of filming was February 1, and returns their id.
-pub fn add_owner(client: TestClient, name: Str, property: Str = "Mill House") -> Text {
-  client.send(Server.owners.add(details(name, property), february(1)))
-}
-
-// Adds an owner who was filmed on 2026-12-01, and returns their id.
-pub fn add_in_december(client: TestClient, added: Details = details("Ruth Okafor")) -> Text {
-  client.send(Server.owners.add(added, december(1)))
-}
-
-// The call that this accountant's screen would make, as the file is now.
-fn removing(client: TestClient, id: Str) -> ExportCall<()> {
-  Server.owners.remove(Seen.of(file_of(client, id).removal else panic("it isn't offered")))
+import ./scenes {
+  accountant, add_in_december, add_owner, attach, complain, december, details, february, file_of,
+  manager, press_around, removing, return_to, settling, sign, sign_on, voiding,
 }
 
 test "an owner is added by the form, and listed" with scenarios, test_tabs {

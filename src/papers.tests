@@ -2,15 +2,11 @@
 import calls { Edit }
 import test_tabs { BrowserTab, css }
 import server/scenarios
-import ./decisions { settling }
 import ./entries
-import ./history { december }
 import ./main { play }
-import ./owners { add_in_december, details }
-import ./people { accountant }
 import ./production { Production }
+import ./scenes { accountant, add_in_december, december, details, settle_for, settling, transfer }
 import ./state { Details }
-import ./transfers { settle_for, transfer }
 
 with scenarios, test_tabs
 

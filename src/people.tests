@@ -2,29 +2,10 @@ import calls { Edit }
 import tasks
 import test_tabs { open_tab }
 import server/scenarios { TestClient, anonymous, checkpoint, kill, start }
-import ./account { mailed_code, signed_in }
 import ./main { play }
 import ./people
 import ./reset
-import ./roles { Role }
-
-// Signs in the first accountant, whom the settings in `play` add.
-pub fn accountant() -> TestClient { signed_in("admin") }
-
-pub fn manager(name: Str) -> TestClient { invited(name, :manager).0 }
-
-// Returns someone whom the first accountant has invited, and their account's id.
-pub fn invited(name: Str, role: Role) -> (TestClient, Text) {
-  (first, since) = (accountant(), checkpoint())
-  first.send(Server.people.invite(name, "{name}@example.com", role))
-  anonymous().send(Server.reset.set_password(mailed_code(name, since), "a-password"))
-  (signed_in(name), id_of(first, name))
-}
-
-fn id_of(staff: TestClient, name: Str) -> Text {
-  everyone = staff.send(Server.people.list())
-  copy (everyone.first_where(it => it.email == "{name}@example.com") else panic("not listed")).id
-}
+import ./scenes { accountant, id_of, invited, mailed_code, manager, signed_in }
 
 test "an accountant invites another, demotes them, and disables them" with scenarios, test_tabs {
   play(() => {

@@ -2,13 +2,11 @@ import calls { Seen }
 import test_tabs { css }
 import time
 import server/scenarios { wait }
-import ./decisions { settling, voiding }
-import ./entries { complain }
+import ./decisions
+import ./entries
 import ./history { Release, Visit }
 import ./main { play }
-import ./owner_file { file_of }
-import ./owners { add_owner }
-import ./people { accountant, manager }
+import ./scenes { accountant, add_owner, complain, file_of, manager, settling, voiding }
 
 test "an accountant sets up the production, and today follows its zone" with scenarios, test_tabs {
   play(() => {

@@ -1,11 +1,11 @@
 import test_tabs { css }
 import server/scenarios { wait }
-import ./decisions { settling, sign, sign_on, voiding }
-import ./entries { complain }
-import ./history { december }
+import ./entries
 import ./main { play }
-import ./owners { add_in_december, add_owner }
-import ./people { accountant, manager }
+import ./scenes {
+  accountant, add_in_december, add_owner, complain, december, manager, settling, sign, sign_on,
+  voiding,
+}
 import ./shoot { film_the_salt_road }
 
 test "each release is listed with what overtook it, unless it's void" with scenarios, test_tabs {

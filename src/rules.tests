@@ -6,10 +6,10 @@ import server/private_rows { Private }
 import server/saved_state
 import ./account
 import ./history {
-  Transfer, change, complaint, february, note, release, settlement_of, transfer_of, visit, voided,
+  Transfer, change, complaint, note, release, settlement_of, transfer_of, visit, voided,
 }
-import ./owners { details }
 import ./roles { Role }
+import ./scenes { details, february }
 import ./state { Amount, Attachment, Details, SavedAmount, State }
 
 fn state_with(entries: [Entry]) -> State {

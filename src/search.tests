@@ -1,12 +1,10 @@
 // The searches on Complaints, Releases and Accounts.
 import test_tabs { BrowserTab, css }
 import server/scenarios { wait }
-import ./decisions { settling, sign_on }
 import ./entries
-import ./history { Visit, december }
+import ./history { Visit }
 import ./main { play }
-import ./owners { add_in_december, details }
-import ./people { accountant, manager }
+import ./scenes { accountant, add_in_december, december, details, manager, settling, sign_on }
 import ./shoot { film_the_salt_road }
 
 with scenarios, test_tabs

@@ -1,14 +1,15 @@
-// A production with an owner in each state, for the tests of lists and totals.
+// Whole productions, for the tests of lists and totals.
 import calls { Edit }
 import server/scenarios { TestClient }
-import ./decisions { settling, sign, voiding }
-import ./entries { complain, return_to }
-import ./history { february }
 import ./owners
 import ./production { Production }
+import ./scenes {
+  add_in_december, complain, december, details, february, return_to, settle_for, settling, sign,
+  sign_on, transfer, voiding,
+}
 import ./state { Details }
 
-// Returns the id of Ada Finch, who has the longest history.
+// This has an owner in each state. It returns the id of Ada Finch, who has the longest history.
 pub fn film_the_salt_road(ana: TestClient, leo: TestClient) -> Text {
   settings = Production { title: "The Salt Road", currency: "GBP", time_zone: "Europe/London" }
   _ = ana.send(Server.production.update(Edit.of(Production {}, settings)))
@@ -62,4 +63,25 @@ fn film(client: TestClient, name: Str, property: Str, day: Int) -> Text {
   }
 
   client.send(Server.owners.add(details, february(day)))
+}
+
+// Ada and Cy are owed money, Ben owes some, Di is square, and Ed's only deposit was voided.
+pub fn keep_five_balances(ana: TestClient) {
+  ada = add_in_december(ana, details("Ada", "Mill House"))
+  transfer(ana, ada, :deposit, 500.00)
+  settle_for(ana, ada, 1250.50)
+  transfer(ana, ada, :payment, 700.00)
+
+  ben = add_in_december(ana, details("Ben", "Ferry Inn"))
+  transfer(ana, ben, :deposit, 2000.00)
+  settle_for(ana, ben, 450.00)
+  transfer(ana, ben, :refund, 1000.00)
+  sign_on(ana, ben, december(10))
+
+  settle_for(ana, add_in_december(ana, details("Cy", "North Pier")), 300.00)
+  settle_for(ana, add_in_december(ana, details("Di", "The Barn")), 0.00)
+
+  ed = add_in_december(ana, details("Ed", "The Chapel"))
+  transfer(ana, ed, :deposit, 100.00)
+  ana.send(voiding(ana, ed, 1, "Wrong owner"))
 }

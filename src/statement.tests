@@ -1,13 +1,12 @@
 import test_tabs { BrowserTab, css }
 import server/scenarios { anonymous, wait }
-import ./decisions { voiding }
 import ./entries
-import ./history { december }
 import ./main { play }
-import ./owners { add_in_december, details }
-import ./people { accountant, manager }
+import ./scenes {
+  accountant, add_in_december, before_filming, december, details, manager, settle_for, transfer,
+  transferring, voiding,
+}
 import ./state { Details }
-import ./transfers { before_filming, settle_for, transfer, transferring }
 
 with scenarios, test_tabs
 

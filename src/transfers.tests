@@ -2,41 +2,17 @@ import calls { Edit, ExportCall }
 import tasks
 import test_tabs { BrowserTab, css }
 import server/scenarios { TestClient, anonymous, wait }
-import ./decisions { press_around, settling, sign_on, signing_off, voiding }
-import ./history { Visit, december }
+import ./history { Visit }
 import ./main { play }
-import ./owner_file { file_of }
-import ./owners { add_in_december, details }
-import ./people { accountant, invited, manager }
+import ./owners
 import ./production { Production }
+import ./scenes {
+  accountant, add_in_december, before_filming, december, details, file_of, invited, manager,
+  press_around, settle_for, settling, sign_on, signing_off, transfer, transferring, voiding,
+}
 import ./state { Amount, Details }
 
 with scenarios
-
-pub const before_filming = Date { year: 2026, month: 11, day: 28 }
-
-// The call that this client's screen would make, as the file is now.
-pub fn transferring(
-  client: TestClient,
-  id: Str,
-  kind: Transfer,
-  amount: TransferAmount,
-  day: Date = december(5),
-  memo: Remark = "",
-) -> ExportCall<()> {
-  Server.transfers.record(Seen.of(file_of(client, id).ledger), kind, day, amount, memo)
-}
-
-pub fn transfer(client: TestClient, id: Str, kind: Transfer, amount: TransferAmount) {
-  client.send(transferring(client, id, kind, amount))
-}
-
-// Logs a complaint dated 2026-12-02, and settles it.
-pub fn settle_for(ana: TestClient, id: Str, amount: Amount, memo: Str = "") {
-  number = file_of(ana, id).lines.size
-  ana.send(Server.entries.add_complaint(id, december(2), "Scratched floor"))
-  ana.send(settling(ana, id, number, amount, memo))
-}
 
 // What's to pay, and what's to recover.
 fn owed(ana: TestClient, id: Str) -> (Money, Money) {

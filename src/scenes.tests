@@ -1,0 +1,188 @@
+// What scenes are written with. A helper whose name ends in "ing" gives the call that its client's
+// screen would make as the file is now, to send later or in a race.
+import calls { ExportCall, Seen, Upload }
+import test_tabs { BrowserTab }
+import time { Date }
+import server/scenarios {
+  Checkpoint, TestClient, anonymous, as_user, becomes_true, checkpoint, last_as_reply, wait,
+}
+import ./account
+import ./attachments
+import ./decisions
+import ./entries
+import ./history { Release, Remark, Transfer, Visit }
+import ./owner_file { OwnerFile }
+import ./owners
+import ./people
+import ./reset
+import ./roles { Role }
+import ./state { Amount, Details }
+import ./transfers { TransferAmount }
+
+// ## Days
+
+pub fn february(day: Int) -> Date { Date.of(2027, 2, day) else panic("there's no such day") }
+
+pub fn december(day: Int) -> Date { Date.of(2026, 12, day) else panic("there's no such day") }
+
+pub const before_filming = Date { year: 2026, month: 11, day: 28 }
+
+// ## People
+
+// Signs in the first accountant, whom the settings in `play` add.
+pub fn accountant() -> TestClient { signed_in("admin") }
+
+pub fn manager(name: Str) -> TestClient { invited(name, :manager).0 }
+
+// Returns someone whom the first accountant has invited, and their account's id.
+pub fn invited(name: Str, role: Role) -> (TestClient, Text) {
+  (first, since) = (accountant(), checkpoint())
+  first.send(Server.people.invite(name, "{name}@example.com", role))
+  anonymous().send(Server.reset.set_password(mailed_code(name, since), "a-password"))
+  (signed_in(name), id_of(first, name))
+}
+
+pub fn id_of(staff: TestClient, name: Str) -> Text {
+  everyone = staff.send(Server.people.list())
+  copy (everyone.first_where(it => it.email == "{name}@example.com") else panic("not listed")).id
+}
+
+// Returns the code at the end of the link in the newest mail to them.
+pub fn mailed_code(name: Str, since: Checkpoint) -> Text {
+  to_them: Text = "MAIL {name.lower_ascii()}@example.com"
+  expect becomes_true(20s, () => not since.outgoing_calls(to_them).is_empty())
+  line = copy last_as_reply(since.outgoing_calls(to_them)).body.lines()[0]
+  Text(line.cut('#').1 else line)
+}
+
+pub fn signed_in(name: Str) -> TestClient {
+  signing_in = Server.account.sign_in("{name}@example.com", "a-password")
+  as_user(name).with_login(anonymous().post_call(signing_in))
+}
+
+pub fn sign_in_by_form(tab: BrowserTab, name: Str, password: Str) {
+  tab.type("Email", "{name}@example.com")
+  tab.type("Password", password)
+  tab.click("Sign in")
+}
+
+// ## Owners
+
+pub fn details(name: Str, property: Str = "Mill House") -> Details { Details { name, property } }
+
+// Adds an owner whose last day of filming was February 1, and returns their id.
+pub fn add_owner(client: TestClient, name: Str, property: Str = "Mill House") -> Text {
+  client.send(Server.owners.add(details(name, property), february(1)))
+}
+
+// Adds an owner who was filmed on 2026-12-01, and returns their id.
+pub fn add_in_december(client: TestClient, added: Details = details("Ruth Okafor")) -> Text {
+  client.send(Server.owners.add(added, december(1)))
+}
+
+pub fn file_of(client: TestClient, id: Str) -> OwnerFile { client.send(Server.owner_file.get(id)) }
+
+pub fn removing(client: TestClient, id: Str) -> ExportCall<()> {
+  Server.owners.remove(Seen.of(file_of(client, id).removal else panic("it isn't offered")))
+}
+
+// ## Entries
+
+pub fn return_to(client: TestClient, id: Str, day: Int) {
+  client.send(Server.entries.add_visit(id, february(day), Visit { purpose: :reshoot }))
+}
+
+pub fn complain(client: TestClient, id: Str, day: Int, text: Str = "Scratched floor") {
+  client.send(Server.entries.add_complaint(id, february(day), text))
+}
+
+pub fn settling(
+  client: TestClient,
+  id: Str,
+  complaint: Int,
+  amount: Amount,
+  memo: Str = "",
+) -> ExportCall<()> {
+  Server.decisions.settle(Seen.of(file_of(client, id).payee), complaint, amount, memo)
+}
+
+// Logs a complaint dated 2026-12-02, and settles it.
+pub fn settle_for(ana: TestClient, id: Str, amount: Amount, memo: Str = "") {
+  number = file_of(ana, id).lines.size
+  ana.send(Server.entries.add_complaint(id, december(2), "Scratched floor"))
+  ana.send(settling(ana, id, number, amount, memo))
+}
+
+pub fn transferring(
+  client: TestClient,
+  id: Str,
+  kind: Transfer,
+  amount: TransferAmount,
+  day: Date = december(5),
+  memo: Remark = "",
+) -> ExportCall<()> {
+  Server.transfers.record(Seen.of(file_of(client, id).ledger), kind, day, amount, memo)
+}
+
+pub fn transfer(client: TestClient, id: Str, kind: Transfer, amount: TransferAmount) {
+  client.send(transferring(client, id, kind, amount))
+}
+
+pub fn signing_off(client: TestClient, id: Str, day: Int) -> ExportCall<()> {
+  file = file_of(client, id)
+  Server.decisions.sign_off(Seen.of(file.review), february(day), Release {
+    signed_by: file.details.name,
+  })
+}
+
+pub fn sign(client: TestClient, id: Str, day: Int) { client.send(signing_off(client, id, day)) }
+
+pub fn sign_on(client: TestClient, id: Str, day: Date, remark: Remark = "") {
+  seen = Seen.of(file_of(client, id).review)
+  client.send(Server.decisions.sign_off(seen, day, Release { signed_by: "R. Okafor", remark }))
+}
+
+pub fn voiding(client: TestClient, id: Str, number: Int, reason: Str) -> ExportCall<()> {
+  Server.decisions.void(Seen.of(file_of(client, id).review), number, reason)
+}
+
+// ## Files
+
+pub const pdf = "%PDF-1.7\n%%EOF\n"
+
+pub fn attaching(
+  id: Str,
+  number: Int,
+  contents: Str = pdf,
+  name: Str = "scan.pdf",
+) -> ExportCall<()> {
+  Server.attachments.add(id, number, Upload<20_000_000> {
+    client_file_name: name,
+    client_content_type: "application/pdf",
+    bytes: contents.bytes,
+  })
+}
+
+// Returns the file's id.
+pub fn attach(client: TestClient, id: Str, number: Int, contents: Str = pdf) -> Text {
+  client.send(attaching(id, number, contents))
+  copy file_of(client, id).lines[number].files[0].id
+}
+
+// ## Old screens
+
+// Tries both ways for a change to go unseen: it's drawn just before the press, or it overtakes the
+// call on its way to the server.
+pub fn press_around(tab: BrowserTab, button: Str, change: fn()) {
+  if each(true, false) {
+    change()
+    wait(3s)
+    tab.click(button)
+  } else {
+    tab.set_network(:late_request(2s))
+    tab.click(button)
+    change()
+    wait(10s)
+    tab.set_network(:ok)
+  }
+}
