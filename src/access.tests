@@ -9,7 +9,7 @@ import ./owner_file
 import ./owners
 import ./people
 import ./scenes {
-  accountant, add_owner, attach, attaching, complain, february, file_of, invited, manager, settling,
+  accountant, add_owner, attach, attaching, complain, december, file_of, invited, manager, settling,
   sign, sign_on, signing_off, transferring, voiding,
 }
 import ./snapshots { Removal }
@@ -65,7 +65,7 @@ test "only accountants can tell what a complaint was settled for" with scenarios
   two_worlds.run(play, worlds => {
     (ana, leo) = (accountant(), manager("leo"))
     id = add_owner(leo, "Ada Finch")
-    complain(leo, id, 2)
+    complain(leo, id, december(2))
     _ = worlds.secretly_either(
       owner: ana,
       outsiders: [leo, anonymous()],
@@ -83,7 +83,7 @@ test "only accountants can tell the amount of a settlement that was voided" with
   two_worlds.run(play, worlds => {
     (ana, leo) = (accountant(), manager("leo"))
     id = add_owner(leo, "Ada Finch")
-    complain(leo, id, 2)
+    complain(leo, id, december(2))
     _ = worlds.secretly_either(
       owner: ana,
       outsiders: [leo, anonymous()],
@@ -106,7 +106,7 @@ test "only accountants can tell a transfer's amount, memo or scan, or the balanc
     (ana, leo) = (accountant(), manager("leo"))
     id = add_owner(leo, "Ada Finch")
     _ = attach(ana, id, 0)  // See `add_owner_with_papers`.
-    complain(leo, id, 2)
+    complain(leo, id, december(2))
     ana.send(settling(ana, id, 1, 450.00))
 
     // This leaves 1,550 to recover in one world, and the account square in the other.
@@ -139,7 +139,7 @@ fn make_transfers(
 ) -> Reply {
   kinds: [Transfer] = [:payment, :deposit, :refund]
   for i, kind in kinds {
-    ana.send(transferring(ana, id, kind, amounts[i], day: february(3), memo: memo))
+    ana.send(transferring(ana, id, kind, amounts[i], day: december(3), memo: memo))
     if has_scans { ana.send(attaching(id, 3 + i)) }
   }
 
@@ -164,9 +164,9 @@ test "only accountants can tell what a release's remarks say, standing or voided
 
 // Records a release, voids it, and records it again.
 fn sign_twice(ana: TestClient, id: Str, remark: Str) -> Reply {
-  sign_on(ana, id, february(2), remark)
+  sign_on(ana, id, december(2), remark)
   ana.send(voiding(ana, id, 1, "Wrong day"))
-  sign_on(ana, id, february(3), remark)
+  sign_on(ana, id, december(3), remark)
   ana.post_call(Server.owner_file.get(id))
 }
 
@@ -213,9 +213,9 @@ fn add_owner_with_papers(ana: TestClient) -> Text {
   // saved. These tests aren't about timing, so that upload is made in both worlds.
   _ = attach(ana, id, 0)
   for (complaint, day) in [(1, 2), (4, 9)] {
-    complain(ana, id, day)
+    complain(ana, id, december(day))
     ana.send(settling(ana, id, complaint, 900.00))
-    sign(ana, id, day)
+    sign(ana, id, december(day))
   }
 
   id
@@ -256,7 +256,7 @@ fn try_writing(leo: TestClient, id: Str) {
     settling(leo, id, 1, 900.00, "Check 41"),
     transferring(leo, id, :payment, 900.00),
     transferring(leo, id, :refund, 900.00),
-    signing_off(leo, id, 20),
+    signing_off(leo, id, december(20)),
     voiding(leo, id, 2, "Mistyped"),
     Server.owners.remove(Seen.of(removal)),
   ]
@@ -277,7 +277,7 @@ fn set_up_users(name: Str) -> Customer {
   (gone, gone_id) = invited("gone-{name}", :accountant)
   ana.send(Server.people.set_disabled(gone_id, true))
   id = add_owner(user, name)
-  complain(user, id, 2)
+  complain(user, id, december(2))
   _ = attach(user, id, 1)
   ana.send(settling(ana, id, 1, 50.00))
   Customer {

@@ -3,8 +3,8 @@ import test_tabs { css }
 import server/scenarios { TestClient, anonymous, wait }
 import ./main { play }
 import ./scenes {
-  accountant, add_in_december, add_owner, attach, attaching, complain, file_of, manager, pdf,
-  settling, sign, voiding,
+  accountant, add_in_december, add_owner, attach, attaching, complain, december, file_of, manager,
+  pdf, settling, sign, voiding,
 }
 
 with scenarios
@@ -27,7 +27,7 @@ test "a complaint's photos are shown by name, and each opens as it was attached"
   play(() => {
     leo = manager("leo")
     id = add_in_december(leo)
-    complain(leo, id, 2)
+    complain(leo, id, december(2))
     photos: List<Text> = List.filled_by(12, i => "GIF89a, of floorboard {i}.")
     for i, photo in photos { leo.send(attaching(id, 1, photo, "floor-{i}.gif")) }
 
@@ -43,7 +43,7 @@ test "a release's scan is only for accountants, since it may show an amount" {
   play(() => {
     (ana, leo) = (accountant(), manager("leo"))
     id = add_owner(leo, "Ada Finch")
-    sign(ana, id, 2)
+    sign(ana, id, december(2))
     scan = attach(ana, id, 1)
     expect [copy ana, copy leo, anonymous()].map(it => it.get("/files/{id}/{scan}").status())
       == [200, 404, 401]
@@ -71,7 +71,7 @@ test "once a complaint has had a settlement, only an accountant can remove its f
   play(() => {
     (ana, leo) = (accountant(), manager("leo"))
     id = add_in_december(leo)
-    complain(leo, id, 2)
+    complain(leo, id, december(2))
     for name in ["blurred.gif", "floor.gif"] {
       leo.send(attaching(id, 1, "GIF89a, of a floor", name))
     }
@@ -96,7 +96,7 @@ test "after a settlement, a manager can attach more, and can still remove other 
   play(() => {
     (ana, leo) = (accountant(), manager("leo"))
     id = add_owner(leo, "Ada Finch")
-    for day in [2, 3] { complain(leo, id, day) }
+    for day in [2, 3] { complain(leo, id, december(day)) }
     ana.send(settling(ana, id, 1, 450.00))
     expect leo.send(Server.attachments.remove(id, attach(leo, id, 1))) fails e
       and e.message.contains("has had a settlement")

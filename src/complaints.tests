@@ -17,9 +17,9 @@ test "the total leaves out a voided amount, and the list a voided complaint" {
     tab.reload()
     expect tab.texts(css(".stats dd")) == ["1", "2", "£1,630.50"]
     expect tab.texts(css("tbody td")).chunks(6).map(row => row.join("|")) == [
-      "Ada Finch Mill House|Generator truck bent the gate|Feb 20, 2027|Open||",
-      "Ada Finch Mill House|Dolly track scratched the oak floor|Feb 5, 2027|Settled|PO 4417|£1,250.00",
-      "Marta Lindqvist Saltmarsh Farm|Ruts across the lower field|Feb 12, 2027|Settled|PO 4431|£380.50",
+      "Ada Finch Mill House|Generator truck bent the gate|Dec 20, 2026|Open||",
+      "Ada Finch Mill House|Dolly track scratched the oak floor|Dec 5, 2026|Settled|PO 4417|£1,250.00",
+      "Marta Lindqvist Saltmarsh Farm|Ruts across the lower field|Dec 12, 2026|Settled|PO 4431|£380.50",
     ]
   })
 }

@@ -8,8 +8,8 @@ import ./owners
 import ./people
 import ./production { Production }
 import ./scenes {
-  accountant, add_in_december, add_owner, complain, december, details, february, file_of, invited,
-  manager, press_around, return_to, settling, sign, sign_on, signing_off, voiding,
+  accountant, add_in_december, add_owner, complain, december, details, file_of, invited, manager,
+  press_around, return_to, settling, sign, sign_on, signing_off, voiding,
 }
 import ./state { Details }
 
@@ -21,8 +21,8 @@ test "an accountant settles each complaint, and only they see the amounts" with 
   play(() => {
     (ana, leo) = (accountant(), manager("leo"))
     id = add_owner(leo, "Ada Finch")
-    complain(leo, id, 5, "Scratched floor")
-    complain(leo, id, 3, "Bent gate")
+    complain(leo, id, december(5), "Scratched floor")
+    complain(leo, id, december(3), "Bent gate")
     tab = ana.open_tab("/owners/{id}")
     expect tab.has_text(css(".next-step"), "2 complaints have")
 
@@ -48,7 +48,7 @@ test "nobody else can settle" with test_tabs {
   play(() => {
     leo = manager("leo")
     id = add_owner(leo, "Ada Finch")
-    complain(leo, id, 5)
+    complain(leo, id, december(5))
     expect not leo.open_tab("/owners/{id}").is_visible("Settle Scratched floor")
     call = settling(leo, id, 1, 10.00)
     expect leo.send(call) fails e and e.message == "Only an accountant can settle a complaint."
@@ -61,7 +61,7 @@ test "of two accountants who settle at once, one succeeds" {
     simulate(only: [], () => {
       both = [accountant(), invited("bea", :accountant).0]
       id = add_owner(both[0], "Ada Finch")
-      complain(both[0], id, 5)
+      complain(both[0], id, december(5))
       call = settling(both[0], id, 1, 10.00)
       replies = tasks.map_index(2, i => both[i].post_call(call))
       expect replies.count(reply => reply.contains("already been settled")) == 1
@@ -74,7 +74,7 @@ test "an accountant whose form is open is told that someone else has settled" wi
   play(() => {
     (ana, (bea, _)) = (accountant(), invited("bea", :accountant))
     id = add_owner(ana, "Ada Finch")
-    complain(ana, id, 5)
+    complain(ana, id, december(5))
     tab = ana.open_tab("/owners/{id}")
     tab.click("Settle Scratched floor")
     tab.type("Amount in USD", "90")
@@ -90,7 +90,7 @@ test "an amount isn't saved in a currency, or for an owner, that its form didn't
   play(() => {
     (ana, leo) = (accountant(), manager("leo"))
     id = add_owner(leo, "Ada Finch")
-    complain(leo, id, 5)
+    complain(leo, id, december(5))
     tab = ana.open_tab("/owners/{id}")
     tab.click("Settle Scratched floor")
     tab.type("Amount in USD", "80")
@@ -114,7 +114,7 @@ test "a settlement is saved once, with its amount, even if the server crashes" {
   play(() => {
     ana = accountant()
     id = add_owner(ana, "Ada Finch")
-    complain(ana, id, 5)
+    complain(ana, id, december(5))
     same_call = ana.with_header("idempotency-key", "settling")
     call = settling(ana, id, 1, 80.00)
     _ = simulate(() => same_call.post_call(call))
@@ -127,7 +127,7 @@ test "a settlement is saved once, with its amount, even if the server crashes" {
 
 fn begin_sign_off(tab: BrowserTab, day: Int) {
   tab.click("Record a release")
-  tab.type("Signed on", "{february(day)}")
+  tab.type("Signed on", "{december(day)}")
 }
 
 test "an owner is signed off, reopened by a reshoot, and signed off again" with test_tabs {
@@ -139,16 +139,16 @@ test "an owner is signed off, reopened by a reshoot, and signed off again" with 
     tab.click("Sign off")
     expect tab.is_visible("Finished") and not tab.is_visible("Record a release")
 
-    return_to(leo, id, 10)
+    return_to(leo, id, december(10))
     wait(3s)
     expect tab.is_visible("Their release has been overtaken. Ask the owner to sign a new one.")
-    expect tab.texts(css(".overtakers")) == ["Overtaken by the reshoot on Feb 10, 2027."]
+    expect tab.texts(css(".overtakers")) == ["Overtaken by the reshoot on Dec 10, 2026."]
 
     begin_sign_off(tab, 9)
-    expect tab.texts(css(".covered li")) == ["Filming on Feb 1, 2027", "Reshoot on Feb 10, 2027"]
+    expect tab.texts(css(".covered li")) == ["Filming on Dec 1, 2026", "Reshoot on Dec 10, 2026"]
     tab.click("Sign off")
     expect tab.has_text(css("dialog"), "That's before the latest visit or complaint")
-    tab.type("Signed on", "2027-02-10")
+    tab.type("Signed on", "2026-12-10")
     tab.click("Sign off")
     expect tab.is_visible("Finished")
     expect tab.texts(css(".timeline .badge")) == ["In force", "Overtaken"]
@@ -218,14 +218,14 @@ test "nobody else can sign off" with test_tabs {
     leo = manager("leo")
     id = add_owner(leo, "Ada Finch")
     expect not leo.open_tab("/owners/{id}").is_visible("Record a release")
-    expect sign(leo, id, 2) fails e and e.message == "Only an accountant can sign off."
+    expect sign(leo, id, december(2)) fails e and e.message == "Only an accountant can sign off."
   })
 }
 
 test "an accountant who has been demoted can't sign off from the screen that they had" {
   play(() => {
     (bea, bea_id) = invited("bea", :accountant)
-    old_call = signing_off(bea, add_owner(bea, "Ada Finch"), 2)
+    old_call = signing_off(bea, add_owner(bea, "Ada Finch"), december(2))
     accountant().send(Server.people.set_role(bea_id, :manager))
     expect bea.send(old_call) fails e and e.kind is :forbidden
   })
@@ -239,10 +239,10 @@ test "a complaint that overtakes a sign-off on its way to the server blocks it" 
     begin_sign_off(tab, 20)
     tab.set_network(:late_request(2s))
     tab.click("Sign off")
-    complain(leo, id, 5)
+    complain(leo, id, december(5))
     wait(10s)
     expect tab.is_visible("A complaint was added meanwhile, so this owner hasn't been signed off.")
-    expect sign(ana, id, 20) fails e and e.message.contains("A complaint is still open")
+    expect sign(ana, id, december(20)) fails e and e.message.contains("A complaint is still open")
   })
 }
 
@@ -250,9 +250,9 @@ test "a complaint blocks an old screen's sign-off even once it's settled" with t
   play(() => {
     (ana, (bea, _)) = (accountant(), invited("bea", :accountant))
     id = add_owner(ana, "Ada Finch")
-    (tab, old_call) = (ana.open_tab("/owners/{id}"), signing_off(ana, id, 20))
+    (tab, old_call) = (ana.open_tab("/owners/{id}"), signing_off(ana, id, december(20)))
     begin_sign_off(tab, 20)
-    complain(bea, id, 5)
+    complain(bea, id, december(5))
     wait(3s)
     expect tab.is_visible("A complaint is now open. It has to be settled first.")
     bea.send(settling(bea, id, 1, 80.00))
@@ -271,14 +271,15 @@ test "a visit blocks an old screen's sign-off too, but a note doesn't" {
   play(() => {
     ana = accountant()
     id = add_owner(ana, "Ada Finch")
-    before_visit = signing_off(ana, id, 20)
-    return_to(ana, id, 5)
+    before_visit = signing_off(ana, id, december(20))
+    return_to(ana, id, december(5))
     expect ana.send(before_visit) fails e and e.code == "changed_elsewhere"
 
-    before_note = signing_off(ana, id, 20)
+    before_note = signing_off(ana, id, december(20))
     ana.send(Server.entries.add_note(id, "It's in the post"))
     ana.send(before_note)
-    expect sign(ana, id, 21) fails e and e.message == "This owner has already been signed off."
+    expect sign(ana, id, december(21)) fails e
+      and e.message == "This owner has already been signed off."
   })
 }
 
@@ -286,11 +287,11 @@ test "a settlement alone blocks an old screen's sign-off" {
   play(() => {
     ana = accountant()
     id = add_owner(ana, "Ada Finch")
-    complain(ana, id, 5)
-    old_call = signing_off(ana, id, 20)
+    complain(ana, id, december(5))
+    old_call = signing_off(ana, id, december(20))
     ana.send(settling(ana, id, 1, 80.00))
     expect ana.send(old_call) fails e and e.code == "changed_elsewhere"
-    sign(ana, id, 20)
+    sign(ana, id, december(20))
   })
 }
 
@@ -298,20 +299,20 @@ test "a void alone blocks an old screen's sign-off, unless it's of a note" {
   play(() => {
     ana = accountant()
     id = add_owner(ana, "Ada Finch")
-    sign(ana, id, 2)
-    complain(ana, id, 5)
+    sign(ana, id, december(2))
+    complain(ana, id, december(5))
     ana.send(settling(ana, id, 2, 80.00))
     ana.send(Server.entries.add_note(id, "It's in the post"))
 
     // These are the visit, the release, the settlement and its complaint.
     for number in [0, 1, 3, 2] {
-      old_call = signing_off(ana, id, 20)
+      old_call = signing_off(ana, id, december(20))
       ana.send(voiding(ana, id, number, "Wrong owner"))
       expect ana.send(old_call) fails e and e.code == "changed_elsewhere"
     }
 
-    return_to(ana, id, 7)
-    with_the_note = signing_off(ana, id, 20)
+    return_to(ana, id, december(7))
+    with_the_note = signing_off(ana, id, december(20))
     ana.send(voiding(ana, id, 4, "Wrong owner"))
     ana.send(with_the_note)
   })
@@ -321,8 +322,8 @@ test "a complaint that's added and then voided meanwhile doesn't block a sign-of
   play(() => {
     ana = accountant()
     id = add_owner(ana, "Ada Finch")
-    old_call = signing_off(ana, id, 20)
-    complain(ana, id, 25)
+    old_call = signing_off(ana, id, december(20))
+    complain(ana, id, december(25))
     ana.send(voiding(ana, id, 1, "Wrong owner"))
     ana.send(old_call)
     expect file_of(ana, id).status is :finished
@@ -333,7 +334,7 @@ test "a sign-off from an old screen doesn't finish an owner who has been renamed
   play(() => {
     (ana, leo) = (accountant(), manager("leo"))
     id = add_owner(leo, "Ada Finch")
-    (ada, old_call) = (details("Ada Finch"), signing_off(ana, id, 20))
+    (ada, old_call) = (details("Ada Finch"), signing_off(ana, id, december(20)))
     other = each(details("Bo Finch"), details("Ada Finch", "The Barn"))
     _ = leo.send(Server.owners.update(id, Edit.of(ada, other)))
     expect ana.send(old_call) fails e and e.code == "changed_elsewhere"
@@ -353,8 +354,8 @@ test "whichever of a complaint and a sign-off comes first, no release is left in
       clients = [accountant(), manager("leo")]
       id = add_owner(clients[0], "Ada Finch")
       racing = [
-        signing_off(clients[0], id, 20),
-        Server.entries.add_complaint(id, february(5), "Mud"),
+        signing_off(clients[0], id, december(20)),
+        Server.entries.add_complaint(id, december(5), "Mud"),
       ]
       _ = tasks.map_index(2, i => clients[i].post_call(racing[i]))
       file = file_of(clients[0], id)
@@ -386,13 +387,13 @@ test "voiding a mistaken visit puts the release back in force" with test_tabs {
   play(() => {
     (ana, leo) = (accountant(), manager("leo"))
     id = add_owner(leo, "Ada Finch")
-    sign(ana, id, 3)
-    return_to(leo, id, 10)
-    expect not leo.open_tab("/owners/{id}").is_visible("Void the reshoot on Feb 10, 2027")
+    sign(ana, id, december(3))
+    return_to(leo, id, december(10))
+    expect not leo.open_tab("/owners/{id}").is_visible("Void the reshoot on Dec 10, 2026")
     expect leo.send(voiding(leo, id, 2, "Oops")) fails e and e.kind is :forbidden
 
     tab = ana.open_tab("/owners/{id}")
-    tab.click("Void the reshoot on Feb 10, 2027")
+    tab.click("Void the reshoot on Dec 10, 2026")
     tab.type("Why it's void", "That was next door")
     tab.click("Void it")
     expect tab.is_visible("Finished")
@@ -407,11 +408,11 @@ test "two accountants who each void one copy of a visit don't finish the owner" 
   play(() => {
     (ana, (bea, _)) = (accountant(), invited("bea", :accountant))
     id = add_owner(ana, "Ada Finch")
-    sign(ana, id, 3)
-    for day in [10, 11] { return_to(ana, id, day) }
+    sign(ana, id, december(3))
+    for day in [10, 11] { return_to(ana, id, december(day)) }
 
     tab = ana.open_tab("/owners/{id}")
-    tab.click("Void the reshoot on Feb 10, 2027")
+    tab.click("Void the reshoot on Dec 10, 2026")
     tab.type("Why it's void", "Logged twice")
     press_around(tab, "Void it", () => bea.send(voiding(bea, id, 3, "Logged twice")))
     expect file_of(ana, id).status is :needs_signature
@@ -428,7 +429,7 @@ test "an accountant's own change doesn't make their screen old" with test_tabs {
     tab.click("Log a visit")
     tab.click("Save visit")
     wait(3s)
-    tab.click("Void the filming on Feb 1, 2027")
+    tab.click("Void the filming on Dec 1, 2026")
     tab.type("Why it's void", "Wrong day")
     tab.click("Void it")
     expect tab.texts(css(".timeline .badge")) == ["Voided"]
@@ -439,9 +440,9 @@ test "correcting an amount reopens the complaint, and then needs a new sign-off"
   play(() => {
     ana = accountant()
     id = add_owner(ana, "Ada Finch")
-    complain(ana, id, 5)
+    complain(ana, id, december(5))
     ana.send(settling(ana, id, 1, 80.00))
-    sign(ana, id, 6)
+    sign(ana, id, december(6))
     expect ana.send(voiding(ana, id, 1, "Wrong")) fails e
       and e.message.contains("Void its settlement first")
 
@@ -453,7 +454,7 @@ test "correcting an amount reopens the complaint, and then needs a new sign-off"
     expect tab.texts(css(".settlement p")) == ["Settled for $80.00", "Settled for $800.00"]
     expect tab.texts(css(".voided p")) == ["Settled for $80.00"]
     expect tab.texts(css(".sums dd")) == ["$0.00", "$800.00", "$0.00", "$0.00"]
-    sign(ana, id, 6)
+    sign(ana, id, december(6))
     expect file_of(ana, id).status is :finished
   })
 }
@@ -462,7 +463,7 @@ test "of a settlement and a void of its complaint at once, just one is saved" {
   play(() => {
     both = [accountant(), invited("bea", :accountant).0]
     id = add_owner(both[0], "Ada Finch")
-    complain(both[0], id, 5)
+    complain(both[0], id, december(5))
     racing = [settling(both[0], id, 1, 80.00), voiding(both[1], id, 1, "Wrong owner")]
     first = each(0, 1)
     replies =

@@ -17,7 +17,7 @@ import ./owner_balances
 import ./owners
 import ./releases
 import ./scenes {
-  accountant, add_owner, february, file_of, manager, settling, transferring, voiding,
+  accountant, add_owner, december, file_of, manager, settling, transferring, voiding,
 }
 import ./snapshots { Review }
 import ./state { Amount, Details, Money }
@@ -36,7 +36,7 @@ test "the server agrees with a plain model" (seed: u32) with scenarios, test_tab
       edit folder = folders[dice.below(folders.size)]
 
       // Days drift later, but often tie or go back.
-      day = february(1 + step / 20 + dice.below(3))
+      day = december(1 + step / 20 + dice.below(3))
       if dice.below(8) == 0 {
         sign_from_an_old_screen(ana, edit folder, edit dice, day)
       } else if dice.below(12) == 0 {
@@ -64,7 +64,7 @@ test "the server agrees with a plain model" (seed: u32) with scenarios, test_tab
 
 fn new_folder(client: TestClient, name: Str) -> Folder {
   var folder = Folder { id: add_owner(client, name), name }
-  _ = folder.add(:visit, february(1))
+  _ = folder.add(:visit, december(1))
   folder
 }
 

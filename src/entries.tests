@@ -1,6 +1,6 @@
 import server/scenarios { TestClient }
 import ./main { play }
-import ./scenes { add_owner, complain, manager }
+import ./scenes { add_owner, complain, december, manager }
 
 test "an entry needs a listed owner, and a day that has come" with scenarios {
   play(() => {
@@ -12,6 +12,6 @@ test "an entry needs a listed owner, and a day that has come" with scenarios {
       and e.message.contains("hasn't come yet")
     expect leo.send(Server.entries.add_complaint(id, Date { ..today, year: 27 }, "Mud")) fails e
       and e.message.contains("four digits")
-    expect complain(leo, "nobody", 1) fails e and e.kind is :not_found
+    expect complain(leo, "nobody", december(1)) fails e and e.kind is :not_found
   })
 }

@@ -2,7 +2,7 @@
 import test_tabs { css }
 import server/scenarios
 import ./main { play }
-import ./scenes { accountant, add_in_december, complain, file_of, manager }
+import ./scenes { accountant, add_in_december, complain, december, file_of, manager }
 
 with scenarios, test_tabs
 
@@ -35,16 +35,16 @@ test "Escape asks before it discards a half-written complaint" {
 test "in every form, Escape asks once any field has been changed, and Cancel never does" {
   (button, field, typed) = each(
     ("Add an owner", "Owner's name", "Bo"),
-    ("Add an owner", "Last day of filming", "2027-02-03"),
+    ("Add an owner", "Last day of filming", "2026-12-03"),
     ("Edit details", "Address", "Quay"),
     ("Log a visit", "What for", "repairs"),
-    ("Log a visit", "Day of the visit", "2027-02-03"),
+    ("Log a visit", "Day of the visit", "2026-12-03"),
     ("Log a visit", "Remarks (optional)", "Scene 14"),
-    ("Log a complaint", "Day of the complaint", "2027-02-03"),
+    ("Log a complaint", "Day of the complaint", "2026-12-03"),
     ("Add a note", "Your note", "Away"),
     ("Settle Scratched floor", "Amount in USD", "4x"),
     ("Record a deposit", "Amount in USD", "20"),
-    ("Record a payment", "Day of the payment", "2027-02-03"),
+    ("Record a payment", "Day of the payment", "2026-12-03"),
     ("Record a refund", "Memo (optional)", "Check 7"),
     ("Record a release", "Signed by", ""),
     ("Void the filming on Dec 1, 2026", "Why it's void", "Wrong day"),
@@ -52,7 +52,7 @@ test "in every form, Escape asks once any field has been changed, and Cancel nev
   play(() => {
     ana = accountant()
     id = add_in_december(ana)
-    if button.starts_with("Settle") { complain(ana, id, 2) }
+    if button.starts_with("Settle") { complain(ana, id, december(2)) }
     tab = ana.open_tab(if button == "Add an owner" { "/" } else { "/owners/{id}" })
     tab.click(button)
     tab.type(field, typed)

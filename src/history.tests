@@ -1,9 +1,9 @@
-// Short ways to write a history in a test. Scenes start on March 1, so February is in their past.
-import ./scenes { february }
+// Short ways to write a history in a test. Each `day` is in December 2026.
+import ./scenes { december }
 
 const stamp = Stamp { by: "ana", at: Moment.epoch() }
 
-fn entry(day: Int, event: Event) -> Entry { Entry { event, day: february(day), stamp } }
+fn entry(day: Int, event: Event) -> Entry { Entry { event, day: december(day), stamp } }
 
 pub fn visit(day: Int) -> Entry { entry(day, :visit(Visit { purpose: :filming })) }
 pub fn complaint(day: Int) -> Entry { entry(day, :complaint("Scratched floor")) }

@@ -125,7 +125,7 @@ test "a sign-off is refused if a complaint came while its tab was hidden and upl
 
 // Add a row for each new form that decides something. Removing an owner has no field.
 table Form   | opener: Str                       | field: Str        | typed: Str   | button: Str {
-  sign_off   | "Record a release"                | "Signed on"       | "2027-02-20" | "Sign off"
+  sign_off   | "Record a release"                | "Signed on"       | "2026-12-20" | "Sign off"
   deposit    | "Record a deposit"                | "Memo (optional)" | "Check 7"    | "Save deposit"
   settlement | "Settle Scratched floor"          | "Memo (optional)" | "PO 77"      | "Save settlement"
   void       | "Void the filming on Dec 1, 2026" | "Why it's void"   | "Wrong day"  | "Void it"
@@ -134,7 +134,7 @@ table Form   | opener: Str                       | field: Str        | typed: St
 
 fn Form.owner(self, bea: TestClient) -> Text {
   id = add_in_december(bea)
-  if self is :settlement { complain(bea, id, 2) }
+  if self is :settlement { complain(bea, id, december(2)) }
   id
 }
 
@@ -156,7 +156,7 @@ fn Form.is_saved(self, bea: TestClient, id: Str) -> Bool {
 fn Form.block(self, bea: TestClient, id: Str) {
   match self {
     :sign_off | :deposit => settle_for(bea, id, 450.00)
-    :void => return_to(bea, id, 10)
+    :void => return_to(bea, id, december(10))
     :settlement if each(true, false) => {
       _ = bea.send(Server.owners.update(id, Edit.of(details("Ruth Okafor"), details("Bo Finch"))))
     }

@@ -26,9 +26,9 @@ test "the list says what each owner needs, with the neediest first" {
       "Finished",
     ]
     expect tab.texts(css("td:nth-child(4)"))
-      == [18, 11, 23, 25, 6, 15].map(day => "Feb {day}, 2027")
+      == [18, 11, 23, 25, 6, 15].map(day => "Dec {day}, 2026")
     expect tab.texts(css("td:nth-child(5)"))
-      == ["Feb 9, 2027", "", "", "Feb 13, 2027", "Feb 8, 2027", "Feb 17, 2027"]
+      == ["Dec 9, 2026", "", "", "Dec 13, 2026", "Dec 8, 2026", "Dec 17, 2026"]
     expect tab.name_of(css("tr:nth-child(1) .story"))
       == "Visit, Settled complaint, Overtaken release, Visit, Open complaint"
     expect tab.name_of(css("tr:nth-child(5) .story")) == "Visit, Release in force"

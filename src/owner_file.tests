@@ -16,12 +16,12 @@ test "a location manager's reports are listed by when they happened" with scenar
     tab.type("Day of the complaint", "2027-03-12")
     tab.click("Save complaint")
     expect tab.is_visible("That day hasn't come yet. Record this once it has happened.")
-    tab.type("Day of the complaint", "2027-02-12")
+    tab.type("Day of the complaint", "2026-12-12")
     tab.click("Save complaint")
 
     tab.click("Log a visit")
     tab.type("What for", "reshoot")
-    tab.type("Day of the visit", "2027-02-10")
+    tab.type("Day of the visit", "2026-12-10")
     tab.type("Remarks (optional)", "Scene 14")
     tab.click("Save visit")
 
@@ -31,7 +31,7 @@ test "a location manager's reports are listed by when they happened" with scenar
 
     expect tab.texts(css(".timeline h3")) == ["Note", "Complaint", "Reshoot", "Filming"]
     expect tab.texts(css(".timeline time"))
-      == ["Mar 1, 2027", "Feb 12, 2027", "Feb 10, 2027", "Feb 1, 2027"]
+      == ["Mar 1, 2027", "Dec 12, 2026", "Dec 10, 2026", "Dec 1, 2026"]
     expect tab.texts(css(".words")) == ["Away until Friday", "Scratched floor", "Scene 14"]
     expect tab.is_visible("Recorded by leo on Mar 1, 2027")
     expect tab.is_visible("1 complaint has to be settled before the owner can be signed off.")
@@ -54,9 +54,9 @@ test "the form to print lists what it covers, once no complaint is open" with sc
     expect tab.texts(css(".paper dd"))
       == ["The Salt Road", "Ada Finch", "Mill House", "4 Quay Road, Aberlyn"]
     expect tab.texts(css(".paper li")) == [
-      "Filming on Feb 4, 2027",
-      "Complaint of Feb 5, 2027: Dolly track scratched the oak floor",
-      "Reshoot on Feb 18, 2027",
+      "Filming on Dec 4, 2026",
+      "Complaint of Dec 5, 2026: Dolly track scratched the oak floor",
+      "Reshoot on Dec 18, 2026",
     ]
   })
 }

@@ -6,8 +6,8 @@ import ./complaints
 import ./main { play }
 import ./overview
 import ./scenes {
-  accountant, add_in_december, add_owner, attach, complain, december, details, february, file_of,
-  manager, press_around, removing, return_to, settling, sign, sign_on, voiding,
+  accountant, add_in_december, add_owner, attach, complain, december, details, file_of, manager,
+  press_around, removing, return_to, settling, sign, sign_on, voiding,
 }
 
 test "an owner is added by the form, and listed" with scenarios, test_tabs {
@@ -102,9 +102,9 @@ test "an owner isn't removed by a manager, from an old screen, or after a compla
     id = add_owner(leo, "Ada Finch")
     call = removing(ana, id)
     expect leo.send(call) fails e and e.kind is :forbidden
-    return_to(leo, id, 2)
+    return_to(leo, id, december(2))
     expect ana.send(call) fails e and e.code == "changed_elsewhere"
-    complain(leo, id, 3)
+    complain(leo, id, december(3))
     expect ana.send(call) fails e and e.message.contains("their file has to stay")
   })
 }
@@ -137,7 +137,7 @@ test "a location manager can't pass a release to someone else by renaming" with 
   play(() => {
     (ana, leo) = (accountant(), manager("leo"))
     id = add_owner(leo, "Ada Finch")
-    sign(ana, id, 2)
+    sign(ana, id, december(2))
     ada = details("Ada Finch")
     other = each(details("Bo Finch"), Details { ..ada, address: "1 Mill Lane" })
     renaming = Server.owners.update(id, Edit.of(ada, other))
@@ -150,7 +150,7 @@ test "a location manager can't put a settlement under another name" with scenari
   play(() => {
     (ana, leo) = (accountant(), manager("leo"))
     id = add_owner(leo, "Ada Finch")
-    complain(leo, id, 2)
+    complain(leo, id, december(2))
     ana.send(settling(ana, id, 1, 450.00))
     renaming = Server.owners.update(id, Edit.of(details("Ada Finch"), details("Leo Marsh")))
     expect leo.send(renaming) fails e and e.kind is :forbidden
@@ -171,7 +171,7 @@ test "the form shows a location manager which details are locked, and why"
     tab.type("Phone or email", "555 0100")
     expect not fields.any(field => tab.is_disabled(field))
 
-    complain(ana, id, 2)
+    complain(ana, id, december(2))
     wait(3s)
     expect fields.map(field => tab.is_disabled(field)) == [true, true, true, false]
     expect tab.has_text(
@@ -262,7 +262,7 @@ test "a manager's locked form saves the contact beside an accountant's new addre
   play(() => {
     (ana, leo) = (accountant(), manager("leo"))
     id = add_owner(leo, "Ada Finch")
-    complain(leo, id, 2)
+    complain(leo, id, december(2))
     tab = leo.open_tab("/owners/{id}")
     tab.click("Edit details")
     tab.type("Phone or email", "555 0100")
@@ -283,7 +283,7 @@ test "of a complaint and a manager's renaming at once, the renaming is first or 
     both = [manager("leo"), manager("mia")]
     id = add_owner(both[0], "Ada Finch")
     renaming = changing(both[0], id, details("Leo Marsh"))
-    complaining = Server.entries.add_complaint(id, february(2), "Mud")
+    complaining = Server.entries.add_complaint(id, december(2), "Mud")
     renamer = each(0, 1)
     replies = simulate(only: [], () => tasks.map_index(2, i => {
       if i == renamer { both[i].post_call(renaming) } else { both[i].post_call(complaining) }

@@ -6,7 +6,7 @@ import ./decisions
 import ./entries
 import ./history { Release, Visit }
 import ./main { play }
-import ./scenes { accountant, add_owner, complain, file_of, manager, settling, voiding }
+import ./scenes { accountant, add_owner, complain, december, file_of, manager, settling, voiding }
 
 test "an accountant sets up the production, and today follows its zone" with scenarios, test_tabs {
   play(() => {
@@ -53,7 +53,7 @@ test "the currency is fixed until every settlement in it has been voided" with s
   play(() => {
     ana = accountant()
     id = add_owner(ana, "Ada Finch")
-    complain(ana, id, 2)
+    complain(ana, id, december(2))
     ana.send(settling(ana, id, 1, 80.00))
     change = Server.production.update(Edit.of(Production {}, Production { currency: "EUR" }))
     expect ana.send(change) fails e and e.message.contains("The currency can't be changed")

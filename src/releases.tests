@@ -19,13 +19,13 @@ test "each release is listed with what overtook it, unless it's void" with scena
     expect tab.is_visible("2 in force, and 3 overtaken by later events")
     expect tab.texts(css("tbody strong"))
       == ["Priya Nair", "Ada Finch", "Tom Okafor", "Tom Okafor", "Harbour Trust"]
-    expect tab.texts(css("td:nth-child(2)")) == [13, 9, 3, 17, 8].map(day => "Feb {day}, 2027")
+    expect tab.texts(css("td:nth-child(2)")) == [13, 9, 3, 17, 8].map(day => "Dec {day}, 2026")
     expect tab.texts(css("tbody .badge"))
       == ["Overtaken", "Overtaken", "Overtaken, signed again", "In force", "In force"]
     expect tab.texts(css("td:nth-child(4)")) == [
-      "the reshoot on Feb 25, 2027",
-      "the reshoot on Feb 18, 2027 and the complaint on Feb 20, 2027",
-      "the reshoot on Feb 15, 2027",
+      "the reshoot on Dec 25, 2026",
+      "the reshoot on Dec 18, 2026 and the complaint on Dec 20, 2026",
+      "the reshoot on Dec 15, 2026",
       "",
       "",
     ]
@@ -37,16 +37,16 @@ test "a release isn't in force once a complaint that it covered is open again"
   play(() => {
     ana = accountant()
     id = add_owner(ana, "Ada Finch")
-    complain(ana, id, 5)
+    complain(ana, id, december(5))
     ana.send(settling(ana, id, 1, 80.00))
-    sign(ana, id, 6)
+    sign(ana, id, december(6))
     ana.send(voiding(ana, id, 2, "It was never agreed"))
 
     tab = ana.open_tab("/owners/{id}")
     expect tab.texts(css(".timeline .badge")) == ["Overtaken", "Open"]
     tab.visit("/releases")
     expect tab.is_visible("0 in force, and 1 overtaken by later events")
-    expect tab.texts(css("td:nth-child(4)")) == ["the complaint on Feb 5, 2027"]
+    expect tab.texts(css("td:nth-child(4)")) == ["the complaint on Dec 5, 2026"]
   })
 }
 

@@ -9,7 +9,7 @@ import ./history {
   Transfer, change, complaint, note, release, settlement_of, transfer_of, visit, voided,
 }
 import ./roles { Role }
-import ./scenes { details, february }
+import ./scenes { december, details }
 import ./state { Amount, Attachment, Details, SavedAmount, State }
 
 fn state_with(entries: [Entry]) -> State {
@@ -20,7 +20,7 @@ fn state_with(entries: [Entry]) -> State {
 
 // Returns the name of the first rule that this edit breaks, or "" if it breaks none.
 fn broken_by(role: Role, before: State, user_id: Str = "ana", make_edit: fn(edit State)) -> Text {
-  now = february(28).start_of_day()
+  now = december(28).start_of_day()
   var after = copy before, tx = saved_state.fake_tx(user_id, now, role.rank())
   make_edit(edit after)
   saved_state.run_rules(before, after, edit tx)
@@ -74,7 +74,7 @@ test "nobody records anything in someone else's name" {
 }
 
 test "nothing is dated after the production's today, or with a short year" {
-  day = each(Date { year: 2027, month: 3, day: 1 }, Date { year: 999, month: 12, day: 31 })
+  day = each(december(29), Date { year: 999, month: 12, day: 31 })
   misdated = Entry { ..each(visit(1), complaint(1), release(1), note(1)), day }
   expect broken_by_rewrite(:accountant, [], [misdated]).contains("after today")
 

@@ -21,8 +21,7 @@ import ./transfers { TransferAmount }
 
 // ## Days
 
-pub fn february(day: Int) -> Date { Date.of(2027, 2, day) else panic("there's no such day") }
-
+// Every shoot is in December 2026, and a scene's today is March 1, 2027.
 pub fn december(day: Int) -> Date { Date.of(2026, 12, day) else panic("there's no such day") }
 
 pub const before_filming = Date { year: 2026, month: 11, day: 28 }
@@ -70,9 +69,9 @@ pub fn sign_in_by_form(tab: BrowserTab, name: Str, password: Str) {
 
 pub fn details(name: Str, property: Str = "Mill House") -> Details { Details { name, property } }
 
-// Adds an owner whose last day of filming was February 1, and returns their id.
+// Adds an owner whose last day of filming was December 1, and returns their id.
 pub fn add_owner(client: TestClient, name: Str, property: Str = "Mill House") -> Text {
-  client.send(Server.owners.add(details(name, property), february(1)))
+  client.send(Server.owners.add(details(name, property), december(1)))
 }
 
 // Adds an owner who was filmed on 2026-12-01, and returns their id.
@@ -88,12 +87,12 @@ pub fn removing(client: TestClient, id: Str) -> ExportCall<()> {
 
 // ## Entries
 
-pub fn return_to(client: TestClient, id: Str, day: Int) {
-  client.send(Server.entries.add_visit(id, february(day), Visit { purpose: :reshoot }))
+pub fn return_to(client: TestClient, id: Str, day: Date) {
+  client.send(Server.entries.add_visit(id, day, Visit { purpose: :reshoot }))
 }
 
-pub fn complain(client: TestClient, id: Str, day: Int, text: Str = "Scratched floor") {
-  client.send(Server.entries.add_complaint(id, february(day), text))
+pub fn complain(client: TestClient, id: Str, day: Date, text: Str = "Scratched floor") {
+  client.send(Server.entries.add_complaint(id, day, text))
 }
 
 pub fn settling(
@@ -128,14 +127,12 @@ pub fn transfer(client: TestClient, id: Str, kind: Transfer, amount: TransferAmo
   client.send(transferring(client, id, kind, amount))
 }
 
-pub fn signing_off(client: TestClient, id: Str, day: Int) -> ExportCall<()> {
+pub fn signing_off(client: TestClient, id: Str, day: Date) -> ExportCall<()> {
   file = file_of(client, id)
-  Server.decisions.sign_off(Seen.of(file.review), february(day), Release {
-    signed_by: file.details.name,
-  })
+  Server.decisions.sign_off(Seen.of(file.review), day, Release { signed_by: file.details.name })
 }
 
-pub fn sign(client: TestClient, id: Str, day: Int) { client.send(signing_off(client, id, day)) }
+pub fn sign(client: TestClient, id: Str, day: Date) { client.send(signing_off(client, id, day)) }
 
 pub fn sign_on(client: TestClient, id: Str, day: Date, remark: Remark = "") {
   seen = Seen.of(file_of(client, id).review)

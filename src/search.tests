@@ -72,9 +72,9 @@ test "every row is found by each cell that it shows, and by its whole text" {
 
 test "what was found by its saved form still is" {
   (path, words, found) = each(
-    ("/complaints", "2027-02-12", "Marta Lindqvist"),
+    ("/complaints", "2026-12-12", "Marta Lindqvist"),
     ("/complaints", "1250", "Ada Finch"),
-    ("/releases", "2027-02-13", "Priya Nair"),
+    ("/releases", "2026-12-13", "Priya Nair"),
     ("/accounts", "1250", "Ada Finch"),
   )
   play(() => {

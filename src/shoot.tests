@@ -4,8 +4,8 @@ import server/scenarios { TestClient }
 import ./owners
 import ./production { Production }
 import ./scenes {
-  add_in_december, complain, december, details, february, return_to, settle_for, settling, sign,
-  sign_on, transfer, voiding,
+  add_in_december, complain, december, details, return_to, settle_for, settling, sign, sign_on,
+  transfer, voiding,
 }
 import ./state { Details }
 
@@ -16,41 +16,41 @@ pub fn film_the_salt_road(ana: TestClient, leo: TestClient) -> Text {
 
   // He signed, and signed again after a reshoot.
   inn = film(leo, "Tom Okafor", "The Ferry Inn", 2)
-  sign(ana, inn, 3)
-  return_to(leo, inn, 15)
-  sign(ana, inn, 17)
+  sign(ana, inn, december(3))
+  return_to(leo, inn, december(15))
+  sign(ana, inn, december(17))
 
   // She had a settlement and signed, and then a reshoot did more damage.
   mill = film(leo, "Ada Finch", "Mill House", 4)
-  complain(leo, mill, 5, "Dolly track scratched the oak floor")
+  complain(leo, mill, december(5), "Dolly track scratched the oak floor")
   ana.send(settling(ana, mill, 1, 1250.00, "PO 4417"))
-  sign(ana, mill, 9)
-  return_to(leo, mill, 18)
-  complain(leo, mill, 20, "Generator truck bent the gate")
+  sign(ana, mill, december(9))
+  return_to(leo, mill, december(18))
+  complain(leo, mill, december(20), "Generator truck bent the gate")
 
   // His only release was recorded by mistake.
   chapel = film(leo, "Rev. Huw Price", "St Bride's Chapel", 23)
-  sign(ana, chapel, 24)
+  sign(ana, chapel, december(24))
   ana.send(voiding(ana, chapel, 1, "The verger can't sign for the parish"))
 
   // Her amount was mistyped and corrected, and an earlier visit was entered late.
   farm = film(leo, "Marta Lindqvist", "Saltmarsh Farm", 11)
-  complain(leo, farm, 12, "Ruts across the lower field")
+  complain(leo, farm, december(12), "Ruts across the lower field")
   ana.send(settling(ana, farm, 1, 38.05))
   ana.send(voiding(ana, farm, 2, "Mistyped"))
   ana.send(settling(ana, farm, 1, 380.50, "PO 4431"))
-  return_to(leo, farm, 7)
+  return_to(leo, farm, december(7))
 
   // They signed, and a complaint was logged against them by mistake.
   pier = film(leo, "Harbour Trust", "North Pier", 6)
-  sign(ana, pier, 8)
-  complain(leo, pier, 10, "Broken window")
+  sign(ana, pier, december(8))
+  complain(leo, pier, december(10), "Broken window")
   ana.send(voiding(ana, pier, 2, "Wrong owner"))
 
   // She signed, and the crew came back.
   shop = film(leo, "Priya Nair", "Nair's Bookshop", 12)
-  sign(ana, shop, 13)
-  return_to(leo, shop, 25)
+  sign(ana, shop, december(13))
+  return_to(leo, shop, december(25))
   mill
 }
 
@@ -62,7 +62,7 @@ fn film(client: TestClient, name: Str, property: Str, day: Int) -> Text {
     contact: "01632 960{100 + day}",
   }
 
-  client.send(Server.owners.add(details, february(day)))
+  client.send(Server.owners.add(details, december(day)))
 }
 
 // Ada and Cy are owed money, Ben owes some, Di is square, and Ed's only deposit was voided.

@@ -378,7 +378,7 @@ test "a transfer, or its void, blocks a sign-off or a void from an old screen" {
     id = add_in_december(ana)
     settle_for(ana, id, 450.00)
     for step in 0..4 {
-      old_calls = [signing_off(ana, id, 20), voiding(ana, id, 0, "Wrong day")]
+      old_calls = [signing_off(ana, id, december(20)), voiding(ana, id, 0, "Wrong day")]
       match step {
         0 => transfer(ana, id, :payment, 100.00)
         1 => transfer(ana, id, :deposit, 900.00)
