@@ -10,7 +10,7 @@ import ./owners
 import ./people
 import ./scenes {
   accountant, add_owner, attach, attaching, complain, december, file_of, invited, manager, settling,
-  sign, sign_on, signing_off, transferring, voiding,
+  sign, signing_off, transferring, voiding,
 }
 import ./snapshots { Removal }
 import ./transfers { TransferAmount }
@@ -164,9 +164,9 @@ test "only accountants can tell what a release's remarks say, standing or voided
 
 // Records a release, voids it, and records it again.
 fn sign_twice(ana: TestClient, id: Str, remark: Str) -> Reply {
-  sign_on(ana, id, december(2), remark)
+  sign(ana, id, december(2), remark)
   ana.send(voiding(ana, id, 1, "Wrong day"))
-  sign_on(ana, id, december(3), remark)
+  sign(ana, id, december(3), remark)
   ana.post_call(Server.owner_file.get(id))
 }
 

@@ -3,8 +3,8 @@ import test_tabs { css }
 import server/scenarios { TestClient, anonymous, wait }
 import ./main { play }
 import ./scenes {
-  accountant, add_in_december, add_owner, attach, attaching, complain, december, file_of, manager,
-  pdf, settling, sign, voiding,
+  accountant, add_owner, attach, attaching, complain, december, file_of, manager, pdf, settling,
+  sign, voiding,
 }
 
 with scenarios
@@ -26,7 +26,7 @@ test "a location manager attaches a file to a visit, and removes it" with test_t
 test "a complaint's photos are shown by name, and each opens as it was attached" with test_tabs {
   play(() => {
     leo = manager("leo")
-    id = add_in_december(leo)
+    id = add_owner(leo, "Ada Finch")
     complain(leo, id, december(2))
     photos: List<Text> = List.filled_by(12, i => "GIF89a, of floorboard {i}.")
     for i, photo in photos { leo.send(attaching(id, 1, photo, "floor-{i}.gif")) }
@@ -70,7 +70,7 @@ test "once a complaint has had a settlement, only an accountant can remove its f
     with test_tabs {
   play(() => {
     (ana, leo) = (accountant(), manager("leo"))
-    id = add_in_december(leo)
+    id = add_owner(leo, "Ada Finch")
     complain(leo, id, december(2))
     for name in ["blurred.gif", "floor.gif"] {
       leo.send(attaching(id, 1, "GIF89a, of a floor", name))

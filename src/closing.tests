@@ -1,12 +1,11 @@
 import calls { Edit }
 import test_tabs { BrowserTab, css }
 import server/scenarios { wait }
-import ./entries
 import ./main { play }
 import ./production { Production }
 import ./scenes {
-  accountant, add_in_december, add_owner, before_filming, december, file_of, manager, settle_for,
-  sign_on, transfer, transferring, voiding,
+  accountant, add_owner, before_filming, complain, december, file_of, manager, settle_for, sign,
+  transfer, transferring, voiding,
 }
 
 with scenarios, test_tabs
@@ -41,7 +40,7 @@ fn has_no_form(tab: BrowserTab) -> Bool {
 test "with no money, or a settlement for nothing, nothing more is owed" {
   play(() => {
     ana = accountant()
-    id = add_in_december(ana)
+    id = add_owner(ana, "Ada Finch")
     tab = ana.open_tab("/owners/{id}/form")
     check_form(tab, nothing_is_owed)
     settle_for(ana, id, 0.00)
@@ -52,8 +51,8 @@ test "with no money, or a settlement for nothing, nothing more is owed" {
 test "an owner doesn't sign that nothing is owed until the last cent is paid" {
   play(() => {
     ana = accountant()
-    _ = add_owner(ana, "Ada Finch")
-    id = add_in_december(ana)
+    _ = add_owner(ana, "Bo Finch")
+    id = add_owner(ana, "Ada Finch")
     settle_for(ana, id, 450.00)
     tab = ana.open_tab("/owners/{id}/form")
     check_form(tab, once_paid)
@@ -63,7 +62,7 @@ test "an owner doesn't sign that nothing is owed until the last cent is paid" {
     tab.click(link)
     expect tab.address() == "/owners/{id}/statement"
     expect tab.texts(css(".paper dd"))
-      == ["Untitled production", "Ruth Okafor", "Mill House", "Mar 1, 2027"]
+      == ["Untitled production", "Ada Finch", "Mill House", "Mar 1, 2027"]
     tab.back()
 
     transfer(ana, id, :payment, 449.99)
@@ -76,7 +75,7 @@ test "an owner doesn't sign that nothing is owed until the last cent is paid" {
 test "an owner who holds some of a deposit, even a cent, promises to return it" {
   play(() => {
     ana = accountant()
-    id = add_in_december(ana)
+    id = add_owner(ana, "Ada Finch")
     transfer(ana, id, :deposit, 2000.00)
     settle_for(ana, id, 450.00)
     tab = ana.open_tab("/owners/{id}/form")
@@ -95,7 +94,7 @@ test "an owner who holds some of a deposit, even a cent, promises to return it" 
 test "a deposit that covers the settlement is square, until it's voided" {
   play(() => {
     ana = accountant()
-    id = add_in_december(ana)
+    id = add_owner(ana, "Ada Finch")
     transfer(ana, id, :deposit, 450.00)
     settle_for(ana, id, 450.00)
     tab = ana.open_tab("/owners/{id}/form")
@@ -108,15 +107,15 @@ test "a deposit that covers the settlement is square, until it's voided" {
 test "an owner who is still to be paid is signed off, and a new complaint stops the form" {
   play(() => {
     (ana, leo) = (accountant(), manager("leo"))
-    id = add_in_december(leo)
+    id = add_owner(leo, "Ada Finch")
     settle_for(ana, id, 450.00)
     tab = ana.open_tab("/owners/{id}/form")
     check_form(tab, once_paid)
-    sign_on(ana, id, december(10))
+    sign(ana, id, december(10))
     file = file_of(ana, id)
     expect file.status is :finished and file.balance?.to_pay == 450.00
 
-    leo.send(Server.entries.add_complaint(id, december(11), "Mud"))
+    complain(leo, id, december(11), "Mud")
     wait(3s)
     expect has_no_form(tab)
     expect tab.is_visible("A complaint is open, so there's no release to sign yet.")
@@ -126,7 +125,7 @@ test "an owner who is still to be paid is signed off, and a new complaint stops 
 test "the form and its statement agree, after each kind of entry" {
   play(() => {
     ana = accountant()
-    id = add_in_december(ana)
+    id = add_owner(ana, "Ada Finch")
     ana.send(transferring(ana, id, :deposit, 500.00, day: before_filming))
     ana.send(transferring(ana, id, :refund, 100.00, day: december(3)))
     settle_for(ana, id, 700.00)
@@ -153,7 +152,7 @@ test "a form that's left open takes the new date at midnight in the production's
     wait(59m, jumps: 4)
     hawaii = Production { time_zone: "Pacific/Honolulu" }
     _ = ana.send(Server.production.update(Edit.of(Production {}, hawaii)))
-    id = add_in_december(ana)
+    id = add_owner(ana, "Ada Finch")
     settle_for(ana, id, 450.00)
     (form, statement) = (ana.open_tab("/owners/{id}/form"), ana.open_tab("/owners/{id}/statement"))
     check_form(form, once_paid.replace("Mar 1", "Feb 28"))
@@ -170,11 +169,11 @@ test "a form that's left open takes the new date at midnight in the production's
 test "a location manager's form says that nothing is owed only while no settlement or transfer stands" {
   play(() => {
     (ana, leo) = (accountant(), manager("leo"))
-    id = add_in_december(leo)
+    id = add_owner(leo, "Ada Finch")
     tab = leo.open_tab("/owners/{id}")
     tab.click("Print a form")
     check_form(tab, nothing_is_owed)
-    expect tab.texts(css(".paper dd")) == ["Untitled production", "Ruth Okafor", "Mill House"]
+    expect tab.texts(css(".paper dd")) == ["Untitled production", "Ada Finch", "Mill House"]
     expect tab.texts(css(".paper li")) == ["Filming on Dec 1, 2026"]
 
     transfer(ana, id, :deposit, 500.00)
@@ -187,7 +186,7 @@ test "a location manager's form says that nothing is owed only while no settleme
 test "a location manager has the same form, whichever way the balance runs" {
   play(() => {
     (ana, leo) = (accountant(), manager("leo"))
-    id = add_in_december(leo)
+    id = add_owner(leo, "Ada Finch")
     transfer(ana, id, :deposit, 450.00)
     settle_for(ana, id, each(0.00, 450.00, 900.00))
     tab = leo.open_tab("/owners/{id}")
@@ -201,7 +200,7 @@ test "a location manager has the same form, whichever way the balance runs" {
 test "a location manager's form stays the same as money moves, until the complaint is open again" {
   play(() => {
     (ana, leo) = (accountant(), manager("leo"))
-    id = add_in_december(leo)
+    id = add_owner(leo, "Ada Finch")
     (office, field) = (ana.open_tab("/owners/{id}/form"), leo.open_tab("/owners/{id}/form"))
     check_form(field, nothing_is_owed)
     settle_for(ana, id, 450.00)

@@ -2,14 +2,13 @@ import calls { Edit, ExportCall }
 import tasks
 import test_tabs { BrowserTab, css }
 import server/scenarios { TestClient, anonymous, kill, start, wait }
-import ./history { Visit }
 import ./main { play }
 import ./owners
 import ./people
 import ./production { Production }
 import ./scenes {
-  accountant, add_in_december, add_owner, complain, december, details, file_of, invited, manager,
-  press_around, return_to, settling, sign, sign_on, signing_off, voiding,
+  accountant, add_owner, complain, december, details, file_of, invited, manager, press_around,
+  return_to, settling, sign, signing_off, voiding,
 }
 import ./state { Details }
 
@@ -158,10 +157,10 @@ test "an owner is signed off, reopened by a reshoot, and signed off again" with 
 test "a reshoot that's mistyped with last year's date reopens the owner" with test_tabs {
   play(() => {
     (ana, leo) = (accountant(), manager("leo"))
-    id = add_in_december(leo)
-    sign_on(ana, id, december(10))
+    id = add_owner(leo, "Ada Finch")
+    sign(ana, id, december(10))
     mistyped = Date { year: 2026, month: 1, day: 5 }
-    leo.send(Server.entries.add_visit(id, mistyped, Visit { purpose: :reshoot }))
+    return_to(leo, id, mistyped)
     tab = leo.open_tab("/owners/{id}")
     expect tab.is_visible("Needs a signature") and file_of(leo, id).is_reopened
     expect tab.texts(css(".overtakers")) == ["Overtaken by the reshoot on Jan 5, 2026."]
@@ -176,13 +175,13 @@ test "a reshoot that's mistyped with last year's date reopens the owner" with te
 test "a paper that covers a visit which was entered late can be recorded again" {
   play(() => {
     (ana, leo) = (accountant(), manager("leo"))
-    id = add_in_december(leo)
-    sign_on(ana, id, december(10))
-    leo.send(Server.entries.add_visit(id, december(3), Visit { purpose: :clearing_up }))
+    id = add_owner(leo, "Ada Finch")
+    sign(ana, id, december(10))
+    return_to(leo, id, december(3), :clearing_up)
     expect file_of(ana, id).status is :needs_signature
-    expect sign_on(ana, id, december(2)) fails e and e.message.contains("before the latest visit")
+    expect sign(ana, id, december(2)) fails e and e.message.contains("before the latest visit")
 
-    sign_on(ana, id, december(10))
+    sign(ana, id, december(10))
     file = file_of(ana, id)
     expect file.status is :finished
     expect file.lines.filter(line => line.mark == :release).map(line => line.number) == [3]
@@ -192,7 +191,7 @@ test "a paper that covers a visit which was entered late can be recorded again" 
 test "nobody is signed off until their filming has been recorded" with test_tabs {
   play(() => {
     (ana, leo) = (accountant(), manager("leo"))
-    id = add_in_december(leo)
+    id = add_owner(leo, "Ada Finch")
     ana.send(voiding(ana, id, 0, "Wrong day"))
     tab = ana.open_tab("/owners/{id}")
     tab.click("Record a release")
@@ -203,8 +202,8 @@ test "nobody is signed off until their filming has been recorded" with test_tabs
       expect tab.has_text(css("dialog"), "The filming has to be recorded first")
     }
 
-    leo.send(Server.entries.add_visit(id, december(2), Visit { purpose: :filming }))
-    sign_on(ana, id, december(2))
+    return_to(leo, id, december(2), :filming)
+    sign(ana, id, december(2))
     expect file_of(ana, id).status is :finished
 
     // A release that's already on file doesn't need the visit.

@@ -7,7 +7,6 @@ import time { Date }
 import server/scenarios { TestClient }
 import ./balance { Balance }
 import ./complaints
-import ./decisions
 import ./entries
 import ./history { Release, Visit }
 import ./main { play }
@@ -17,9 +16,8 @@ import ./owner_balances
 import ./owners
 import ./releases
 import ./scenes {
-  accountant, add_owner, december, file_of, manager, settling, transferring, voiding,
+  accountant, add_owner, december, file_of, manager, settling, signing_off, transferring, voiding,
 }
-import ./snapshots { Review }
 import ./state { Amount, Details, Money }
 import ./statement
 import ./transfers { TransferAmount }
@@ -96,7 +94,7 @@ fn take_step(ana: TestClient, edit folder: Folder, edit dice: Rng, day: Date) {
         folder.add(:settlement(complaint, amount), today),
       )
     }
-    :sign => (signing(file_of(ana, id).review, day), folder.add(:release, day))
+    :sign => (signing_off(ana, id, day), folder.add(:release, day))
     :void => (voiding(ana, id, number, "A mistake"), folder.void(number))
     :transfer => {
       (transfer, kind) = draw_transfer(ana, folder, edit dice, day)
@@ -123,7 +121,7 @@ fn move(ana: TestClient, edit folder: Folder) {
 }
 
 fn sign_from_an_old_screen(ana: TestClient, edit folder: Folder, edit dice: Rng, day: Date) {
-  (old_call, shown) = (signing(file_of(ana, folder.id).review, day), folder.deciding_items())
+  (old_call, shown) = (signing_off(ana, folder.id, day), folder.deciding_items())
   for _ in 0..=dice.below(2) { take_step(ana, edit folder, edit dice, day) }
 
   is_fair = folder.deciding_items() == shown and folder.add(:release, day)
@@ -153,10 +151,6 @@ fn transfer_from_an_old_screen(ana: TestClient, edit folder: Folder, edit dice: 
 
   is_fair = folder.money_items() == shown and folder.add(kind, day)
   expect is_accepted(ana, old_call) == is_fair
-}
-
-fn signing(review: Review, day: Date) -> ExportCall<()> {
-  Server.decisions.sign_off(Seen.of(review), day, Release { signed_by: "The owner" })
 }
 
 fn is_accepted(client: TestClient, call: ExportCall<()>) -> Bool {

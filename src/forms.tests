@@ -2,7 +2,7 @@
 import test_tabs { css }
 import server/scenarios
 import ./main { play }
-import ./scenes { accountant, add_in_december, complain, december, file_of, manager }
+import ./scenes { accountant, add_owner, complain, december, file_of, manager }
 
 with scenarios, test_tabs
 
@@ -11,7 +11,7 @@ const question = "Discard what you've entered?"
 test "Escape asks before it discards a half-written complaint" {
   play(() => {
     leo = manager("leo")
-    id = add_in_december(leo)
+    id = add_owner(leo, "Ada Finch")
     tab = leo.open_tab("/owners/{id}")
     tab.click("Log a complaint")
     tab.press("escape")
@@ -51,7 +51,7 @@ test "in every form, Escape asks once any field has been changed, and Cancel nev
   )
   play(() => {
     ana = accountant()
-    id = add_in_december(ana)
+    id = add_owner(ana, "Ada Finch")
     if button.starts_with("Settle") { complain(ana, id, december(2)) }
     tab = ana.open_tab(if button == "Add an owner" { "/" } else { "/owners/{id}" })
     tab.click(button)

@@ -5,14 +5,13 @@ import server/scenarios { TestClient, wait }
 import ./account
 import ./attachments
 import ./entries
-import ./history { Visit }
 import ./main { play }
 import ./overview
 import ./owners
 import ./production { Production }
 import ./scenes {
-  accountant, add_in_december, attach, complain, december, details, file_of, invited, manager,
-  return_to, settle_for, sign_in_by_form, sign_on, signed_in, transfer, voiding,
+  accountant, add_owner, attach, complain, december, details, file_of, invited, manager, return_to,
+  settle_for, sign, sign_in_by_form, signed_in, transfer, voiding,
 }
 
 with scenarios, test_tabs
@@ -36,7 +35,7 @@ fn says_it_changed(tab: BrowserTab) -> Bool { tab.screen().contains("has changed
 test "after signing in again, a sign-off is refused once if a complaint came meanwhile" {
   play(() => {
     (ana, bea) = ana_and_bea()
-    id = add_in_december(bea)
+    id = add_owner(bea, "Ada Finch")
     tab = ana.open_tab("/owners/{id}")
     tab.click("Record a release")
     expect tab.is_visible("This release covers:")
@@ -59,7 +58,7 @@ test "after signing in again, a sign-off is refused once if a complaint came mea
 test "after signing in again, a payment that someone else has recorded isn't recorded twice" {
   play(() => {
     (ana, bea) = ana_and_bea()
-    id = add_in_december(bea)
+    id = add_owner(bea, "Ada Finch")
     settle_for(bea, id, 450.00)
     tab = ana.open_tab("/owners/{id}")
     tab.click("Record a payment")
@@ -76,11 +75,9 @@ test "after signing in again, a payment that someone else has recorded isn't rec
 test "after signing in again, voiding the other copy of a reshoot doesn't finish the owner" {
   play(() => {
     (ana, bea) = ana_and_bea()
-    id = add_in_december(bea)
-    sign_on(bea, id, december(5))
-    for _ in 0..2 {
-      bea.send(Server.entries.add_visit(id, december(10), Visit { purpose: :reshoot }))
-    }
+    id = add_owner(bea, "Ada Finch")
+    sign(bea, id, december(5))
+    for _ in 0..2 { return_to(bea, id, december(10)) }
 
     tab = ana.open_tab("/owners/{id}")
     tab.click(css(".timeline > li:first-child button", text: "Void…"))
@@ -104,7 +101,7 @@ fn begin_upload(tab: BrowserTab) {
 test "a sign-off is refused if a complaint came while its tab was hidden and uploading" {
   play(() => {
     (ana, bea) = ana_and_bea()
-    id = add_in_december(bea)
+    id = add_owner(bea, "Ada Finch")
     tab = ana.open_tab("/owners/{id}")
     begin_upload(tab)
     tab.click("Record a release")
@@ -133,7 +130,7 @@ table Form   | opener: Str                       | field: Str        | typed: St
 }
 
 fn Form.owner(self, bea: TestClient) -> Text {
-  id = add_in_december(bea)
+  id = add_owner(bea, "Ada Finch")
   if self is :settlement { complain(bea, id, december(2)) }
   id
 }
@@ -158,7 +155,7 @@ fn Form.block(self, bea: TestClient, id: Str) {
     :sign_off | :deposit => settle_for(bea, id, 450.00)
     :void => return_to(bea, id, december(10))
     :settlement if each(true, false) => {
-      _ = bea.send(Server.owners.update(id, Edit.of(details("Ruth Okafor"), details("Bo Finch"))))
+      _ = bea.send(Server.owners.update(id, Edit.of(details("Ada Finch"), details("Bo Finch"))))
     }
     :settlement => {
       _ = bea.send(Server.production.update(Edit.of(Production {}, Production { currency: "GBP" })))
@@ -330,11 +327,9 @@ test "a change that doesn't block a form never stops it, however it arrives" {
 test "a void is refused once if the other copy was voided before its form was opened" {
   play(() => {
     (ana, bea) = ana_and_bea()
-    id = add_in_december(bea)
-    sign_on(bea, id, december(5))
-    for _ in 0..2 {
-      bea.send(Server.entries.add_visit(id, december(10), Visit { purpose: :reshoot }))
-    }
+    id = add_owner(bea, "Ada Finch")
+    sign(bea, id, december(5))
+    for _ in 0..2 { return_to(bea, id, december(10)) }
 
     tab = ana.open_tab("/owners/{id}")
     bea.send(voiding(bea, id, 2, "Logged twice"))
@@ -352,7 +347,7 @@ test "a void is refused once if the other copy was voided before its form was op
 test "a removal is refused once if a photo was swapped for another before it was asked for" {
   play(() => {
     (ana, leo) = (accountant(), manager("leo"))
-    id = add_in_december(leo)
+    id = add_owner(leo, "Ada Finch")
     photo = attach(leo, id, 0, "GIF89a, of the hall")
     tab = ana.open_tab("/owners/{id}")
 
@@ -374,7 +369,7 @@ test "a removal is refused once if a photo was swapped for another before it was
 test "an accountant who removes a file can still remove the owner at the first press" {
   play(() => {
     (ana, bea) = ana_and_bea()
-    id = add_in_december(bea)
+    id = add_owner(bea, "Ada Finch")
     _ = attach(bea, id, 0)
     tab = ana.open_tab("/owners/{id}")
     tab.click("Remove scan.pdf")

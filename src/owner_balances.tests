@@ -1,7 +1,7 @@
 import test_tabs { css }
 import server/scenarios { TestClient, anonymous, wait }
 import ./main { play }
-import ./scenes { accountant, add_in_december, details, manager, settle_for, transfer }
+import ./scenes { accountant, add_owner, manager, settle_for, transfer }
 import ./shoot { keep_five_balances }
 
 with scenarios, test_tabs
@@ -57,7 +57,7 @@ test "the largest to recover comes first, and ties go by name and property, what
       ("émile", "Inn"), ("Éva", "Inn"),
     ]
     for (name, property) in in_order.reversed() {
-      id = add_in_december(ana, details(name, property))
+      id = add_owner(ana, name, property)
       transfer(ana, id, :deposit, if name == "Zoe" { 100.00 } else { 99.99 })
     }
 
@@ -71,9 +71,9 @@ test "amounts are sorted by their size and not as words, here and on Complaints"
   (path, heading) = each(("/accounts", "To pay"), ("/complaints", "Amount"))
   play(() => {
     ana = accountant()
-    settle_for(ana, add_in_december(ana, details("Ada")), 80.00)
-    settle_for(ana, add_in_december(ana, details("Ben")), 1000.00)
-    settle_for(ana, add_in_december(ana, details("Cy")), 9.00)
+    settle_for(ana, add_owner(ana, "Ada"), 80.00)
+    settle_for(ana, add_owner(ana, "Ben"), 1000.00)
+    settle_for(ana, add_owner(ana, "Cy"), 9.00)
     tab = ana.open_tab(path)
     for order in ["Cy Ada Ben", "Ben Ada Cy"] {
       tab.click(css("th button", text: heading))
@@ -85,8 +85,8 @@ test "amounts are sorted by their size and not as words, here and on Complaints"
 test "each of an owner's properties has its own balance and its own papers" {
   play(() => {
     ana = accountant()
-    mill = add_in_december(ana, details("Ada Finch", "Mill House"))
-    barn = add_in_december(ana, details("Ada Finch", "The Barn"))
+    mill = add_owner(ana, "Ada Finch", "Mill House")
+    barn = add_owner(ana, "Ada Finch", "The Barn")
     settle_for(ana, mill, 450.00)
     transfer(ana, barn, :deposit, 450.00)
     tab = ana.open_tab("/accounts")

@@ -6,8 +6,8 @@ import ./complaints
 import ./main { play }
 import ./overview
 import ./scenes {
-  accountant, add_in_december, add_owner, attach, complain, december, details, file_of, manager,
-  press_around, removing, return_to, settling, sign, sign_on, voiding,
+  accountant, add_owner, attach, complain, december, details, file_of, manager, press_around,
+  removing, return_to, settling, sign, voiding,
 }
 
 test "an owner is added by the form, and listed" with scenarios, test_tabs {
@@ -197,26 +197,26 @@ test "a manager's renaming is in the history, and a voided complaint still locks
     with scenarios, test_tabs {
   play(() => {
     (ana, leo) = (accountant(), manager("leo"))
-    (id, ruth) = (add_in_december(leo, details("Ruth Okafer")), details("Ruth Okafor"))
-    _ = leo.send(changing(leo, id, ruth))
+    (id, ada) = (add_owner(leo, "Ada Fynch"), details("Ada Finch"))
+    _ = leo.send(changing(leo, id, ada))
     tab = leo.open_tab("/owners/{id}")
     expect tab.texts(css(".timeline h3")) == ["Change of details", "Filming"]
-    expect tab.texts(css(".words")) == ["Name: from “Ruth Okafer” to “Ruth Okafor”"]
+    expect tab.texts(css(".words")) == ["Name: from “Ada Fynch” to “Ada Finch”"]
     expect tab.has_text(css(".timeline > li:first-child"), "Recorded by leo on Mar 1, 2027")
 
-    leo.send(Server.entries.add_complaint(id, december(2), "Mud"))
+    complain(leo, id, december(2), "Mud")
     ana.send(voiding(ana, id, 2, "Wrong owner"))
     for locked in [
-      Details { ..ruth, name: "Leo Marsh" },
-      Details { ..ruth, property: "The Barn" },
-      Details { ..ruth, address: "4 Mill Lane" },
-      Details { ..ruth, address: "4 Mill Lane", contact: "555 0100" },
+      Details { ..ada, name: "Leo Marsh" },
+      Details { ..ada, property: "The Barn" },
+      Details { ..ada, address: "4 Mill Lane" },
+      Details { ..ada, address: "4 Mill Lane", contact: "555 0100" },
     ] {
       expect leo.send(changing(leo, id, locked)) fails e and e.kind is :forbidden
-      expect file_of(leo, id).details == ruth
+      expect file_of(leo, id).details == ada
     }
 
-    _ = leo.send(changing(leo, id, Details { ..ruth, contact: "555 0100" }))
+    _ = leo.send(changing(leo, id, Details { ..ada, contact: "555 0100" }))
     expect file_of(leo, id).details.contact == "555 0100" and file_of(leo, id).lines.size == 3
   })
 }
@@ -225,10 +225,10 @@ test "an accountant's change leaves a release in force, and can't be voided"
     with scenarios, test_tabs {
   play(() => {
     (ana, leo) = (accountant(), manager("leo"))
-    ruth = Details { ..details("Ruth Okafor"), address: "4 Mill Lane" }
-    id = add_in_december(leo, ruth)
-    sign_on(ana, id, december(10))
-    _ = ana.send(changing(ana, id, Details { ..ruth, address: "14 Mill Lane" }))
+    ada = Details { ..details("Ada Finch"), address: "4 Mill Lane" }
+    id = add_owner(leo, ada.name, address: ada.address)
+    sign(ana, id, december(10))
+    _ = ana.send(changing(ana, id, Details { ..ada, address: "14 Mill Lane" }))
     tab = leo.open_tab("/owners/{id}")
     expect tab.is_visible("Finished") and tab.texts(css(".timeline .badge")) == ["In force"]
     expect tab.texts(css(".words")) == ["Address: from “4 Mill Lane” to “14 Mill Lane”"]
@@ -242,11 +242,11 @@ test "an accountant's change leaves a release in force, and can't be voided"
 test "an owner whose details were changed can still be removed" with scenarios, test_tabs {
   play(() => {
     (ana, leo) = (accountant(), manager("leo"))
-    id = add_in_december(leo)
+    id = add_owner(leo, "Ada Finch")
     _ = leo.send(changing(leo, id, Details { ..details("Bo Finch", "Barn"), address: "Quay" }))
     tab = ana.open_tab("/owners/{id}")
     expect tab.texts(css(".words")) == [
-      "Name: from “Ruth Okafor” to “Bo Finch”",
+      "Name: from “Ada Finch” to “Bo Finch”",
       "Property: from “Mill House” to “Barn”",
       "Address: from nothing to “Quay”",
     ]

@@ -2,11 +2,9 @@
 import calls { Edit }
 import test_tabs { BrowserTab, css }
 import server/scenarios
-import ./entries
 import ./main { play }
 import ./production { Production }
-import ./scenes { accountant, add_in_december, december, details, settle_for, settling, transfer }
-import ./state { Details }
+import ./scenes { accountant, add_owner, complain, december, settle_for, settling, transfer }
 
 with scenarios, test_tabs
 
@@ -30,7 +28,7 @@ const map_link = "https://www.google.com/maps/place/Mill+House/@51.7520209,1.257
 test "with a map link as the address, a statement keeps its amounts and a form its date line" {
   play(() => {
     ana = accountant()
-    id = add_in_december(ana, Details { ..details("Ruth Okafor"), address: map_link })
+    id = add_owner(ana, "Ada Finch", address: map_link)
     settle_for(ana, id, 450.00)
     tab = ana.open_tab("/owners/{id}/statement")
     check_fits(tab)
@@ -58,8 +56,8 @@ test "both papers fit, with every field as long as it may be" {
     (name, detail, words) = (filled(filler, 100), filled(filler, 200), filled(filler, 1000))
     settings = Production { title: name, currency: "WWW" }
     _ = ana.send(Server.production.update(Edit.of(Production {}, settings)))
-    id = add_in_december(ana, Details { name, property: name, address: detail, contact: detail })
-    ana.send(Server.entries.add_complaint(id, december(2), words))
+    id = add_owner(ana, name, name, address: detail, contact: detail)
+    complain(ana, id, december(2), words)
     ana.send(settling(ana, id, 1, 999_999_999.00, words))
     transfer(ana, id, :payment, 0.01)
     for paper in ["statement", "form"] {

@@ -2,11 +2,10 @@ import calls { Seen }
 import test_tabs { css }
 import time
 import server/scenarios { wait }
-import ./decisions
-import ./entries
-import ./history { Release, Visit }
 import ./main { play }
-import ./scenes { accountant, add_owner, complain, december, file_of, manager, settling, voiding }
+import ./scenes {
+  accountant, add_owner, complain, december, file_of, manager, return_to, settling, sign, voiding,
+}
 
 test "an accountant sets up the production, and today follows its zone" with scenarios, test_tabs {
   play(() => {
@@ -25,7 +24,7 @@ test "an accountant sets up the production, and today follows its zone" with sce
     wait(2h)
     expect "{ana.send(Server.production.today())}" == "2027-03-02"
     local_day = ana.send(Server.production.today())
-    ana.send(Server.entries.add_complaint(add_owner(ana, "Ada Finch"), local_day, "Mud"))
+    complain(ana, add_owner(ana, "Ada Finch"), local_day, "Mud")
   })
 }
 
@@ -68,8 +67,7 @@ test "a new time zone can't put a release in the future" with scenarios {
   play(() => {
     ana = accountant()
     id = add_owner(ana, "Ada Finch")
-    (seen, signed_on) = (Seen.of(file_of(ana, id).review), ana.send(Server.production.today()))
-    ana.send(Server.decisions.sign_off(seen, signed_on, Release { signed_by: "Ada Finch" }))
+    sign(ana, id, ana.send(Server.production.today()))
 
     // It's 23:00 on the day before there.
     hawaii = Production { time_zone: "Pacific/Honolulu" }
@@ -78,7 +76,7 @@ test "a new time zone can't put a release in the future" with scenarios {
     wait(1h, jumps: 4)
     expect ana.send(moving) == hawaii
     returned_on = ana.send(Server.production.today())
-    ana.send(Server.entries.add_visit(id, returned_on, Visit { purpose: :reshoot }))
+    return_to(ana, id, returned_on)
     expect file_of(ana, id).is_reopened
   })
 }

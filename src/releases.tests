@@ -2,10 +2,7 @@ import test_tabs { css }
 import server/scenarios { wait }
 import ./entries
 import ./main { play }
-import ./scenes {
-  accountant, add_in_december, add_owner, complain, december, manager, settling, sign, sign_on,
-  voiding,
-}
+import ./scenes { accountant, add_owner, complain, december, manager, settling, sign, voiding }
 import ./shoot { film_the_salt_road }
 
 test "each release is listed with what overtook it, unless it's void" with scenarios, test_tabs {
@@ -64,8 +61,8 @@ test "a search for overtaken releases finds them all" with scenarios, test_tabs 
 test "only accountants see a release's remarks, standing or voided" with scenarios, test_tabs {
   play(() => {
     (ana, leo) = (accountant(), manager("leo"))
-    id = add_in_december(leo)
-    sign_on(ana, id, december(10), "Paid 450 by check")
+    id = add_owner(leo, "Ada Finch")
+    sign(ana, id, december(10), "Paid 450 by check")
     is_voided = each(false, true)
     if is_voided { ana.send(voiding(ana, id, 1, "Wrong paper")) }
 
@@ -73,7 +70,7 @@ test "only accountants see a release's remarks, standing or voided" with scenari
     leo.send(Server.entries.add_note(id, "Left a message"))
     (office, field) = (ana.open_tab("/owners/{id}"), leo.open_tab("/owners/{id}"))
     for tab in [office, field] {
-      expect tab.is_visible("Release signed by R. Okafor") and tab.is_visible("Dec 10, 2026")
+      expect tab.is_visible("Release signed by A. Finch") and tab.is_visible("Dec 10, 2026")
       expect tab.is_visible("Voided by Accountant on Mar 1, 2027: Wrong paper") == is_voided
     }
 

@@ -10,7 +10,7 @@ import ./account
 import ./attachments
 import ./decisions
 import ./entries
-import ./history { Release, Remark, Transfer, Visit }
+import ./history { Purpose, Release, Remark, Transfer, Visit }
 import ./owner_file { OwnerFile }
 import ./owners
 import ./people
@@ -69,14 +69,16 @@ pub fn sign_in_by_form(tab: BrowserTab, name: Str, password: Str) {
 
 pub fn details(name: Str, property: Str = "Mill House") -> Details { Details { name, property } }
 
-// Adds an owner whose last day of filming was December 1, and returns their id.
-pub fn add_owner(client: TestClient, name: Str, property: Str = "Mill House") -> Text {
-  client.send(Server.owners.add(details(name, property), december(1)))
-}
-
-// Adds an owner who was filmed on 2026-12-01, and returns their id.
-pub fn add_in_december(client: TestClient, added: Details = details("Ruth Okafor")) -> Text {
-  client.send(Server.owners.add(added, december(1)))
+// Returns their id.
+pub fn add_owner(
+  client: TestClient,
+  name: Str,
+  property: Str = "Mill House",
+  address: Str = "",
+  contact: Str = "",
+  filmed_on: Date = december(1),
+) -> Text {
+  client.send(Server.owners.add(Details { name, property, address, contact }, filmed_on))
 }
 
 pub fn file_of(client: TestClient, id: Str) -> OwnerFile { client.send(Server.owner_file.get(id)) }
@@ -87,8 +89,8 @@ pub fn removing(client: TestClient, id: Str) -> ExportCall<()> {
 
 // ## Entries
 
-pub fn return_to(client: TestClient, id: Str, day: Date) {
-  client.send(Server.entries.add_visit(id, day, Visit { purpose: :reshoot }))
+pub fn return_to(client: TestClient, id: Str, day: Date, purpose: Purpose = :reshoot) {
+  client.send(Server.entries.add_visit(id, day, Visit { purpose }))
 }
 
 pub fn complain(client: TestClient, id: Str, day: Date, text: Str = "Scratched floor") {
@@ -108,7 +110,7 @@ pub fn settling(
 // Logs a complaint dated 2026-12-02, and settles it.
 pub fn settle_for(ana: TestClient, id: Str, amount: Amount, memo: Str = "") {
   number = file_of(ana, id).lines.size
-  ana.send(Server.entries.add_complaint(id, december(2), "Scratched floor"))
+  complain(ana, id, december(2))
   ana.send(settling(ana, id, number, amount, memo))
 }
 
@@ -127,16 +129,13 @@ pub fn transfer(client: TestClient, id: Str, kind: Transfer, amount: TransferAmo
   client.send(transferring(client, id, kind, amount))
 }
 
-pub fn signing_off(client: TestClient, id: Str, day: Date) -> ExportCall<()> {
-  file = file_of(client, id)
-  Server.decisions.sign_off(Seen.of(file.review), day, Release { signed_by: file.details.name })
+pub fn signing_off(client: TestClient, id: Str, day: Date, remark: Remark = "") -> ExportCall<()> {
+  seen = Seen.of(file_of(client, id).review)
+  Server.decisions.sign_off(seen, day, Release { signed_by: "A. Finch", remark })
 }
 
-pub fn sign(client: TestClient, id: Str, day: Date) { client.send(signing_off(client, id, day)) }
-
-pub fn sign_on(client: TestClient, id: Str, day: Date, remark: Remark = "") {
-  seen = Seen.of(file_of(client, id).review)
-  client.send(Server.decisions.sign_off(seen, day, Release { signed_by: "R. Okafor", remark }))
+pub fn sign(client: TestClient, id: Str, day: Date, remark: Remark = "") {
+  client.send(signing_off(client, id, day, remark))
 }
 
 pub fn voiding(client: TestClient, id: Str, number: Int, reason: Str) -> ExportCall<()> {

@@ -1,10 +1,8 @@
 // The searches on Complaints, Releases and Accounts.
 import test_tabs { BrowserTab, css }
 import server/scenarios { wait }
-import ./entries
-import ./history { Visit }
 import ./main { play }
-import ./scenes { accountant, add_in_december, december, details, manager, settling, sign_on }
+import ./scenes { accountant, add_owner, complain, december, manager, return_to, settling, sign }
 import ./shoot { film_the_salt_road }
 
 with scenarios, test_tabs
@@ -19,14 +17,12 @@ fn search(tab: BrowserTab, words: Str, cell: Str = "") -> List<Text> {
 test "a row is found by its status, by an amount as it's shown, and by what overtook it" {
   play(() => {
     (ana, leo) = (accountant(), manager("leo"))
-    (id, other) = (add_in_december(leo), add_in_december(leo, details("Bo Finch")))
-    for text in ["Ruts", "Gate left open"] {
-      leo.send(Server.entries.add_complaint(id, december(2), text))
-    }
+    (id, other) = (add_owner(leo, "Ada Finch"), add_owner(leo, "Bo Finch"))
+    for text in ["Ruts", "Gate left open"] { complain(leo, id, december(2), text) }
 
     ana.send(settling(ana, id, 2, 1000.00))
-    sign_on(ana, other, december(5))
-    leo.send(Server.entries.add_visit(other, december(10), Visit { purpose: :reshoot }))
+    sign(ana, other, december(5))
+    return_to(leo, other, december(10))
 
     (office, field) = (ana.open_tab("/complaints"), leo.open_tab("/complaints"))
     complaint = "td:nth-child(2)"
@@ -39,7 +35,7 @@ test "a row is found by its status, by an amount as it's shown, and by what over
     for words in ["$1,000.00", "1000", "$"] { expect search(field, words).is_empty() }
 
     office.visit("/accounts")
-    expect search(office, "$1,000.00", "strong") == ["Ruth Okafor"]
+    expect search(office, "$1,000.00", "strong") == ["Ada Finch"]
     expect search(office, "$2,000.00").is_empty()
     office.visit("/releases")
     expect search(office, "reshoot", "strong") == ["Bo Finch"]

@@ -1,13 +1,10 @@
 // Whole productions, for the tests of lists and totals.
 import calls { Edit }
 import server/scenarios { TestClient }
-import ./owners
 import ./production { Production }
 import ./scenes {
-  add_in_december, complain, december, details, return_to, settle_for, settling, sign, sign_on,
-  transfer, voiding,
+  add_owner, complain, december, return_to, settle_for, settling, sign, transfer, voiding,
 }
-import ./state { Details }
 
 // This has an owner in each state. It returns the id of Ada Finch, who has the longest history.
 pub fn film_the_salt_road(ana: TestClient, leo: TestClient) -> Text {
@@ -55,33 +52,27 @@ pub fn film_the_salt_road(ana: TestClient, leo: TestClient) -> Text {
 }
 
 fn film(client: TestClient, name: Str, property: Str, day: Int) -> Text {
-  details = Details {
-    name,
-    property,
-    address: "{day} Quay Road, Aberlyn",
-    contact: "01632 960{100 + day}",
-  }
-
-  client.send(Server.owners.add(details, december(day)))
+  (address, contact) = ("{day} Quay Road, Aberlyn", "01632 960{100 + day}")
+  add_owner(client, name, property, address: address, contact: contact, filmed_on: december(day))
 }
 
 // Ada and Cy are owed money, Ben owes some, Di is square, and Ed's only deposit was voided.
 pub fn keep_five_balances(ana: TestClient) {
-  ada = add_in_december(ana, details("Ada", "Mill House"))
+  ada = add_owner(ana, "Ada", "Mill House")
   transfer(ana, ada, :deposit, 500.00)
   settle_for(ana, ada, 1250.50)
   transfer(ana, ada, :payment, 700.00)
 
-  ben = add_in_december(ana, details("Ben", "Ferry Inn"))
+  ben = add_owner(ana, "Ben", "Ferry Inn")
   transfer(ana, ben, :deposit, 2000.00)
   settle_for(ana, ben, 450.00)
   transfer(ana, ben, :refund, 1000.00)
-  sign_on(ana, ben, december(10))
+  sign(ana, ben, december(10))
 
-  settle_for(ana, add_in_december(ana, details("Cy", "North Pier")), 300.00)
-  settle_for(ana, add_in_december(ana, details("Di", "The Barn")), 0.00)
+  settle_for(ana, add_owner(ana, "Cy", "North Pier"), 300.00)
+  settle_for(ana, add_owner(ana, "Di", "The Barn"), 0.00)
 
-  ed = add_in_december(ana, details("Ed", "The Chapel"))
+  ed = add_owner(ana, "Ed", "The Chapel")
   transfer(ana, ed, :deposit, 100.00)
   ana.send(voiding(ana, ed, 1, "Wrong owner"))
 }

@@ -1,12 +1,10 @@
 import test_tabs { BrowserTab, css }
 import server/scenarios { anonymous, wait }
-import ./entries
 import ./main { play }
 import ./scenes {
-  accountant, add_in_december, before_filming, december, details, manager, settle_for, transfer,
+  accountant, add_owner, before_filming, complain, december, manager, settle_for, transfer,
   transferring, voiding,
 }
-import ./state { Details }
 
 with scenarios, test_tabs
 
@@ -17,7 +15,7 @@ fn lines_on(tab: BrowserTab) -> List<Text> {
 test "a statement has what stands, oldest first and with no memos, and says who owes whom" {
   play(() => {
     (ana, leo) = (accountant(), manager("leo"))
-    id = add_in_december(leo, Details { ..details("Ruth Okafor"), address: "4 Mill Lane" })
+    id = add_owner(leo, "Ada Finch", address: "4 Mill Lane")
     settle_for(ana, id, 450.00, "PO 4417")
     ana.send(transferring(ana, id, :deposit, 200.00, day: before_filming))
     ana.send(voiding(ana, id, 3, "Mistyped"))
@@ -26,7 +24,7 @@ test "a statement has what stands, oldest first and with no memos, and says who 
     tab = ana.open_tab("/owners/{id}")
     tab.click("Print a statement")
     expect tab.texts(css(".paper dd"))
-      == ["Untitled production", "Ruth Okafor", "Mill House", "4 Mill Lane", "Mar 1, 2027"]
+      == ["Untitled production", "Ada Finch", "Mill House", "4 Mill Lane", "Mar 1, 2027"]
     lines: List<Text> = [
       "Nov 28, 2026|Deposit to the owner|$2,000.00",
       "Mar 1, 2027|Settlement: Scratched floor|$450.00",
@@ -36,7 +34,7 @@ test "a statement has what stands, oldest first and with no memos, and says who 
     sent = ana.post_call(Server.statement.get(id))
     expect not (sent.contains("PO 4417") or sent.contains("Check 1041"))
 
-    leo.send(Server.entries.add_complaint(id, december(3), "Mud"))
+    complain(leo, id, december(3), "Mud")
     wait(3s)
     expect lines_on(tab) == lines
     expect tab.texts(css(".paper p"))
@@ -47,7 +45,7 @@ test "a statement has what stands, oldest first and with no memos, and says who 
 test "a statement keeps one day's entries as they were entered, and may be empty" {
   play(() => {
     ana = accountant()
-    id = add_in_december(ana)
+    id = add_owner(ana, "Ada Finch")
     tab = ana.open_tab("/owners/{id}/statement")
     expect lines_on(tab).is_empty()
     expect tab.texts(css(".paper p"))
@@ -73,7 +71,7 @@ test "a statement keeps one day's entries as they were entered, and may be empty
 test "nobody else can get a statement" {
   play(() => {
     leo = manager("leo")
-    id = add_in_december(leo)
+    id = add_owner(leo, "Ada Finch")
     expect not leo.open_tab("/owners/{id}").is_visible("Print a statement")
     expect leo.open_tab("/owners/{id}/statement").is_visible("Only an accountant can see balances.")
     expect anonymous().send(Server.statement.get(id)) fails e and e.kind is :signed_out

@@ -7,8 +7,9 @@ import ./main { play }
 import ./owners
 import ./production { Production }
 import ./scenes {
-  accountant, add_in_december, before_filming, december, details, file_of, invited, manager,
-  press_around, settle_for, settling, sign_on, signing_off, transfer, transferring, voiding,
+  accountant, add_owner, before_filming, complain, december, details, file_of, invited, manager,
+  press_around, removing, return_to, settle_for, settling, sign, signing_off, transfer,
+  transferring, voiding,
 }
 import ./state { Amount, Details }
 
@@ -32,7 +33,7 @@ fn headline(tab: BrowserTab) -> Text { tab.texts(css(".card .headline")).join(""
 test "the owner's file shows the balance and its four sums, as each form is saved" with test_tabs {
   play(() => {
     ana = accountant()
-    id = add_in_december(ana)
+    id = add_owner(ana, "Ada Finch")
     tab = ana.open_tab("/owners/{id}")
     expect headline(tab) == "Square"
 
@@ -62,7 +63,7 @@ test "the owner's file shows the balance and its four sums, as each form is save
 test "a voided deposit keeps its currency, and the balance is in the new one" with test_tabs {
   play(() => {
     ana = accountant()
-    id = add_in_december(ana)
+    id = add_owner(ana, "Ada Finch")
     transfer(ana, id, :deposit, 2000.00)
     ana.send(voiding(ana, id, 1, "Wrong currency"))
     _ = ana.send(Server.production.update(Edit.of(Production {}, Production { currency: "JPY" })))
@@ -82,7 +83,7 @@ test "a voided deposit keeps its currency, and the balance is in the new one" wi
 test "the form says why an amount is refused" with test_tabs {
   play(() => {
     ana = accountant()
-    id = add_in_december(ana)
+    id = add_owner(ana, "Ada Finch")
     transfer(ana, id, :deposit, 500.00)
     settle_for(ana, id, 1250.50)
     tab = ana.open_tab("/owners/{id}")
@@ -104,7 +105,7 @@ test "the form says why an amount is refused" with test_tabs {
 test "damage comes out of a deposit, and the owner refunds no more than the rest" {
   play(() => {
     ana = accountant()
-    id = add_in_december(ana)
+    id = add_owner(ana, "Ada Finch")
     ana.send(transferring(ana, id, :deposit, 2000.00, day: before_filming))
     settle_for(ana, id, 450.00)
     expect owed(ana, id) == (0.00, 1550.00)
@@ -123,7 +124,7 @@ test "damage comes out of a deposit, and the owner refunds no more than the rest
 test "a payment is for no more than the deposit leaves, on a day that has come" {
   play(() => {
     ana = accountant()
-    id = add_in_december(ana)
+    id = add_owner(ana, "Ada Finch")
     transfer(ana, id, :deposit, 500.00)
     settle_for(ana, id, 1250.50)
     expect owed(ana, id) == (750.50, 0.00)
@@ -146,7 +147,7 @@ test "a payment is for no more than the deposit leaves, on a day that has come" 
 test "no balance prevents a void or a settlement, and the balance follows each" {
   play(() => {
     ana = accountant()
-    id = add_in_december(ana)
+    id = add_owner(ana, "Ada Finch")
     settle_for(ana, id, 450.00)
     transfer(ana, id, :payment, 450.00)
     ana.send(voiding(ana, id, 2, "Mistyped"))
@@ -161,7 +162,7 @@ test "no balance prevents a void or a settlement, and the balance follows each" 
 test "of two accountants who each clear the balance at once, one succeeds" {
   play(() => {
     both = [accountant(), invited("bea", :accountant).0]
-    id = add_in_december(both[0])
+    id = add_owner(both[0], "Ada Finch")
     kind: Transfer = each(:payment, :refund)
     settle_for(both[0], id, 450.00)
     if kind is :refund { transfer(both[0], id, :deposit, 900.00) }
@@ -175,7 +176,7 @@ test "of two accountants who each clear the balance at once, one succeeds" {
 test "a payment is saved once, with its amount, even if the server crashes" {
   play(() => {
     ana = accountant()
-    id = add_in_december(ana)
+    id = add_owner(ana, "Ada Finch")
     settle_for(ana, id, 450.00)
     same_call = ana.with_header("idempotency-key", "paying")
     call = transferring(ana, id, :payment, 200.00)
@@ -190,7 +191,7 @@ test "a payment is saved once, with its amount, even if the server crashes" {
 test "money moves after the signature, and the owner stays finished" with test_tabs {
   play(() => {
     (ana, leo) = (accountant(), manager("leo"))
-    id = add_in_december(leo)
+    id = add_owner(leo, "Ada Finch")
     settle_for(ana, id, 450.00)
     tab = ana.open_tab("/owners/{id}/form")
     expect tab.is_visible("Location release") and not tab.screen().contains("450")
@@ -227,7 +228,7 @@ test "money moves after the signature, and the owner stays finished" with test_t
 test "the sign-off form says what's to recover, and nothing once it's square" with test_tabs {
   play(() => {
     ana = accountant()
-    id = add_in_december(ana)
+    id = add_owner(ana, "Ada Finch")
     transfer(ana, id, :deposit, 2000.00)
     tab = ana.open_tab("/owners/{id}")
     tab.click("Record a release")
@@ -244,7 +245,7 @@ test "a location manager sees a deposit's kind, date, author and void, and can't
     with test_tabs {
   play(() => {
     (ana, leo) = (accountant(), manager("leo"))
-    id = add_in_december(leo)
+    id = add_owner(leo, "Ada Finch")
     ana.send(transferring(ana, id, :deposit, 2000.00, day: before_filming, memo: "Check 1041"))
     is_voided = each(false, true)
     if is_voided { ana.send(voiding(ana, id, 1, "Wrong owner")) }
@@ -271,9 +272,9 @@ test "a location manager sees a deposit's kind, date, author and void, and can't
 test "a deposit locks its owner for good, and the currency until it's voided" with test_tabs {
   play(() => {
     (ana, leo) = (accountant(), manager("leo"))
-    id = add_in_december(leo)
-    removing = Server.owners.remove(Seen.of(file_of(ana, id).removal else panic("it's offered")))
-    renaming = Server.owners.update(id, Edit.of(details("Ruth Okafor"), details("Leo Marsh")))
+    id = add_owner(leo, "Ada Finch")
+    removal = removing(ana, id)
+    renaming = Server.owners.update(id, Edit.of(details("Ada Finch"), details("Leo Marsh")))
     to_pounds = Server.production.update(Edit.of(Production {}, Production { currency: "GBP" }))
     transfer(ana, id, :deposit, 2000.00)
     expect ana.send(to_pounds) fails e and e.message.contains("The currency can't be changed")
@@ -283,7 +284,7 @@ test "a deposit locks its owner for good, and the currency until it's voided" wi
     }
 
     expect ana.open_tab("/owners/{id}").texts(css(".entry p")) == ["$2,000.00"]
-    expect ana.send(removing) fails e and e.message.contains("their file has to stay")
+    expect ana.send(removal) fails e and e.message.contains("their file has to stay")
     expect leo.send(renaming) fails e and e.kind is :forbidden
     expect file_of(ana, id).removal is none and not file_of(leo, id).may_change_particulars
   })
@@ -295,7 +296,7 @@ test "a payment from an old form is refused though it fits, until its accountant
     with test_tabs {
   play(() => {
     (ana, (bea, _), leo) = (accountant(), invited("bea", :accountant), manager("leo"))
-    id = add_in_december(leo)
+    id = add_owner(leo, "Ada Finch")
     settle_for(ana, id, 450.00)
     (anas, beas) = (ana.open_tab("/owners/{id}"), bea.open_tab("/owners/{id}"))
     begin(anas, :payment, "200")
@@ -308,7 +309,7 @@ test "a payment from an old form is refused though it fits, until its accountant
 
     wait(3s)
     begin(anas, :payment, "50")
-    leo.send(Server.entries.add_visit(id, december(3), Visit { purpose: :reshoot }))
+    return_to(leo, id, december(3))
     wait(3s)
     anas.click("Save payment")
     expect headline(anas) == "Square"
@@ -326,8 +327,8 @@ test "a payment from an old form is refused though it fits, until its accountant
 test "a transfer is refused if the money, the names or the currency have changed meanwhile" {
   play(() => {
     ana = accountant()
-    id = add_in_december(ana)
-    (ruth, barn) = (details("Ruth Okafor"), details("Ruth Okafor", "The Barn"))
+    id = add_owner(ana, "Ada Finch")
+    (ada, barn) = (details("Ada Finch"), details("Ada Finch", "The Barn"))
     for step in 0..9 {
       old_calls = Transfer.all.map(kind => transferring(ana, id, kind, 1.00))
       match step {
@@ -342,7 +343,7 @@ test "a transfer is refused if the money, the names or the currency have changed
         4 => transfer(ana, id, :refund, 100.00)
         5 => ana.send(voiding(ana, id, 2, "The settlement was mistyped"))
         6 => ana.send(voiding(ana, id, 3, "The payment bounced"))
-        7 => { _ = ana.send(Server.owners.update(id, Edit.of(ruth, barn))) }
+        7 => { _ = ana.send(Server.owners.update(id, Edit.of(ada, barn))) }
         else => {
           _ = ana.send(Server.owners.update(id, Edit.of(barn, details("Bo Finch", "The Barn"))))
         }
@@ -358,15 +359,15 @@ test "a transfer is refused if the money, the names or the currency have changed
 test "a visit, a complaint, a release, a note or a new address doesn't block a transfer" {
   play(() => {
     ana = accountant()
-    (id, ruth) = (add_in_december(ana), details("Ruth Okafor"))
+    (id, ada) = (add_owner(ana, "Ada Finch"), details("Ada Finch"))
     settle_for(ana, id, 450.00)
     old_call = transferring(ana, id, :payment, 450.00)
-    sign_on(ana, id, december(10))
-    ana.send(Server.entries.add_visit(id, december(11), Visit { purpose: :reshoot }))
-    ana.send(Server.entries.add_complaint(id, december(12), "Mud"))
+    sign(ana, id, december(10))
+    return_to(ana, id, december(11))
+    complain(ana, id, december(12), "Mud")
     ana.send(Server.entries.add_note(id, "Left a message"))
     ana.send(voiding(ana, id, 0, "Wrong day"))
-    _ = ana.send(Server.owners.update(id, Edit.of(ruth, Details { ..ruth, address: "Quay" })))
+    _ = ana.send(Server.owners.update(id, Edit.of(ada, Details { ..ada, address: "Quay" })))
     ana.send(old_call)
     expect owed(ana, id) == (0.00, 0.00)
   })
@@ -375,7 +376,7 @@ test "a visit, a complaint, a release, a note or a new address doesn't block a t
 test "a transfer, or its void, blocks a sign-off or a void from an old screen" {
   play(() => {
     ana = accountant()
-    id = add_in_december(ana)
+    id = add_owner(ana, "Ada Finch")
     settle_for(ana, id, 450.00)
     for step in 0..4 {
       old_calls = [signing_off(ana, id, december(20)), voiding(ana, id, 0, "Wrong day")]
