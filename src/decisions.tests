@@ -8,7 +8,7 @@ import ./people
 import ./production { Production }
 import ./scenes {
   accountant, add_owner, complain, december, details, file_of, invited, manager, press_around,
-  return_to, settling, sign, signing_off, voiding,
+  return_to, second_accountant, settling, sign, signing_off, voiding,
 }
 import ./state { Details }
 
@@ -58,7 +58,7 @@ test "nobody else can settle" with test_tabs {
 test "of two accountants who settle at once, one succeeds" {
   play(() => {
     simulate(only: [], () => {
-      both = [accountant(), invited("bea", :accountant).0]
+      both = [accountant(), second_accountant()]
       id = add_owner(both[0], "Ada Finch")
       complain(both[0], id, december(5))
       call = settling(both[0], id, 1, 10.00)
@@ -71,7 +71,7 @@ test "of two accountants who settle at once, one succeeds" {
 
 test "an accountant whose form is open is told that someone else has settled" with test_tabs {
   play(() => {
-    (ana, (bea, _)) = (accountant(), invited("bea", :accountant))
+    (ana, bea) = (accountant(), second_accountant())
     id = add_owner(ana, "Ada Finch")
     complain(ana, id, december(5))
     tab = ana.open_tab("/owners/{id}")
@@ -247,7 +247,7 @@ test "a complaint that overtakes a sign-off on its way to the server blocks it" 
 
 test "a complaint blocks an old screen's sign-off even once it's settled" with test_tabs {
   play(() => {
-    (ana, (bea, _)) = (accountant(), invited("bea", :accountant))
+    (ana, bea) = (accountant(), second_accountant())
     id = add_owner(ana, "Ada Finch")
     (tab, old_call) = (ana.open_tab("/owners/{id}"), signing_off(ana, id, december(20)))
     begin_sign_off(tab, 20)
@@ -405,7 +405,7 @@ test "voiding a mistaken visit puts the release back in force" with test_tabs {
 
 test "two accountants who each void one copy of a visit don't finish the owner" with test_tabs {
   play(() => {
-    (ana, (bea, _)) = (accountant(), invited("bea", :accountant))
+    (ana, bea) = (accountant(), second_accountant())
     id = add_owner(ana, "Ada Finch")
     sign(ana, id, december(3))
     for day in [10, 11] { return_to(ana, id, december(day)) }
@@ -460,7 +460,7 @@ test "correcting an amount reopens the complaint, and then needs a new sign-off"
 
 test "of a settlement and a void of its complaint at once, just one is saved" {
   play(() => {
-    both = [accountant(), invited("bea", :accountant).0]
+    both = [accountant(), second_accountant()]
     id = add_owner(both[0], "Ada Finch")
     complain(both[0], id, december(5))
     racing = [settling(both[0], id, 1, 80.00), voiding(both[1], id, 1, "Wrong owner")]

@@ -5,7 +5,7 @@ import ./scenes { accountant, manager }  // so that stet eval has them
 // Starts the server and runs a scene.
 pub fn play(scene: fn()) {
   settings: [Str] = [
-    "ADMIN_EMAIL=admin@example.com",
+    "ADMIN_EMAIL=ana@example.com",
     "ADMIN_PASSWORD=a-password",
     "SMTP={scenarios.mail_relay_address("smtp")}",
     "MAIL_FROM=app@example.com",

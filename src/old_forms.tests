@@ -10,13 +10,11 @@ import ./overview
 import ./owners
 import ./production { Production }
 import ./scenes {
-  accountant, add_owner, attach, complain, december, details, file_of, invited, manager, return_to,
-  settle_for, sign, sign_in_by_form, signed_in, transfer, voiding,
+  accountant, add_owner, attach, complain, december, details, file_of, manager, return_to,
+  second_accountant, settle_for, sign, sign_in_by_form, signed_in, transfer, voiding,
 }
 
 with scenarios, test_tabs
-
-fn ana_and_bea() -> (TestClient, TestClient) { (invited("ana", :accountant).0, accountant()) }
 
 // Ends this person's other sessions, as when they change their password on another device.
 fn end_session(name: Str) {
@@ -34,7 +32,7 @@ fn says_it_changed(tab: BrowserTab) -> Bool { tab.screen().contains("has changed
 
 test "after signing in again, a sign-off is refused once if a complaint came meanwhile" {
   play(() => {
-    (ana, bea) = ana_and_bea()
+    (ana, bea) = (accountant(), second_accountant())
     id = add_owner(bea, "Ada Finch")
     tab = ana.open_tab("/owners/{id}")
     tab.click("Record a release")
@@ -57,7 +55,7 @@ test "after signing in again, a sign-off is refused once if a complaint came mea
 
 test "after signing in again, a payment that someone else has recorded isn't recorded twice" {
   play(() => {
-    (ana, bea) = ana_and_bea()
+    (ana, bea) = (accountant(), second_accountant())
     id = add_owner(bea, "Ada Finch")
     settle_for(bea, id, 450.00)
     tab = ana.open_tab("/owners/{id}")
@@ -74,7 +72,7 @@ test "after signing in again, a payment that someone else has recorded isn't rec
 
 test "after signing in again, voiding the other copy of a reshoot doesn't finish the owner" {
   play(() => {
-    (ana, bea) = ana_and_bea()
+    (ana, bea) = (accountant(), second_accountant())
     id = add_owner(bea, "Ada Finch")
     sign(bea, id, december(5))
     for _ in 0..2 { return_to(bea, id, december(10)) }
@@ -100,7 +98,7 @@ fn begin_upload(tab: BrowserTab) {
 
 test "a sign-off is refused if a complaint came while its tab was hidden and uploading" {
   play(() => {
-    (ana, bea) = ana_and_bea()
+    (ana, bea) = (accountant(), second_accountant())
     id = add_owner(bea, "Ada Finch")
     tab = ana.open_tab("/owners/{id}")
     begin_upload(tab)
@@ -141,11 +139,12 @@ fn Form.fill_in(self, tab: BrowserTab) {
   if self is not :removal { tab.type(@field, @typed) }
 }
 
+// Whether Ana's decision is on file.
 fn Form.is_saved(self, bea: TestClient, id: Str) -> Bool {
   if bea.send(Server.overview.list()).is_empty() { return true }
   file_of(bea, id).lines.any(
-    line => line.recorded.name == "ana" and line.event is not :note(_)
-      or line.voided?.byline.name == "ana"
+    line => line.recorded.name == "Accountant" and line.event is not :note(_)
+      or line.voided?.byline.name == "Accountant"
   )
 }
 
@@ -220,7 +219,7 @@ test "however a change reaches an open form that it blocks, just the first press
   set_time_limit(5m)
   (form, arrival) = (each(Form.all), each(Arrival.all))
   play(() => {
-    (ana, bea) = ana_and_bea()
+    (ana, bea) = (accountant(), second_accountant())
     id = form.owner(bea)
     tab = ana.open_tab("/owners/{id}")
     arrival.prepare(tab)
@@ -235,7 +234,7 @@ test "so is a press that the change overtakes" {
   set_time_limit(5m)
   form = each(Form.all)
   play(() => {
-    (ana, bea) = ana_and_bea()
+    (ana, bea) = (accountant(), second_accountant())
     id = form.owner(bea)
     tab = ana.open_tab("/owners/{id}")
     form.fill_in(tab)
@@ -248,7 +247,7 @@ test "a double click counts as the first press" {
   set_time_limit(5m)
   form = each(Form.all)
   play(() => {
-    (ana, bea) = ana_and_bea()
+    (ana, bea) = (accountant(), second_accountant())
     id = form.owner(bea)
     tab = ana.open_tab("/owners/{id}")
     form.fill_in(tab)
@@ -265,7 +264,7 @@ test "a short form is also refused for a change that came before it was opened" 
   set_time_limit(5m)
   (form, arrival) = (each(short_forms), each(Arrival.all))
   play(() => {
-    (ana, bea) = ana_and_bea()
+    (ana, bea) = (accountant(), second_accountant())
     id = form.owner(bea)
     tab = ana.open_tab("/owners/{id}")
     arrival.prepare(tab)
@@ -280,7 +279,7 @@ test "that goes for a change which came with the accountant's own note, but not 
   set_time_limit(5m)
   (form, is_blocked) = (each(short_forms), each(true, false))
   play(() => {
-    (ana, bea) = ana_and_bea()
+    (ana, bea) = (accountant(), second_accountant())
     id = form.owner(bea)
     tab = ana.open_tab("/owners/{id}")
     tab.click("Add a note")
@@ -296,7 +295,7 @@ test "that goes for a change which came with the accountant's own note, but not 
 test "after a reload in the middle of a short form's save, the page finds out what became of it" {
   form = each(short_forms)
   play(() => {
-    (ana, bea) = ana_and_bea()
+    (ana, bea) = (accountant(), second_accountant())
     tab = ana.open_tab("/owners/{form.owner(bea)}")
     form.fill_in(tab)
     tab.set_network(:late_request(5s))
@@ -313,7 +312,7 @@ test "a change that doesn't block a form never stops it, however it arrives" {
   // Any entry or file blocks a removal.
   (form, arrival) = (each(Form.all.filter(it => it is not :removal)), each(Arrival.all))
   play(() => {
-    (ana, bea) = ana_and_bea()
+    (ana, bea) = (accountant(), second_accountant())
     id = form.owner(bea)
     tab = ana.open_tab("/owners/{id}")
     arrival.prepare(tab)
@@ -326,7 +325,7 @@ test "a change that doesn't block a form never stops it, however it arrives" {
 
 test "a void is refused once if the other copy was voided before its form was opened" {
   play(() => {
-    (ana, bea) = ana_and_bea()
+    (ana, bea) = (accountant(), second_accountant())
     id = add_owner(bea, "Ada Finch")
     sign(bea, id, december(5))
     for _ in 0..2 { return_to(bea, id, december(10)) }
@@ -368,7 +367,7 @@ test "a removal is refused once if a photo was swapped for another before it was
 
 test "an accountant who removes a file can still remove the owner at the first press" {
   play(() => {
-    (ana, bea) = ana_and_bea()
+    (ana, bea) = (accountant(), second_accountant())
     id = add_owner(bea, "Ada Finch")
     _ = attach(bea, id, 0)
     tab = ana.open_tab("/owners/{id}")

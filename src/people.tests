@@ -5,7 +5,7 @@ import server/scenarios { TestClient, anonymous, checkpoint, kill, start }
 import ./main { play }
 import ./people
 import ./reset
-import ./scenes { accountant, id_of, invited, mailed_code, manager, signed_in }
+import ./scenes { accountant, id_of, invited, mailed_code, manager, second_accountant, signed_in }
 
 test "an accountant invites another, demotes them, and disables them" with scenarios, test_tabs {
   play(() => {
@@ -40,7 +40,7 @@ test "a location manager can't invite anyone, give a role or disable an account"
 test "an accountant can disable another, even the first, but not themselves" with scenarios {
   play(() => {
     ((ann, ann_id), first) = (invited("ann", :accountant), accountant())
-    ann.send(Server.people.set_disabled(id_of(ann, "admin"), true))
+    ann.send(Server.people.set_disabled(id_of(ann, "ana"), true))
     expect first.send(Server.people.list()) fails e and e.kind is :signed_out
     expect ann.send(Server.people.set_disabled(ann_id, true)) fails e and e.kind is :forbidden
   })
@@ -49,7 +49,7 @@ test "an accountant can disable another, even the first, but not themselves" wit
 test "a disabled accountant's invitations work until they're deleted, and they can be enabled"
     with scenarios, test_tabs {
   play(() => {
-    (ana, (bea, _), since) = (accountant(), invited("bea", :accountant), checkpoint())
+    (ana, bea, since) = (accountant(), second_accountant(), checkpoint())
     bea.send(Server.people.invite("Cy", "cy@example.com", :accountant))
     bea.send(Server.people.invite("Di", "di@example.com", :accountant))
     (cys_code, dis_code) = (mailed_code("cy", since), mailed_code("di", since))
@@ -71,7 +71,7 @@ test "a disabled accountant's invitations work until they're deleted, and they c
 test "of two accountants who remove each other at once, one is left" with scenarios {
   play(() => {
     both = [accountant(), invited("ann", :accountant).0]
-    others = [id_of(both[0], "ann"), id_of(both[0], "admin")]
+    others = [id_of(both[0], "ann"), id_of(both[0], "ana")]
     racing = others.map(
       id => each(Server.people.set_disabled(id, true), Server.people.set_role(id, :manager))
     )

@@ -28,8 +28,11 @@ pub const before_filming = Date { year: 2026, month: 11, day: 28 }
 
 // ## People
 
-// Signs in the first accountant, whom the settings in `play` add.
-pub fn accountant() -> TestClient { signed_in("admin") }
+// Signs in Ana, whom the settings in `play` add as the first accountant, named "Accountant".
+pub fn accountant() -> TestClient { signed_in("ana") }
+
+// This is Bea, and a scene can invite her only once.
+pub fn second_accountant() -> TestClient { invited("bea", :accountant).0 }
 
 pub fn manager(name: Str) -> TestClient { invited(name, :manager).0 }
 

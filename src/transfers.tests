@@ -7,9 +7,9 @@ import ./main { play }
 import ./owners
 import ./production { Production }
 import ./scenes {
-  accountant, add_owner, before_filming, complain, december, details, file_of, invited, manager,
-  press_around, removing, return_to, settle_for, settling, sign, signing_off, transfer,
-  transferring, voiding,
+  accountant, add_owner, before_filming, complain, december, details, file_of, manager,
+  press_around, removing, return_to, second_accountant, settle_for, settling, sign, signing_off,
+  transfer, transferring, voiding,
 }
 import ./state { Amount, Details }
 
@@ -161,7 +161,7 @@ test "no balance prevents a void or a settlement, and the balance follows each" 
 
 test "of two accountants who each clear the balance at once, one succeeds" {
   play(() => {
-    both = [accountant(), invited("bea", :accountant).0]
+    both = [accountant(), second_accountant()]
     id = add_owner(both[0], "Ada Finch")
     kind: Transfer = each(:payment, :refund)
     settle_for(both[0], id, 450.00)
@@ -295,7 +295,7 @@ test "a deposit locks its owner for good, and the currency until it's voided" wi
 test "a payment from an old form is refused though it fits, until its accountant looks again"
     with test_tabs {
   play(() => {
-    (ana, (bea, _), leo) = (accountant(), invited("bea", :accountant), manager("leo"))
+    (ana, bea, leo) = (accountant(), second_accountant(), manager("leo"))
     id = add_owner(leo, "Ada Finch")
     settle_for(ana, id, 450.00)
     (anas, beas) = (ana.open_tab("/owners/{id}"), bea.open_tab("/owners/{id}"))
