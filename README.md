@@ -42,7 +42,7 @@ For each request (src/entries.stet, src/decisions.stet, src/transfers.stet, src/
 - A settlement is accepted only if the page had the same names and the same currency. For a transfer, it also has to have had just the settlements and transfers that stand now.
 - Removing an owner destroys no details, entry or file that the page didn't have. That a fair removal is accepted is only tested.
 
-Those last three go by what the page sends. An open form takes in other people's changes as they come, but it sends what it had before them, until a press has been refused. **That part is only tested,** for each form, and each way that a change can reach it (src/old_forms.tests). That the page sends what was typed is only tested too. No proof about a request covers a crash in the middle of it, or a save that the store then refuses.
+Those last three go by what the page sends. An open form takes in other people's changes as they come, but it sends what it had before them, until a press has been refused. **That part is only tested,** for each form, and each way that a change can reach it (src/old_screens.tests). That the page sends what was typed is only tested too. No proof about a request covers a crash in the middle of it, or a save that the store then refuses.
 
 For what a location manager is sent (src/access.stet and src/privacy.stet):
 - No amount or memo, standing or voided, makes any difference to the lists of owners, complaints and releases, to an owner's file, or to the choice of a form's closing words. Nor does it affect whether or how those are refused. Apart from the checks on each save, only one function can read a saved amount, and it only answers an accountant.

@@ -3,14 +3,10 @@ import tasks
 import test_tabs { BrowserTab, css }
 import server/scenarios { TestClient, anonymous, kill, start, wait }
 import ./main { play }
-import ./owners
-import ./people
-import ./production { Production }
 import ./scenes {
-  accountant, add_owner, complain, december, details, file_of, invited, manager, press_around,
-  return_to, second_accountant, settling, sign, signing_off, voiding,
+  accountant, add_owner, begin_sign_off, complain, december, file_of, manager, return_to,
+  second_accountant, settling, sign, signing_off, voiding,
 }
-import ./state { Details }
 
 with scenarios
 
@@ -69,46 +65,6 @@ test "of two accountants who settle at once, one succeeds" {
   })
 }
 
-test "an accountant whose form is open is told that someone else has settled" with test_tabs {
-  play(() => {
-    (ana, bea) = (accountant(), second_accountant())
-    id = add_owner(ana, "Ada Finch")
-    complain(ana, id, december(5))
-    tab = ana.open_tab("/owners/{id}")
-    tab.click("Settle Scratched floor")
-    tab.type("Amount in USD", "90")
-    bea.send(settling(bea, id, 1, 80.00))
-    wait(3s)
-    tab.click("Save settlement")
-    expect tab.is_visible("That complaint has already been settled.")
-  })
-}
-
-test "an amount isn't saved in a currency, or for an owner, that its form didn't have"
-    with test_tabs {
-  play(() => {
-    (ana, leo) = (accountant(), manager("leo"))
-    id = add_owner(leo, "Ada Finch")
-    complain(leo, id, december(5))
-    tab = ana.open_tab("/owners/{id}")
-    tab.click("Settle Scratched floor")
-    tab.type("Amount in USD", "80")
-    press_around(tab, "Save settlement", () => {
-      if each(true, false) {
-        yen = Production { currency: "JPY" }
-        _ = ana.send(Server.production.update(Edit.of(Production {}, yen)))
-      } else {
-        _ = ana.send(Server.owners.update(id, Edit.of(details("Ada Finch"), details("Bo Finch"))))
-      }
-    })
-
-    expect file_of(ana, id).status is :needs_settlement
-    expect tab.has_text(css("dialog"), "has changed since")
-    tab.click("Save settlement")
-    expect file_of(ana, id).status is :needs_signature
-  })
-}
-
 test "a settlement is saved once, with its amount, even if the server crashes" {
   play(() => {
     ana = accountant()
@@ -124,17 +80,12 @@ test "a settlement is saved once, with its amount, even if the server crashes" {
 
 // ## Signing off
 
-fn begin_sign_off(tab: BrowserTab, day: Int) {
-  tab.click("Record a release")
-  tab.type("Signed on", "{december(day)}")
-}
-
 test "an owner is signed off, reopened by a reshoot, and signed off again" with test_tabs {
   play(() => {
     (ana, leo) = (accountant(), manager("leo"))
     id = add_owner(leo, "Ada Finch")
     tab = ana.open_tab("/owners/{id}")
-    begin_sign_off(tab, 3)
+    begin_sign_off(tab, december(3))
     tab.click("Sign off")
     expect tab.is_visible("Finished") and not tab.is_visible("Record a release")
 
@@ -143,7 +94,7 @@ test "an owner is signed off, reopened by a reshoot, and signed off again" with 
     expect tab.is_visible("Their release has been overtaken. Ask the owner to sign a new one.")
     expect tab.texts(css(".overtakers")) == ["Overtaken by the reshoot on Dec 10, 2026."]
 
-    begin_sign_off(tab, 9)
+    begin_sign_off(tab, december(9))
     expect tab.texts(css(".covered li")) == ["Filming on Dec 1, 2026", "Reshoot on Dec 10, 2026"]
     tab.click("Sign off")
     expect tab.has_text(css("dialog"), "That's before the latest visit or complaint")
@@ -221,132 +172,6 @@ test "nobody else can sign off" with test_tabs {
   })
 }
 
-test "an accountant who has been demoted can't sign off from the screen that they had" {
-  play(() => {
-    (bea, bea_id) = invited("bea", :accountant)
-    old_call = signing_off(bea, add_owner(bea, "Ada Finch"), december(2))
-    accountant().send(Server.people.set_role(bea_id, :manager))
-    expect bea.send(old_call) fails e and e.kind is :forbidden
-  })
-}
-
-test "a complaint that overtakes a sign-off on its way to the server blocks it" with test_tabs {
-  play(() => {
-    (ana, leo) = (accountant(), manager("leo"))
-    id = add_owner(leo, "Ada Finch")
-    tab = ana.open_tab("/owners/{id}")
-    begin_sign_off(tab, 20)
-    tab.set_network(:late_request(2s))
-    tab.click("Sign off")
-    complain(leo, id, december(5))
-    wait(10s)
-    expect tab.is_visible("A complaint was added meanwhile, so this owner hasn't been signed off.")
-    expect sign(ana, id, december(20)) fails e and e.message.contains("A complaint is still open")
-  })
-}
-
-test "a complaint blocks an old screen's sign-off even once it's settled" with test_tabs {
-  play(() => {
-    (ana, bea) = (accountant(), second_accountant())
-    id = add_owner(ana, "Ada Finch")
-    (tab, old_call) = (ana.open_tab("/owners/{id}"), signing_off(ana, id, december(20)))
-    begin_sign_off(tab, 20)
-    complain(bea, id, december(5))
-    wait(3s)
-    expect tab.is_visible("A complaint is now open. It has to be settled first.")
-    bea.send(settling(bea, id, 1, 80.00))
-    wait(3s)
-
-    expect ana.send(old_call) fails e and e.message.contains("A complaint was added meanwhile")
-    tab.click("Sign off")
-    expect tab.has_text(css("dialog"), "has changed since")
-    expect file_of(ana, id).status is :needs_signature
-    tab.click("Sign off")
-    expect file_of(ana, id).status is :finished
-  })
-}
-
-test "a visit blocks an old screen's sign-off too, but a note doesn't" {
-  play(() => {
-    ana = accountant()
-    id = add_owner(ana, "Ada Finch")
-    before_visit = signing_off(ana, id, december(20))
-    return_to(ana, id, december(5))
-    expect ana.send(before_visit) fails e and e.code == "changed_elsewhere"
-
-    before_note = signing_off(ana, id, december(20))
-    ana.send(Server.entries.add_note(id, "It's in the post"))
-    ana.send(before_note)
-    expect sign(ana, id, december(21)) fails e
-      and e.message == "This owner has already been signed off."
-  })
-}
-
-test "a settlement alone blocks an old screen's sign-off" {
-  play(() => {
-    ana = accountant()
-    id = add_owner(ana, "Ada Finch")
-    complain(ana, id, december(5))
-    old_call = signing_off(ana, id, december(20))
-    ana.send(settling(ana, id, 1, 80.00))
-    expect ana.send(old_call) fails e and e.code == "changed_elsewhere"
-    sign(ana, id, december(20))
-  })
-}
-
-test "a void alone blocks an old screen's sign-off, unless it's of a note" {
-  play(() => {
-    ana = accountant()
-    id = add_owner(ana, "Ada Finch")
-    sign(ana, id, december(2))
-    complain(ana, id, december(5))
-    ana.send(settling(ana, id, 2, 80.00))
-    ana.send(Server.entries.add_note(id, "It's in the post"))
-
-    // These are the visit, the release, the settlement and its complaint.
-    for number in [0, 1, 3, 2] {
-      old_call = signing_off(ana, id, december(20))
-      ana.send(voiding(ana, id, number, "Wrong owner"))
-      expect ana.send(old_call) fails e and e.code == "changed_elsewhere"
-    }
-
-    return_to(ana, id, december(7))
-    with_the_note = signing_off(ana, id, december(20))
-    ana.send(voiding(ana, id, 4, "Wrong owner"))
-    ana.send(with_the_note)
-  })
-}
-
-test "a complaint that's added and then voided meanwhile doesn't block a sign-off" {
-  play(() => {
-    ana = accountant()
-    id = add_owner(ana, "Ada Finch")
-    old_call = signing_off(ana, id, december(20))
-    complain(ana, id, december(25))
-    ana.send(voiding(ana, id, 1, "Wrong owner"))
-    ana.send(old_call)
-    expect file_of(ana, id).status is :finished
-  })
-}
-
-test "a sign-off from an old screen doesn't finish an owner who has been renamed" {
-  play(() => {
-    (ana, leo) = (accountant(), manager("leo"))
-    id = add_owner(leo, "Ada Finch")
-    (ada, old_call) = (details("Ada Finch"), signing_off(ana, id, december(20)))
-    other = each(details("Bo Finch"), details("Ada Finch", "The Barn"))
-    _ = leo.send(Server.owners.update(id, Edit.of(ada, other)))
-    expect ana.send(old_call) fails e and e.code == "changed_elsewhere"
-
-    _ = leo.send(Server.owners.update(id, Edit.of(other, Details {
-      ..ada,
-      address: "1 Mill Lane",
-    })))
-
-    ana.send(old_call)
-  })
-}
-
 test "whichever of a complaint and a sign-off comes first, no release is left in force" {
   play(() => {
     simulate(only: [], () => {
@@ -369,7 +194,7 @@ test "a sign-off is saved once on a bad network, and outlasts a restart" with te
     ana = accountant()
     id = add_owner(ana, "Ada Finch")
     tab = ana.open_tab("/owners/{id}")
-    begin_sign_off(tab, 20)
+    begin_sign_off(tab, december(20))
     tab.set_network(each(:lost_request(1), :lost_reply(1)))
     tab.click("Sign off")
     wait(45s)
@@ -400,38 +225,6 @@ test "voiding a mistaken visit puts the release back in force" with test_tabs {
     expect tab.is_visible("Voided by Accountant on Mar 1, 2027: That was next door")
     expect ana.send(voiding(ana, id, 2, "Again")) fails e and e.message.contains("already")
     expect ana.send(voiding(ana, id, -1, "What?")) fails e and e.kind is :not_found
-  })
-}
-
-test "two accountants who each void one copy of a visit don't finish the owner" with test_tabs {
-  play(() => {
-    (ana, bea) = (accountant(), second_accountant())
-    id = add_owner(ana, "Ada Finch")
-    sign(ana, id, december(3))
-    for day in [10, 11] { return_to(ana, id, december(day)) }
-
-    tab = ana.open_tab("/owners/{id}")
-    tab.click("Void the reshoot on Dec 10, 2026")
-    tab.type("Why it's void", "Logged twice")
-    press_around(tab, "Void it", () => bea.send(voiding(bea, id, 3, "Logged twice")))
-    expect file_of(ana, id).status is :needs_signature
-    expect tab.has_text(css("dialog"), "has changed since")
-    tab.click("Void it")
-    expect file_of(ana, id).status is :finished
-  })
-}
-
-test "an accountant's own change doesn't make their screen old" with test_tabs {
-  play(() => {
-    ana = accountant()
-    tab = ana.open_tab("/owners/{add_owner(ana, "Ada Finch")}")
-    tab.click("Log a visit")
-    tab.click("Save visit")
-    wait(3s)
-    tab.click("Void the filming on Dec 1, 2026")
-    tab.type("Why it's void", "Wrong day")
-    tab.click("Void it")
-    expect tab.texts(css(".timeline .badge")) == ["Voided"]
   })
 }
 

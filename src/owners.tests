@@ -6,8 +6,8 @@ import ./complaints
 import ./main { play }
 import ./overview
 import ./scenes {
-  accountant, add_owner, attach, complain, december, details, file_of, manager, press_around,
-  removing, return_to, settling, sign, voiding,
+  accountant, add_owner, attach, complain, december, details, file_of, manager, removing, settling,
+  sign, voiding,
 }
 
 test "an owner is added by the form, and listed" with scenarios, test_tabs {
@@ -95,41 +95,14 @@ test "an accountant removes an owner who was added by mistake" with scenarios, t
   })
 }
 
-test "an owner isn't removed by a manager, from an old screen, or after a complaint"
-    with scenarios {
+test "an owner isn't removed by a manager, or after a complaint" with scenarios {
   play(() => {
     (ana, leo) = (accountant(), manager("leo"))
     id = add_owner(leo, "Ada Finch")
     call = removing(ana, id)
     expect leo.send(call) fails e and e.kind is :forbidden
-    return_to(leo, id, december(2))
-    expect ana.send(call) fails e and e.code == "changed_elsewhere"
     complain(leo, id, december(3))
     expect ana.send(call) fails e and e.message.contains("their file has to stay")
-  })
-}
-
-test "removing an owner destroys nothing that was added meanwhile" with scenarios, test_tabs {
-  play(() => {
-    (ana, leo) = (accountant(), manager("leo"))
-    (id, ada) = (add_owner(leo, "Ada Finch"), details("Ada Finch"))
-    tab = ana.open_tab("/owners/{id}")
-    tab.click("Remove owner")
-    press_around(tab, "Remove", () => {
-      match each("photo", "note", "address") {
-        "photo" => { _ = attach(leo, id, 0) }
-        "note" => leo.send(Server.entries.add_note(id, "We did film here"))
-        else => {
-          _ = leo.send(Server.owners.update(id, Edit.of(ada, Details { ..ada, address: "Quay" })))
-        }
-      }
-    })
-
-    expect ana.send(Server.overview.list()).size == 1
-    expect tab.screen().contains("has changed since")
-    tab.click("Remove owner")
-    tab.click("Remove")
-    expect ana.send(Server.overview.list()).is_empty()
   })
 }
 

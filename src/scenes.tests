@@ -1,7 +1,7 @@
 // What scenes are written with. A helper whose name ends in "ing" gives the call that its client's
 // screen would make as the file is now, to send later or in a race.
 import calls { ExportCall, Seen, Upload }
-import test_tabs { BrowserTab }
+import test_tabs { BrowserTab, css }
 import time { Date }
 import server/scenarios {
   Checkpoint, TestClient, anonymous, as_user, becomes_true, checkpoint, last_as_reply, wait,
@@ -16,7 +16,7 @@ import ./owners
 import ./people
 import ./reset
 import ./roles { Role }
-import ./state { Amount, Details }
+import ./state { Amount, Details, Money }
 import ./transfers { TransferAmount }
 
 // ## Days
@@ -85,6 +85,12 @@ pub fn add_owner(
 }
 
 pub fn file_of(client: TestClient, id: Str) -> OwnerFile { client.send(Server.owner_file.get(id)) }
+
+// What's to pay, and what's to recover.
+pub fn owed(ana: TestClient, id: Str) -> (Money, Money) {
+  sums = file_of(ana, id).balance else panic("an accountant is sent it")
+  (sums.to_pay, sums.to_recover)
+}
 
 pub fn removing(client: TestClient, id: Str) -> ExportCall<()> {
   Server.owners.remove(Seen.of(file_of(client, id).removal else panic("it isn't offered")))
@@ -168,20 +174,17 @@ pub fn attach(client: TestClient, id: Str, number: Int, contents: Str = pdf) -> 
   copy file_of(client, id).lines[number].files[0].id
 }
 
-// ## Old screens
+// ## On the page
 
-// Tries both ways for a change to go unseen: it's drawn just before the press, or it overtakes the
-// call on its way to the server.
-pub fn press_around(tab: BrowserTab, button: Str, change: fn()) {
-  if each(true, false) {
-    change()
-    wait(3s)
-    tab.click(button)
-  } else {
-    tab.set_network(:late_request(2s))
-    tab.click(button)
-    change()
-    wait(10s)
-    tab.set_network(:ok)
-  }
+pub fn begin_sign_off(tab: BrowserTab, day: Date) {
+  tab.click("Record a release")
+  tab.type("Signed on", "{day}")
 }
+
+pub fn begin_transfer(tab: BrowserTab, kind: Transfer, amount: Str) {
+  tab.click("Record a {kind.name}")
+  tab.type("Amount in USD", amount)
+}
+
+// The balance, as the owner's file words it.
+pub fn headline(tab: BrowserTab) -> Text { tab.texts(css(".card .headline")).join("") }

@@ -7,26 +7,11 @@ import ./main { play }
 import ./owners
 import ./production { Production }
 import ./scenes {
-  accountant, add_owner, before_filming, complain, december, details, file_of, manager,
-  press_around, removing, return_to, second_accountant, settle_for, settling, sign, signing_off,
-  transfer, transferring, voiding,
+  accountant, add_owner, before_filming, begin_transfer, december, details, file_of, headline,
+  manager, owed, removing, second_accountant, settle_for, settling, transfer, transferring, voiding,
 }
-import ./state { Amount, Details }
 
 with scenarios
-
-// What's to pay, and what's to recover.
-fn owed(ana: TestClient, id: Str) -> (Money, Money) {
-  sums = file_of(ana, id).balance else panic("an accountant is sent it")
-  (sums.to_pay, sums.to_recover)
-}
-
-fn begin(tab: BrowserTab, kind: Transfer, amount: Str) {
-  tab.click("Record a {kind.name}")
-  tab.type("Amount in USD", amount)
-}
-
-fn headline(tab: BrowserTab) -> Text { tab.texts(css(".card .headline")).join("") }
 
 // ## The balance
 
@@ -37,18 +22,18 @@ test "the owner's file shows the balance and its four sums, as each form is save
     tab = ana.open_tab("/owners/{id}")
     expect headline(tab) == "Square"
 
-    begin(tab, :deposit, "500")
+    begin_transfer(tab, :deposit, "500")
     tab.type("Day of the deposit", "2026-11-28")
     tab.type("Memo (optional)", "Check 1041")
     tab.click("Save deposit")
     expect headline(tab) == "To recover $500.00"
-    begin(tab, :refund, "120.25")
+    begin_transfer(tab, :refund, "120.25")
     tab.click("Save refund")
     expect headline(tab) == "To recover $379.75"
 
     settle_for(ana, id, 1250.50)
     wait(3s)
-    begin(tab, :payment, "700")
+    begin_transfer(tab, :payment, "700")
     expect tab.texts(css("dialog .headline")) == ["To pay $870.75"]
     tab.click("Save payment")
     expect headline(tab) == "To pay $170.75"
@@ -287,109 +272,5 @@ test "a deposit locks its owner for good, and the currency until it's voided" wi
     expect ana.send(removal) fails e and e.message.contains("their file has to stay")
     expect leo.send(renaming) fails e and e.kind is :forbidden
     expect file_of(ana, id).removal is none and not file_of(leo, id).may_change_particulars
-  })
-}
-
-// ## Old screens
-
-test "a payment from an old form is refused though it fits, until its accountant looks again"
-    with test_tabs {
-  play(() => {
-    (ana, bea, leo) = (accountant(), second_accountant(), manager("leo"))
-    id = add_owner(leo, "Ada Finch")
-    settle_for(ana, id, 450.00)
-    (anas, beas) = (ana.open_tab("/owners/{id}"), bea.open_tab("/owners/{id}"))
-    begin(anas, :payment, "200")
-    begin(beas, :payment, "200")
-    press_around(beas, "Save payment", () => anas.click("Save payment"))
-    expect beas.has_text(css("dialog"), "has changed since") and owed(ana, id) == (250.00, 0.00)
-    expect beas.texts(css("dialog .headline")) == ["To pay $250.00"]
-    beas.click("Save payment")
-    expect owed(ana, id) == (50.00, 0.00)
-
-    wait(3s)
-    begin(anas, :payment, "50")
-    return_to(leo, id, december(3))
-    wait(3s)
-    anas.click("Save payment")
-    expect headline(anas) == "Square"
-
-    beas.click("Record a release")
-    beas.type("Signed on", "2026-12-10")
-    transfer(ana, id, :deposit, 300.00)
-    wait(3s)
-    beas.click("Sign off")
-    expect beas.has_text(css("dialog"), "has changed since")
-    expect file_of(ana, id).status is :needs_signature
-  })
-}
-
-test "a transfer is refused if the money, the names or the currency have changed meanwhile" {
-  play(() => {
-    ana = accountant()
-    id = add_owner(ana, "Ada Finch")
-    (ada, barn) = (details("Ada Finch"), details("Ada Finch", "The Barn"))
-    for step in 0..9 {
-      old_calls = Transfer.all.map(kind => transferring(ana, id, kind, 1.00))
-      match step {
-        0 => {
-          _ = ana.send(
-            Server.production.update(Edit.of(Production {}, Production { currency: "GBP" }))
-          )
-        }
-        1 => settle_for(ana, id, 450.00)
-        2 => transfer(ana, id, :payment, 100.00)
-        3 => transfer(ana, id, :deposit, 900.00)
-        4 => transfer(ana, id, :refund, 100.00)
-        5 => ana.send(voiding(ana, id, 2, "The settlement was mistyped"))
-        6 => ana.send(voiding(ana, id, 3, "The payment bounced"))
-        7 => { _ = ana.send(Server.owners.update(id, Edit.of(ada, barn))) }
-        else => {
-          _ = ana.send(Server.owners.update(id, Edit.of(barn, details("Bo Finch", "The Barn"))))
-        }
-      }
-
-      for call in old_calls {
-        expect ana.send(call) fails e and e.code == "changed_elsewhere"
-      }
-    }
-  })
-}
-
-test "a visit, a complaint, a release, a note or a new address doesn't block a transfer" {
-  play(() => {
-    ana = accountant()
-    (id, ada) = (add_owner(ana, "Ada Finch"), details("Ada Finch"))
-    settle_for(ana, id, 450.00)
-    old_call = transferring(ana, id, :payment, 450.00)
-    sign(ana, id, december(10))
-    return_to(ana, id, december(11))
-    complain(ana, id, december(12), "Mud")
-    ana.send(Server.entries.add_note(id, "Left a message"))
-    ana.send(voiding(ana, id, 0, "Wrong day"))
-    _ = ana.send(Server.owners.update(id, Edit.of(ada, Details { ..ada, address: "Quay" })))
-    ana.send(old_call)
-    expect owed(ana, id) == (0.00, 0.00)
-  })
-}
-
-test "a transfer, or its void, blocks a sign-off or a void from an old screen" {
-  play(() => {
-    ana = accountant()
-    id = add_owner(ana, "Ada Finch")
-    settle_for(ana, id, 450.00)
-    for step in 0..4 {
-      old_calls = [signing_off(ana, id, december(20)), voiding(ana, id, 0, "Wrong day")]
-      match step {
-        0 => transfer(ana, id, :payment, 100.00)
-        1 => transfer(ana, id, :deposit, 900.00)
-        2 => transfer(ana, id, :refund, 100.00)
-        else => ana.send(voiding(ana, id, 4, "Wrong owner"))
-      }
-
-      for call in old_calls {
-        expect ana.send(call) fails e and e.code == "changed_elsewhere"
-      }
-    }
   })
 }
