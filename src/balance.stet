@@ -1,27 +1,17 @@
 // Who owes whom. Like a status, it's worked out each time, so it can't fall behind.
 import server/backend { User }
+import ../share/bookkeeping { Balance, Money }
 import ./access
 import ./brief
 import ./history { Entry, Transfer }
-import ./state { Money, State }
-
-// The sums of one owner's standing entries, which are all in the production's currency. What's owed
-// has a field for each direction, so that there's no minus sign to show.
-pub data Balance {
-  deposits: Money,
-  settled: Money,
-  paid: Money,
-  refunded: Money,
-  to_pay: Money,
-  to_recover: Money,
-}
+import ./state { State }
 
 // The most that may be recorded now. A deposit has no limit.
-pub fn Balance.limit_on(self, kind: Transfer) -> Money? {
+pub fn limit_on(sums: Balance, kind: Transfer) -> Money? {
   match kind {
     :deposit => none
-    :payment => @to_pay
-    :refund => @to_recover
+    :payment => sums.to_pay
+    :refund => sums.to_recover
   }
 }
 

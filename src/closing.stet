@@ -1,5 +1,5 @@
 // Which words close an owner's release form. They're never saved, so nothing else depends on them.
-import ./balance { Balance }
+import ../share/bookkeeping { Balance }
 import ./state { Owner }
 
 pub type Closing = square | to_pay | to_recover | any_balance
@@ -8,7 +8,9 @@ pub type Closing = square | to_pay | to_recover | any_balance
 // those that fit any balance, unless they can see for themselves that there's no money.
 pub fn closing_for(owner: Owner, balance: Balance?) -> Closing {
   sums = balance else return if owner.has_standing_amount() { :any_balance } else { :square }
-  if sums.to_pay > 0 { return :to_pay }
-  if sums.to_recover > 0 { return :to_recover }
-  :square
+  match sums.owing() {
+    :square => :square
+    :to_pay(_) => :to_pay
+    :to_recover(_) => :to_recover
+  }
 }

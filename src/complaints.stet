@@ -2,8 +2,9 @@
 import fields
 import time { Date }
 import server/backend { User }
+import ../share/bookkeeping { Money }
 import ./access
-import ./state { Details, Money, Owner, State }
+import ./state { Details, Owner, State }
 
 // `amount` and `memo` are only sent to an accountant.
 pub data ListedComplaint {

@@ -5,7 +5,7 @@ import random { Rng }
 import test_tabs { css }
 import time { Date }
 import server/scenarios { TestClient }
-import ./balance { Balance }
+import ../share/bookkeeping { Balance, Money }
 import ./complaints
 import ./entries
 import ./history { Release, Visit }
@@ -18,7 +18,7 @@ import ./releases
 import ./scenes {
   accountant, add_owner, december, file_of, manager, settling, signing_off, transferring, voiding,
 }
-import ./state { Amount, Details, Money }
+import ./state { Amount, Details }
 import ./statement
 import ./transfers { TransferAmount }
 

@@ -1,7 +1,7 @@
 // A slow, plain model of one owner's file, written from SPEC.md and NOTES.md. It calls none of the
 // app's code, and drawn.tests compares the server with it.
 import time { Date }
-import ./state { Money }
+import ../share/bookkeeping { Money }
 
 pub type Kind =
   | visit

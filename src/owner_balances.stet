@@ -2,8 +2,9 @@
 import fields
 import unicode
 import server/backend { User }
+import ../share/bookkeeping { Balance }
 import ./access
-import ./balance { Balance, balance_of }
+import ./balance { balance_of }
 import ./roles
 import ./state { Details, State }
 import ./status { Status, status_of }

@@ -1,9 +1,10 @@
 // Everything about one owner, as the page shows it.
 import time { Date }
 import server/backend { User }
+import ../share/bookkeeping { Balance, Money }
 import ./access
 import ./account
-import ./balance { Balance, balance_of }
+import ./balance { balance_of }
 import ./brief
 import ./closing { Closing, closing_for }
 import ./history { Entry, Event, Stamp }
@@ -11,7 +12,7 @@ import ./marks { Mark, mark_of }
 import ./others_work { OthersWork }
 import ./roles
 import ./snapshots { Ledger, Payee, Removal, Review }
-import ./state { Attachment, Details, Money, Owner, SavedAmount, State }
+import ./state { Attachment, Details, Owner, SavedAmount, State }
 import ./status { Status, is_open_complaint, is_reopened, overtakers, status_of }
 
 pub data OwnerFile {

@@ -2,11 +2,12 @@
 // was changed. `was` is none for one who is being added, and `now` for one who is being removed.
 import time { Date }
 import server/private_rows { Reader }
+import ../share/bookkeeping { Money }
 import ./access
 import ./brief
 import ./history { Change, Entry, Particulars }
 import ./objections
-import ./state { Money, Owner, State }
+import ./state { Owner, State }
 import ./status { status_of }
 
 fn entries(owner: Owner?) -> List<Entry> { owner?.entries else [] }

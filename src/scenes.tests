@@ -6,6 +6,7 @@ import time { Date }
 import server/scenarios {
   Checkpoint, TestClient, anonymous, as_user, becomes_true, checkpoint, last_as_reply, wait,
 }
+import ../share/bookkeeping { Money }
 import ./account
 import ./attachments
 import ./decisions
@@ -16,7 +17,7 @@ import ./owners
 import ./people
 import ./reset
 import ./roles { Role }
-import ./state { Amount, Details, Money }
+import ./state { Amount, Details }
 import ./transfers { TransferAmount }
 
 // ## Days

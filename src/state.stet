@@ -6,6 +6,7 @@ import server/members
 import server/private_rows { Private }
 import server/saved_state
 import server/store
+import ../share/bookkeeping { Money }
 import ./access
 import ./history { Detail, Entry, Name, Particulars, Remark }
 import ./production { Currency, Production }
@@ -43,8 +44,6 @@ pub data OwnerIndexes { identity: store.Index<(Text, Text)> }
 pub OwnerIndexes is store.Indexes<Text, Owner> {
   fn add_keys(edit self, _id: Text, owner: Owner) { @identity.add(owner.details.identity()) }
 }
-
-pub type Money = Decimal(2)
 
 // The limit leaves room to add up any number of amounts that the server could hold.
 pub type Amount = Money where 0 <= it <= 999_999_999, "Enter an amount from 0 to 999,999,999."

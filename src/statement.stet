@@ -1,12 +1,13 @@
 // An owner's account as it's printed for them, so it has no memos and nothing that's void.
 import time { Date }
 import server/backend { Now, User }
+import ../share/bookkeeping { Balance, Money }
 import ./access
-import ./balance { Balance, balance_of }
+import ./balance { balance_of }
 import ./history { Entry, Event, Particulars }
 import ./production { Production }
 import ./roles
-import ./state { Money, State }
+import ./state { State }
 import ./status { has_open_complaint }
 
 pub data Statement {

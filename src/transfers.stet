@@ -3,14 +3,15 @@ import calls { Seen }
 import time { Date }
 import server/backend { Tx, User }
 import server/private_rows { Private }
+import ../share/bookkeeping { Money }
 import ./access
-import ./balance { balance_of, grows_by_the_new_entry }
+import ./balance { balance_of, grows_by_the_new_entry, limit_on }
 import ./brief
 import ./entries
 import ./history { Remark, Transfer }
 import ./roles
 import ./snapshots { Ledger }
-import ./state { Money, SavedAmount, State }
+import ./state { SavedAmount, State }
 
 pub type TransferAmount = Money
   where 0.01 <= it <= 999_999_999, "Enter an amount from 0.01 to 999,999,999."
@@ -61,9 +62,8 @@ export mutation record(
   owner = access.owner_to_change(db, user, tx, id)
   currency = copy db.production.currency
   seen.check_unchanged(Ledger(id, owner, currency))
-  if balance_of(db, user, id, owner.entries).limit_on(kind) is some(limit) and amount > limit {
-    fail too_much(kind, limit, currency)
-  }
+  sums = balance_of(db, user, id, owner.entries)
+  if limit_on(sums, kind) is some(limit) and amount > limit { fail too_much(kind, limit, currency) }
 
   number = entries.record(user, edit db, tx, id, :transfer(kind), day)
   db.amounts.insert((id, number), Private(access.accounts_office, SavedAmount {

@@ -1,7 +1,7 @@
 // An owner's balance, and the forms that move it. Only accountants are shown these.
 import icons { Icon }
 import time { Date }
-import ../../src/balance { Balance }
+import ../../share/bookkeeping { Balance }
 import ../../src/history { Remark, Transfer }
 import ../../src/owner_file { OwnerFile }
 import ../../src/transfers { TransferAmount }
@@ -39,9 +39,11 @@ view Sums(sums: Balance, currency: Str) {
 }
 
 fn headline(sums: Balance, currency: Str) -> Text {
-  if sums.to_pay > 0 { return "To pay {money(sums.to_pay, currency)}" }
-  if sums.to_recover > 0 { return "To recover {money(sums.to_recover, currency)}" }
-  "Square"
+  match sums.owing() {
+    :square => "Square"
+    :to_pay(amount) => "To pay {money(amount, currency)}"
+    :to_recover(amount) => "To recover {money(amount, currency)}"
+  }
 }
 
 table title(kind: Transfer) -> Str {

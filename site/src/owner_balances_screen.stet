@@ -2,10 +2,9 @@
 import fields
 import icons { Icon }
 import extra/data_table { FilterOption, column }
-import ../../src/balance { Balance }
+import ../../share/bookkeeping { Balance, Money }
 import ../../src/owner_balances { ListedBalance }
 import ../../src/production
-import ../../src/state { Money }
 import ../../src/status { Status }
 import ./badges { tone }
 import ./layout { Shell }

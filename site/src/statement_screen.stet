@@ -64,14 +64,10 @@ fn name_of(event: Event) -> Text {
 }
 
 fn who_owes_whom(printed: Statement) -> Text {
-  (sums, currency) = (printed.balance, printed.production.currency)
-  if sums.to_pay > 0 {
-    return "The production is to pay {money(sums.to_pay, currency)} to the owner."
+  currency = printed.production.currency
+  match printed.balance.owing() {
+    :square => "The account is square, so neither owes the other anything."
+    :to_pay(amount) => "The production is to pay {money(amount, currency)} to the owner."
+    :to_recover(amount) => "The owner is to return {money(amount, currency)} to the production."
   }
-
-  if sums.to_recover > 0 {
-    return "The owner is to return {money(sums.to_recover, currency)} to the production."
-  }
-
-  "The account is square, so neither owes the other anything."
 }

@@ -1,9 +1,9 @@
 // How the page words events and amounts.
 import locale
 import time { Date }
+import ../../share/bookkeeping { Money }
 import ../../src/history { Event }
 import ../../src/owner_file { OwnerFile }
-import ../../src/state { Money }
 
 pub fn kind_of(event: Event) -> Text {
   match event {
@@ -28,10 +28,9 @@ pub fn money(amount: Money, currency: Str) -> Text { locale.money(amount, curren
 // As in "$450.00 is still to pay." It's none if the account is square, or the user may not know.
 pub fn still_owed(file: OwnerFile) -> Text? {
   (sums, currency) = (try file.balance, file.payee.currency)
-  if sums.to_pay > 0 { return "{money(sums.to_pay, currency)} is still to pay." }
-  if sums.to_recover > 0 {
-    return "{money(sums.to_recover, currency)} is still to recover."
+  match sums.owing() {
+    :square => none
+    :to_pay(amount) => "{money(amount, currency)} is still to pay."
+    :to_recover(amount) => "{money(amount, currency)} is still to recover."
   }
-
-  none
 }
