@@ -1,7 +1,7 @@
 // An owner's balance, and the forms that move it. Only accountants are shown these.
 import icons { Icon }
 import time { Date }
-import ../../share/bookkeeping { Balance }
+import ../../share/bookkeeping { Balance, Figure }
 import ../../src/history { Remark, Transfer }
 import ../../src/owner_file { OwnerFile }
 import ../../src/transfers { TransferAmount }
@@ -31,10 +31,9 @@ pub view BalanceCard(file: OwnerFile, sums: Balance) {
 view Sums(sums: Balance, currency: Str) {
   <p class="headline">{headline(sums, currency)}</p>
   <dl class="sums">
-    <div><dt>"Deposits"</dt><dd>{money(sums.deposits, currency)}</dd></div>
-    <div><dt>"Settled"</dt><dd>{money(sums.settled, currency)}</dd></div>
-    <div><dt>"Paid"</dt><dd>{money(sums.paid, currency)}</dd></div>
-    <div><dt>"Refunded"</dt><dd>{money(sums.refunded, currency)}</dd></div>
+    for figure in Figure.all.filter(it => it.is_sum) key figure {
+      <div><dt>{figure.label}</dt><dd>{money(figure.within(sums), currency)}</dd></div>
+    }
   </dl>
 }
 

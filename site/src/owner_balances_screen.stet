@@ -2,7 +2,7 @@
 import fields
 import icons { Icon }
 import extra/data_table { FilterOption, column }
-import ../../share/bookkeeping { Balance, Money }
+import ../../share/bookkeeping { Figure }
 import ../../src/owner_balances { ListedBalance }
 import ../../src/production
 import ../../src/status { Status }
@@ -10,28 +10,7 @@ import ./badges { tone }
 import ./layout { Shell }
 import ./wording { money }
 
-// Each is named for its field of a Balance.
-table Figure | label: Str {
-  deposits   | "Deposits"
-  settled    | "Settled"
-  paid       | "Paid"
-  refunded   | "Refunded"
-  to_pay     | "To pay"
-  to_recover | "To recover"
-}
-
-fn Figure.field(self) -> Text { "item.balance.{@name}" }
-
-fn Figure.within(self, sums: Balance) -> Money {
-  match self {
-    :deposits => sums.deposits
-    :settled => sums.settled
-    :paid => sums.paid
-    :refunded => sums.refunded
-    :to_pay => sums.to_pay
-    :to_recover => sums.to_recover
-  }
-}
+fn field_of(figure: Figure) -> Text { "item.balance.{figure.name}" }
 
 view OwnerBalancesScreen() at "/accounts" in Shell {
   live listed = await Server.owner_balances.list()
@@ -73,7 +52,7 @@ view BalancesTable(listed: List<ListedBalance>, currency: Str) {
     column("item.owner.name", "Owner", cell_class: "wrap", also_shows: ["amounts"]),
     column("item.owner.property", "Property", cell_class: "wrap"),
     column("item.status", "Status", options: @statuses),
-  ] + Figure.all.map(figure => column(figure.field(), figure.label))
+  ] + Figure.all.map(figure => column(field_of(figure), figure.label))
   live table = data_table.table(@rows, row => row.item.id, @columns)
 
   <data_table.Search table={@table} label="Find an account"/>
@@ -90,7 +69,7 @@ view BalancesTable(listed: List<ListedBalance>, currency: Str) {
         </a>
         "item.owner.property" => "{item.owner.property}"
         "item.status" => <span class="badge {tone(item.status)}">{item.status.label}</span>
-        else => if Figure.all.first_where(it => it.field() == field) is some(figure) {
+        else => if Figure.all.first_where(it => field_of(it) == field) is some(figure) {
           amount = figure.within(item.balance)
           <span class.muted={amount == 0}>{money(amount, currency)}</span>
         }
