@@ -1,12 +1,12 @@
 // A release to print and take to the owner. It has no amounts, so anyone on the crew can carry it.
-import icons { Icon }
 import locale
 import time { Date }
 import ../../src/closing { Closing }
 import ../../src/owner_file { OwnerFile }
 import ../../src/production
+import ./covered { Covered }
 import ./layout { Shell }
-import ./sign_off_form { Covered }
+import ./paper { PaperBar, PaperHeading }
 
 view ReleaseFormScreen(id: Text) at "/owners/{id}/form" in Shell {
   live file = await Server.owner_file.get(id)
@@ -15,19 +15,11 @@ view ReleaseFormScreen(id: Text) at "/owners/{id}/form" in Shell {
   live has_open_complaint = @file.status is :needs_settlement
 
   <title>"Release for {@file.details.name}"</title>
-  <div class="row screen-only">
-    <a href="/owners/{id}">"Back to {@file.details.name}"</a>
-    if not @has_open_complaint {
-      <div class="row end">
-        if @file.closing is :to_pay | :to_recover {
-          <a class="button" href="/owners/{id}/statement">"Open the statement"</a>
-        }
-        <button class="primary" on.click={Window.print()}>
-          <Icon name={icons.printer}/>"Print"
-        </button>
-      </div>
+  <PaperBar owner_id={id} name={@file.details.name} may_print={not @has_open_complaint}>
+    if @file.closing is :to_pay | :to_recover {
+      <a class="button" href="/owners/{id}/statement">"Open the statement"</a>
     }
-  </div>
+  </PaperBar>
   if @has_open_complaint {
     <p class="alert danger">"A complaint is open, so there's no release to sign yet."</p>
   } else {
@@ -42,13 +34,13 @@ view ReleaseFormScreen(id: Text) at "/owners/{id}/form" in Shell {
 
 view ReleaseForm(file: OwnerFile, title: Str, today: Date) {
   <article class="paper light">
-    <h1>"Location release"</h1>
-    <dl>
-      <dt>"Production"</dt><dd>{title}</dd>
-      <dt>"Owner"</dt><dd>{file.details.name}</dd>
-      <dt>"Property"</dt><dd>{file.details.property}</dd>
-      if not file.details.address.is_blank() { <dt>"Address"</dt><dd>{file.details.address}</dd> }
-    </dl>
+    <PaperHeading
+      heading="Location release"
+      production={title}
+      owner={file.details.name}
+      property={file.details.property}
+      address={file.details.address}
+    />
     <p>"This release covers the production's use of the property, including:"</p>
     <Covered file={file}/>
     <p>{closing_words(file.closing, today)}</p>

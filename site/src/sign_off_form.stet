@@ -1,9 +1,9 @@
 // Where an accountant records a signed release.
-import locale
 import time { Date }
 import widgets/toasts
 import ../../src/history { Release }
 import ../../src/owner_file { OwnerFile }
+import ./covered { Covered }
 import ./forms { Field, FormButtons, FormDialog }
 import ./old_screens { old_screen_guard }
 import ./wording { still_owed }
@@ -50,17 +50,3 @@ pub view SignOffDialog(file: OwnerFile, on.close) {
   </FormDialog>
 }
 
-// The visits and complaints that a release would cover.
-pub view Covered(file: OwnerFile) {
-  <ul class="covered">
-    for line in file.lines if line.voided is none {
-      match line.event {
-        :visit(visit) => <li>"{visit.purpose.label} on {locale.date(line.day)}"</li>
-        :complaint(text) => <li class.danger={line.is_open}>
-          "Complaint of {locale.date(line.day)}: {text}"
-        </li>
-        else => {}
-      }
-    }
-  </ul>
-}

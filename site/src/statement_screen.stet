@@ -1,32 +1,26 @@
 // A statement to print for the owner. A location manager who comes here gets the error page.
-import icons { Icon }
 import locale
 import ../../src/history { Event }
 import ../../src/statement { Statement }
 import ./layout { Shell }
+import ./paper { PaperBar, PaperHeading }
 import ./wording { kind_of, money }
 
 view StatementScreen(id: Text) at "/owners/{id}/statement" in Shell {
   live printed = await Server.statement.get(id)
 
   <title>"Statement for {@printed.owner.name}"</title>
-  <div class="row screen-only">
-    <a href="/owners/{id}">"Back to {@printed.owner.name}"</a>
-    <button class="primary end" on.click={Window.print()}>
-      <Icon name={icons.printer}/>"Print"
-    </button>
-  </div>
+  <PaperBar owner_id={id} name={@printed.owner.name}/>
   <article class="paper light">
-    <h1>"Statement of account"</h1>
-    <dl>
-      <dt>"Production"</dt><dd>{@printed.production.title}</dd>
-      <dt>"Owner"</dt><dd>{@printed.owner.name}</dd>
-      <dt>"Property"</dt><dd>{@printed.owner.property}</dd>
-      if not @printed.owner.address.is_blank() {
-        <dt>"Address"</dt><dd>{@printed.owner.address}</dd>
-      }
+    <PaperHeading
+      heading="Statement of account"
+      production={@printed.production.title}
+      owner={@printed.owner.name}
+      property={@printed.owner.property}
+      address={@printed.owner.address}
+    >
       <dt>"Date"</dt><dd>{locale.date(@printed.today)}</dd>
-    </dl>
+    </PaperHeading>
     if not @printed.lines.is_empty() { <Lines printed={@printed}/> }
     if @printed.may_change {
       <p>"A complaint is still open, so the balance may change."</p>
