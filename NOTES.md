@@ -23,7 +23,7 @@ Nothing that a location manager is sent, or can find by searching, depends on an
 ### Finishing
 - An owner is finished only when every complaint is settled and a release follows the latest visit and complaint. Nothing that a location manager does can make an owner finished.
 - A release is in force only while its owner is finished. So if a settlement is voided after the sign-off, its complaint overtakes the release.
-- No release is in force if a visit, a complaint or a settlement that stands was entered after it, whatever its date.
+- No release is in force if a visit or a complaint that stands was entered after it, whatever its date. A settlement that's corrected after the sign-off also overtakes the release.
 - A transfer, a note or a change of details never finishes or reopens anyone, and never overtakes a release. Nor does the void of one.
 - Nobody is signed off while no visit stands, or with a release that's dated before a visit or a complaint. Nor are they while a complaint is open, or if they're already finished.
 

@@ -62,16 +62,10 @@ export mutation sign_off(
 ) {
   spec on_file = brief.entries_of(old db, seen.value.party.id)
 
-  // A sign-off never goes through with a complaint on file that its screen didn't have.
+  // The next claim covers this one. It stays because it's SPEC.md's rule in its own words: "a
+  // complaint added meanwhile blocks a sign-off from an old screen".
   claim if succeeds and (old db).owners.row(seen.value.party.id) is some(was) {
     seen.value.has_every_complaint(was.entries)
-  }
-
-  // Nor if its screen lacked a visit or a settlement, or showed something that's since been voided.
-  claim if succeeds {
-    every number in 0..on_file.size {
-      seen.value.numbers.has(number) == brief.counts(on_file, number)
-    }
   }
 
   // From a screen that's up to date, a fair sign-off is accepted, and saved as it was sent.

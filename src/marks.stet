@@ -24,7 +24,8 @@ pub fn mark_of(entries: [Entry], number: Int) -> Mark? {
   claim (result == :overtaken_release)
     == (brief.is_release(entries, number) and not brief.is_final_release(entries, number))
 
-  // Whatever the rule says, an owner who still needs something has no green mark.
+  // The claims above cover this one. It stays because it's NOTES.md's rule in its own words: "A
+  // release is in force only while its owner is finished."
   claim if result == :release { brief.is_finished(entries) }
 
   if not entries[number].stands() { return none }

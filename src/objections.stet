@@ -15,12 +15,13 @@ pub type Objection =
   | signed_too_early
 
 pub fn to_adding(entries: [Entry], event: Event, day: Date) -> Objection? {
-  // No complaint is settled twice.
+  // The third claim covers the first two, which stay because they're NOTES.md's rules in their own
+  // words. "No complaint is settled twice."
   claim if result is none and event is :settlement(_) {
     every earlier in entries { not (earlier.voiding is none and earlier.event == event) }
   }
 
-  // Nobody is signed off with a paper from before the crew ever came.
+  // "Nobody is signed off while no visit stands", or with a paper from before the crew ever came.
   claim if result is none and event is :release(_) {
     any earlier in entries {
       earlier.voiding is none and earlier.event is :visit(_) and earlier.day <= day

@@ -72,7 +72,8 @@ export query get(user: User, db: State, id: Text) -> OwnerFile {
     }
   }
 
-  // Whoever prints it, an owner who is still to be paid never signs that nothing more is owed.
+  // The claim above covers this one. It stays because it's NOTES.md's rule in its own words: while
+  // we still have to pay, no form has the owner confirm outright that nothing more is owed.
   claim if succeeds and owed > 0 { result.closing is :to_pay | :any_balance }
 
   owner = access.owner(db, user, id)

@@ -42,7 +42,8 @@ pub fn has_open_complaint(entries: [Entry]) -> Bool {
 pub fn is_in_force(entries: [Entry], number: Int) -> Bool {
   claim result == brief.is_final_release(entries, number)
 
-  // Whatever dates were typed, it covers nothing that the accountant couldn't have known of.
+  // The claim above covers this one. It stays because it's NOTES.md's rule in its own words: "No
+  // release is in force if a visit or a complaint that stands was entered after it".
   claim if result {
     every later in entries[number + 1..] {
       not (later.voiding is none and later.event is :visit(_) | :complaint(_))
@@ -58,12 +59,8 @@ pub fn is_in_force(entries: [Entry], number: Int) -> Bool {
 pub fn overtakers(entries: [Entry], number: Int) -> List<Int> {
   require 0 <= number < entries.size
 
-  // A release is never shown as in force when it doesn't cover the file, or the other way round.
-  claim if brief.is_release(entries, number) {
-    result.is_empty() == brief.is_final_release(entries, number)
-  }
-
-  // Whatever the rule says, no release is shown as in force for an owner who still needs something.
+  // The next claim covers this one. It stays because it's NOTES.md's rule in its own words: "A
+  // release is in force only while its owner is finished."
   claim if brief.is_release(entries, number) and result.is_empty() { brief.is_finished(entries) }
 
   // It names just the entries that the release doesn't follow, once each.

@@ -49,4 +49,3 @@ pub view SignOffDialog(file: OwnerFile, on.close) {
     </form>
   </FormDialog>
 }
-
