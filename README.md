@@ -11,60 +11,39 @@ With Stet installed, run this in the project's folder:
 
 Open http://127.0.0.1:8081 and sign in with that address and password, as the first accountant. In the menu under your name, "Production" sets the title, currency and time zone, and "People" invites the crew. Nobody can join uninvited, and until mail is set up, invitations are printed in the terminal. Accountants have equal powers, so any of them can demote or disable another.
 
+## One owner, from filming to a release
+Try this in a new production, whose currency is USD.
+
+1. Press "Add an owner". Enter Ada Finch and Mill House, set the last day of filming to December 1, 2026, and press "Add owner". Her file opens with the filming as its first visit, and says "Needs a signature".
+2. The production gave her a deposit. Press "Record a deposit", enter 2000 and November 28, 2026, and save it. Her balance reads "To recover $2,000.00".
+3. She finds some damage. Press "Log a complaint", enter "Scratched floor" and December 2, 2026, and save it. The file now says "Needs a settlement".
+4. Press "Settle" beside the complaint, enter 450, and save it. That comes out of the deposit, so the balance reads "To recover $1,550.00", and she needs a signature again.
+5. She returns the rest. Press "Record a refund", enter 1550 and December 8, 2026, and save it. The balance reads "Square".
+6. "Print a form" shows the release for her to sign. Press "Back to Ada Finch" and then "Record a release". Enter December 10, 2026 as the day that she signed, and press "Sign off". The file says "Finished".
+7. The crew comes back. Press "Log a visit", choose "Reshoot" and December 15, 2026, and save it. Her release now says "Overtaken by the reshoot on Dec 15, 2026." The list of owners marks her "Reopened", and she has to sign again.
+
+Nothing in a history is ever edited. If you make a mistake, press "Void…" beside that entry, and record it again.
+
 ## What's proved
-A *transfer* is a deposit, a payment or a refund. An entry *stands* until it's voided. An *owner* is one name with one property, so someone with two properties has two files and two balances, and no rule here looks at both. That also goes for an owner who was listed twice before their spellings counted as the same.
+An entry *stands* until it's voided. A *transfer* is a deposit, a payment or a refund, and an *owner* is one file. The proofs take Stet's store, its sign-in and the server's clock on trust. Those about a request don't cover a crash in the middle of it, or a save that the store then refuses.
 
-For every possible history (src/status.stet, src/marks.stet and src/objections.stet):
-- An owner is finished just when every complaint is settled, and a release follows every visit, complaint and settlement. They're reopened just when they have a release and aren't finished. A voided entry counts for nothing.
-- The entries that overtake a release are just those that it doesn't follow, and each entry gets the right mark. Putting those in a list is only tested.
-- No release is in force if a visit or a complaint that stands was entered after it. So a new one reopens an owner, whatever its date.
-- A sign-off that's accepted finishes the owner, and no release is in force for an owner who isn't finished.
-- Adding or voiding a transfer changes no owner's status, reopens nobody, and makes no difference to which releases are in force.
-
-For every change that the server can make, and also checked on each save (src/state.stet):
-- Only an accountant can settle, record a transfer, sign off, void, remove an owner, or set up the production. Nothing that a location manager does makes an owner finished.
-- Once an owner has had a complaint, a transfer or a release, even a voided one, only an accountant can change their name, property or address.
-- Each change of name, property or address adds an entry with the true old and new words, which is never voided. That a fair change is accepted, and that the page shows it, are only tested.
-- No entry is added with a date after the production's today, or before the year 1000. Working out today from the time zone is only tested.
-- Only an open complaint is settled. Nobody is signed off while no visit stands or a complaint is open, with a date before a visit or a complaint, or if they're already finished.
-- A standing settlement always belongs to a standing complaint, and is the only one for it.
-- Every settlement and transfer has an amount, which never changes, and no amount is saved without one.
-- No payment is saved for more than is then owed to that owner, and no refund for more than they then owe.
-- An entry can be voided but never edited, and an owner who has had a complaint, a transfer or a release is never removed.
-- Nobody records, voids or attaches anything under someone else's account.
-- A file is only attached to a standing entry. Only an accountant can attach one to a settlement, a transfer or a release, remove someone else's, or remove one from a complaint that has had a settlement, even a voided one.
-
-For each request (src/entries.stet, src/decisions.stet, src/transfers.stet, src/balance.stet and src/owner_file.stet):
-- A visit, complaint, settlement, transfer, sign-off or void is accepted just when the rules allow it, and is saved as it was sent. That includes an amount and its memo. So no balance prevents a deposit, a settlement, a sign-off or a void.
-- What's to pay or to recover is worked out as the standing settlements and refunds, less the standing deposits and payments, and neither is ever below zero. The four sums beside it, putting it on each screen, and the limit that a refusal gives are only tested.
-- The server chooses a release form's closing words to fit the balance, whoever asks. So it never chooses "nothing more is owed" while that owner's file has something to pay. An accountant gets the words for the balance as it is. A location manager gets those for any balance just when a settlement or a transfer stands, and otherwise those for a square one. Writing them on the form, with their date and the link or note beside it, keeping an open form up to date, and withholding it while a complaint is open, are only tested.
-- A sign-off or a void is accepted only if the page had just the visits, complaints, settlements, transfers and releases that stand now, and the same names for the owner and the property.
-- A settlement is accepted only if the page had the same names and the same currency. For a transfer, it also has to have had just the settlements and transfers that stand now.
-- Removing an owner destroys no details, entry or file that the page didn't have. That a fair removal is accepted is only tested.
-
-Those last three go by what the page sends. An open form takes in other people's changes as they come, but it sends what it had before them, until a press has been refused. **That part is only tested,** for each form, and each way that a change can reach it (src/old_screens.tests). That the page sends what was typed is only tested too. No proof about a request covers a crash in the middle of it, or a save that the store then refuses.
-
-For what a location manager is sent (src/access.stet and src/privacy.stet):
-- No amount or memo, standing or voided, makes any difference to the lists of owners, complaints and releases, to an owner's file, or to the choice of a form's closing words. Nor does it affect whether or how those are refused. Apart from the checks on each save, only one function can read a saved amount, and it only answers an accountant.
-- An owner's file has no balance. They're refused the accounts and every statement, in the same way whatever the amounts. They do see each transfer's kind, so a payment or a refund tells them which way money was owed at the time.
-- The remarks on a release, standing or voided, make no difference to those lists or to an owner's file. That a manager sees the rest of the release, and an accountant all of it, is only tested.
-- An owner's file lists no scan of a settlement, a transfer or a release, and the function that finds a file to download never gives them one. That they can't tell in any other way whether there's a scan is only tested.
-
-The proofs take Stet's store, its sign-in and the server's clock on trust.
+- **Status.** An owner is finished just when every complaint is settled, and a release follows every visit, complaint and settlement that stands. A release is overtaken by just those that it doesn't follow, so a new visit or complaint reopens its owner, whatever the date. A transfer finishes and reopens nobody.
+- **Roles.** Only an accountant can settle, record a transfer, sign off, void, remove an owner or set up the production. A location manager can't make an owner finished, or rename one who has had a complaint, a transfer or a release. Nor can they remove someone else's file, or one from a complaint that has had a settlement.
+- **The record.** A visit, complaint, settlement, transfer, sign-off or void is accepted just when the rules allow it, and is saved as it was sent, under its sender's account. No entry is edited, or added with a date after today. Each change of an owner's name, property or address is recorded. An owner who has had a complaint, a transfer or a release is never removed.
+- **Money.** A complaint has at most one standing settlement, and no amount ever changes. A balance is the standing settlements and refunds, less the standing deposits and payments. No payment or refund is saved for more than is owed. The server chooses a form's closing words to fit the balance, so never "nothing more is owed" while that file has something to pay.
+- **Old screens.** A sign-off or a void is accepted only if the page sent just the visits, complaints, settlements, transfers and releases that stand now, and the same names for the owner and the property. A settlement needs the same names and currency, and a transfer also needs the same settlements and transfers. Removing an owner destroys no details, entry or file that the page didn't have.
+- **Secrets.** No amount, memo or release's remarks makes any difference to the lists and the owners' files that a location manager is sent. They're refused the accounts and every statement. No scan of a settlement, a transfer or a release is listed for them, or found for them to download.
 
 ## What's checked at run time
-Each save is refused if it would newly list an owner twice or give two people the same name, or if it would change the currency while a settlement or a transfer stands, put a release in the future by changing the time zone, leave a removed owner's files behind, or let a location manager set another user's name. These are tested, but not proved.
+Each save is checked against the rules in src/state.stet. Most are also proved, but six are only checked and tested. Those refuse a save that would newly list an owner twice, give two people the same name, let a location manager set someone else's name, change the currency while a settlement or a transfer stands, put a release in the future by changing the time zone, or leave a removed owner's files behind.
 
-A new build also checks the rows that older ones saved, and won't start unless their settlements, complaints and amounts pair up as above.
+A new build won't start unless the saved settlements, complaints and amounts pair up.
 
 ## What's only tested
-- The lists, their order, an owner's history and sums, which words close their form, the page's totals and counts, statements, and the three spreadsheets are compared with a plain model on drawn histories (src/drawn.tests), and with answers worked out by hand.
-- Secrets are tested by playing a scene twice, and comparing what every route sends to a location manager and a visitor (src/access.tests). That covers amounts, balances, memos and a release's remarks, voided or not; whether there are scans, with their names and contents; and email addresses. Neither the tests nor the proofs cover how long a reply takes.
-- Which names count as the same is tested on drawn spellings (src/state.tests).
-- Each cell on Complaints, Releases and Accounts is searched for, by both roles (src/search.tests).
-- Both papers are measured at the widths of Letter and A4, with every field at its longest (src/papers.tests). How they run on to further sheets isn't tested.
-- A form, a save and a link are timed in Chromium on a link of 4 Mbit/s, for an owner with 12 large photos (test/slow_link.mjs).
-- The rest has examples: each screen, the release form and the statement's words; the range of a transfer's amount; Escape in each form; adding, correcting and removing an owner; notes; that a fair upload or removal of a file is accepted, which kinds of file are, and what a download is called; who may invite people or give roles; and that visitors and people who have left are kept out. So do races, lost replies, crashes, and a run of 500 owners through the built server.
+- Nothing about the page is proved. That includes sending what was typed, printing the words that the server chose, and making an old form send what it knew before a change, however that change arrived (src/old_screens.tests).
+- The lists, histories, sums, totals, statements and spreadsheets are compared with a plain model on drawn histories (src/drawn.tests).
+- That no other route gives a secret away is tested by playing a scene twice, and comparing what outsiders are sent (src/access.tests). That also covers email addresses, and whether there are scans. Nothing checks how long a reply takes.
+- Examples cover the rest, including today's date in the time zone, which names count as the same, searches, uploads, invitations, races, crashes, a slow link and a run of 500 owners. They check that both papers fit across Letter and A4, but not how they run on to further sheets.
 
 ## The release form's wording
 Have your lawyer read this before you rely on it. A form lists the visits and complaints that it covers. It then says "I confirm that the property has been returned to me, that any complaint above has been settled, and that", and ends in one of four ways.
@@ -92,6 +71,7 @@ A settlement counts as unpaid until a payment is recorded, and so does one from 
 - If you leave a form's date untouched, it moves to the new day at midnight.
 - A disabled accountant's invitations work until they're deleted on People.
 - A name that someone has given up can be taken by someone else. A lookalike letter from another alphabet also makes a name count as different.
+- Location managers see each transfer's kind, so a payment or a refund tells them which way money was owed at the time.
 - There's no quota on entries or files, so anyone whom you invite could fill the disk. Each entry rewrites its owner's whole history, so 2,000 of the longest complaints against one owner took 3 GB.
 
 ## Putting it online
