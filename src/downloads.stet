@@ -6,7 +6,6 @@ import time { Date }
 import server/backend { Request, User }
 import server/http
 import server/sheets
-import ../share/bookkeeping { Figure }
 import ./complaints
 import ./overview
 import ./owner_balances
@@ -69,10 +68,30 @@ pub fn balances_sheet(user: User, request: Request) -> http.Response {
   })
 
   var sheet = csv.Writer.for_people(',', [:words, :words, :words])
-  sheet.write_row(["Owner", "Property", "Status"] + Figure.all.map(it => "{it.label} ({currency})"))
+  sheet.write_row([
+    "Owner",
+    "Property",
+    "Status",
+    "Deposits ({currency})",
+    "Settled ({currency})",
+    "Paid ({currency})",
+    "Refunded ({currency})",
+    "To pay ({currency})",
+    "To recover ({currency})",
+  ])
   for row in listed {
-    figures = Figure.all.map(it => "{it.within(row.balance)}")
-    sheet.write_row([row.owner.name, row.owner.property, row.status.label] + figures)
+    sums = row.balance
+    sheet.write_row([
+      row.owner.name,
+      row.owner.property,
+      row.status.label,
+      "{sums.deposits}",
+      "{sums.settled}",
+      "{sums.paid}",
+      "{sums.refunded}",
+      "{sums.to_pay}",
+      "{sums.to_recover}",
+    ])
   }
 
   sheets.download("accounts.csv", sheet)

@@ -1,10 +1,11 @@
 // An owner's balance, and the forms that move it. Only accountants are shown these.
 import icons { Icon }
 import time { Date }
-import ../../share/bookkeeping { Balance, Figure }
+import ../../share/bookkeeping { Balance }
 import ../../src/history { Remark, Transfer }
 import ../../src/owner_file { OwnerFile }
 import ../../src/transfers { TransferAmount }
+import ./figures { Figure }
 import ./forms { DayField, Field, FormButtons, FormDialog }
 import ./old_screens { old_screen_guard }
 import ./wording { money }

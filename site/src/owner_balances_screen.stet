@@ -2,11 +2,11 @@
 import fields
 import icons { Icon }
 import extra/data_table { FilterOption, column }
-import ../../share/bookkeeping { Figure }
 import ../../src/owner_balances { ListedBalance }
 import ../../src/production
 import ../../src/status { Status }
 import ./badges { tone }
+import ./figures { Figure }
 import ./layout { Shell }
 import ./wording { money }
 
